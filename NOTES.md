@@ -1,0 +1,31 @@
+# Notes
+
+## Open questions about the spec
+- **Who agrees for someone who has died?** Cousins are only related through a grandparent, who often can't sign in. So a relative can add someone *in memory*, and then speaks for them, as organizers do. Such a tie still takes two different accounts. The price is that whoever speaks for a late grandmother has a say in who counts as her descendant.
+- **How far is "out to first cousins"?** Here it's up to two generations up from you, and then up to two down, and your own partner. That leaves out great-grandparents, great-aunts and cousins once removed, who are in "out to second cousins". Where the words were unclear, the smaller circle won.
+- **Are stepchildren in a circle?** Not through the partnership, since a separation would then take a child's access away. To include them, choose "descendants of" your partner, which a separation doesn't change.
+
+## Rules that must always hold
+1. A tie counts only after both people agree. Nobody agrees for both sides, or for someone who has their own account.
+2. Nobody becomes their own ancestor.
+3. Adoptive ties count the same as birth ties.
+4. A relative sees one of your contact details only if one of your circles includes them and shares that detail. That goes for organizers too.
+5. A block beats every circle.
+6. A separation never removes a child's access through either parent. It changes only what the two partners can see.
+7. Only you can change your contact details, circles and blocks, and only you can see your circles and blocks.
+8. Only an organizer removes a tie, and each removal is recorded for good, with its reason.
+9. Only an organizer lets someone in. Until then they see nothing of the family, and the family sees nothing of them.
+
+## Who may see and do what
+- **A visitor** can sign in, or join with a code that's mailed to them.
+- **Someone who has joined** waits to be let in.
+- **A relative** sees everyone's name and caption, and the ties that count. They keep their own details, circles and blocks. They propose ties for themselves and for those whom they speak for, and answer the ones that are proposed to them.
+- **An organizer** is a relative who also lets people in, invites them, disables accounts, makes other organizers and removes ties. They see the address that each person signs in with, and speak for everyone who is in memory.
+
+## Other rules that a user would notice
+- Nothing is shared until you add a circle. The address that you sign in with isn't one of your details.
+- Two people have at most one tie and one open request between them.
+- Either partner can record a separation alone. Getting back together takes both.
+- Someone who is blocked isn't told, and sees just what anyone outside your circles does. A block is one-way, and doesn't hide your name or your ties.
+- Whether a tie is by birth or adoption, and why one was removed, is shown only to its two people, whoever speaks for them, and organizers.
+- A disabled account's ties still count, but its details are shown to nobody, since its owner can no longer take them back.
