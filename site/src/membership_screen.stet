@@ -1,0 +1,124 @@
+// The organizers' list of accounts. For anyone else the query is refused.
+import extra/data_table { DataTable }
+import widgets/dialog
+import widgets/toasts
+import ../../src/membership { Account, Status }
+import ./layout { Field, Shell }
+
+view MembershipScreen() at "/organize" in Shell {
+  live accounts = await Server.membership.list()
+  live waiting = @accounts.filter(account => account.status is :waiting)
+
+  <title>"Accounts"</title>
+  <h1>"Organize"</h1>
+  if not @waiting.is_empty() {
+    <section>
+      <h2>"Waiting to be let in"</h2>
+      <p class="muted">
+        "Anyone can type any name, so go by the address, which has been confirmed."
+      </p>
+      <ul class="list">
+        for account in @waiting { <Newcomer account={account}/> }
+      </ul>
+    </section>
+  }
+  <section>
+    <h2>"Invite a relative"</h2>
+    <InviteForm/>
+  </section>
+  <section>
+    <h2>"Accounts"</h2>
+    <AccountTable accounts={@accounts.filter(account => account.status is not :waiting)}/>
+  </section>
+}
+
+view Newcomer(account: Account) {
+  <li>
+    <div>{account.name} <small>{account.email}</small></div>
+    <button
+      aria-label="Turn away {account.email}"
+      class="ghost"
+      on.click={await Server.membership.set_disabled(account.id, true)}
+    >
+      "Turn away"
+    </button>
+    <button
+      aria-label="Let in {account.email}"
+      class="primary"
+      on.click={await Server.membership.let_in(account.id)}
+    >
+      "Let in"
+    </button>
+  </li>
+}
+
+view InviteForm() {
+  <form
+    class="inline-form"
+    on.submit={
+      await Server.membership.invite(form)
+      form.reset()
+      toasts.show("The invitation is on its way.", kind: :success)
+    }
+  >
+    <Field label="Their name" name="name" required autocomplete="off"/>
+    <Field label="Their email" name="email" type="email" required autocomplete="off"/>
+    <button>"Invite"</button>
+  </form>
+}
+
+view AccountTable(accounts: List<Account>) {
+  live columns = [
+    data_table.column("name", "Name"),
+    data_table.column("email", "Signs in as"),
+    data_table.column("status", "Status", filter: true),
+    data_table.actions_column("Actions", width: 250),
+  ]
+  live table = data_table.table(accounts, account => account.id, @columns, default_sort: "name")
+
+  <DataTable table={@table} label="Accounts">
+    view cell(account, field) {
+      if field != "actions" {
+        "{@table.cell_text(account, field)}"
+      } else if not account.is_me {
+        <AccountButtons account={account}/>
+      }
+    }
+  </DataTable>
+}
+
+view AccountButtons(account: Account) {
+  fn promote() {
+    detail = "They'll be able to remove ties, and to demote or disable you."
+    if await dialog.confirm("Make {account.name} an organizer?", detail, accept: "Make organizer") {
+      await Server.membership.set_role(account.id, :organizer)
+    }
+  }
+
+  match account.status {
+    :invited => <Act
+      verb="Withdraw"
+      account={account}
+      on.click={await Server.membership.withdraw(account.id)}
+    />
+    :relative => <Act verb="Promote" account={account} on.click={await promote()}/>
+    :organizer => <Act
+      verb="Demote"
+      account={account}
+      on.click={await Server.membership.set_role(account.id, :member)}
+    />
+    :waiting | :disabled => {}
+  }
+  if account.status is not :invited {
+    is_disabled = account.status is :disabled
+    <Act
+      verb={if is_disabled { "Enable" } else { "Disable" }}
+      account={account}
+      on.click={await Server.membership.set_disabled(account.id, not is_disabled)}
+    />
+  }
+}
+
+view Act(verb: Str, account: Account, ...button) {
+  <button class="small ghost" aria-label="{verb} {account.email}" ...>{verb}</button>
+}

@@ -1,0 +1,123 @@
+// What organizers do to other people's accounts. They can also demote or disable each other, but
+// not themselves, so one is always left.
+//
+// Nothing here sets a password or an address, since whoever can do that can sign in as anyone, and
+// read what's private to them. People choose their own passwords, by a link that's mailed to them.
+import calls
+import fields
+import server/backend { After, Staff, Tx }
+import server/members
+import server/password_reset
+import ./account_mail
+import ./person { Name, Person, Profile }
+import ./roles
+import ./roles { Role }
+import ./state { database, State }
+
+// If the role went to whoever joined first, a stranger could take over a new server. If no
+// organizer can sign in, a new ADMIN_EMAIL adds another, who can then disable the old ones.
+pub fn add_first_organizer() {
+  members.add_admin_from_env_with(
+    "ADMIN_EMAIL",
+    "ADMIN_PASSWORD",
+    database,
+    Role.organizer.rank(),
+    (draft, organizer) => {
+      if not roles.is_organizer(draft.tx.role) { panic("this change is made as the organizer") }
+      draft.state.people.insert(organizer.id, new_relative("Organizer"))
+    },
+  )
+}
+
+fn new_relative(name: Name) -> Person { Person { profile: Profile { name }, standing: :relative } }
+
+pub type Status = waiting | invited | relative | organizer | disabled
+
+pub data Account { key id: Text, name: Text, email: Text, status: Status, is_me: Bool }
+
+pub Account is fields.Fields
+
+export query list(staff: Staff) -> List<Account> {
+  database.members().list().items.filter_map(member => {
+    person = try database.state().people.get(member.id)
+    some(Account {
+      id: member.id,
+      name: person.profile.name,
+      email: member.name,
+      status: status_of(
+        is_disabled: member.disabled,
+        is_invited: member.invited,
+        is_waiting: person.standing is :waiting,
+        is_organizer: roles.is_organizer(member.role),
+      ),
+      is_me: member.id == staff.id,
+    })
+  })
+}
+
+table status_of(
+  is_disabled: Bool,
+  is_invited: Bool,
+  is_waiting: Bool,
+  is_organizer: Bool,
+) -> Status {
+  true | _    | _    | _    => :disabled
+  _    | true | _    | _    => :invited
+  _    | _    | true | _    => :waiting
+  _    | _    | _    | true => :organizer
+  _    | _    | _    | _    => :relative
+}
+
+fn account_holder(db: State, id: Str) -> Person {
+  db.people.get(id) else fail calls.not_found("There's no such account.")
+}
+
+export mutation let_in(_: Staff, edit db: State, id: Text) {
+  person = account_holder(db, id)
+  if person.is_disabled { fail calls.invalid("That account has been disabled.") }
+  if person.standing is :waiting { db.people.put(id, Person { ..person, standing: :relative }) }
+}
+
+// Adds a relative, and mails them a link. Until they've used it, inviting them again sends a new
+// one. Checking the mail settings needs a port, which a transaction can't use. So this returns
+// `After`, and Invitation's `save` is the transaction.
+export mutation invite(_: Staff, name: Name, email: Text) -> After<Invitation, ()> {
+  account_mail.check_can_send()
+  After(Invitation { name, email })
+}
+
+data Invitation { name: Name, email: Text }
+
+Invitation is backend.Change {
+  fn save(self, staff: Staff, edit db: State, edit tx: Tx) {
+    member = password_reset.invite(edit tx, @email, members.as_staff(staff), database)
+    db.people.put(member.id, new_relative(@name))
+  }
+}
+
+// Removes someone who hasn't accepted, which ends their link and frees their address.
+export mutation withdraw(staff: Staff, edit db: State, edit tx: Tx, id: Text) {
+  members.withdraw_invitation(edit tx, id, members.as_staff(staff), database)
+  db.people.remove(id)
+}
+
+export mutation set_role(staff: Staff, edit db: State, edit tx: Tx, id: Text, role: Role) {
+  if account_holder(db, id).standing is :waiting { fail calls.invalid("Let them in first.") }
+  members.set_role(edit tx, id, role.rank(), members.as_staff(staff), database)
+}
+
+// They're signed out and can't sign in, and their rows stay.
+export mutation set_disabled(
+  staff: Staff,
+  edit db: State,
+  edit tx: Tx,
+  id: Text,
+  is_disabled: Bool,
+) {
+  db.people.put(id, Person { ..account_holder(db, id), is_disabled })
+  if is_disabled {
+    members.disable(edit tx, id, members.as_staff(staff), database)
+  } else {
+    members.enable(edit tx, id, members.as_staff(staff), database)
+  }
+}

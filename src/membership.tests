@@ -1,0 +1,88 @@
+import test_tabs { css, open_tab }
+import server/scenarios { TestClient, anonymous, becomes_true, checkpoint }
+import ./account { join_by_form, joined, mailed_code, signed_in }
+import ./directory
+import ./main { play }
+import ./reset
+
+// Someone who is signed in.
+pub data Actor { client: TestClient, id: Text }
+
+pub fn as_actor(take client: TestClient) -> Actor {
+  Actor { id: client.send(Server.account.me()).id, client }
+}
+
+pub fn organizer() -> Actor { as_actor(signed_in("organizer")) }
+
+// Has someone join, and lets them in.
+pub fn relative(name: Str) -> Actor {
+  newcomer = as_actor(joined(name))
+  signed_in("organizer").send(Server.membership.let_in(newcomer.id))
+  newcomer
+}
+
+// Invites someone, who doesn't accept, and returns their id.
+pub fn invited(name: Str) -> Text {
+  office = signed_in("organizer")
+  office.send(Server.membership.invite(name, "{name}@example.com"))
+  copy (office.send(Server.membership.list()).first_where(it => it.name == name) else never).id
+}
+
+test "a newcomer sees the family once an organizer lets them in" with scenarios, test_tabs {
+  play(() => {
+    tab = open_tab("/")
+    join_by_form(tab, "Ann")
+    expect tab.is_visible("You've joined. Now an organizer has to let you in.")
+    expect organizer().client.send(Server.directory.list()).is_empty()
+
+    organizer().client.open_tab("/organize", browser: "office").click("Let in ann@example.com")
+    expect becomes_true(15s, () => tab.is_visible("Organizer"))
+  })
+}
+
+test "someone who is turned away still has to wait if they're enabled" with scenarios, test_tabs {
+  play(() => {
+    (mal, office) = (as_actor(joined("Mal")), organizer().client)
+    tab = office.open_tab("/organize")
+    tab.click("Turn away mal@example.com")
+    expect mal.client.send(Server.account.me()) fails e and e.kind is :signed_out
+    expect office.send(Server.membership.let_in(mal.id)) fails e and e.message.contains("disabled")
+
+    tab.click("Enable mal@example.com")
+    expect signed_in("Mal").send(Server.directory.list()) fails e and e.kind is :forbidden
+    expect office.send(Server.membership.set_role(mal.id, :organizer)) fails e
+      and e.message == "Let them in first."
+  })
+}
+
+test "an organizer invites someone, promotes, demotes and disables them" with scenarios, test_tabs {
+  play(() => {
+    (office, since) = (signed_in("organizer").open_tab("/organize"), checkpoint())
+    office.type("Their name", "Ann")
+    office.type("Their email", "ann@example.com")
+    office.click("Invite")
+    anonymous().send(Server.reset.set_password(mailed_code("ann", since), "a-password"))
+    ann = signed_in("ann")
+    expect ann.send(Server.directory.list()).size == 1
+
+    expect becomes_true(15s, () => office.is_visible("Promote ann@example.com"))
+    office.click("Promote ann@example.com")
+    office.click("Make organizer")
+    expect ann.send(Server.membership.list()).size == 2
+    office.click("Demote ann@example.com")
+    expect ann.send(Server.membership.list()) fails e and e.kind is :forbidden
+    office.click("Disable ann@example.com")
+    expect ann.send(Server.directory.list()) fails e and e.kind is :signed_out
+  })
+}
+
+test "an organizer can disable another, even the first, but not themselves" with scenarios {
+  play(() => {
+    (ann, first) = (relative("Ann"), organizer())
+    first.client.send(Server.membership.set_role(ann.id, :organizer))
+    ann.client.send(Server.membership.set_disabled(first.id, true))
+    expect first.client.send(Server.membership.list()) fails e and e.kind is :signed_out
+    expect ann.client.send(Server.membership.set_disabled(ann.id, true)) fails e
+      and e.kind is :forbidden
+  })
+}

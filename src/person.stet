@@ -1,0 +1,14 @@
+// The people in the family.
+
+// A form shows the message that follows each `where`.
+pub type Name = Text
+  where not it.is_blank() and it.char_count() <= 60, "Enter a name of up to 60 characters."
+
+pub type Caption = Text where it.char_count() <= 40, "Keep the caption to 40 characters."
+
+// What every relative may see of someone. Families reuse names, and a caption tells them apart.
+pub data Profile { name: Name, caption: Caption = "" }
+
+pub type Standing = waiting | relative
+
+pub data Person { profile: Profile, standing: Standing, is_disabled: Bool = false }
