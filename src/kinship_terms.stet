@@ -54,7 +54,13 @@ pub proof fn parent_is_in_line(ties: [Tie], parent: Str, child: Str, person: Str
 }
 
 // A group that has someone in it, and the parents of all who are in it, has all their ancestors.
-pub proof fn has_whole_line(ties: [Tie], group: Set<Text>, elder: Str, person: Str, up: Generations) {
+pub proof fn has_whole_line(
+  ties: [Tie],
+  group: Set<Text>,
+  elder: Str,
+  person: Str,
+  up: Generations,
+) {
   require group.has(person) and is_in_line(ties, elder, person, up.count)
   require every parent: Text, child: Text {
     if is_parent(ties, parent, child) and group.has(child) { group.has(parent) }
