@@ -1,7 +1,10 @@
 // Who may see and do what. Queries and mutations get a Viewer from here before anything else.
 import calls
+import text_search
 import server/backend { User }
+import ./person { Named }
 import ./roles
+import ./tie { Request, Tie }
 import ./state { State }
 
 // A caller who has been let in. Only this module can make one, so a query can't ask as someone
@@ -16,4 +19,55 @@ pub fn viewer_for(db: State, user: User) -> Viewer {
   }
 
   Viewer { id: user.id, is_organizer: roles.is_organizer(user.role) }
+}
+
+// ## People
+// Every relative may see everyone who has been let in.
+
+pub fn person(db: State, _viewer: Viewer, id: Str) -> Named {
+  if db.people.get(id) is some(found) and found.standing is not :waiting {
+    return Named { id, name: found.profile.name, caption: found.profile.caption }
+  }
+
+  fail calls.not_found("That person isn't in the family.")
+}
+
+// In the order of their names.
+pub fn everyone(db: State, viewer: Viewer) -> List<Named> {
+  ids = db.people.all().keys().filter(id => db.is_in_family(id))
+  ids.map(id => person(db, viewer, id)).sorted_by(named => text_search.fold(named.name))
+}
+
+pub fn speaks_for(_db: State, viewer: Viewer, id: Str) -> Bool { id == viewer.id }
+
+// ## Ties and requests
+
+pub fn is_party_to(db: State, viewer: Viewer, tie: Tie) -> Bool {
+  speaks_for(db, viewer, tie.first) or speaks_for(db, viewer, tie.second)
+}
+
+pub fn own_ties(db: State, viewer: Viewer) -> List<Tie> {
+  db.ties.all().values().filter(tie => is_party_to(db, viewer, tie))
+}
+
+pub fn own_tie(db: State, viewer: Viewer, key: Str) -> Tie {
+  if db.ties.get(key) is some(tie) and is_party_to(db, viewer, tie) { return tie }
+  fail calls.not_found("You have no such tie. It may have been removed.")
+}
+
+pub fn own_requests(db: State, viewer: Viewer) -> List<Request> {
+  db.requests.all().values().filter(request => is_party_to(db, viewer, request.tie))
+}
+
+// Someone else's request is refused in the same words as one that doesn't exist.
+pub fn own_request(db: State, viewer: Viewer, key: Str) -> Request {
+  if db.requests.get(key) is some(request) and is_party_to(db, viewer, request.tie) {
+    return request
+  }
+
+  fail calls.not_found("That request has been answered or withdrawn.")
+}
+
+pub fn may_confirm(db: State, viewer: Viewer, request: Request) -> Bool {
+  request.proposer_id != viewer.id and speaks_for(db, viewer, request.asked_id())
 }

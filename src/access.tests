@@ -4,6 +4,7 @@ import server/two_worlds
 import ./account { joined, signed_in }
 import ./main { play }
 import ./membership { invited, relative }
+import ./ties { agree }
 
 // This finds each export by itself, and fails if one lets in a role that it shouldn't. Relatives
 // share one family, so what they hide from each other is left to the tests below.
@@ -21,6 +22,7 @@ fn set_up_users(name: Str) -> Customer {
   (user, waiting, signed_out) = (relative(name), joined("new-{name}"), joined("old-{name}"))
   expect signed_out.post("/_calls/sign_out", "").status() == 204
   signed_in("organizer").send(Server.membership.withdraw(invited("typo-{name}")))
+  agree(user, :partner, relative("partner-{name}"))
   Customer {
     people: [user.client],
     staff: [signed_in("organizer")],

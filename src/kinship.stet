@@ -151,10 +151,11 @@ pub fn Family.whole_line(self, person: Str) -> Set<Text> {
   }
 }
 
-pub fn Family.is_own_ancestor(self, person: Str) -> Bool {
-  claim result == any child: Text {
-    is_parent(@ties, person, child) and is_self_or_ancestor(@ties, child, person)
+// Whether anyone is their own ancestor.
+pub fn Family.has_loop(self) -> Bool {
+  claim result == any parent: Text, child: Text {
+    is_parent(@ties, parent, child) and is_self_or_ancestor(@ties, child, parent)
   }
 
-  @whole_line(person).any(elder => @parents_of(elder).has(person))
+  @ties.any(tie => tie.is_parental() and @whole_line(tie.first).has(tie.second))
 }

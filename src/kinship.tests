@@ -35,6 +35,6 @@ test "former partners aren't partners" {
 }
 
 test "a loop of any length makes someone their own ancestor, but two ways up to one elder don't" {
-  expect Family(ties_from(each("A>A", "A>B B+A", "A>B B>C C+D D>A"))).is_own_ancestor("A")
-  expect not Family(ties_from("A>B A>C B>D C>D")).is_own_ancestor(each("A", "D"))
+  expect Family(ties_from(each("A>A", "A>B B+A", "A>B B>C C+D D>A"))).has_loop()
+  expect not Family(ties_from("A>B A>C B>D C>D")).has_loop()
 }

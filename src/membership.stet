@@ -13,6 +13,7 @@ import ./person { Name, Person, Profile }
 import ./roles
 import ./roles { Role }
 import ./state { database, State }
+import ./ties
 
 // If the role went to whoever joined first, a stranger could take over a new server. If no
 // organizer can sign in, a new ADMIN_EMAIL adds another, who can then disable the old ones.
@@ -99,6 +100,7 @@ Invitation is backend.Change {
 export mutation withdraw(staff: Staff, edit db: State, edit tx: Tx, id: Text) {
   members.withdraw_invitation(edit tx, id, members.as_staff(staff), database)
   db.people.remove(id)
+  ties.drop_requests(edit db, request => request.tie.involves(id))
 }
 
 export mutation set_role(staff: Staff, edit db: State, edit tx: Tx, id: Text, role: Role) {
@@ -106,7 +108,7 @@ export mutation set_role(staff: Staff, edit db: State, edit tx: Tx, id: Text, ro
   members.set_role(edit tx, id, role.rank(), members.as_staff(staff), database)
 }
 
-// They're signed out and can't sign in, and their rows stay.
+// They're signed out and can't sign in, and what they've proposed is withdrawn.
 export mutation set_disabled(
   staff: Staff,
   edit db: State,
@@ -117,6 +119,7 @@ export mutation set_disabled(
   db.people.put(id, Person { ..account_holder(db, id), is_disabled })
   if is_disabled {
     members.disable(edit tx, id, members.as_staff(staff), database)
+    ties.drop_requests(edit db, request => request.proposer_id == id)
   } else {
     members.enable(edit tx, id, members.as_staff(staff), database)
   }

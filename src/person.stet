@@ -12,3 +12,6 @@ pub data Profile { name: Name, caption: Caption = "" }
 pub type Standing = waiting | relative
 
 pub data Person { profile: Profile, standing: Standing, is_disabled: Bool = false }
+
+// Someone as the page shows them.
+pub data Named { key id: Text, name: Text, caption: Text }

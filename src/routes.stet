@@ -7,6 +7,7 @@ import ./directory
 import ./membership
 import ./reset
 import ./state { database }
+import ./ties
 
 pub fn config() -> http.Config {
   http.Config {
@@ -20,6 +21,7 @@ pub fn add(edit router: backend.Router) {
   directory.add_routes(edit router)
   membership.add_routes(edit router)
   reset.add_routes(edit router)
+  ties.add_routes(edit router)
   backend.add_sign_out(edit router, database)
   router.background(() => account_mail.send_codes(database))
   router.background(() => account_mail.send_links(database))

@@ -1,6 +1,8 @@
 // What makes a change to one row legitimate. `State.rules` asks these of every change, whichever
 // mutation made it. A row is none before it's added, and after it's removed.
 import ./person { Person }
+import ./state { State }
+import ./tie { Request, Tie }
 
 pub data Caller { id: Text, is_organizer: Bool }
 
@@ -8,4 +10,42 @@ pub fn may_change_person(caller: Caller, id: Str, before: Person?, after: Person
   if caller.is_organizer { return true }
   standing = after?.standing else return false
   id == caller.id and standing == (before?.standing else :waiting)
+}
+
+// Whether the caller's word counts as this person's.
+fn speaks_for(db: State, caller: Caller, id: Str) -> Bool {
+  id == caller.id and db.people.get(id)?.standing == :relative
+}
+
+fn speaks_for_either(db: State, caller: Caller, tie: Tie) -> Bool {
+  speaks_for(db, caller, tie.first) or speaks_for(db, caller, tie.second)
+}
+
+pub fn may_change_request(db: State, caller: Caller, before: Request?, after: Request?) -> Bool {
+  if after is some(request) {
+    return before is none
+      and request.proposer_id == caller.id
+      and request.tie.involves(request.from_id)
+      and speaks_for(db, caller, request.from_id)
+  }
+
+  removed = before else return true
+  caller.is_organizer
+    or removed.proposer_id == caller.id
+    or speaks_for_either(db, caller, removed.tie)
+}
+
+// Someone else asked for exactly this tie on behalf of one of its people, and the caller speaks for
+// the other.
+pub fn is_agreed(db: State, caller: Caller, key: Str, tie: Tie) -> Bool {
+  request = db.requests.get(key) else return false
+  other_id = if request.from_id == tie.first { tie.second } else { tie.first }
+  request.tie == tie and request.proposer_id != caller.id and speaks_for(db, caller, other_id)
+}
+
+// Either partner can take their agreement back.
+pub fn is_separation(db: State, caller: Caller, before: Tie?, after: Tie) -> Bool {
+  before == Tie { ..after, kind: :partner }
+    and after.kind is :former_partner
+    and speaks_for_either(db, caller, after)
 }

@@ -3,15 +3,32 @@
 import server/members
 import server/saved_state
 import server/store
+import ./kinship { Family }
+import ./tie { Request, Tie }
 import ./person { Person }
 import ./roles { Role }
 import ./rules
 
 pub type State {
   pub people: store.Table<Text, Person> = store.Table(),  // by their account's id, if they have one
+
+  // Both of these are under `Tie.key`. A request is in a table of its own, so that nothing can take
+  // it for a tie that counts.
+  pub ties: store.Table<Text, Tie> = store.Table(),
+  pub requests: store.Table<Text, Request> = store.Table(),
 }
 
 pub State is store.Tables
+
+pub fn State.family(self) -> Family {
+  claim result.ties == @ties.all().values()
+
+  Family(@ties.all().values())
+}
+
+pub fn State.is_in_family(self, id: Str) -> Bool {
+  @people.get(id) is some(person) and person.standing is not :waiting
+}
 
 pub const database = saved_state.Database<State>.new()
 
@@ -33,7 +50,7 @@ pub State is saved_state.Stored {
   // has `stet prove` show that no mutation can break that rule.
   fn rules(before: State, after: State, edit tx: saved_state.Tx) {
     // A new table won't compile until it's listed here.
-    State { people } = after
+    State { people, ties, requests } = after
     caller = rules.Caller { id: tx.user_id, is_organizer: roles.is_organizer(tx.role) }
 
     may_change_people = people.all_changes(before.people, (id, old_person, new_person) => {
@@ -42,5 +59,45 @@ pub State is saved_state.Stored {
 
     kept_people = tx.keeps_rule("only an organizer lets someone in", may_change_people)
     proved require kept_people
+
+    may_change_requests = requests.all_changes(before.requests, (_, old_request, new_request) => {
+      rules.may_change_request(before, caller, old_request, new_request)
+    })
+
+    kept_requests = tx.keeps_rule("nobody proposes a tie in another's name", may_change_requests)
+    proved require kept_requests
+
+    are_agreed = ties.all_changes(before.ties, (key, old_tie, new_tie) => {
+      tie = new_tie else return false
+      rules.is_agreed(before, caller, key, tie) or rules.is_separation(before, caller, old_tie, tie)
+    })
+
+    kept_agreement = tx.keeps_rule("a tie counts only after both people agree", are_agreed)
+    proved require kept_agreement
+  }
+
+  // These run after every change too, and on all the rows when a new release starts.
+  fn invariants(before: State, after: State, edit checks: saved_state.Checks) {
+    are_well_formed = after.ties.all_changes(before.ties, (key, _, new_tie) => {
+      tie = new_tie else return true
+      key == tie.key()
+        and tie.first != tie.second
+        and after.is_in_family(tie.first)
+        and after.is_in_family(tie.second)
+    })
+
+    checks.guard_rule("a tie joins two people who are in the family", are_well_formed)
+
+    none_dangle = after.people.all_changes(before.people, (id, _, _) => {
+      after.is_in_family(id) or not after.ties.all().values().any(tie => tie.involves(id))
+    })
+
+    checks.guard_rule("someone who has a tie stays in the family", none_dangle)
+
+    has_same_ties = after.ties.all_changes(before.ties, (_, _, _) => false)
+    checks.guard_rule(
+      "nobody is their own ancestor",
+      has_same_ties or not after.family().has_loop(),
+    )
   }
 }

@@ -1,16 +1,29 @@
 // These tests break each rule in `State.rules` on purpose. The mutations never do, so nothing else
 // would notice if a rule were weakened or removed.
+import ./kinship { ties_from }
 import ./person { Profile, Standing }
 
 fn someone(take standing: Standing) -> Person {
   Person { profile: Profile { name: "X" }, standing }
 }
 
-// Olive is the organizer, Ann, Bo and Cy are relatives, and Mal is waiting.
+fn tie_from(text: Str) -> Tie { ties_from(text)[0] }
+
+fn put_tie(edit db: State, text: Str) { db.ties.put(tie_from(text).key(), tie_from(text)) }
+
+fn put_request(edit db: State, text: Str, from_id: Str, proposer_id: Str) {
+  db.requests.put(tie_from(text).key(), Request { tie: tie_from(text), from_id, proposer_id })
+}
+
+// Olive is the organizer, and Mal is waiting. Ann is Bo's parent, Bo is Cy's, and Bo's partner is
+// Di. Di has asked to be Cy's parent, and Cy has asked to be Ann's.
 fn sample_state() -> State {
   var sample = State {}
-  for id in ["olive", "ann", "bo", "cy"] { sample.people.put(id, someone(:relative)) }
+  for id in ["olive", "ann", "bo", "cy", "di"] { sample.people.put(id, someone(:relative)) }
   sample.people.put("mal", someone(:waiting))
+  for text in ["ann>bo", "bo>cy", "bo=di"] { put_tie(edit sample, text) }
+  put_request(edit sample, "di+cy", "di", "di")
+  put_request(edit sample, "cy>ann", "cy", "cy")
   sample
 }
 
@@ -30,4 +43,34 @@ test "only an organizer lets someone in" {
   expect not is_allowed(each("mal", "ann"), db => db.people.put("mal", someone(:relative)))
   expect not is_allowed("ann", db => db.people.put("bo", someone(:waiting)))
   expect not is_allowed("ann", db => db.people.remove(each("ann", "bo")))
+}
+
+test "nobody proposes a tie in another's name" {
+  expect is_allowed("ann", db => put_request(edit db, "ann>di", "ann", "ann"))
+  expect not is_allowed(each("ann", "olive"), db => put_request(edit db, "ann>di", "di", "di"))
+  expect not is_allowed("ann", db => put_request(edit db, "ann>di", "di", "ann"))
+  expect not is_allowed("ann", db => put_request(edit db, "olive>di", "ann", "ann"))
+  expect not is_allowed("mal", db => put_request(edit db, "ann>mal", "mal", "mal"))
+  expect not is_allowed("ann", db => db.requests.remove(tie_from("di+cy").key()))
+}
+
+test "a tie counts only after both people agree" {
+  expect is_allowed("cy", db => put_tie(edit db, "di+cy"))
+  expect not is_allowed(each("di", "ann", "olive"), db => put_tie(edit db, "di+cy"))
+  expect not is_allowed("cy", db => put_tie(edit db, each("di>cy", "cy+di", "di=cy", "olive>cy")))
+}
+
+test "either partner can separate, but a parent's tie doesn't end that way" {
+  expect is_allowed(each("bo", "di"), db => put_tie(edit db, "bo/di"))
+  expect not is_allowed(each("cy", "olive"), db => put_tie(edit db, "bo/di"))
+  expect not is_allowed("bo", db => put_tie(edit db, "bo/cy"))
+}
+
+test "nobody becomes their own ancestor, even if both agree" {
+  expect not is_allowed("ann", db => put_tie(edit db, "cy>ann"))
+}
+
+test "someone who has a tie stays in the family" {
+  expect is_allowed("olive", db => db.people.remove("mal"))
+  expect not is_allowed("olive", db => db.people.remove("ann"))
 }

@@ -12,3 +12,12 @@ pub fn Tie.involves(self, id: Str) -> Bool { @first == id or @second == id }
 pub fn Tie.other_end(self, id: Str) -> Str {
   if @first == id { @second } else { @first }
 }
+
+// Two people have one key, whichever is named first. So they have at most one tie and one request.
+pub fn Tie.key(self) -> Text { "{min(@first, @second)} {max(@first, @second)}" }
+
+// A tie that has been agreed to for one of its people, `from_id`, by the account `proposer_id`.
+pub data Request { tie: Tie, from_id: Text, proposer_id: Text }
+
+// The person whose answer it waits for.
+pub fn Request.asked_id(self) -> Str { @tie.other_end(@from_id) }

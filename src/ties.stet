@@ -1,0 +1,136 @@
+// Proposing a tie, answering a proposal, and separating.
+import calls { Seen }
+import server/backend { User }
+import ./access { Viewer }
+import ./person { Named }
+import ./state { State }
+import ./tie { Kind, Request, Tie }
+
+// What the other person is to the one who proposes.
+pub type Relation = parent | adoptive_parent | child | adopted_child | partner
+
+pub data ShownTie { key key: Text, first: Named, second: Named, kind: Kind }
+
+pub data ShownRequest {
+  key key: Text,
+  tie: ShownTie,
+  proposer: Named,
+  asked: Named,
+  may_confirm: Bool,
+}
+
+pub data MyTies { ties: List<ShownTie>, requests: List<ShownRequest> }
+
+pub fn show(db: State, viewer: Viewer, tie: Tie) -> ShownTie {
+  ShownTie {
+    key: tie.key(),
+    first: access.person(db, viewer, tie.first),
+    second: access.person(db, viewer, tie.second),
+    kind: tie.kind,
+  }
+}
+
+export query mine(user: User, db: State) -> MyTies {
+  viewer = access.viewer_for(db, user)
+  MyTies {
+    ties: access.own_ties(db, viewer).map(tie => show(db, viewer, tie)),
+    requests: access.own_requests(db, viewer).map(request => ShownRequest {
+      key: request.tie.key(),
+      tie: show(db, viewer, request.tie),
+      proposer: access.person(db, viewer, request.proposer_id),
+      asked: access.person(db, viewer, request.asked_id()),
+      may_confirm: access.may_confirm(db, viewer, request),
+    }),
+  }
+}
+
+fn tie_for(from_id: Str, relation: Relation, other_id: Str) -> Tie {
+  kind: Kind = match relation {
+    :parent | :child => :birth_parent
+    :adoptive_parent | :adopted_child => :adoptive_parent
+    :partner => :partner
+  }
+
+  if relation is :parent | :adoptive_parent {
+    Tie { first: other_id, second: from_id, kind }
+  } else {
+    Tie { first: from_id, second: other_id, kind }
+  }
+}
+
+// This is asked again at the confirmation, since other ties may have been made meanwhile.
+fn check_possible(db: State, viewer: Viewer, tie: Tie) {
+  (first, second) = (access.person(db, viewer, tie.first), access.person(db, viewer, tie.second))
+  if tie.first == tie.second { fail calls.invalid("A tie takes two different people.") }
+  if tie.is_parental() and db.family().whole_line(tie.first).has(tie.second) {
+    fail calls.invalid(
+      "{second.name} is already an ancestor of {first.name}, and nobody can be their own ancestor."
+    )
+  }
+
+  if db.ties.get(tie.key()) is some(existing)
+      and not (existing.kind is :former_partner and tie.kind is :partner) {
+    fail calls.invalid(
+      "{first.name} and {second.name} already have a tie. If it's wrong, ask an organizer to remove it."
+    )
+  }
+}
+
+export mutation propose(
+  user: User,
+  edit db: State,
+  from_id: Text,
+  relation: Relation,
+  other_id: Text,
+) {
+  viewer = access.viewer_for(db, user)
+  if not access.speaks_for(db, viewer, from_id) {
+    fail calls.forbidden("You can't propose a tie on that person's behalf.")
+  }
+
+  tie = tie_for(from_id, relation, other_id)
+  check_possible(db, viewer, tie)
+  if db.requests.has(tie.key()) {
+    fail calls.invalid(
+      "There's already a request between them, which has to be answered or withdrawn first."
+    )
+  }
+
+  db.requests.insert(tie.key(), Request { tie, from_id, proposer_id: viewer.id })
+}
+
+// `seen` is the tie that was on their screen, so a request that has been swapped for another since
+// can't be confirmed unread.
+export mutation confirm(user: User, edit db: State, seen: Seen<ShownTie>) {
+  (viewer, key) = (access.viewer_for(db, user), seen.value.key)
+  request = access.own_request(db, viewer, key)
+  seen.check_unchanged(show(db, viewer, request.tie))
+  if not access.may_confirm(db, viewer, request) {
+    fail calls.forbidden("A tie takes two to agree, so the other side has to confirm this one.")
+  }
+
+  check_possible(db, viewer, request.tie)
+  db.ties.put(key, request.tie)
+  db.requests.remove(key)
+}
+
+// Declines a request, or withdraws one.
+export mutation dismiss(user: User, edit db: State, seen: Seen<ShownTie>) {
+  (viewer, key) = (access.viewer_for(db, user), seen.value.key)
+  seen.check_unchanged(show(db, viewer, access.own_request(db, viewer, key).tie))
+  db.requests.remove(key)
+}
+
+export mutation separate(user: User, edit db: State, seen: Seen<ShownTie>) {
+  (viewer, key) = (access.viewer_for(db, user), seen.value.key)
+  tie = access.own_tie(db, viewer, key)
+  seen.check_unchanged(show(db, viewer, tie))
+  if tie.kind is not :partner { fail calls.invalid("Only partners can separate.") }
+  db.ties.put(key, Tie { ..tie, kind: :former_partner })
+}
+
+pub fn drop_requests(edit db: State, is_void: fn(Request) -> Bool) {
+  for key in db.requests.all().keys() {
+    if db.requests.get(key) is some(request) and is_void(request) { db.requests.remove(key) }
+  }
+}

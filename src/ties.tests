@@ -1,0 +1,128 @@
+import tasks
+import server/scenarios { kill, start }
+import ./account { joined }
+import ./main { play }
+import ./membership { Actor, as_actor, invited, organizer, relative }
+
+with scenarios
+
+// Has `one` say what `other` is to them, and returns the tie for `other` to answer.
+pub fn proposed(one: Actor, relation: Relation, other: Actor) -> Seen<ShownTie> {
+  one.client.send(Server.ties.propose(one.id, relation, other.id))
+  key = tie_for(one.id, relation, other.id).key()
+  Seen.of(
+    (one.client.send(Server.ties.mine()).requests.first_where(it => it.key == key) else never).tie
+  )
+}
+
+pub fn agree(one: Actor, relation: Relation, other: Actor) {
+  other.client.send(Server.ties.confirm(proposed(one, relation, other)))
+}
+
+pub fn ties_of(actor: Actor) -> List<ShownTie> { actor.client.send(Server.ties.mine()).ties }
+
+fn request_count(actor: Actor) -> Int { actor.client.send(Server.ties.mine()).requests.size }
+
+test "only the other person can confirm a tie" {
+  play(() => {
+    (ann, bo, cy) = (relative("Ann"), relative("Bo"), relative("Cy"))
+    confirming = Server.ties.confirm(proposed(ann, :adoptive_parent, bo))
+    expect ann.client.send(confirming) fails e and e.message.contains("takes two to agree")
+    for outsider in [cy, organizer()] {
+      expect outsider.client.send(confirming) fails e and e.kind is :not_found
+    }
+
+    expect ties_of(ann).is_empty()
+    bo.client.send(confirming)
+    expect ties_of(ann).map(tie => (tie.first.id, tie.second.id, tie.kind))
+      == [(bo.id, ann.id, :adoptive_parent)]
+    expect request_count(bo) == 0
+  })
+}
+
+test "a proposal that makes no sense is refused, with the reason" {
+  play(() => {
+    (ann, bo, cy, mal) = (relative("Ann"), relative("Bo"), relative("Cy"), as_actor(joined("Mal")))
+    agree(ann, :child, bo)
+    agree(bo, :adopted_child, cy)
+    expect proposed(ann, :parent, ann) fails e and e.message.contains("two different people")
+    expect proposed(ann, :partner, bo) fails e and e.message.contains("already have a tie")
+    expect proposed(ann, :child, mal) fails e and e.message == "That person isn't in the family."
+    expect proposed(cy, :child, ann) fails e
+      and e.message == "Ann is already an ancestor of Cy, and nobody can be their own ancestor."
+    expect ann.client.send(Server.ties.propose(cy.id, :partner, ann.id)) fails e
+      and e.kind is :forbidden
+
+    _ = proposed(ann, :adopted_child, cy)
+    expect proposed(cy, :adoptive_parent, ann) fails e and e.message.contains("already a request")
+  })
+}
+
+test "of three ties that would make a loop, confirmed at once, exactly two count" {
+  play(() => {
+    ring = [relative("Ann"), relative("Bo"), relative("Cy")]
+    asked = [0, 1, 2].map(i => Server.ties.confirm(proposed(ring[(i + 1) % 3], :child, ring[i])))
+    simulate(only: [], () => {
+      replies = tasks.map_index(3, i => ring[i].client.post_call(asked[i]))
+      expect replies.count(reply => reply.status() == 200) == 2
+      expect replies.count(reply => reply.contains("their own ancestor")) == 1
+    })
+  })
+}
+
+test "a request that was withdrawn, or swapped for another, can't be confirmed unread" {
+  play(() => {
+    (ann, bo) = (relative("Ann"), relative("Bo"))
+    seen = proposed(ann, :partner, bo)
+    ann.client.send(Server.ties.dismiss(seen))
+    expect bo.client.send(Server.ties.confirm(seen)) fails e
+      and e.message == "That request has been answered or withdrawn."
+    _ = proposed(ann, :parent, bo)
+    expect bo.client.send(Server.ties.confirm(seen)) fails e and e.code == "changed_elsewhere"
+  })
+}
+
+test "one partner can separate, but it takes both to get back together" {
+  play(() => {
+    (ann, bo, cy) = (relative("Ann"), relative("Bo"), relative("Cy"))
+    agree(ann, :partner, bo)
+    separating = Server.ties.separate(Seen.of(ties_of(ann)[0]))
+    expect cy.client.send(separating) fails e and e.kind is :not_found
+    bo.client.send(separating)
+
+    again = proposed(bo, :partner, ann)
+    expect ties_of(ann).map(tie => tie.kind) == [:former_partner]
+    ann.client.send(Server.ties.confirm(again))
+    expect ties_of(ann).map(tie => tie.kind) == [:partner]
+
+    agree(cy, :parent, ann)
+    expect cy.client.send(Server.ties.separate(Seen.of(ties_of(cy)[0]))) fails e
+      and e.message == "Only partners can separate."
+  })
+}
+
+test "requests go with an account that's disabled, or an invitation that's withdrawn" {
+  play(() => {
+    (ann, bo, typo_id, office) =
+      (relative("Ann"), relative("Bo"), invited("typo"), organizer().client)
+    _ = proposed(bo, :parent, ann)
+    ann.client.send(Server.ties.propose(ann.id, :child, typo_id))
+    office.send(Server.membership.set_disabled(bo.id, true))
+    expect request_count(ann) == 1
+    office.send(Server.membership.withdraw(typo_id))
+    expect request_count(ann) == 0
+  })
+}
+
+test "a confirmation is saved once, even if the server crashes or its disk fails" {
+  play(() => {
+    (ann, bo) = (relative("Ann"), relative("Bo"))
+    confirming = Server.ties.confirm(proposed(ann, :parent, bo))
+    same_call = bo.client.with_header("idempotency-key", "first-try")
+    _ = simulate(() => same_call.post_call(confirming))
+    same_call.send(confirming)
+    kill()
+    start([])
+    expect ties_of(ann).size == 1 and request_count(ann) == 0
+  })
+}
