@@ -2,7 +2,7 @@
 import calls
 import text_search
 import server/backend { User }
-import ./person { Named }
+import ./person { Named, Person }
 import ./roles
 import ./tie { Request, Tie }
 import ./state { State }
@@ -26,7 +26,12 @@ pub fn viewer_for(db: State, user: User) -> Viewer {
 
 pub fn person(db: State, _viewer: Viewer, id: Str) -> Named {
   if db.people.get(id) is some(found) and found.standing is not :waiting {
-    return Named { id, name: found.profile.name, caption: found.profile.caption }
+    return Named {
+      id,
+      name: found.profile.name,
+      caption: found.profile.caption,
+      is_remembered: found.standing is :remembered(_),
+    }
   }
 
   fail calls.not_found("That person isn't in the family.")
@@ -38,7 +43,22 @@ pub fn everyone(db: State, viewer: Viewer) -> List<Named> {
   ids.map(id => person(db, viewer, id)).sorted_by(named => text_search.fold(named.name))
 }
 
-pub fn speaks_for(_db: State, viewer: Viewer, id: Str) -> Bool { id == viewer.id }
+// Whether the viewer may agree to a tie for this person, and edit their name.
+pub fn speaks_for(db: State, viewer: Viewer, id: Str) -> Bool {
+  // Nobody, not even an organizer, speaks for someone else who has an account.
+  claim if db.people.row(id)?.standing == :relative { result == (id == viewer.id) }
+
+  match db.people.get(id)?.standing {
+    some(:relative) => id == viewer.id
+    some(:remembered(keeper_id)) => keeper_id == viewer.id or viewer.is_organizer
+    some(:waiting) | none => false
+  }
+}
+
+pub fn person_to_edit(db: State, viewer: Viewer, id: Str) -> Person {
+  if db.people.get(id) is some(found) and speaks_for(db, viewer, id) { return found }
+  fail calls.forbidden("You don't speak for that person.")
+}
 
 // ## Ties and requests
 

@@ -70,7 +70,8 @@ table status_of(
 }
 
 fn account_holder(db: State, id: Str) -> Person {
-  db.people.get(id) else fail calls.not_found("There's no such account.")
+  if db.people.get(id) is some(person) and person.standing is not :remembered(_) { return person }
+  fail calls.not_found("There's no such account.")
 }
 
 export mutation let_in(_: Staff, edit db: State, id: Text) {
@@ -92,12 +93,14 @@ data Invitation { name: Name, email: Text }
 Invitation is backend.Change {
   fn save(self, staff: Staff, edit db: State, edit tx: Tx) {
     member = password_reset.invite(edit tx, @email, members.as_staff(staff), database)
-    db.people.put(member.id, new_relative(@name))
+    was_invited = db.people.update(member.id, person => { person.profile.name = @name })
+    if not was_invited { db.people.insert(member.id, new_relative(@name)) }
   }
 }
 
 // Removes someone who hasn't accepted, which ends their link and frees their address.
 export mutation withdraw(staff: Staff, edit db: State, edit tx: Tx, id: Text) {
+  _ = account_holder(db, id)
   members.withdraw_invitation(edit tx, id, members.as_staff(staff), database)
   db.people.remove(id)
   ties.drop_requests(edit db, request => request.tie.involves(id))
@@ -106,6 +109,11 @@ export mutation withdraw(staff: Staff, edit db: State, edit tx: Tx, id: Text) {
 export mutation set_role(staff: Staff, edit db: State, edit tx: Tx, id: Text, role: Role) {
   if account_holder(db, id).standing is :waiting { fail calls.invalid("Let them in first.") }
   members.set_role(edit tx, id, role.rank(), members.as_staff(staff), database)
+
+  // What they proposed for others may have rested on their role.
+  if role is :member {
+    ties.drop_requests(edit db, it => it.proposer_id == id and it.from_id != id)
+  }
 }
 
 // They're signed out and can't sign in, and what they've proposed is withdrawn.

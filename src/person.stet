@@ -9,9 +9,11 @@ pub type Caption = Text where it.char_count() <= 40, "Keep the caption to 40 cha
 // What every relative may see of someone. Families reuse names, and a caption tells them apart.
 pub data Profile { name: Name, caption: Caption = "" }
 
-pub type Standing = waiting | relative
+// Someone who is remembered has died, and has no account. Their keeper is the relative who added
+// them.
+pub type Standing = waiting | relative | remembered(keeper_id: Text)
 
 pub data Person { profile: Profile, standing: Standing, is_disabled: Bool = false }
 
 // Someone as the page shows them.
-pub data Named { key id: Text, name: Text, caption: Text }
+pub data Named { key id: Text, name: Text, caption: Text, is_remembered: Bool }

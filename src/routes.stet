@@ -5,6 +5,7 @@ import ./account
 import ./account_mail
 import ./directory
 import ./membership
+import ./people
 import ./reset
 import ./state { database }
 import ./ties
@@ -20,6 +21,7 @@ pub fn add(edit router: backend.Router) {
   account.add_routes(edit router)
   directory.add_routes(edit router)
   membership.add_routes(edit router)
+  people.add_routes(edit router)
   reset.add_routes(edit router)
   ties.add_routes(edit router)
   backend.add_sign_out(edit router, database)

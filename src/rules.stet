@@ -6,15 +6,34 @@ import ./tie { Request, Tie }
 
 pub data Caller { id: Text, is_organizer: Bool }
 
-pub fn may_change_person(caller: Caller, id: Str, before: Person?, after: Person?) -> Bool {
-  if caller.is_organizer { return true }
-  standing = after?.standing else return false
-  id == caller.id and standing == (before?.standing else :waiting)
-}
-
 // Whether the caller's word counts as this person's.
 fn speaks_for(db: State, caller: Caller, id: Str) -> Bool {
-  id == caller.id and db.people.get(id)?.standing == :relative
+  if db.people.get(caller.id)?.standing != :relative { return false }
+  if db.people.get(id)?.standing is some(:remembered(keeper_id)) {
+    return keeper_id == caller.id or caller.is_organizer
+  }
+
+  id == caller.id
+}
+
+pub fn may_change_person(
+  db: State,
+  caller: Caller,
+  id: Str,
+  before: Person?,
+  after: Person?,
+) -> Bool {
+  match (before?.standing, after?.standing) {
+    (none, some(:waiting)) => id == caller.id
+    (none, some(:remembered(keeper_id))) =>
+      keeper_id == caller.id and speaks_for(db, caller, caller.id)
+    (none | some(:waiting), some(:relative)) => caller.is_organizer
+    (some(:remembered(_)), none) => speaks_for(db, caller, id)
+    (_, none) => caller.is_organizer
+
+    // No other change of standing is allowed, or an organizer could come to speak for the living.
+    (was, now) => was == now and (caller.is_organizer or speaks_for(db, caller, id))
+  }
 }
 
 fn speaks_for_either(db: State, caller: Caller, tie: Tie) -> Bool {

@@ -54,10 +54,13 @@ pub State is saved_state.Stored {
     caller = rules.Caller { id: tx.user_id, is_organizer: roles.is_organizer(tx.role) }
 
     may_change_people = people.all_changes(before.people, (id, old_person, new_person) => {
-      rules.may_change_person(caller, id, old_person, new_person)
+      rules.may_change_person(before, caller, id, old_person, new_person)
     })
 
-    kept_people = tx.keeps_rule("only an organizer lets someone in", may_change_people)
+    kept_people = tx.keeps_rule(
+      "only an organizer lets someone in or changes another person",
+      may_change_people,
+    )
     proved require kept_people
 
     may_change_requests = requests.all_changes(before.requests, (_, old_request, new_request) => {

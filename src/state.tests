@@ -16,11 +16,14 @@ fn put_request(edit db: State, text: Str, from_id: Str, proposer_id: Str) {
 }
 
 // Olive is the organizer, and Mal is waiting. Ann is Bo's parent, Bo is Cy's, and Bo's partner is
-// Di. Di has asked to be Cy's parent, and Cy has asked to be Ann's.
+// Di. Di has asked to be Cy's parent, and Cy has asked to be Ann's. Ann added Rose in
+// memory, and has asked to be her child.
 fn sample_state() -> State {
   var sample = State {}
   for id in ["olive", "ann", "bo", "cy", "di"] { sample.people.put(id, someone(:relative)) }
   sample.people.put("mal", someone(:waiting))
+  sample.people.put("rose", someone(:remembered("ann")))
+  put_request(edit sample, "rose>ann", "ann", "ann")
   for text in ["ann>bo", "bo>cy", "bo=di"] { put_tie(edit sample, text) }
   put_request(edit sample, "di+cy", "di", "di")
   put_request(edit sample, "cy>ann", "cy", "cy")
@@ -73,4 +76,20 @@ test "nobody becomes their own ancestor, even if both agree" {
 test "someone who has a tie stays in the family" {
   expect is_allowed("olive", db => db.people.remove("mal"))
   expect not is_allowed("olive", db => db.people.remove("ann"))
+}
+
+test "a keeper and the organizers speak for someone in memory, but never for both sides" {
+  for id in ["ann", "olive", "bo"] {
+    expect is_allowed(id, db => put_request(edit db, "rose>di", "rose", id)) == (id != "bo")
+  }
+
+  expect is_allowed("olive", db => put_tie(edit db, "rose>ann"))
+  expect not is_allowed(each("ann", "bo"), db => put_tie(edit db, "rose>ann"))
+}
+
+test "nobody makes themselves the keeper of a living relative, or of another's" {
+  expect is_allowed("bo", db => db.people.put("sid", someone(:remembered("bo"))))
+  expect not is_allowed("mal", db => db.people.put("sid", someone(:remembered("mal"))))
+  expect not is_allowed("bo", db => db.people.put("rose", someone(:remembered("bo"))))
+  expect not is_allowed("olive", db => db.people.put("di", someone(:remembered("olive"))))
 }

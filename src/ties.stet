@@ -16,6 +16,7 @@ pub data ShownRequest {
   tie: ShownTie,
   proposer: Named,
   asked: Named,
+  waiting_for: Text,
   may_confirm: Bool,
 }
 
@@ -39,9 +40,20 @@ export query mine(user: User, db: State) -> MyTies {
       tie: show(db, viewer, request.tie),
       proposer: access.person(db, viewer, request.proposer_id),
       asked: access.person(db, viewer, request.asked_id()),
+      waiting_for: waiting_for(db, viewer, request),
       may_confirm: access.may_confirm(db, viewer, request),
     }),
   }
+}
+
+// Says who can confirm a request. That's never the one who made it.
+fn waiting_for(db: State, viewer: Viewer, request: Request) -> Text {
+  asked = access.person(db, viewer, request.asked_id())
+  some(:remembered(keeper_id)) = db.people.get(asked.id)?.standing else return asked.name
+  is_own = viewer.is_organizer and request.proposer_id == viewer.id
+  organizer = if is_own { "another organizer" } else { "an organizer" }
+  if keeper_id == request.proposer_id { return "{organizer} to answer for {asked.name}" }
+  "{access.person(db, viewer, keeper_id).name} or {organizer} to answer for {asked.name}"
 }
 
 fn tie_for(from_id: Str, relation: Relation, other_id: Str) -> Tie {
@@ -96,7 +108,9 @@ export mutation propose(
     )
   }
 
-  db.requests.insert(tie.key(), Request { tie, from_id, proposer_id: viewer.id })
+  // If the proposer is the other person, the answer that's missing is the remembered one's.
+  agreed_for = if other_id == viewer.id { other_id } else { from_id }
+  db.requests.insert(tie.key(), Request { tie, from_id: agreed_for, proposer_id: viewer.id })
 }
 
 // `seen` is the tie that was on their screen, so a request that has been swapped for another since
