@@ -16,6 +16,10 @@
 .inline-form { display: flex; flex-wrap: wrap; align-items: end; gap: 0.75rem }
 .inline-form > div { flex: 1 1 14rem }
 
+.avatar.remembered { display: inline-grid; place-items: center; background: var(--muted); color: var(--muted-foreground) }
+.count { min-width: 1.3em; padding-inline: 0.3em; border-radius: 1em; background: var(--primary); color: var(--primary-foreground); font-size: 0.75rem; line-height: 1.3rem; text-align: center }
+.to-answer { border-color: var(--primary); background: color-mix(in oklab, var(--primary) 6%, var(--card)) }
+
 /* A page that has only one thing to say. */
 .notice { max-width: 34rem; margin: 18vh auto 0; padding: 1rem; text-align: center; align-items: center; justify-items: center }
 .notice > svg { width: 3rem; height: 3rem; color: var(--primary-text) }

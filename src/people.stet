@@ -16,10 +16,6 @@ export query spoken_for(user: User, db: State) -> List<Named> {
   access.everyone(db, viewer).filter(named => access.speaks_for(db, viewer, named.id))
 }
 
-export query profile(user: User, db: State, id: Text) -> Profile {
-  access.person_to_edit(db, access.viewer_for(db, user), id).profile
-}
-
 export mutation update(user: User, edit db: State, id: Text, change: Edit<Profile>) -> Profile {
   var saved = access.person_to_edit(db, access.viewer_for(db, user), id)
   saved.profile = change.over(saved.profile)

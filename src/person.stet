@@ -16,4 +16,4 @@ pub type Standing = waiting | relative | remembered(keeper_id: Text)
 pub data Person { profile: Profile, standing: Standing, is_disabled: Bool = false }
 
 // Someone as the page shows them.
-pub data Named { key id: Text, name: Text, caption: Text, is_remembered: Bool }
+pub data Named { key id: Text, name: Name, caption: Caption, is_remembered: Bool }

@@ -1,5 +1,6 @@
 import tasks
-import server/scenarios { kill, start }
+import test_tabs { css }
+import server/scenarios { becomes_true, kill, start, wait }
 import ./account { joined }
 import ./main { play }
 import ./membership { Actor, as_actor, invited, organizer, relative }
@@ -124,5 +125,80 @@ test "a confirmation is saved once, even if the server crashes or its disk fails
     kill()
     start([])
     expect ties_of(ann).size == 1 and request_count(ann) == 0
+  })
+}
+
+// ## Through the page
+
+test "a tie is proposed on one screen, and confirmed on another" with test_tabs {
+  play(() => {
+    both = [relative("Ann"), relative("Bo")]
+    (ann, bo) = (both[0].client.open_tab("/ties"), both[1].client.open_tab("/ties"))
+    ann.type("This person", "Bo")
+    ann.type("is your", "adopted_child")
+    ann.click("Propose")
+    expect ann.texts(css(".waiting .sentence")) == ["Bo is your adopted child"]
+    expect ann.is_visible("Waiting for Bo") and ann.count(css(".confirmed li")) == 0
+
+    expect becomes_true(15s, () => bo.texts(css("nav .count")) == ["1"])
+    bo.click("Confirm: Ann is your adoptive parent")
+    expect bo.texts(css(".confirmed .sentence")) == ["Ann is your adoptive parent"]
+    expect bo.count(css("nav .count")) == 0
+    expect becomes_true(
+      15s,
+      () => ann.texts(css(".confirmed .sentence")) == ["Bo is your adopted child"],
+    )
+  })
+}
+
+test "a proposal is made once, whatever the network does, and can be declined" with test_tabs {
+  play(() => {
+    (ann, bo) = (relative("Ann"), relative("Bo"))
+    tab = ann.client.open_tab("/ties")
+    tab.type("This person", "Bo")
+    tab.type("is your", "parent")
+    tab.set_network(each(:lost_request(1), :lost_reply(1), :repeat(5s)))
+    tab.click("Propose")
+    wait(45s)
+    expect request_count(ann) == 1 and not tab.has_text(css("body"), "already a request")
+    bo.client.open_tab("/ties").click("Decline: Ann is your child")
+    expect request_count(ann) == 0 and ties_of(ann).is_empty()
+  })
+}
+
+test "a separation is asked about first" with test_tabs {
+  play(() => {
+    (ann, bo) = (relative("Ann"), relative("Bo"))
+    agree(ann, :partner, bo)
+    tab = bo.client.open_tab("/ties")
+    tab.click("Record a separation of Ann and Bo")
+    tab.click("Cancel")
+    expect tab.texts(css(".sentence")) == ["You and Ann are partners"]
+    tab.click("Record a separation of Ann and Bo")
+    tab.click("Record it")
+    expect tab.texts(css(".sentence")) == ["You and Ann have separated"]
+  })
+}
+
+test "a relative adds someone in memory, corrects the name, and proposes for them" with test_tabs {
+  play(() => {
+    (ann, bo) = (relative("Ann"), relative("Bo"))
+    tab = ann.client.open_tab("/ties")
+    tab.click("Add someone in memory")
+    tab.type("Their name", "Rosa")
+    tab.click("Save")
+    tab.click("Edit Rosa")
+    tab.type("Their name", "Rose")
+    tab.click("Save")
+
+    tab.type("Whose tie is it?", "Rose")
+    tab.type("This person", "Bo")
+    tab.type("is Rose's", "child")
+    tab.click("Propose")
+    bo.client.open_tab("/ties").click("Confirm: Rose is your parent")
+    expect becomes_true(
+      15s,
+      () => tab.texts(css(".confirmed .sentence")) == ["Rose is Bo's parent"],
+    )
   })
 }

@@ -7,6 +7,7 @@ import ./directory_screen
 import ./membership_screen
 import ./reset_screens
 import ./sign_in { Welcome }
+import ./ties_screen
 import ../../src/account
 
 // This takes a screen's place if there's no such address, or if a query that the screen awaits is

@@ -6,6 +6,7 @@ import widgets/dialog
 import widgets/menus
 import widgets/toasts
 import ../../src/account
+import ../../src/ties
 import ./sign_in { SignInAgain }
 
 // Goes around every screen, including the sign-in form.
@@ -31,12 +32,21 @@ pub view Plain(children: view()) in Layout { <main class="flow narrow">children(
 // Goes around the screens that need an account.
 pub view Shell(children: view()) in Layout {
   live me = await Server.account.me()
+  live mine = Server.ties.mine()
+  live to_answer = @mine?.requests.count(request => request.may_confirm) else 0
 
   <div class="shell">
     <header>
       <a class="brand" href="/"><Icon name={icons.tree_deciduous}/>"Family Circle"</a>
       <nav aria-label="Main">
         <NavLink section="" href="/"><Icon name={icons.book_user}/>"Directory"</NavLink>
+        <NavLink section="ties" href="/ties">
+          <Icon name={icons.heart_handshake}/>
+          "Ties"
+          if @to_answer > 0 {
+            <span class="count" title="Waiting for your answer">"{@to_answer}"</span>
+          }
+        </NavLink>
         if @me.is_organizer {
           <NavLink section="organize" href="/organize">
             <Icon name={icons.clipboard_list}/>
