@@ -2,10 +2,14 @@
 import calls
 import text_search
 import server/backend { User }
+import server/private_rows
+import ./audience { may_see }
+import ./card { Card, Detail }
+import ./kinship { Family }
 import ./person { Named, Person }
 import ./roles
 import ./tie { Request, Tie }
-import ./state { State }
+import ./state { Sharing, State }
 
 // A caller who has been let in. Only this module can make one, so a query can't ask as someone
 // else.
@@ -90,4 +94,46 @@ pub fn own_request(db: State, viewer: Viewer, key: Str) -> Request {
 
 pub fn may_confirm(db: State, viewer: Viewer, request: Request) -> Bool {
   request.proposer_id != viewer.id and speaks_for(db, viewer, request.asked_id())
+}
+
+// ## Contact details, circles and blocks
+
+spec fn saved_sharing(db: State, id: Str) -> Sharing {
+  if db.sharing.row(id) is some(stored) and stored.read(private_rows.read_as(id)) is some(saved) {
+    saved
+  } else {
+    Sharing {}
+  }
+}
+
+pub fn own_sharing(db: State, viewer: Viewer) -> Sharing {
+  claim result == saved_sharing(db, viewer.id)
+
+  stored = db.sharing.get(viewer.id) else return Sharing {}
+  stored.read(private_rows.read_as(viewer.id)) else Sharing {}
+}
+
+spec fn is_shared(db: State, owner_id: Str, viewer: Viewer, detail: Detail) -> Bool {
+  db.people.row(owner_id)?.is_disabled == false
+    and may_see(
+      db.ties.all().values(),
+      owner_id,
+      saved_sharing(db, owner_id).audience,
+      viewer.id,
+      detail,
+    )
+}
+
+// Someone's details, with only what they share with the viewer. Being an organizer doesn't help.
+pub fn card_of(db: State, viewer: Viewer, family: Family, owner_id: Str) -> Card {
+  proved require family.ties == db.ties.all().values()
+  spec card = saved_sharing(db, owner_id).card
+  claim result.email == if is_shared(db, owner_id, viewer, :email) { card.email } else { "" }
+  claim result.phone == if is_shared(db, owner_id, viewer, :phone) { card.phone } else { "" }
+  claim result.address == if is_shared(db, owner_id, viewer, :address) { card.address } else { "" }
+
+  if db.people.get(owner_id)?.is_disabled != false { return Card {} }
+  stored = db.sharing.get(owner_id) else return Card {}
+  saved = stored.read(private_rows.read_as(owner_id)) else return Card {}
+  saved.audience.card_for(family, owner_id, saved.card, viewer.id)
 }

@@ -1,19 +1,17 @@
 // Each relative's personal directory.
 import server/backend { User }
 import ./access
+import ./card { Card }
 import ./state { State }
 
-pub data Entry { key id: Text, name: Text }
+pub data Entry { key id: Text, name: Text, card: Card }
 
 export query list(user: User, db: State) -> List<Entry> {
   viewer = access.viewer_for(db, user)
-  var entries = List<Entry>()
-  for row in db.people.all() {
-    person = row.value()
-    if row.key() != viewer.id and person.standing is not :waiting {
-      entries.push(Entry { id: row.key(), name: person.profile.name })
-    }
-  }
-
-  entries
+  family = db.family()
+  access.everyone(db, viewer).filter(person => person.id != viewer.id).map(person => Entry {
+    id: person.id,
+    name: person.name,
+    card: access.card_of(db, viewer, family, person.id),
+  })
 }

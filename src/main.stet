@@ -10,10 +10,17 @@ import server/compression
 import server/config
 import server/earlier_pages
 import server/http
+import server/private_rows
 import server/saved_state
+import ./access
+import ./audience_laws  // so that a release proves them
 import ./membership
 import ./routes
 import ./state { database }
+
+// Only these two can look inside someone's details, circles and blocks, and each has a claim about
+// what it gives out.
+claim never uses private_rows.read_as except [access.own_sharing, access.card_of]
 
 fn main() {
   system.private_file_modes()  // so that this machine's other users can't read what it saves

@@ -7,6 +7,7 @@ import ./directory
 import ./membership
 import ./people
 import ./reset
+import ./sharing
 import ./state { database }
 import ./ties
 
@@ -23,6 +24,7 @@ pub fn add(edit router: backend.Router) {
   membership.add_routes(edit router)
   people.add_routes(edit router)
   reset.add_routes(edit router)
+  sharing.add_routes(edit router)
   ties.add_routes(edit router)
   backend.add_sign_out(edit router, database)
   router.background(() => account_mail.send_codes(database))

@@ -1,13 +1,18 @@
 // What the server saves. Rows are held in memory, and each change is synced to a log on disk before
 // the reply is sent.
 import server/members
+import server/private_rows { Private }
 import server/saved_state
 import server/store
+import ./audience { Audience }
+import ./card { Card }
 import ./kinship { Family }
 import ./tie { Request, Tie }
 import ./person { Person }
 import ./roles { Role }
 import ./rules
+
+pub data Sharing { card: Card = Card {}, audience: Audience = Audience {} }
 
 pub type State {
   pub people: store.Table<Text, Person> = store.Table(),  // by their account's id, if they have one
@@ -16,6 +21,9 @@ pub type State {
   // it for a tie that counts.
   pub ties: store.Table<Text, Tie> = store.Table(),
   pub requests: store.Table<Text, Request> = store.Table(),
+
+  // By their owner's id. Only access.stet can look inside these.
+  pub sharing: store.Table<Text, Private<Sharing>> = store.Table(),
 }
 
 pub State is store.Tables
@@ -50,7 +58,7 @@ pub State is saved_state.Stored {
   // has `stet prove` show that no mutation can break that rule.
   fn rules(before: State, after: State, edit tx: saved_state.Tx) {
     // A new table won't compile until it's listed here.
-    State { people, ties, requests } = after
+    State { people, ties, requests, sharing } = after
     caller = rules.Caller { id: tx.user_id, is_organizer: roles.is_organizer(tx.role) }
 
     may_change_people = people.all_changes(before.people, (id, old_person, new_person) => {
@@ -77,6 +85,14 @@ pub State is saved_state.Stored {
 
     kept_agreement = tx.keeps_rule("a tie counts only after both people agree", are_agreed)
     proved require kept_agreement
+
+    is_own_sharing = sharing.all_changes(before.sharing, (id, _, row) => {
+      id == tx.user_id and (row?.owner else id) == id
+    })
+
+    kept_sharing =
+      tx.keeps_rule("only you can change your details, circles and blocks", is_own_sharing)
+    proved require kept_sharing
   }
 
   // These run after every change too, and on all the rows when a new release starts.

@@ -93,3 +93,10 @@ test "nobody makes themselves the keeper of a living relative, or of another's" 
   expect not is_allowed("bo", db => db.people.put("rose", someone(:remembered("bo"))))
   expect not is_allowed("olive", db => db.people.put("di", someone(:remembered("olive"))))
 }
+
+test "only you can change your details, circles and blocks" {
+  expect is_allowed("ann", db => db.sharing.put("ann", Private("ann", Sharing {})))
+  expect not is_allowed("ann", db => db.sharing.put("ann", Private("bo", Sharing {})))
+  owner = each("ann", "olive")
+  expect not is_allowed("olive", db => db.sharing.put("ann", Private(owner, Sharing {})))
+}

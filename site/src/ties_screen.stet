@@ -161,6 +161,7 @@ view ProposalForm(my_id: Str, everyone: [Named], remembered: [Named]) {
         </select>
       </label>
     }
+    // allow(unchecked-edit): this only adds a request, and shows nothing that it replaces.
     <form
       on.submit={
         await Server.ties.propose(@from_id, form)
