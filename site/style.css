@@ -20,6 +20,18 @@
 .count { min-width: 1.3em; padding-inline: 0.3em; border-radius: 1em; background: var(--primary); color: var(--primary-foreground); font-size: 0.75rem; line-height: 1.3rem; text-align: center }
 .to-answer { border-color: var(--primary); background: color-mix(in oklab, var(--primary) 6%, var(--card)) }
 
+/* Choosing a circle */
+.circle-dialog { width: min(50rem, 100% - 2rem); max-width: none }
+.circle-dialog .columns { --column-width: 17rem; --gap: 1.5rem }
+.kinds label { align-items: start; padding: 0.55rem 0.7rem; border: 1px solid var(--border); border-radius: var(--radius) }
+.kinds label:has(:checked) { border-color: var(--primary); background: color-mix(in oklab, var(--primary) 6%, transparent) }
+.kinds input { margin-top: 0.2rem }
+.kinds small { display: block; color: var(--muted-foreground); font-weight: 400 }
+.details { display: flex; flex-flow: row wrap; gap: 0.5rem 1.25rem }
+.preview { display: grid; align-content: start; gap: 0.4rem; min-height: 7rem; padding: 0.9rem; border-radius: var(--radius); background: var(--muted) }
+.preview p { max-height: 9rem; overflow: auto }
+.preview small { color: var(--muted-foreground) }
+
 /* A page that has only one thing to say. */
 .notice { max-width: 34rem; margin: 18vh auto 0; padding: 1rem; text-align: center; align-items: center; justify-items: center }
 .notice > svg { width: 3rem; height: 3rem; color: var(--primary-text) }

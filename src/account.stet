@@ -6,14 +6,14 @@ import ./person { Name, Person, Profile }
 import ./roles
 import ./state { database, State }
 
-pub data Me { id: Text, name: Text, is_waiting: Bool, is_organizer: Bool }
+pub data Me { id: Text, profile: Profile, is_waiting: Bool, is_organizer: Bool }
 
 // This is all that someone may see while they wait to be let in.
 export query me(user: User, db: State) -> Me {
   person = db.people.get(user.id) else fail calls.not_found()
   Me {
     id: user.id,
-    name: person.profile.name,
+    profile: person.profile,
     is_waiting: person.standing is :waiting,
     is_organizer: roles.is_organizer(user.role),
   }

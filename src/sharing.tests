@@ -1,8 +1,10 @@
 import calls { Seen }
-import server/scenarios { kill, start }
+import test_tabs { css }
+import server/scenarios { kill, start, wait }
 import ./audience { Scope }
 import ./main { play }
 import ./membership { Actor, organizer, relative }
+import ./people { remembered }
 import ./ties { agree, proposed, ties_of }
 import ./directory
 
@@ -123,5 +125,93 @@ test "a circle or a block that makes no sense is refused, with the reason" {
     expect ann.client.send(
       Server.sharing.set_detail(circle(close_family).group, :phone, true)
     ) fails e and e.message == "You've removed that circle."
+  })
+}
+
+// ## Through the page
+
+// Ann has a partner Pat and a child Bo, whose partner is Lee and whose child is Di.
+fn small_family() -> List<Actor> {
+  all = ["Ann", "Pat", "Bo", "Lee", "Di"].map(name => relative(name))
+  agree(all[0], :partner, all[1])
+  agree(all[0], :child, all[2])
+  agree(all[2], :partner, all[3])
+  agree(all[2], :adopted_child, all[4])
+  all
+}
+
+test "a relative builds two circles and a block, and reads who sees what" with test_tabs {
+  play(() => {
+    ann = copy small_family()[0]
+    _ = remembered(ann, "Rose")
+    tab = ann.client.open_tab("/sharing")
+    expect tab.texts(css(".stats dd")) == ["0", "0", "0"]
+    tab.click("Add a circle")
+    expect tab.texts(css(".preview p")) == ["Bo, Di, Pat"]
+    tab.click("Close family")
+    expect tab.texts(css(".preview p")) == ["Bo, Pat"]
+    tab.click("Share with this circle")
+
+    tab.click("Add a circle")
+    tab.click("Someone and their descendants")
+    tab.click("Share with this circle")
+    expect tab.is_visible("Choose whose descendants to share with.")
+    tab.type("Whose descendants?", "Bo")
+    tab.click("Include their partners")
+    tab.click("Address")
+    expect tab.texts(css(".preview p")) == ["Bo, Di, Lee"]
+      and tab.is_visible("Today that's 3 people")
+    tab.click("Share with this circle")
+    tab.click("Phone for Bo and descendants, with partners")
+    tab.click("Block Di")
+
+    // The rows are for Bo, Di, Lee, the organizer and Pat.
+    everything = "Email, Phone, Address"
+    expect tab.texts(css(".sees")) == [everything, "Blocked", "Email", "Nothing", everything]
+    expect tab.texts(css(".stats dd")) == ["3", "2", "2"]
+    expect tab.texts(css(".circles small")) == ["2 people", "2 people"]
+
+    tab.click("Remove Close family")
+    tab.click("Unblock Di")
+    expect tab.texts(css(".sees")) == ["Email", "Email", "Email", "Nothing", "Nothing"]
+  })
+}
+
+test "a tick that can't be saved goes back" with test_tabs {
+  play(() => {
+    ann = relative("Ann")
+    share(ann, circle(:everyone))
+    tab = ann.client.open_tab("/sharing")
+    tab.set_network(:offline)
+    tab.click("Address for Everyone")
+    expect not tab.is_checked("Address for Everyone")
+    wait(1m)
+    expect tab.is_checked("Address for Everyone") and tab.has_text(css("body"), "can't be reached")
+  })
+}
+
+test "details are checked, and don't overwrite those from another device unasked" with test_tabs {
+  play(() => {
+    ann = relative("Ann").client
+    (laptop, phone) = (ann.open_tab("/sharing"), ann.open_tab("/sharing", browser: "phone"))
+    phone.type("Your phone", "555 0199")
+    laptop.type("Your phone", "5".repeat(41))
+    laptop.click("Save details")
+    expect laptop.is_visible("Keep the number to 40 characters.")
+    laptop.type("Your phone", "555 0100")
+    laptop.click("Save details")
+    phone.click("Save details")
+    expect phone.has_text(css("body"), "while you were editing")
+    expect ann.send(Server.sharing.mine()).card == Card { phone: "555 0100" }
+  })
+}
+
+test "a relative changes their name and caption" with test_tabs {
+  play(() => {
+    tab = relative("Ann").client.open_tab("/account")
+    tab.type("Name", "Anna")
+    tab.type("Caption", "b. 1961")
+    tab.click("Save name")
+    expect organizer().client.open_tab("/sharing").is_visible("Anna (b. 1961)")
   })
 }

@@ -1,12 +1,15 @@
 // A user's own account.
 import ../../src/account
+import ./details_forms { ProfileForm }
 import ./layout { Field, Shell }
 
 view AccountScreen() at "/account" in Shell {
+  live me = await Server.account.me()
   var is_changed = false
 
   <title>"Your account"</title>
   <h1>"Your account"</h1>
+  <ProfileForm id={@me.id} profile={@me.profile}/>
   <form
     class="card short-form"
     on.submit={
@@ -16,6 +19,7 @@ view AccountScreen() at "/account" in Shell {
       @is_changed = true
     }
   >
+    <h2>"Your password"</h2>
     <Field
       label="Current password"
       name="old_password"

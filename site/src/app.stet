@@ -6,6 +6,7 @@ import ./account_screen
 import ./directory_screen
 import ./membership_screen
 import ./reset_screens
+import ./sharing_screen
 import ./sign_in { Welcome }
 import ./ties_screen
 import ../../src/account

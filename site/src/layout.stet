@@ -47,6 +47,9 @@ pub view Shell(children: view()) in Layout {
             <span class="count" title="Waiting for your answer">"{@to_answer}"</span>
           }
         </NavLink>
+        <NavLink section="sharing" href="/sharing">
+          <Icon name={icons.shield_check}/>"Sharing"
+        </NavLink>
         if @me.is_organizer {
           <NavLink section="organize" href="/organize">
             <Icon name={icons.clipboard_list}/>
@@ -56,10 +59,10 @@ pub view Shell(children: view()) in Layout {
       </nav>
       <menus.Menu aria-label="Your account" class="ghost">
         view label() {
-          <Avatar name={@me.name}/>
-          <span class="wide-only">{@me.name}</span>
+          <Avatar name={@me.profile.name}/>
+          <span class="wide-only">{@me.profile.name}</span>
         }
-        <menus.MenuLink href="/account">"Password"</menus.MenuLink>
+        <menus.MenuLink href="/account">"Name and password"</menus.MenuLink>
         <menus.MenuItem on.click={Server.sign_out("/")}>"Sign out"</menus.MenuItem>
       </menus.Menu>
     </header>

@@ -20,7 +20,7 @@ pub fn full_label(person: Named) -> Text {
 }
 
 // A picker goes by its labels, so namesakes who have no captions are numbered.
-fn options_for(people: [Named]) -> List<Option> {
+pub fn options_for(people: [Named]) -> List<Option> {
   var seen = Map<Text, Int>(), options = List<Option>()
   for person in people {
     label = full_label(person)

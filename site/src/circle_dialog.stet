@@ -1,0 +1,114 @@
+// Adding a circle, with a preview of just who would be in it.
+import calls
+import editing { Draft }
+import text_search
+import widgets/combobox
+import widgets/dialog
+import ../../src/audience { Circle, Group, Scope }
+import ../../src/card { Detail }
+import ../../src/person { Named }
+import ../../src/sharing
+import ./circle_words { CircleKind, detail_name }
+import ./person_views { options_for }
+
+data Choice {
+  kind: CircleKind = :first_cousins,
+  elder_id: Text? = none,
+  with_partners: Bool = false,
+  details: List<Detail> = [:email, :phone, :address],
+}
+
+// Returns none until an elder has been chosen, if the circle needs one.
+fn Choice.group(self) -> Group? {
+  scope: Scope = match @kind {
+    :close_family => :kin(:close_family)
+    :first_cousins => :kin(:first_cousins)
+    :second_cousins => :kin(:second_cousins)
+    :descendants => :descendants(try @elder_id)
+    :everyone => :everyone
+  }
+
+  Group { scope, with_partners: @with_partners and @kind is not :everyone }
+}
+
+pub view CircleDialog(everyone: [Named], on.close) {
+  var draft = Draft.of(Choice {})
+  var typed = ""
+  live kind = @draft.kind.value()
+  live elders = options_for(everyone).filter(option => text_search.contains(option.label, @typed))
+
+  fn add(choice: Choice) {
+    group = choice.group() else fail calls.invalid("Choose whose descendants to share with.")
+    await Server.sharing.add_circle(Circle { group, details: choice.details })
+    await on.close()
+  }
+
+  <dialog.Dialog aria-label="Add a circle" class="circle-dialog" on.close={on.close()}>
+    <h2>"Add a circle"</h2>
+    <form edits={edit @draft} key={1} on.submit={await add(form)}>
+      <div class="columns">
+        <fieldset class="kinds">
+          <legend>"Who is in it?"</legend>
+          for option in CircleKind.all {
+            <label>
+              <input
+                type="radio"
+                name="kind"
+                aria-label={option.title}
+                value={option}
+                checked={edit @draft.kind}
+              />
+              <span>{option.title} <small>{option.hint}</small></span>
+            </label>
+          }
+        </fieldset>
+        <div class="stack">
+          if @kind == :descendants {
+            <div>
+              <label for="elder">"Whose descendants?"</label>
+              <combobox.SelectField
+                id="elder"
+                value={edit @draft.elder_id}
+                options={@elders}
+                mode={:auto_highlight}
+                placeholder="Type a name"
+                on.search={@typed = value}
+              />
+            </div>
+          }
+          if @kind != :everyone {
+            <label>
+              <input type="checkbox" checked={edit @draft.with_partners}/>"Include their partners"
+            </label>
+          }
+          <fieldset class="details">
+            <legend>"What do they see?"</legend>
+            for detail in Detail.all {
+              <label>
+                <input type="checkbox" value={detail} checked={edit @draft.details}/>
+                {detail_name(detail)}
+              </label>
+            }
+          </fieldset>
+          if @draft.value()?.group() is some(group) { <Preview group={group}/> }
+        </div>
+      </div>
+      <footer>
+        <button type="button" on.click={on.close()}>"Cancel"</button>
+        <button class="primary">"Share with this circle"</button>
+      </footer>
+    </form>
+  </dialog.Dialog>
+}
+
+view Preview(group: Group) {
+  live members = Server.sharing.preview(group)
+
+  <div class="preview" role="status">
+    if @members is some(members) {
+      <b>"Today that's {members.size.with_noun("person", "people")}"</b>
+      <p>{members.map(member => member.name).join(", ")}</p>
+      <small>"The circle follows the family as ties are confirmed."</small>
+    }
+  </div>
+}

@@ -1,0 +1,152 @@
+// A relative's details, their circles, and exactly who sees what as a result.
+import fields
+import icons { Icon }
+import extra/data_table { DataTable }
+import ../../src/card { Detail }
+import ../../src/people
+import ../../src/sharing { Recipient, ShownCircle }
+import ./circle_dialog { CircleDialog }
+import ./circle_words { circle_title, detail_name }
+import ./details_forms { CardForm }
+import ./layout { Shell }
+import ./person_views { full_label }
+
+view SharingScreen() at "/sharing" in Shell {
+  live mine = await Server.sharing.mine()
+  live everyone = await Server.people.everyone()
+  var is_adding = false
+
+  <title>"What you share"</title>
+  <header>
+    <hgroup>
+      <h1>"What you share"</h1>
+      <p>
+        "Nobody sees a detail unless one of your circles gives it to them. That goes for organizers too."
+      </p>
+    </hgroup>
+  </header>
+  <div class="columns">
+    <CardForm card={@mine.card}/>
+    <div class="wide stack">
+      <dl class="stats">
+        for detail in Detail.all {
+          count = @mine.recipients.count(recipient => recipient.details.has(detail))
+          <div><dt>"{detail_name(detail)} shared with"</dt><dd>"{count}"</dd></div>
+        }
+      </dl>
+      <div class="row">
+        <h2>"Your circles"</h2>
+        <button class="primary end" on.click={@is_adding = true}>
+          <Icon name={icons.plus}/>"Add a circle"
+        </button>
+      </div>
+      if @mine.circles.is_empty() {
+        <p class="empty">"You have no circles, so your details are hidden from everyone."</p>
+      }
+      <ul class="list circles">
+        for shown in @mine.circles key shown.circle.group { <CircleRow shown={shown}/> }
+      </ul>
+    </div>
+  </div>
+  <section>
+    <hgroup>
+      <h2>"Who sees what"</h2>
+      <p class="muted">"A block beats every circle. The person isn't told."</p>
+    </hgroup>
+    <RecipientTable recipients={@mine.recipients}/>
+  </section>
+  if @is_adding {
+    <CircleDialog everyone={@everyone} on.close={@is_adding = false}/>
+  }
+}
+
+view CircleRow(shown: ShownCircle) {
+  live group = shown.circle.group
+  live title = circle_title(@group, shown.elder)
+
+  fn is_shared(detail: Detail) -> Bool {
+    sending = Server.sharing.set_detail.pending.last_where(
+      call => call.args.group == @group and call.args.detail == detail
+    )
+    sending?.args.is_shared else shown.circle.details.has(detail)
+  }
+
+  <li>
+    <div><b>{@title}</b> <small>{shown.size.with_noun("person", "people")}</small></div>
+    <span class="row">
+      for detail in Detail.all {
+        <label>
+          <input
+            type="checkbox"
+            aria-label="{detail_name(detail)} for {@title}"
+            checked={is_shared(detail)}
+            on.change={Server.sharing.set_detail(@group, detail, checked)}
+          />
+          {detail_name(detail)}
+        </label>
+      }
+      <button
+        class="icon ghost small"
+        aria-label="Remove {@title}"
+        title="Remove this circle"
+        on.click={await Server.sharing.remove_circle(@group)}
+      >
+        <Icon name={icons.trash_2}/>
+      </button>
+    </span>
+  </li>
+}
+
+data Row { id: Text, name: Text, sees: Text, is_blocked: Bool }
+
+Row is fields.Fields
+
+pub fn what_they_see(recipient: Recipient) -> Text {
+  if recipient.is_blocked { return "Blocked" }
+  if recipient.details.is_empty() { return "Nothing" }
+  recipient.details.map(detail => detail_name(detail)).join(", ")
+}
+
+view RecipientTable(recipients: [Recipient]) {
+  live rows = recipients.map(it => Row {
+    id: it.id,
+    name: full_label(it.person),
+    sees: what_they_see(it),
+    is_blocked: it.is_blocked,
+  })
+
+  live columns = [
+    data_table.column("name", "Relative"),
+    data_table.column("sees", "Sees", filter: true),
+    data_table.actions_column("Block", width: 120),
+  ]
+  live table = data_table.table(@rows, row => row.id, @columns, default_sort: "name")
+
+  <DataTable table={@table} label="Who sees what" empty="Nobody else has been let in yet.">
+    view cell(row, field) {
+      match field {
+        "name" => "{row.name}"
+        "sees" => <span
+          class="sees"
+          class.danger={row.is_blocked}
+          class.muted={row.sees == "Nothing"}
+        >
+          {row.sees}
+        </span>
+        else => <BlockButton id={row.id} name={row.name} is_blocked={row.is_blocked}/>
+      }
+    }
+  </DataTable>
+}
+
+pub view BlockButton(id: Text, name: Str, is_blocked: Bool) {
+  verb = if is_blocked { "Unblock" } else { "Block" }
+
+  <button
+    class="small"
+    aria-label="{verb} {name}"
+    on.click={await Server.sharing.set_blocked(id, not is_blocked)}
+  >
+    {verb}
+  </button>
+}
