@@ -20,6 +20,38 @@
 .count { min-width: 1.3em; padding-inline: 0.3em; border-radius: 1em; background: var(--primary); color: var(--primary-foreground); font-size: 0.75rem; line-height: 1.3rem; text-align: center }
 .to-answer { border-color: var(--primary); background: color-mix(in oklab, var(--primary) 6%, var(--card)) }
 
+/* Someone's portrait, with their name beside it */
+.who { display: flex; align-items: center; gap: 0.7rem; min-width: 0; color: inherit; text-decoration: none }
+.who > span:not(.avatar) { display: grid; min-width: 0; overflow-wrap: anywhere; line-height: 1.3 }
+.who .avatar { width: 2.5rem; height: 2.5rem; flex: none }
+.who b { font-family: var(--font-heading); font-size: 1.1rem; font-weight: 600 }
+.who small { color: var(--muted-foreground) }
+a.who:hover b { color: var(--primary-text); text-decoration: underline }
+.who.large { gap: 1rem }
+.who.large .avatar { width: 4rem; height: 4rem; font-size: 1.4rem }
+
+/* The directory */
+.tools input { width: 15rem; flex: 1 }
+.entries { display: grid; grid-template-columns: repeat(auto-fill, minmax(min(17rem, 100%), 1fr)); gap: 0.8rem; margin: 0; padding: 0; list-style: none }
+.entries .card { display: grid; align-content: start; gap: 0.8rem; break-inside: avoid }
+.contact { display: grid; gap: 0.35rem; margin: 0; padding: 0; list-style: none }
+.contact li { display: flex; gap: 0.6rem; overflow-wrap: anywhere }
+.contact svg { flex: none; margin-top: 0.2em; color: var(--muted-foreground) }
+.contact a { text-decoration: none }
+.contact address { font-style: normal; white-space: pre-line }
+.first-steps { display: grid; grid-template-columns: repeat(auto-fit, minmax(14rem, 1fr)); gap: 1rem; padding: 1.1rem; border-radius: var(--radius); background: color-mix(in oklab, var(--primary) 8%, var(--background)); list-style: none }
+.first-steps li { display: flex; gap: 0.6rem }
+.first-steps svg { flex: none; width: 1.4rem; height: 1.4rem; color: var(--primary-text) }
+.first-steps a { font-weight: 600 }
+.first-steps small { display: block; color: var(--muted-foreground) }
+.first-steps .done a { color: var(--muted-foreground); text-decoration: none }
+@media print { .tools, .first-steps { display: none } }
+
+/* The way from the reader to a relative */
+.chain { display: grid; gap: 1.1rem; margin: 0; padding: 0; list-style: none }
+.chain li { position: relative }
+.chain li + li::before { content: ""; position: absolute; inset-inline-start: 1.2rem; bottom: 100%; height: 1.1rem; border-inline-start: 2px solid var(--border) }
+
 /* Choosing a circle */
 .circle-dialog { width: min(50rem, 100% - 2rem); max-width: none }
 .circle-dialog .columns { --column-width: 17rem; --gap: 1.5rem }

@@ -47,6 +47,10 @@ pub fn everyone(db: State, viewer: Viewer) -> List<Named> {
   ids.map(id => person(db, viewer, id)).sorted_by(named => text_search.fold(named.name))
 }
 
+pub fn living_others(db: State, viewer: Viewer) -> List<Named> {
+  everyone(db, viewer).filter(named => named.id != viewer.id and not named.is_remembered)
+}
+
 // Whether the viewer may agree to a tie for this person, and edit their name.
 pub fn speaks_for(db: State, viewer: Viewer, id: Str) -> Bool {
   // Nobody, not even an organizer, speaks for someone else who has an account.

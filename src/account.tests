@@ -13,7 +13,7 @@ pub fn joined(name: Str) -> TestClient {
   as_user(name).with_login(post_join(name, mailed_code(name, since)))
 }
 
-fn email_of(name: Str) -> Text { "{name.lower_ascii()}@example.com" }
+fn email_of(name: Str) -> Text { "{name.lower_ascii().replace(" ", ".")}@example.com" }
 
 fn post_join(name: Str, code: Text?) -> Reply {
   anonymous().post_call(Server.account.join(name, email_of(name), "a-password", code))

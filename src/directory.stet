@@ -1,17 +1,91 @@
 // Each relative's personal directory.
 import server/backend { User }
-import ./access
-import ./card { Card }
+import ./access { Viewer }
+import ./audience { Group, Reach }
+import ./card { Card, Detail }
+import ./kinship { Family }
+import ./person { Named }
+import ./relations { Step }
 import ./state { State }
 
-pub data Entry { key id: Text, name: Text, card: Card }
+// The directory's sections, nearest first.
+pub type Closeness = close_family | first_cousins | wider_family | unconnected
 
-export query list(user: User, db: State) -> List<Entry> {
-  viewer = access.viewer_for(db, user)
-  family = db.family()
-  access.everyone(db, viewer).filter(person => person.id != viewer.id).map(person => Entry {
+// `card` has only what that person shares with the user.
+pub data Entry { key id: Text, person: Named, relation: Text, closeness: Closeness, card: Card }
+
+// What the user has still to do before their own entry is of use to others.
+pub data Progress { has_tie: Bool, has_details: Bool, has_circle: Bool }
+
+pub data ShownHop { step: Step, person: Named }
+
+// `chain` leads from the user to that person, and `they_see` is what they get of the user's card.
+pub data Relative { entry: Entry, chain: List<ShownHop>, they_see: List<Detail>, is_blocked: Bool }
+
+fn is_within(family: Family, viewer: Viewer, id: Str, reach: Reach) -> Bool {
+  Group { scope: :kin(reach), with_partners: true }.includes(family, viewer.id, id)
+}
+
+fn closeness_of(family: Family, viewer: Viewer, id: Str, is_connected: Bool) -> Closeness {
+  if is_within(family, viewer, id, :close_family) { return :close_family }
+  if is_within(family, viewer, id, :first_cousins) { return :first_cousins }
+  if is_connected { :wider_family } else { :unconnected }
+}
+
+pub fn relation_to(family: Family, viewer: Viewer, id: Str, is_connected: Bool) -> Text {
+  if id == viewer.id { return "you" }
+  relations.name_for(family, viewer.id, id)
+    else if is_connected { "extended family" } else { "not connected yet" }
+}
+
+fn entry_for(
+  db: State,
+  viewer: Viewer,
+  family: Family,
+  person: Named,
+  is_connected: Bool,
+) -> Entry {
+  proved require family.ties == db.ties.all().values()
+
+  Entry {
     id: person.id,
-    name: person.name,
+    person,
+    relation: relation_to(family, viewer, person.id, is_connected),
+    closeness: closeness_of(family, viewer, person.id, is_connected),
     card: access.card_of(db, viewer, family, person.id),
-  })
+  }
+}
+
+// The other living relatives, in the order of their names.
+export query list(user: User, db: State) -> List<Entry> {
+  (viewer, family) = (access.viewer_for(db, user), db.family())
+  chains = relations.chains_from(family, viewer.id)
+  access.living_others(db, viewer)
+    .map(person => entry_for(db, viewer, family, person, chains.has(person.id)))
+}
+
+export query one(user: User, db: State, id: Text) -> Relative {
+  (viewer, family) = (access.viewer_for(db, user), db.family())
+  person = access.person(db, viewer, id)
+  chains = relations.chains_from(family, viewer.id)
+  audience = access.own_sharing(db, viewer).audience
+  Relative {
+    entry: entry_for(db, viewer, family, person, chains.has(id)),
+    chain: (chains.get(id) else []).map(hop => ShownHop {
+      step: hop.step,
+      person: access.person(db, viewer, hop.id),
+    }),
+    they_see: audience.details_for(family, viewer.id, id),
+    is_blocked: audience.blocked.has(id),
+  }
+}
+
+export query progress(user: User, db: State) -> Progress {
+  viewer = access.viewer_for(db, user)
+  sharing = access.own_sharing(db, viewer)
+  Progress {
+    has_tie: access.own_ties(db, viewer).any(tie => tie.involves(viewer.id)),
+    has_details: sharing.card != Card {},
+    has_circle: not sharing.audience.circles.is_empty(),
+  }
 }

@@ -16,13 +16,9 @@ pub data Recipient { key id: Text, person: Named, details: List<Detail>, is_bloc
 
 pub data MySharing { card: Card, circles: List<ShownCircle>, recipients: List<Recipient> }
 
-fn living_others(db: State, viewer: Viewer) -> List<Named> {
-  access.everyone(db, viewer).filter(person => person.id != viewer.id and not person.is_remembered)
-}
-
 fn members_of(db: State, viewer: Viewer, group: Group) -> List<Named> {
   (family, blocked) = (db.family(), access.own_sharing(db, viewer).audience.blocked)
-  living_others(db, viewer).filter(person => {
+  access.living_others(db, viewer).filter(person => {
     not blocked.has(person.id) and group.includes(family, viewer.id, person.id)
   })
 }
@@ -43,7 +39,7 @@ export query mine(user: User, db: State) -> MySharing {
       elder: elder_of(db, viewer, circle.group),
       size: members_of(db, viewer, circle.group).size,
     }),
-    recipients: living_others(db, viewer).map(person => Recipient {
+    recipients: access.living_others(db, viewer).map(person => Recipient {
       id: person.id,
       person,
       details: audience.details_for(family, viewer.id, person.id),

@@ -15,6 +15,20 @@ pub view Portrait(person: Named) {
   }
 }
 
+pub fn capitalized(words: Str) -> Text {
+  first = words.first_bytes(1)
+  "{first.upper_ascii()}{words.strip_prefix(first) else ""}"
+}
+
+// What goes under someone's name.
+pub fn subtitle(person: Named, relation: Str) -> Text {
+  if person.caption.is_blank() {
+    capitalized(relation)
+  } else {
+    "{capitalized(relation)} · {person.caption}"
+  }
+}
+
 pub fn full_label(person: Named) -> Text {
   if person.caption.is_blank() { person.name } else { "{person.name} ({person.caption})" }
 }

@@ -125,7 +125,7 @@ view RecipientTable(recipients: [Recipient]) {
   <DataTable table={@table} label="Who sees what" empty="Nobody else has been let in yet.">
     view cell(row, field) {
       match field {
-        "name" => "{row.name}"
+        "name" => <a href="/people/{row.id}">{row.name}</a>
         "sees" => <span
           class="sees"
           class.danger={row.is_blocked}
