@@ -1,0 +1,51 @@
+fn parent(from: Size, to: Size) -> Link { Link { from, to, is_partner: false } }
+
+fn partner(from: Size, to: Size) -> Link { Link { from, to, is_partner: true } }
+
+fn is_near(x: F64, wanted: F64) -> Bool { (x - wanted).abs() < 0.001 }
+
+test "a couple sits side by side, over the middle of their children" {
+  links = [partner(0, 1), parent(0, 2), parent(1, 2), parent(0, 3), parent(1, 3)]
+  places = arrange(4, links)
+  expect places.map(place => place.row) == [0, 0, 1, 1]
+  expect is_near((places[0].x - places[1].x).abs(), 1.0)
+  expect is_near(places[0].x + places[1].x, places[2].x + places[3].x)
+}
+
+test "someone sits between their partner and their child's other parent" {
+  places = arrange(4, [partner(0, 1), parent(0, 3), parent(2, 3)])
+  expect is_near(places[0].x * 2.0, places[1].x + places[2].x)
+}
+
+test "cousins stay on their own parent's side" {
+  places =
+    arrange(7, [parent(0, 1), parent(0, 2), parent(2, 3), parent(1, 4), parent(2, 5), parent(1, 6)])
+  expect places[1].x < places[2].x
+  expect max(places[4].x, places[6].x) < min(places[3].x, places[5].x)
+}
+
+test "there's a place for one person, or for none" {
+  expect arrange(1, []) == [Place { x: 0.0, row: 0 }] and arrange(0, []).is_empty()
+}
+
+type Someone = Int where 0 <= it < 12
+
+test "in any family, no two boxes overlap and each child is below their parents" (
+  drawn: List<(Someone, Someone, Bool)>,
+) {
+  // Parents come first in the list, since nobody is their own ancestor.
+  links = drawn
+    .filter(((a, b, _)) => a != b)
+    .map(((a, b, is_partner)) => Link { from: min(a, b), to: max(a, b), is_partner })
+  places = arrange(12, links)
+  for link in links {
+    expect link.is_partner or places[link.from].row < places[link.to].row
+  }
+
+  for i, one in places {
+    expect one.x >= 0.0 and one.row >= 0
+    for other in places[..i] {
+      expect one.row != other.row or (one.x - other.x).abs() > 0.999
+    }
+  }
+}
