@@ -10,7 +10,6 @@
 }
 
 .brand { font-family: var(--font-heading); font-size: 1.15rem }
-.brand svg { color: var(--primary-text) }
 
 .short-form { max-width: 28rem }
 .inline-form { display: flex; flex-wrap: wrap; align-items: end; gap: 0.75rem }
@@ -51,6 +50,29 @@ a.who:hover b { color: var(--primary-text); text-decoration: underline }
 .chain { display: grid; gap: 1.1rem; margin: 0; padding: 0; list-style: none }
 .chain li { position: relative }
 .chain li + li::before { content: ""; position: absolute; inset-inline-start: 1.2rem; bottom: 100%; height: 1.1rem; border-inline-start: 2px solid var(--border) }
+
+/* The diagram. Its boxes and its key share these colors. */
+.member, .legend li { --fill: var(--card); --edge: var(--border); --ink: var(--foreground) }
+:is(.member, li).mark-you { --fill: var(--primary); --edge: var(--primary); --ink: var(--primary-foreground) }
+:is(.member, li).mark-address { --fill: light-dark(#cfe6c8, #27452a); --edge: light-dark(#4c8347, #6fae6b) }
+:is(.member, li).mark-other { --fill: light-dark(#fbf0cd, #453b1a); --edge: light-dark(#c09a2e, #b3953d) }
+:is(.member, li).mark-blocked { --edge: var(--destructive) }
+:is(.member, li).mark-remembered { --fill: var(--muted); --edge: var(--muted-foreground) }
+.tree-frame { height: max(22rem, calc(100dvh - var(--look-bars) - 13rem)); border: 1px solid var(--border); border-radius: var(--radius); background: var(--card); overflow: hidden }
+.tree { margin-inline: auto }
+.tree path { fill: none; stroke: color-mix(in oklab, var(--muted-foreground) 65%, var(--card)); stroke-width: 1.6 }
+.tree path.partners { stroke: var(--primary); stroke-width: 3.5 }
+.member { text-decoration: none }
+.member rect { fill: var(--fill); stroke: var(--edge); stroke-width: 1.5 }
+.member.mark-remembered rect { stroke-dasharray: 2 4; stroke-linecap: round }
+.member.mark-blocked .name { text-decoration: line-through }
+.member:is(.center, :hover, :focus-visible) rect { stroke: var(--primary); stroke-width: 3; stroke-dasharray: none }
+.member text { fill: var(--ink); text-anchor: middle; font-size: 11px }
+.member .name { font-family: var(--font-heading); font-size: 15.5px; font-weight: 600 }
+.legend { display: flex; flex-wrap: wrap; gap: 0.3rem 1.2rem; margin: 0; padding: 0; list-style: none; font-size: 0.875rem; color: var(--muted-foreground) }
+.legend li { display: flex; align-items: center; gap: 0.4rem }
+.legend li::before { content: ""; width: 1.3rem; height: 0.9rem; border: 1.5px solid var(--edge); border-radius: 0.3rem; background: var(--fill) }
+.legend .mark-remembered::before { border-style: dotted }
 
 /* Choosing a circle */
 .circle-dialog { width: min(50rem, 100% - 2rem); max-width: none }

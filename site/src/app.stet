@@ -3,6 +3,7 @@ import calls { CallError }
 import icons { Icon }
 import ./layout { Layout }
 import ./account_screen
+import ./diagram_screen
 import ./directory_screen
 import ./membership_screen
 import ./relative_screen

@@ -40,6 +40,7 @@ pub view Shell(children: view()) in Layout {
       <a class="brand" href="/"><Icon name={icons.tree_deciduous}/>"Family Circle"</a>
       <nav aria-label="Main">
         <NavLink section="" href="/"><Icon name={icons.book_user}/>"Directory"</NavLink>
+        <NavLink section="diagram" href="/diagram"><Icon name={icons.network}/>"Diagram"</NavLink>
         <NavLink section="ties" href="/ties">
           <Icon name={icons.heart_handshake}/>
           "Ties"

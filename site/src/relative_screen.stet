@@ -1,4 +1,5 @@
 // One relative: how they're related to the user, and what each shares with the other.
+import icons { Icon }
 import ../../src/account
 import ../../src/directory { Relative }
 import ./circle_words { detail_name }
@@ -18,6 +19,9 @@ view RelativeScreen(id: Text) at "/people/{id}" in Shell {
       <Portrait person={@person}/>
       <hgroup><h1>{@person.name}</h1><p>{subtitle(@person, @relative.entry.relation)}</p></hgroup>
     </div>
+    <a class="button" href="/diagram?around={id}">
+      <Icon name={icons.network}/>"See in the diagram"
+    </a>
   </header>
   if id == @me.id {
     <p>"This is you. " <a href="/sharing">"See what you share, and with whom."</a></p>

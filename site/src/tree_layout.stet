@@ -2,9 +2,7 @@
 //
 // Each generation has a row, and couples stay side by side as a household. The rows are then swept
 // down and up a few times, moving children under their parents and parents over their children.
-
-// Unless they're partners, `from` is the parent and `to` is the child.
-pub data Link { from: Size, to: Size, is_partner: Bool }
+import ../../src/diagram { Link }
 
 // `x` counts in columns and may fall between two. The least `x` and the least `row` are both 0.
 pub data Place { x: F64, row: Int }
@@ -153,23 +151,22 @@ fn place_row(edit xs: List<F64>, households: [Household], wishes: [Wish]) {
   }
 }
 
-fn sweep_down(edit xs: List<F64>, edit by_row: List<List<Household>>, graph: Graph) {
-  for edit households in by_row {
-    for edit household in households { household.face_parents(xs, graph) }
-    households.sort_with(
-      (a, b) => a.wish(xs, graph.parents, graph.children).x
-        < b.wish(xs, graph.parents, graph.children).x
-    )
-    wishes = households.map(household => household.wish(xs, graph.parents, graph.children))
-    place_row(edit xs, households, wishes)
-  }
-}
-
-fn sweep_up(edit xs: List<F64>, by_row: [List<Household>], graph: Graph) {
-  for households in reverse by_row {
-    wishes = households.map(household => household.wish(xs, graph.children, graph.parents))
-    place_row(edit xs, households, wishes)
-  }
+// Sorts a row by where its households' `first` links lead, and places it. A household that has no
+// such link keeps its turn in the row, so an in-law's parents stay where the other sweep put them.
+fn settle_row(
+  edit xs: List<F64>,
+  edit households: List<Household>,
+  first: [List<Size>],
+  second: [List<Size>],
+) {
+  turns = List
+    .filled_by(households.size, turn => turn)
+    .filter(turn => households[turn].members.any(member => not first[member].is_empty()))
+  var linked = turns.map(turn => households[turn])
+  linked.sort_with((a, b) => a.wish(xs, first, second).x < b.wish(xs, first, second).x)
+  for i, turn in turns { households[turn] = linked[i] }
+  wishes = households.map(household => household.wish(xs, first, second))
+  place_row(edit xs, households, wishes)
 }
 
 pub fn arrange(count: Size, links: [Link]) -> List<Place> {
@@ -178,8 +175,14 @@ pub fn arrange(count: Size, links: [Link]) -> List<Place> {
   var by_row = List.filled((rows.max() else 0) + 1, List<Household>()), xs = List.filled(count, 0.0)
   for household in graph.households(rows) { by_row[household.row].push(household) }
   for _ in 0..sweeps {
-    sweep_down(edit xs, edit by_row, graph)
-    sweep_up(edit xs, by_row, graph)
+    for row in 0..by_row.size {
+      for edit household in by_row[row] { household.face_parents(xs, graph) }
+      settle_row(edit xs, edit by_row[row], graph.parents, graph.children)
+    }
+
+    for row in reverse 0..by_row.size {
+      settle_row(edit xs, edit by_row[row], graph.children, graph.parents)
+    }
   }
 
   left = xs.min() else 0.0

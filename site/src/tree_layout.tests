@@ -49,3 +49,13 @@ test "in any family, no two boxes overlap and each child is below their parents"
     }
   }
 }
+
+test "an in-law's parent goes where their line crosses no other" {
+  // 0's children are 1 and 2, whose children are 3 and 4. 6 is the parent of 3's partner, 5.
+  places = arrange(7, [
+    parent(0, 1), parent(0, 2), parent(1, 3), parent(2, 4), partner(3, 5), parent(6, 5),
+  ])
+  for (elder, child) in [(1, 3), (2, 4)] {
+    expect (places[6].x < places[elder].x) == (places[5].x < places[child].x)
+  }
+}

@@ -1,0 +1,178 @@
+// Draws the family diagram, in a frame where it can be panned and zoomed.
+import extra/zoomable { Zoom, Zoomable }
+import ../../src/diagram { Diagram, Link, Member }
+import ./person_views { capitalized, full_label }
+import ./tree_layout { Place }
+
+// In the drawing's own pixels.
+const box_width = 148.0
+const box_height = 70.0
+const column_width = 172.0
+const row_height = 146.0
+const margin = 36.0
+
+const readable_scale = 0.9
+
+// The top left corner of someone's box.
+data Point { x: F64, y: F64 }
+
+fn corner(place: Place) -> Point {
+  Point { x: margin + place.x * column_width, y: margin + F64(place.row) * row_height }
+}
+
+fn curve(from: Point, to: Point) -> Text {
+  bend = to.y - (row_height - box_height) / 2.0
+  "M{from.x},{from.y} C{from.x},{bend} {to.x},{bend} {to.x},{to.y}"
+}
+
+fn are_side_by_side(one: Point, other: Point) -> Bool {
+  one.y == other.y and (one.x - other.x).abs() < column_width * 1.1
+}
+
+// Partners who aren't neighbors are joined by an arc, which clears the boxes between them.
+fn partner_path(one: Point, other: Point) -> Text {
+  (x, other_x) = (one.x + box_width / 2.0, other.x + box_width / 2.0)
+  if are_side_by_side(one, other) { return "M{x},{one.y + box_height / 2.0} H{other_x}" }
+  top = min(one.y, other.y) - margin
+  "M{x},{one.y} C{x},{top} {other_x},{top} {other_x},{other.y}"
+}
+
+// A couple's child hangs from the line between them, and any other from its parent's box.
+fn parent_path(points: [Point], links: [Link], link: Link) -> Text {
+  parent = points[link.from]
+  child = Point { x: points[link.to].x + box_width / 2.0, y: points[link.to].y }
+  bottom = parent.y + box_height
+  for other in links.filter(it => not it.is_partner and it.to == link.to and it.from != link.from) {
+    is_couple = links.any(
+      it => it.is_partner and [it.from, it.to].sorted() == [link.from, other.from].sorted()
+    )
+    if is_couple and are_side_by_side(parent, points[other.from]) {
+      x = (parent.x + points[other.from].x + box_width) / 2.0
+      return "M{x},{parent.y + box_height / 2.0} V{bottom} {curve(Point { x, y: bottom }, child)}"
+    }
+  }
+
+  curve(Point { x: parent.x + box_width / 2.0, y: bottom }, child)
+}
+
+fn path_for(points: [Point], links: [Link], link: Link) -> Text {
+  if link.is_partner {
+    partner_path(points[link.from], points[link.to])
+  } else {
+    parent_path(points, links, link)
+  }
+}
+
+// How a box is marked, by what that person gets of the reader's details.
+pub table Mark | label: Str {
+  you          | "You"
+  address      | "Sees your address"
+  other        | "Sees your email or phone"
+  nothing      | "Sees nothing"
+  blocked      | "Blocked"
+  remembered   | "In memory"
+}
+
+fn mark_of(member: Member, my_id: Str) -> Mark {
+  if member.person.id == my_id { return :you }
+  if member.person.is_remembered { return :remembered }
+  if member.is_blocked { return :blocked }
+  if member.sees.has(:address) { return :address }
+  if member.sees.is_empty() { :nothing } else { :other }
+}
+
+fn clipped(text: Str, most: Int) -> Text {
+  if text.char_count() <= most { return text }
+  var start = ""
+  for character in text.chars {
+    if start.char_count() < most - 1 { start.push_char(character) }
+  }
+
+  "{start}…"
+}
+
+// A large family opens on the person whom it's around, at a size that can be read. The frame hasn't
+// been drawn yet, so its size is judged from the window's.
+fn first_zoom(center: Point, width: F64, height: F64) -> Zoom {
+  (window_width, window_height) = Window.size()
+  (frame_width, frame_height) =
+    (F64((window_width - 32).clamp(200, 1136)), F64(max(window_height - 280, 350)))
+  fit = min(frame_width / width, frame_height / height)
+  scale = max(1.0, readable_scale / fit)
+  Zoom.new(
+    scale,
+    middle_for(center.x + box_width / 2.0, width, scale, fit / frame_width),
+    middle_for(center.y + box_height / 2.0, height, scale, fit / frame_height),
+  )
+}
+
+// The point to put in the middle of the frame, as a share of it, stopping at the drawing's edges.
+fn middle_for(wanted: F64, length: F64, scale: F64, share_per_pixel: F64) -> F64 {
+  slack = max(0.0, length * share_per_pixel / 2.0 - 0.5 / scale)
+  0.5 + ((wanted - length / 2.0) * share_per_pixel).clamp(-slack, slack)
+}
+
+pub view TreeDrawing(diagram: Diagram, my_id: Text) {
+  live points = tree_layout.arrange(diagram.members.size, diagram.links).map(corner)
+  live width = (@points.map(point => point.x).max() else 0.0) + box_width + margin
+  live height = (@points.map(point => point.y).max() else 0.0) + box_height + margin
+  live center = diagram.members.find_where(member => member.person.id == diagram.center.id) else 0
+  var zoom = first_zoom(@points[@center], @width, @height)
+
+  <div class="tree-frame">
+    <Zoomable label="Family diagram" zoom={edit @zoom} most={max(2.0, @width / 250.0)} fills>
+      <svg class="tree" viewBox="0 0 {@width} {@height}" style.max-width="{@width * 1.1}px">
+        for i, link in diagram.links key i {
+          (from, to) =
+            (diagram.members[link.from].person.name, diagram.members[link.to].person.name)
+          <path
+            class.partners={link.is_partner}
+            d={path_for(@points, diagram.links, link)}
+            role="img"
+            aria-label={
+              if link.is_partner {
+                "{from} and {to} are partners"
+              } else {
+                "{from} is a parent of {to}"
+              }
+            }
+          />
+        }
+        for i, member in diagram.members key member.person.id {
+          <MemberBox
+            member={member}
+            at={@points[i]}
+            mark={mark_of(member, my_id)}
+            is_center={i == @center}
+          />
+        }
+      </svg>
+    </Zoomable>
+  </div>
+}
+
+view MemberBox(member: Member, at: Point, mark: Mark, is_center: Bool) {
+  live person = member.person
+  live has_caption = not @person.caption.is_blank()
+  live middle = at.x + box_width / 2.0
+  live top = at.y + if @has_caption { 24.0 } else { 31.0 }
+
+  // Without the <g>, this would be taken for HTML's link and not SVG's.
+  <g>
+    <a
+      href="/people/{@person.id}"
+      class="member mark-{mark.name}"
+      class.center={is_center}
+      aria-label="{full_label(@person)}, {member.relation}. {mark.label}"
+    >
+      <rect x={at.x} y={at.y} width={box_width} height={box_height} rx="14"/>
+      <text class="name" x={@middle} y={@top}>{clipped(@person.name, 17)}</text>
+      <text class="relation" x={@middle} y={@top + 18.0}>
+        {clipped(capitalized(member.relation), 26)}
+      </text>
+      if @has_caption {
+        <text x={@middle} y={@top + 33.0}>{clipped(@person.caption, 24)}</text>
+      }
+    </a>
+  </g>
+}

@@ -1,0 +1,70 @@
+import test_tabs { BrowserTab, css }
+import server/scenarios
+import ./main { play }
+import ./membership { relative }
+import ./sample_family { sample_family }
+import ./ties { agree }
+import ./sharing
+
+with scenarios, test_tabs
+
+fn marked(tab: BrowserTab, mark: Str) -> List<Text> { tab.texts(css(".member.mark-{mark} .name")) }
+
+test "the diagram marks each relative by what they get of the reader's details" {
+  play(() => {
+    cast = sample_family()
+    di = cast.get("Di").client
+    di.send(Server.sharing.set_blocked(cast.get("Lee").id, true))
+    tab = di.open_tab("/diagram")
+    expect tab.is_visible("Showing 12 of 14 people.")
+    expect marked(tab, "you") == ["Di Hale"] and marked(tab, "blocked") == ["Lee Tanaka"]
+    expect marked(tab, "address") == ["Ben Hale", "Flo Novak", "Kit Novak"]
+    expect marked(tab, "other") == ["Ann Hale", "Cy Moreno", "Jo Okafor"]
+    expect marked(tab, "nothing") == ["Max Okafor", "Pat Moreno"]
+    expect marked(tab, "remembered") == ["Arthur Hale", "Rose Hale"]
+
+    tab.click("Cousins")
+    expect tab.is_visible("Showing 10 of 14 people.") and marked(tab, "nothing").is_empty()
+    tab.click(css(".member .name", text: "Ben Hale"))
+    expect tab.address() == "/people/{cast.get("Ben").id}"
+  })
+}
+
+test "the diagram has a line for each tie that counts, and none for a request or a separation" {
+  play(() => {
+    cast = sample_family()
+    (cy, zed) = (cast.get("Cy"), cast.get("Zed"))
+    zed.client.send(Server.ties.propose(zed.id, :parent, cy.id))
+    tab = zed.client.open_tab("/diagram")
+    expect tab.has_text(css("main"), "there are none here yet")
+
+    tab.visit("/people/{cy.id}")
+    tab.click("See in the diagram")
+    tab.click("Close family")
+    expect tab.is_visible("Cy Moreno's family")
+    lines = [
+      "Ann Hale is a parent of Cy Moreno",
+      "Cy Moreno and Jo Okafor are partners",
+      "Pat Moreno is a parent of Cy Moreno",
+    ]
+    expect tab.count(css(".tree path")) == lines.size
+    for line in lines {
+      expect tab.count(css(".tree path[aria-label='{line}']")) == 1
+    }
+  })
+}
+
+fn box_at(tab: BrowserTab, mark: Str, side: Str) -> F64 {
+  tab.attribute(css(".member.mark-{mark} rect"), side)?.to_float() else panic("that's a number")
+}
+
+test "a parent's line runs from the bottom of their box to the top of their child's" {
+  play(() => {
+    (ann, bo) = (relative("Ann"), relative("Bo"))
+    agree(ann, :child, bo)
+    tab = ann.client.open_tab("/diagram")
+    expect (box_at(tab, "you", "x"), box_at(tab, "you", "y")) == (36.0, 36.0)
+    expect (box_at(tab, "nothing", "x"), box_at(tab, "nothing", "y")) == (36.0, 182.0)
+    expect tab.attribute(css(".tree path"), "d") == "M110,106 C110,144 110,144 110,182"
+  })
+}
