@@ -8,7 +8,7 @@ import ./card { Card, Detail }
 import ./kinship { Family }
 import ./person { Named, Person }
 import ./roles
-import ./tie { Request, Tie }
+import ./tie { Removal, Request, Tie }
 import ./state { Sharing, State }
 
 // A caller who has been let in. Only this module can make one, so a query can't ask as someone
@@ -98,6 +98,21 @@ pub fn own_request(db: State, viewer: Viewer, key: Str) -> Request {
 
 pub fn may_confirm(db: State, viewer: Viewer, request: Request) -> Bool {
   request.proposer_id != viewer.id and speaks_for(db, viewer, request.asked_id())
+}
+
+// Only organizers may see every tie's kind, or remove one.
+pub fn all_ties(db: State, viewer: Viewer) -> List<Tie> {
+  if not viewer.is_organizer { fail calls.forbidden("Only an organizer can do that.") }
+  db.ties.all().values()
+}
+
+// Newest first.
+pub fn removals(db: State, viewer: Viewer) -> List<Removal> {
+  all = db.removals.all().values()
+  all
+    .filter(removal => viewer.is_organizer or is_party_to(db, viewer, removal.tie))
+    .sorted_by(removal => removal.at)
+    .reversed()
 }
 
 // ## Contact details, circles and blocks

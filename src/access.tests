@@ -33,7 +33,9 @@ fn set_up_users(name: Str) -> Customer {
   Customer {
     people: [user.client],
     staff: [signed_in("organizer")],
-    staff_only: ["/_calls/membership/*"],
+    staff_only: [
+      "/_calls/membership/*", "/_calls/corrections/all_ties", "/_calls/corrections/remove_tie",
+    ],
     refused: [(signed_out, "/_calls/account/me"), (waiting, only_for_relatives)],
   }
 }

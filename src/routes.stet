@@ -3,6 +3,7 @@ import server/backend
 import server/http
 import ./account
 import ./account_mail
+import ./corrections
 import ./diagram
 import ./directory
 import ./membership
@@ -21,6 +22,7 @@ pub fn config() -> http.Config {
 // A file's add_routes serves its queries and mutations.
 pub fn add(edit router: backend.Router) {
   account.add_routes(edit router)
+  corrections.add_routes(edit router)
   diagram.add_routes(edit router)
   directory.add_routes(edit router)
   membership.add_routes(edit router)

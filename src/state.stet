@@ -7,7 +7,7 @@ import server/store
 import ./audience { Audience }
 import ./card { Card }
 import ./kinship { Family }
-import ./tie { Request, Tie }
+import ./tie { Removal, Request, Tie }
 import ./person { Person }
 import ./roles { Role }
 import ./rules
@@ -21,6 +21,7 @@ pub type State {
   // it for a tie that counts.
   pub ties: store.Table<Text, Tie> = store.Table(),
   pub requests: store.Table<Text, Request> = store.Table(),
+  pub removals: store.Table<(Text, Text), Removal> = store.Table(),  // by the tie's key, and an id
 
   // By their owner's id. Only access.stet can look inside these.
   pub sharing: store.Table<Text, Private<Sharing>> = store.Table(),
@@ -58,7 +59,7 @@ pub State is saved_state.Stored {
   // has `stet prove` show that no mutation can break that rule.
   fn rules(before: State, after: State, edit tx: saved_state.Tx) {
     // A new table won't compile until it's listed here.
-    State { people, ties, requests, sharing } = after
+    State { people, ties, requests, removals, sharing } = after
     caller = rules.Caller { id: tx.user_id, is_organizer: roles.is_organizer(tx.role) }
 
     may_change_people = people.all_changes(before.people, (id, old_person, new_person) => {
@@ -79,12 +80,29 @@ pub State is saved_state.Stored {
     proved require kept_requests
 
     are_agreed = ties.all_changes(before.ties, (key, old_tie, new_tie) => {
-      tie = new_tie else return false
+      tie = new_tie else return true
       rules.is_agreed(before, caller, key, tie) or rules.is_separation(before, caller, old_tie, tie)
     })
 
     kept_agreement = tx.keeps_rule("a tie counts only after both people agree", are_agreed)
     proved require kept_agreement
+
+    are_recorded = ties.all_changes(before.ties, (key, _, new_tie) => {
+      new_tie is not none
+        or (caller.is_organizer and removals.count_under(key) > before.removals.count_under(key))
+    })
+
+    kept_removals =
+      tx.keeps_rule("only an organizer removes a tie, and it's recorded", are_recorded)
+    proved require kept_removals
+
+    is_honest = removals.all_changes(before.removals, (_, old_removal, new_removal) => {
+      old_removal is none and caller.is_organizer and new_removal?.organizer_id == caller.id
+    })
+
+    kept_record =
+      tx.keeps_rule("a removal's record names its organizer, and never changes", is_honest)
+    proved require kept_record
 
     is_own_sharing = sharing.all_changes(before.sharing, (id, _, row) => {
       id == tx.user_id and (row?.owner else id) == id

@@ -15,6 +15,18 @@ fn put_request(edit db: State, text: Str, from_id: Str, proposer_id: Str) {
   db.requests.put(tie_from(text).key(), Request { tie: tie_from(text), from_id, proposer_id })
 }
 
+fn record_removal(edit db: State, text: Str, organizer_id: Str) {
+  tie = tie_from(text)
+  db.removals.put((tie.key(), "1"), Removal {
+    tie,
+    first_name: "X",
+    second_name: "Y",
+    reason: "Wrong",
+    organizer_id,
+    at: Moment.epoch(),
+  })
+}
+
 // Olive is the organizer, and Mal is waiting. Ann is Bo's parent, Bo is Cy's, and Bo's partner is
 // Di. Di has asked to be Cy's parent, and Cy has asked to be Ann's. Ann added Rose in
 // memory, and has asked to be her child.
@@ -24,6 +36,7 @@ fn sample_state() -> State {
   sample.people.put("mal", someone(:waiting))
   sample.people.put("rose", someone(:remembered("ann")))
   put_request(edit sample, "rose>ann", "ann", "ann")
+  record_removal(edit sample, "ann=di", "olive")
   for text in ["ann>bo", "bo>cy", "bo=di"] { put_tie(edit sample, text) }
   put_request(edit sample, "di+cy", "di", "di")
   put_request(edit sample, "cy>ann", "cy", "cy")
@@ -99,4 +112,23 @@ test "only you can change your details, circles and blocks" {
   expect not is_allowed("ann", db => db.sharing.put("ann", Private("bo", Sharing {})))
   owner = each("ann", "olive")
   expect not is_allowed("olive", db => db.sharing.put("ann", Private(owner, Sharing {})))
+}
+
+test "only an organizer removes a tie, and it's recorded" {
+  for id in ["olive", "ann", "bo"] {
+    is_removed = is_allowed(id, db => {
+      db.ties.remove(tie_from("ann>bo").key())
+      record_removal(edit db, "ann>bo", id)
+    })
+
+    expect is_removed == (id == "olive")
+  }
+
+  expect not is_allowed("olive", db => db.ties.remove(tie_from("ann>bo").key()))
+}
+
+test "a removal's record names its organizer, and never changes" {
+  expect not is_allowed("olive", db => record_removal(edit db, "ann>bo", "ann"))
+  expect not is_allowed("olive", db => record_removal(edit db, "ann>di", "olive"))
+  expect not is_allowed("olive", db => db.removals.remove((tie_from("ann=di").key(), "1")))
 }

@@ -1,4 +1,5 @@
 // A tie between two people.
+import ./person { Name }
 
 pub type Kind = birth_parent | adoptive_parent | partner | former_partner
 
@@ -21,3 +22,16 @@ pub data Request { tie: Tie, from_id: Text, proposer_id: Text }
 
 // The person whose answer it waits for.
 pub fn Request.asked_id(self) -> Str { @tie.other_end(@from_id) }
+
+pub type Reason = Text
+  where not it.is_blank() and it.char_count() <= 200, "Say why, in up to 200 characters."
+
+// It has the two names as they were, so that it still makes sense if either person is removed.
+pub data Removal {
+  tie: Tie,
+  first_name: Name,
+  second_name: Name,
+  reason: Reason,
+  organizer_id: Text,
+  at: Moment,
+}

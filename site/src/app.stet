@@ -5,7 +5,7 @@ import ./layout { Layout }
 import ./account_screen
 import ./diagram_screen
 import ./directory_screen
-import ./membership_screen
+import ./organize_screen
 import ./relative_screen
 import ./reset_screens
 import ./sharing_screen

@@ -4,12 +4,14 @@ import icons { Icon }
 import widgets/dialog
 import widgets/toasts
 import ../../src/account
+import ../../src/corrections
 import ../../src/people
 import ../../src/person { Named }
 import ../../src/ties { Relation, ShownRequest, ShownTie }
 import ./in_memory { InMemory }
 import ./layout { Shell }
 import ./person_views { PersonPicker, Portrait, full_label }
+import ./ties_panel { RemovalList }
 import ./tie_words { relation_name, sentence }
 
 view TiesScreen() at "/ties" in Shell {
@@ -17,6 +19,8 @@ view TiesScreen() at "/ties" in Shell {
   live mine = await Server.ties.mine()
   live everyone = await Server.people.everyone()
   live spoken_for = await Server.people.spoken_for()
+  live removals = await Server.corrections.removals()
+  live my_removals = @removals.filter(removal => involves(removal.tie, @me.id))
   live remembered = @spoken_for.filter(person => person.is_remembered)
   live to_answer = @mine.requests.filter(request => request.may_confirm)
   live waiting = @mine.requests.filter(request => not request.may_confirm)
@@ -57,6 +61,10 @@ view TiesScreen() at "/ties" in Shell {
         <ul class="list waiting">
           for request in @waiting { <RequestRow request={request} my_id={@me.id}/> }
         </ul>
+      }
+      if not @my_removals.is_empty() {
+        <h2>"Removed by an organizer"</h2>
+        <RemovalList removals={@my_removals} my_id={@me.id}/>
       }
     </div>
     <div class="stack">

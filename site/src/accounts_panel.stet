@@ -1,16 +1,13 @@
-// The organizers' list of accounts. For anyone else the query is refused.
+// The organizers' list of accounts.
 import extra/data_table { DataTable }
 import widgets/dialog
 import widgets/toasts
-import ../../src/membership { Account, Status }
-import ./layout { Field, Shell }
+import ../../src/membership { Account }
+import ./layout { Field }
 
-view MembershipScreen() at "/organize" in Shell {
-  live accounts = await Server.membership.list()
-  live waiting = @accounts.filter(account => account.status is :waiting)
+pub view AccountsPanel(accounts: List<Account>) {
+  live waiting = accounts.filter(account => account.status is :waiting)
 
-  <title>"Accounts"</title>
-  <h1>"Organize"</h1>
   if not @waiting.is_empty() {
     <section>
       <h2>"Waiting to be let in"</h2>
@@ -28,7 +25,7 @@ view MembershipScreen() at "/organize" in Shell {
   </section>
   <section>
     <h2>"Accounts"</h2>
-    <AccountTable accounts={@accounts.filter(account => account.status is not :waiting)}/>
+    <AccountTable accounts={accounts.filter(account => account.status is not :waiting)}/>
   </section>
 }
 

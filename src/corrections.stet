@@ -1,0 +1,55 @@
+// Removing a mistaken tie, and the record of those that have been removed.
+import calls { Seen }
+import server/backend { Tx, User }
+import ./access
+import ./person { Name, Named }
+import ./state { State }
+import ./tie { Reason, Removal }
+import ./ties { ShownTie }
+
+pub data ShownRemoval { tie: ShownTie, reason: Text, organizer: Text, at: Moment }
+
+export query all_ties(user: User, db: State) -> List<ShownTie> {
+  viewer = access.viewer_for(db, user)
+  access.all_ties(db, viewer).map(tie => ties.show(db, viewer, tie))
+}
+
+export mutation remove_tie(
+  user: User,
+  edit db: State,
+  edit tx: Tx,
+  seen: Seen<ShownTie>,
+  reason: Reason,
+) {
+  (viewer, key) = (access.viewer_for(db, user), seen.value.key)
+  tie = access.all_ties(db, viewer).first_where(it => it.key() == key)
+    else fail calls.not_found("That tie has already been removed.")
+  shown = ties.show(db, viewer, tie)
+  seen.check_unchanged(shown)
+  db.ties.remove(key)
+  db.removals.insert((key, tx.new_id()), Removal {
+    tie,
+    first_name: shown.first.name,
+    second_name: shown.second.name,
+    reason,
+    organizer_id: viewer.id,
+    at: tx.now,
+  })
+}
+
+fn as_it_was(id: Str, name: Name) -> Named { Named { id, name, caption: "", is_remembered: false } }
+
+export query removals(user: User, db: State) -> List<ShownRemoval> {
+  viewer = access.viewer_for(db, user)
+  access.removals(db, viewer).map(removal => ShownRemoval {
+    tie: ShownTie {
+      key: removal.tie.key(),
+      first: as_it_was(removal.tie.first, removal.first_name),
+      second: as_it_was(removal.tie.second, removal.second_name),
+      kind: removal.tie.kind,
+    },
+    reason: removal.reason,
+    organizer: access.person(db, viewer, removal.organizer_id).name,
+    at: removal.at,
+  })
+}

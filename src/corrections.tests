@@ -1,0 +1,64 @@
+import test_tabs { css }
+import server/scenarios
+import ./card { Card }
+import ./main { play }
+import ./membership { organizer, relative }
+import ./sharing { card_named, card_seen, circle, close_family, fill_in, share }
+import ./ties { agree, ties_of }
+
+with scenarios
+
+test "an organizer removes a tie, its access goes, and only its people learn why" with test_tabs {
+  play(() => {
+    (ann, bo, cy) = (relative("Ann"), relative("Bo"), relative("Cy"))
+    agree(ann, :child, bo)
+    agree(cy, :adoptive_parent, ann)
+    fill_in(ann, "Ann")
+    share(ann, circle(close_family))
+
+    tab = organizer().client.open_tab("/organize")
+    tab.click("All ties")
+    expect tab.texts(css("tbody td"))
+      == ["Ann", "Parent of", "Bo", "Remove", "Ann", "Adoptive parent of", "Cy", "Remove"]
+    tab.click("Remove the tie of Ann and Bo")
+    tab.type("Why is it a mistake?", " ")
+    tab.click("Remove the tie")
+    expect tab.is_visible("Say why, in up to 200 characters.")
+    tab.type("Why is it a mistake?", "Wrong Ann")
+    tab.click("Remove the tie")
+    expect tab.count(css("tbody tr")) == 1 and tab.texts(css("del")) == ["Ann is Bo's parent"]
+
+    expect card_seen(bo, ann) == Card {} and card_seen(cy, ann) == card_named("Ann")
+    bos = bo.client.open_tab("/ties")
+    expect bos.texts(css("del")) == ["Ann is your parent"]
+      and bos.is_visible("Organizer: “Wrong Ann”")
+    expect cy.client.send(Server.corrections.removals()).is_empty()
+  })
+}
+
+test "a tie can't be removed by its own people, twice, or from a screen that's behind" {
+  play(() => {
+    (ann, bo, office) = (relative("Ann"), relative("Bo"), organizer().client)
+    agree(ann, :partner, bo)
+    as_partners = Seen.of(ties_of(ann)[0])
+    expect ann.client.send(Server.corrections.remove_tie(as_partners, "Oops")) fails e
+      and e.message == "Only an organizer can do that."
+    bo.client.send(Server.ties.separate(as_partners))
+    expect office.send(Server.corrections.remove_tie(as_partners, "Oops")) fails e
+      and e.code == "changed_elsewhere"
+
+    removing = Server.corrections.remove_tie(Seen.of(ties_of(ann)[0]), "Oops")
+    office.send(removing)
+    expect office.send(removing) fails e and e.message == "That tie has already been removed."
+  })
+}
+
+test "a tie that was the wrong way round can be made again the right way" {
+  play(() => {
+    (ann, bo) = (relative("Ann"), relative("Bo"))
+    agree(ann, :parent, bo)
+    organizer().client.send(Server.corrections.remove_tie(Seen.of(ties_of(ann)[0]), "Upside down"))
+    agree(ann, :child, bo)
+    expect ties_of(bo)[0].first.name == "Ann"
+  })
+}
