@@ -25,6 +25,9 @@ pub type State {
 
   // By their owner's id. Only access.stet can look inside these.
   pub sharing: store.Table<Text, Private<Sharing>> = store.Table(),
+
+  // When each account was last mailed about a request.
+  pub last_notices: store.Table<Text, Moment> = store.Table(),
 }
 
 pub State is store.Tables
@@ -59,7 +62,7 @@ pub State is saved_state.Stored {
   // has `stet prove` show that no mutation can break that rule.
   fn rules(before: State, after: State, edit tx: saved_state.Tx) {
     // A new table won't compile until it's listed here.
-    State { people, ties, requests, removals, sharing } = after
+    State { people, ties, requests, removals, sharing, last_notices: _ } = after
     caller = rules.Caller { id: tx.user_id, is_organizer: roles.is_organizer(tx.role) }
 
     may_change_people = people.all_changes(before.people, (id, old_person, new_person) => {

@@ -1,7 +1,8 @@
 // Proposing a tie, answering a proposal, and separating.
 import calls { Seen }
-import server/backend { User }
+import server/backend { Tx, User }
 import ./access { Viewer }
+import ./notices
 import ./person { Named }
 import ./state { State }
 import ./tie { Kind, Request, Tie }
@@ -91,6 +92,7 @@ fn check_possible(db: State, viewer: Viewer, tie: Tie) {
 export mutation propose(
   user: User,
   edit db: State,
+  edit tx: Tx,
   from_id: Text,
   relation: Relation,
   other_id: Text,
@@ -110,7 +112,9 @@ export mutation propose(
 
   // If the proposer is the other person, the answer that's missing is the remembered one's.
   agreed_for = if other_id == viewer.id { other_id } else { from_id }
-  db.requests.insert(tie.key(), Request { tie, from_id: agreed_for, proposer_id: viewer.id })
+  request = Request { tie, from_id: agreed_for, proposer_id: viewer.id }
+  db.requests.insert(tie.key(), request)
+  notices.announce(edit db, edit tx, request)
 }
 
 // `seen` is the tie that was on their screen, so a request that has been swapped for another since
