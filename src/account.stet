@@ -6,17 +6,29 @@ import ./person { Name, Person, Profile }
 import ./roles
 import ./state { database, State }
 
-pub data Me { id: Text, profile: Profile, is_waiting: Bool, is_organizer: Bool }
+// `newcomers` counts those whom this user could let in.
+pub data Me { id: Text, profile: Profile, is_waiting: Bool, is_organizer: Bool, newcomers: Int }
 
 // This is all that someone may see while they wait to be let in.
 export query me(user: User, db: State) -> Me {
   person = db.people.get(user.id) else fail calls.not_found()
+  is_organizer = roles.is_organizer(user.role)
   Me {
     id: user.id,
     profile: person.profile,
     is_waiting: person.standing is :waiting,
-    is_organizer: roles.is_organizer(user.role),
+    is_organizer,
+    newcomers: if is_organizer {
+      db.people.all().values().count(it => it.standing is :waiting and not it.is_disabled)
+    } else {
+      0
+    },
   }
+}
+
+// A server that was started with no settings has nobody who could let anyone in.
+export query has_organizer(_user: User, db: State) -> Bool {
+  db.people.all().values().any(person => person.standing is :relative)
 }
 
 // The page calls this twice: the first call mails a code, and the second brings it. Without that, a

@@ -2,7 +2,7 @@ import test_tabs { css, open_tab }
 import server/scenarios { TestClient, anonymous, becomes_true, checkpoint }
 import ./account { join_by_form, joined, mailed_code, signed_in }
 import ./directory
-import ./main { play }
+import ./main { play, play_with_no_organizer }
 import ./reset
 
 // Someone who is signed in.
@@ -35,7 +35,10 @@ test "a newcomer sees the family once an organizer lets them in" with scenarios,
     expect tab.is_visible("You've joined. Now an organizer has to let you in.")
     expect organizer().client.send(Server.directory.list()).is_empty()
 
-    organizer().client.open_tab("/organize", browser: "office").click("Let in ann@example.com")
+    office = organizer().client.open_tab("/organize", browser: "office")
+    expect office.texts(css("nav .count")) == ["1"]
+    office.click("Let in ann@example.com")
+    expect office.count(css("nav .count")) == 0
     expect becomes_true(15s, () => tab.is_visible("Organizer"))
   })
 }
@@ -84,5 +87,11 @@ test "an organizer can disable another, even the first, but not themselves" with
     expect first.client.send(Server.membership.list()) fails e and e.kind is :signed_out
     expect ann.client.send(Server.membership.set_disabled(ann.id, true)) fails e
       and e.kind is :forbidden
+  })
+}
+
+test "a newcomer is told if there's no organizer to let them in" with scenarios, test_tabs {
+  play_with_no_organizer(() => {
+    expect joined("Ann").open_tab("/").has_text(css("main"), "This site has no organizer yet.")
   })
 }

@@ -26,6 +26,7 @@ view ErrorPage(error: CallError) at else in Layout {
 
 view Refusal(message: Str) {
   live me = Server.account.me()
+  live has_organizer = Server.account.has_organizer()
 
   <main class="notice stack">
     <Icon name={icons.tree_deciduous}/>
@@ -34,6 +35,11 @@ view Refusal(message: Str) {
       <p class="muted">
         "The family's names and ties are only for relatives, so let the organizer know that you're here."
       </p>
+      if @has_organizer == false {
+        <p class="alert warning">
+          "This site has no organizer yet. Whoever runs it adds one, with the settings ADMIN_EMAIL and ADMIN_PASSWORD."
+        </p>
+      }
       <button on.click={Server.sign_out("/")}>"Sign out"</button>
     } else {
       <a href="/">"Go to the directory"</a>

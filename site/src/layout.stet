@@ -44,9 +44,7 @@ pub view Shell(children: view()) in Layout {
         <NavLink section="ties" href="/ties">
           <Icon name={icons.heart_handshake}/>
           "Ties"
-          if @to_answer > 0 {
-            <span class="count" title="Waiting for your answer">"{@to_answer}"</span>
-          }
+          <Count count={@to_answer} title="Waiting for your answer"/>
         </NavLink>
         <NavLink section="sharing" href="/sharing">
           <Icon name={icons.shield_check}/>"Sharing"
@@ -55,6 +53,7 @@ pub view Shell(children: view()) in Layout {
           <NavLink section="organize" href="/organize">
             <Icon name={icons.clipboard_list}/>
             "Organize"
+            <Count count={@me.newcomers} title="Waiting to be let in"/>
           </NavLink>
         }
       </nav>
@@ -77,6 +76,8 @@ view NavLink(section: Str, children: view(), ...a) {
     children()
   </a>
 }
+
+view Count(count: Int, ...span) {if count > 0 { <span class="count" ...>"{count}"</span> }}
 
 // An input and its label. If what's typed is refused, Stet puts the reason after the label, inside
 // the div.
