@@ -11,13 +11,37 @@
 
 .brand { font-family: var(--font-heading); font-size: 1.15rem }
 
+h2 { font-family: var(--font-heading); font-size: 1.3rem }
+main section { border-top: 1px solid var(--border) }
+.panel > section:first-child { border-top: 0 }
+.stack > :not(:first-child):is(h2, section) { margin-top: 1.25rem }
+.list > li { flex-wrap: wrap; align-items: center; gap: 0.4rem 0.75rem }
+.list > li > div { flex: 1 1 9rem }
+.list small { white-space: normal; overflow-wrap: anywhere }
+.stats { grid-template-columns: repeat(3, 1fr) }
+dialog form > p { margin: 0 }
+.list > li > :is(.row, button) { margin-inline-start: auto }
+.circles .row { --gap: 0.5rem 1.25rem }
+.picker { display: grid; gap: 0.35rem }
+.picker input { width: 100% }
+@media (min-width: 56rem) {
+  .with-aside, .aside-first { display: grid; align-items: start; gap: 2.5rem }
+  .with-aside { grid-template-columns: 1fr 25rem }
+  .aside-first { grid-template-columns: 22rem 1fr }
+}
+
 .short-form { max-width: 28rem }
-.inline-form { display: flex; flex-wrap: wrap; align-items: end; gap: 0.75rem }
+.inline-form { display: flex; flex-wrap: wrap; align-items: end; gap: 0.75rem; max-width: 44rem }
+.inline-form > button { align-self: end }
 .inline-form > div { flex: 1 1 14rem }
 
 .avatar.remembered { display: inline-grid; place-items: center; background: var(--muted); color: var(--muted-foreground) }
 .count { min-width: 1.3em; padding-inline: 0.3em; border-radius: 1em; background: var(--primary); color: var(--primary-foreground); font-size: 0.75rem; line-height: 1.3rem; text-align: center }
-.to-answer { border-color: var(--primary); background: color-mix(in oklab, var(--primary) 6%, var(--card)) }
+@media (max-width: 48rem) {
+  nav a { position: relative }
+  .count { position: absolute; top: 0.1rem; inset-inline-start: 56% }
+}
+.to-answer { margin-bottom: 1.75rem; border-color: var(--primary); background: color-mix(in oklab, var(--primary) 6%, var(--card)) }
 
 /* Someone's portrait, with their name beside it */
 .who { display: flex; align-items: center; gap: 0.7rem; min-width: 0; color: inherit; text-decoration: none }
@@ -32,7 +56,8 @@ a.who:hover b { color: var(--primary-text); text-decoration: underline }
 /* The directory */
 .tools input { width: 15rem; flex: 1 }
 .entries { display: grid; grid-template-columns: repeat(auto-fill, minmax(min(17rem, 100%), 1fr)); gap: 0.8rem; margin: 0; padding: 0; list-style: none }
-.entries .card { display: grid; align-content: start; gap: 0.8rem; break-inside: avoid }
+.entries > li { display: grid; align-content: start; gap: 0.8rem; padding: 1.1rem; border-radius: 1rem; break-inside: avoid }
+.entries > .without { border: 1px dashed var(--border) }
 .contact { display: grid; gap: 0.35rem; margin: 0; padding: 0; list-style: none }
 .contact li { display: flex; gap: 0.6rem; overflow-wrap: anywhere }
 .contact svg { flex: none; margin-top: 0.2em; color: var(--muted-foreground) }
@@ -87,7 +112,8 @@ a.who:hover b { color: var(--primary-text); text-decoration: underline }
 .preview small { color: var(--muted-foreground) }
 
 /* A page that has only one thing to say. */
-.notice { max-width: 34rem; margin: 18vh auto 0; padding: 1rem; text-align: center; align-items: center; justify-items: center }
+.notice { display: grid; justify-items: center; gap: 1rem; max-width: 34rem; margin: 14vh auto 0; padding: 1rem; text-align: center }
+.notice > * { margin: 0 }
 .notice > svg { width: 3rem; height: 3rem; color: var(--primary-text) }
 
 /* Signing in */
@@ -103,6 +129,7 @@ a.who:hover b { color: var(--primary-text); text-decoration: underline }
   padding: 1.5rem;
 }
 .welcome .brand { display: flex; align-items: center; gap: 0.5rem; font-weight: 600 }
+.welcome .brand svg { width: 1.8rem; height: 1.8rem; color: var(--primary-text) }
 .welcome h1 { font-size: clamp(1.8rem, 4vw, 2.7rem); line-height: 1.15 }
 .welcome ol { display: grid; gap: 0.6rem; padding-inline-start: 1.3rem; color: var(--muted-foreground) }
 .welcome b { color: var(--foreground); font-weight: 600 }

@@ -51,6 +51,12 @@ pub fn living_others(db: State, viewer: Viewer) -> List<Named> {
   everyone(db, viewer).filter(named => named.id != viewer.id and not named.is_remembered)
 }
 
+// Only organizers know who is waiting.
+pub fn newcomer_count(db: State, viewer: Viewer) -> Int {
+  if not viewer.is_organizer { return 0 }
+  db.people.all().values().count(it => it.standing is :waiting and not it.is_disabled)
+}
+
 // Whether the viewer may agree to a tie for this person, and edit their name.
 pub fn speaks_for(db: State, viewer: Viewer, id: Str) -> Bool {
   // Nobody, not even an organizer, speaks for someone else who has an account.

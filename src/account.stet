@@ -1,28 +1,37 @@
 // Joining, signing in, and a user's own account.
 import calls
 import server/backend { Password, Session, User }
+import ./access
 import ./account_mail
 import ./person { Name, Person, Profile }
-import ./roles
 import ./state { database, State }
 
-// `newcomers` counts those whom this user could let in.
-pub data Me { id: Text, profile: Profile, is_waiting: Bool, is_organizer: Bool, newcomers: Int }
+// `requests` counts the ties that the user could confirm, and `newcomers` those whom they could let
+// in.
+pub data Me {
+  id: Text,
+  profile: Profile,
+  is_waiting: Bool,
+  is_organizer: Bool = false,
+  requests: Int = 0,
+  newcomers: Int = 0,
+}
 
-// This is all that someone may see while they wait to be let in.
 export query me(user: User, db: State) -> Me {
   person = db.people.get(user.id) else fail calls.not_found()
-  is_organizer = roles.is_organizer(user.role)
+  if person.standing is :waiting {
+    return Me { id: user.id, profile: person.profile, is_waiting: true }
+  }
+
+  viewer = access.viewer_for(db, user)
   Me {
     id: user.id,
     profile: person.profile,
-    is_waiting: person.standing is :waiting,
-    is_organizer,
-    newcomers: if is_organizer {
-      db.people.all().values().count(it => it.standing is :waiting and not it.is_disabled)
-    } else {
-      0
-    },
+    is_waiting: false,
+    is_organizer: viewer.is_organizer,
+    requests: access.own_requests(db, viewer)
+      .count(request => access.may_confirm(db, viewer, request)),
+    newcomers: access.newcomer_count(db, viewer),
   }
 }
 

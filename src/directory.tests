@@ -16,7 +16,7 @@ test "the directory has each relative in the right section, with just what they 
     expect tab.texts(css(".first_cousins .card b")) == ["Ben Hale", "Di Hale"]
     expect tab.texts(css(".first_cousins .without b")) == ["Kit Novak", "Lee Tanaka"]
     expect tab.texts(css(".wider_family .card b")) == ["Max Okafor"]
-    expect tab.texts(css(".wider_family small"))
+    expect tab.texts(css(".wider_family .who small"))
       == ["Partner's parent", "First cousin once removed"]
     expect tab.texts(css(".unconnected b")) == ["Organizer", "Zed Hale"]
 

@@ -156,7 +156,8 @@ test "a relative builds two circles and a block, and reads who sees what" with t
     tab.click("Someone and their descendants")
     tab.click("Share with this circle")
     expect tab.is_visible("Choose whose descendants to share with.")
-    tab.type("Whose descendants?", "Bo")
+    tab.type("Whose descendants?", "B")
+    tab.click(css("[role=option]", text: "Bo"))
     tab.click("Include their partners")
     tab.click("Address")
     expect tab.texts(css(".preview p")) == ["Bo, Di, Lee"]

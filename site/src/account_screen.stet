@@ -9,7 +9,7 @@ view AccountScreen() at "/account" in Shell {
 
   <title>"Your account"</title>
   <h1>"Your account"</h1>
-  <ProfileForm id={@me.id} profile={@me.profile}/>
+  if not @me.is_waiting { <ProfileForm id={@me.id} profile={@me.profile}/> }
   <form
     class="card short-form"
     on.submit={

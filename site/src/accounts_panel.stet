@@ -32,20 +32,22 @@ pub view AccountsPanel(accounts: List<Account>) {
 view Newcomer(account: Account) {
   <li>
     <div>{account.name} <small>{account.email}</small></div>
-    <button
-      aria-label="Turn away {account.email}"
-      class="ghost"
-      on.click={await Server.membership.set_disabled(account.id, true)}
-    >
-      "Turn away"
-    </button>
-    <button
-      aria-label="Let in {account.email}"
-      class="primary"
-      on.click={await Server.membership.let_in(account.id)}
-    >
-      "Let in"
-    </button>
+    <span class="row">
+      <button
+        aria-label="Turn away {account.email}"
+        class="ghost"
+        on.click={await Server.membership.set_disabled(account.id, true)}
+      >
+        "Turn away"
+      </button>
+      <button
+        aria-label="Let in {account.email}"
+        class="primary"
+        on.click={await Server.membership.let_in(account.id)}
+      >
+        "Let in"
+      </button>
+    </span>
   </li>
 }
 

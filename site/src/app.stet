@@ -28,7 +28,7 @@ view Refusal(message: Str) {
   live me = Server.account.me()
   live has_organizer = Server.account.has_organizer()
 
-  <main class="notice stack">
+  <div class="notice">
     <Icon name={icons.tree_deciduous}/>
     <h1>{message}</h1>
     if @me?.is_waiting == true {
@@ -40,9 +40,8 @@ view Refusal(message: Str) {
           "This site has no organizer yet. Whoever runs it adds one, with the settings ADMIN_EMAIL and ADMIN_PASSWORD."
         </p>
       }
-      <button on.click={Server.sign_out("/")}>"Sign out"</button>
     } else {
       <a href="/">"Go to the directory"</a>
     }
-  </main>
+  </div>
 }

@@ -64,7 +64,7 @@ pub view CircleDialog(everyone: [Named], on.close) {
         </fieldset>
         <div class="stack">
           if @kind == :descendants {
-            <div>
+            <div class="picker">
               <label for="elder">"Whose descendants?"</label>
               <combobox.SelectField
                 id="elder"

@@ -12,7 +12,7 @@ pub table detail_name(detail: Detail) -> Str {
 pub table CircleKind | title: Str                      | hint: Str {
   close_family       | "Close family"                  | "Your partner, parents, children and siblings"
   first_cousins      | "Out to first cousins"          | "Also grandparents, grandchildren, aunts, uncles, nieces and nephews"
-  second_cousins     | "Out to second cousins"         | "Also great-grandparents and their families, and great-grandchildren"
+  second_cousins     | "Out to second cousins"         | "Also great-grandparents, great-aunts and uncles, and the like"
   descendants        | "Someone and their descendants" | "One branch of the family, however far down it goes"
   everyone           | "Everyone"                      | "All whom an organizer has let in, whether or not they're tied to you"
 }

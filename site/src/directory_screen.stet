@@ -81,25 +81,21 @@ view DirectoryScreen(edit search: Text = "") at "/" in Shell {
 }
 
 view DirectorySection(closeness: Closeness, entries: [Entry]) {
-  live with_details = entries.filter(entry => has_details(entry.card))
-  live without = entries.filter(entry => not has_details(entry.card))
-
   if entries.is_empty() { return }
-  <section class="relatives {closeness.name}">
+  <section class={closeness.name}>
     <h2>{heading(closeness)}</h2>
-    if not @with_details.is_empty() {
-      <ul class="entries">
-        for entry in @with_details {
-          <li class="card"><EntryHeading entry={entry}/><ContactLines card={entry.card}/></li>
-        }
-      </ul>
-    }
-    if not @without.is_empty() {
-      <p class="muted">"No details to show you"</p>
-      <ul class="entries without">
-        for entry in @without { <li><EntryHeading entry={entry}/></li> }
-      </ul>
-    }
+    <ul class="entries">
+      for entry in entries.sorted_by(entry => not has_details(entry.card)) {
+        <li class={if has_details(entry.card) { "card" } else { "without" }}>
+          <EntryHeading entry={entry}/>
+          if has_details(entry.card) {
+            <ContactLines card={entry.card}/>
+          } else {
+            <small class="muted">"No details to show you"</small>
+          }
+        </li>
+      }
+    </ul>
   </section>
 }
 

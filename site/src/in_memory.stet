@@ -38,12 +38,14 @@ view RememberedRow(person: Named) {
   <li>
     <Portrait person={person}/>
     <div>{person.name} <small>{person.caption}</small></div>
-    <button class="small ghost" aria-label="Edit {person.name}" on.click={@is_editing = true}>
-      "Edit"
-    </button>
-    <button class="small ghost" aria-label="Remove {person.name}" on.click={await remove()}>
-      "Remove"
-    </button>
+    <span class="row">
+      <button class="small ghost" aria-label="Edit {person.name}" on.click={@is_editing = true}>
+        "Edit"
+      </button>
+      <button class="small ghost" aria-label="Remove {person.name}" on.click={await remove()}>
+        "Remove"
+      </button>
+    </span>
     if @is_editing {
       <EditDialog id={person.id} profile={profile_of(person)} on.close={@is_editing = false}/>
     }

@@ -5,8 +5,7 @@ import router
 import widgets/dialog
 import widgets/menus
 import widgets/toasts
-import ../../src/account
-import ../../src/ties
+import ../../src/account { Me }
 import ./sign_in { SignInAgain }
 
 // Goes around every screen, including the sign-in form.
@@ -32,31 +31,11 @@ pub view Plain(children: view()) in Layout { <main class="flow narrow">children(
 // Goes around the screens that need an account.
 pub view Shell(children: view()) in Layout {
   live me = await Server.account.me()
-  live mine = Server.ties.mine()
-  live to_answer = @mine?.requests.count(request => request.may_confirm) else 0
 
   <div class="shell">
     <header>
       <a class="brand" href="/"><Icon name={icons.tree_deciduous}/>"Family Circle"</a>
-      <nav aria-label="Main">
-        <NavLink section="" href="/"><Icon name={icons.book_user}/>"Directory"</NavLink>
-        <NavLink section="diagram" href="/diagram"><Icon name={icons.network}/>"Diagram"</NavLink>
-        <NavLink section="ties" href="/ties">
-          <Icon name={icons.heart_handshake}/>
-          "Ties"
-          <Count count={@to_answer} title="Waiting for your answer"/>
-        </NavLink>
-        <NavLink section="sharing" href="/sharing">
-          <Icon name={icons.shield_check}/>"Sharing"
-        </NavLink>
-        if @me.is_organizer {
-          <NavLink section="organize" href="/organize">
-            <Icon name={icons.clipboard_list}/>
-            "Organize"
-            <Count count={@me.newcomers} title="Waiting to be let in"/>
-          </NavLink>
-        }
-      </nav>
+      if not @me.is_waiting { <MainNav me={@me}/> }
       <menus.Menu aria-label="Your account" class="ghost">
         view label() {
           <Avatar name={@me.profile.name}/>
@@ -68,6 +47,28 @@ pub view Shell(children: view()) in Layout {
     </header>
     <main class="flow">children()</main>
   </div>
+}
+
+view MainNav(me: Me) {
+  <nav aria-label="Main">
+    <NavLink section="" href="/"><Icon name={icons.book_user}/>"Directory"</NavLink>
+    <NavLink section="diagram" href="/diagram"><Icon name={icons.network}/>"Diagram"</NavLink>
+    <NavLink section="ties" href="/ties">
+      <Icon name={icons.heart_handshake}/>
+      "Ties"
+      <Count count={me.requests} title="Waiting for your answer"/>
+    </NavLink>
+    <NavLink section="sharing" href="/sharing">
+      <Icon name={icons.shield_check}/>"Sharing"
+    </NavLink>
+    if me.is_organizer {
+      <NavLink section="organize" href="/organize">
+        <Icon name={icons.clipboard_list}/>
+        "Organize"
+        <Count count={me.newcomers} title="Waiting to be let in"/>
+      </NavLink>
+    }
+  </nav>
 }
 
 // `section` is how the addresses of the screens behind this link begin.

@@ -55,7 +55,7 @@ pub view PersonPicker(label: Str, name: HtmlName, people: [Named]) {
   live options = options_for(people)
   live matches = @options.filter(option => text_search.contains(option.label, @typed))
 
-  <div>
+  <div class="picker">
     <label for={name}>{label}</label>
     <combobox.SearchableSelect
       id={name}

@@ -25,9 +25,9 @@ view SharingScreen() at "/sharing" in Shell {
       </p>
     </hgroup>
   </header>
-  <div class="columns">
+  <div class="columns aside-first">
     <CardForm card={@mine.card}/>
-    <div class="wide stack">
+    <div class="stack">
       <dl class="stats">
         for detail in Detail.all {
           count = @mine.recipients.count(recipient => recipient.details.has(detail))

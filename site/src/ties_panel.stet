@@ -37,7 +37,7 @@ pub view TiesPanel(ties: [ShownTie], removals: [ShownRemoval]) {
     data_table.column("second", "Other person"),
     data_table.actions_column("Remove", width: 120),
   ]
-  live table = data_table.table(@rows, row => row.id, @columns, default_sort: "first,second")
+  live table = data_table.table(@rows, row => row.id, @columns, default_sort: "first")
 
   <DataTable table={@table} label="All ties" empty="No ties have been confirmed yet.">
     view cell(row, field) {

@@ -2,17 +2,16 @@
 import calls
 import icons { Icon }
 import widgets/dialog
-import widgets/toasts
 import ../../src/account
 import ../../src/corrections
 import ../../src/people
-import ../../src/person { Named }
-import ../../src/ties { Relation, ShownRequest, ShownTie }
+import ../../src/ties { ShownRequest, ShownTie }
 import ./in_memory { InMemory }
 import ./layout { Shell }
-import ./person_views { PersonPicker, Portrait, full_label }
+import ./person_views { Portrait }
+import ./proposal_form { ProposalForm }
 import ./ties_panel { RemovalList }
-import ./tie_words { relation_name, sentence }
+import ./tie_words { sentence }
 
 view TiesScreen() at "/ties" in Shell {
   live me = await Server.account.me()
@@ -40,28 +39,15 @@ view TiesScreen() at "/ties" in Shell {
       </ul>
     </div>
   }
-  <div class="columns">
-    <div class="wide stack">
-      <h2>"Confirmed"</h2>
-      if @mine.ties.is_empty() {
-        <p class="empty">
-          "You have no ties yet. Propose one, and it counts once they confirm it."
-        </p>
-      }
-      <ul class="list confirmed">
-        for tie in @mine.ties.sorted_by(tie => not involves(tie, @me.id)) {
-          <TieRow tie={tie} my_id={@me.id}/>
-        }
-      </ul>
-      if not @mine.ties.is_empty() {
-        <p class="muted">"If one of these is a mistake, ask an organizer to remove it."</p>
-      }
+  <div class="columns with-aside">
+    <div class="stack">
       if not @waiting.is_empty() {
         <h2>"Not confirmed yet"</h2>
         <ul class="list waiting">
           for request in @waiting { <RequestRow request={request} my_id={@me.id}/> }
         </ul>
       }
+      <ConfirmedTies ties={@mine.ties} my_id={@me.id}/>
       if not @my_removals.is_empty() {
         <h2>"Removed by an organizer"</h2>
         <RemovalList removals={@my_removals} my_id={@me.id}/>
@@ -75,6 +61,29 @@ view TiesScreen() at "/ties" in Shell {
 }
 
 fn involves(tie: ShownTie, id: Str) -> Bool { tie.first.id == id or tie.second.id == id }
+
+view ConfirmedTies(ties: [ShownTie], my_id: Str) {
+  live own = ties.filter(tie => involves(tie, my_id))
+  live others = ties.filter(tie => not involves(tie, my_id))
+
+  <h2>"Confirmed"</h2>
+  if @own.is_empty() {
+    <p class="empty">"You have no ties yet. Propose one, and it counts once they confirm it."</p>
+  } else {
+    <ul class="list confirmed">
+      for tie in @own { <TieRow tie={tie} my_id={my_id}/> }
+    </ul>
+    <small class="muted">
+      "If one is a mistake, ask an organizer to remove it. Meanwhile, you can block anyone under Sharing."
+    </small>
+  }
+  if not @others.is_empty() {
+    <h2>"Ties of those in memory"</h2>
+    <ul class="list confirmed">
+      for tie in @others { <TieRow tie={tie} my_id={my_id}/> }
+    </ul>
+  }
+}
 
 // `note` is drawn under the sentence, after the other person's caption.
 view TieText(tie: ShownTie, my_id: Str, note: Str = "") {
@@ -150,51 +159,4 @@ view RequestRow(request: ShownRequest, my_id: Str) {
       }
     </span>
   </li>
-}
-
-view ProposalForm(my_id: Str, everyone: [Named], remembered: [Named]) {
-  var chosen_id = ""
-  live subject = remembered.first_where(person => person.id == @chosen_id)
-  live from_id = @subject?.id else my_id
-  live whose = if @subject is some(subject) { "{subject.name}'s" } else { "your" }
-
-  <div class="card stack">
-    <h2>"Propose a tie"</h2>
-    if not remembered.is_empty() {
-      <label>
-        "Whose tie is it?"
-        <select value={edit @chosen_id}>
-          <option value="">"Mine"</option>
-          for person in remembered { <option value={person.id}>{full_label(person)}</option> }
-        </select>
-      </label>
-    }
-    // allow(unchecked-edit): this only adds a request, and shows nothing that it replaces.
-    <form
-      on.submit={
-        await Server.ties.propose(@from_id, form)
-        form.reset()
-        toasts.show("Proposed. It counts once it's confirmed.", kind: :success)
-      }
-    >
-      <PersonPicker
-        label="This person"
-        name="other_id"
-        people={everyone.filter(person => person.id != @from_id)}
-      />
-      <label>
-        "is {@whose}"
-        <select name="relation" required>
-          <option value="">"Choose…"</option>
-          for relation in Relation.all {
-            <option value={relation}>{relation_name(relation)}</option>
-          }
-        </select>
-      </label>
-      <small class="muted">
-        "Adoption counts the same as birth, and the diagram doesn't tell them apart."
-      </small>
-      <button class="primary">"Propose"</button>
-    </form>
-  </div>
 }

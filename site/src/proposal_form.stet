@@ -1,0 +1,53 @@
+// The form for proposing a tie, for oneself or for someone in memory.
+import widgets/toasts
+import ../../src/person { Named }
+import ../../src/ties { Relation }
+import ./person_views { PersonPicker, full_label }
+import ./tie_words { relation_name }
+
+pub view ProposalForm(my_id: Str, everyone: [Named], remembered: [Named]) {
+  var chosen_id = ""
+  live subject = remembered.first_where(person => person.id == @chosen_id)
+  live from_id = @subject?.id else my_id
+  live whose = if @subject is some(subject) { "{subject.name}'s" } else { "your" }
+
+  <div class="card stack">
+    <h2>"Propose a tie"</h2>
+    if not remembered.is_empty() {
+      <label>
+        "Whose tie is it?"
+        <select value={edit @chosen_id}>
+          <option value="">"Mine"</option>
+          for person in remembered { <option value={person.id}>{full_label(person)}</option> }
+        </select>
+      </label>
+    }
+    // allow(unchecked-edit): this only adds a request, and shows nothing that it replaces.
+    <form
+      on.submit={
+        await Server.ties.propose(@from_id, form)
+        form.reset()
+        toasts.show("Proposed. It counts once it's confirmed.", kind: :success)
+      }
+    >
+      <PersonPicker
+        label="This person"
+        name="other_id"
+        people={everyone.filter(person => person.id != @from_id)}
+      />
+      <label>
+        "is {@whose}"
+        <select name="relation" required>
+          <option value="">"Choose…"</option>
+          for relation in Relation.all {
+            <option value={relation}>{relation_name(relation)}</option>
+          }
+        </select>
+      </label>
+      <small class="muted">
+        "Adoption counts the same as birth, and the diagram doesn't tell them apart."
+      </small>
+      <button class="primary">"Propose"</button>
+    </form>
+  </div>
+}
