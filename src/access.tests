@@ -8,7 +8,7 @@ import ./main { play }
 import ./membership { invited, relative }
 import ./people { remembered }
 import ./sharing { circle, close_family, fill_in, share }
-import ./ties { agree }
+import ./ties { agree, proposed }
 
 // This finds each export by itself, and fails if one lets in a role that it shouldn't. Relatives
 // share one family, so what they hide from each other is left to the tests below.
@@ -89,5 +89,32 @@ test "being blocked looks just like being left out of a circle" with scenarios {
       () => ann.client.post_call(Server.sharing.set_blocked(bo.id, true)),
       () => ann.client.post_call(Server.sharing.remove_circle(circle(close_family).group)),
     )
+  })
+}
+
+test "another relative can't tell whether a tie is by birth or by adoption" with scenarios {
+  set_time_limit(5m)
+  two_worlds.run(play, worlds => {
+    (ann, bo, cy) = (relative("Ann"), relative("Bo"), relative("Cy"))
+    agree(ann, :child, cy)
+    _ = worlds.secretly_either(
+      owner: bo.client,
+      outsiders: [cy.client],
+      () => ann.client.post_call(Server.ties.confirm(proposed(bo, :parent, ann))),
+      () => ann.client.post_call(Server.ties.confirm(proposed(bo, :adoptive_parent, ann))),
+    )
+  })
+}
+
+test "a request makes no difference to anyone else, even an organizer" with scenarios {
+  set_time_limit(5m)
+  two_worlds.run(play, worlds => {
+    (ann, bo, cy) = (relative("Ann"), relative("Bo"), relative("Cy"))
+    agree(ann, :child, cy)
+    fill_in(ann, "Ann")
+    share(ann, circle(close_family, with_partners: true))
+    _ = worlds.secretly(owner: cy.client, outsiders: [ann.client, signed_in("organizer")], () => {
+      cy.client.post_call(Server.ties.propose(cy.id, :partner, bo.id))
+    })
   })
 }
