@@ -1,0 +1,138 @@
+#!/usr/bin/env python3
+"""Builds a family of 600 on the built server, checks who is in one circle, and times each screen.
+
+Signing in is slow on purpose, so only the ends of one branch have accounts. The rest are in memory,
+and two organizers agree their ties.
+"""
+import http.client
+import json
+import os
+import re
+import subprocess
+import time
+import uuid
+
+PORT = int(os.environ["PORT"])
+PASSWORD = "a-long-password"
+COUPLES = 300
+CHILDREN_EACH = 3
+MOST_SECONDS = 2
+
+
+class Client:
+    def __init__(self, email=None):
+        self.cookie = ""
+        if email:
+            self.call("account/sign_in", email=email, password=PASSWORD)
+            self.id = self.call("account/me")["id"]
+
+    def call(self, route, **arguments):
+        connection = http.client.HTTPConnection("127.0.0.1", PORT, timeout=30)
+        headers = {
+            "content-type": "application/json",
+            "cookie": self.cookie,
+            "idempotency-key": str(uuid.uuid4()),
+            "origin": f"http://127.0.0.1:{PORT}",
+        }
+        connection.request("POST", f"/_calls/{route}", json.dumps(arguments), headers)
+        reply = connection.getresponse()
+        body = reply.read()
+        assert reply.status < 300, (route, reply.status, body)
+        self.cookie = (reply.getheader("set-cookie") or self.cookie).split(";")[0]
+        connection.close()
+        return json.loads(body) if body else None
+
+    def confirm_all(self):
+        for request in self.call("ties/mine")["requests"]:
+            if request["may_confirm"]:
+                self.call("ties/confirm", seen=request["tie"])
+
+
+def wait_for(find):
+    for _ in range(300):
+        if found := find():
+            return found
+        time.sleep(0.1)
+    raise TimeoutError(open("server.log").read()[-2000:])
+
+
+def is_serving():
+    try:
+        http.client.HTTPConnection("127.0.0.1", PORT).connect()
+        return True
+    except OSError:
+        return False
+
+
+def invited(organizer, name):
+    def codes():
+        return re.findall(r"/reset#([\w-]+)", open("server.log").read())
+
+    count = len(codes())
+    organizer.call("membership/invite", name=name, email=f"{name}@example.com")
+    code = wait_for(lambda: codes()[count:])[0]
+    Client().call("reset/set_password", code=code, password=PASSWORD)
+    return Client(f"{name}@example.com")
+
+
+def build_family(keeper, witness):
+    """Returns the ids of the descendants. Each has a partner, and all but the first have parents."""
+    couples = []
+    for number in range(COUPLES):
+        couple = [
+            keeper.call("people/remember", profile={"name": f"{kind} {number}", "caption": ""})
+            for kind in ["Descendant", "In-law"]
+        ]
+        keeper.call("ties/propose", from_id=couple[0], relation="partner", other_id=couple[1])
+        for parent in couples[(number - 1) // CHILDREN_EACH] if number else []:
+            keeper.call("ties/propose", from_id=parent, relation="child", other_id=couple[0])
+        couples.append(couple)
+    witness.confirm_all()
+    return [couple[0] for couple in couples]
+
+
+def check(organizer):
+    ann, bo, cy = [invited(organizer, name) for name in ["ann", "bo", "cy"]]
+    descendants = build_family(ann, organizer)
+
+    # Number 299 descends from 0 by way of 99, 32, 10 and 3, and number 298 is their sibling.
+    for child, parent in [(bo, descendants[299]), (cy, descendants[298])]:
+        child.call("ties/propose", from_id=child.id, relation="parent", other_id=parent)
+    organizer.confirm_all()
+    blank = {"email": "", "phone": "", "address": ""}
+    ann.call("sharing/update_card", change={"was": blank, "now": {**blank, "phone": "555 0100"}})
+    group = {"scope": {"descendants": descendants[0]}, "with_partners": True}
+    ann.call("sharing/add_circle", circle={"group": group, "details": ["phone"]})
+
+    entries = {entry["person"]["name"]: entry for entry in bo.call("directory/list")}
+    assert entries["ann"]["card"]["phone"] == "555 0100", entries
+    assert entries["cy"]["relation"] == "first cousin", entries
+    assert len(bo.call("diagram/around", center_id=None, span="whole")["members"]) == COUPLES * 2 + 2
+
+    for client, route, arguments in [
+        (bo, "directory/list", {}),
+        (bo, "diagram/around", {"center_id": None, "span": "whole"}),
+        (ann, "sharing/mine", {}),
+        (organizer, "corrections/all_ties", {}),
+    ]:
+        started = time.monotonic()
+        client.call(route, **arguments)
+        seconds = time.monotonic() - started
+        print(f"{route}: {seconds * 1000:.0f} ms")
+        assert seconds < MOST_SECONDS
+
+
+def main():
+    settings = {"ADMIN_EMAIL": "organizer@example.com", "ADMIN_PASSWORD": PASSWORD, "SMTP": "log"}
+    with open("server.log", "w") as log:
+        environment = {**os.environ, **settings}
+        server = subprocess.Popen([os.environ["PROGRAM"]], env=environment, stdout=log, stderr=log)
+    try:
+        wait_for(is_serving)
+        check(Client("organizer@example.com"))
+    finally:
+        server.terminate()
+        server.wait()
+
+
+main()
