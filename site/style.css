@@ -77,7 +77,7 @@ a.who:hover b { color: var(--primary-text); text-decoration: underline }
 .chain li + li::before { content: ""; position: absolute; inset-inline-start: 1.2rem; bottom: 100%; height: 1.1rem; border-inline-start: 2px solid var(--border) }
 
 /* The diagram. Its boxes and its key share these colors. */
-.member, .legend li { --fill: var(--card); --edge: var(--border); --ink: var(--foreground) }
+.member, .legend li { --fill: var(--card); --edge: color-mix(in oklab, var(--muted-foreground) 50%, var(--card)); --ink: var(--foreground) }
 :is(.member, li).mark-you { --fill: var(--primary); --edge: var(--primary); --ink: var(--primary-foreground) }
 :is(.member, li).mark-address { --fill: light-dark(#cfe6c8, #27452a); --edge: light-dark(#4c8347, #6fae6b) }
 :is(.member, li).mark-other { --fill: light-dark(#fbf0cd, #453b1a); --edge: light-dark(#c09a2e, #b3953d) }

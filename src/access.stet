@@ -7,9 +7,9 @@ import ./audience { may_see }
 import ./card { Card, Detail }
 import ./kinship { Family }
 import ./person { Named, Person }
-import ./roles
-import ./tie { Removal, Request, Tie }
+import ./roles { Role }
 import ./state { Sharing, State }
+import ./tie { Removal, Request, Tie }
 
 // A caller who has been let in. Only this module can make one, so a query can't ask as someone
 // else.
@@ -17,6 +17,9 @@ pub check Viewer { pub readonly id: Text, pub readonly is_organizer: Bool }
 
 pub fn viewer_for(db: State, user: User) -> Viewer {
   claim succeeds == (db.people.row(user.id)?.standing == :relative)
+  claim if succeeds {
+    result.id == user.id and result.is_organizer == (user.role >= Role.organizer.rank())
+  }
 
   if db.people.get(user.id)?.standing != :relative {
     fail calls.forbidden("You've joined. Now an organizer has to let you in.")

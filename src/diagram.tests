@@ -68,3 +68,19 @@ test "a parent's line runs from the bottom of their box to the top of their chil
     expect tab.attribute(css(".tree path"), "d") == "M110,106 C110,144 110,144 110,182"
   })
 }
+
+test "a couple's child hangs from the line between them, and a stepchild from its own parent" {
+  play(() => {
+    (ann, bo, cy) = (relative("Ann"), relative("Bo"), relative("Cy"))
+    agree(ann, :partner, bo)
+    agree(ann, :child, cy)
+    tab = ann.client.open_tab("/diagram")
+    line = css("path[aria-label='Ann is a parent of Cy']")
+    expect tab.attribute(css("path.partners"), "d") == "M110,71 H282"
+    expect tab.attribute(line, "d") == "M110,106 C110,144 196,144 196,182"
+
+    agree(bo, :adopted_child, cy)
+    tab.reload()
+    expect tab.attribute(line, "d") == "M196,71 V106 M196,106 C196,144 196,144 196,182"
+  })
+}

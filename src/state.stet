@@ -7,10 +7,10 @@ import server/store
 import ./audience { Audience }
 import ./card { Card }
 import ./kinship { Family }
-import ./tie { Removal, Request, Tie }
 import ./person { Person }
 import ./roles { Role }
 import ./rules
+import ./tie { Removal, Request, Tie }
 
 pub data Sharing { card: Card = Card {}, audience: Audience = Audience {} }
 

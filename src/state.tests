@@ -39,6 +39,7 @@ fn sample_state() -> State {
   record_removal(edit sample, "ann=di", "olive")
   for text in ["ann>bo", "bo>cy", "bo=di"] { put_tie(edit sample, text) }
   put_request(edit sample, "di+cy", "di", "di")
+  put_request(edit sample, "gone>cy", "gone", "gone")
   put_request(edit sample, "cy>ann", "cy", "cy")
   sample
 }
@@ -84,6 +85,10 @@ test "either partner can separate, but a parent's tie doesn't end that way" {
 
 test "nobody becomes their own ancestor, even if both agree" {
   expect not is_allowed("ann", db => put_tie(edit db, "cy>ann"))
+}
+
+test "a tie joins two people who are in the family" {
+  expect not is_allowed("cy", db => put_tie(edit db, "gone>cy"))
 }
 
 test "someone who has a tie stays in the family" {

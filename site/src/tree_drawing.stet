@@ -37,16 +37,20 @@ fn partner_path(one: Point, other: Point) -> Text {
   "M{x},{one.y} C{x},{top} {other_x},{top} {other_x},{other.y}"
 }
 
+fn are_partners(links: [Link], one: Size, other: Size) -> Bool {
+  links.any(
+    link => link.is_partner
+      and ((link.from == one and link.to == other) or (link.from == other and link.to == one))
+  )
+}
+
 // A couple's child hangs from the line between them, and any other from its parent's box.
 fn parent_path(points: [Point], links: [Link], link: Link) -> Text {
   parent = points[link.from]
   child = Point { x: points[link.to].x + box_width / 2.0, y: points[link.to].y }
   bottom = parent.y + box_height
   for other in links.filter(it => not it.is_partner and it.to == link.to and it.from != link.from) {
-    is_couple = links.any(
-      it => it.is_partner and [it.from, it.to].sorted() == [link.from, other.from].sorted()
-    )
-    if is_couple and are_side_by_side(parent, points[other.from]) {
+    if are_partners(links, link.from, other.from) and are_side_by_side(parent, points[other.from]) {
       x = (parent.x + points[other.from].x + box_width) / 2.0
       return "M{x},{parent.y + box_height / 2.0} V{bottom} {curve(Point { x, y: bottom }, child)}"
     }
