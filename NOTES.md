@@ -1,12 +1,12 @@
 # Notes
 
 ## Open questions about the spec
-- **Who agrees for someone who has died?** Cousins are only related through a grandparent, who often can't sign in. So a relative can add someone *in memory*, and then speaks for them, as organizers do. Such a tie still takes two different accounts. The price is that whoever speaks for a late grandmother has a say in who counts as her descendant.
+- **Who agrees for someone who has died?** Cousins are only related through a grandparent, who often can't sign in. So a relative can add someone *in memory*, and then speaks for them, as organizers do. Such a tie still takes two different accounts, so an organizer who adds their own late parent needs a second organizer to confirm it. The price is that whoever speaks for a late grandmother has a say in who counts as her descendant, and so in who sees the details that are shared with her family.
 - **How far is "out to first cousins"?** Here it's up to two generations up from you, and then up to two down, and your own partner. That leaves out great-grandparents, great-aunts and cousins once removed, who are in "out to second cousins". Where the words were unclear, the smaller circle won.
 - **Are stepchildren in a circle?** Not through the partnership, since a separation would then take a child's access away. To include them, choose "descendants of" your partner, which a separation doesn't change.
 
 ## Rules that must always hold
-1. A tie counts only after both people agree. Nobody agrees for both sides, or for someone who has their own account.
+1. A tie counts only after both people agree. Nobody agrees for both sides, or for someone else who has an account.
 2. Nobody becomes their own ancestor.
 3. Adoptive ties count the same as birth ties.
 4. A relative sees one of your contact details only if one of your circles includes them and shares that detail. That goes for organizers too.
@@ -19,13 +19,16 @@
 ## Who may see and do what
 - **A visitor** can sign in, or join with a code that's mailed to them.
 - **Someone who has joined** waits to be let in.
-- **A relative** sees everyone's name and caption, and the ties that count. They keep their own details, circles and blocks. They propose ties for themselves and for those whom they speak for, and answer the ones that are proposed to them.
+- **A relative** sees everyone's name and caption, and who is whose parent or partner. They keep their own details, circles and blocks. They propose ties for themselves and for those whom they speak for, and answer the ones that are proposed to them.
 - **An organizer** is a relative who also lets people in, invites them, disables accounts, makes other organizers and removes ties. They see the address that each person signs in with, and speak for everyone who is in memory.
 
 ## Other rules that a user would notice
 - Nothing is shared until you add a circle. The address that you sign in with isn't one of your details.
+- "Someone and their descendants" includes that person. "With partners" adds the current partner of everyone in the circle, and none of that partner's family.
 - Two people have at most one tie and one open request between them.
+- A request that's declined just goes, and can be made again. Whoever can answer a request is mailed, at most once in 24 hours.
 - Either partner can record a separation alone. Getting back together takes both.
 - Someone who is blocked isn't told, and sees just what anyone outside your circles does. A block is one-way, and doesn't hide your name or your ties.
-- Whether a tie is by birth or adoption, and why one was removed, is shown only to its two people, whoever speaks for them, and organizers.
-- A disabled account's ties still count, but its details are shown to nobody, since its owner can no longer take them back.
+- Whether a tie is by birth or adoption, that two people were once partners, and why a tie was removed, are shown only to its two people, whoever speaks for them, and organizers.
+- A disabled account's ties still count, but its details are shown to nobody, since its owner can no longer take them back. Its requests are withdrawn, and so are those that a demoted organizer made for others.
+- Someone in memory can be removed once they have no ties. A circle of their descendants is then empty.
