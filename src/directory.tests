@@ -41,9 +41,15 @@ test "the download has the details that a relative can see, and no others" {
   play(() => {
     tab = sample_family().get("Pat").client.open_tab("/")
     tab.click("Download")
-    text = tab.downloads()[0].text()
-    expect ["Kit Novak", "9 Orchard Lane", "max@home.example"].all(part => text.contains(part))
-    expect not ["Ann", "Ben", "Di ", "Jo ", "5 Orchard Lane"].any(part => text.contains(part))
+    expect tab.downloads()[0].body.starts_with("\u{feff}")
+    lines =
+      tab.downloads()[0].text().replace(`"`, "").replace("\r", "").lines().map(line => Text(line))
+    expect lines == [
+      "Name,Relation,Email,Phone,Address",
+      "Kit Novak,extended family,kit@home.example,'0113 496 0108,9 Orchard Lane",
+      "Leeds LS6 2AB",
+      "Max Okafor,extended family,max@home.example,,",
+    ]
   })
 }
 

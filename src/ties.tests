@@ -139,6 +139,7 @@ test "a tie is proposed on one screen, and confirmed on another" with test_tabs 
     ann.click("Propose")
     expect ann.texts(css(".waiting .sentence")) == ["Bo is your adopted child"]
     expect ann.is_visible("Waiting for Bo") and ann.count(css(".confirmed li")) == 0
+    expect ann.count(css("nav .count")) == 0
 
     expect becomes_true(15s, () => bo.texts(css("nav .count")) == ["1"])
     bo.click("Confirm: Ann is your adoptive parent")

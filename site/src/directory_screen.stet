@@ -21,7 +21,7 @@ fn matches(entry: Entry, search: Str) -> Bool {
 }
 
 fn download(entries: [Entry]) {
-  var sheet = csv.Writer.for_people(',', [:words, :words, :words, :words, :words])
+  var sheet = csv.Writer.for_people(',', [:words, :words, :words, :codes, :words])
   sheet.write_row(["Name", "Relation", "Email", "Phone", "Address"])
   for entry in entries {
     sheet.write_row([
