@@ -15,8 +15,11 @@ import ./tie { Removal, Request, Tie }
 // else.
 pub check Viewer { pub readonly id: Text, pub readonly is_organizer: Bool }
 
+// Whether this is someone who has an account, and has been let in.
+pub spec fn is_relative(db: State, id: Str) -> Bool { db.people.row(id)?.standing == :relative }
+
 pub fn viewer_for(db: State, user: User) -> Viewer {
-  claim succeeds == (db.people.row(user.id)?.standing == :relative)
+  claim succeeds == is_relative(db, user.id)
   claim if succeeds {
     result.id == user.id and result.is_organizer == (user.role >= Role.organizer.rank())
   }
@@ -63,7 +66,7 @@ pub fn newcomer_count(db: State, viewer: Viewer) -> Int {
 // Whether the viewer may agree to a tie for this person, and edit their name.
 pub fn speaks_for(db: State, viewer: Viewer, id: Str) -> Bool {
   // Nobody, not even an organizer, speaks for someone else who has an account.
-  claim if db.people.row(id)?.standing == :relative { result == (id == viewer.id) }
+  claim if is_relative(db, id) { result == (id == viewer.id) }
 
   match db.people.get(id)?.standing {
     some(:relative) => id == viewer.id
@@ -126,7 +129,7 @@ pub fn removals(db: State, viewer: Viewer) -> List<Removal> {
 
 // ## Contact details, circles and blocks
 
-spec fn saved_sharing(db: State, id: Str) -> Sharing {
+pub spec fn saved_sharing(db: State, id: Str) -> Sharing {
   if db.sharing.row(id) is some(stored) and stored.read(private_rows.read_as(id)) is some(saved) {
     saved
   } else {
@@ -141,24 +144,25 @@ pub fn own_sharing(db: State, viewer: Viewer) -> Sharing {
   stored.read(private_rows.read_as(viewer.id)) else Sharing {}
 }
 
-spec fn is_shared(db: State, owner_id: Str, viewer: Viewer, detail: Detail) -> Bool {
+pub spec fn is_shared(db: State, owner_id: Str, reader_id: Str, detail: Detail) -> Bool {
   db.people.row(owner_id)?.is_disabled == false
-    and may_see(
-      db.ties.all().values(),
-      owner_id,
-      saved_sharing(db, owner_id).audience,
-      viewer.id,
-      detail,
-    )
+    and may_see(db.tie_list(), owner_id, saved_sharing(db, owner_id).audience, reader_id, detail)
+}
+
+// All that a reader may have of someone's details.
+pub spec fn shared_card(db: State, owner_id: Str, reader_id: Str) -> Card {
+  card = saved_sharing(db, owner_id).card
+  Card {
+    email: if is_shared(db, owner_id, reader_id, :email) { card.email } else { "" },
+    phone: if is_shared(db, owner_id, reader_id, :phone) { card.phone } else { "" },
+    address: if is_shared(db, owner_id, reader_id, :address) { card.address } else { "" },
+  }
 }
 
 // Someone's details, with only what they share with the viewer. Being an organizer doesn't help.
 pub fn card_of(db: State, viewer: Viewer, family: Family, owner_id: Str) -> Card {
-  proved require family.ties == db.ties.all().values()
-  spec card = saved_sharing(db, owner_id).card
-  claim result.email == if is_shared(db, owner_id, viewer, :email) { card.email } else { "" }
-  claim result.phone == if is_shared(db, owner_id, viewer, :phone) { card.phone } else { "" }
-  claim result.address == if is_shared(db, owner_id, viewer, :address) { card.address } else { "" }
+  proved require family.ties == db.tie_list()
+  claim result == shared_card(db, owner_id, viewer.id)
 
   if db.people.get(owner_id)?.is_disabled != false { return Card {} }
   stored = db.sharing.get(owner_id) else return Card {}

@@ -45,7 +45,7 @@ fn entry_for(
   person: Named,
   is_connected: Bool,
 ) -> Entry {
-  proved require family.ties == db.ties.all().values()
+  proved require family.ties == db.tie_list()
 
   Entry {
     id: person.id,

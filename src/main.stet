@@ -16,11 +16,15 @@ import ./access
 import ./audience_laws  // so that a release proves them
 import ./membership
 import ./routes
+import ./sharing
 import ./state { database }
 
 // Only these two can look inside someone's details, circles and blocks, and each has a claim about
 // what it gives out.
 claim never uses private_rows.read_as except [access.own_sharing, access.card_of]
+
+// Nor can other code write them. `save` keeps every block, and `set_blocked` changes just one.
+claim never uses private_rows.Private.new except [sharing.save, sharing.set_blocked]
 
 fn main() {
   system.private_file_modes()  // so that this machine's other users can't read what it saves

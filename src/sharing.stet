@@ -2,7 +2,7 @@
 import calls { Edit }
 import server/backend { User }
 import server/private_rows { Private }
-import ./access { Viewer }
+import ./access { Viewer, is_relative, saved_sharing, shared_card }
 import ./audience { Circle, Group }
 import ./card { Card, Detail }
 import ./person { Named }
@@ -53,11 +53,27 @@ export query preview(user: User, db: State, group: Group) -> List<Named> {
   members_of(db, access.viewer_for(db, user), group)
 }
 
+spec fn blocks(db: State, id: Str) -> [Text] { saved_sharing(db, id).audience.blocked }
+
+// Whether that person has chosen to give this group this detail.
+spec fn gives(db: State, id: Str, group: Group, detail: Detail) -> Bool {
+  any circle in saved_sharing(db, id).audience.circles {
+    circle.group == group and circle.details.has(detail)
+  }
+}
+
+// Every mutation but `set_blocked` has to save through here, so none can lose a block.
 fn save(edit db: State, viewer: Viewer, take sharing: Sharing) {
+  proved require sharing.audience.blocked == blocks(db, viewer.id)
+
   db.sharing.put(viewer.id, Private(viewer.id, sharing))
 }
 
 export mutation update_card(user: User, edit db: State, change: Edit<Card>) -> Card {
+  claim if succeeds {
+    saved_sharing(db, user.id) == Sharing { ..saved_sharing(old db, user.id), card: result }
+  }
+
   viewer = access.viewer_for(db, user)
   saved = access.own_sharing(db, viewer)
   card = change.over(saved.card)
@@ -66,6 +82,14 @@ export mutation update_card(user: User, edit db: State, change: Edit<Card>) -> C
 }
 
 export mutation add_circle(user: User, edit db: State, circle: Circle) {
+  claim if succeeds {
+    every group: Group, detail: Detail {
+      gives(db, user.id, group, detail)
+        == (gives(old db, user.id, group, detail)
+          or (group == circle.group and circle.details.has(detail)))
+    }
+  }
+
   viewer = access.viewer_for(db, user)
   if circle.group.scope is :descendants(id) { _ = access.person(db, viewer, id) }
   if circle.details.is_empty() { fail calls.invalid("Choose at least one detail to share.") }
@@ -79,6 +103,15 @@ export mutation add_circle(user: User, edit db: State, circle: Circle) {
   save(edit db, viewer, sharing)
 }
 
+fn set_in(edit details: List<Detail>, detail: Detail, is_shared: Bool) {
+  claim every other: Detail {
+    details.has(other) == if other == detail { is_shared } else { (old details).has(other) }
+  }
+
+  details.retain(other => other != detail)
+  if is_shared { details.push(detail) }
+}
+
 // This changes one detail, so a screen that's out of date can't bring back another.
 export mutation set_detail(
   user: User,
@@ -87,17 +120,33 @@ export mutation set_detail(
   detail: Detail,
   is_shared: Bool,
 ) {
+  claim if succeeds { gives(db, user.id, group, detail) == is_shared }
+  claim every other: Group, any_detail: Detail {
+    (other == group and any_detail == detail)
+      or gives(db, user.id, other, any_detail) == gives(old db, user.id, other, any_detail)
+  }
+
   viewer = access.viewer_for(db, user)
   var sharing = access.own_sharing(db, viewer)
-  at = sharing.audience.circles.find_where(circle => circle.group == group)
-    else fail calls.not_found("You've removed that circle.")
-  edit details = sharing.audience.circles[at].details
-  details.retain(other => other != detail)
-  if is_shared { details.push(detail) }
+  if not sharing.audience.circles.any(circle => circle.group == group) {
+    fail calls.not_found("You've removed that circle.")
+  }
+
+  for edit circle in sharing.audience.circles {
+    if circle.group == group { set_in(edit circle.details, detail, is_shared) }
+  }
+
   save(edit db, viewer, sharing)
 }
 
 export mutation remove_circle(user: User, edit db: State, group: Group) {
+  claim if succeeds {
+    every other: Group, detail: Detail {
+      gives(db, user.id, other, detail)
+        == (other != group and gives(old db, user.id, other, detail))
+    }
+  }
+
   viewer = access.viewer_for(db, user)
   var sharing = access.own_sharing(db, viewer)
   sharing.audience.circles.retain(circle => circle.group != group)
@@ -105,6 +154,22 @@ export mutation remove_circle(user: User, edit db: State, group: Group) {
 }
 
 export mutation set_blocked(user: User, edit db: State, id: Text, is_blocked: Bool) {
+  // Any relative can block or unblock any other.
+  claim succeeds == (is_relative(old db, user.id) and is_relative(old db, id) and id != user.id)
+  claim if succeeds {
+    every other: Text {
+      blocks(db, user.id).has(other)
+        == if other == id { is_blocked } else { blocks(old db, user.id).has(other) }
+    }
+  }
+
+  claim saved_sharing(db, user.id).card == saved_sharing(old db, user.id).card
+  claim saved_sharing(db, user.id).audience.circles
+    == saved_sharing(old db, user.id).audience.circles
+
+  // Whoever has just been blocked gets nothing.
+  claim if succeeds and is_blocked { shared_card(db, user.id, id) == Card {} }
+
   viewer = access.viewer_for(db, user)
   if access.person(db, viewer, id).is_remembered or id == viewer.id {
     fail calls.invalid("You can only block another relative who has an account.")
@@ -113,5 +178,5 @@ export mutation set_blocked(user: User, edit db: State, id: Text, is_blocked: Bo
   var sharing = access.own_sharing(db, viewer)
   sharing.audience.blocked.retain(other => other != id)
   if is_blocked { sharing.audience.blocked.push(id) }
-  save(edit db, viewer, sharing)
+  db.sharing.put(viewer.id, Private(viewer.id, sharing))
 }

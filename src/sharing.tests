@@ -73,6 +73,23 @@ test "a block beats every circle, lasts through a restart, and is one-way" {
   })
 }
 
+test "a block outlasts every other change to its owner's sharing" {
+  play(() => {
+    (ann, bo, cy) = (relative("Ann"), relative("Bo"), relative("Cy"))
+    ann.client.send(Server.sharing.set_blocked(bo.id, true))
+    fill_in(ann, "Ann")
+    share(ann, circle(close_family))
+    ann.client.send(Server.sharing.remove_circle(circle(close_family).group))
+    share(ann, circle(:everyone, details: [:email, :phone]))
+    ann.client.send(Server.sharing.set_detail(circle(:everyone).group, :address, true))
+    for is_blocked in [true, false] {
+      ann.client.send(Server.sharing.set_blocked(cy.id, is_blocked))
+    }
+
+    expect card_seen(bo, ann) == Card {} and card_seen(cy, ann) == card_named("Ann")
+  })
+}
+
 test "after a separation a child keeps both sides of the family, and the former partner doesn't" {
   play(() => {
     (ann, pat, cy) = (relative("Ann"), relative("Pat"), relative("Cy"))

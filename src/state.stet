@@ -32,8 +32,11 @@ pub type State {
 
 pub State is store.Tables
 
+// The ties that count.
+pub spec fn State.tie_list(self) -> [Tie] { @ties.entries().map(((_, tie)) => tie) }
+
 pub fn State.family(self) -> Family {
-  claim result.ties == @ties.all().values()
+  claim result.ties == @tie_list()
 
   Family(@ties.all().values())
 }
@@ -114,6 +117,11 @@ pub State is saved_state.Stored {
     kept_sharing =
       tx.keeps_rule("only you can change your details, circles and blocks", is_own_sharing)
     proved require kept_sharing
+
+    are_kept = sharing.all_changes(before.sharing, (_, _, row) => row is not none)
+    kept_blocks =
+      tx.keeps_rule("a row of sharing is never removed, since it holds blocks", are_kept)
+    proved require kept_blocks
   }
 
   // These run after every change too, and on all the rows when a new release starts.

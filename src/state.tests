@@ -37,6 +37,7 @@ fn sample_state() -> State {
   sample.people.put("rose", someone(:remembered("ann")))
   put_request(edit sample, "rose>ann", "ann", "ann")
   record_removal(edit sample, "ann=di", "olive")
+  sample.sharing.put("bo", Private("bo", Sharing {}))
   for text in ["ann>bo", "bo>cy", "bo=di"] { put_tie(edit sample, text) }
   put_request(edit sample, "di+cy", "di", "di")
   put_request(edit sample, "gone>cy", "gone", "gone")
@@ -117,6 +118,10 @@ test "only you can change your details, circles and blocks" {
   expect not is_allowed("ann", db => db.sharing.put("ann", Private("bo", Sharing {})))
   owner = each("ann", "olive")
   expect not is_allowed("olive", db => db.sharing.put("ann", Private(owner, Sharing {})))
+}
+
+test "a row of sharing is never removed, since it holds blocks" {
+  expect not is_allowed(each("bo", "olive"), db => db.sharing.remove("bo"))
 }
 
 test "only an organizer removes a tie, and it's recorded" {
