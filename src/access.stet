@@ -34,7 +34,19 @@ pub fn viewer_for(db: State, user: User) -> Viewer {
 // ## People
 // Every relative may see everyone who has been let in.
 
+// Whether this is someone in the family, under their own name and caption.
+pub spec fn is_rightly_named(db: State, named: Named) -> Bool {
+  db.people.row(named.id) is some(saved)
+    and saved.standing is not :waiting
+    and named.name == saved.profile.name
+    and named.caption == saved.profile.caption
+    and named.is_remembered == (saved.standing is :remembered(_))
+}
+
 pub fn person(db: State, _viewer: Viewer, id: Str) -> Named {
+  claim succeeds == db.is_in_family(id)
+  claim if succeeds { result.id == id and is_rightly_named(db, result) }
+
   if db.people.get(id) is some(found) and found.standing is not :waiting {
     return Named {
       id,
@@ -49,11 +61,23 @@ pub fn person(db: State, _viewer: Viewer, id: Str) -> Named {
 
 // In the order of their names.
 pub fn everyone(db: State, viewer: Viewer) -> List<Named> {
+  claim succeeds and every named in result { is_rightly_named(db, named) }
+  claim succeeds and every id: Text {
+    if db.is_in_family(id) {
+      any named in result { named.id == id }
+    }
+  }
+
   ids = db.people.all().keys().filter(id => db.is_in_family(id))
   ids.map(id => person(db, viewer, id)).sorted_by(named => text_search.fold(named.name))
 }
 
 pub fn living_others(db: State, viewer: Viewer) -> List<Named> {
+  claim succeeds and every named in result { is_rightly_named(db, named) }
+  claim succeeds and every id: Text {
+    (any named in result { named.id == id }) == (is_relative(db, id) and id != viewer.id)
+  }
+
   everyone(db, viewer).filter(named => named.id != viewer.id and not named.is_remembered)
 }
 
@@ -156,6 +180,20 @@ pub spec fn shared_card(db: State, owner_id: Str, reader_id: Str) -> Card {
     email: if is_shared(db, owner_id, reader_id, :email) { card.email } else { "" },
     phone: if is_shared(db, owner_id, reader_id, :phone) { card.phone } else { "" },
     address: if is_shared(db, owner_id, reader_id, :address) { card.address } else { "" },
+  }
+}
+
+// Whether this is a true account, for an owner, of what a reader gets and whether they're blocked.
+pub spec fn tells_truly(
+  db: State,
+  owner_id: Str,
+  reader_id: Str,
+  details: [Detail],
+  is_blocked: Bool,
+) -> Bool {
+  audience = saved_sharing(db, owner_id).audience
+  is_blocked == audience.blocked.has(reader_id) and every detail: Detail {
+    details.has(detail) == may_see(db.tie_list(), owner_id, audience, reader_id, detail)
   }
 }
 

@@ -1,6 +1,6 @@
 // What the family diagram shows.
 import server/backend { User }
-import ./access
+import ./access { is_rightly_named, tells_truly }
 import ./audience { Group, Reach }
 import ./card { Detail }
 import ./directory
@@ -43,6 +43,14 @@ fn links_among(family: Family, people: [Named]) -> List<Link> {
 
 // With no `center_id`, it's around the user.
 export query around(user: User, db: State, center_id: Text?, span: Span) -> Diagram {
+  claim if succeeds {
+    every member in result.members {
+      is_rightly_named(db, member.person)
+        and (member.person.is_remembered
+          or tells_truly(db, user.id, member.person.id, member.sees, member.is_blocked))
+    }
+  }
+
   (viewer, family) = (access.viewer_for(db, user), db.family())
   center = access.person(db, viewer, center_id else viewer.id)
   (around_center, around_viewer) =

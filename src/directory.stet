@@ -1,6 +1,6 @@
 // Each relative's personal directory.
 import server/backend { User }
-import ./access { Viewer }
+import ./access { Viewer, is_relative, is_rightly_named, shared_card, tells_truly }
 import ./audience { Group, Reach }
 import ./card { Card, Detail }
 import ./kinship { Family }
@@ -38,6 +38,14 @@ pub fn relation_to(family: Family, viewer: Viewer, id: Str, is_connected: Bool) 
     else if is_connected { "extended family" } else { "not connected yet" }
 }
 
+// Whether the entry has one person's name, beside just what that same person shares with the
+// reader.
+spec fn is_right_for(db: State, reader_id: Str, entry: Entry) -> Bool {
+  entry.person.id == entry.id
+    and is_rightly_named(db, entry.person)
+    and entry.card == shared_card(db, entry.id, reader_id)
+}
+
 fn entry_for(
   db: State,
   viewer: Viewer,
@@ -45,7 +53,8 @@ fn entry_for(
   person: Named,
   is_connected: Bool,
 ) -> Entry {
-  proved require family.ties == db.tie_list()
+  proved require family.ties == db.tie_list() and is_rightly_named(db, person)
+  claim result.id == person.id and is_right_for(db, viewer.id, result)
 
   Entry {
     id: person.id,
@@ -58,6 +67,17 @@ fn entry_for(
 
 // The other living relatives, in the order of their names.
 export query list(user: User, db: State) -> List<Entry> {
+  claim succeeds == is_relative(db, user.id)
+  claim if succeeds {
+    every entry in result { is_right_for(db, user.id, entry) }
+  }
+
+  claim if succeeds {
+    every id: Text {
+      (any entry in result { entry.id == id }) == (is_relative(db, id) and id != user.id)
+    }
+  }
+
   (viewer, family) = (access.viewer_for(db, user), db.family())
   chains = relations.chains_from(family, viewer.id)
   access.living_others(db, viewer)
@@ -65,6 +85,15 @@ export query list(user: User, db: State) -> List<Entry> {
 }
 
 export query one(user: User, db: State, id: Text) -> Relative {
+  claim if succeeds { is_relative(db, user.id) }
+  claim if succeeds {
+    result.entry.id == id and is_right_for(db, user.id, result.entry)
+  }
+
+  claim if succeeds {
+    tells_truly(db, user.id, id, result.they_see, result.is_blocked)
+  }
+
   (viewer, family) = (access.viewer_for(db, user), db.family())
   person = access.person(db, viewer, id)
   chains = relations.chains_from(family, viewer.id)

@@ -14,6 +14,7 @@ import server/private_rows
 import server/saved_state
 import ./access
 import ./audience_laws  // so that a release proves them
+import ./directory
 import ./membership
 import ./routes
 import ./sharing
@@ -22,6 +23,9 @@ import ./state { database }
 // Only these two can look inside someone's details, circles and blocks, and each has a claim about
 // what it gives out.
 claim never uses private_rows.read_as except [access.own_sharing, access.card_of]
+
+// Another person's details leave only in these two replies, which claim whose name is beside them.
+claim never uses access.card_of except [directory.list, directory.one]
 
 // Nor can other code write them. `save` keeps every block, and `set_blocked` changes just one.
 claim never uses private_rows.Private.new except [sharing.save, sharing.set_blocked]

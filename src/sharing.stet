@@ -2,8 +2,8 @@
 import calls { Edit }
 import server/backend { User }
 import server/private_rows { Private }
-import ./access { Viewer, is_relative, saved_sharing, shared_card }
-import ./audience { Circle, Group }
+import ./access { Viewer, is_relative, is_rightly_named, saved_sharing, shared_card, tells_truly }
+import ./audience { Circle, Group, is_in_group }
 import ./card { Card, Detail }
 import ./person { Named }
 import ./state { Sharing, State }
@@ -29,6 +29,24 @@ fn elder_of(db: State, viewer: Viewer, group: Group) -> Text? {
 }
 
 export query mine(user: User, db: State) -> MySharing {
+  claim if succeeds { result.card == saved_sharing(db, user.id).card }
+  claim if succeeds {
+    every row in result.recipients {
+      row.person.id == row.id
+        and is_rightly_named(db, row.person)
+        and tells_truly(db, user.id, row.id, row.details, row.is_blocked)
+    }
+  }
+
+  // Nobody who could be reading is left out of "who sees what".
+  claim if succeeds {
+    every id: Text {
+      if is_relative(db, id) and id != user.id {
+        any row in result.recipients { row.id == id }
+      }
+    }
+  }
+
   viewer = access.viewer_for(db, user)
   Sharing { card, audience } = access.own_sharing(db, viewer)
   family = db.family()
@@ -50,6 +68,16 @@ export query mine(user: User, db: State) -> MySharing {
 
 // Whom the user would reach by adding this circle.
 export query preview(user: User, db: State, group: Group) -> List<Named> {
+  claim if succeeds {
+    every id: Text {
+      (any named in result { named.id == id })
+        == (is_relative(db, id)
+          and id != user.id
+          and not blocks(db, user.id).has(id)
+          and is_in_group(db.tie_list(), user.id, group, id))
+    }
+  }
+
   members_of(db, access.viewer_for(db, user), group)
 }
 
