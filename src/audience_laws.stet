@@ -1,79 +1,96 @@
-// What the brief promises about adoption and separation, proved for every family and every circle.
+// What the brief promises about adoption and separation, proved of what's saved and of the cards
+// that relatives are then given.
+import ./access { is_shared, saved_sharing, shared_card }
 import ./audience { Group, Scope, is_born_into, is_in_group }
+import ./card { Detail }
 import ./kinship_terms { Generations, are_partners, is_in_line, is_parent, is_self_or_ancestor }
-import ./tie { Kind, Tie }
+import ./state { State }
+import ./tie { Tie }
 
-// Whether a tie is by birth or by adoption makes no difference to who is in any circle.
-pub proof fn adoption_counts_as_birth(
-  before: [Tie],
-  after: [Tie],
-  at: Size,
-  owner: Str,
-  group: Group,
-  viewer: Str,
-) {
-  require changes_kind(before, after, at, :birth_parent, :adoptive_parent)
-  claim is_in_group(after, owner, group, viewer) == is_in_group(before, owner, group, viewer)
+// ## Adoption
 
-  prove have_same_parents(before, after)
-  prove every other: Text {
-    are_partners(before, viewer, other) == are_partners(after, viewer, other)
+// The two differ only in which of their parents' ties are by birth, and which by adoption.
+pub spec fn differ_in_adoptions(one: State, other: State) -> Bool {
+  differ_only_in_ties(one, other) and every key: Text {
+    match (one.ties.row(key), other.ties.row(key)) {
+      (some(a), some(b)) => as_if_born(a) == as_if_born(b)
+      (a, b) => a == b
+    }
   }
-
-  same_group(before, after, owner, group, viewer)
 }
 
-// When two people separate, everyone else stays in just the circles that they were in. That
-// includes their children, whether of both or of only one.
+spec fn as_if_born(tie: Tie) -> Tie {
+  if tie.kind is :adoptive_parent { Tie { ..tie, kind: :birth_parent } } else { tie }
+}
+
+// That makes no difference to what anyone gets of anyone's details.
+pub proof fn adoption_counts_as_birth(one: State, other: State, owner: Str, reader: Str) {
+  require differ_in_adoptions(one, other)
+  claim shared_card(one, owner, reader) == shared_card(other, owner, reader)
+
+  same_card(one, other, owner, reader)
+}
+
+// ## Separation
+
+// The only change is that the partners who are under that key have separated.
+pub spec fn is_separation(before: State, after: State, key: Str) -> Bool {
+  before.ties.row(key) is some(tie)
+    and tie.kind is :partner
+    and after.ties.row(key) == Tie { ..tie, kind: :former_partner }
+    and after.ties.differs_only_at(before.ties, key)
+    and differ_only_in_ties(before, after)
+}
+
+// Everyone but those two gets just what they got before. That includes their children, whether of
+// both or of only one.
 pub proof fn separation_leaves_others_alone(
-  before: [Tie],
-  after: [Tie],
-  at: Size,
+  before: State,
+  after: State,
+  key: Str,
   owner: Str,
-  group: Group,
-  viewer: Str,
+  reader: Str,
 ) {
-  require changes_kind(before, after, at, :partner, :former_partner)
-  require viewer != before[at].first and viewer != before[at].second
-  claim is_in_group(after, owner, group, viewer) == is_in_group(before, owner, group, viewer)
+  require is_separation(before, after, key)
+  require before.ties.row(key) is some(tie) and not tie.involves(reader)
+  claim shared_card(after, owner, reader) == shared_card(before, owner, reader)
 
-  prove have_same_parents(before, after)
-  prove every other: Text {
-    are_partners(before, viewer, other) == are_partners(after, viewer, other)
+  same_card(before, after, owner, reader)
+}
+
+// Whether the reader gets this detail by a circle that they're in by descent.
+pub spec fn is_birthright(db: State, owner: Str, reader: Str, detail: Detail) -> Bool {
+  is_shared(db, owner, reader, detail) and any circle in saved_sharing(db, owner).audience.circles {
+    circle.details.has(detail) and is_born_into(db.tie_list(), owner, circle.group.scope, reader)
   }
-
-  same_group(before, after, owner, group, viewer)
 }
 
 // The two who separate are somebody's children too, and keep whatever they had by descent.
 pub proof fn separation_keeps_birthright(
-  before: [Tie],
-  after: [Tie],
-  at: Size,
+  before: State,
+  after: State,
+  key: Str,
   owner: Str,
-  group: Group,
-  viewer: Str,
+  reader: Str,
+  detail: Detail,
 ) {
-  require changes_kind(before, after, at, :partner, :former_partner)
-  claim if is_born_into(before, owner, group.scope, viewer) {
-    is_in_group(after, owner, group, viewer)
+  require is_separation(before, after, key) and is_birthright(before, owner, reader, detail)
+  claim is_shared(after, owner, reader, detail)
+
+  prove have_same_parents(before.tie_list(), after.tie_list())
+  prove every scope: Scope {
+    is_born_into(before.tie_list(), owner, scope, reader)
+      == is_born_into(after.tie_list(), owner, scope, reader)
+  } by {
+    same_descent(before.tie_list(), after.tie_list(), owner, scope, reader)
   }
-
-  prove have_same_parents(before, after)
-
-  same_descent(before, after, owner, group.scope, viewer)
-}
-
-// The two lists of ties differ only in the kind of the one that's at that position.
-pub spec fn changes_kind(before: [Tie], after: [Tie], at: Size, was: Kind, now: Kind) -> Bool {
-  at < before.size
-    and after.size == before.size
-    and before[at].kind == was
-    and after[at] == Tie { ..before[at], kind: now }
-    and every i in 0..before.size { i == at or after[i] == before[i] }
 }
 
 // ## Lemmas
+
+spec fn differ_only_in_ties(one: State, other: State) -> Bool {
+  identical(one.people, other.people) and identical(one.sharing, other.sharing)
+}
 
 spec fn have_same_parents(before: [Tie], after: [Tie]) -> Bool {
   every parent: Text, child: Text {
@@ -132,5 +149,21 @@ proof fn same_group(before: [Tie], after: [Tie], owner: Str, group: Group, viewe
       == is_born_into(after, owner, group.scope, person)
   } by {
     same_descent(before, after, owner, group.scope, person)
+  }
+}
+
+proof fn same_card(one: State, other: State, owner: Str, reader: Str) {
+  require differ_only_in_ties(one, other) and have_same_parents(one.tie_list(), other.tie_list())
+  require every partner: Text {
+    are_partners(one.tie_list(), reader, partner) == are_partners(other.tie_list(), reader, partner)
+  }
+
+  claim shared_card(one, owner, reader) == shared_card(other, owner, reader)
+
+  prove every group: Group {
+    is_in_group(one.tie_list(), owner, group, reader)
+      == is_in_group(other.tie_list(), owner, group, reader)
+  } by {
+    same_group(one.tie_list(), other.tie_list(), owner, group, reader)
   }
 }

@@ -13,7 +13,6 @@ import server/http
 import server/private_rows
 import server/saved_state
 import ./access
-import ./audience_laws  // so that a release proves them
 import ./directory
 import ./membership
 import ./routes

@@ -33,7 +33,17 @@ pub type State {
 pub State is store.Tables
 
 // The ties that count.
-pub spec fn State.tie_list(self) -> [Tie] { @ties.entries().map(((_, tie)) => tie) }
+pub spec fn State.tie_list(self) -> [Tie] {
+  claim every tie in result {
+    any key: Text { @ties.row(key) == tie }
+  }
+
+  claim every key: Text {
+    if @ties.row(key) is some(tie) { result.has(tie) }
+  }
+
+  @ties.entries().map(((_, tie)) => tie)
+}
 
 pub fn State.family(self) -> Family {
   claim result.ties == @tie_list()

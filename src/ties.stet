@@ -1,7 +1,9 @@
 // Proposing a tie, answering a proposal, and separating.
 import calls { Seen }
 import server/backend { Tx, User }
-import ./access { Viewer }
+import ./access { Viewer, is_relative, is_rightly_named, is_shared, shared_card }
+import ./audience_laws { is_birthright, is_separation }
+import ./card { Detail }
 import ./notices
 import ./person { Named }
 import ./state { State }
@@ -23,7 +25,17 @@ pub data ShownRequest {
 
 pub data MyTies { ties: List<ShownTie>, requests: List<ShownRequest> }
 
+spec fn is_shown_as(db: State, tie: Tie, shown: ShownTie) -> Bool {
+  shown.key == tie.key()
+    and tie == Tie { first: shown.first.id, second: shown.second.id, kind: shown.kind }
+    and is_rightly_named(db, shown.first)
+    and is_rightly_named(db, shown.second)
+}
+
 pub fn show(db: State, viewer: Viewer, tie: Tie) -> ShownTie {
+  claim succeeds == (db.is_in_family(tie.first) and db.is_in_family(tie.second))
+  claim if succeeds { is_shown_as(db, tie, result) }
+
   ShownTie {
     key: tie.key(),
     first: access.person(db, viewer, tie.first),
@@ -140,6 +152,37 @@ export mutation dismiss(user: User, edit db: State, seen: Seen<ShownTie>) {
 }
 
 export mutation separate(user: User, edit db: State, seen: Seen<ShownTie>) {
+  // Either partner can separate alone, from a screen that's up to date.
+  claim if is_relative(old db, user.id)
+      and (old db).ties.row(seen.value.key) is some(saved)
+      and saved.kind is :partner
+      and saved.involves(user.id)
+      and is_shown_as(old db, saved, seen.value) {
+    succeeds
+  }
+
+  claim if succeeds { is_separation(old db, db, seen.value.key) }
+
+  // A child, or anyone else but those two, gets just what they got before.
+  claim if succeeds {
+    every owner: Text, reader: Text {
+      if reader != seen.value.first.id and reader != seen.value.second.id {
+        shared_card(db, owner, reader) == shared_card(old db, owner, reader)
+      }
+    }
+  } by {
+    audience_laws.separation_leaves_others_alone(old db, db, seen.value.key, owner, reader)
+  }
+
+  // Those two keep whatever they had by descent.
+  claim if succeeds {
+    every owner: Text, reader: Text, detail: Detail {
+      if is_birthright(old db, owner, reader, detail) { is_shared(db, owner, reader, detail) }
+    }
+  } by {
+    audience_laws.separation_keeps_birthright(old db, db, seen.value.key, owner, reader, detail)
+  }
+
   (viewer, key) = (access.viewer_for(db, user), seen.value.key)
   tie = access.own_tie(db, viewer, key)
   seen.check_unchanged(show(db, viewer, tie))
