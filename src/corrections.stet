@@ -2,6 +2,8 @@
 import calls { Seen }
 import server/backend { Tx, User }
 import ./access
+import ./kinship_terms { is_loop_free }
+import ./loop_laws
 import ./person { Name, Named }
 import ./state { State }
 import ./tie { Reason, Removal }
@@ -21,6 +23,10 @@ export mutation remove_tie(
   seen: Seen<ShownTie>,
   reason: Reason,
 ) {
+  claim if succeeds and is_loop_free((old db).tie_list()) { is_loop_free(db.tie_list()) } by {
+    loop_laws.same_or_fewer_parents_make_no_loop((old db).tie_list(), db.tie_list())
+  }
+
   (viewer, key) = (access.viewer_for(db, user), seen.value.key)
   tie = access.all_ties(db, viewer).first_where(it => it.key() == key)
     else fail calls.not_found("That tie has already been removed.")

@@ -1,6 +1,6 @@
 // Who descends from whom, and who is whose partner, given the ties that count.
 import ./kinship_terms {
-  Generations, are_partners, has_whole_line, is_in_line, is_in_own_line, is_parent,
+  Generations, are_partners, has_whole_line, is_in_line, is_in_own_line, is_loop_free, is_parent,
   is_self_or_ancestor, parent_is_in_line,
 }
 import ./tie { Tie }
@@ -153,9 +153,7 @@ pub fn Family.whole_line(self, person: Str) -> Set<Text> {
 
 // Whether anyone is their own ancestor.
 pub fn Family.has_loop(self) -> Bool {
-  claim result == any parent: Text, child: Text {
-    is_parent(@ties, parent, child) and is_self_or_ancestor(@ties, child, parent)
-  }
+  claim result == not is_loop_free(@ties)
 
   @ties.any(tie => tie.is_parental() and @whole_line(tie.first).has(tie.second))
 }

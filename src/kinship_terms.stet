@@ -34,6 +34,13 @@ pub spec fn is_self_or_ancestor(ties: [Tie], elder: Str, person: Str) -> Bool {
   any generations: Generations { is_in_line(ties, elder, person, generations.count) }
 }
 
+// Whether nobody is their own ancestor.
+pub spec fn is_loop_free(ties: [Tie]) -> Bool {
+  every parent: Text, child: Text {
+    not (is_parent(ties, parent, child) and is_self_or_ancestor(ties, child, parent))
+  }
+}
+
 // ## Lemmas
 
 pub proof fn is_in_own_line(ties: [Tie], person: Str) {

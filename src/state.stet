@@ -7,6 +7,7 @@ import server/store
 import ./audience { Audience }
 import ./card { Card }
 import ./kinship { Family }
+import ./kinship_terms { is_loop_free }
 import ./person { Person }
 import ./roles { Role }
 import ./rules
@@ -54,6 +55,8 @@ pub fn State.family(self) -> Family {
 pub fn State.is_in_family(self, id: Str) -> Bool {
   @people.get(id) is some(person) and person.standing is not :waiting
 }
+
+pub proof fn new_family_has_no_loop() { claim is_loop_free(State {}.tie_list()) }
 
 pub const database = saved_state.Database<State>.new()
 
@@ -132,6 +135,12 @@ pub State is saved_state.Stored {
     kept_blocks =
       tx.keeps_rule("a row of sharing is never removed, since it holds blocks", are_kept)
     proved require kept_blocks
+
+    // No mutation can make anyone their own ancestor. This doesn't rest on the guard in
+    // `invariants`.
+    if not tx.skips_proof {
+      proved require if is_loop_free(before.tie_list()) { is_loop_free(after.tie_list()) }
+    }
   }
 
   // These run after every change too, and on all the rows when a new release starts.

@@ -4,6 +4,8 @@ import server/backend { Tx, User }
 import ./access { Viewer, is_relative, is_rightly_named, is_shared, shared_card }
 import ./audience_laws { is_birthright, is_separation }
 import ./card { Detail }
+import ./kinship_terms { is_loop_free, is_self_or_ancestor }
+import ./loop_laws
 import ./notices
 import ./person { Named }
 import ./state { State }
@@ -25,9 +27,13 @@ pub data ShownRequest {
 
 pub data MyTies { ties: List<ShownTie>, requests: List<ShownRequest> }
 
+pub spec fn meant_by(shown: ShownTie) -> Tie {
+  Tie { first: shown.first.id, second: shown.second.id, kind: shown.kind }
+}
+
 spec fn is_shown_as(db: State, tie: Tie, shown: ShownTie) -> Bool {
   shown.key == tie.key()
-    and tie == Tie { first: shown.first.id, second: shown.second.id, kind: shown.kind }
+    and tie == meant_by(shown)
     and is_rightly_named(db, shown.first)
     and is_rightly_named(db, shown.second)
 }
@@ -83,8 +89,20 @@ fn tie_for(from_id: Str, relation: Relation, other_id: Str) -> Tie {
   }
 }
 
+// Whether this tie can be made. Birth and adoption are alike here too.
+spec fn is_possible(db: State, tie: Tie) -> Bool {
+  db.is_in_family(tie.first)
+    and db.is_in_family(tie.second)
+    and tie.first != tie.second
+    and not (tie.is_parental() and is_self_or_ancestor(db.tie_list(), tie.second, tie.first))
+    and (db.ties.row(tie.key()) is none
+      or (db.ties.row(tie.key())?.kind == :former_partner and tie.kind is :partner))
+}
+
 // This is asked again at the confirmation, since other ties may have been made meanwhile.
 fn check_possible(db: State, viewer: Viewer, tie: Tie) {
+  claim succeeds == is_possible(db, tie)
+
   (first, second) = (access.person(db, viewer, tie.first), access.person(db, viewer, tie.second))
   if tie.first == tie.second { fail calls.invalid("A tie takes two different people.") }
   if tie.is_parental() and db.family().whole_line(tie.first).has(tie.second) {
@@ -132,6 +150,12 @@ export mutation propose(
 // `seen` is the tie that was on their screen, so a request that has been swapped for another since
 // can't be confirmed unread.
 export mutation confirm(user: User, edit db: State, seen: Seen<ShownTie>) {
+  claim if succeeds { db.ties.row(seen.value.key) == meant_by(seen.value) }
+  claim if succeeds and is_loop_free((old db).tie_list()) { is_loop_free(db.tie_list()) } by {
+    (first, second) = (seen.value.first.id, seen.value.second.id)
+    loop_laws.new_parent_makes_no_loop((old db).tie_list(), db.tie_list(), first, second)
+  }
+
   (viewer, key) = (access.viewer_for(db, user), seen.value.key)
   request = access.own_request(db, viewer, key)
   seen.check_unchanged(show(db, viewer, request.tie))
@@ -162,6 +186,9 @@ export mutation separate(user: User, edit db: State, seen: Seen<ShownTie>) {
   }
 
   claim if succeeds { is_separation(old db, db, seen.value.key) }
+  claim if succeeds and is_loop_free((old db).tie_list()) { is_loop_free(db.tie_list()) } by {
+    loop_laws.same_or_fewer_parents_make_no_loop((old db).tie_list(), db.tie_list())
+  }
 
   // A child, or anyone else but those two, gets just what they got before.
   claim if succeeds {
