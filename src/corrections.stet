@@ -23,6 +23,18 @@ export mutation remove_tie(
   seen: Seen<ShownTie>,
   reason: Reason,
 ) {
+  // The tie that they saw goes, and its record has that tie and their reason.
+  claim if succeeds {
+    db.ties.row(seen.value.key) is none and db.ties.differs_only_at((old db).ties, seen.value.key)
+  }
+  claim if succeeds {
+    any id: Text {
+      (old db).removals.row((seen.value.key, id)) is none
+        and db.removals.row((seen.value.key, id)) is some(record)
+        and record.tie == ties.meant_by(seen.value)
+        and record.reason == reason
+    }
+  }
   claim if succeeds and is_loop_free((old db).tie_list()) { is_loop_free(db.tie_list()) } by {
     loop_laws.same_or_fewer_parents_make_no_loop((old db).tie_list(), db.tie_list())
   }

@@ -8,7 +8,9 @@ import fields
 import server/backend { After, Staff, Tx }
 import server/members
 import server/password_reset
+import ./access { shared_card }
 import ./account_mail
+import ./card { Card }
 import ./person { Name, Person, Profile }
 import ./roles
 import ./roles { Role }
@@ -124,6 +126,10 @@ export mutation set_disabled(
   id: Text,
   is_disabled: Bool,
 ) {
+  claim if succeeds and is_disabled {
+    every reader: Text { shared_card(db, id, reader) == Card {} }
+  }
+
   db.people.put(id, Person { ..account_holder(db, id), is_disabled })
   if is_disabled {
     members.disable(edit tx, id, members.as_staff(staff), database)

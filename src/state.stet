@@ -106,6 +106,24 @@ pub State is saved_state.Stored {
     kept_agreement = tx.keeps_rule("a tie counts only after both people agree", are_agreed)
     proved require kept_agreement
 
+    // Otherwise one old request could bring back a tie that has been ended or removed.
+    are_used_up = ties.all_changes(before.ties, (key, _, new_tie) => {
+      new_tie is none or new_tie?.kind == :former_partner or not requests.has(key)
+    })
+
+    kept_use = tx.keeps_rule("a request is used up by the tie that it makes", are_used_up)
+    proved require kept_use
+
+    // Otherwise a parent's tie could go with no organizer, and no record.
+    keep_their_kind = ties.all_changes(before.ties, (_, old_tie, new_tie) => {
+      (some(was), some(now)) = (old_tie, new_tie) else return true
+      not was.is_parental() and not now.is_parental()
+    })
+
+    kept_kind =
+      tx.keeps_rule("a tie only changes between partners and former partners", keep_their_kind)
+    proved require kept_kind
+
     are_recorded = ties.all_changes(before.ties, (key, _, new_tie) => {
       new_tie is not none
         or (caller.is_organizer and removals.count_under(key) > before.removals.count_under(key))

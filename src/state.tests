@@ -11,6 +11,11 @@ fn tie_from(text: Str) -> Tie { ties_from(text)[0] }
 
 fn put_tie(edit db: State, text: Str) { db.ties.put(tie_from(text).key(), tie_from(text)) }
 
+fn confirm(edit db: State, text: Str) {
+  put_tie(edit db, text)
+  db.requests.remove(tie_from(text).key())
+}
+
 fn put_request(edit db: State, text: Str, from_id: Str, proposer_id: Str) {
   db.requests.put(tie_from(text).key(), Request { tie: tie_from(text), from_id, proposer_id })
 }
@@ -29,7 +34,7 @@ fn record_removal(edit db: State, text: Str, organizer_id: Str) {
 
 // Olive is the organizer, and Mal is waiting. Ann is Bo's parent, Bo is Cy's, and Bo's partner is
 // Di. Di has asked to be Cy's parent, and Cy has asked to be Ann's. Ann added Rose in
-// memory, and has asked to be her child.
+// memory, and has asked to be her child. Ann and Di have each asked for a second tie to Bo.
 fn sample_state() -> State {
   var sample = State {}
   for id in ["olive", "ann", "bo", "cy", "di"] { sample.people.put(id, someone(:relative)) }
@@ -42,17 +47,26 @@ fn sample_state() -> State {
   put_request(edit sample, "di+cy", "di", "di")
   put_request(edit sample, "gone>cy", "gone", "gone")
   put_request(edit sample, "cy>ann", "cy", "cy")
+  put_request(edit sample, "ann=bo", "ann", "ann")
+  put_request(edit sample, "di>bo", "di", "di")
   sample
 }
 
-fn is_allowed(user_id: Str, make_edit: fn(edit State)) -> Bool {
+// Returns the name of the first rule that the change breaks.
+fn broken_by(user_id: Str, make_edit: fn(edit State)) -> Text? {
   before = sample_state()
   role: Role = if user_id == "olive" { :organizer } else { :member }
   var after = copy before, tx = saved_state.fake_tx(user_id, Moment.epoch(), role.rank())
   make_edit(edit after)
   saved_state.run_rules(before, after, edit tx)
-  tx.broken_rule is none
+  tx.broken_rule.map(broken => Text(broken.text()))
 }
+
+fn is_allowed(user_id: Str, make_edit: fn(edit State)) -> Bool {
+  broken_by(user_id, make_edit) is none
+}
+
+const agreement = "a tie counts only after both people agree"
 
 test "only an organizer lets someone in" {
   expect is_allowed("new", db => db.people.put("new", someone(:waiting)))
@@ -61,6 +75,13 @@ test "only an organizer lets someone in" {
   expect not is_allowed(each("mal", "ann"), db => db.people.put("mal", someone(:relative)))
   expect not is_allowed("ann", db => db.people.put("bo", someone(:waiting)))
   expect not is_allowed("ann", db => db.people.remove(each("ann", "bo")))
+}
+
+test "only an organizer disables someone" {
+  disabled = Person { ..someone(:relative), is_disabled: true }
+  for id in ["olive", "ann", "bo"] {
+    expect is_allowed(id, db => db.people.put("bo", disabled)) == (id == "olive")
+  }
 }
 
 test "nobody proposes a tie in another's name" {
@@ -73,23 +94,35 @@ test "nobody proposes a tie in another's name" {
 }
 
 test "a tie counts only after both people agree" {
-  expect is_allowed("cy", db => put_tie(edit db, "di+cy"))
-  expect not is_allowed(each("di", "ann", "olive"), db => put_tie(edit db, "di+cy"))
-  expect not is_allowed("cy", db => put_tie(edit db, each("di>cy", "cy+di", "di=cy", "olive>cy")))
+  expect is_allowed("cy", db => confirm(edit db, "di+cy"))
+  expect broken_by(each("di", "ann", "olive"), db => put_tie(edit db, "di+cy")) == agreement
+  expect broken_by("cy", db => put_tie(edit db, each("di>cy", "cy+di", "di=cy", "olive>cy")))
+    == agreement
+}
+
+test "a request is used up by the tie that it makes" {
+  expect broken_by("cy", db => put_tie(edit db, "di+cy"))
+    == "a request is used up by the tie that it makes"
 }
 
 test "either partner can separate, but a parent's tie doesn't end that way" {
   expect is_allowed(each("bo", "di"), db => put_tie(edit db, "bo/di"))
-  expect not is_allowed(each("cy", "olive"), db => put_tie(edit db, "bo/di"))
-  expect not is_allowed("bo", db => put_tie(edit db, "bo/cy"))
+  expect broken_by(each("cy", "olive"), db => put_tie(edit db, "bo/di")) == agreement
+  expect broken_by("bo", db => put_tie(edit db, "bo/cy")) == agreement
+}
+
+test "a tie isn't replaced by another kind, even if both agree" {
+  expect broken_by("bo", db => confirm(edit db, each("ann=bo", "di>bo")))
+    == "a tie only changes between partners and former partners"
 }
 
 test "nobody becomes their own ancestor, even if both agree" {
-  expect not is_allowed("ann", db => put_tie(edit db, "cy>ann"))
+  expect broken_by("ann", db => confirm(edit db, "cy>ann")) == "nobody is their own ancestor"
 }
 
 test "a tie joins two people who are in the family" {
-  expect not is_allowed("cy", db => put_tie(edit db, "gone>cy"))
+  expect broken_by("cy", db => confirm(edit db, "gone>cy"))
+    == "a tie joins two people who are in the family"
 }
 
 test "someone who has a tie stays in the family" {
@@ -102,8 +135,8 @@ test "a keeper and the organizers speak for someone in memory, but never for bot
     expect is_allowed(id, db => put_request(edit db, "rose>di", "rose", id)) == (id != "bo")
   }
 
-  expect is_allowed("olive", db => put_tie(edit db, "rose>ann"))
-  expect not is_allowed(each("ann", "bo"), db => put_tie(edit db, "rose>ann"))
+  expect is_allowed("olive", db => confirm(edit db, "rose>ann"))
+  expect broken_by(each("ann", "bo"), db => put_tie(edit db, "rose>ann")) == agreement
 }
 
 test "nobody makes themselves the keeper of a living relative, or of another's" {

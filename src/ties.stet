@@ -75,6 +75,17 @@ fn waiting_for(db: State, viewer: Viewer, request: Request) -> Text {
   "{access.person(db, viewer, keeper_id).name} or {organizer} to answer for {asked.name}"
 }
 
+// Whether the tie says that `other_id` is that relation of `from_id`.
+spec fn says(tie: Tie, from_id: Str, relation: Relation, other_id: Str) -> Bool {
+  match relation {
+    :parent => tie == Tie { first: other_id, second: from_id, kind: :birth_parent }
+    :adoptive_parent => tie == Tie { first: other_id, second: from_id, kind: :adoptive_parent }
+    :child => tie == Tie { first: from_id, second: other_id, kind: :birth_parent }
+    :adopted_child => tie == Tie { first: from_id, second: other_id, kind: :adoptive_parent }
+    :partner => tie == Tie { first: from_id, second: other_id, kind: :partner }
+  }
+}
+
 fn tie_for(from_id: Str, relation: Relation, other_id: Str) -> Tie {
   kind: Kind = match relation {
     :parent | :child => :birth_parent
@@ -127,6 +138,16 @@ export mutation propose(
   relation: Relation,
   other_id: Text,
 ) {
+  // The request is for the tie that was meant, the right way round, and doesn't count yet.
+  claim if succeeds {
+    any key: Text {
+      (old db).requests.row(key) is none
+        and db.requests.row(key) is some(saved)
+        and says(saved.tie, from_id, relation, other_id)
+    }
+  }
+  claim identical(db.ties, (old db).ties)
+
   viewer = access.viewer_for(db, user)
   if not access.speaks_for(db, viewer, from_id) {
     fail calls.forbidden("You can't propose a tie on that person's behalf.")
@@ -150,6 +171,13 @@ export mutation propose(
 // `seen` is the tie that was on their screen, so a request that has been swapped for another since
 // can't be confirmed unread.
 export mutation confirm(user: User, edit db: State, seen: Seen<ShownTie>) {
+  // Whoever is asked can confirm any tie that's possible, and gets the one that they saw.
+  claim if is_relative(old db, user.id)
+    and (old db).requests.row(seen.value.key) is some(asked)
+    and asked.asked_id() == user.id
+    and asked.proposer_id != user.id
+    and is_shown_as(old db, asked.tie, seen.value)
+    and is_possible(old db, asked.tie) { succeeds }
   claim if succeeds { db.ties.row(seen.value.key) == meant_by(seen.value) }
   claim if succeeds and is_loop_free((old db).tie_list()) { is_loop_free(db.tie_list()) } by {
     (first, second) = (seen.value.first.id, seen.value.second.id)
