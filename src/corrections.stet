@@ -27,6 +27,7 @@ export mutation remove_tie(
   claim if succeeds {
     db.ties.row(seen.value.key) is none and db.ties.differs_only_at((old db).ties, seen.value.key)
   }
+
   claim if succeeds {
     any id: Text {
       (old db).removals.row((seen.value.key, id)) is none
@@ -35,6 +36,7 @@ export mutation remove_tie(
         and record.reason == reason
     }
   }
+
   claim if succeeds and is_loop_free((old db).tie_list()) { is_loop_free(db.tie_list()) } by {
     loop_laws.same_or_fewer_parents_make_no_loop((old db).tie_list(), db.tie_list())
   }

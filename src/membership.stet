@@ -110,10 +110,11 @@ export mutation withdraw(staff: Staff, edit db: State, edit tx: Tx, id: Text) {
 
 export mutation set_role(staff: Staff, edit db: State, edit tx: Tx, id: Text, role: Role) {
   if account_holder(db, id).standing is :waiting { fail calls.invalid("Let them in first.") }
+  was_organizer = tx.members.get(id) is some(member) and roles.is_organizer(member.role)
   members.set_role(edit tx, id, role.rank(), members.as_staff(staff), database)
 
   // What they proposed for others may have rested on their role.
-  if role is :member {
+  if was_organizer and role is :member {
     ties.drop_requests(edit db, it => it.proposer_id == id and it.from_id != id)
   }
 }

@@ -1,173 +1,214 @@
-// Plays generated steps against the server and against a slow model that's written from the brief,
-// and compares what's refused and who sees whose address. The model shares no code with the server.
-import calls { Seen }
-import server/scenarios
-import ./audience { Reach }
-import ./card { Card }
-import ./main { play }
-import ./membership { Actor, organizer, relative }
-import ./sharing { circle, fill_in, share }
-import ./ties { agree, proposed, ties_of }
-import ./corrections
-import ./directory
+// A slow model of the family, written from the brief and NOTES.md. It shares no code with the
+// server, and model_check.tests compares the two.
 
-const size = 6
+// People are numbers. The first ones have accounts, and 0 starts as the only organizer. The last
+// two are in memory, and their keepers are 1 and 2.
+pub const accounts = 6
+pub const people = 8
 const unrelated = 99
 
-type Who = Int where 0 <= it < size
-type Bond = birth | adoption | partnership
-type Choice = near(Reach) | line_of(Who)
+pub type Who = Int where 0 <= it < people
+pub type Account = Int where 0 <= it < accounts
+
+pub fn keeper_of(who: Int) -> Int? {
+  if who >= accounts { who - accounts + 1 } else { none }
+}
+
+pub type Bond = birth | adoption | partnership | separation
 
 // In a bond of birth or adoption, the first is the parent.
-type Step =
-  | tie(Who, Who, Bond)
-  | ask_only(Who, Who)
-  | separate(Who, Who)
-  | remove(Who, Who)
-  | block(Who, Who)
+pub data Link { first: Int, second: Int, bond: Bond }
 
-type Model {
-  parents: List<(Int, Int)> = [],
-  partners: List<(Int, Int)> = [],
-  separated: List<(Int, Int)> = [],
-  asked: List<(Int, Int)> = [],
-  blocks: List<(Int, Int)> = [],
+// The account `by` has agreed for one of its people, and `asked` is the other.
+pub data Ask { link: Link, by: Int, asked: Int }
+
+pub type Choice = near(Depth) | line_of(Who) | all
+pub type Depth = Int where 1 <= it <= 3
+pub type Field = Int where 0 <= it < 3  // the email, the phone or the address
+pub data Ring { choice: Choice, with_partners: Bool }
+
+pub data Member {
+  is_organizer: Bool = false,
+  is_disabled: Bool = false,
+  fields: List<Text> = ["", "", ""],
+  rings: List<Ring> = [],
+  grants: List<(Ring, Int)> = [],
+  blocks: List<Int> = [],
 }
 
-fn has_pair(pairs: [(Int, Int)], a: Int, b: Int) -> Bool { pairs.has((a, b)) or pairs.has((b, a)) }
+// What one account can ask of the server.
+pub type Call =
+  | propose(Link, from: Int)
+  | confirm(Link)
+  | dismiss(Link)
+  | separate(Link)
+  | remove(Link)
+  | write(List<Text>)
+  | add_ring(Ring, fields: List<Int>)
+  | grant(Ring, field: Int, Bool)
+  | remove_ring(Ring)
+  | block(Int, Bool)
+  | disable(Int, Bool)
+  | promote(Int, Bool)
 
-fn drop_pair(edit pairs: List<(Int, Int)>, a: Int, b: Int) {
-  pairs.retain(pair => pair != (a, b) and pair != (b, a))
+pub type Answer = accepted | signed_out | forbidden | not_found | invalid
+
+pub data Model { members: List<Member>, links: List<Link> = [], asks: List<Ask> = [] }
+
+pub fn Model.new() -> Model {
+  Model { members: List.filled_by(accounts, who => Member { is_organizer: who == 0 }) }
 }
+
+// ## Who sees what
+
+fn Link.joins(self, a: Int, b: Int) -> Bool { [(a, b), (b, a)].has((@first, @second)) }
+
+fn Link.is_descent(self) -> Bool { @bond is :birth | :adoption }
 
 fn Model.generations(self, elder: Int, person: Int) -> Int {
   if elder == person { return 0 }
-  @parents.filter(pair => pair.1 == person).map(pair => 1 + @generations(elder, pair.0)).min()
-    else unrelated
+  parents = @links.filter(link => link.is_descent() and link.second == person)
+  parents.map(link => 1 + @generations(elder, link.first)).min() else unrelated
 }
 
-fn Model.is_tied(self, a: Int, b: Int) -> Bool { has_pair(@parents + @partners + @separated, a, b) }
-
-fn Model.may_propose(self, a: Int, b: Int, bond: Bond) -> Bool {
-  if a == b or has_pair(@asked, a, b) { return false }
-  if bond is :partnership { return not has_pair(@parents + @partners, a, b) }
-  not @is_tied(a, b) and @generations(b, a) >= unrelated
+fn Model.are_partners(self, a: Int, b: Int) -> Bool {
+  @links.any(link => link.bond is :partnership and link.joins(a, b))
 }
 
-// Returns whether the step is allowed.
-fn Model.apply(edit self, step: Step) -> Bool {
-  match step {
-    :tie(a, b, bond) => {
-      if not @may_propose(a, b, bond) { return false }
-      drop_pair(edit @separated, a, b)
-      if bond is :partnership { @partners.push((a, b)) } else { @parents.push((a, b)) }
-    }
-    :ask_only(a, b) => {
-      if not @may_propose(a, b, :birth) { return false }
-      @asked.push((a, b))
-    }
-    :separate(a, b) => {
-      if not has_pair(@partners, a, b) { return false }
-      drop_pair(edit @partners, a, b)
-      @separated.push((a, b))
-    }
-    :remove(a, b) => {
-      if not @is_tied(a, b) { return false }
-      drop_pair(edit @parents, a, b)
-      drop_pair(edit @partners, a, b)
-      drop_pair(edit @separated, a, b)
-    }
-    :block(a, b) => {
-      if a == b { return false }
-      @blocks.push((a, b))
-    }
-  }
-
-  true
-}
+fn everyone() -> List<Int> { List.filled_by(people, who => who) }
 
 fn Model.is_kin(self, owner: Int, choice: Choice, person: Int) -> Bool {
   match choice {
+    :all => true
     :line_of(elder) => @generations(elder, person) < unrelated
-    :near(reach) => everyone()
-      .any(elder => max(@generations(elder, owner), @generations(elder, person)) <= Int(reach) + 1)
+    :near(depth) =>
+      everyone().any(elder => max(@generations(elder, owner), @generations(elder, person)) <= depth)
   }
 }
 
-fn Model.sees(self, viewer: Int, owner: Int, choice: Choice, with_partners: Bool) -> Bool {
-  if @blocks.has((owner, viewer)) { return false }
-  if choice is :near(_) and has_pair(@partners, owner, viewer) { return true }
+fn Model.is_in_ring(self, owner: Int, ring: Ring, reader: Int) -> Bool {
+  if ring.choice is :near(_) and @are_partners(owner, reader) { return true }
   everyone().any(person => {
-    (person == viewer or (with_partners and has_pair(@partners, person, viewer)))
-      and @is_kin(owner, choice, person)
+    (person == reader or (ring.with_partners and @are_partners(person, reader)))
+      and @is_kin(owner, ring.choice, person)
   })
 }
 
-fn everyone() -> List<Int> { List.filled_by(size, who => who) }
-
-// Takes the step on the server, and returns false if there's no tie to take it on.
-fn send(actors: [Actor], step: Step) -> Bool {
-  match step {
-    :tie(a, b, :birth) => agree(actors[a], :child, actors[b])
-    :tie(a, b, :adoption) => agree(actors[b], :adoptive_parent, actors[a])
-    :tie(a, b, :partnership) => agree(actors[a], :partner, actors[b])
-    :ask_only(a, b) => _ = proposed(actors[a], :child, actors[b])
-    :separate(a, b) | :remove(a, b) => {
-      with_b = ties_of(actors[a])
-        .filter(tie => a != b and (tie.first.id == actors[b].id or tie.second.id == actors[b].id))
-      seen = Seen.of(with_b.first() else return false)
-      if step is :separate(_, _) {
-        actors[a].client.send(Server.ties.separate(seen))
-      } else {
-        organizer().client.send(Server.corrections.remove_tie(seen, "A mistake"))
-      }
-    }
-    :block(a, b) => actors[a].client.send(Server.sharing.set_blocked(actors[b].id, true))
+// The owner's email, phone and address, as the reader has them.
+pub fn Model.seen_by(self, reader: Int, owner: Int) -> List<Text> {
+  member = @members[owner]
+  var seen: List<Text> = ["", "", ""]
+  if member.is_disabled or member.blocks.has(reader) { return seen }
+  for (ring, field) in member.grants {
+    if @is_in_ring(owner, ring, reader) { seen[field] = member.fields[field] }
   }
 
-  true
+  seen
 }
 
-// The steps begin with ties, so that there's a family for the rest to change.
-test "the server agrees with a plain model" (
-  first_ties: [(Who, Who, Bond); 8],
-  later: [Step; 10],
-  circles: [(Choice, Bool); size],
-) with scenarios {
-  set_time_limit(5m)
-  play(() => {
-    actors = everyone().map(who => relative("p{who}"))
-    var model = Model {}
-    for step in first_ties.map(((a, b, bond)) => Step.tie(a, b, bond)) + later {
-      is_accepted = send(actors, step) catch refusal {
-        expect refusal.kind is :invalid
-        false
+fn Model.speaks_for(self, by: Int, who: Int) -> Bool {
+  keeper = keeper_of(who) else return by == who
+  by == keeper or @members[by].is_organizer
+}
+
+pub fn Model.is_party(self, by: Int, link: Link) -> Bool {
+  @speaks_for(by, link.first) or @speaks_for(by, link.second)
+}
+
+pub fn Model.may_confirm(self, by: Int, ask: Ask) -> Bool {
+  by != ask.by and @speaks_for(by, ask.asked)
+}
+
+// ## Changes
+
+fn Model.is_possible(self, link: Link) -> Bool {
+  if link.first == link.second { return false }
+  if link.is_descent() and @generations(link.second, link.first) < unrelated { return false }
+  @links
+    .filter(other => other.joins(link.first, link.second))
+    .all(other => other.bond is :separation and link.bond is :partnership)
+}
+
+fn Model.put(edit self, link: Link) {
+  @links.retain(other => not other.joins(link.first, link.second))
+  @links.push(link)
+}
+
+fn Model.propose(edit self, by: Int, link: Link, from: Int) -> Answer {
+  if not @speaks_for(by, from) { return :forbidden }
+  if not @is_possible(link) or @asks.any(ask => ask.link.joins(link.first, link.second)) {
+    return :invalid
+  }
+
+  // Nobody is asked to confirm their own proposal.
+  other = if from == link.first { link.second } else { link.first }
+  @asks.push(Ask { link, by, asked: if other == by { from } else { other } })
+  :accepted
+}
+
+fn Model.answer(edit self, by: Int, link: Link, is_yes: Bool) -> Answer {
+  at = @asks.find_where(ask => ask.link == link) else return :not_found
+  if not @is_party(by, link) { return :not_found }
+  if is_yes {
+    if not @may_confirm(by, @asks[at]) { return :forbidden }
+    if not @is_possible(link) { return :invalid }
+    @put(link)
+  }
+
+  @asks.remove(at)
+  :accepted
+}
+
+pub fn Model.apply(edit self, by: Int, call: Call) -> Answer {
+  if @members[by].is_disabled { return :signed_out }
+  match call {
+    :propose(link, from) => return @propose(by, link, from)
+    :confirm(link) => return @answer(by, link, true)
+    :dismiss(link) => return @answer(by, link, false)
+    :separate(link) => {
+      if not @links.has(link) or not @is_party(by, link) { return :not_found }
+      if link.bond is not :partnership { return :invalid }
+      @put(Link { ..link, bond: :separation })
+    }
+    :remove(link) => {
+      if not @members[by].is_organizer { return :forbidden }
+      if not @links.has(link) { return :not_found }
+      @links.retain(other => other != link)
+    }
+    :write(fields) => @members[by].fields = fields
+    :add_ring(ring, fields) => {
+      if fields.is_empty() or @members[by].rings.has(ring) { return :invalid }
+      @members[by].rings.push(ring)
+      for field in fields { @members[by].grants.push((ring, field)) }
+    }
+    :grant(ring, field, is_given) => {
+      if not @members[by].rings.has(ring) { return :not_found }
+      @members[by].grants.retain(grant => grant != (ring, field))
+      if is_given { @members[by].grants.push((ring, field)) }
+    }
+    :remove_ring(ring) => {
+      @members[by].rings.retain(other => other != ring)
+      @members[by].grants.retain(grant => grant.0 != ring)
+    }
+    :block(who, is_blocked) => {
+      if who == by or who >= accounts { return :invalid }
+      @members[by].blocks.retain(other => other != who)
+      if is_blocked { @members[by].blocks.push(who) }
+    }
+    :disable(who, is_disabled) => {
+      if not @members[by].is_organizer or who == by { return :forbidden }
+      @members[who].is_disabled = is_disabled
+      if is_disabled { @asks.retain(ask => ask.by != who) }
+    }
+    :promote(who, is_organizer) => {
+      if not @members[by].is_organizer or who == by { return :forbidden }
+      if @members[who].is_organizer and not is_organizer {
+        @asks.retain(ask => ask.by != who or ask.link.joins(who, ask.asked))
       }
 
-      expect is_accepted == model.apply(step)
+      @members[who].is_organizer = is_organizer
     }
+  }
 
-    for owner, (choice, with_partners) in circles {
-      fill_in(actors[owner], "Home")
-      share(
-        actors[owner],
-        circle(
-          match choice {
-            :near(reach) => :kin(reach)
-            :line_of(elder) => :descendants(actors[elder].id)
-          },
-          with_partners,
-        ),
-      )
-    }
-
-    for viewer in everyone() {
-      seen =
-        actors[viewer].client.send(Server.directory.list()).filter(entry => entry.card != Card {})
-      expected = everyone().filter(
-        owner => owner != viewer and model.sees(viewer, owner, circles[owner].0, circles[owner].1)
-      )
-      expect seen.map(entry => entry.id) == expected.map(owner => actors[owner].id)
-    }
-  })
+  :accepted
 }

@@ -58,6 +58,16 @@ test "what an organizer proposed for someone in memory goes when they're demoted
   })
 }
 
+test "demoting someone who is no longer an organizer leaves their requests alone" {
+  play(() => {
+    (ann, bo) = (relative("Ann"), relative("Bo"))
+    bo.client.send(Server.ties.propose(remembered(bo, "Rose"), :child, ann.id))
+    organizer().client.send(Server.membership.set_role(bo.id, :member))
+    confirm_as(ann, only_request(ann))
+    expect ties_of(ann).size == 1
+  })
+}
+
 test "only those who speak for someone can rename them" {
   play(() => {
     (ann, bo, office) = (relative("Ann"), relative("Bo"), organizer())

@@ -23,7 +23,10 @@ pub fn may_change_person(
   before: Person?,
   after: Person?,
 ) -> Bool {
-  if before is some(old_row) and after is some(new_row) and old_row.is_disabled != new_row.is_disabled and not caller.is_organizer {
+  if before is some(old_row)
+      and after is some(new_row)
+      and old_row.is_disabled != new_row.is_disabled
+      and not caller.is_organizer {
     return false
   }
 

@@ -146,6 +146,7 @@ export mutation propose(
         and says(saved.tie, from_id, relation, other_id)
     }
   }
+
   claim identical(db.ties, (old db).ties)
 
   viewer = access.viewer_for(db, user)
@@ -173,11 +174,14 @@ export mutation propose(
 export mutation confirm(user: User, edit db: State, seen: Seen<ShownTie>) {
   // Whoever is asked can confirm any tie that's possible, and gets the one that they saw.
   claim if is_relative(old db, user.id)
-    and (old db).requests.row(seen.value.key) is some(asked)
-    and asked.asked_id() == user.id
-    and asked.proposer_id != user.id
-    and is_shown_as(old db, asked.tie, seen.value)
-    and is_possible(old db, asked.tie) { succeeds }
+      and (old db).requests.row(seen.value.key) is some(asked)
+      and asked.asked_id() == user.id
+      and asked.proposer_id != user.id
+      and is_shown_as(old db, asked.tie, seen.value)
+      and is_possible(old db, asked.tie) {
+    succeeds
+  }
+
   claim if succeeds { db.ties.row(seen.value.key) == meant_by(seen.value) }
   claim if succeeds and is_loop_free((old db).tie_list()) { is_loop_free(db.tie_list()) } by {
     (first, second) = (seen.value.first.id, seen.value.second.id)
