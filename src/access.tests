@@ -1,14 +1,17 @@
 import calls { Edit, Seen }
 import server/access_test { Customer }
-import server/scenarios { anonymous }
+import server/scenarios { TestClient, anonymous, checkpoint }
 import server/two_worlds
-import ./account { joined, signed_in }
+import ./account { joined, mailed_code, signed_in }
 import ./card { Card }
 import ./main { play }
 import ./membership { invited, relative }
 import ./people { remembered }
+import ./person { Profile }
 import ./sharing { circle, close_family, fill_in, share }
-import ./ties { agree, proposed }
+import ./ties { agree, proposed, ties_of }
+import ./corrections
+import ./reset
 
 // This finds each export by itself, and fails if one lets in a role that it shouldn't. Relatives
 // share one family, so what they hide from each other is left to the tests below.
@@ -40,18 +43,43 @@ fn set_up_users(name: Str) -> Customer {
   }
 }
 
+// `two_worlds` can't make up a mailed code, so each outsider is handed one. It's for a spare
+// account, since setting their own password would sign them out of the rest of the test.
+fn try_passwords(outsiders: [TestClient]) {
+  for number, outsider in outsiders {
+    (name, since) = ("spare{number}", checkpoint())
+    _ = invited(name)
+    outsider.send(Server.reset.set_password(mailed_code(name, since), "a-password"))
+  }
+}
+
+// Someone who has an address's mailed code, or its password, can tell that it has an account, and
+// `two_worlds` would hand both to the outsiders. So where an account is the secret, it leaves these
+// routes to `guess_at_account`, which has only what an outsider could know.
+const ways_in: List<Str> = ["POST /_calls/account/join", "POST /_calls/account/sign_in"]
+
+fn guess_at_account(outsiders: [TestClient], email: Str) {
+  for outsider in outsiders {
+    _ = outsider.post_call(Server.account.join("X", email, "a-guess-at-it", none))
+    _ = outsider.post_call(Server.account.join("X", email, "a-guess-at-it", "a-guessed-code"))
+    _ = outsider.post_call(Server.account.sign_in(email, "a-guess-at-it"))
+  }
+}
+
 // Each of these plays a scene twice, changing only a secret, and fails if any route then sends an
 // outsider something different.
 test "only organizers can tell what address someone signs in with" with scenarios {
   set_time_limit(5m)
   two_worlds.run(play, worlds => {
-    (office, bo) = (signed_in("organizer"), relative("Bo"))
+    office = signed_in("organizer")
+    outsiders = [relative("Bo").client, anonymous()]
     _ = worlds.secretly_either(
       owner: office,
-      outsiders: [bo.client, anonymous()],
+      outsiders,
       () => office.post_call(Server.membership.invite("Ann", "ann@example.com")),
       () => office.post_call(Server.membership.invite("Ann", "amy@example.com")),
     )
+    try_passwords(outsiders)
   })
 }
 
@@ -67,12 +95,20 @@ test "nobody outside your circles, and nobody whom you've blocked, can tell what
     share(ann, circle(close_family))
     ann.client.send(Server.sharing.set_blocked(blocked.id, true))
     (one, other) = (Card { phone: "555 0100", address: "1 Elm Row" }, Card {})
+    outsiders = [blocked.client, in_law.client, signed_in("organizer"), joined("Mal")]
     _ = worlds.secretly_either(
       owner: ann.client,
-      outsiders: [blocked.client, in_law.client, signed_in("organizer"), joined("Mal")],
+      outsiders,
       () => ann.client.post_call(Server.sharing.update_card(Edit.of(Card {}, one))),
       () => ann.client.post_call(Server.sharing.update_card(Edit.of(Card {}, other))),
     )
+    try_passwords(outsiders)
+
+    // `two_worlds` finds no tie to end here by itself. The two get back together, so that the
+    // in-law is still one for the rest of the test.
+    separating = Server.ties.separate(Seen.of(ties_of(in_law)[0]))
+    for outsider in outsiders { _ = outsider.post_call(separating) }
+    agree(child, :partner, in_law)
   })
 }
 
@@ -83,12 +119,35 @@ test "being blocked looks just like being left out of a circle" with scenarios {
     agree(ann, :child, bo)
     fill_in(ann, "Ann")
     share(ann, circle(close_family))
+    outsiders = [bo.client, signed_in("organizer")]
     _ = worlds.secretly_either(
       owner: ann.client,
-      outsiders: [bo.client, signed_in("organizer")],
+      outsiders,
       () => ann.client.post_call(Server.sharing.set_blocked(bo.id, true)),
       () => ann.client.post_call(Server.sharing.remove_circle(circle(close_family).group)),
     )
+    try_passwords(outsiders)
+  })
+}
+
+test "nobody can tell which circles you've chosen, whether they're in them or not" with scenarios {
+  set_time_limit(5m)
+  two_worlds.run(play, worlds => {
+    (ann, bo, cy) = (relative("Ann"), relative("Bo"), relative("Cy"))
+    agree(ann, :child, bo)
+    fill_in(ann, "Ann")
+    (one, other) = (circle(close_family), circle(:descendants(bo.id), with_partners: true))
+    outsiders = [bo.client, cy.client, signed_in("organizer")]
+    _ = worlds.secretly_either(
+      owner: ann.client,
+      outsiders,
+      () => { ann.client.post_call(Server.sharing.add_circle(one)) },
+      () => {
+        share(ann, circle(:descendants(ann.id), details: [:phone]))
+        ann.client.post_call(Server.sharing.add_circle(other))
+      },
+    )
+    try_passwords(outsiders)
   })
 }
 
@@ -103,6 +162,47 @@ test "another relative can't tell whether a tie is by birth or by adoption" with
       () => ann.client.post_call(Server.ties.confirm(proposed(bo, :parent, ann))),
       () => ann.client.post_call(Server.ties.confirm(proposed(bo, :adoptive_parent, ann))),
     )
+    try_passwords([cy.client])
+  })
+}
+
+test "another relative can't tell that two people were once partners" with scenarios {
+  set_time_limit(5m)
+  two_worlds.run(play, worlds => {
+    (ann, pat, child) = (relative("Ann"), relative("Pat"), relative("Cy"))
+    agree(ann, :child, child)
+    fill_in(pat, "Pat")
+    share(pat, circle(:kin(:first_cousins), with_partners: true))
+    outsiders = [child.client, relative("Di").client]
+    _ = worlds.secretly(owner: pat.client, outsiders, () => {
+      agree(ann, :partner, pat)
+      pat.client.post_call(Server.ties.separate(Seen.of(ties_of(pat)[0])))
+    })
+
+    try_passwords(outsiders)
+  })
+}
+
+test "another relative can't tell why a tie was removed, or that it was an adoption"
+    with scenarios {
+  set_time_limit(5m)
+  two_worlds.run(play, worlds => {
+    (ann, bo, cy, office) =
+      (relative("Ann"), relative("Bo"), relative("Cy"), signed_in("organizer"))
+    agree(ann, :child, cy)
+    _ = worlds.secretly_either(
+      owner: bo.client,
+      outsiders: [cy.client],
+      () => {
+        agree(ann, :child, bo)
+        office.post_call(Server.corrections.remove_tie(Seen.of(ties_of(bo)[0]), "Wrong Ann"))
+      },
+      () => {
+        agree(ann, :adopted_child, bo)
+        office.post_call(Server.corrections.remove_tie(Seen.of(ties_of(bo)[0]), "It fell through"))
+      },
+    )
+    try_passwords([cy.client])
   })
 }
 
@@ -113,8 +213,44 @@ test "a request makes no difference to anyone else, even an organizer" with scen
     agree(ann, :child, cy)
     fill_in(ann, "Ann")
     share(ann, circle(close_family, with_partners: true))
-    _ = worlds.secretly(owner: cy.client, outsiders: [ann.client, signed_in("organizer")], () => {
+    outsiders = [ann.client, signed_in("organizer")]
+    _ = worlds.secretly(owner: cy.client, outsiders, () => {
       cy.client.post_call(Server.ties.propose(cy.id, :partner, bo.id))
     })
+
+    try_passwords(outsiders)
   })
+}
+
+test "only organizers can tell that someone is waiting to be let in" with scenarios {
+  set_time_limit(5m)
+  two_worlds.run(play, worlds => {
+    (ann, bo) = (relative("Ann"), relative("Bo"))
+    agree(ann, :partner, bo)
+    share(ann, circle(:everyone))
+    outsiders = [ann.client, joined("Ned"), anonymous()]
+    _ = worlds.secretly(owner: signed_in("organizer"), outsiders, () => {
+      joined("Mal").post_call(Server.account.me())
+    })
+
+    try_passwords(outsiders)
+    guess_at_account(outsiders, "mal@example.com")
+  }, except: ways_in)
+}
+
+test "someone who is waiting can tell nothing of the family" with scenarios {
+  set_time_limit(5m)
+  two_worlds.run(play, worlds => {
+    ann = relative("Ann")
+    outsiders = [joined("Mal"), anonymous()]
+    _ = worlds.secretly(owner: ann.client, outsiders, () => {
+      agree(ann, :child, relative("Bo"))
+      fill_in(ann, "Ann")
+      share(ann, circle(:everyone))
+      ann.client.post_call(Server.people.remember(Profile { name: "Rose" }))
+    })
+
+    try_passwords(outsiders)
+    guess_at_account(outsiders, "bo@example.com")
+  }, except: ways_in)
 }
