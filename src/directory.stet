@@ -46,23 +46,20 @@ spec fn is_right_for(db: State, reader_id: Str, entry: Entry) -> Bool {
     and entry.card == shared_card(db, entry.id, reader_id)
 }
 
-fn entry_for(
-  db: State,
-  viewer: Viewer,
-  family: Family,
-  person: Named,
-  is_connected: Bool,
-) -> Entry {
-  proved require family.ties == db.tie_list() and is_rightly_named(db, person)
-  claim result.id == person.id and is_right_for(db, viewer.id, result)
-
+// Its card is left blank. This isn't given the State, so it can't tell what anyone shares.
+fn entry_for(viewer: Viewer, family: Family, person: Named, is_connected: Bool) -> Entry {
   Entry {
     id: person.id,
     person,
     relation: relation_to(family, viewer, person.id, is_connected),
     closeness: closeness_of(family, viewer, person.id, is_connected),
-    card: access.card_of(db, viewer, family, person.id),
+    card: Card {},
   }
+}
+
+fn entries_for(viewer: Viewer, family: Family, others: [Named]) -> List<Entry> {
+  chains = relations.chains_from(family, viewer.id)
+  others.map(person => entry_for(viewer, family, person, chains.has(person.id)))
 }
 
 // The other living relatives, in the order of their names.
@@ -79,9 +76,8 @@ export query list(user: User, db: State) -> List<Entry> {
   }
 
   (viewer, family) = (access.viewer_for(db, user), db.family())
-  chains = relations.chains_from(family, viewer.id)
-  access.living_others(db, viewer)
-    .map(person => entry_for(db, viewer, family, person, chains.has(person.id)))
+  entries = entries_for(viewer, family, access.living_others(db, viewer))
+  entries.map(entry => Entry { ..entry, card: access.card_of(db, viewer, family, entry.id) })
 }
 
 export query one(user: User, db: State, id: Text) -> Relative {
@@ -98,8 +94,9 @@ export query one(user: User, db: State, id: Text) -> Relative {
   person = access.person(db, viewer, id)
   chains = relations.chains_from(family, viewer.id)
   audience = access.own_sharing(db, viewer).audience
+  entry = entry_for(viewer, family, person, chains.has(id))
   Relative {
-    entry: entry_for(db, viewer, family, person, chains.has(id)),
+    entry: Entry { ..entry, card: access.card_of(db, viewer, family, id) },
     chain: (chains.get(id) else []).map(hop => ShownHop {
       step: hop.step,
       person: access.person(db, viewer, hop.id),

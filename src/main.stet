@@ -15,6 +15,7 @@ import server/saved_state
 import ./access
 import ./directory
 import ./membership
+import ./privacy  // so that a release proves it
 import ./routes
 import ./sharing
 import ./state { database }

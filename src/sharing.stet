@@ -5,6 +5,7 @@ import server/private_rows { Private }
 import ./access { Viewer, is_relative, is_rightly_named, saved_sharing, shared_card, tells_truly }
 import ./audience { Circle, Group, is_in_group }
 import ./card { Card, Detail }
+import ./kinship { Family }
 import ./person { Named }
 import ./state { Sharing, State }
 
@@ -16,11 +17,17 @@ pub data Recipient { key id: Text, person: Named, details: List<Detail>, is_bloc
 
 pub data MySharing { card: Card, circles: List<ShownCircle>, recipients: List<Recipient> }
 
-fn members_of(db: State, viewer: Viewer, group: Group) -> List<Named> {
-  (family, blocked) = (db.family(), access.own_sharing(db, viewer).audience.blocked)
-  access.living_others(db, viewer).filter(person => {
-    not blocked.has(person.id) and group.includes(family, viewer.id, person.id)
-  })
+// Which of `others` the group has, leaving out those who are blocked.
+fn members_of(
+  group: Group,
+  family: Family,
+  owner_id: Str,
+  others: [Named],
+  blocked: [Text],
+) -> List<Named> {
+  others.filter(
+    person => not blocked.has(person.id) and group.includes(family, owner_id, person.id)
+  )
 }
 
 fn elder_of(db: State, viewer: Viewer, group: Group) -> Text? {
@@ -49,15 +56,15 @@ export query mine(user: User, db: State) -> MySharing {
 
   viewer = access.viewer_for(db, user)
   Sharing { card, audience } = access.own_sharing(db, viewer)
-  family = db.family()
+  (family, others) = (db.family(), access.living_others(db, viewer))
   MySharing {
     card,
     circles: audience.circles.map(circle => ShownCircle {
       circle,
       elder: elder_of(db, viewer, circle.group),
-      size: members_of(db, viewer, circle.group).size,
+      size: members_of(circle.group, family, viewer.id, others, audience.blocked).size,
     }),
-    recipients: access.living_others(db, viewer).map(person => Recipient {
+    recipients: others.map(person => Recipient {
       id: person.id,
       person,
       details: audience.details_for(family, viewer.id, person.id),
@@ -78,7 +85,9 @@ export query preview(user: User, db: State, group: Group) -> List<Named> {
     }
   }
 
-  members_of(db, access.viewer_for(db, user), group)
+  viewer = access.viewer_for(db, user)
+  blocked = access.own_sharing(db, viewer).audience.blocked
+  members_of(group, db.family(), viewer.id, access.living_others(db, viewer), blocked)
 }
 
 spec fn blocks(db: State, id: Str) -> [Text] { saved_sharing(db, id).audience.blocked }

@@ -1,0 +1,135 @@
+// Proves that no query tells a relative more of someone's details, circles and blocks than the card
+// that they're given. Nothing calls this code. Add a function for each new query.
+import server/backend { User }
+import server/private_rows { Private }
+import ./access { shared_card }
+import ./account
+import ./audience { Group }
+import ./corrections
+import ./diagram { Span }
+import ./directory
+import ./people
+import ./sharing
+import ./state { Sharing, State }
+import ./ties
+
+// Any change at all to one person's details, circles and blocks.
+pub data Change { owner_id: Text, row: Private<Sharing> }
+
+type Outcome<T, E> = replied(T) | refused(E)
+
+fn outcome<T, E>(ask: fn() -> T fails E) -> Outcome<T, E> {
+  :replied(ask() catch refusal { return :refused(refusal) })
+}
+
+// If the change is someone else's, and leaves the user's card of them as it was, then it leaves the
+// reply or the refusal as it was too.
+fn is_hidden<T: Owned, E: Owned>(
+  edit db: State,
+  user: User,
+  change: Change,
+  ask: fn(State) -> T fails E,
+) -> ProofOnly<Bool> {
+  if change.owner_id == user.id { return proof_only(true) }
+  spec card = shared_card(db, change.owner_id, user.id)
+  before = outcome(() => ask(db))
+  db.sharing.put(change.owner_id, change.row)
+  after = outcome(() => ask(db))
+  proof_only(shared_card(db, change.owner_id, user.id) != card or identical(before, after))
+}
+
+pub fn account_me(edit db: State, user: User, change: Change) -> ProofOnly<Bool> fails nothing {
+  claim result
+
+  is_hidden(edit db, user, change, it => account.me(user, it))
+}
+
+pub fn has_organizer(edit db: State, user: User, change: Change) -> ProofOnly<Bool> fails nothing {
+  claim result
+
+  is_hidden(edit db, user, change, it => account.has_organizer(user, it))
+}
+
+pub fn all_ties(edit db: State, user: User, change: Change) -> ProofOnly<Bool> fails nothing {
+  claim result
+
+  is_hidden(edit db, user, change, it => corrections.all_ties(user, it))
+}
+
+pub fn removals(edit db: State, user: User, change: Change) -> ProofOnly<Bool> fails nothing {
+  claim result
+
+  is_hidden(edit db, user, change, it => corrections.removals(user, it))
+}
+
+pub fn diagram_around(
+  edit db: State,
+  user: User,
+  change: Change,
+  center_id: Text?,
+  span: Span,
+) -> ProofOnly<Bool> fails nothing {
+  claim result
+
+  is_hidden(edit db, user, change, it => diagram.around(user, it, center_id, span))
+}
+
+pub fn directory_list(edit db: State, user: User, change: Change) -> ProofOnly<Bool> fails nothing {
+  claim result
+
+  is_kept = is_hidden(edit db, user, change, it => directory.list(user, it))
+
+  // The other entries' cards don't change either.
+  prove if shared_card(db, change.owner_id, user.id)
+      == shared_card(old db, change.owner_id, user.id) {
+    every id: Text {
+      shared_card(db, id, user.id) == shared_card(old db, id, user.id)
+    }
+  }
+
+  is_kept
+}
+
+pub fn directory_one(edit db: State, user: User, change: Change, id: Text) -> ProofOnly<Bool>
+    fails nothing {
+  claim result
+
+  is_hidden(edit db, user, change, it => directory.one(user, it, id))
+}
+
+pub fn progress(edit db: State, user: User, change: Change) -> ProofOnly<Bool> fails nothing {
+  claim result
+
+  is_hidden(edit db, user, change, it => directory.progress(user, it))
+}
+
+pub fn everyone(edit db: State, user: User, change: Change) -> ProofOnly<Bool> fails nothing {
+  claim result
+
+  is_hidden(edit db, user, change, it => people.everyone(user, it))
+}
+
+pub fn spoken_for(edit db: State, user: User, change: Change) -> ProofOnly<Bool> fails nothing {
+  claim result
+
+  is_hidden(edit db, user, change, it => people.spoken_for(user, it))
+}
+
+pub fn my_sharing(edit db: State, user: User, change: Change) -> ProofOnly<Bool> fails nothing {
+  claim result
+
+  is_hidden(edit db, user, change, it => sharing.mine(user, it))
+}
+
+pub fn preview(edit db: State, user: User, change: Change, group: Group) -> ProofOnly<Bool>
+    fails nothing {
+  claim result
+
+  is_hidden(edit db, user, change, it => sharing.preview(user, it, group))
+}
+
+pub fn my_ties(edit db: State, user: User, change: Change) -> ProofOnly<Bool> fails nothing {
+  claim result
+
+  is_hidden(edit db, user, change, it => ties.mine(user, it))
+}
