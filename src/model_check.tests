@@ -145,10 +145,10 @@ fn World.call(edit self, by: Int, call: Call) {
 
 // ## Generated steps
 // Nearly every call that's drawn blindly would be refused. So a step picks among the ties, requests
-// and circles that there are, and half the time it's taken by someone who may take it.
+// and circles that there are, and is often taken by someone who may take it.
 
 type Pick = Int where 0 <= it < 12
-type By = rightful | someone(Account)
+type By = rightful | newest_organizer | someone(Account)
 type Proposal = parent_asks | child_asks | adopter_asks | adopted_asks | partner_asks
 
 type Step =
@@ -167,6 +167,7 @@ type Step =
   | unblock(Account, Pick)
   | disable(Account, Bool, By)
   | promote(Account, Bool, By)
+  | demote(Pick)
   | restart
 
 fn pick<T: Copy>(items: [T], at: Int) -> T? {
@@ -190,9 +191,14 @@ fn proposed_link(from: Int, other: Int, proposal: Proposal) -> Link {
   }
 }
 
+fn World.organizers(self) -> List<Int> {
+  List.filled_by(accounts, who => who).filter(who => @model.members[who].is_organizer)
+}
+
 // The rightful account is the last one that the model would accept the call from.
 fn World.call_by(edit self, by: By, call: Call) {
   if by is :someone(account) { return @call(account, call) }
+  if by is :newest_organizer { return @call(@organizers().last() else never, call) }
   rightful = List.filled_by(accounts, who => who).last_where(who => {
     var trial = copy @model
     trial.apply(who, call) is :accepted
@@ -240,6 +246,7 @@ fn World.take(edit self, step: Step) {
     :unblock(who, at) => @call(who, :block(pick(members[who].blocks, at) else 0, false))
     :disable(who, is_disabled, by) => @call_by(by, :disable(who, is_disabled))
     :promote(who, is_organizer, by) => @call_by(by, :promote(who, is_organizer))
+    :demote(at) => @call_by(:rightful, :promote(pick(@organizers(), at) else never, false))
     :restart => {
       kill()
       start([])
