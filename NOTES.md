@@ -27,6 +27,7 @@
 - "Someone and their descendants" includes that person. "With partners" adds the current partner of everyone in the circle, and none of that partner's family.
 - Two people have at most one tie and one open request between them.
 - A request that's declined just goes, and can be made again. Whoever can answer a request is mailed, at most once in 24 hours.
+- A tie never changes its kind, except between partners and former partners. To correct one, an organizer removes it and its people agree it again.
 - Either partner can record a separation alone. Getting back together takes both.
 - Someone who is blocked isn't told, and sees just what anyone outside your circles does. A block is one-way, and doesn't hide your name or your ties.
 - Whether a tie is by birth or adoption, that two people were once partners, and why a tie was removed, are shown only to its two people, whoever speaks for them, and organizers.

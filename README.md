@@ -12,25 +12,30 @@ Open http://127.0.0.1:8081 and sign in with those, as the first organizer. Put y
 Organizers can demote or disable each other. Make a second one early, since nobody can confirm their own proposal, even for a late parent.
 
 ## What's proved
-`stet prove --thorough` proves these, taking the store and the sign-in library on trust.
-- **Agreement.** No mutation makes a tie unless one account proposed exactly that tie for one of its people, and a different account confirmed it for the other. Nobody answers for someone else who has an account. A partnership can be ended from either side.
-- **Circles.** The one function that hands out someone else's details gives a detail exactly when one of its owner's circles includes the reader and shares it, the reader isn't blocked, and the owner isn't disabled. Only confirmed ties are counted. No other code can open another person's details, circles or blocks. That each query then shows the result beside the right name is only tested.
-- **Adoption.** Changing a tie between birth and adoption changes nobody's place in any circle.
-- **Separation.** Changing a partnership to a separation changes no circle for anyone but those two, and they keep every place that they have by descent.
-- **Who changes what.** Only you can change your details, circles and blocks. Only an organizer lets someone in or removes a tie. Each removal adds a record in that organizer's name, and no record is ever changed.
+`stet prove --thorough` proves these of the server. It takes the store and the sign-in library on trust, including who the caller is, and says nothing of a call that panics.
+- **Agreement.** No mutation makes a tie unless one account proposed exactly that tie for one of its people, and a different account confirmed it for the other. That uses the request up. Nobody answers for someone else who has an account. A relative who is asked can confirm any tie that's possible, and gets the one that was on their screen.
+- **Ancestors.** A new family has nobody who is their own ancestor, and no mutation can make anyone so.
+- **Circles.** The directory lists every other living relative, and it and a relative's page put each card beside its owner's name. A card has a detail exactly when one of its owner's circles includes the reader and shares it, the reader isn't blocked, and the owner isn't disabled. Only confirmed ties are counted. Adding, changing or removing a circle changes just that choice.
+- **Who sees what.** A circle's preview, the "who sees what" table and the diagram's marks follow those same circles and blocks. The count beside each circle is only tested.
+- **Blocks.** Any relative can block or unblock any other, and whoever is blocked then gets an empty card. Nothing changes a block but its owner's blocking or unblocking that person.
+- **Privacy.** Whatever someone does to their details, circles and blocks, if your card of them stays the same then so does every query's reply to you, and every refusal. That covers the 13 queries that are listed in src/privacy.stet. It leaves out the organizers' list of accounts, the replies to mutations, and timing.
+- **Adoption.** Changing any ties between birth and adoption changes nobody's card of anyone.
+- **Separation.** A partner can record one alone, and it changes only that tie. Everyone but those two, such as a child of either, then gets exactly the cards that they got before. The two keep every detail that they had by descent.
+- **Who changes what.** Only you can change your details, circles and blocks. Only an organizer lets someone in, disables them or removes a tie, and a parent's tie is never turned into another. Each removal adds a record of that tie and the reason, in that organizer's name, and no record is ever changed.
 
-That nobody is their own ancestor is checked on every change. The check itself is proved to find a loop exactly when there is one.
+## What's checked as it runs
+Each change is refused unless every tie joins two different people who are in the family. The proofs are about this release's changes, so that rule is also checked on all the saved rows when a new release starts, and so is the rule that nobody is their own ancestor. The check for that is proved to find a loop exactly when there is one.
 
 ## What's only tested
 `stet test --thorough --scripts` covers the rest:
-- That the proofs' definitions mean what a family would expect, against answers worked out by hand and against a separate plain model.
-- That a sensible request is accepted, and that each refusal says why.
-- That no reply gives away a hidden detail, a block, an adoption or someone else's request, and that someone who is waiting is refused.
+- That the proofs' definitions mean what a family would expect, against answers worked out by hand and against a separate plain model. The model has six accounts and two people in memory. After each generated step it compares the kind of refusal, and after each accepted one every account's cards, ties and requests.
+- That the other sensible requests are accepted, that each refusal says why, and that a disabled or demoted account's requests are withdrawn.
+- That no reply gives away an adoption, a former partnership, why a tie was removed, someone else's request, a sign-in address or who is waiting. Also that someone who is waiting learns nothing of the family, and that no mutation's reply gives away a hidden detail, a circle or a block. Each is tried on one small family, and timing and mail aren't compared. Whoever has an address's password, or a code that was mailed to it, can tell that it has an account.
 - Races, screens that are out of date, lost replies, crashes, the mail, and a family of 600.
-- Everything on the page, including the names of relations, the diagram and the download. A few of those tests need Chromium.
+- Everything on the page, including that it draws what the server sent, the names of relations, the diagram and the download. A few of those tests need Chromium.
 
 ## Reading the code
-- src/kinship_terms.stet and src/audience.stet say who is in a circle, and src/audience_laws.stet has the laws of adoption and separation.
+- src/kinship_terms.stet and src/audience.stet say who is in a circle. src/audience_laws.stet has the laws of adoption and separation, src/loop_laws.stet shows why no change makes a loop, and src/privacy.stet that no query leaks.
 - src/state.stet has what's saved and the rules for changing it, with src/rules.stet. src/access.stet says who may see what.
 - src/routes.stet lists the files that export queries and mutations. The page starts in site/src/app.stet.
 

@@ -155,7 +155,7 @@ pub State is saved_state.Stored {
     proved require kept_blocks
 
     // No mutation can make anyone their own ancestor. This doesn't rest on the guard in
-    // `invariants`.
+    // `invariants`, so a mutation that edits `ties` needs a claim, as `ties.confirm` has.
     if not tx.skips_proof {
       proved require if is_loop_free(before.tie_list()) { is_loop_free(after.tie_list()) }
     }
