@@ -15,7 +15,7 @@ Organizers can demote or disable each other. Make a second one early, since nobo
 `stet prove --thorough` proves these of the server. It takes the store and the sign-in library on trust, including who the caller is, and says nothing of a call that panics.
 - **Agreement.** No mutation makes a tie unless one account proposed exactly that tie for one of its people, and a different account confirmed it for the other. That uses the request up. Nobody answers for someone else who has an account. A relative who is asked can confirm any tie that's possible, and gets the one that was on their screen.
 - **Ancestors.** A new family has nobody who is their own ancestor, and no mutation can make anyone so.
-- **Circles.** The directory lists every other living relative, and it and a relative's page put each card beside its owner's name. A card has a detail exactly when one of its owner's circles includes the reader and shares it, the reader isn't blocked, and the owner isn't disabled. Only confirmed ties are counted. Adding, changing or removing a circle changes just that choice.
+- **Circles.** The directory lists every other living relative, and it and a relative's page put each card beside its owner's name. A card has a detail exactly when one of its owner's circles includes the reader and shares it, the reader isn't blocked, and the owner isn't disabled. Only confirmed ties are counted. Adding, changing or removing a circle saves that choice, and leaves what the other circles share as it was.
 - **Who sees what.** A circle's preview, the "who sees what" table and the diagram's marks follow those same circles and blocks. The count beside each circle is only tested.
 - **Blocks.** Any relative can block or unblock any other, and whoever is blocked then gets an empty card. Nothing changes a block but its owner's blocking or unblocking that person.
 - **Privacy.** Whatever someone does to their details, circles and blocks, if your card of them stays the same then so does every query's reply to you, and every refusal. That covers the 13 queries that are listed in src/privacy.stet. It leaves out the organizers' list of accounts, the replies to mutations, and timing.
