@@ -4,6 +4,7 @@ import ./account { join_by_form, joined, mailed_code, signed_in }
 import ./directory
 import ./main { play, play_with_no_organizer }
 import ./reset
+import ./ties
 
 // Someone who is signed in.
 pub data Actor { client: TestClient, id: Text }
@@ -76,6 +77,17 @@ test "an organizer invites someone, promotes, demotes and disables them" with sc
     expect ann.send(Server.membership.list()) fails e and e.kind is :forbidden
     office.click("Disable ann@example.com")
     expect ann.send(Server.directory.list()) fails e and e.kind is :signed_out
+  })
+}
+
+test "inviting someone else at the same address doesn't give them the first one's place"
+    with scenarios {
+  play(() => {
+    (cy, gran_id, office) = (relative("Cy"), invited("gran"), organizer().client)
+    cy.client.send(Server.ties.propose(cy.id, :parent, gran_id))
+    expect office.send(Server.membership.invite("Stan", "Gran@example.com")) fails e
+      and e.message.contains("already been invited, as gran")
+    expect cy.client.send(Server.ties.mine()).requests.map(it => it.asked.name) == ["gran"]
   })
 }
 
