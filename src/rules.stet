@@ -43,6 +43,19 @@ pub fn may_change_person(
   }
 }
 
+// Others go by a name as they agree to ties, choose circles and block, so renaming someone would
+// hand all of that to a different person.
+pub fn keeps_or_owns_name(
+  db: State,
+  caller: Caller,
+  id: Str,
+  before: Person?,
+  after: Person?,
+) -> Bool {
+  (some(was), some(now)) = (before, after) else return true
+  was.profile == now.profile or speaks_for(db, caller, id)
+}
+
 fn speaks_for_either(db: State, caller: Caller, tie: Tie) -> Bool {
   speaks_for(db, caller, tie.first) or speaks_for(db, caller, tie.second)
 }

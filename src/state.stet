@@ -91,6 +91,13 @@ pub State is saved_state.Stored {
     )
     proved require kept_people
 
+    are_own_names = people.all_changes(before.people, (id, old_person, new_person) => {
+      rules.keeps_or_owns_name(before, caller, id, old_person, new_person)
+    })
+
+    kept_names = tx.keeps_rule("only whoever speaks for someone can rename them", are_own_names)
+    proved require kept_names
+
     may_change_requests = requests.all_changes(before.requests, (_, old_request, new_request) => {
       rules.may_change_request(before, caller, old_request, new_request)
     })

@@ -84,6 +84,16 @@ test "only an organizer disables someone" {
   }
 }
 
+test "only whoever speaks for someone can rename them" {
+  profile = each(Profile { name: "Y" }, Profile { name: "X", caption: "Y" })
+  for id in ["olive", "ann", "bo"] {
+    expect is_allowed(id, db => db.people.put("bo", Person { profile, standing: :relative }))
+      == (id == "bo")
+    rose = Person { profile, standing: :remembered("ann") }
+    expect is_allowed(id, db => db.people.put("rose", rose)) == (id != "bo")
+  }
+}
+
 test "nobody proposes a tie in another's name" {
   expect is_allowed("ann", db => put_request(edit db, "ann>di", "ann", "ann"))
   expect not is_allowed(each("ann", "olive"), db => put_request(edit db, "ann>di", "di", "di"))
