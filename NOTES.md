@@ -15,6 +15,7 @@
 7. Only you can change your contact details, circles and blocks, and only you can see your circles and blocks.
 8. Only an organizer removes a tie, and each removal is recorded for good, with its reason.
 9. Only an organizer lets someone in. Until then they see nothing of the family, and the family sees nothing of them.
+10. Nobody can rename someone else who has an account or an invitation, not even an organizer.
 
 ## Who may see and do what
 - **A visitor** can sign in, or join with a code that's mailed to them.
@@ -25,6 +26,7 @@
 ## Other rules that a user would notice
 - Nothing is shared until you add a circle. The address that you sign in with isn't one of your details.
 - "Someone and their descendants" includes that person. "With partners" adds the current partner of everyone in the circle, and none of that partner's family.
+- Each person needs an address of their own. One that's been invited can't be invited under another name until that invitation is withdrawn.
 - Two people have at most one tie and one open request between them.
 - A request that's declined just goes, and can be made again. Whoever can answer a request is mailed, at most once in 24 hours.
 - A tie never changes its kind, except between partners and former partners. To correct one, an organizer removes it and its people agree it again.

@@ -21,7 +21,7 @@ Organizers can demote or disable each other. Make a second one early, since nobo
 - **Privacy.** Whatever someone does to their details, circles and blocks, if your card of them stays the same then so does every query's reply to you, and every refusal. That covers the 13 queries that are listed in src/privacy.stet. It leaves out the organizers' list of accounts, the replies to mutations, and timing.
 - **Adoption.** Changing any ties between birth and adoption changes nobody's card of anyone.
 - **Separation.** A partner can record one alone, and it changes only that tie. Everyone but those two, such as a child of either, then gets exactly the cards that they got before. The two keep every detail that they had by descent.
-- **Who changes what.** Only you can change your details, circles and blocks. Only an organizer lets someone in, disables them or removes a tie, and a parent's tie is never turned into another. Each removal adds a record of that tie and the reason, in that organizer's name, and no record is ever changed.
+- **Who changes what.** Only you can change your name, details, circles and blocks. Only an organizer lets someone in, disables them or removes a tie, and a parent's tie is never turned into another. Each removal adds a record of that tie and the reason, in that organizer's name, and no record is ever changed.
 
 ## What's checked as it runs
 Each change is refused unless every tie joins two different people who are in the family. The proofs are about this release's changes, so that rule is also checked on all the saved rows when a new release starts, and so is the rule that nobody is their own ancestor. The check for that is proved to find a loop exactly when there is one.

@@ -82,9 +82,9 @@ export mutation let_in(_: Staff, edit db: State, id: Text) {
   if person.standing is :waiting { db.people.put(id, Person { ..person, standing: :relative }) }
 }
 
-// Adds a relative, and mails them a link. Until they've used it, inviting them again sends a new
-// one. Checking the mail settings needs a port, which a transaction can't use. So this returns
-// `After`, and Invitation's `save` is the transaction.
+// Adds a relative, and mails them a link. Until they've used it, inviting them again by the same
+// name sends a new one. Checking the mail settings needs a port, which a transaction can't use. So
+// this returns `After`, and Invitation's `save` is the transaction.
 export mutation invite(_: Staff, name: Name, email: Text) -> After<Invitation, ()> {
   account_mail.check_can_send()
   After(Invitation { name, email })
@@ -95,8 +95,12 @@ data Invitation { name: Name, email: Text }
 Invitation is backend.Change {
   fn save(self, staff: Staff, edit db: State, edit tx: Tx) {
     member = password_reset.invite(edit tx, @email, members.as_staff(staff), database)
-    was_invited = db.people.update(member.id, person => { person.profile.name = @name })
-    if not was_invited { db.people.insert(member.id, new_relative(@name)) }
+    invited = db.people.get(member.id) else return db.people.insert(member.id, new_relative(@name))
+    if invited.profile.name != @name {
+      fail calls.invalid(
+        "That address has already been invited, as {invited.profile.name}. Each person needs an address of their own."
+      )
+    }
   }
 }
 

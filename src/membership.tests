@@ -83,11 +83,16 @@ test "an organizer invites someone, promotes, demotes and disables them" with sc
 test "inviting someone else at the same address doesn't give them the first one's place"
     with scenarios {
   play(() => {
+    since = checkpoint()
     (cy, gran_id, office) = (relative("Cy"), invited("gran"), organizer().client)
+    code = mailed_code("gran", since)
     cy.client.send(Server.ties.propose(cy.id, :parent, gran_id))
     expect office.send(Server.membership.invite("Stan", "Gran@example.com")) fails e
       and e.message.contains("already been invited, as gran")
     expect cy.client.send(Server.ties.mine()).requests.map(it => it.asked.name) == ["gran"]
+
+    // The refusal leaves her link working.
+    anonymous().send(Server.reset.set_password(code, "a-password"))
   })
 }
 
