@@ -1,6 +1,7 @@
 # Notes
 
 ## Open questions about the spec
+- **Should a newcomer see anything before people have had a chance to block them?** A block is of an account, and nobody can block someone who is still waiting. So whoever is let in gets every "Everyone" circle's details at once. Someone whose invitation is withdrawn comes back as a new account, which nobody has blocked, and those who had blocked them aren't told. The organizer is warned of that, and can resend an invitation instead, which keeps its blocks. The alternative is to keep each newcomer out of everyone's circles for some days, or until each owner has seen their name.
 - **Who agrees for someone who has died?** Cousins are only related through a grandparent, who often can't sign in. So a relative can add someone *in memory*, and then speaks for them, as organizers do. Such a tie still takes two different accounts, so an organizer who adds their own late parent needs a second organizer to confirm it. The price is that whoever speaks for a late grandmother has a say in who counts as her descendant, and so in who sees the details that are shared with her family.
 - **How far is "out to first cousins"?** Here it's up to two generations up from you, and then up to two down, and your own partner. That leaves out great-grandparents, great-aunts and cousins once removed, who are in "out to second cousins". Where the words were unclear, the smaller circle won.
 - **Are stepchildren in a circle?** Not through the partnership, since a separation would then take a child's access away. To include them, choose "descendants of" your partner, which a separation doesn't change.

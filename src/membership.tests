@@ -1,9 +1,11 @@
 import test_tabs { css, open_tab }
-import server/scenarios { TestClient, anonymous, becomes_true, checkpoint }
+import server/scenarios { TestClient, anonymous, becomes_true, checkpoint, wait }
 import ./account { join_by_form, joined, mailed_code, signed_in }
+import ./card { Card }
 import ./directory
 import ./main { play, play_with_no_organizer }
 import ./reset
+import ./sharing { card_seen, circle, fill_in, share }
 import ./ties
 
 // Someone who is signed in.
@@ -93,6 +95,34 @@ test "inviting someone else at the same address doesn't give them the first one'
 
     // The refusal leaves her link working.
     anonymous().send(Server.reset.set_password(code, "a-password"))
+  })
+}
+
+test "an invitation that has expired can be sent again, and a block of that person stays"
+    with scenarios, test_tabs {
+  play(() => {
+    (ann, pat_id) = (relative("Ann"), invited("pat"))
+    fill_in(ann, "Ann")
+    share(ann, circle(:everyone))
+    ann.client.send(Server.sharing.set_blocked(pat_id, true))
+    wait(200h)
+
+    (office, since) = (signed_in("organizer").open_tab("/organize"), checkpoint())
+    office.click("Resend to pat@example.com")
+    anonymous().send(Server.reset.set_password(mailed_code("pat", since), "a-password"))
+    expect card_seen(as_actor(signed_in("pat")), ann) == Card {}
+  })
+}
+
+test "an organizer is warned that blocks go with an invitation" with scenarios, test_tabs {
+  play(() => {
+    (_, office) = (invited("pat"), signed_in("organizer").open_tab("/organize"))
+    office.click("Withdraw pat@example.com")
+    expect office.has_text(css("dialog"), "would have to block them again")
+    office.click("Cancel")
+    office.click("Withdraw pat@example.com")
+    office.click("Withdraw it")
+    expect not office.is_visible("pat@example.com")
   })
 }
 

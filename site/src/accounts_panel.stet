@@ -94,12 +94,27 @@ view AccountButtons(account: Account) {
     }
   }
 
+  fn resend() {
+    await Server.membership.invite(account.name, account.email)
+    toasts.show("A new link is on its way.", kind: :success)
+  }
+
+  // It says this of everyone, since only those who have blocked someone may know of it.
+  fn withdraw() {
+    detail = "If they come back later, anyone who has blocked them would have to block them again. If their link is lost or has expired, resend it instead."
+    title = "Withdraw {account.name}'s invitation?"
+    if await dialog.confirm(title, detail, accept: "Withdraw it", is_destructive: true) {
+      await Server.membership.withdraw(account.id)
+    }
+  }
+
   match account.status {
-    :invited => <Act
-      verb="Withdraw"
-      account={account}
-      on.click={await Server.membership.withdraw(account.id)}
-    />
+    :invited => {
+      <button class="small ghost" aria-label="Resend to {account.email}" on.click={await resend()}>
+        "Resend"
+      </button>
+      <Act verb="Withdraw" account={account} on.click={await withdraw()}/>
+    }
     :relative => <Act verb="Promote" account={account} on.click={await promote()}/>
     :organizer => <Act
       verb="Demote"
