@@ -1,9 +1,12 @@
+import calls { Edit }
 import tasks
 import test_tabs { css }
 import server/scenarios { becomes_true, kill, start, wait }
 import ./account { joined }
 import ./main { play }
 import ./membership { Actor, as_actor, invited, organizer, relative }
+import ./people { remembered }
+import ./person { Profile }
 
 with scenarios
 
@@ -201,5 +204,21 @@ test "a relative adds someone in memory, corrects the name, and proposes for the
       15s,
       () => tab.texts(css(".confirmed .sentence")) == ["Rose is Bo's parent"],
     )
+  })
+}
+
+test "whoever answers for someone in memory can tell which namesake is asking" with test_tabs {
+  play(() => {
+    ann = relative("Ann")
+    rose_id = remembered(ann, "Rose")
+    for (name, caption) in [("John", "b. 1958"), ("Jack", "Di's ex")] {
+      john = relative(name)
+      renaming = Edit.of(Profile { name }, Profile { name: "John", caption })
+      _ = john.client.send(Server.people.update(john.id, renaming))
+      john.client.send(Server.ties.propose(john.id, :parent, rose_id))
+    }
+
+    expect ann.client.open_tab("/ties").texts(css(".to-answer .sentence"))
+      == ["Rose is John (b. 1958)'s parent", "Rose is John (Di's ex)'s parent"]
   })
 }
