@@ -28,6 +28,7 @@
 - Nothing is shared until you add a circle. The address that you sign in with isn't one of your details.
 - "Someone and their descendants" includes that person. "With partners" adds the current partner of everyone in the circle, and none of that partner's family.
 - Each person needs an address of their own. One that's been invited can't be invited under another name until that invitation is withdrawn.
+- The screens for ties and for sharing give each person's caption with their name. Namesakes who have no captions look the same there.
 - Two people have at most one tie and one open request between them.
 - A request that's declined just goes, and can be made again. Whoever can answer a request is mailed, at most once in 24 hours.
 - A tie never changes its kind, except between partners and former partners. To correct one, an organizer removes it and its people agree it again.

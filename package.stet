@@ -14,4 +14,7 @@ limits src/main.stet
 limits site
   may connect to self
 
+// The page and the server both use what is here, and anyone can read it.
+shared share/
+
 ui site/

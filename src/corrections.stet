@@ -57,19 +57,22 @@ export mutation remove_tie(
   })
 }
 
-fn as_it_was(id: Str, name: Name) -> Named { Named { id, name, caption: "", is_remembered: false } }
+// A record has no captions, so this gives the one that they have today.
+fn as_it_was(db: State, id: Str, name: Name) -> Named {
+  Named { id, name, caption: db.people.get(id)?.profile.caption else "", is_remembered: false }
+}
 
 export query removals(user: User, db: State) -> List<ShownRemoval> {
   viewer = access.viewer_for(db, user)
   access.removals(db, viewer).map(removal => ShownRemoval {
     tie: ShownTie {
       key: removal.tie.key(),
-      first: as_it_was(removal.tie.first, removal.first_name),
-      second: as_it_was(removal.tie.second, removal.second_name),
+      first: as_it_was(db, removal.tie.first, removal.first_name),
+      second: as_it_was(db, removal.tie.second, removal.second_name),
       kind: removal.tie.kind,
     },
     reason: removal.reason,
-    organizer: access.person(db, viewer, removal.organizer_id).name,
+    organizer: access.person(db, viewer, removal.organizer_id).label(),
     at: removal.at,
   })
 }

@@ -1,4 +1,5 @@
 // The people in the family.
+import ../share/naming
 
 // A form shows the message that follows each `where`.
 pub type Name = Text
@@ -17,3 +18,5 @@ pub data Person { profile: Profile, standing: Standing, is_disabled: Bool = fals
 
 // Someone as the page shows them.
 pub data Named { key id: Text, name: Name, caption: Caption, is_remembered: Bool }
+
+pub fn Named.label(self) -> Text { naming.with_caption(@name, @caption) }

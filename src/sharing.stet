@@ -32,7 +32,7 @@ fn members_of(
 
 fn elder_of(db: State, viewer: Viewer, group: Group) -> Text? {
   :descendants(id) = group.scope else return none
-  if db.is_in_family(id) { access.person(db, viewer, id).name } else { none }
+  if db.is_in_family(id) { access.person(db, viewer, id).label() } else { none }
 }
 
 export query mine(user: User, db: State) -> MySharing {

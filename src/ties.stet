@@ -67,12 +67,12 @@ export query mine(user: User, db: State) -> MyTies {
 
 // Says who can confirm a request. That's never the one who made it.
 fn waiting_for(db: State, viewer: Viewer, request: Request) -> Text {
-  asked = access.person(db, viewer, request.asked_id())
-  some(:remembered(keeper_id)) = db.people.get(asked.id)?.standing else return asked.name
+  asked = access.person(db, viewer, request.asked_id()).label()
+  some(:remembered(keeper_id)) = db.people.get(request.asked_id())?.standing else return asked
   is_own = viewer.is_organizer and request.proposer_id == viewer.id
   organizer = if is_own { "another organizer" } else { "an organizer" }
-  if keeper_id == request.proposer_id { return "{organizer} to answer for {asked.name}" }
-  "{access.person(db, viewer, keeper_id).name} or {organizer} to answer for {asked.name}"
+  if keeper_id == request.proposer_id { return "{organizer} to answer for {asked}" }
+  "{access.person(db, viewer, keeper_id).label()} or {organizer} to answer for {asked}"
 }
 
 // Whether the tie says that `other_id` is that relation of `from_id`.
@@ -118,14 +118,14 @@ fn check_possible(db: State, viewer: Viewer, tie: Tie) {
   if tie.first == tie.second { fail calls.invalid("A tie takes two different people.") }
   if tie.is_parental() and db.family().whole_line(tie.first).has(tie.second) {
     fail calls.invalid(
-      "{second.name} is already an ancestor of {first.name}, and nobody can be their own ancestor."
+      "{second.label()} is already an ancestor of {first.label()}, and nobody can be their own ancestor."
     )
   }
 
   if db.ties.get(tie.key()) is some(existing)
       and not (existing.kind is :former_partner and tie.kind is :partner) {
     fail calls.invalid(
-      "{first.name} and {second.name} already have a tie. If it's wrong, ask an organizer to remove it."
+      "{first.label()} and {second.label()} already have a tie. If it's wrong, ask an organizer to remove it."
     )
   }
 }

@@ -9,7 +9,7 @@ import ../../src/card { Detail }
 import ../../src/person { Named }
 import ../../src/sharing
 import ./circle_words { CircleKind, detail_name }
-import ./person_views { options_for }
+import ./person_views { full_label, options_for }
 
 data Choice {
   kind: CircleKind = :first_cousins,
@@ -107,7 +107,7 @@ view Preview(group: Group) {
   <div class="preview" role="status">
     if @members is some(members) {
       <b>"Today that's {members.size.with_noun("person", "people")}"</b>
-      <p>{members.map(member => member.name).join(", ")}</p>
+      <p>{members.map(member => full_label(member)).join(", ")}</p>
       <small>"The circle follows the family as ties are confirmed."</small>
     }
   </div>

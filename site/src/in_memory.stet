@@ -5,7 +5,7 @@ import widgets/dialog
 import ../../src/people
 import ../../src/person { Named, Profile }
 import ./layout { Field }
-import ./person_views { Portrait }
+import ./person_views { Portrait, full_label }
 
 pub view InMemory(people: [Named]) {
   var is_adding = false
@@ -27,10 +27,11 @@ pub view InMemory(people: [Named]) {
 
 view RememberedRow(person: Named) {
   live decision = calls.deciding_on(person)
+  live label = full_label(person)
   var is_editing = false
 
   fn remove() {
-    if await dialog.confirm("Remove {person.name}?", accept: "Remove", is_destructive: true) {
+    if await dialog.confirm("Remove {@label}?", accept: "Remove", is_destructive: true) {
       await Server.people.remove(@decision.seen)
     }
   }
@@ -39,10 +40,10 @@ view RememberedRow(person: Named) {
     <Portrait person={person}/>
     <div>{person.name} <small>{person.caption}</small></div>
     <span class="row">
-      <button class="small ghost" aria-label="Edit {person.name}" on.click={@is_editing = true}>
+      <button class="small ghost" aria-label="Edit {@label}" on.click={@is_editing = true}>
         "Edit"
       </button>
-      <button class="small ghost" aria-label="Remove {person.name}" on.click={await remove()}>
+      <button class="small ghost" aria-label="Remove {@label}" on.click={await remove()}>
         "Remove"
       </button>
     </span>

@@ -3,6 +3,7 @@ import avatar { Avatar }
 import icons { Icon }
 import text_search
 import widgets/combobox { Option }
+import ../../share/naming
 import ../../src/person { Named }
 
 pub view Portrait(person: Named) {
@@ -29,9 +30,7 @@ pub fn subtitle(person: Named, relation: Str) -> Text {
   }
 }
 
-pub fn full_label(person: Named) -> Text {
-  if person.caption.is_blank() { person.name } else { "{person.name} ({person.caption})" }
-}
+pub fn full_label(person: Named) -> Text { naming.with_caption(person.name, person.caption) }
 
 // A picker goes by its labels, so namesakes who have no captions are numbered.
 pub fn options_for(people: [Named]) -> List<Option> {

@@ -9,7 +9,7 @@ pub view ProposalForm(my_id: Str, everyone: [Named], remembered: [Named]) {
   var chosen_id = ""
   live subject = remembered.first_where(person => person.id == @chosen_id)
   live from_id = @subject?.id else my_id
-  live whose = if @subject is some(subject) { "{subject.name}'s" } else { "your" }
+  live whose = if @subject is some(subject) { "{full_label(subject)}'s" } else { "your" }
 
   <div class="card stack">
     <h2>"Propose a tie"</h2>

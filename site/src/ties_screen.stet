@@ -8,7 +8,7 @@ import ../../src/people
 import ../../src/ties { ShownRequest, ShownTie }
 import ./in_memory { InMemory }
 import ./layout { Shell }
-import ./person_views { Portrait }
+import ./person_views { Portrait, full_label }
 import ./proposal_form { ProposalForm }
 import ./ties_panel { RemovalList }
 import ./tie_words { sentence }
@@ -85,14 +85,14 @@ view ConfirmedTies(ties: [ShownTie], my_id: Str) {
   }
 }
 
-// `note` is drawn under the sentence, after the other person's caption.
+// `note` is drawn under the sentence.
 view TieText(tie: ShownTie, my_id: Str, note: Str = "") {
   other = if tie.first.id == my_id { tie.second } else { tie.first }
 
   <Portrait person={other}/>
   <div>
     <span class="sentence">{sentence(tie, my_id)}</span>
-    <small>{[other.caption[..], note].filter(part => not part.is_blank()).join(" · ")}</small>
+    <small>{note}</small>
   </div>
 }
 
@@ -116,7 +116,7 @@ view TieRow(tie: ShownTie, my_id: Str) {
     if tie.kind is :partner {
       <button
         class="small ghost"
-        aria-label="Record a separation of {tie.first.name} and {tie.second.name}"
+        aria-label="Record a separation of {full_label(tie.first)} and {full_label(tie.second)}"
         on.click={await separate()}
       >
         "Record a separation"
@@ -132,9 +132,9 @@ view RequestRow(request: ShownRequest, my_id: Str) {
   live note = if not request.may_confirm {
     "Waiting for {request.waiting_for}"
   } else if request.asked.is_remembered {
-    "Proposed by {request.proposer.name}. You're answering for {request.asked.name}."
+    "Proposed by {full_label(request.proposer)}. You're answering for {full_label(request.asked)}."
   } else {
-    "Proposed by {request.proposer.name}"
+    "Proposed by {full_label(request.proposer)}"
   }
 
   <li>
