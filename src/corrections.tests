@@ -3,6 +3,7 @@ import server/scenarios
 import ./card { Card }
 import ./main { play }
 import ./membership { organizer, relative }
+import ./people { remembered }
 import ./sharing { card_named, card_seen, circle, close_family, fill_in, share }
 import ./ties { agree, ties_of }
 
@@ -60,5 +61,16 @@ test "a tie that was the wrong way round can be made again the right way" {
     organizer().client.send(Server.corrections.remove_tie(Seen.of(ties_of(ann)[0]), "Upside down"))
     agree(ann, :child, bo)
     expect ties_of(bo)[0].first.name == "Ann"
+  })
+}
+
+test "a keeper is told why the tie of someone in memory was removed" with test_tabs {
+  play(() => {
+    (ann, bo) = (relative("Ann"), relative("Bo"))
+    bo.client.send(Server.ties.propose(bo.id, :parent, remembered(ann, "Rose")))
+    seen = Seen.of(ann.client.send(Server.ties.mine()).requests[0].tie)
+    ann.client.send(Server.ties.confirm(seen))
+    organizer().client.send(Server.corrections.remove_tie(seen, "Wrong Rose"))
+    expect ann.client.open_tab("/ties").is_visible("Organizer: “Wrong Rose”")
   })
 }
