@@ -74,3 +74,21 @@ test "a keeper is told why the tie of someone in memory was removed" with test_t
     expect ann.client.open_tab("/ties").is_visible("Organizer: “Wrong Rose”")
   })
 }
+
+test "a removal is shown to just those whose screens had the tie" with test_tabs {
+  play(() => {
+    all = [relative("Ann"), relative("Bo"), relative("Cy"), organizer()]
+    [ann, bo, _, office] = all
+    parent_id = if each(true, false) { copy ann.id } else { remembered(ann, "Rose") }
+    child_id = if each(true, false) { copy bo.id } else { remembered(bo, "Sid") }
+    ann.client.send(Server.ties.propose(parent_id, :child, child_id))
+    seen = Seen.of(bo.client.send(Server.ties.mine()).requests[0].tie)
+    bo.client.send(Server.ties.confirm(seen))
+
+    tabs = all.map(actor => actor.client.open_tab("/ties"))
+    shown_before = tabs.map(tab => tab.texts(css(".confirmed .sentence")))
+    office.client.send(Server.corrections.remove_tie(seen, "Wrong one"))
+    for tab in tabs { tab.reload() }
+    expect tabs.map(tab => tab.texts(css(".removals del"))) == shown_before
+  })
+}
