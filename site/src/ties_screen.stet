@@ -19,7 +19,7 @@ view TiesScreen() at "/ties" in Shell {
   live everyone = await Server.people.everyone()
   live spoken_for = await Server.people.spoken_for()
   live removals = await Server.corrections.removals()
-  live my_removals = @removals.filter(removal => involves(removal.tie, @me.id))
+  live my_removals = @removals.filter(it => @spoken_for.any(person => involves(it.tie, person.id)))
   live remembered = @spoken_for.filter(person => person.is_remembered)
   live to_answer = @mine.requests.filter(request => request.may_confirm)
   live waiting = @mine.requests.filter(request => not request.may_confirm)
