@@ -1,3 +1,4 @@
+import calls { Edit }
 import test_tabs { BrowserTab, css }
 import server/scenarios { becomes_true }
 import ./main { play }
@@ -81,6 +82,28 @@ test "details leave a directory that's open as soon as their owner blocks its re
     expect tab.is_visible("1 Ann Row")
     ann.client.send(Server.sharing.set_blocked(bo.id, true))
     expect becomes_true(15s, () => not tab.is_visible("1 Ann Row"))
+  })
+}
+
+test "a phone link dials the number that was meant, or else there's no link" {
+  play(() => {
+    (phone, link): (Str, Str?) = each(
+      ("(0113) 496-0105", some("tel:01134960105")),
+      ("+44 (0)113 496 0105", some("tel:+441134960105")),
+      ("0113 496 0105 ext. 12", none),
+      ("496 0105 / 496 0199", none),
+      ("Ask Bo", none),
+    )
+    (ann, bo) = (relative("Ann"), relative("Bo"))
+    _ = ann.client.send(Server.sharing.update_card(Edit.of(Card {}, Card { phone })))
+    share(ann, circle(:everyone))
+    tab = bo.client.open_tab("/")
+    expect tab.texts(css(".contact li")) == [phone]
+    if link is some(href) {
+      expect tab.attribute(css(".contact a"), "href") == href
+    } else {
+      expect tab.count(css(".contact a")) == 0
+    }
   })
 }
 
