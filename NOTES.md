@@ -37,4 +37,5 @@
 - Whether a tie is by birth or adoption, that two people were once partners, and why a tie was removed, are shown only to its two people, whoever speaks for them, and organizers.
 - A disabled account's ties still count, but its details are shown to nobody, since its owner can no longer take them back. Its requests are withdrawn, and so are those that a demoted organizer made for others.
 - Someone in memory can be removed once they have no ties. A circle of their descendants is then empty.
+- A phone number is a link only if it's one plain number, with no extension or note.
 - The download has everyone whose details you can see, whatever is in the search box. A phone number there starts with a ', so that a spreadsheet keeps its leading 0 or +.
