@@ -17,6 +17,7 @@ PASSWORD = "a-long-password"
 COUPLES = 300
 CHILDREN_EACH = 3
 MOST_SECONDS = 2
+BRANCH_SIZE = 1024
 
 
 class Client:
@@ -91,8 +92,7 @@ def build_family(keeper, witness):
     return [couple[0] for couple in couples]
 
 
-def check(organizer):
-    ann, bo, cy = [invited(organizer, name) for name in ["ann", "bo", "cy"]]
+def check_family(organizer, ann, bo, cy):
     descendants = build_family(ann, organizer)
 
     # Number 299 descends from 0 by way of 99, 32, 10 and 3, and number 298 is their sibling.
@@ -122,6 +122,25 @@ def check(organizer):
         assert seconds < MOST_SECONDS
 
 
+def check_long_line(organizer, keeper):
+    profiles = [{"name": f"Elder {number}", "caption": ""} for number in range(BRANCH_SIZE)]
+    ids = [keeper.call("people/remember", profile=profile) for profile in profiles]
+    for parent, child in zip(ids, ids[1:]):
+        keeper.call("ties/propose", from_id=parent, relation="child", other_id=child)
+
+    # Short pieces are joined into longer ones, so the slowest calls come last.
+    ties = {it["tie"]["second"]["id"]: it["tie"] for it in organizer.call("ties/mine")["requests"]}
+    for child in sorted(range(1, BRANCH_SIZE), key=lambda number: number & -number):
+        organizer.call("ties/confirm", seen=ties[ids[child]])
+
+
+def check():
+    organizer = Client("organizer@example.com")
+    ann, bo, cy = [invited(organizer, name) for name in ["ann", "bo", "cy"]]
+    check_family(organizer, ann, bo, cy)
+    check_long_line(organizer, ann)
+
+
 def main():
     settings = {"ADMIN_EMAIL": "organizer@example.com", "ADMIN_PASSWORD": PASSWORD, "SMTP": "log"}
     with open("server.log", "w") as log:
@@ -129,7 +148,7 @@ def main():
         server = subprocess.Popen([os.environ["PROGRAM"]], env=environment, stdout=log, stderr=log)
     try:
         wait_for(is_serving)
-        check(Client("organizer@example.com"))
+        check()
     finally:
         server.terminate()
         server.wait()
