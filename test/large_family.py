@@ -1,5 +1,6 @@
 #!/usr/bin/env python3
-"""Builds a family of 600 on the built server, checks who is in one circle, and times each screen.
+"""Builds a family of 600 on the built server, and then branches of extreme shapes. It checks who is
+in a circle of each, and that no call is slow.
 
 Signing in is slow on purpose, so only the ends of one branch have accounts. The rest are in memory,
 and two organizers agree their ties.
@@ -19,6 +20,13 @@ CHILDREN_EACH = 3
 MOST_SECONDS = 2
 BRANCH_SIZE = 1024
 
+# Each gives the parents of the person who has that number, in a branch that descends from 0.
+SHAPES = {
+    "one long line": lambda child: [child - 1],
+    "many ways up to each elder": lambda child: range(max(child - 2, 0), child),
+    "one parent of everyone": lambda child: [0],
+}
+
 
 class Client:
     def __init__(self, email=None):
@@ -35,10 +43,13 @@ class Client:
             "idempotency-key": str(uuid.uuid4()),
             "origin": f"http://127.0.0.1:{PORT}",
         }
+        started = time.monotonic()
         connection.request("POST", f"/_calls/{route}", json.dumps(arguments), headers)
         reply = connection.getresponse()
         body = reply.read()
         assert reply.status < 300, (route, reply.status, body)
+        seconds = time.monotonic() - started
+        assert seconds < MOST_SECONDS, f"{route} took {seconds:.1f} s"
         self.cookie = (reply.getheader("set-cookie") or self.cookie).split(";")[0]
         connection.close()
         return json.loads(body) if body else None
@@ -108,37 +119,47 @@ def check_family(organizer, ann, bo, cy):
     assert entries["ann"]["card"]["phone"] == "555 0100", entries
     assert entries["cy"]["relation"] == "first cousin", entries
     assert len(bo.call("diagram/around", center_id=None, span="whole")["members"]) == COUPLES * 2 + 2
-
-    for client, route, arguments in [
-        (bo, "directory/list", {}),
-        (bo, "diagram/around", {"center_id": None, "span": "whole"}),
-        (ann, "sharing/mine", {}),
-        (organizer, "corrections/all_ties", {}),
-    ]:
-        started = time.monotonic()
-        client.call(route, **arguments)
-        seconds = time.monotonic() - started
-        print(f"{route}: {seconds * 1000:.0f} ms")
-        assert seconds < MOST_SECONDS
+    open_screens(organizer, ann, bo)
 
 
-def check_long_line(organizer, keeper):
+def open_screens(organizer, owner, reader):
+    reader.call("directory/list")
+    reader.call("directory/one", id=owner.id)
+    reader.call("diagram/around", center_id=None, span="whole")
+    owner.call("sharing/mine")
+    organizer.call("corrections/all_ties")
+
+
+def check_branch(organizer, keeper, heir, parents_of):
+    """Builds a branch whose last person is the heir's parent, shares with it, and cuts it off."""
     profiles = [{"name": f"Elder {number}", "caption": ""} for number in range(BRANCH_SIZE)]
     ids = [keeper.call("people/remember", profile=profile) for profile in profiles]
-    for parent, child in zip(ids, ids[1:]):
-        keeper.call("ties/propose", from_id=parent, relation="child", other_id=child)
+    for child in range(1, BRANCH_SIZE):
+        for parent in parents_of(child):
+            keeper.call("ties/propose", from_id=ids[parent], relation="child", other_id=ids[child])
 
     # Short pieces are joined into longer ones, so the slowest calls come last.
-    ties = {it["tie"]["second"]["id"]: it["tie"] for it in organizer.call("ties/mine")["requests"]}
-    for child in sorted(range(1, BRANCH_SIZE), key=lambda number: number & -number):
-        organizer.call("ties/confirm", seen=ties[ids[child]])
+    turns = {id: number & -number for number, id in enumerate(ids)}
+    ties = [request["tie"] for request in organizer.call("ties/mine")["requests"]]
+    for tie in sorted(ties, key=lambda tie: turns[tie["second"]["id"]]):
+        organizer.call("ties/confirm", seen=tie)
+
+    heir.call("ties/propose", from_id=heir.id, relation="parent", other_id=ids[-1])
+    keeper.confirm_all()
+    group = {"scope": {"descendants": ids[0]}, "with_partners": True}
+    keeper.call("sharing/add_circle", circle={"group": group, "details": ["phone"]})
+    assert [it["id"] for it in keeper.call("sharing/preview", group=group)] == [heir.id]
+    open_screens(organizer, keeper, heir)
+    [tie] = heir.call("ties/mine")["ties"]
+    organizer.call("corrections/remove_tie", seen=tie, reason="A mistake")
 
 
 def check():
     organizer = Client("organizer@example.com")
-    ann, bo, cy = [invited(organizer, name) for name in ["ann", "bo", "cy"]]
+    ann, bo, cy, di = [invited(organizer, name) for name in ["ann", "bo", "cy", "di"]]
     check_family(organizer, ann, bo, cy)
-    check_long_line(organizer, ann)
+    for parents_of in SHAPES.values():
+        check_branch(organizer, ann, di, parents_of)
 
 
 def main():
