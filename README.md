@@ -24,14 +24,14 @@ Organizers can demote or disable each other. Make a second one early, since nobo
 - **Who changes what.** Only you can change your name, details, circles and blocks. Only an organizer lets someone in, disables them or removes a tie, and a parent's tie is never turned into another. Each removal adds a record of that tie and the reason, in that organizer's name, and no record is ever changed.
 
 ## What's checked as it runs
-Each change is refused unless every tie joins two different people who are in the family. The proofs are about this release's changes, so that rule is also checked on all the saved rows when a new release starts, and so is the rule that nobody is their own ancestor. The check for that is proved to find a loop exactly when there is one.
+Each change is refused unless every tie joins two different people who are in the family. The proofs are about this release's changes, so that rule is also checked on all the saved rows when a new release starts, and so is the rule that nobody is their own ancestor. That check looks at each new tie, or at every tie at a start, and is proved to tell exactly whether a tie is part of a loop.
 
 ## What's only tested
 `stet test --thorough --scripts` covers the rest:
 - That the proofs' definitions mean what a family would expect, against answers worked out by hand and against a separate plain model. The model has six accounts and two people in memory. After each generated step it compares the kind of refusal, and after each accepted one every account's cards, ties and requests.
 - That the other sensible requests are accepted, that each refusal says why, and that a disabled or demoted account's requests are withdrawn.
 - That no reply gives away an adoption, a former partnership, why a tie was removed, someone else's request, a sign-in address or who is waiting. Also that someone who is waiting learns nothing of the family, and that no mutation's reply gives away a hidden detail, a circle or a block. Each is tried on one small family, and timing and mail aren't compared. Whoever has an address's password, or a code that was mailed to it, can tell that it has an account.
-- Races, screens that are out of date, lost replies, crashes, the mail, and a family of 600.
+- Races, screens that are out of date, lost replies, crashes, the mail, a family of 600, and that no call is slow with a line of 1,024 ancestors.
 - Everything on the page, including that it draws what the server sent, the names of relations, the diagram and the download. A few of those tests need Chromium.
 
 ## Reading the code

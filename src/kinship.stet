@@ -1,6 +1,6 @@
 // Who descends from whom, and who is whose partner, given the ties that count.
 import ./kinship_terms {
-  Generations, are_partners, has_whole_line, is_in_line, is_in_own_line, is_loop_free, is_parent,
+  Generations, are_partners, has_whole_line, is_in_line, is_in_loop, is_in_own_line, is_parent,
   is_self_or_ancestor, parent_is_in_line,
 }
 import ./tie { Tie }
@@ -121,39 +121,42 @@ pub fn Family.whole_line(self, person: Str) -> Set<Text> {
     result.has(elder) == is_self_or_ancestor(@ties, elder, person)
   }
 
-  var line = Set<Text>()
-  line.add(person)
+  var line = Set<Text>(), waiting: List<Text> = [person]
   proof is_in_own_line(@ties, person)
-  loop {
-    invariant line.has(person)
-    invariant every elder in line { is_self_or_ancestor(@ties, elder, person) }
-
-    longer = @extend(person, line)
-    if longer.all(elder => line.has(elder)) {
-      prove every elder: Text, up: Generations {
-        if is_in_line(@ties, elder, person, up.count) { line.has(elder) }
-      } by {
-        has_whole_line(@ties, line, elder, person, up)
-      }
-
-      return line
+  while waiting.pop() is some(next) {
+    invariant line.has(person) or waiting.has(person)
+    invariant every elder: Text {
+      if line.has(elder) or waiting.has(elder) { is_self_or_ancestor(@ties, elder, person) }
     }
 
-    prove every parent: Text, child: Text {
+    invariant every parent: Text, child: Text {
       if is_parent(@ties, parent, child) and line.has(child) {
-        is_self_or_ancestor(@ties, parent, person)
+        line.has(parent) or waiting.has(parent)
       }
-    } by {
-      parent_is_in_line(@ties, parent, child, person)
     }
 
-    line = longer
+    if line.has(next) { continue }
+    prove every parent: Text {
+      if is_parent(@ties, parent, next) { is_self_or_ancestor(@ties, parent, person) }
+    } by {
+      parent_is_in_line(@ties, parent, next, person)
+    }
+
+    waiting.extend(@parents_of(next))
+    line.add(next)
   }
+
+  prove every elder: Text, up: Generations {
+    if is_in_line(@ties, elder, person, up.count) { line.has(elder) }
+  } by {
+    has_whole_line(@ties, line, elder, person, up)
+  }
+
+  line
 }
 
-// Whether anyone is their own ancestor.
-pub fn Family.has_loop(self) -> Bool {
-  claim result == not is_loop_free(@ties)
+pub fn Family.has_loop_through(self, tie: Tie) -> Bool {
+  claim result == is_in_loop(@ties, tie)
 
-  @ties.any(tie => tie.is_parental() and @whole_line(tie.first).has(tie.second))
+  tie.is_parental() and @whole_line(tie.first).has(tie.second)
 }

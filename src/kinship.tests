@@ -34,7 +34,12 @@ test "former partners aren't partners" {
   expect family.partners_of("Ann") == ["Cy"] and family.partners_of("Bo").is_empty()
 }
 
+fn has_loop(text: Str) -> Bool {
+  family = Family(ties_from(text))
+  family.ties.any(tie => family.has_loop_through(tie))
+}
+
 test "a loop of any length makes someone their own ancestor, but two ways up to one elder don't" {
-  expect Family(ties_from(each("A>A", "A>B B+A", "A>B B>C C+D D>A"))).has_loop()
-  expect not Family(ties_from("A>B A>C B>D C>D")).has_loop()
+  expect has_loop(each("A>A", "A>B B+A", "A>B B>C C+D D>A"))
+  expect not has_loop("A>B A>C B>D C>D")
 }

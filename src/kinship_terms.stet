@@ -41,6 +41,16 @@ pub spec fn is_loop_free(ties: [Tie]) -> Bool {
   }
 }
 
+// Whether this tie's child is also its parent, or an ancestor of theirs.
+pub spec fn is_in_loop(ties: [Tie], tie: Tie) -> Bool {
+  tie.is_parental() and is_self_or_ancestor(ties, tie.second, tie.first)
+}
+
+// Asking that of every tie finds a loop exactly when there is one.
+pub proof fn every_loop_is_found(ties: [Tie]) {
+  claim is_loop_free(ties) == every tie in ties { not is_in_loop(ties, tie) }
+}
+
 // ## Lemmas
 
 pub proof fn is_in_own_line(ties: [Tie], person: Str) {

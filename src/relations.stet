@@ -105,20 +105,35 @@ fn hops_by_person(ties: [Tie]) -> Map<Text, List<Hop>> {
   hops
 }
 
-// A shortest way from one person to each of those who are connected to them.
-pub fn chains_from(family: Family, from: Str) -> Map<Text, List<Hop>> {
+// A shortest way from one person to each of those who are connected to them. It holds only each
+// way's last step and whom that's from, since whole ways would grow with the square of a long line.
+pub type Chains { last_steps: Map<Text, (Step, Text)?> }
+
+pub fn Chains.has(self, id: Str) -> Bool { @last_steps.has(id) }
+
+pub fn Chains.get(self, id: Str) -> List<Hop>? {
+  if not @has(id) { return none }
+  var hops = List<Hop>(), at: Text = id
+  while @last_steps.get(at) is some(some((step, previous))) {
+    hops.push(Hop { step, id: at })
+    at = previous
+  }
+
+  hops.reversed()
+}
+
+pub fn chains_from(family: Family, from: Str) -> Chains {
   hops = hops_by_person(family.ties)
-  var chains = Map<Text, List<Hop>>(), waiting = Deque<Text>()
-  chains[from] = []
+  var last_steps = Map<Text, (Step, Text)?>(), waiting = Deque<Text>()
+  last_steps[from] = none
   waiting.push_back(from)
   while waiting.pop_front() is some(person) {
-    so_far = copy (chains.get(person) else never)
     for hop in (hops.get(person) else continue) {
-      if chains.has(hop.id) { continue }
-      chains[hop.id] = so_far + [hop]
+      if last_steps.has(hop.id) { continue }
+      last_steps[hop.id] = some((hop.step, copy person))
       waiting.push_back(hop.id)
     }
   }
 
-  chains
+  Chains { last_steps }
 }

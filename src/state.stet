@@ -187,9 +187,15 @@ pub State is saved_state.Stored {
     checks.guard_rule("someone who has a tie stays in the family", none_dangle)
 
     has_same_ties = after.ties.all_changes(before.ties, (_, _, _) => false)
-    checks.guard_rule(
-      "nobody is their own ancestor",
-      has_same_ties or not after.family().has_loop(),
-    )
+    checks.guard_rule("nobody is their own ancestor", has_same_ties or makes_no_loop(before, after))
   }
+}
+
+// A new loop has to go through a new tie, and at a start every tie counts as new.
+fn makes_no_loop(before: State, after: State) -> Bool {
+  family = after.family()
+  after.ties.all_changes(before.ties, (_, _, new_tie) => {
+    tie = new_tie else return true
+    not family.has_loop_through(tie)
+  })
 }

@@ -116,7 +116,7 @@ fn check_possible(db: State, viewer: Viewer, tie: Tie) {
 
   (first, second) = (access.person(db, viewer, tie.first), access.person(db, viewer, tie.second))
   if tie.first == tie.second { fail calls.invalid("A tie takes two different people.") }
-  if tie.is_parental() and db.family().whole_line(tie.first).has(tie.second) {
+  if db.family().has_loop_through(tie) {
     fail calls.invalid(
       "{second.label()} is already an ancestor of {first.label()}, and nobody can be their own ancestor."
     )
