@@ -37,7 +37,7 @@ view Refusal(message: Str) {
       </p>
       if @has_organizer == false {
         <p class="alert warning">
-          "This site has no organizer yet. Whoever runs it adds one, with the settings ADMIN_EMAIL and ADMIN_PASSWORD."
+          "This site has no organizer yet. Whoever runs it adds one, with the settings ADMIN_EMAIL and ADMIN_PASSWORD. That takes an address that has no account yet, so not the one that you joined with."
         </p>
       }
     } else {
