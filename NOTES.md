@@ -2,9 +2,13 @@
 
 ## Open questions about the spec
 - **Should a newcomer see anything before people have had a chance to block them?** A block is of an account, and nobody can block someone who is still waiting. So whoever is let in gets every "Everyone" circle's details at once. Someone whose invitation is withdrawn comes back as a new account, which nobody has blocked, and those who had blocked them aren't told. The organizer is warned of that, and can resend an invitation instead, which keeps its blocks. The alternative is to keep each newcomer out of everyone's circles for some days, or until each owner has seen their name.
-- **Who agrees for someone who has died?** Cousins are only related through a grandparent, who often can't sign in. So a relative can add someone *in memory*, and then speaks for them, as organizers do. Such a tie still takes two different accounts, so an organizer who adds their own late parent needs a second organizer to confirm it. The price is that whoever speaks for a late grandmother has a say in who counts as her descendant, and so in who sees the details that are shared with her family.
+- **Who agrees for someone who has died?** Cousins are only related through a grandparent, who often can't sign in. So a relative can add someone *in memory*, and then speaks for them, as organizers do. Such a tie still takes two different accounts, so an organizer who adds their own late parent needs a second organizer to confirm it. The price is that whoever speaks for a late grandmother has a say in who counts as her descendant, and so in who sees the details that are shared with her family. Her keeper can make a friend her child, and an organizer can do it alone, by inviting a second address of their own. That account then gets what her children share with "Close family", and they aren't told. The alternative is that one of her living children or her partner has to agree too, once she has any.
+- **May someone else end a widow's partnership?** Whoever speaks for a partner who is in memory can record a separation alone, as a living partner can. It takes the widow out of her in-laws' circles, and leaves no record of who did it. The alternative is that only the living partner can.
 - **How far is "out to first cousins"?** Here it's up to two generations up from you, and then up to two down, and your own partner. That leaves out great-grandparents, great-aunts and cousins once removed, who are in "out to second cousins". Where the words were unclear, the smaller circle won.
-- **Are stepchildren in a circle?** Not through the partnership, since a separation would then take a child's access away. To include them, choose "descendants of" your partner, which a separation doesn't change.
+- **Are stepchildren in a circle?** Not through the partnership, since a separation would then take a child's access away. To include them, choose "descendants of" your partner, which a separation doesn't change. That circle has your partner in it too, so after a separation they keep your details until you block them.
+- **Should two people be allowed the same name and caption?** Anyone can take another's, and then propose a tie that reads as theirs. Only organizers see the addresses that tell them apart. The alternative is to refuse a name and caption that are taken.
+- **What happens when someone with an account dies, or was let in by mistake?** They can only be disabled. Their name stays in every directory, and nobody can confirm a new tie for them. The alternative is to let organizers remove an account, or put its owner in memory, which would let them speak for someone who may be alive.
+- **Should there be a limit on what one relative adds?** There's none on people in memory, requests or circles. Thousands of them would fill everyone's lists, and a line of 4,000 ancestors takes about 3 s to send as a diagram.
 
 ## Rules that must always hold
 1. A tie counts only after both people agree. Nobody agrees for both sides, or for someone else who has an account.
@@ -30,7 +34,7 @@
 - Each person needs an address of their own. One that's been invited can't be invited under another name until that invitation is withdrawn.
 - The screens for ties and for sharing give each person's caption with their name. Namesakes who have no captions look the same there.
 - Two people have at most one tie and one open request between them.
-- A request that's declined just goes, and can be made again. Whoever can answer a request is mailed, at most once in 24 hours.
+- A request that's declined just goes, and can be made again. Whoever can answer a request is mailed, unless they were mailed about one in the last 24 hours. It isn't mailed later in that case, and shows only on the site.
 - A tie never changes its kind, except between partners and former partners. To correct one, an organizer removes it and its people agree it again.
 - Either partner can record a separation alone. Getting back together takes both.
 - Someone who is blocked isn't told, and sees just what anyone outside your circles does. A block is one-way, and doesn't hide your name or your ties.

@@ -12,15 +12,15 @@ Open http://127.0.0.1:8081 and sign in with those, as the first organizer. Put y
 Organizers can demote or disable each other. Make a second one early, since nobody can confirm their own proposal, even for a late parent.
 
 ## What's proved
-`stet prove --thorough` proves these of the server. It takes the store and the sign-in library on trust, including who the caller is, and says nothing of a call that panics.
+`stet prove --thorough` proves these of the server. It takes the store and the sign-in library on trust, including who the caller is, and says nothing of a call that panics. These rules are about accounts, and can't tell that two accounts are one person's. An organizer can always make a second one, and tie it to someone who is in memory, so the family has to trust its organizers.
 - **Agreement.** No mutation makes a tie unless one account proposed exactly that tie for one of its people, and a different account confirmed it for the other. That uses the request up. Nobody answers for someone else who has an account. A relative who is asked can confirm any tie that's possible, and gets the one that was on their screen.
 - **Ancestors.** A new family has nobody who is their own ancestor, and no mutation can make anyone so.
 - **Circles.** The directory lists every other living relative, and it and a relative's page put each card beside its owner's name. A card has a detail exactly when one of its owner's circles includes the reader and shares it, the reader isn't blocked, and the owner isn't disabled. Only confirmed ties are counted. Adding, changing or removing a circle saves that choice, and leaves what the other circles share as it was.
 - **Who sees what.** A circle's preview, the "who sees what" table and the diagram's marks follow those same circles and blocks. The count beside each circle is only tested.
-- **Blocks.** Any relative can block or unblock any other, and whoever is blocked then gets an empty card. Nothing changes a block but its owner's blocking or unblocking that person. A block is of one account, so it doesn't follow someone to a new one, as when their invitation is withdrawn and they're invited again.
+- **Blocks.** Any relative can block or unblock any other, and whoever is blocked then gets an empty card. Nothing changes a block but its owner's blocking or unblocking that person. It doesn't follow them to a new account, as when their invitation is withdrawn and they're invited again.
 - **Privacy.** Whatever someone does to their details, circles and blocks, if your card of them stays the same then so does every query's reply to you, and every refusal. That covers the 13 queries that are listed in src/privacy.stet. It leaves out the organizers' list of accounts, the replies to mutations, and timing.
 - **Adoption.** Changing any ties between birth and adoption changes nobody's card of anyone.
-- **Separation.** A partner can record one alone, and it changes only that tie. Everyone but those two, such as a child of either, then gets exactly the cards that they got before. The two keep every detail that they had by descent.
+- **Separation.** A partner can record one alone, and it changes only that tie. Nothing stops whoever speaks for a partner in memory from doing so too. Everyone but those two, such as a child of either, then gets exactly the cards that they got before. The two keep every detail that they had by descent.
 - **Who changes what.** Only you can change your name, details, circles and blocks. Only an organizer lets someone in, disables them or removes a tie, and a parent's tie is never turned into another. Each removal adds a record of that tie and the reason, in that organizer's name, and no record is ever changed.
 
 ## What's checked as it runs
@@ -37,7 +37,7 @@ Each change is refused unless every tie joins two different people who are in th
 ## Reading the code
 - src/kinship_terms.stet and src/audience.stet say who is in a circle. src/audience_laws.stet has the laws of adoption and separation, src/loop_laws.stet shows why no change makes a loop, and src/privacy.stet that no query leaks.
 - src/state.stet has what's saved and the rules for changing it, with src/rules.stet. src/access.stet says who may see what.
-- src/routes.stet lists the files that export queries and mutations. The page starts in site/src/app.stet.
+- src/routes.stet lists the files that export queries and mutations. The page starts in site/src/app.stet, and share/ has what both use.
 
 Of Stet's parts for pages, the diagram leaves extra/tree_view, since a child has more than one parent. The directory leaves extra/data_table, since it's a set of address cards and not a table.
 
