@@ -10,7 +10,11 @@ pub view ContactLines(card: Card) {
     if not card.phone.is_blank() {
       <li>
         <Icon name={icons.phone}/>
-        if Href.tel(card.phone) is some(link) { <a href={link}>{card.phone}</a> } else { {card.phone} }
+        if Href.tel(card.phone) is some(link) {
+          <a href={link}>{card.phone}</a>
+        } else {
+          {card.phone}
+        }
       </li>
     }
     if not card.address.is_blank() {
