@@ -1,6 +1,6 @@
 // A block is of whoever has a sign-in address, so it outlasts an invitation that's withdrawn.
 import test_tabs { css }
-import server/scenarios { anonymous, checkpoint, kill, start }
+import server/scenarios { anonymous, checkpoint, kill, start, wait }
 import ./account { joined, mailed_code, signed_in }
 import ./card { Card }
 import ./main { play }
@@ -72,5 +72,106 @@ test "so is someone who joins by themselves, unless it was lifted or their addre
     expect card_seen(pat, ben) == card_named("Ben")
     expect card_seen(pat, ann)
       == if name == "pat" and not is_lifted { Card {} } else { card_named("Ann") }
+  })
+}
+
+// ## Any history of two addresses
+
+type Owner = Int where 0 <= it < 2
+type Mailbox = Int where 0 <= it < 2
+type WayIn = by_invitation | by_joining | as_first_organizer
+
+type Step =
+  | invite_again(Mailbox, in_capitals: Bool)
+  | withdraw(Mailbox)
+  | block(Owner, Mailbox, Bool)
+  | save_sharing(Owner)
+  | restart
+
+const mailboxes: List<Text> = ["pat", "zoe"]
+
+// `holders` has the account that's at each address, and `blocks` what the owners last chose for it.
+type History {
+  owners: List<Actor>,
+  holders: Map<Int, Text> = Map(),
+  blocks: Set<(Int, Int)> = Set(),
+  invitations: Int = 0,
+}
+
+fn History.vacate(edit self, mailbox: Int) {
+  if @holders.swap_remove(mailbox) is some(id) { withdraw(id) }
+}
+
+fn History.take(edit self, step: Step) {
+  match step {
+    :invite_again(mailbox, in_capitals) => {
+      @vacate(mailbox)
+      email: Text = "{mailboxes[mailbox]}@example.com"
+      @invitations += 1
+      @holders[mailbox] =
+        invite("Guest {@invitations}", if in_capitals { email.upper_ascii() } else { email })
+    }
+    :withdraw(mailbox) => @vacate(mailbox)
+    :block(owner, mailbox, is_blocked) => if @holders.get(mailbox) is some(id) {
+      @owners[owner].client.send(Server.sharing.set_blocked(id, is_blocked))
+      if is_blocked {
+        @blocks.add((owner, mailbox))
+      } else {
+        _ = @blocks.swap_remove((owner, mailbox))
+      }
+    }
+    :save_sharing(owner) =>
+      @owners[owner].client.send(Server.sharing.set_detail(circle(:everyone).group, :phone, true))
+    :restart => {
+      kill()
+      start([])
+    }
+  }
+
+  for number, owner in @owners {
+    shown = owner.client.send(Server.sharing.mine()).recipients.filter(it => it.is_blocked)
+    blocked = @holders.keys().filter(mailbox => @blocks.has((number, mailbox)))
+    expect shown.map(it => it.id).sorted() == blocked.filter_map(it => @holders.get(it)).sorted()
+  }
+}
+
+fn come_in(name: Str, way: WayIn) -> Actor {
+  match way {
+    :by_joining => return relative(name)
+    :by_invitation => {
+      since = checkpoint()
+      _ = invite(name, "{name}@example.com")
+      anonymous().send(Server.reset.set_password(mailed_code(name, since), "a-password"))
+    }
+    :as_first_organizer => {
+      kill()
+      start(["ADMIN_EMAIL={name}@example.com"])
+    }
+  }
+
+  as_actor(signed_in(name))
+}
+
+test "whoever has an address is blocked by just those whose last word on it was a block" (
+  first_blocks: [(Owner, Mailbox); 2],
+  steps: [Step; 16],
+  ways_in: [WayIn; 2],
+) {
+  set_time_limit(5m)
+  play(() => {
+    var history = History { owners: [sharing_with_everyone("Ann"), sharing_with_everyone("Ben")] }
+    for mailbox in 0..2 { history.take(:invite_again(mailbox, false)) }
+    for (owner, mailbox) in first_blocks { history.take(:block(owner, mailbox, true)) }
+    for step in steps { history.take(step) }
+    for mailbox, way in ways_in {
+      history.vacate(mailbox)
+
+      // Lets the mail for the earlier invitations go, and the limit on it pass.
+      wait(1h, jumps: 10)
+      newcomer = come_in(mailboxes[mailbox], way)
+      for number, owner in history.owners {
+        expect (card_seen(newcomer, owner) == Card {}) == history.blocks.has((number, mailbox))
+      }
+    }
   })
 }
