@@ -11,26 +11,29 @@ Open http://127.0.0.1:8081 and sign in with those, as the first organizer. Put y
 
 Organizers can demote or disable each other. Make a second one early, since nobody can confirm their own proposal, even for a late parent.
 
+A block follows a sign-in address, even if an invitation is withdrawn and the address comes back under another name. Someone who returns at a different address is a new person, whom nobody has blocked. So is someone whose invitation was withdrawn by a release that didn't yet keep addresses.
+
 ## What's proved
 `stet prove --thorough` proves these of the server. It takes the store and the sign-in library on trust, including who the caller is, and says nothing of a call that panics. These rules are about accounts, and can't tell that two accounts are one person's. An organizer can always make a second one, and tie it to someone who is in memory, so the family has to trust its organizers.
 - **Agreement.** No mutation makes a tie unless one account proposed exactly that tie for one of its people, and a different account confirmed it for the other. That uses the request up. Nobody answers for someone else who has an account. A relative who is asked can confirm any tie that's possible, and gets the one that was on their screen.
 - **Ancestors.** A new family has nobody who is their own ancestor, and no mutation can make anyone so.
 - **Circles.** The directory lists every other living relative, and it and a relative's page put each card beside its owner's name. A card has a detail exactly when one of its owner's circles includes the reader and shares it, the reader isn't blocked, and the owner isn't disabled. Only confirmed ties are counted. Adding, changing or removing a circle saves that choice, and leaves what the other circles share as it was.
 - **Who sees what.** A circle's preview, the "who sees what" table and the diagram's marks follow those same circles and blocks. The count beside each circle is only tested.
-- **Blocks.** Any relative can block or unblock any other, and whoever is blocked then gets an empty card. Nothing changes a block but its owner's blocking or unblocking that person. It doesn't follow them to a new account, as when their invitation is withdrawn and they're invited again.
+- **Blocks.** Any relative can block or unblock any other, and whoever is blocked then gets an empty card. Nothing changes a block but its owner's blocking or unblocking that person. If that person's invitation is withdrawn, an address is kept for them for good, and a new account that's added under it gets an empty card too. That the address kept is the one they were invited at is only tested.
 - **Privacy.** Whatever someone does to their details, circles and blocks, if your card of them stays the same then so does every query's reply to you, and every refusal. That covers the 13 queries that are listed in src/privacy.stet. It leaves out the organizers' list of accounts, the replies to mutations, and timing.
 - **Adoption.** Changing any ties between birth and adoption changes nobody's card of anyone.
 - **Separation.** A partner can record one alone, and it changes only that tie. Nothing stops whoever speaks for a partner in memory from doing so too. Everyone but those two, such as a child of either, then gets exactly the cards that they got before. The two keep every detail that they had by descent.
 - **Who changes what.** Only you can change your name, details, circles and blocks. Only an organizer lets someone in, disables them or removes a tie, and a parent's tie is never turned into another. Each removal adds a record of that tie and the reason, in that organizer's name, and no record is ever changed.
 
 ## What's checked as it runs
-Each change is refused unless every tie joins two different people who are in the family. The proofs are about this release's changes, so that rule is also checked on all the saved rows when a new release starts, and so is the rule that nobody is their own ancestor. That check looks at each new tie, or at every tie at a start, and is proved to tell exactly whether a tie is part of a loop.
+Each change is refused unless every tie joins two different people who are in the family, and unless each new account is recorded under the address that it signs in with. The proofs are about this release's changes, so the first of those is also checked on all the saved rows when a new release starts, and so is the rule that nobody is their own ancestor. That check looks at each new tie, or at every tie at a start, and is proved to tell exactly whether a tie is part of a loop.
 
 ## What's only tested
 `stet test --thorough --scripts` covers the rest:
 - That the proofs' definitions mean what a family would expect, against answers worked out by hand and against a separate plain model. The model has six accounts and two people in memory. After each generated step it compares the kind of refusal, and after each accepted one every account's cards, ties and requests.
 - That the other sensible requests are accepted, that each refusal says why, and that a disabled or demoted account's requests are withdrawn.
-- That no reply gives away an adoption, a former partnership, why a tie was removed, someone else's request, a sign-in address or who is waiting. Also that someone who is waiting learns nothing of the family, and that no mutation's reply gives away a hidden detail, a circle or a block. Each is tried on one small family, and timing and mail aren't compared. Whoever has an address's password, or a code that was mailed to it, can tell that it has an account.
+- That blocks follow an address through generated histories of invitations and withdrawals, and each way of getting an account.
+- That no reply gives away a block that was carried over, an adoption, a former partnership, why a tie was removed, someone else's request, a sign-in address or who is waiting. Also that someone who is waiting learns nothing of the family, and that no mutation's reply gives away a hidden detail, a circle or a block. Each is tried on one small family, and timing and mail aren't compared. Whoever has an address's password, or a code that was mailed to it, can tell that it has an account.
 - Races, screens that are out of date, lost replies, crashes, the mail, a family of 600, and that no call is slow with a line of 1,024 ancestors.
 - Everything on the page, including that it draws what the server sent, the names of relations, the diagram and the download. A few of those tests need Chromium.
 

@@ -3,7 +3,7 @@ import calls
 import text_search
 import server/backend { User }
 import server/private_rows
-import ./audience { may_see }
+import ./audience { Audience, may_see }
 import ./card { Card, Detail }
 import ./kinship { Family }
 import ./person { Named, Person }
@@ -153,9 +153,22 @@ pub fn removals(db: State, viewer: Viewer) -> List<Removal> {
 
 // ## Contact details, circles and blocks
 
+// A block of someone whose invitation was withdrawn passes to whoever has their address now. That's
+// worked out as a row is read, so nobody but its owner ever writes one.
+fn with_blocks_passed_on(db: State, sharing: Sharing) -> Sharing {
+  claim result.card == sharing.card and result.audience.circles == sharing.audience.circles
+  claim every id: Text {
+    result.audience.blocked.has(id)
+      == any saved_id in sharing.audience.blocked { db.successor_of(saved_id) == id }
+  }
+
+  blocked = sharing.audience.blocked.map(id => db.successor_of(id))
+  Sharing { ..sharing, audience: Audience { ..sharing.audience, blocked } }
+}
+
 pub spec fn saved_sharing(db: State, id: Str) -> Sharing {
   if db.sharing.row(id) is some(stored) and stored.read(private_rows.read_as(id)) is some(saved) {
-    saved
+    with_blocks_passed_on(db, saved)
   } else {
     Sharing {}
   }
@@ -165,7 +178,8 @@ pub fn own_sharing(db: State, viewer: Viewer) -> Sharing {
   claim result == saved_sharing(db, viewer.id)
 
   stored = db.sharing.get(viewer.id) else return Sharing {}
-  stored.read(private_rows.read_as(viewer.id)) else Sharing {}
+  saved = stored.read(private_rows.read_as(viewer.id)) else return Sharing {}
+  with_blocks_passed_on(db, saved)
 }
 
 pub spec fn is_shared(db: State, owner_id: Str, reader_id: Str, detail: Detail) -> Bool {
@@ -205,5 +219,5 @@ pub fn card_of(db: State, viewer: Viewer, family: Family, owner_id: Str) -> Card
   if db.people.get(owner_id)?.is_disabled != false { return Card {} }
   stored = db.sharing.get(owner_id) else return Card {}
   saved = stored.read(private_rows.read_as(owner_id)) else return Card {}
-  saved.audience.card_for(family, owner_id, saved.card, viewer.id)
+  with_blocks_passed_on(db, saved).audience.card_for(family, owner_id, saved.card, viewer.id)
 }

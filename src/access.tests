@@ -130,6 +130,23 @@ test "being blocked looks just like being left out of a circle" with scenarios {
   })
 }
 
+test "nobody else can tell that a block was carried over, not even an organizer" with scenarios {
+  set_time_limit(5m)
+  two_worlds.run(play, worlds => {
+    (ann, bo, pat_id, office) =
+      (relative("Ann"), relative("Bo"), invited("pat"), signed_in("organizer"))
+    fill_in(ann, "Ann")
+    share(ann, circle(close_family))
+    _ = worlds.secretly(owner: ann.client, outsiders: [bo.client, office], () => {
+      ann.client.post_call(Server.sharing.set_blocked(pat_id, true))
+    })
+
+    office.send(Server.membership.withdraw(pat_id))
+    _ = invited("pat")
+    try_passwords([bo.client, office])
+  })
+}
+
 test "nobody can tell which circles you've chosen, whether they're in them or not" with scenarios {
   set_time_limit(5m)
   two_worlds.run(play, worlds => {

@@ -54,7 +54,8 @@ export mutation join(
 
   account_mail.check_can_send()
   backend.sign_up_with_code(edit session, email, password, code, database, (draft, user) => {
-    draft.state.people.insert(user.id, Person { profile: Profile { name }, standing: :waiting })
+    newcomer = Person { profile: Profile { name }, standing: :waiting }
+    draft.state.add_account(user.id, user.name, newcomer)
   })
 }
 

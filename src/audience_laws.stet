@@ -89,7 +89,9 @@ pub proof fn separation_keeps_birthright(
 // ## Lemmas
 
 spec fn differ_only_in_ties(one: State, other: State) -> Bool {
-  identical(one.people, other.people) and identical(one.sharing, other.sharing)
+  identical(one.people, other.people)
+    and identical(one.sharing, other.sharing)
+    and one.has_addresses_of(other)
 }
 
 spec fn have_same_parents(before: [Tie], after: [Tie]) -> Bool {

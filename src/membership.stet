@@ -27,7 +27,7 @@ pub fn add_first_organizer() {
     Role.organizer.rank(),
     (draft, organizer) => {
       if not roles.is_organizer(draft.tx.role) { panic("this change is made as the organizer") }
-      draft.state.people.insert(organizer.id, new_relative("Organizer"))
+      draft.state.add_account(organizer.id, organizer.name, new_relative("Organizer"))
     },
   )
 }
@@ -95,7 +95,8 @@ data Invitation { name: Name, email: Text }
 Invitation is backend.Change {
   fn save(self, staff: Staff, edit db: State, edit tx: Tx) {
     member = password_reset.invite(edit tx, @email, members.as_staff(staff), database)
-    invited = db.people.get(member.id) else return db.people.insert(member.id, new_relative(@name))
+    invited = db.people.get(member.id)
+      else return db.add_account(member.id, member.name, new_relative(@name))
     if invited.profile.name != @name {
       fail calls.invalid(
         "That address has already been invited, as {invited.profile.name}. Each person needs an address of their own."
@@ -104,11 +105,13 @@ Invitation is backend.Change {
   }
 }
 
-// Removes someone who hasn't accepted, which ends their link and frees their address.
+// Removes someone who hasn't accepted, which ends their link and frees their address. Whoever has
+// it next is blocked by the same people.
 export mutation withdraw(staff: Staff, edit db: State, edit tx: Tx, id: Text) {
   _ = account_holder(db, id)
+  member = tx.members.get(id) else panic("everyone who isn't in memory has an account")
   members.withdraw_invitation(edit tx, id, members.as_staff(staff), database)
-  db.people.remove(id)
+  db.remove_account(id, member.name)
   ties.drop_requests(edit db, request => request.tie.involves(id))
 }
 

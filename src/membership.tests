@@ -114,11 +114,11 @@ test "an invitation that has expired can be sent again, and a block of that pers
   })
 }
 
-test "an organizer is warned that blocks go with an invitation" with scenarios, test_tabs {
+test "an organizer is warned that blocks stay with the address" with scenarios, test_tabs {
   play(() => {
     (_, office) = (invited("pat"), signed_in("organizer").open_tab("/organize"))
     office.click("Withdraw pat@example.com")
-    expect office.has_text(css("dialog"), "would have to block them again")
+    expect office.has_text(css("dialog"), "returns at a different address is a new person")
     office.click("Cancel")
     office.click("Withdraw pat@example.com")
     office.click("Withdraw it")

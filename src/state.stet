@@ -1,9 +1,11 @@
 // What the server saves. Rows are held in memory, and each change is synced to a log on disk before
 // the reply is sent.
+import unicode
 import server/members
 import server/private_rows { Private }
 import server/saved_state
 import server/store
+import ./access { saved_sharing, shared_card }
 import ./audience { Audience }
 import ./card { Card }
 import ./kinship { Family }
@@ -29,6 +31,11 @@ pub type State {
 
   // When each account was last mailed about a request.
   pub last_notices: store.Table<Text, Moment> = store.Table(),
+
+  // These two lead from a withdrawn invitation to whoever has its sign-in address now. They aren't
+  // public, so that no query can show an address.
+  withdrawn_addresses: store.Table<Text, Text> = store.Table(),  // by the id that was invited
+  address_holders: store.Table<Text, Text> = store.Table(),  // the newest account's id, by address
 }
 
 pub State is store.Tables
@@ -56,6 +63,45 @@ pub fn State.is_in_family(self, id: Str) -> Bool {
   @people.get(id) is some(person) and person.standing is not :waiting
 }
 
+// As at sign-in, capitals make no difference.
+fn address_key(address: Str) -> Text { unicode.fold_simple(address) }
+
+// Whoever now has the sign-in address that this account had, or else the same id.
+pub fn State.successor_of(self, id: Str) -> Text {
+  claim if @people.has(id) { result == id }
+  claim result == id or @people.has(result)
+
+  if @people.has(id) { return id }
+  address = @withdrawn_addresses.get(id) else return id
+  if @address_holders.get(address) is some(holder) and @people.has(holder) { holder } else { id }
+}
+
+pub spec fn State.has_addresses_of(self, other: State) -> Bool {
+  identical(@withdrawn_addresses, other.withdrawn_addresses)
+    and identical(@address_holders, other.address_holders)
+}
+
+pub fn State.add_account(edit self, id: Str, address: Str, take person: Person) {
+  // They get nothing from anyone who has blocked an earlier account at this address.
+  claim every owner_id: Text, former_id: Text {
+    if saved_sharing(old self, owner_id).audience.blocked.has(former_id)
+        and @withdrawn_addresses.row(former_id) == address_key(address)
+        and not @people.has(former_id) {
+      shared_card(self, owner_id, id) == Card {}
+    }
+  }
+
+  @people.insert(id, person)
+  @address_holders.put(address_key(address), id)
+}
+
+pub fn State.remove_account(edit self, id: Str, address: Str) {
+  claim @withdrawn_addresses.row(id) == address_key(address) and not @people.has(id)
+
+  @people.remove(id)
+  @withdrawn_addresses.insert(id, address_key(address))
+}
+
 pub proof fn new_family_has_no_loop() { claim is_loop_free(State {}.tie_list()) }
 
 pub const database = saved_state.Database<State>.new()
@@ -78,7 +124,17 @@ pub State is saved_state.Stored {
   // has `stet prove` show that no mutation can break that rule.
   fn rules(before: State, after: State, edit tx: saved_state.Tx) {
     // A new table won't compile until it's listed here.
-    State { people, ties, requests, removals, sharing, last_notices: _ } = after
+    State {
+      people,
+      ties,
+      requests,
+      removals,
+      sharing,
+      last_notices: _,
+      withdrawn_addresses,
+      address_holders,
+    } = after
+
     caller = rules.Caller { id: tx.user_id, is_organizer: roles.is_organizer(tx.role) }
 
     may_change_people = people.all_changes(before.people, (id, old_person, new_person) => {
@@ -160,6 +216,33 @@ pub State is saved_state.Stored {
     kept_blocks =
       tx.keeps_rule("a row of sharing is never removed, since it holds blocks", are_kept)
     proved require kept_blocks
+
+    leave_addresses = people.all_changes(before.people, (id, old_person, new_person) => {
+      new_person is not none
+        or old_person?.standing is some(:remembered(_))
+        or withdrawn_addresses.has(id)
+    })
+
+    kept_addresses = tx.keeps_rule(
+      "a removed account's address is kept for good, since blocks follow it",
+      leave_addresses and withdrawn_addresses.all_old_rows(before.withdrawn_addresses, _ => false),
+    )
+    proved require kept_addresses
+
+    go_to_newcomers = address_holders.all_changes(before.address_holders, (_, _, holder) => {
+      holder is some(id) and people.has(id) and not before.people.has(id)
+    })
+
+    kept_holders = tx.keeps_rule("an address only passes to a new account", go_to_newcomers)
+    proved require kept_holders
+
+    // This one is only checked, since a proof can't tell what the sign-in library has saved.
+    take_addresses = people.all_changes(before.people, (id, old_person, _) => {
+      (none, some(member)) = (old_person, tx.members.get(id)) else return true
+      address_holders.get(address_key(member.name)) == id
+    })
+
+    tx.guard_rule("a new account takes over the blocks of its address", take_addresses)
 
     // No mutation can make anyone their own ancestor. This doesn't rest on the guard in
     // `invariants`, so a mutation that edits `ties` needs a claim, as `ties.confirm` has.

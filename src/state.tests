@@ -43,6 +43,8 @@ fn sample_state() -> State {
   put_request(edit sample, "rose>ann", "ann", "ann")
   record_removal(edit sample, "ann=di", "olive")
   sample.sharing.put("bo", Private("bo", Sharing {}))
+  sample.remove_account("first-di", "di@example.com")
+  sample.address_holders.put("di@example.com", "di")
   for text in ["ann>bo", "bo>cy", "bo=di"] { put_tie(edit sample, text) }
   put_request(edit sample, "di+cy", "di", "di")
   put_request(edit sample, "gone>cy", "gone", "gone")
@@ -74,7 +76,7 @@ test "only an organizer lets someone in" {
   expect is_allowed("olive", db => db.people.put("mal", someone(:relative)))
   expect not is_allowed(each("mal", "ann"), db => db.people.put("mal", someone(:relative)))
   expect not is_allowed("ann", db => db.people.put("bo", someone(:waiting)))
-  expect not is_allowed("ann", db => db.people.remove(each("ann", "bo")))
+  expect not is_allowed("ann", db => db.remove_account(each("ann", "bo"), "x@example.com"))
 }
 
 test "only an organizer disables someone" {
@@ -136,8 +138,8 @@ test "a tie joins two people who are in the family" {
 }
 
 test "someone who has a tie stays in the family" {
-  expect is_allowed("olive", db => db.people.remove("mal"))
-  expect not is_allowed("olive", db => db.people.remove("ann"))
+  expect is_allowed("olive", db => db.remove_account("mal", "mal@example.com"))
+  expect not is_allowed("olive", db => db.remove_account("ann", "ann@example.com"))
 }
 
 test "a keeper and the organizers speak for someone in memory, but never for both sides" {
@@ -165,6 +167,28 @@ test "only you can change your details, circles and blocks" {
 
 test "a row of sharing is never removed, since it holds blocks" {
   expect not is_allowed(each("bo", "olive"), db => db.sharing.remove("bo"))
+}
+
+test "a removed account's address is kept for good, since blocks follow it" {
+  expect not is_allowed("olive", db => db.people.remove("mal"))
+  expect not is_allowed("olive", db => db.withdrawn_addresses.remove("first-di"))
+  expect not is_allowed("olive", db => db.withdrawn_addresses.put("first-di", "x@example.com"))
+}
+
+test "an address only passes to a new account" {
+  expect is_allowed("olive", db => db.add_account("new", "di@example.com", someone(:relative)))
+  expect not is_allowed("olive", db => db.address_holders.put("di@example.com", each("bo", "new")))
+  expect not is_allowed("olive", db => db.address_holders.remove("di@example.com"))
+}
+
+test "a new account takes over the blocks of its address" {
+  address = each("ÉVA@example.com", "éva@example.com", "eva@example.com")
+  before = sample_state()
+  var after = copy before, tx = saved_state.fake_tx("olive", Moment.epoch(), Role.organizer.rank())
+  member = members.add_account(edit tx, "Éva@example.com", members.no_password(), database)
+  after.add_account(member.id, address, someone(:relative))
+  saved_state.run_rules(before, after, edit tx)
+  expect (tx.broken_rule is none) == (address != "eva@example.com")
 }
 
 test "only an organizer removes a tie, and it's recorded" {
