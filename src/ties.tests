@@ -184,6 +184,27 @@ test "a separation is asked about first" with test_tabs {
   })
 }
 
+test "only a widower can record a separation from his late partner" with test_tabs {
+  play(() => {
+    (olga, kit, gus) = (organizer(), relative("Kit"), relative("Gus"))
+    gus.client.send(Server.ties.propose(gus.id, :partner, remembered(kit, "Tom")))
+    seen = Seen.of(gus.client.send(Server.ties.mine()).requests[0].tie)
+    kit.client.send(Server.ties.confirm(seen))
+    for other in [olga, kit] {
+      expect other.client.send(Server.ties.separate(seen)) fails e
+        and e.message == "Only the living partner can record a separation."
+      tab = other.client.open_tab("/ties")
+      expect tab.is_visible("Gus and Tom are partners")
+      expect not tab.is_visible("Record a separation of Gus and Tom")
+    }
+
+    tab = gus.client.open_tab("/ties")
+    tab.click("Record a separation of Gus and Tom")
+    tab.click("Record it")
+    expect tab.texts(css(".sentence")) == ["You and Tom have separated"]
+  })
+}
+
 test "a relative adds someone in memory, corrects the name, and proposes for them" with test_tabs {
   play(() => {
     (ann, bo) = (relative("Ann"), relative("Bo"))
