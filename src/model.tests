@@ -119,6 +119,11 @@ pub fn Model.may_confirm(self, by: Int, ask: Ask) -> Bool {
   by != ask.by and @speaks_for(by, ask.asked)
 }
 
+pub fn Model.may_separate(self, by: Int, link: Link) -> Bool {
+  living = [link.first, link.second].filter(who => who < accounts)
+  link.bond is :partnership and if living.is_empty() { @is_party(by, link) } else { living.has(by) }
+}
+
 // ## Changes
 
 fn Model.is_possible(self, link: Link) -> Bool {
@@ -168,6 +173,7 @@ pub fn Model.apply(edit self, by: Int, call: Call) -> Answer {
     :separate(link) => {
       if not @links.has(link) or not @is_party(by, link) { return :not_found }
       if link.bond is not :partnership { return :invalid }
+      if not @may_separate(by, link) { return :forbidden }
       @put(Link { ..link, bond: :separation })
     }
     :remove(link) => {

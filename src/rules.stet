@@ -88,3 +88,8 @@ pub fn is_separation(db: State, caller: Caller, before: Tie?, after: Tie) -> Boo
     and after.kind is :former_partner
     and speaks_for_either(db, caller, after)
 }
+
+// Whether the caller is one of its two people, or both of them have died.
+pub fn is_own_or_of_the_dead(db: State, caller: Caller, tie: Tie) -> Bool {
+  tie.involves(caller.id) or (db.is_remembered(tie.first) and db.is_remembered(tie.second))
+}

@@ -63,6 +63,10 @@ pub fn State.is_in_family(self, id: Str) -> Bool {
   @people.get(id) is some(person) and person.standing is not :waiting
 }
 
+pub fn State.is_remembered(self, id: Str) -> Bool {
+  @people.get(id)?.standing is some(:remembered(_))
+}
+
 // As at sign-in, capitals make no difference.
 fn address_key(address: Str) -> Text { unicode.fold_simple(address) }
 
@@ -168,6 +172,17 @@ pub State is saved_state.Stored {
 
     kept_agreement = tx.keeps_rule("a tie counts only after both people agree", are_agreed)
     proved require kept_agreement
+
+    are_own_partnerships = ties.all_changes(before.ties, (_, old_tie, new_tie) => {
+      (some(was), some(now)) = (old_tie, new_tie) else return true
+      was.kind is not :partner or now == was or rules.is_own_or_of_the_dead(before, caller, was)
+    })
+
+    kept_partners = tx.keeps_rule(
+      "a living person's partnership is only changed by one of its partners",
+      are_own_partnerships,
+    )
+    proved require kept_partners
 
     // Otherwise one old request could bring back a tie that has been ended or removed.
     are_used_up = ties.all_changes(before.ties, (key, _, new_tie) => {

@@ -34,18 +34,19 @@ fn record_removal(edit db: State, text: Str, organizer_id: Str) {
 
 // Olive is the organizer, and Mal is waiting. Ann is Bo's parent, Bo is Cy's, and Bo's partner is
 // Di. Di has asked to be Cy's parent, and Cy has asked to be Ann's. Ann added Rose in
-// memory, and has asked to be her child. Ann and Di have each asked for a second tie to Bo.
+// memory, and has asked to be her child. Ann and Di have each asked for a second tie to Bo. Ann
+// also added Cy's late partner Tom, and a late couple, Eve and Sam.
 fn sample_state() -> State {
   var sample = State {}
   for id in ["olive", "ann", "bo", "cy", "di"] { sample.people.put(id, someone(:relative)) }
   sample.people.put("mal", someone(:waiting))
-  sample.people.put("rose", someone(:remembered("ann")))
+  for id in ["rose", "tom", "eve", "sam"] { sample.people.put(id, someone(:remembered("ann"))) }
   put_request(edit sample, "rose>ann", "ann", "ann")
   record_removal(edit sample, "ann=di", "olive")
   sample.sharing.put("bo", Private("bo", Sharing {}))
   sample.remove_account("first-di", "di@example.com")
   sample.address_holders.put("di@example.com", "di")
-  for text in ["ann>bo", "bo>cy", "bo=di"] { put_tie(edit sample, text) }
+  for text in ["ann>bo", "bo>cy", "bo=di", "cy=tom", "eve=sam"] { put_tie(edit sample, text) }
   put_request(edit sample, "di+cy", "di", "di")
   put_request(edit sample, "gone>cy", "gone", "gone")
   put_request(edit sample, "cy>ann", "cy", "cy")
@@ -121,6 +122,16 @@ test "either partner can separate, but a parent's tie doesn't end that way" {
   expect is_allowed(each("bo", "di"), db => put_tie(edit db, "bo/di"))
   expect broken_by(each("cy", "olive"), db => put_tie(edit db, "bo/di")) == agreement
   expect broken_by("bo", db => put_tie(edit db, "bo/cy")) == agreement
+}
+
+test "a living person's partnership is only changed by one of its partners" {
+  for id in ["ann", "olive"] {
+    expect broken_by(id, db => put_tie(edit db, "cy/tom"))
+      == "a living person's partnership is only changed by one of its partners"
+    expect is_allowed(id, db => put_tie(edit db, "eve/sam"))
+  }
+
+  expect is_allowed("cy", db => put_tie(edit db, "cy/tom"))
 }
 
 test "a tie isn't replaced by another kind, even if both agree" {
