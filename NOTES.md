@@ -3,7 +3,6 @@
 ## Open questions about the spec
 - **Should a newcomer see anything before people have had a chance to block them?** Nobody can block someone who is still waiting. So whoever is let in gets every "Everyone" circle's details at once. The alternative is to keep each newcomer out of everyone's circles for some days, or until each owner has seen their name.
 - **Who agrees for someone who has died?** Cousins are only related through a grandparent, who often can't sign in. So a relative can add someone *in memory*, and then speaks for them, as organizers do. Such a tie still takes two different accounts, so an organizer who adds their own late parent needs a second organizer to confirm it. The price is that whoever speaks for a late grandmother has a say in who counts as her descendant, and so in who sees the details that are shared with her family. Her keeper can make a friend her child, and an organizer can do it alone, by inviting a second address of their own. That account then gets what her children share with "Close family", and they aren't told. The alternative is that one of her living children or her partner has to agree too, once she has any.
-- **May someone else end a widow's partnership?** Whoever speaks for a partner who is in memory can record a separation alone, as a living partner can. It takes the widow out of her in-laws' circles, and leaves no record of who did it. The alternative is that only the living partner can.
 - **How far is "out to first cousins"?** Here it's up to two generations up from you, and then up to two down, and your own partner. That leaves out great-grandparents, great-aunts and cousins once removed, who are in "out to second cousins". Where the words were unclear, the smaller circle won.
 - **Are stepchildren in a circle?** Not through the partnership, since a separation would then take a child's access away. To include them, choose "descendants of" your partner, which a separation doesn't change. That circle has your partner in it too, so after a separation they keep your details until you block them.
 - **Should two people be allowed the same name and caption?** Anyone can take another's, and then propose a tie that reads as theirs. Only organizers see the addresses that tell them apart. The alternative is to refuse a name and caption that are taken.
@@ -22,6 +21,7 @@
 9. Only an organizer lets someone in. Until then they see nothing of the family, and the family sees nothing of them.
 10. Nobody can rename someone else who has an account or an invitation, not even an organizer.
 11. Only you can end your block of someone who keeps their sign-in address.
+12. Nobody ends your partnership but you, your living partner, or an organizer on the record.
 
 ## Who may see and do what
 - **A visitor** can sign in, or join with a code that's mailed to them.
@@ -37,7 +37,7 @@
 - Two people have at most one tie and one open request between them.
 - A request that's declined just goes, and can be made again. Whoever can answer a request is mailed, unless they were mailed about one in the last 24 hours. It isn't mailed later in that case, and shows only on the site.
 - A tie never changes its kind, except between partners and former partners. To correct one, an organizer removes it and its people agree it again.
-- Either partner can record a separation alone. Getting back together takes both.
+- Either partner can record a separation alone. If one is in memory, only the living one can, and if both are, the keeper of either or an organizer can. Getting back together takes both.
 - Someone who is blocked isn't told, and sees just what anyone outside your circles does. A block is one-way, and doesn't hide your name or your ties.
 - When an invitation is withdrawn, whoever next has its address starts out blocked by the same people, whatever their name, and however the address is capitalized. Those people see the block once the newcomer is in the family, and can lift it then. Nobody else can tell.
 - Whether a tie is by birth or adoption, that two people were once partners, and why a tie was removed, are shown only to its two people, whoever speaks for them, and organizers.

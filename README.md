@@ -22,7 +22,7 @@ A block follows a sign-in address, even if an invitation is withdrawn and the ad
 - **Blocks.** Any relative can block or unblock any other, and whoever is blocked then gets an empty card. Nothing changes a block but its owner's blocking or unblocking that person. If that person's invitation is withdrawn, an address is kept for them for good, and a new account that's added under it gets an empty card too. That the address kept is the one they were invited at is only tested.
 - **Privacy.** Whatever someone does to their details, circles and blocks, if your card of them stays the same then so does every query's reply to you, and every refusal. That covers the 13 queries that are listed in src/privacy.stet. It leaves out the organizers' list of accounts, the replies to mutations, and timing.
 - **Adoption.** Changing any ties between birth and adoption changes nobody's card of anyone.
-- **Separation.** A partner can record one alone, and it changes only that tie. Nothing stops whoever speaks for a partner in memory from doing so too. Everyone but those two, such as a child of either, then gets exactly the cards that they got before. The two keep every detail that they had by descent.
+- **Separation.** A partner can record one alone, and it changes only that tie. Nobody else can, unless both partners are in memory. Everyone but those two, such as a child of either, then gets exactly the cards that they got before. The two keep every detail that they had by descent.
 - **Who changes what.** Only you can change your name, details, circles and blocks. Only an organizer lets someone in, disables them or removes a tie, and a parent's tie is never turned into another. Each removal adds a record of that tie and the reason, in that organizer's name, and no record is ever changed.
 
 ## What's checked as it runs

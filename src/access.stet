@@ -119,6 +119,12 @@ pub fn own_tie(db: State, viewer: Viewer, key: Str) -> Tie {
   fail calls.not_found("You have no such tie. It may have been removed.")
 }
 
+// Nobody does this for a partner who is in memory, unless the other one is too.
+pub fn may_separate(db: State, viewer: Viewer, tie: Tie) -> Bool {
+  if db.is_remembered(tie.first) and db.is_remembered(tie.second) { return is_party_to(db, viewer, tie) }
+  tie.involves(viewer.id)
+}
+
 pub fn own_requests(db: State, viewer: Viewer) -> List<Request> {
   db.requests.all().values().filter(request => is_party_to(db, viewer, request.tie))
 }

@@ -118,6 +118,11 @@ fn World.compare(self, reader: Int) {
   mine = client.send(Server.ties.mine())
   links = @model.links.filter(link => @model.is_party(reader, link))
   expect mine.ties == links.map(link => @shown(link)).sorted_by(tie => tie.key[..])
+  expect mine.separable
+    == links
+      .filter(link => @model.may_separate(reader, link))
+      .map(link => @shown(link).key)
+      .sorted()
   asks = @model.asks.filter(ask => @model.is_party(reader, ask.link))
   expect mine.requests.map(request => (request.tie, request.may_confirm))
     == asks

@@ -25,7 +25,8 @@ pub data ShownRequest {
   may_confirm: Bool,
 }
 
-pub data MyTies { ties: List<ShownTie>, requests: List<ShownRequest> }
+// `separable` has the keys of the partnerships that the user may end.
+pub data MyTies { ties: List<ShownTie>, separable: List<Text>, requests: List<ShownRequest> }
 
 pub spec fn meant_by(shown: ShownTie) -> Tie {
   Tie { first: shown.first.id, second: shown.second.id, kind: shown.kind }
@@ -52,8 +53,12 @@ pub fn show(db: State, viewer: Viewer, tie: Tie) -> ShownTie {
 
 export query mine(user: User, db: State) -> MyTies {
   viewer = access.viewer_for(db, user)
+  ties = access.own_ties(db, viewer)
   MyTies {
-    ties: access.own_ties(db, viewer).map(tie => show(db, viewer, tie)),
+    ties: ties.map(tie => show(db, viewer, tie)),
+    separable: ties
+      .filter(tie => tie.kind is :partner and access.may_separate(db, viewer, tie))
+      .map(tie => tie.key()),
     requests: access.own_requests(db, viewer).map(request => ShownRequest {
       key: request.tie.key(),
       tie: show(db, viewer, request.tie),
@@ -246,6 +251,10 @@ export mutation separate(user: User, edit db: State, seen: Seen<ShownTie>) {
   tie = access.own_tie(db, viewer, key)
   seen.check_unchanged(show(db, viewer, tie))
   if tie.kind is not :partner { fail calls.invalid("Only partners can separate.") }
+  if not access.may_separate(db, viewer, tie) {
+    fail calls.forbidden("Only the living partner can record a separation.")
+  }
+
   db.ties.put(key, Tie { ..tie, kind: :former_partner })
 }
 

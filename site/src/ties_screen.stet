@@ -47,7 +47,7 @@ view TiesScreen() at "/ties" in Shell {
           for request in @waiting { <RequestRow request={request} my_id={@me.id}/> }
         </ul>
       }
-      <ConfirmedTies ties={@mine.ties} my_id={@me.id}/>
+      <ConfirmedTies ties={@mine.ties} separable={@mine.separable} my_id={@me.id}/>
       if not @my_removals.is_empty() {
         <h2>"Removed by an organizer"</h2>
         <RemovalList removals={@my_removals} my_id={@me.id}/>
@@ -62,7 +62,7 @@ view TiesScreen() at "/ties" in Shell {
 
 fn involves(tie: ShownTie, id: Str) -> Bool { tie.first.id == id or tie.second.id == id }
 
-view ConfirmedTies(ties: [ShownTie], my_id: Str) {
+view ConfirmedTies(ties: [ShownTie], separable: [Text], my_id: Str) {
   live own = ties.filter(tie => involves(tie, my_id))
   live others = ties.filter(tie => not involves(tie, my_id))
 
@@ -71,7 +71,7 @@ view ConfirmedTies(ties: [ShownTie], my_id: Str) {
     <p class="empty">"You have no ties yet. Propose one, and it counts once they confirm it."</p>
   } else {
     <ul class="list confirmed">
-      for tie in @own { <TieRow tie={tie} my_id={my_id}/> }
+      for tie in @own { <TieRow tie={tie} my_id={my_id} may_separate={separable.has(tie.key)}/> }
     </ul>
     <small class="muted">
       "If one is a mistake, ask an organizer to remove it. Meanwhile, you can block anyone under Sharing."
@@ -80,7 +80,7 @@ view ConfirmedTies(ties: [ShownTie], my_id: Str) {
   if not @others.is_empty() {
     <h2>"Ties of those in memory"</h2>
     <ul class="list confirmed">
-      for tie in @others { <TieRow tie={tie} my_id={my_id}/> }
+      for tie in @others { <TieRow tie={tie} my_id={my_id} may_separate={separable.has(tie.key)}/> }
     </ul>
   }
 }
@@ -96,7 +96,7 @@ view TieText(tie: ShownTie, my_id: Str, note: Str = "") {
   </div>
 }
 
-view TieRow(tie: ShownTie, my_id: Str) {
+view TieRow(tie: ShownTie, my_id: Str, may_separate: Bool) {
   live decision = calls.deciding_on(tie)
 
   fn separate() {
@@ -113,7 +113,7 @@ view TieRow(tie: ShownTie, my_id: Str) {
 
   <li>
     <TieText tie={tie} my_id={my_id}/>
-    if tie.kind is :partner {
+    if may_separate {
       <button
         class="small ghost"
         aria-label="Record a separation of {full_label(tie.first)} and {full_label(tie.second)}"
