@@ -6,7 +6,7 @@ import ./ties { proposed }
 
 with scenarios
 
-fn mail_counts(since: Checkpoint, names: [Str]) -> List<Int> {
+pub fn mail_counts(since: Checkpoint, names: [Str]) -> List<Int> {
   wait(1m)
   names.map(name => since.outgoing_calls("MAIL {name}@example.com").size)
 }

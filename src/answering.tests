@@ -1,0 +1,142 @@
+// Who answers for someone in memory. Olga is the organizer, and Kit is everyone's keeper.
+import calls { Edit, Seen }
+import server/scenarios { checkpoint }
+import ./account { signed_in }
+import ./card { Card }
+import ./main { play }
+import ./membership { Actor, as_actor, organizer, relative }
+import ./notices { mail_counts }
+import ./people { remembered }
+import ./person { Profile }
+import ./sharing { card_named, card_seen, circle, close_family, fill_in, share }
+import ./tie { Tie }
+import ./ties { Relation, ShownRequest, ShownTie, ties_of }
+
+with scenarios
+
+pub data Household { olga: Actor, kit: Actor, ben: Actor, sam: Actor, rose_id: Text }
+
+// Nobody has a tie yet.
+pub fn household() -> Household {
+  kit = relative("Kit")
+  Household {
+    olga: organizer(),
+    ben: relative("Ben"),
+    sam: relative("Sam"),
+    rose_id: remembered(kit, "Rose"),
+    kit,
+  }
+}
+
+pub fn requests_of(actor: Actor) -> List<ShownRequest> {
+  actor.client.send(Server.ties.mine()).requests
+}
+
+// Has the proposer say what `other_id` is to `from_id`, and returns the tie to answer.
+pub fn ask(proposer: Actor, from_id: Str, relation: Relation, other_id: Str) -> Seen<ShownTie> {
+  proposer.client.send(Server.ties.propose(from_id, relation, other_id))
+  key = Tie { first: from_id, second: other_id, kind: :partner }.key()
+  Seen.of((requests_of(proposer).first_where(it => it.key == key) else never).tie)
+}
+
+pub fn confirm_by(actor: Actor, seen: Seen<ShownTie>) {
+  actor.client.send(Server.ties.confirm(seen))
+}
+
+pub fn set_disabled(actor: Actor, is_disabled: Bool) {
+  organizer().client.send(Server.membership.set_disabled(actor.id, is_disabled))
+}
+
+fn expect_refused(actors: [Actor], seen: Seen<ShownTie>) {
+  for actor in actors {
+    expect confirm_by(actor, seen) fails e and e.kind is :forbidden
+  }
+}
+
+test "nobody becomes a late mother's child unless her living son agrees" {
+  play(() => {
+    Household { olga, kit, ben, sam, rose_id } = household()
+    confirm_by(kit, ask(ben, ben.id, :parent, rose_id))
+    fill_in(ben, "Ben")
+    share(ben, circle(close_family))
+    for other in [copy olga, copy kit] {
+      expect ask(other, rose_id, :child, sam.id) fails e and e.kind is :forbidden
+    }
+
+    since = checkpoint()
+    seen = ask(sam, sam.id, :parent, rose_id)
+    expect mail_counts(since, ["ben", "kit", "organizer", "sam"]) == [1, 0, 0, 0]
+    for reader in [copy sam, copy olga, copy kit] {
+      expect requests_of(reader).map(it => it.waiting_for) == ["Ben to answer for Rose"]
+    }
+
+    expect_refused([olga, kit], seen)
+    expect card_seen(sam, ben) == Card {}
+    confirm_by(ben, seen)
+    expect card_seen(sam, ben) == card_named("Ben")
+
+    renaming = Edit.of(Profile { name: "Rose" }, Profile { name: "Rosa" })
+    expect ben.client.send(Server.people.update(rose_id, renaming)) fails e and e.kind is :forbidden
+  })
+}
+
+test "living family answer through others in memory, and count while they're disabled" {
+  play(() => {
+    Household { olga, kit, ben, sam, rose_id } = household()
+    tom_id = remembered(kit, "Tom")
+    confirm_by(kit, ask(ben, ben.id, :parent, rose_id))
+    adoption = ask(ben, rose_id, :adopted_child, tom_id)
+    expect_refused([ben], adoption)
+    confirm_by(olga, adoption)
+
+    is_disabled = each(false, true)
+    if is_disabled { set_disabled(ben, true) }
+    seen = ask(sam, sam.id, :parent, tom_id)
+    expect_refused([olga, kit, sam], seen)
+    if is_disabled {
+      expect confirm_by(ben, seen) fails e and e.kind is :signed_out
+      set_disabled(ben, false)
+    }
+
+    confirm_by(as_actor(signed_in("Ben")), seen)
+  })
+}
+
+test "both sides of a saved request are judged as it's confirmed" {
+  play(() => {
+    Household { olga, kit, ben, sam, rose_id } = household()
+    ann = relative("Ann")
+    kits = ask(kit, rose_id, :child, sam.id)
+    (anns, bens) = (ask(ann, ann.id, :parent, rose_id), ask(ben, ben.id, :parent, rose_id))
+    confirm_by(olga, bens)
+    expect confirm_by(sam, kits) fails e
+      and e.message == "Kit can no longer agree for Rose, since only Rose's living family can."
+    expect_refused([olga], anns)
+    confirm_by(ben, anns)
+  })
+}
+
+test "an organizer confirms for someone whose only living family is the proposer" {
+  play(() => {
+    Household { olga, kit, ben, rose_id, .. } = household()
+    arthur_id = remembered(kit, "Arthur")
+    for id in [copy rose_id, copy arthur_id] { confirm_by(kit, ask(ben, ben.id, :parent, id)) }
+    seen = ask(ben, rose_id, :partner, arthur_id)
+    expect_refused([ben], seen)
+    confirm_by(olga, seen)
+    expect ben.client.send(Server.ties.separate(seen)) fails e and e.kind is :not_found
+    kit.client.send(Server.ties.separate(seen))
+  })
+}
+
+test "a former partner isn't living family" {
+  play(() => {
+    Household { kit, sam, .. } = household()
+    (gus, tom_id) = (relative("Gus"), remembered(kit, "Tom"))
+    confirm_by(kit, ask(gus, gus.id, :partner, tom_id))
+    gus.client.send(Server.ties.separate(Seen.of(ties_of(gus)[0])))
+    seen = ask(sam, sam.id, :parent, tom_id)
+    expect requests_of(gus).is_empty()
+    confirm_by(kit, seen)
+  })
+}
