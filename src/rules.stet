@@ -1,5 +1,6 @@
 // What makes a change to one row legitimate. `State.rules` asks these of every change, whichever
 // mutation made it. A row is none before it's added, and after it's removed.
+import ./living_family { living_family_of }
 import ./person { Person }
 import ./state { State }
 import ./tie { Request, Tie }
@@ -80,6 +81,12 @@ pub fn is_agreed(db: State, caller: Caller, key: Str, tie: Tie) -> Bool {
   request = db.requests.get(key) else return false
   other_id = if request.from_id == tie.first { tie.second } else { tie.first }
   request.tie == tie and request.proposer_id != caller.id and speaks_for(db, caller, other_id)
+}
+
+// If this person has living family, then one of them proposed the tie, or is confirming it.
+pub fn has_family_consent(db: State, caller: Caller, key: Str, id: Str) -> Bool {
+  family = living_family_of(db, id)
+  family.is_empty() or family.has(caller.id) or (db.requests.get(key) is some(request) and family.has(request.proposer_id))
 }
 
 // Either partner can take their agreement back.

@@ -22,7 +22,7 @@ pub type State {
 
   // Both of these are under `Tie.key`. A request is in a table of its own, so that nothing can take
   // it for a tie that counts.
-  pub ties: store.Table<Text, Tie> = store.Table(),
+  pub ties: store.Table<Text, Tie, store.InMemory, TieIndexes> = store.Table(),
   pub requests: store.Table<Text, Request> = store.Table(),
   pub removals: store.Table<(Text, Text), Removal> = store.Table(),  // by the tie's key, and an id
 
@@ -39,6 +39,17 @@ pub type State {
 }
 
 pub State is store.Tables
+
+// Finds someone's ties, apart from former partnerships.
+pub data TieIndexes { person: store.Index<Text> }
+
+pub TieIndexes is store.Indexes<Text, Tie> {
+  fn add_keys(edit self, _key: Text, tie: Tie) {
+    if tie.kind is :former_partner { return }
+    @person.add(tie.first)
+    @person.add(tie.second)
+  }
+}
 
 // The ties that count.
 pub spec fn State.tie_list(self) -> [Tie] {
@@ -164,6 +175,19 @@ pub State is saved_state.Stored {
 
     kept_requests = tx.keeps_rule("nobody proposes a tie in another's name", may_change_requests)
     proved require kept_requests
+
+    has_family_consent = ties.all_changes(before.ties, (key, _, new_tie) => {
+      tie = new_tie else return true
+      tie.kind is :former_partner
+        or (rules.has_family_consent(before, caller, key, tie.first)
+          and rules.has_family_consent(before, caller, key, tie.second))
+    })
+
+    kept_family = tx.keeps_rule(
+      "nobody is tied to someone in memory unless their living family agrees",
+      has_family_consent,
+    )
+    proved require kept_family
 
     are_agreed = ties.all_changes(before.ties, (key, old_tie, new_tie) => {
       tie = new_tie else return true

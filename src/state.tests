@@ -32,10 +32,25 @@ fn record_removal(edit db: State, text: Str, organizer_id: Str) {
   })
 }
 
+// Those whose names are in capitals are in memory.
+pub fn state_with(ties: Str) -> State {
+  var db = State {}
+  for tie in ties_from(ties) {
+    db.ties.put(tie.key(), tie)
+    for id in [copy tie.first, copy tie.second] {
+      standing: Standing = if id == id.upper_ascii() { :remembered("kit") } else { :relative }
+      db.people.put(id, someone(standing))
+    }
+  }
+
+  db
+}
+
 // Olive is the organizer, and Mal is waiting. Ann is Bo's parent, Bo is Cy's, and Bo's partner is
 // Di. Di has asked to be Cy's parent, and Cy has asked to be Ann's. Ann added Rose in
 // memory, and has asked to be her child. Ann and Di have each asked for a second tie to Bo. Ann
-// also added Cy's late partner Tom, and a late couple, Eve and Sam.
+// also added Cy's late partner Tom, and a late couple, Eve and Sam. Di has asked to be Tom's child,
+// and Ann has proposed, for Tom, that Bo is.
 fn sample_state() -> State {
   var sample = State {}
   for id in ["olive", "ann", "bo", "cy", "di"] { sample.people.put(id, someone(:relative)) }
@@ -52,6 +67,8 @@ fn sample_state() -> State {
   put_request(edit sample, "cy>ann", "cy", "cy")
   put_request(edit sample, "ann=bo", "ann", "ann")
   put_request(edit sample, "di>bo", "di", "di")
+  put_request(edit sample, "tom>di", "di", "di")
+  put_request(edit sample, "tom>bo", "tom", "ann")
   sample
 }
 
@@ -70,6 +87,7 @@ fn is_allowed(user_id: Str, make_edit: fn(edit State)) -> Bool {
 }
 
 const agreement = "a tie counts only after both people agree"
+const family_consent = "nobody is tied to someone in memory unless their living family agrees"
 
 test "only an organizer lets someone in" {
   expect is_allowed("new", db => db.people.put("new", someone(:waiting)))
@@ -160,6 +178,12 @@ test "a keeper and the organizers speak for someone in memory, but never for bot
 
   expect is_allowed("olive", db => confirm(edit db, "rose>ann"))
   expect broken_by(each("ann", "bo"), db => put_tie(edit db, "rose>ann")) == agreement
+}
+
+test "nobody is tied to someone in memory unless their living family agrees" {
+  expect is_allowed("cy", db => confirm(edit db, "tom>di"))
+  expect broken_by(each("ann", "olive"), db => confirm(edit db, "tom>di")) == family_consent
+  expect broken_by("bo", db => confirm(edit db, "tom>bo")) == family_consent
 }
 
 test "nobody makes themselves the keeper of a living relative, or of another's" {

@@ -1,0 +1,142 @@
+// The living family of someone in memory: the accounts that confirmed ties reach from them,
+// directly or through others in memory.
+import ./kinship_terms { Generations, are_partners, is_parent }
+import ./state { State }
+import ./tie { Tie }
+
+// ## What it means
+
+// A former partnership doesn't count.
+spec fn are_tied(ties: [Tie], one: Str, other: Str) -> Bool {
+  is_parent(ties, one, other) or is_parent(ties, other, one) or are_partners(ties, one, other)
+}
+
+// Whether at most that many ties lead from one to the other, each of them from someone in memory.
+spec fn leads_within(db: State, from_id: Str, to_id: Str, steps: Int) -> Bool {
+  decreases max(steps, 0)
+
+  from_id == to_id
+    or (steps > 0 and any last: Text {
+      db.is_remembered(last)
+        and are_tied(db.tie_list(), last, to_id)
+        and leads_within(db, from_id, last, steps - 1)
+    })
+}
+
+spec fn leads_to(db: State, from_id: Str, to_id: Str) -> Bool {
+  any steps: Generations { leads_within(db, from_id, to_id, steps.count) }
+}
+
+// A disabled account counts. Someone who isn't in memory has none.
+pub spec fn is_living_family(db: State, late_id: Str, id: Str) -> Bool {
+  db.is_remembered(late_id)
+    and db.people.row(id)?.standing == :relative
+    and leads_to(db, late_id, id)
+}
+
+// ## Working it out
+
+fn tied_to(db: State, id: Str) -> List<Text> {
+  claim every other: Text { result.has(other) == are_tied(db.tie_list(), id, other) }
+
+  db.ties.all_with_key(it => it.person, id).values().map(tie => Text(tie.other_end(id)))
+}
+
+fn reached_from(db: State, id: Str) -> Set<Text> {
+  claim every other: Text { result.has(other) == leads_to(db, id, other) }
+
+  var reached = Set<Text>(), waiting: List<Text> = [id]
+  proof leads_to_self(db, id)
+  while waiting.pop() is some(next) {
+    invariant reached.has(id) or waiting.has(id)
+    invariant every other: Text {
+      if reached.has(other) or waiting.has(other) { leads_to(db, id, other) }
+    }
+
+    invariant every last: Text, other: Text {
+      if reached.has(last) and db.is_remembered(last) and are_tied(db.tie_list(), last, other) {
+        reached.has(other) or waiting.has(other)
+      }
+    }
+
+    if reached.has(next) { continue }
+    prove every other: Text {
+      if db.is_remembered(next) and are_tied(db.tie_list(), next, other) { leads_to(db, id, other) }
+    } by {
+      leads_one_further(db, id, next, other)
+    }
+
+    if db.is_remembered(next) { waiting.extend(tied_to(db, next)) }
+    reached.add(next)
+  }
+
+  prove every other: Text, steps: Generations {
+    if leads_within(db, id, other, steps.count) { reached.has(other) }
+  } by {
+    has_all_reached(db, reached, id, other, steps)
+  }
+
+  reached
+}
+
+fn accounts_among(db: State, people: Set<Text>) -> List<Text> {
+  claim every id: Text {
+    result.has(id) == (people.has(id) and db.people.row(id)?.standing == :relative)
+  }
+
+  people.keys().filter(id => db.people.get(id)?.standing == :relative)
+}
+
+pub fn living_family_of(db: State, late_id: Str) -> List<Text> {
+  claim every id: Text { result.has(id) == is_living_family(db, late_id, id) }
+
+  if db.is_remembered(late_id) { accounts_among(db, reached_from(db, late_id)) } else { [] }
+}
+
+// ## Lemmas
+
+proof fn leads_to_self(db: State, id: Str) {
+  claim leads_to(db, id, id)
+
+  prove leads_within(db, id, id, Generations { count: 0 }.count)
+}
+
+proof fn leads_one_further(db: State, from_id: Str, last: Str, to_id: Str) {
+  require leads_to(db, from_id, last)
+    and db.is_remembered(last)
+    and are_tied(db.tie_list(), last, to_id)
+  claim leads_to(db, from_id, to_id)
+
+  prove every steps: Generations {
+    if leads_within(db, from_id, last, steps.count) { leads_to(db, from_id, to_id) }
+  } by {
+    prove leads_within(db, from_id, to_id, Generations { count: max(steps.count, 0) + 1 }.count)
+  }
+}
+
+// A group that has someone, and all who are tied to its people in memory, has all whom they lead
+// to.
+proof fn has_all_reached(
+  db: State,
+  group: Set<Text>,
+  from_id: Str,
+  to_id: Str,
+  steps: Generations,
+) {
+  require group.has(from_id) and leads_within(db, from_id, to_id, steps.count)
+  require every last: Text, other: Text {
+    if group.has(last) and db.is_remembered(last) and are_tied(db.tie_list(), last, other) {
+      group.has(other)
+    }
+  }
+
+  claim group.has(to_id)
+  decreases max(steps.count, 0)
+
+  if from_id == to_id { return }
+  prove every last: Text {
+    if leads_within(db, from_id, last, steps.count - 1) { group.has(last) }
+  } by {
+    has_all_reached(db, group, from_id, last, Generations { count: steps.count - 1 })
+  }
+}
