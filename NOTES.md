@@ -2,7 +2,6 @@
 
 ## Open questions about the spec
 - **Should a newcomer see anything before people have had a chance to block them?** Nobody can block someone who is still waiting. So whoever is let in gets every "Everyone" circle's details at once. The alternative is to keep each newcomer out of everyone's circles for some days, or until each owner has seen their name.
-- **Who agrees for someone who has died?** Cousins are only related through a grandparent, who often can't sign in. So a relative can add someone *in memory*, and then speaks for them, as organizers do. Such a tie still takes two different accounts, so an organizer who adds their own late parent needs a second organizer to confirm it. The price is that whoever speaks for a late grandmother has a say in who counts as her descendant, and so in who sees the details that are shared with her family. Her keeper can make a friend her child, and an organizer can do it alone, by inviting a second address of their own. That account then gets what her children share with "Close family", and they aren't told. The alternative is that one of her living children or her partner has to agree too, once she has any.
 - **How far is "out to first cousins"?** Here it's up to two generations up from you, and then up to two down, and your own partner. That leaves out great-grandparents, great-aunts and cousins once removed, who are in "out to second cousins". Where the words were unclear, the smaller circle won.
 - **Are stepchildren in a circle?** Not through the partnership, since a separation would then take a child's access away. To include them, choose "descendants of" your partner, which a separation doesn't change. That circle has your partner in it too, so after a separation they keep your details until you block them.
 - **Should two people be allowed the same name and caption?** Anyone can take another's, and then propose a tie that reads as theirs. Only organizers see the addresses that tell them apart. The alternative is to refuse a name and caption that are taken.
@@ -22,12 +21,15 @@
 10. Nobody can rename someone else who has an account or an invitation, not even an organizer.
 11. Only you can end your block of someone who keeps their sign-in address.
 12. Nobody ends your partnership but you, your living partner, or an organizer on the record.
+13. Nobody is tied to someone in memory who has living family unless one of that family agrees.
 
 ## Who may see and do what
 - **A visitor** can sign in, or join with a code that's mailed to them.
 - **Someone who has joined** waits to be let in.
-- **A relative** sees everyone's name and caption, and who is whose parent or partner. They keep their own details, circles and blocks. They propose ties for themselves and for those whom they speak for, and answer the ones that are proposed to them.
-- **An organizer** is a relative who also lets people in, invites them, disables accounts, makes other organizers and removes ties. They see the address that each person signs in with, and speak for everyone who is in memory.
+- **A relative** sees everyone's name and caption, and who is whose parent or partner. They keep their own details, circles and blocks. They propose ties for themselves, and answer the ones that are proposed to them. They can add someone *in memory*, and are then that person's *keeper*.
+- **An organizer** is a relative who also lets people in, invites them, disables accounts, makes other organizers and removes ties. They see the address that each person signs in with.
+- **Someone's keeper and the organizers** *speak for* a person in memory. They can rename or remove them, see their ties' kinds and removals, and see, decline and withdraw their requests. They propose and confirm that person's ties only while there's no living family.
+- **The living family** of someone in memory are the accounts that confirmed ties reach from them, directly or through others in memory. A former partnership doesn't count, and a disabled account does. Only they propose and confirm that person's ties, and they too see, decline and withdraw their requests. They gain nothing else. If the proposer is the only one, the keeper or an organizer confirms.
 
 ## Other rules that a user would notice
 - Nothing is shared until you add a circle. The address that you sign in with isn't one of your details.
@@ -35,6 +37,7 @@
 - Each person needs an address of their own. One that's been invited can't be invited under another name until that invitation is withdrawn.
 - The screens for ties and for sharing give each person's caption with their name. Namesakes who have no captions look the same there.
 - Two people have at most one tie and one open request between them.
+- Both sides of a request are judged as it's confirmed. If its proposer can no longer agree for their side, it waits and says why, and they can still see and withdraw it. If the only one who could answer is disabled, it waits for them, and doesn't say that they're disabled.
 - A request that's declined just goes, and can be made again. Whoever can answer a request is mailed, unless they were mailed about one in the last 24 hours. It isn't mailed later in that case, and shows only on the site.
 - A tie never changes its kind, except between partners and former partners. To correct one, an organizer removes it and its people agree it again.
 - Either partner can record a separation alone. If one is in memory, only the living one can, and if both are, the keeper of either or an organizer can. Getting back together takes both.

@@ -6,6 +6,7 @@ import server/private_rows
 import ./audience { Audience, may_see }
 import ./card { Card, Detail }
 import ./kinship { Family }
+import ./living_family { LivingFamilies }
 import ./person { Named, Person }
 import ./roles { Role }
 import ./state { Sharing, State }
@@ -87,7 +88,8 @@ pub fn newcomer_count(db: State, viewer: Viewer) -> Int {
   db.people.all().values().count(it => it.standing is :waiting and not it.is_disabled)
 }
 
-// Whether the viewer may agree to a tie for this person, and edit their name.
+// Whether the viewer may edit this person's name, and see their ties' kinds and removals. They also
+// agree to that person's ties, unless there's living family to do so.
 pub fn speaks_for(db: State, viewer: Viewer, id: Str) -> Bool {
   // Nobody, not even an organizer, speaks for someone else who has an account.
   claim if is_relative(db, id) { result == (id == viewer.id) }
@@ -121,25 +123,66 @@ pub fn own_tie(db: State, viewer: Viewer, key: Str) -> Tie {
 
 // Nobody does this for a partner who is in memory, unless the other one is too.
 pub fn may_separate(db: State, viewer: Viewer, tie: Tie) -> Bool {
-  if db.is_remembered(tie.first) and db.is_remembered(tie.second) { return is_party_to(db, viewer, tie) }
+  if db.is_remembered(tie.first) and db.is_remembered(tie.second) {
+    return is_party_to(db, viewer, tie)
+  }
+
   tie.involves(viewer.id)
 }
 
-pub fn own_requests(db: State, viewer: Viewer) -> List<Request> {
-  db.requests.all().values().filter(request => is_party_to(db, viewer, request.tie))
+pub fn may_propose_for(db: State, families: LivingFamilies, viewer: Viewer, id: Str) -> Bool {
+  family = families.of(id)
+  if family.is_empty() { speaks_for(db, viewer, id) } else { family.has(viewer.id) }
+}
+
+// Whoever may see a request may also decline or withdraw it.
+pub fn may_see_request(
+  db: State,
+  families: LivingFamilies,
+  viewer: Viewer,
+  request: Request,
+) -> Bool {
+  request.proposer_id == viewer.id
+    or is_party_to(db, viewer, request.tie)
+    or families.of(request.tie.first).has(viewer.id)
+    or families.of(request.tie.second).has(viewer.id)
+}
+
+pub fn own_requests(db: State, families: LivingFamilies, viewer: Viewer) -> List<Request> {
+  db.requests.all().values().filter(request => may_see_request(db, families, viewer, request))
 }
 
 // Someone else's request is refused in the same words as one that doesn't exist.
-pub fn own_request(db: State, viewer: Viewer, key: Str) -> Request {
-  if db.requests.get(key) is some(request) and is_party_to(db, viewer, request.tie) {
-    return request
+pub fn own_request(db: State, viewer: Viewer, key: Str) -> (Request, LivingFamilies) {
+  if db.requests.get(key) is some(request) {
+    families = LivingFamilies(db, [request.tie.first, request.tie.second])
+    if may_see_request(db, families, viewer, request) { return (request, families) }
   }
 
   fail calls.not_found("That request has been answered or withdrawn.")
 }
 
-pub fn may_confirm(db: State, viewer: Viewer, request: Request) -> Bool {
-  request.proposer_id != viewer.id and speaks_for(db, viewer, request.asked_id())
+// Whether the proposer could still agree for their side. If not, the request waits.
+pub fn is_still_agreed(families: LivingFamilies, request: Request) -> Bool {
+  family = families.of(request.from_id)
+  if family.is_empty() { not request.rests_on_family } else { family.has(request.proposer_id) }
+}
+
+pub type Answerers = themselves | living_family(List<Text>) | keeper_or_organizers(keeper_id: Text)
+
+// Who answers for this person, in a request that `proposer_id` made.
+pub fn answerers_for(db: State, families: LivingFamilies, id: Str, proposer_id: Str) -> Answerers {
+  some(:remembered(keeper_id)) = db.people.get(id)?.standing else return :themselves
+  others = families.of(id).filter(other => other != proposer_id)
+  if others.is_empty() { :keeper_or_organizers(keeper_id) } else { :living_family(others) }
+}
+
+pub fn may_confirm(db: State, families: LivingFamilies, viewer: Viewer, request: Request) -> Bool {
+  if request.proposer_id == viewer.id or not is_still_agreed(families, request) { return false }
+  match answerers_for(db, families, request.asked_id(), request.proposer_id) {
+    :living_family(ids) => ids.has(viewer.id)
+    :themselves | :keeper_or_organizers(_) => speaks_for(db, viewer, request.asked_id())
+  }
 }
 
 // Only organizers may see every tie's kind, or remove one.

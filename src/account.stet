@@ -3,6 +3,7 @@ import calls
 import server/backend { Password, Session, User }
 import ./access
 import ./account_mail
+import ./living_family { LivingFamilies }
 import ./person { Name, Person, Profile }
 import ./state { database, State }
 
@@ -24,13 +25,14 @@ export query me(user: User, db: State) -> Me {
   }
 
   viewer = access.viewer_for(db, user)
+  families = LivingFamilies.around(db, db.requests.all().values())
   Me {
     id: user.id,
     profile: person.profile,
     is_waiting: false,
     is_organizer: viewer.is_organizer,
-    requests: access.own_requests(db, viewer)
-      .count(request => access.may_confirm(db, viewer, request)),
+    requests: access.own_requests(db, families, viewer)
+      .count(request => access.may_confirm(db, families, viewer, request)),
     newcomers: access.newcomer_count(db, viewer),
   }
 }

@@ -1,8 +1,11 @@
 // Who answers for someone in memory. Olga is the organizer, and Kit is everyone's keeper.
 import calls { Edit, Seen }
+import tasks
+import test_tabs { css }
 import server/scenarios { checkpoint }
 import ./account { signed_in }
 import ./card { Card }
+import ./corrections
 import ./main { play }
 import ./membership { Actor, as_actor, organizer, relative }
 import ./notices { mail_counts }
@@ -126,6 +129,79 @@ test "an organizer confirms for someone whose only living family is the proposer
     confirm_by(olga, seen)
     expect ben.client.send(Server.ties.separate(seen)) fails e and e.kind is :not_found
     kit.client.send(Server.ties.separate(seen))
+  })
+}
+
+test "a request waits while its proposer is no longer family, unless they're made an organizer"
+    with test_tabs {
+  play(() => {
+    Household { olga, kit, ben, sam, rose_id } = household()
+    bens_tie = ask(ben, ben.id, :parent, rose_id)
+    confirm_by(kit, bens_tie)
+    seen = ask(ben, rose_id, :child, sam.id)
+    olga.client.send(Server.corrections.remove_tie(bens_tie, "Wrong Rose"))
+    expect_refused([sam], seen)
+    expect ben.client.open_tab("/ties").texts(css(".waiting small")) == [
+      "Ben can no longer agree for Rose, since Rose has no living family now. Waiting for Kit or an organizer to decline it, and propose it again if it's right.",
+    ]
+
+    if each(true, false) {
+      olga.client.send(Server.membership.set_role(ben.id, :organizer))
+    } else {
+      confirm_by(kit, ask(ben, ben.id, :parent, rose_id))
+    }
+
+    confirm_by(sam, seen)
+  })
+}
+
+test "of two who become her first living family at once, only one does so without the other" {
+  play(() => {
+    Household { olga, kit, ben, sam, rose_id } = household()
+    confirmers = [olga, kit]
+    asked = [ben, sam].map(child => Server.ties.confirm(ask(child, child.id, :parent, rose_id)))
+    simulate(only: [], () => {
+      replies = tasks.map_index(2, i => confirmers[i].client.post_call(asked[i]))
+      expect replies.map(reply => reply.status()).sorted() == [200, 403]
+    })
+  })
+}
+
+test "living family propose, confirm and decline on the page, and gain nothing else"
+    with test_tabs {
+  play(() => {
+    Household { olga, kit, ben, sam, rose_id } = household()
+    (ann, _) = (relative("Ann"), remembered(kit, "Tom"))
+    _ = ask(kit, rose_id, :child, sam.id)
+    confirm_by(kit, ask(ben, ben.id, :parent, rose_id))
+    anns_tie = ask(ann, ann.id, :adoptive_parent, rose_id)
+    expect kit.client.open_tab("/ties")
+        .texts(css("select option"))
+        .filter(it => it == "Rose" or it == "Tom")
+      == ["Tom"]
+
+    tab = ben.client.open_tab("/ties")
+    expect tab.texts(css("nav .count")) == ["1"]
+    expect tab.texts(css(".waiting small")) == [
+      "Kit can no longer agree for Rose, since only Rose's living family can. Waiting for Ben to decline it, and propose it again if it's right.",
+    ]
+    tab.click("Confirm: Rose is Ann's adoptive parent")
+    tab.click("Decline: Rose is Sam's parent")
+    tab.type("Whose tie is it?", "Rose")
+    tab.type("This person", "Sam")
+    tab.type("is Rose's", "child")
+    tab.click("Propose")
+    ann.client.open_tab("/ties").click("Decline: Rose is Sam's parent")
+    expect requests_of(sam).is_empty()
+
+    _ = ask(sam, sam.id, :parent, rose_id)
+    expect requests_of(sam).map(it => it.waiting_for) == ["Ann or Ben to answer for Rose"]
+    expect tab.texts(css(".confirmed .sentence")) == ["Rose is your parent"]
+    expect not tab.is_visible("Edit Rose") and not tab.is_visible("Remove Rose")
+    expect ben.client.send(Server.people.remove(Seen.of(anns_tie.value.first))) fails e
+      and e.kind is :forbidden
+    olga.client.send(Server.corrections.remove_tie(anns_tie, "Wrong Ann"))
+    expect ben.client.send(Server.corrections.removals()).is_empty()
   })
 }
 

@@ -2,7 +2,7 @@
 // directly or through others in memory.
 import ./kinship_terms { Generations, are_partners, is_parent }
 import ./state { State }
-import ./tie { Tie }
+import ./tie { Request, Tie }
 
 // ## What it means
 
@@ -91,6 +91,50 @@ pub fn living_family_of(db: State, late_id: Str) -> List<Text> {
   claim every id: Text { result.has(id) == is_living_family(db, late_id, id) }
 
   if db.is_remembered(late_id) { accounts_among(db, reached_from(db, late_id)) } else { [] }
+}
+
+// The living families of the people in some requests, or of any others. Those who are tied in
+// memory have the same one, so it's only walked once.
+pub type LivingFamilies { by_person: Map<Text, Frozen<List<Text>>> }
+
+pub fn LivingFamilies.new(db: State, ids: [Text]) -> LivingFamilies {
+  claim result.are_right(db)
+
+  var by_person = Map<Text, Frozen<List<Text>>>()
+  for id in ids {
+    invariant are_right(db, by_person)
+
+    if by_person.has(id) { continue }
+    by_person[id] = Frozen.of([])
+    if not db.is_remembered(id) { continue }
+    reached = reached_from(db, id)
+    family = Frozen.of(accounts_among(db, reached))
+    for other in reached {
+      if db.is_remembered(other) { by_person[other] = family }
+    }
+  }
+
+  LivingFamilies { by_person }
+}
+
+pub fn LivingFamilies.around(db: State, requests: [Request]) -> LivingFamilies {
+  LivingFamilies(db, requests.flat_map(request => [request.tie.first, request.tie.second]))
+}
+
+pub fn LivingFamilies.of(self, id: Str) -> [Text] {
+  if @by_person.get(id) is some(family) {
+    family.value
+  } else {
+    panic("nobody asked about that person")
+  }
+}
+
+pub spec fn LivingFamilies.are_right(self, db: State) -> Bool { are_right(db, @by_person) }
+
+spec fn are_right(db: State, by_person: Map<Text, Frozen<List<Text>>>) -> Bool {
+  every late_id, family in by_person {
+    every id: Text { family.value.has(id) == is_living_family(db, late_id, id) }
+  }
 }
 
 // ## Lemmas

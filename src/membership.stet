@@ -120,6 +120,8 @@ export mutation set_role(staff: Staff, edit db: State, edit tx: Tx, id: Text, ro
   was_organizer = tx.members.get(id) is some(member) and roles.is_organizer(member.role)
   members.set_role(edit tx, id, role.rank(), members.as_staff(staff), database)
 
+  if role is :organizer { ties.count_as_organizers(edit db, id) }
+
   // What they proposed for others may have rested on their role.
   if was_organizer and role is :member {
     ties.drop_requests(edit db, it => it.proposer_id == id and it.from_id != id)

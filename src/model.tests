@@ -2,9 +2,9 @@
 // server, and model_check.tests compares the two.
 
 // People are numbers. The first ones have accounts, and 0 starts as the only organizer. The last
-// two are in memory, and their keepers are 1 and 2.
+// three are in memory, and their keepers are 1, 2 and 3.
 pub const accounts = 6
-pub const people = 8
+pub const people = 9
 const unrelated = 99
 
 pub type Who = Int where 0 <= it < people
@@ -115,8 +115,46 @@ pub fn Model.is_party(self, by: Int, link: Link) -> Bool {
   @speaks_for(by, link.first) or @speaks_for(by, link.second)
 }
 
+fn Model.living_family(self, who: Int) -> List<Int> {
+  if who < accounts { return [] }
+  var found: List<Int> = [who]
+  for _ in 0..people {
+    found = everyone().filter(
+      person => found.has(person) or found.any(late => {
+        late >= accounts
+          and @links.any(link => link.bond is not :separation and link.joins(late, person))
+      })
+    )
+  }
+
+  found.filter(person => person < accounts)
+}
+
+pub fn Model.may_propose_for(self, by: Int, who: Int) -> Bool {
+  family = @living_family(who)
+  if family.is_empty() { @speaks_for(by, who) } else { family.has(by) }
+}
+
+pub fn Model.sees(self, by: Int, ask: Ask) -> Bool {
+  by == ask.by
+    or @is_party(by, ask.link)
+    or (@living_family(ask.link.first) + @living_family(ask.link.second)).has(by)
+}
+
+pub fn Model.is_held(self, ask: Ask) -> Bool {
+  not @may_propose_for(
+    ask.by,
+    if ask.asked == ask.link.first { ask.link.second } else { ask.link.first },
+  )
+}
+
 pub fn Model.may_confirm(self, by: Int, ask: Ask) -> Bool {
-  by != ask.by and @speaks_for(by, ask.asked)
+  if by == ask.by or @is_held(ask) { return false }
+  if @living_family(ask.asked) == [ask.by] {
+    @speaks_for(by, ask.asked)
+  } else {
+    @may_propose_for(by, ask.asked)
+  }
 }
 
 pub fn Model.may_separate(self, by: Int, link: Link) -> Bool {
@@ -140,7 +178,7 @@ fn Model.put(edit self, link: Link) {
 }
 
 fn Model.propose(edit self, by: Int, link: Link, from: Int) -> Answer {
-  if not @speaks_for(by, from) { return :forbidden }
+  if not @may_propose_for(by, from) { return :forbidden }
   if not @is_possible(link) or @asks.any(ask => ask.link.joins(link.first, link.second)) {
     return :invalid
   }
@@ -153,7 +191,7 @@ fn Model.propose(edit self, by: Int, link: Link, from: Int) -> Answer {
 
 fn Model.answer(edit self, by: Int, link: Link, is_yes: Bool) -> Answer {
   at = @asks.find_where(ask => ask.link == link) else return :not_found
-  if not @is_party(by, link) { return :not_found }
+  if not @sees(by, @asks[at]) { return :not_found }
   if is_yes {
     if not @may_confirm(by, @asks[at]) { return :forbidden }
     if not @is_possible(link) { return :invalid }

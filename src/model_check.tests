@@ -123,11 +123,18 @@ fn World.compare(self, reader: Int) {
       .filter(link => @model.may_separate(reader, link))
       .map(link => @shown(link).key)
       .sorted()
-  asks = @model.asks.filter(ask => @model.is_party(reader, ask.link))
-  expect mine.requests.map(request => (request.tie, request.may_confirm))
+  asks = @model.asks.filter(ask => @model.sees(reader, ask))
+  expect mine.requests.map(
+    request => (request.tie, request.may_confirm, request.why_held is not none)
+  )
     == asks
-      .map(ask => (@shown(ask.link), @model.may_confirm(reader, ask)))
-      .sorted_by(pair => pair.0.key[..])
+      .map(ask => (@shown(ask.link), @model.may_confirm(reader, ask), @model.is_held(ask)))
+      .sorted_by(row => row.0.key[..])
+  expect mine.proposes_for
+    == List
+      .filled_by(people, who => who)
+      .filter(who => who >= accounts and @model.may_propose_for(reader, who))
+      .map(who => @cast[who])
 }
 
 fn World.call(edit self, by: Int, call: Call) {

@@ -2,7 +2,9 @@
 import smtp
 import server/backend { Tx }
 import server/jobs
+import ./access
 import ./account_mail
+import ./living_family { LivingFamilies }
 import ./roles
 import ./state { database, State }
 import ./tie { Request }
@@ -16,16 +18,20 @@ data Notices {}
 Notices is jobs.Queue { name = "notices" }
 
 // The accounts that could confirm a request.
-fn answerers(db: State, tx: Tx, request: Request) -> List<Text> {
-  asked_id = request.asked_id()
-  some(:remembered(keeper_id)) = db.people.get(asked_id)?.standing else return [asked_id]
-  accounts = tx.members.list().items
-    .filter(member => member.id == keeper_id or roles.is_organizer(member.role))
-  accounts.map(member => member.id).filter(id => id != request.proposer_id)
+fn answerers(db: State, tx: Tx, families: LivingFamilies, request: Request) -> List<Text> {
+  match access.answerers_for(db, families, request.asked_id(), request.proposer_id) {
+    :themselves => [request.asked_id()]
+    :living_family(ids) => ids
+    :keeper_or_organizers(keeper_id) => {
+      accounts = tx.members.list().items
+        .filter(member => member.id == keeper_id or roles.is_organizer(member.role))
+      accounts.map(member => member.id).filter(id => id != request.proposer_id)
+    }
+  }
 }
 
-pub fn announce(edit db: State, edit tx: Tx, request: Request) {
-  for id in answerers(db, tx, request) {
+pub fn announce(edit db: State, edit tx: Tx, families: LivingFamilies, request: Request) {
+  for id in answerers(db, tx, families, request) {
     if db.last_notices.get(id) is some(last) and tx.now - last < least_time_between { continue }
     db.last_notices.put(id, tx.now)
     Notices {}.add(edit tx, id, id)

@@ -7,7 +7,7 @@ import ./tie { Request, Tie }
 
 pub data Caller { id: Text, is_organizer: Bool }
 
-// Whether the caller's word counts as this person's.
+// Whether the caller is this person, or else their keeper or an organizer if they're in memory.
 fn speaks_for(db: State, caller: Caller, id: Str) -> Bool {
   if db.people.get(caller.id)?.standing != :relative { return false }
   if db.people.get(id)?.standing is some(:remembered(keeper_id)) {
@@ -62,31 +62,49 @@ fn speaks_for_either(db: State, caller: Caller, tie: Tie) -> Bool {
 }
 
 pub fn may_change_request(db: State, caller: Caller, before: Request?, after: Request?) -> Bool {
-  if after is some(request) {
-    return before is none
-      and request.proposer_id == caller.id
+  match (before, after) {
+    (none, none) => true
+    (none, some(request)) => request.proposer_id == caller.id
       and request.tie.involves(request.from_id)
-      and speaks_for(db, caller, request.from_id)
-  }
+      and request.rests_on_family != speaks_for(db, caller, request.from_id)
+      and has_proposers_word(db, request)
 
-  removed = before else return true
-  caller.is_organizer
-    or removed.proposer_id == caller.id
-    or speaks_for_either(db, caller, removed.tie)
+    // That's for when its proposer is promoted.
+    (some(was), some(now)) => caller.is_organizer
+      and now == Request { ..was, rests_on_family: false }
+    (some(removed), none) => caller.is_organizer
+      or removed.proposer_id == caller.id
+      or speaks_for_either(db, caller, removed.tie)
+      or living_family_of(db, removed.tie.first).has(caller.id)
+      or living_family_of(db, removed.tie.second).has(caller.id)
+  }
 }
 
-// Someone else asked for exactly this tie on behalf of one of its people, and the caller speaks for
-// the other.
+// Whether the proposer's word counts for their side today.
+fn has_proposers_word(db: State, request: Request) -> Bool {
+  family = living_family_of(db, request.from_id)
+  family.has(request.proposer_id) or (family.is_empty() and not request.rests_on_family)
+}
+
+// Someone else asked for exactly this tie on behalf of one of its people, and their word still
+// counts. The caller's counts for the other.
 pub fn is_agreed(db: State, caller: Caller, key: Str, tie: Tie) -> Bool {
   request = db.requests.get(key) else return false
   other_id = if request.from_id == tie.first { tie.second } else { tie.first }
-  request.tie == tie and request.proposer_id != caller.id and speaks_for(db, caller, other_id)
+  family = living_family_of(db, other_id)
+  request.tie == tie
+    and request.proposer_id != caller.id
+    and has_proposers_word(db, request)
+    and (family.has(caller.id)
+      or (family.all(id => id == request.proposer_id) and speaks_for(db, caller, other_id)))
 }
 
 // If this person has living family, then one of them proposed the tie, or is confirming it.
 pub fn has_family_consent(db: State, caller: Caller, key: Str, id: Str) -> Bool {
   family = living_family_of(db, id)
-  family.is_empty() or family.has(caller.id) or (db.requests.get(key) is some(request) and family.has(request.proposer_id))
+  family.is_empty()
+    or family.has(caller.id)
+    or (db.requests.get(key) is some(request) and family.has(request.proposer_id))
 }
 
 // Either partner can take their agreement back.

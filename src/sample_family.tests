@@ -36,12 +36,13 @@ fn add_elders(cast: Cast) -> Text {
   (ann, ben) = (cast.get("Ann"), cast.get("Ben"))
   elders = [remembered(ann, "Rose Hale", "1931–2019"), remembered(ann, "Arthur Hale", "1928–2004")]
   ann.client.send(Server.ties.propose(elders[0], :partner, elders[1]))
+  for id in elders { ann.client.send(Server.ties.propose(ann.id, :parent, id)) }
+  confirm_all(organizer())
   for id in elders {
-    ann.client.send(Server.ties.propose(ann.id, :parent, id))
     ben.client.send(Server.ties.propose(ben.id, :adoptive_parent, id))
   }
 
-  confirm_all(organizer())
+  confirm_all(ann)
   copy elders[0]
 }
 

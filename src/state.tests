@@ -50,7 +50,7 @@ pub fn state_with(ties: Str) -> State {
 // Di. Di has asked to be Cy's parent, and Cy has asked to be Ann's. Ann added Rose in
 // memory, and has asked to be her child. Ann and Di have each asked for a second tie to Bo. Ann
 // also added Cy's late partner Tom, and a late couple, Eve and Sam. Di has asked to be Tom's child,
-// and Ann has proposed, for Tom, that Bo is.
+// and Ann has proposed, for Tom, that Bo is. Bo was once Eve's family, and proposed a tie for her.
 fn sample_state() -> State {
   var sample = State {}
   for id in ["olive", "ann", "bo", "cy", "di"] { sample.people.put(id, someone(:relative)) }
@@ -69,6 +69,14 @@ fn sample_state() -> State {
   put_request(edit sample, "di>bo", "di", "di")
   put_request(edit sample, "tom>di", "di", "di")
   put_request(edit sample, "tom>bo", "tom", "ann")
+  held = Request {
+    tie: tie_from("eve>di"),
+    from_id: "eve",
+    proposer_id: "bo",
+    rests_on_family: true,
+  }
+
+  sample.requests.put(held.tie.key(), held)
   sample
 }
 
@@ -184,6 +192,33 @@ test "nobody is tied to someone in memory unless their living family agrees" {
   expect is_allowed("cy", db => confirm(edit db, "tom>di"))
   expect broken_by(each("ann", "olive"), db => confirm(edit db, "tom>di")) == family_consent
   expect broken_by("bo", db => confirm(edit db, "tom>bo")) == family_consent
+}
+
+test "only living family propose for someone who has any, and they can also decline" {
+  for id in ["cy", "ann", "olive"] {
+    request = Request {
+      tie: tie_from("tom>ann"),
+      from_id: "tom",
+      proposer_id: id,
+      rests_on_family: each(true, false),
+    }
+
+    expect is_allowed(id, db => db.requests.put(request.tie.key(), request))
+      == (id == "cy" and request.rests_on_family)
+  }
+
+  for id in ["cy", "ann", "bo"] {
+    expect is_allowed(id, db => db.requests.remove(tie_from("tom>di").key())) == (id != "bo")
+  }
+}
+
+test "a request that rests on being family waits while its proposer isn't, unless they're promoted" {
+  expect broken_by("di", db => confirm(edit db, "eve>di")) == agreement
+  for id in ["olive", "bo"] {
+    expect is_allowed(id, db => put_request(edit db, "eve>di", "eve", "bo")) == (id == "olive")
+  }
+
+  expect not is_allowed("olive", db => put_request(edit db, "eve+di", "eve", "bo"))
 }
 
 test "nobody makes themselves the keeper of a living relative, or of another's" {

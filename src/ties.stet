@@ -5,6 +5,7 @@ import ./access { Viewer, is_relative, is_rightly_named, is_shared, shared_card 
 import ./audience_laws { is_birthright, is_separation }
 import ./card { Detail }
 import ./kinship_terms { is_loop_free, is_self_or_ancestor }
+import ./living_family { LivingFamilies, is_living_family }
 import ./loop_laws
 import ./notices
 import ./person { Named }
@@ -22,11 +23,18 @@ pub data ShownRequest {
   proposer: Named,
   asked: Named,
   waiting_for: Text,
+  why_held: Text?,
   may_confirm: Bool,
 }
 
-// `separable` has the keys of the partnerships that the user may end.
-pub data MyTies { ties: List<ShownTie>, separable: List<Text>, requests: List<ShownRequest> }
+// `separable` has the keys of the partnerships that the user may end, and `proposes_for` has
+// those in memory for whom they may propose a tie.
+pub data MyTies {
+  ties: List<ShownTie>,
+  separable: List<Text>,
+  requests: List<ShownRequest>,
+  proposes_for: List<Named>,
+}
 
 pub spec fn meant_by(shown: ShownTie) -> Tie {
   Tie { first: shown.first.id, second: shown.second.id, kind: shown.kind }
@@ -53,31 +61,70 @@ pub fn show(db: State, viewer: Viewer, tie: Tie) -> ShownTie {
 
 export query mine(user: User, db: State) -> MyTies {
   viewer = access.viewer_for(db, user)
-  ties = access.own_ties(db, viewer)
+  (ties, families) = (access.own_ties(db, viewer), LivingFamilies(db, db.people.all().keys()))
   MyTies {
     ties: ties.map(tie => show(db, viewer, tie)),
     separable: ties
       .filter(tie => tie.kind is :partner and access.may_separate(db, viewer, tie))
       .map(tie => tie.key()),
-    requests: access.own_requests(db, viewer).map(request => ShownRequest {
+    requests: access.own_requests(db, families, viewer).map(request => ShownRequest {
       key: request.tie.key(),
       tie: show(db, viewer, request.tie),
       proposer: access.person(db, viewer, request.proposer_id),
       asked: access.person(db, viewer, request.asked_id()),
-      waiting_for: waiting_for(db, viewer, request),
-      may_confirm: access.may_confirm(db, viewer, request),
+      waiting_for: waiting_for(db, families, viewer, request),
+      why_held: why_held(db, families, viewer, request),
+      may_confirm: access.may_confirm(db, families, viewer, request),
     }),
+    proposes_for: access.everyone(db, viewer)
+      .filter(it => it.is_remembered and access.may_propose_for(db, families, viewer, it.id)),
   }
 }
 
-// Says who can confirm a request. That's never the one who made it.
-fn waiting_for(db: State, viewer: Viewer, request: Request) -> Text {
-  asked = access.person(db, viewer, request.asked_id()).label()
-  some(:remembered(keeper_id)) = db.people.get(request.asked_id())?.standing else return asked
-  is_own = viewer.is_organizer and request.proposer_id == viewer.id
-  organizer = if is_own { "another organizer" } else { "an organizer" }
-  if keeper_id == request.proposer_id { return "{organizer} to answer for {asked}" }
-  "{access.person(db, viewer, keeper_id).label()} or {organizer} to answer for {asked}"
+// Says who can confirm a request, or else who could take the proposer's place.
+fn waiting_for(db: State, families: LivingFamilies, viewer: Viewer, request: Request) -> Text {
+  if not access.is_still_agreed(families, request) {
+    return "{who_answers(db, families, viewer, request, request.from_id)} to decline it, and propose it again if it's right"
+  }
+
+  asked = access.person(db, viewer, request.asked_id())
+  if not asked.is_remembered { return asked.label() }
+  "{who_answers(db, families, viewer, request, asked.id)} to answer for {asked.label()}"
+}
+
+// That's never the one who made the request.
+fn who_answers(
+  db: State,
+  families: LivingFamilies,
+  viewer: Viewer,
+  request: Request,
+  id: Str,
+) -> Text {
+  match access.answerers_for(db, families, id, request.proposer_id) {
+    :themselves => access.person(db, viewer, id).label()
+    :living_family(ids) =>
+      ids.map(it => access.person(db, viewer, it).label()).sorted().join(" or ")
+    :keeper_or_organizers(keeper_id) => {
+      is_own = viewer.is_organizer and request.proposer_id == viewer.id
+      organizer: Text = if is_own { "another organizer" } else { "an organizer" }
+      if keeper_id == request.proposer_id { return organizer }
+      "{access.person(db, viewer, keeper_id).label()} or {organizer}"
+    }
+  }
+}
+
+// Says why nobody can confirm a request for now, if that's so.
+fn why_held(db: State, families: LivingFamilies, viewer: Viewer, request: Request) -> Text? {
+  if access.is_still_agreed(families, request) { return none }
+  proposer = access.person(db, viewer, request.proposer_id).label()
+  late = access.person(db, viewer, request.from_id).label()
+  reason: Text = if families.of(request.from_id).is_empty() {
+    "{late} has no living family now"
+  } else {
+    "only {late}'s living family can"
+  }
+
+  "{proposer} can no longer agree for {late}, since {reason}."
 }
 
 // Whether the tie says that `other_id` is that relation of `from_id`.
@@ -154,8 +201,8 @@ export mutation propose(
 
   claim identical(db.ties, (old db).ties)
 
-  viewer = access.viewer_for(db, user)
-  if not access.speaks_for(db, viewer, from_id) {
+  (viewer, families) = (access.viewer_for(db, user), LivingFamilies(db, [from_id, other_id]))
+  if not access.may_propose_for(db, families, viewer, from_id) {
     fail calls.forbidden("You can't propose a tie on that person's behalf.")
   }
 
@@ -169,19 +216,28 @@ export mutation propose(
 
   // If the proposer is the other person, the answer that's missing is the remembered one's.
   agreed_for = if other_id == viewer.id { other_id } else { from_id }
-  request = Request { tie, from_id: agreed_for, proposer_id: viewer.id }
+  rests_on_family = not access.speaks_for(db, viewer, agreed_for)
+  request = Request { tie, from_id: agreed_for, proposer_id: viewer.id, rests_on_family }
   db.requests.insert(tie.key(), request)
-  notices.announce(edit db, edit tx, request)
+  notices.announce(edit db, edit tx, families, request)
+}
+
+spec fn can_still_agree(db: State, request: Request) -> Bool {
+  is_living_family(db, request.from_id, request.proposer_id)
+    or (not request.rests_on_family
+      and every id: Text { not is_living_family(db, request.from_id, id) })
 }
 
 // `seen` is the tie that was on their screen, so a request that has been swapped for another since
 // can't be confirmed unread.
 export mutation confirm(user: User, edit db: State, seen: Seen<ShownTie>) {
-  // Whoever is asked can confirm any tie that's possible, and gets the one that they saw.
+  // Whoever is asked, or is the living family of the one who is, can confirm any tie that's
+  // possible while its proposer can still agree for their side. They get the one that they saw.
   claim if is_relative(old db, user.id)
       and (old db).requests.row(seen.value.key) is some(asked)
-      and asked.asked_id() == user.id
+      and (asked.asked_id() == user.id or is_living_family(old db, asked.asked_id(), user.id))
       and asked.proposer_id != user.id
+      and can_still_agree(old db, asked)
       and is_shown_as(old db, asked.tie, seen.value)
       and is_possible(old db, asked.tie) {
     succeeds
@@ -194,10 +250,13 @@ export mutation confirm(user: User, edit db: State, seen: Seen<ShownTie>) {
   }
 
   (viewer, key) = (access.viewer_for(db, user), seen.value.key)
-  request = access.own_request(db, viewer, key)
+  (request, families) = access.own_request(db, viewer, key)
   seen.check_unchanged(show(db, viewer, request.tie))
-  if not access.may_confirm(db, viewer, request) {
-    fail calls.forbidden("A tie takes two to agree, so the other side has to confirm this one.")
+  if why_held(db, families, viewer, request) is some(reason) { fail calls.forbidden(reason) }
+  if not access.may_confirm(db, families, viewer, request) {
+    fail calls.forbidden(
+      "A tie takes two to agree, and this one is waiting for {waiting_for(db, families, viewer, request)}."
+    )
   }
 
   check_possible(db, viewer, request.tie)
@@ -208,7 +267,8 @@ export mutation confirm(user: User, edit db: State, seen: Seen<ShownTie>) {
 // Declines a request, or withdraws one.
 export mutation dismiss(user: User, edit db: State, seen: Seen<ShownTie>) {
   (viewer, key) = (access.viewer_for(db, user), seen.value.key)
-  seen.check_unchanged(show(db, viewer, access.own_request(db, viewer, key).tie))
+  (request, _) = access.own_request(db, viewer, key)
+  seen.check_unchanged(show(db, viewer, request.tie))
   db.requests.remove(key)
 }
 
@@ -261,5 +321,16 @@ export mutation separate(user: User, edit db: State, seen: Seen<ShownTie>) {
 pub fn drop_requests(edit db: State, is_void: fn(Request) -> Bool) {
   for key in db.requests.all().keys() {
     if db.requests.get(key) is some(request) and is_void(request) { db.requests.remove(key) }
+  }
+}
+
+// An organizer can agree for someone who has no living family, so these no longer rest on that.
+pub fn count_as_organizers(edit db: State, proposer_id: Str) {
+  for key in db.requests.all().keys() {
+    if db.requests.get(key) is some(request)
+        and request.proposer_id == proposer_id
+        and request.rests_on_family {
+      db.requests.put(key, Request { ..request, rests_on_family: false })
+    }
   }
 }

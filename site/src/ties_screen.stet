@@ -54,7 +54,7 @@ view TiesScreen() at "/ties" in Shell {
       }
     </div>
     <div class="stack">
-      <ProposalForm my_id={@me.id} everyone={@everyone} remembered={@remembered}/>
+      <ProposalForm my_id={@me.id} everyone={@everyone} remembered={@mine.proposes_for}/>
       <InMemory people={@remembered}/>
     </div>
   </div>
@@ -71,7 +71,9 @@ view ConfirmedTies(ties: [ShownTie], separable: [Text], my_id: Str) {
     <p class="empty">"You have no ties yet. Propose one, and it counts once they confirm it."</p>
   } else {
     <ul class="list confirmed">
-      for tie in @own { <TieRow tie={tie} my_id={my_id} may_separate={separable.has(tie.key)}/> }
+      for tie in @own {
+        <TieRow tie={tie} my_id={my_id} may_separate={separable.has(tie.key)}/>
+      }
     </ul>
     <small class="muted">
       "If one is a mistake, ask an organizer to remove it. Meanwhile, you can block anyone under Sharing."
@@ -80,7 +82,9 @@ view ConfirmedTies(ties: [ShownTie], separable: [Text], my_id: Str) {
   if not @others.is_empty() {
     <h2>"Ties of those in memory"</h2>
     <ul class="list confirmed">
-      for tie in @others { <TieRow tie={tie} my_id={my_id} may_separate={separable.has(tie.key)}/> }
+      for tie in @others {
+        <TieRow tie={tie} my_id={my_id} may_separate={separable.has(tie.key)}/>
+      }
     </ul>
   }
 }
@@ -129,7 +133,9 @@ view RequestRow(request: ShownRequest, my_id: Str) {
   live decision = calls.deciding_on(request.tie)
   live words = sentence(request.tie, my_id)
   live verb = if request.proposer.id == my_id { "Withdraw" } else { "Decline" }
-  live note = if not request.may_confirm {
+  live note = if request.why_held is some(reason) {
+    "{reason} Waiting for {request.waiting_for}."
+  } else if not request.may_confirm {
     "Waiting for {request.waiting_for}"
   } else if request.asked.is_remembered {
     "Proposed by {full_label(request.proposer)}. You're answering for {full_label(request.asked)}."
