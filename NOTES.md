@@ -1,6 +1,7 @@
 # Notes
 
 ## Open questions about the spec
+- **May a refusal hint at a former partnership?** Former partners can't become parent and child, and living family aren't shown who were once partners. So their proposal of such a tie is taken like any other, and it's refused only at the confirmation, with no reason. Someone who confirms for a person in memory could guess from that. The alternative is to let the new tie replace the former partnership.
 - **Should a newcomer see anything before people have had a chance to block them?** Nobody can block someone who is still waiting. So whoever is let in gets every "Everyone" circle's details at once. The alternative is to keep each newcomer out of everyone's circles for some days, or until each owner has seen their name.
 - **How far is "out to first cousins"?** Here it's up to two generations up from you, and then up to two down, and your own partner. That leaves out great-grandparents, great-aunts and cousins once removed, who are in "out to second cousins". Where the words were unclear, the smaller circle won.
 - **Are stepchildren in a circle?** Not through the partnership, since a separation would then take a child's access away. To include them, choose "descendants of" your partner, which a separation doesn't change. That circle has your partner in it too, so after a separation they keep your details until you block them.

@@ -3,6 +3,7 @@ import server/access_test { Customer }
 import server/scenarios { TestClient, anonymous, checkpoint }
 import server/two_worlds
 import ./account { joined, mailed_code, signed_in }
+import ./answering { Household, ask, confirm_by, household }
 import ./card { Card }
 import ./main { play }
 import ./membership { invited, relative }
@@ -197,6 +198,23 @@ test "another relative can't tell that two people were once partners" with scena
     })
 
     try_passwords(outsiders)
+  })
+}
+
+test "nor can the living family of one of them, by proposing another tie between the two"
+    with scenarios {
+  set_time_limit(5m)
+  two_worlds.run(play, worlds => {
+    Household { kit, ben, sam, rose_id, .. } = household()
+    _ = worlds.secretly(owner: sam.client, outsiders: [ben.client], () => {
+      partnership = ask(sam, sam.id, :partner, rose_id)
+      confirm_by(kit, partnership)
+      sam.client.post_call(Server.ties.separate(partnership))
+    })
+
+    confirm_by(kit, ask(ben, ben.id, :parent, rose_id))
+    _ = ben.client.post_call(Server.ties.propose(rose_id, :child, sam.id))
+    try_passwords([ben.client])
   })
 }
 

@@ -216,3 +216,17 @@ test "a former partner isn't living family" {
     confirm_by(kit, seen)
   })
 }
+
+test "former partners don't become parent and child, though living family aren't told why" {
+  play(() => {
+    Household { kit, ben, rose_id, .. } = household()
+    (ann, arthur_id) = (relative("Ann"), remembered(kit, "Arthur"))
+    partnership = ask(kit, rose_id, :partner, arthur_id)
+    confirm_by(organizer(), partnership)
+    kit.client.send(Server.ties.separate(partnership))
+    confirm_by(kit, ask(ben, ben.id, :parent, rose_id))
+    confirm_by(kit, ask(ann, ann.id, :parent, arthur_id))
+    expect confirm_by(ann, ask(ben, rose_id, :child, arthur_id)) fails e
+      and e.message == "That tie can't be made. If it's right, ask an organizer."
+  })
+}

@@ -179,7 +179,10 @@ fn Model.put(edit self, link: Link) {
 
 fn Model.propose(edit self, by: Int, link: Link, from: Int) -> Answer {
   if not @may_propose_for(by, from) { return :forbidden }
-  if not @is_possible(link) or @asks.any(ask => ask.link.joins(link.first, link.second)) {
+
+  // A refusal mustn't give away a separation.
+  known = Model { ..self, links: @links.filter(it => it.bond is not :separation or @is_party(by, it)) }
+  if not known.is_possible(link) or @asks.any(ask => ask.link.joins(link.first, link.second)) {
     return :invalid
   }
 

@@ -162,10 +162,9 @@ spec fn is_possible(db: State, tie: Tie) -> Bool {
       or (db.ties.row(tie.key())?.kind == :former_partner and tie.kind is :partner))
 }
 
-// This is asked again at the confirmation, since other ties may have been made meanwhile.
-fn check_possible(db: State, viewer: Viewer, tie: Tie) {
-  claim succeeds == is_possible(db, tie)
-
+// This goes by what the viewer may know, so it passes over a former partnership that's hidden from
+// them, as it is from living family.
+fn check_seems_possible(db: State, viewer: Viewer, tie: Tie) {
   (first, second) = (access.person(db, viewer, tie.first), access.person(db, viewer, tie.second))
   if tie.first == tie.second { fail calls.invalid("A tie takes two different people.") }
   if db.family().has_loop_through(tie) {
@@ -175,10 +174,21 @@ fn check_possible(db: State, viewer: Viewer, tie: Tie) {
   }
 
   if db.ties.get(tie.key()) is some(existing)
-      and not (existing.kind is :former_partner and tie.kind is :partner) {
+      and (existing.kind is not :former_partner
+        or (tie.is_parental() and access.is_party_to(db, viewer, existing))) {
     fail calls.invalid(
       "{first.label()} and {second.label()} already have a tie. If it's wrong, ask an organizer to remove it."
     )
+  }
+}
+
+// This is for the confirmation, since other ties may have been made since the proposal.
+fn check_possible(db: State, viewer: Viewer, tie: Tie) {
+  claim succeeds == is_possible(db, tie)
+
+  check_seems_possible(db, viewer, tie)
+  if tie.is_parental() and db.ties.has(tie.key()) {
+    fail calls.invalid("That tie can't be made. If it's right, ask an organizer.")
   }
 }
 
@@ -207,7 +217,7 @@ export mutation propose(
   }
 
   tie = tie_for(from_id, relation, other_id)
-  check_possible(db, viewer, tie)
+  check_seems_possible(db, viewer, tie)
   if db.requests.has(tie.key()) {
     fail calls.invalid(
       "There's already a request between them, which has to be answered or withdrawn first."
