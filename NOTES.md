@@ -39,7 +39,7 @@
 - The screens for ties and for sharing give each person's caption with their name. Namesakes who have no captions look the same there.
 - Two people have at most one tie and one open request between them.
 - Both sides of a request are judged as it's confirmed. If its proposer can no longer agree for their side, it waits and says why, and they can still see and withdraw it. If the only one who could answer is disabled, it waits for them, and doesn't say that they're disabled.
-- A request that's declined just goes, and can be made again. Whoever can answer a request is mailed, unless they were mailed about one in the last 24 hours. It isn't mailed later in that case, and shows only on the site.
+- A request that's declined just goes, and can be made again. Whoever can answer a request is mailed, as it's made or when it passes to them later, as by a change of ties, a promotion or being enabled again. That's unless they were mailed about one in the last 24 hours. It isn't mailed later in that case, and shows only on the site.
 - A tie never changes its kind, except between partners and former partners. To correct one, an organizer removes it and its people agree it again.
 - Either partner can record a separation alone. If one is in memory, only the living one can, and if both are, the keeper of either or an organizer can. Getting back together takes both.
 - Someone who is blocked isn't told, and sees just what anyone outside your circles does. A block is one-way, and doesn't hide your name or your ties.

@@ -111,7 +111,9 @@ test "both sides of a saved request are judged as it's confirmed" {
     ann = relative("Ann")
     kits = ask(kit, rose_id, :child, sam.id)
     (anns, bens) = (ask(ann, ann.id, :parent, rose_id), ask(ben, ben.id, :parent, rose_id))
+    since = checkpoint()
     confirm_by(olga, bens)
+    expect mail_counts(since, ["ben"]) == [1]
     expect confirm_by(sam, kits) fails e
       and e.message == "Kit can no longer agree for Rose, since only Rose's living family can."
     expect_refused([olga], anns)

@@ -4,6 +4,7 @@ import server/backend { Tx, User }
 import ./access
 import ./kinship_terms { is_loop_free }
 import ./loop_laws
+import ./notices
 import ./person { Name, Named }
 import ./state { State }
 import ./tie { Reason, Removal }
@@ -46,7 +47,9 @@ export mutation remove_tie(
     else fail calls.not_found("That tie has already been removed.")
   shown = ties.show(db, viewer, tie)
   seen.check_unchanged(shown)
+  turns = notices.turns(db, tx)
   db.ties.remove(key)
+  notices.announce_passed(edit db, edit tx, turns)
   db.removals.insert((key, tx.new_id()), Removal {
     tie,
     first_name: shown.first.name,

@@ -42,6 +42,7 @@ fn tied_to(db: State, id: Str) -> List<Text> {
   db.ties.all_with_key(it => it.person, id).values().map(tie => Text(tie.other_end(id)))
 }
 
+// That person, and if they're in memory, their living family and all in memory who share it.
 fn reached_from(db: State, id: Str) -> Set<Text> {
   claim every other: Text { result.has(other) == leads_to(db, id, other) }
 

@@ -11,6 +11,7 @@ import server/password_reset
 import ./access { shared_card }
 import ./account_mail
 import ./card { Card }
+import ./notices
 import ./person { Name, Person, Profile }
 import ./roles
 import ./roles { Role }
@@ -28,6 +29,7 @@ pub fn add_first_organizer() {
     (draft, organizer) => {
       if not roles.is_organizer(draft.tx.role) { panic("this change is made as the organizer") }
       draft.state.add_account(organizer.id, organizer.name, new_relative("Organizer"))
+      notices.announce_to(edit draft.state, edit draft.tx, organizer.id)
     },
   )
 }
@@ -118,6 +120,7 @@ export mutation withdraw(staff: Staff, edit db: State, edit tx: Tx, id: Text) {
 export mutation set_role(staff: Staff, edit db: State, edit tx: Tx, id: Text, role: Role) {
   if account_holder(db, id).standing is :waiting { fail calls.invalid("Let them in first.") }
   was_organizer = tx.members.get(id) is some(member) and roles.is_organizer(member.role)
+  turns = notices.turns(db, tx)
   members.set_role(edit tx, id, role.rank(), members.as_staff(staff), database)
 
   if role is :organizer { ties.count_as_organizers(edit db, id) }
@@ -126,6 +129,8 @@ export mutation set_role(staff: Staff, edit db: State, edit tx: Tx, id: Text, ro
   if was_organizer and role is :member {
     ties.drop_requests(edit db, it => it.proposer_id == id and it.from_id != id)
   }
+
+  notices.announce_passed(edit db, edit tx, turns)
 }
 
 // They're signed out and can't sign in, and what they've proposed is withdrawn.
@@ -145,6 +150,8 @@ export mutation set_disabled(
     members.disable(edit tx, id, members.as_staff(staff), database)
     ties.drop_requests(edit db, request => request.proposer_id == id)
   } else {
+    turns = notices.turns(db, tx)
     members.enable(edit tx, id, members.as_staff(staff), database)
+    notices.announce_passed(edit db, edit tx, turns)
   }
 }

@@ -157,6 +157,13 @@ pub fn Model.may_confirm(self, by: Int, ask: Ask) -> Bool {
   }
 }
 
+// Each account that can sign in, with each tie that it could confirm.
+pub fn Model.turns(self) -> List<(Int, Link)> {
+  everyone().filter(who => who < accounts and not @members[who].is_disabled).flat_map(who => {
+    @asks.filter(ask => @may_confirm(who, ask)).map(ask => (who, ask.link))
+  })
+}
+
 pub fn Model.may_separate(self, by: Int, link: Link) -> Bool {
   living = [link.first, link.second].filter(who => who < accounts)
   link.bond is :partnership and if living.is_empty() { @is_party(by, link) } else { living.has(by) }
@@ -181,7 +188,11 @@ fn Model.propose(edit self, by: Int, link: Link, from: Int) -> Answer {
   if not @may_propose_for(by, from) { return :forbidden }
 
   // A refusal mustn't give away a separation.
-  known = Model { ..self, links: @links.filter(it => it.bond is not :separation or @is_party(by, it)) }
+  known = Model {
+    ..self,
+    links: @links.filter(it => it.bond is not :separation or @is_party(by, it)),
+  }
+
   if not known.is_possible(link) or @asks.any(ask => ask.link.joins(link.first, link.second)) {
     return :invalid
   }

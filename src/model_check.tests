@@ -1,7 +1,7 @@
 // Plays generated steps against the server and against the model. After each, it compares the
-// answer, and every account's directory, ties and requests.
+// answer, and every account's directory, ties, requests and mail.
 import calls { Edit, Seen }
-import server/scenarios { kill, start }
+import server/scenarios { Checkpoint, checkpoint, kill, move_clock, start, wait }
 import ./account { signed_in }
 import ./audience { Circle, Group, Reach, Scope }
 import ./card { Card, Detail }
@@ -137,7 +137,18 @@ fn World.compare(self, reader: Int) {
       .map(who => @cast[who])
 }
 
+// Whoever can confirm something new is mailed. Each call is a day after the last mail.
+fn World.compare_mail(self, since: Checkpoint, earlier_turns: [(Int, Link)]) {
+  due = @model.turns().filter(turn => not earlier_turns.has(turn)).map(turn => turn.0)
+  wait(5s)
+  for who in 0..accounts {
+    mails = since.outgoing_calls("MAIL {@cast[who].name.lower_ascii()}@example.com")
+    expect mails.size == if due.has(who) { 1 } else { 0 }
+  }
+}
+
 fn World.call(edit self, by: Int, call: Call) {
+  (since, turns) = (checkpoint(), @model.turns())
   answer: Answer = {
     @send(by, call)
     Answer.accepted
@@ -152,6 +163,16 @@ fn World.call(edit self, by: Int, call: Call) {
 
   if answer is :accepted {
     for reader in 0..accounts { @compare(reader) }
+    @compare_mail(since, turns)
+    if not since.outgoing_calls("MAIL").is_empty() { @let_a_day_pass() }
+  }
+}
+
+// Everyone signs in again, since a session lasts only a month.
+fn World.let_a_day_pass(edit self) {
+  move_clock(24h)
+  for who in 0..accounts {
+    if not @model.members[who].is_disabled { @actors[who].client = signed_in(@cast[who].name) }
   }
 }
 

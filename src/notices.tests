@@ -1,4 +1,6 @@
-import server/scenarios { Checkpoint, checkpoint, last_as_reply, wait }
+import server/scenarios { Checkpoint, checkpoint, kill, last_as_reply, start, wait }
+import ./answering { Household, ask, confirm_by, household, set_disabled }
+import ./corrections
 import ./main { play }
 import ./membership { relative }
 import ./people { remembered }
@@ -37,5 +39,60 @@ test "for someone in memory, the keeper and the organizers are told, unless they
     expect mail_counts(since, ["ann", "bo", "organizer"]) == [0, 0, 1]
     bo.client.send(Server.ties.propose(bo.id, :parent, rose_id))
     expect mail_counts(since, ["ann", "bo", "organizer"]) == [1, 0, 1]
+  })
+}
+
+// Who is mailed about this change, on a day when nobody has been yet.
+fn mailed_after(change: fn()) -> List<Str> {
+  wait(25h, jumps: 10)
+  (since, names) = (checkpoint(), ["ben", "kit", "organizer", "sam", "zed"])
+  change()
+  counts = mail_counts(since, names)
+  [0, 1, 2, 3, 4].filter(at => counts[at] > 0).map(at => names[at])
+}
+
+test "whoever a request passes to is mailed, and nobody else" {
+  play(() => {
+    Household { olga, kit, ben, sam, rose_id } = household()
+    partnership = ask(ben, ben.id, :partner, rose_id)
+    _ = ask(sam, sam.id, :parent, rose_id)
+    expect mailed_after(() => confirm_by(kit, partnership)) == ["ben"]
+    expect mailed_after(() => ben.client.send(Server.ties.separate(partnership)))
+      == ["kit", "organizer"]
+    expect mailed_after(() => olga.client.send(Server.membership.set_role(ben.id, :organizer)))
+      == ["ben"]
+    expect mailed_after(() => olga.client.send(Server.membership.set_role(ben.id, :organizer)))
+      == []
+    expect mailed_after(() => {
+      kill()
+      start(["ADMIN_EMAIL=zed@example.com"])
+    }) == ["zed"]
+  })
+}
+
+test "so is whoever can confirm a request that had to wait" {
+  play(() => {
+    Household { olga, kit, ben, sam, rose_id } = household()
+    _ = ask(kit, rose_id, :child, sam.id)
+    bens = ask(ben, ben.id, :parent, rose_id)
+    expect mailed_after(() => confirm_by(kit, bens)) == []
+    expect mailed_after(() => olga.client.send(Server.corrections.remove_tie(bens, "Wrong Rose")))
+      == ["sam"]
+  })
+}
+
+test "someone who was disabled is mailed as they're enabled, but still only once a day" {
+  play(() => {
+    Household { kit, ben, sam, rose_id, .. } = household()
+    confirm_by(kit, ask(ben, ben.id, :parent, rose_id))
+    set_disabled(ben, true)
+    since = checkpoint()
+    _ = ask(sam, sam.id, :parent, rose_id)
+    expect mail_counts(since, ["ben"]) == [0]
+    for _ in 0..2 {
+      set_disabled(ben, false)
+      expect mail_counts(since, ["ben"]) == [1]
+      set_disabled(ben, true)
+    }
   })
 }

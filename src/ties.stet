@@ -211,8 +211,8 @@ export mutation propose(
 
   claim identical(db.ties, (old db).ties)
 
-  (viewer, families) = (access.viewer_for(db, user), LivingFamilies(db, [from_id, other_id]))
-  if not access.may_propose_for(db, families, viewer, from_id) {
+  viewer = access.viewer_for(db, user)
+  if not access.may_propose_for(db, LivingFamilies(db, [from_id]), viewer, from_id) {
     fail calls.forbidden("You can't propose a tie on that person's behalf.")
   }
 
@@ -229,7 +229,7 @@ export mutation propose(
   rests_on_family = not access.speaks_for(db, viewer, agreed_for)
   request = Request { tie, from_id: agreed_for, proposer_id: viewer.id, rests_on_family }
   db.requests.insert(tie.key(), request)
-  notices.announce(edit db, edit tx, families, request)
+  notices.announce(edit db, edit tx, request)
 }
 
 spec fn can_still_agree(db: State, request: Request) -> Bool {
@@ -240,7 +240,7 @@ spec fn can_still_agree(db: State, request: Request) -> Bool {
 
 // `seen` is the tie that was on their screen, so a request that has been swapped for another since
 // can't be confirmed unread.
-export mutation confirm(user: User, edit db: State, seen: Seen<ShownTie>) {
+export mutation confirm(user: User, edit db: State, edit tx: Tx, seen: Seen<ShownTie>) {
   // Whoever is asked, or is the living family of the one who is, can confirm any tie that's
   // possible while its proposer can still agree for their side. They get the one that they saw.
   claim if is_relative(old db, user.id)
@@ -270,8 +270,10 @@ export mutation confirm(user: User, edit db: State, seen: Seen<ShownTie>) {
   }
 
   check_possible(db, viewer, request.tie)
+  turns = notices.turns_before_tie(db, tx, families, request.tie)
   db.ties.put(key, request.tie)
   db.requests.remove(key)
+  notices.announce_passed(edit db, edit tx, turns)
 }
 
 // Declines a request, or withdraws one.
@@ -282,7 +284,7 @@ export mutation dismiss(user: User, edit db: State, seen: Seen<ShownTie>) {
   db.requests.remove(key)
 }
 
-export mutation separate(user: User, edit db: State, seen: Seen<ShownTie>) {
+export mutation separate(user: User, edit db: State, edit tx: Tx, seen: Seen<ShownTie>) {
   // Either partner can separate alone, from a screen that's up to date.
   claim if is_relative(old db, user.id)
       and (old db).ties.row(seen.value.key) is some(saved)
@@ -325,7 +327,9 @@ export mutation separate(user: User, edit db: State, seen: Seen<ShownTie>) {
     fail calls.forbidden("Only the living partner can record a separation.")
   }
 
+  turns = notices.turns(db, tx)
   db.ties.put(key, Tie { ..tie, kind: :former_partner })
+  notices.announce_passed(edit db, edit tx, turns)
 }
 
 pub fn drop_requests(edit db: State, is_void: fn(Request) -> Bool) {

@@ -107,9 +107,10 @@ def check_family(organizer, ann, bo, cy):
     descendants = build_family(ann, organizer)
 
     # Number 299 descends from 0 by way of 99, 32, 10 and 3, and number 298 is their sibling.
-    for child, parent in [(bo, descendants[299]), (cy, descendants[298])]:
+    # Bo is then the living family of them all.
+    for child, parent, witness in [(bo, descendants[299], organizer), (cy, descendants[298], bo)]:
         child.call("ties/propose", from_id=child.id, relation="parent", other_id=parent)
-    organizer.confirm_all()
+        witness.confirm_all()
     blank = {"email": "", "phone": "", "address": ""}
     ann.call("sharing/update_card", change={"was": blank, "now": {**blank, "phone": "555 0100"}})
     group = {"scope": {"descendants": descendants[0]}, "with_partners": True}
@@ -152,6 +153,23 @@ def check_branch(organizer, keeper, heir, parents_of):
     open_screens(organizer, keeper, heir)
     [tie] = heir.call("ties/mine")["ties"]
     organizer.call("corrections/remove_tie", seen=tie, reason="A mistake")
+    return ids
+
+
+def check_passing(organizer, keeper, heir, stranger, ids):
+    """Has a request for everyone in a branch pass to its heir, and back."""
+
+    def counts():
+        return [client.call("account/me")["requests"] for client in [keeper, heir]]
+
+    for id in ids:
+        stranger.call("ties/propose", from_id=stranger.id, relation="parent", other_id=id)
+    heir.call("ties/propose", from_id=heir.id, relation="parent", other_id=ids[-1])
+    [request] = heir.call("ties/mine")["requests"]
+    keeper.call("ties/confirm", seen=request["tie"])
+    assert counts() == [0, BRANCH_SIZE] and len(heir.call("ties/mine")["requests"]) == BRANCH_SIZE
+    organizer.call("corrections/remove_tie", seen=request["tie"], reason="A mistake")
+    assert counts() == [BRANCH_SIZE, 0]
 
 
 def check():
@@ -159,7 +177,8 @@ def check():
     ann, bo, cy, di = [invited(organizer, name) for name in ["ann", "bo", "cy", "di"]]
     check_family(organizer, ann, bo, cy)
     for parents_of in SHAPES.values():
-        check_branch(organizer, ann, di, parents_of)
+        ids = check_branch(organizer, ann, di, parents_of)
+    check_passing(organizer, ann, di, cy, ids)
 
 
 def main():
