@@ -155,6 +155,10 @@ pub fn own_requests(db: State, families: LivingFamilies, viewer: Viewer) -> List
 // Someone else's request is refused in the same words as one that doesn't exist.
 pub fn own_request(db: State, viewer: Viewer, key: Str) -> (Request, LivingFamilies) {
   if db.requests.get(key) is some(request) {
+    if not request.tie.involves(request.from_id) {
+      panic("a request is from one of its two people")
+    }
+
     families = LivingFamilies(db, [request.tie.first, request.tie.second])
     if may_see_request(db, families, viewer, request) { return (request, families) }
   }
@@ -172,6 +176,10 @@ pub type Answerers = themselves | living_family(List<Text>) | keeper_or_organize
 
 // Who answers for this person, in a request that `proposer_id` made.
 pub fn answerers_for(db: State, families: LivingFamilies, id: Str, proposer_id: Str) -> Answerers {
+  claim if result is :keeper_or_organizers(_) {
+    every other: Text { other == proposer_id or not families.of(id).has(other) }
+  }
+
   some(:remembered(keeper_id)) = db.people.get(id)?.standing else return :themselves
   others = families.of(id).filter(other => other != proposer_id)
   if others.is_empty() { :keeper_or_organizers(keeper_id) } else { :living_family(others) }

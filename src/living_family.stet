@@ -34,6 +34,16 @@ pub spec fn is_living_family(db: State, late_id: Str, id: Str) -> Bool {
     and leads_to(db, late_id, id)
 }
 
+pub spec fn has_living_family(db: State, late_id: Str) -> Bool {
+  any id: Text { is_living_family(db, late_id, id) }
+}
+
+// Whether the list has just that person's living family.
+spec fn is_family_of(db: State, late_id: Str, family: [Text]) -> Bool {
+  family.is_empty() != has_living_family(db, late_id)
+    and every id: Text { family.has(id) == is_living_family(db, late_id, id) }
+}
+
 // ## Working it out
 
 fn tied_to(db: State, id: Str) -> List<Text> {
@@ -89,7 +99,7 @@ fn accounts_among(db: State, people: Set<Text>) -> List<Text> {
 }
 
 pub fn living_family_of(db: State, late_id: Str) -> List<Text> {
-  claim every id: Text { result.has(id) == is_living_family(db, late_id, id) }
+  claim is_family_of(db, late_id, result)
 
   if db.is_remembered(late_id) { accounts_among(db, reached_from(db, late_id)) } else { [] }
 }
@@ -106,12 +116,19 @@ pub fn LivingFamilies.new(db: State, ids: [Text]) -> LivingFamilies {
     invariant are_right(db, by_person)
 
     if by_person.has(id) { continue }
-    by_person[id] = Frozen.of([])
-    if not db.is_remembered(id) { continue }
+    if not db.is_remembered(id) {
+      by_person[id] = Frozen.of([])
+      continue
+    }
+
     reached = reached_from(db, id)
     family = Frozen.of(accounts_among(db, reached))
     for other in reached {
-      if db.is_remembered(other) { by_person[other] = family }
+      invariant are_right(db, by_person)
+
+      if not db.is_remembered(other) { continue }
+      proof have_same_family(db, id, other)
+      by_person[other] = family
     }
   }
 
@@ -133,9 +150,7 @@ pub fn LivingFamilies.of(self, id: Str) -> [Text] {
 pub spec fn LivingFamilies.are_right(self, db: State) -> Bool { are_right(db, @by_person) }
 
 spec fn are_right(db: State, by_person: Map<Text, Frozen<List<Text>>>) -> Bool {
-  every late_id, family in by_person {
-    every id: Text { family.value.has(id) == is_living_family(db, late_id, id) }
-  }
+  every late_id, family in by_person { is_family_of(db, late_id, family.value) }
 }
 
 // ## Lemmas
@@ -183,5 +198,70 @@ proof fn has_all_reached(
     if leads_within(db, from_id, last, steps.count - 1) { group.has(last) }
   } by {
     has_all_reached(db, group, from_id, last, Generations { count: steps.count - 1 })
+  }
+}
+
+proof fn have_same_family(db: State, one: Str, other: Str) {
+  require db.is_remembered(one) and db.is_remembered(other) and leads_to(db, one, other)
+  claim every id: Text {
+    is_living_family(db, one, id) == is_living_family(db, other, id)
+  }
+
+  prove every id: Text, steps: Generations {
+    if leads_within(db, other, id, steps.count) { leads_to(db, one, id) }
+  } by {
+    way_goes_on(db, one, other, id, steps)
+  }
+
+  prove every steps: Generations {
+    if leads_within(db, one, other, steps.count) { leads_to(db, other, one) }
+  } by {
+    leads_to_self(db, other)
+    way_leads_back(db, other, one, other, steps)
+  }
+
+  prove every id: Text, steps: Generations {
+    if leads_within(db, one, id, steps.count) { leads_to(db, other, id) }
+  } by {
+    way_goes_on(db, other, one, id, steps)
+  }
+}
+
+proof fn way_goes_on(db: State, from_id: Str, middle: Str, to_id: Str, steps: Generations) {
+  require leads_to(db, from_id, middle) and leads_within(db, middle, to_id, steps.count)
+  claim leads_to(db, from_id, to_id)
+  decreases max(steps.count, 0)
+
+  if middle == to_id { return }
+  prove every last: Text {
+    if db.is_remembered(last)
+        and are_tied(db.tie_list(), last, to_id)
+        and leads_within(db, middle, last, steps.count - 1) {
+      leads_to(db, from_id, to_id)
+    }
+  } by {
+    way_goes_on(db, from_id, middle, last, Generations { count: steps.count - 1 })
+    leads_one_further(db, from_id, last, to_id)
+  }
+}
+
+// Whoever leads to the end of a way, at someone in memory, also leads to its start.
+proof fn way_leads_back(db: State, from_id: Str, start: Str, end: Str, steps: Generations) {
+  require leads_to(db, from_id, end)
+    and db.is_remembered(end)
+    and leads_within(db, start, end, steps.count)
+  claim leads_to(db, from_id, start)
+  decreases max(steps.count, 0)
+
+  if start == end { return }
+  prove every last: Text {
+    if db.is_remembered(last)
+        and are_tied(db.tie_list(), last, end)
+        and leads_within(db, start, last, steps.count - 1) {
+      leads_to(db, from_id, start)
+    }
+  } by {
+    leads_one_further(db, from_id, end, last)
+    way_leads_back(db, from_id, start, last, Generations { count: steps.count - 1 })
   }
 }

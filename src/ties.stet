@@ -5,7 +5,7 @@ import ./access { Viewer, is_relative, is_rightly_named, is_shared, shared_card 
 import ./audience_laws { is_birthright, is_separation }
 import ./card { Detail }
 import ./kinship_terms { is_loop_free, is_self_or_ancestor }
-import ./living_family { LivingFamilies, is_living_family }
+import ./living_family { LivingFamilies, has_living_family, is_living_family }
 import ./loop_laws
 import ./notices
 import ./person { Named }
@@ -187,7 +187,7 @@ fn check_possible(db: State, viewer: Viewer, tie: Tie) {
   claim succeeds == is_possible(db, tie)
 
   check_seems_possible(db, viewer, tie)
-  if tie.is_parental() and db.ties.has(tie.key()) {
+  if tie.kind is not :partner and db.ties.has(tie.key()) {
     fail calls.invalid("That tie can't be made. If it's right, ask an organizer.")
   }
 }
@@ -234,8 +234,7 @@ export mutation propose(
 
 spec fn can_still_agree(db: State, request: Request) -> Bool {
   is_living_family(db, request.from_id, request.proposer_id)
-    or (not request.rests_on_family
-      and every id: Text { not is_living_family(db, request.from_id, id) })
+    or (not request.rests_on_family and not has_living_family(db, request.from_id))
 }
 
 // `seen` is the tie that was on their screen, so a request that has been swapped for another since
