@@ -195,6 +195,20 @@ test "a relative builds two circles and a block, and reads who sees what" with t
   })
 }
 
+test "the choice of Everyone says that it has those who are let in later, and it does"
+    with test_tabs {
+  play(() => {
+    ann = relative("Ann")
+    fill_in(ann, "Ann")
+    tab = ann.client.open_tab("/sharing")
+    tab.click("Add a circle")
+    expect tab.texts(css(".kinds small"))[4].contains("whoever is let in later")
+    tab.click("Everyone")
+    tab.click("Share with this circle")
+    expect card_seen(relative("Bo"), ann) == card_named("Ann")
+  })
+}
+
 test "a tick that can't be saved goes back" with test_tabs {
   play(() => {
     ann = relative("Ann")

@@ -176,6 +176,10 @@ test "a separation is asked about first" with test_tabs {
     agree(ann, :partner, bo)
     tab = bo.client.open_tab("/ties")
     tab.click("Record a separation of Ann and Bo")
+    expect tab.has_text(
+      css("dialog"),
+      "stays in “Everyone” and in a circle of their own descendants, unless they're blocked",
+    )
     tab.click("Cancel")
     expect tab.texts(css(".sentence")) == ["You and Ann are partners"]
     tab.click("Record a separation of Ann and Bo")

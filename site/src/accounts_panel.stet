@@ -101,7 +101,7 @@ view AccountButtons(account: Account) {
 
   // It says this of everyone, since only those who have blocked someone may know of it.
   fn withdraw() {
-    detail = "Anyone who has blocked them will have blocked whoever next uses this address. Someone who returns at a different address is a new person, whom nobody has blocked. If their link is lost or has expired, resend it instead."
+    detail = "Any blocks of them pass to whoever next uses this address. Someone who returns at a different address is a new person, whom nobody has blocked. If their link is lost or has expired, resend it instead."
     title = "Withdraw {account.name}'s invitation?"
     if await dialog.confirm(title, detail, accept: "Withdraw it", is_destructive: true) {
       await Server.membership.withdraw(account.id)

@@ -14,7 +14,7 @@ pub table CircleKind | title: Str                      | hint: Str {
   first_cousins      | "Out to first cousins"          | "Also grandparents, grandchildren, aunts, uncles, nieces and nephews"
   second_cousins     | "Out to second cousins"         | "Also great-grandparents, great-aunts and uncles, and the like"
   descendants        | "Someone and their descendants" | "One branch of the family, however far down it goes"
-  everyone           | "Everyone"                      | "All whom an organizer has let in, whether or not they're tied to you"
+  everyone           | "Everyone"                      | "All whom an organizer has let in, and whoever is let in later, whether or not they're tied to you"
 }
 
 pub fn kind_of(group: Group) -> CircleKind {

@@ -104,7 +104,7 @@ view TieRow(tie: ShownTie, my_id: Str, may_separate: Bool) {
   live decision = calls.deciding_on(tie)
 
   fn separate() {
-    detail = "Neither partner will be in a circle through the other any more. Children keep everything that they have through either parent. Undoing it takes both."
+    detail = "Neither partner will be in a circle through the other any more. A former partner stays in “Everyone” and in a circle of their own descendants, unless they're blocked. Children keep everything that they have through either parent. Undoing it takes both."
     if await dialog.confirm(
       "Record a separation?",
       detail,
