@@ -2,7 +2,7 @@
 import calls { Edit, Seen }
 import tasks
 import test_tabs { css }
-import server/scenarios { checkpoint }
+import server/scenarios { becomes_true, checkpoint }
 import ./account { signed_in }
 import ./card { Card }
 import ./corrections
@@ -204,6 +204,24 @@ test "living family propose, confirm and decline on the page, and gain nothing e
       and e.kind is :forbidden
     olga.client.send(Server.corrections.remove_tie(anns_tie, "Wrong Ann"))
     expect ben.client.send(Server.corrections.removals()).is_empty()
+  })
+}
+
+test "a proposal for someone who has just gained living family doesn't become the keeper's own"
+    with test_tabs {
+  play(() => {
+    Household { olga, kit, ben, sam, rose_id } = household()
+    tab = kit.client.open_tab("/ties")
+    tab.type("Whose tie is it?", "Rose")
+    tab.type("This person", "Sam")
+    tab.type("is Rose's", "child")
+    confirm_by(olga, ask(ben, ben.id, :parent, rose_id))
+    expect becomes_true(15s, () => tab.is_visible("Rose is Ben's parent"))
+    tab.click("Propose")
+    expect requests_of(sam).is_empty()
+    expect tab.is_visible("You can't propose a tie on that person's behalf.")
+    tab.type("Whose tie is it?", "Mine")
+    expect not tab.is_visible("Whose tie is it?")
   })
 }
 

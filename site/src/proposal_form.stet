@@ -7,18 +7,22 @@ import ./tie_words { relation_name }
 
 pub view ProposalForm(my_id: Str, everyone: [Named], remembered: [Named]) {
   var chosen_id = ""
-  live subject = remembered.first_where(person => person.id == @chosen_id)
+
+  // They stay chosen if the user stops answering for them, or the tie would become the user's own.
+  live subject = everyone.first_where(person => person.id == @chosen_id)
+  live offered = Set.of(remembered.map(person => person.id))
+  live choices = everyone.filter(person => @offered.has(person.id) or person.id == @chosen_id)
   live from_id = @subject?.id else my_id
   live whose = if @subject is some(subject) { "{full_label(subject)}'s" } else { "your" }
 
   <div class="card stack">
     <h2>"Propose a tie"</h2>
-    if not remembered.is_empty() {
+    if not @choices.is_empty() {
       <label>
         "Whose tie is it?"
         <select value={edit @chosen_id}>
           <option value="">"Mine"</option>
-          for person in remembered { <option value={person.id}>{full_label(person)}</option> }
+          for person in @choices { <option value={person.id}>{full_label(person)}</option> }
         </select>
       </label>
     }
