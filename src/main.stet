@@ -11,10 +11,12 @@ import server/config
 import server/earlier_pages
 import server/http
 import server/private_rows
+import server/rules
 import server/saved_state
 import ./access
 import ./directory
 import ./membership
+import ./notices
 import ./privacy  // so that a release proves it
 import ./routes
 import ./sharing
@@ -40,6 +42,7 @@ fn main() {
     // After a deploy, a returning visitor then downloads only what has changed in the scripts.
     earlier_pages.remember(edit page, database.upload_folder().path)
     membership.add_first_organizer()
+    database.change(rules.no_caller(), (db, tx) => notices.announce_to_living_family(edit db, edit tx))
 
     // Up to four cores serve requests. They share what's provided above, and each has its own
     // copy of anything that's created inside this call (stet doc SERVICE.cores).

@@ -73,8 +73,8 @@ pub fn announce_passed(edit db: State, edit tx: Tx, before: Turns) {
   }
 }
 
-pub fn announce(edit db: State, edit tx: Tx, request: Request) {
-  for _, ids in turns_for(db, tx, [request]).by_request {
+pub fn announce(edit db: State, edit tx: Tx, requests: [Request]) {
+  for _, ids in turns_for(db, tx, requests).by_request {
     for id in ids { notify(edit db, edit tx, id) }
   }
 }
@@ -82,6 +82,16 @@ pub fn announce(edit db: State, edit tx: Tx, request: Request) {
 // Mails a new account, if it can confirm a request.
 pub fn announce_to(edit db: State, edit tx: Tx, id: Str) {
   if turns(db, tx).by_request.any((_, ids) => ids.has(id)) { notify(edit db, edit tx, id) }
+}
+
+// Requests that an earlier release saved pass to living family as this one first starts.
+pub fn announce_to_living_family(edit db: State, edit tx: Tx) {
+  if db.has_told_living_family { return }
+  db.has_told_living_family = true
+  requests = db.requests.all().values()
+  families = LivingFamilies.around(db, requests)
+  passed = requests.filter(it => families.of(it.asked_id()).any(id => id != it.proposer_id))
+  announce(edit db, edit tx, passed)
 }
 
 fn notify(edit db: State, edit tx: Tx, id: Str) {

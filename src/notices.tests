@@ -1,7 +1,7 @@
 import server/scenarios { Checkpoint, checkpoint, kill, last_as_reply, start, wait }
 import ./answering { Household, ask, confirm_by, household, set_disabled }
 import ./corrections
-import ./main { play }
+import ./main { play, play_with_upgrades }
 import ./membership { relative }
 import ./people { remembered }
 import ./ties { proposed }
@@ -94,5 +94,24 @@ test "someone who was disabled is mailed as they're enabled, but still only once
       expect mail_counts(since, ["ben"]) == [1]
       set_disabled(ben, true)
     }
+  })
+}
+
+test "living family are told of requests from an earlier release, but only at the first start" {
+  play_with_upgrades(() => {
+    Household { kit, ben, sam, rose_id, .. } = household()
+    confirm_by(kit, ask(ben, ben.id, :parent, rose_id))
+    _ = ask(sam, sam.id, :parent, rose_id)
+    _ = ask(ben, ben.id, :partner, sam.id)
+    _ = ask(ben, ben.id, :parent, remembered(kit, "Arthur"))
+    expect mailed_after(() => {
+      kill()
+      start(["UPGRADE=1"])
+    }) == ["ben"]
+
+    expect mailed_after(() => {
+      kill()
+      start(["UPGRADE=0"])
+    }) == []
   })
 }

@@ -32,6 +32,9 @@ pub type State {
   // When each account was last mailed about a request.
   pub last_notices: store.Table<Text, Moment> = store.Table(),
 
+  // False in data from a release in which living family didn't answer requests.
+  pub has_told_living_family: Bool = false,
+
   // These two lead from a withdrawn invitation to whoever has its sign-in address now. They aren't
   // public, so that no query can show an address.
   withdrawn_addresses: store.Table<Text, Text> = store.Table(),  // by the id that was invited
@@ -146,6 +149,7 @@ pub State is saved_state.Stored {
       removals,
       sharing,
       last_notices: _,
+      has_told_living_family: _,
       withdrawn_addresses,
       address_holders,
     } = after

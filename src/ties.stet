@@ -229,7 +229,7 @@ export mutation propose(
   rests_on_family = not access.speaks_for(db, viewer, agreed_for)
   request = Request { tie, from_id: agreed_for, proposer_id: viewer.id, rests_on_family }
   db.requests.insert(tie.key(), request)
-  notices.announce(edit db, edit tx, request)
+  notices.announce(edit db, edit tx, [request])
 }
 
 spec fn can_still_agree(db: State, request: Request) -> Bool {
