@@ -11,18 +11,21 @@ Open http://127.0.0.1:8081 and sign in with those, as the first organizer. Put y
 
 Organizers can demote or disable each other. Make a second one early, since nobody can confirm their own proposal, even for a late parent.
 
+Once someone in memory has living family, only that family can propose or confirm a tie for them. That has limits. Their living family can still bring in a friend, and an organizer can still remove ties, on the record, even those that make them family. Until there is any, the keeper and the organizers decide who comes first.
+
 A block follows a sign-in address, even if an invitation is withdrawn and the address comes back under another name. Someone who returns at a different address is a new person, whom nobody has blocked. So is someone whose invitation was withdrawn by a release that didn't yet keep addresses.
 
 ## What's proved
-`stet prove --thorough` proves these of the server. It takes the store and the sign-in library on trust, including who the caller is, and says nothing of a call that panics. These rules are about accounts, and can't tell that two accounts are one person's. An organizer can always make a second one, and tie it to someone who is in memory, so the family has to trust its organizers.
-- **Agreement.** No mutation makes a tie unless one account proposed exactly that tie for one of its people, and a different account confirmed it for the other. That uses the request up. Nobody answers for someone else who has an account. A relative who is asked can confirm any tie that's possible, and gets the one that was on their screen.
+`stet prove --thorough` proves these of the server. It takes the store and the sign-in library on trust, including who the caller is, and says nothing of a call that panics. These rules are about accounts, and can't tell that two accounts are one person's. An organizer can always make a second one, and tie it to someone in memory who has no living family, so the family has to trust its organizers.
+- **Agreement.** No mutation makes a tie unless one account proposed exactly that tie for one of its people, and a different account confirmed it for the other. That uses the request up. Nobody answers for someone else who has an account. A relative who is asked, or is the living family of the one who is, can confirm any tie that's possible while its proposer can still agree for their side, and gets the one that was on their screen.
+- **Living family.** No mutation ties anyone to someone in memory who has living family, unless one of that family, as it is at the confirmation, proposed the tie or confirms it. Only they can propose for that person. A keeper or an organizer confirms only if there's no living family but the proposer. The walk that finds living family finds exactly those whom NOTES.md describes. Whether a proposer with no such standing is still an organizer is saved in the request, and keeping that up to date is only tested.
 - **Ancestors.** A new family has nobody who is their own ancestor, and no mutation can make anyone so.
 - **Circles.** The directory lists every other living relative, and it and a relative's page put each card beside its owner's name. A card has a detail exactly when one of its owner's circles includes the reader and shares it, the reader isn't blocked, and the owner isn't disabled. Only confirmed ties are counted. Adding, changing or removing a circle saves that choice, and leaves what the other circles share as it was.
 - **Who sees what.** A circle's preview, the "who sees what" table and the diagram's marks follow those same circles and blocks. The count beside each circle is only tested.
-- **Blocks.** Any relative can block or unblock any other, and whoever is blocked then gets an empty card. Nothing changes a block but its owner's blocking or unblocking that person. If that person's invitation is withdrawn, an address is kept for them for good, and a new account that's added under it gets an empty card too. That the address kept is the one they were invited at is only tested.
+- **Blocks.** Any relative can block or unblock any other, and whoever is blocked then gets an empty card. Nothing takes a block away but its owner's unblocking that person, or that person's invitation being withdrawn. An address is then kept for them for good, and a new account that's recorded under it gets an empty card too. That it's the address they were invited at, and that the block then stays with the new account, is only tested.
 - **Privacy.** Whatever someone does to their details, circles and blocks, if your card of them stays the same then so does every query's reply to you, and every refusal. That covers the 13 queries that are listed in src/privacy.stet. It leaves out the organizers' list of accounts, the replies to mutations, and timing.
 - **Adoption.** Changing any ties between birth and adoption changes nobody's card of anyone.
-- **Separation.** A partner can record one alone, and it changes only that tie. Nobody else can, unless both partners are in memory. Everyone but those two, such as a child of either, then gets exactly the cards that they got before. The two keep every detail that they had by descent.
+- **Separation.** A partner can record one alone, and it changes only that tie. No other account can, by any mutation, unless both partners are in memory. Everyone but those two, such as a child of either, then gets exactly the cards that they got before. The two keep every detail that they had by descent.
 - **Who changes what.** Only you can change your name, details, circles and blocks. Only an organizer lets someone in, disables them or removes a tie, and a parent's tie is never turned into another. Each removal adds a record of that tie and the reason, in that organizer's name, and no record is ever changed.
 
 ## What's checked as it runs
@@ -30,8 +33,8 @@ Each change is refused unless every tie joins two different people who are in th
 
 ## What's only tested
 `stet test --thorough --scripts` covers the rest:
-- That the proofs' definitions mean what a family would expect, against answers worked out by hand and against a separate plain model. The model has six accounts and two people in memory. After each generated step it compares the kind of refusal, and after each accepted one every account's cards, ties and requests.
-- That the other sensible requests are accepted, that each refusal says why, and that a disabled or demoted account's requests are withdrawn.
+- That the proofs' definitions mean what a family would expect, against answers worked out by hand and against a separate plain model. The model has six accounts and three people in memory. After each generated step it compares the kind of refusal, and after each accepted one every account's cards, ties, requests and mail.
+- That the other sensible requests are accepted, that each refusal says why, who sees a request and whom it says it's waiting for, that living family gain nothing else, and that a disabled or demoted account's requests are withdrawn.
 - That blocks follow an address through generated histories of invitations and withdrawals, and each way of getting an account.
 - That no reply gives away a block that was carried over, an adoption, a former partnership, why a tie was removed, someone else's request, a sign-in address or who is waiting. Also that someone who is waiting learns nothing of the family, and that no mutation's reply gives away a hidden detail, a circle or a block. Each is tried on one small family, and timing and mail aren't compared. Whoever has an address's password, or a code that was mailed to it, can tell that it has an account.
 - Races, screens that are out of date, lost replies, crashes, the mail, a family of 600, and that no call is slow with a line of 1,024 ancestors.
@@ -39,13 +42,14 @@ Each change is refused unless every tie joins two different people who are in th
 
 ## Reading the code
 - src/kinship_terms.stet and src/audience.stet say who is in a circle. src/audience_laws.stet has the laws of adoption and separation, src/loop_laws.stet shows why no change makes a loop, and src/privacy.stet that no query leaks.
+- src/living_family.stet says who is the living family of someone in memory, and src/notices.stet who is mailed about a request.
 - src/state.stet has what's saved and the rules for changing it, with src/rules.stet. src/access.stet says who may see what.
 - src/routes.stet lists the files that export queries and mutations. The page starts in site/src/app.stet, and share/ has what both use.
 
 Of Stet's parts for pages, the diagram leaves extra/tree_view, since a child has more than one parent. The directory leaves extra/data_table, since it's a set of address cards and not a table.
 
 ## Putting it online
-For a hosting service, run `stet release --verify --target x86_64-linux-gnu` and then `stet deploy docker`, which adds a Dockerfile and out/backup. Ship everything in out/, and give it these settings. `stet doc DEPLOY BACKUPS` has the rest.
+For a hosting service, run `stet release --verify --target x86_64-linux-gnu` and then `stet deploy docker`, which adds a Dockerfile and out/backup. Ship everything in out/, and give it these settings. `stet doc DEPLOY BACKUPS` has the rest. Back up before an upgrade, since an earlier release may refuse what a later one has saved.
 - HOST=0.0.0.0 serves other machines, and PORT is 8080 by default. HOSTS lists the names that people call it by, separated by commas, such as notes.example.com or a router's nas.lan or nas.fritz.box. The server refuses any other, apart from an address or a local name such as localhost.
 - STET_BEHIND_PROXY=https says that a proxy in front of it handles TLS. With no proxy, as on a local network, set it to `none`. Passwords and cookies then travel unencrypted.
 - DATA is the folder that it saves in, which has to be on a disk that lasts. After the first start, set DATA_THERE=1, so that it won't start empty if that disk is missing. Back it up with `out/backup --from FOLDER --to NEW_FOLDER`, and never with cp.
