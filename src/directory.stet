@@ -46,6 +46,12 @@ spec fn is_right_for(db: State, reader_id: Str, entry: Entry) -> Bool {
     and entry.card == shared_card(db, entry.id, reader_id)
 }
 
+spec fn has_cards_on(db: State, reader_id: Str, blanks: [Entry], entries: [Entry]) -> Bool {
+  entries.size == blanks.size and every i in 0..blanks.size {
+    identical(entries[i], Entry { ..blanks[i], card: shared_card(db, blanks[i].id, reader_id) })
+  }
+}
+
 // Its card is left blank. This isn't given the State, so it can't tell what anyone shares.
 fn entry_for(viewer: Viewer, family: Family, person: Named, is_connected: Bool) -> Entry {
   Entry {
@@ -73,6 +79,16 @@ export query list(user: User, db: State) -> List<Entry> {
     every id: Text {
       (any entry in result { entry.id == id }) == (is_relative(db, id) and id != user.id)
     }
+  }
+
+  // Only the cards depend on what anyone shares. privacy.stet rests on this.
+  claim if succeeds and access.viewer_for(db, user) returns asker {
+    has_cards_on(
+      db,
+      user.id,
+      entries_for(asker, db.family(), access.living_others(db, asker)),
+      result,
+    )
   }
 
   (viewer, family) = (access.viewer_for(db, user), db.family())

@@ -42,7 +42,10 @@ fn main() {
     // After a deploy, a returning visitor then downloads only what has changed in the scripts.
     earlier_pages.remember(edit page, database.upload_folder().path)
     membership.add_first_organizer()
-    database.change(rules.no_caller(), (db, tx) => notices.announce_to_living_family(edit db, edit tx))
+    database.change(
+      rules.no_caller(),
+      (db, tx) => notices.announce_to_living_family(edit db, edit tx),
+    )
 
     // Up to four cores serve requests. They share what's provided above, and each has its own
     // copy of anything that's created inside this call (stet doc SERVICE.cores).

@@ -26,7 +26,10 @@ pub fn play_with_upgrades(scene: fn()) {
 }
 
 fn main_after_upgrade() -> u8 {
-  if Env.get("UPGRADE") == "1" { make_data_old() catch _ { panic("the store didn't open") } }
+  if Env.get("UPGRADE") == "1" {
+    make_data_old() catch _ { panic("the store didn't open") }
+  }
+
   main()
 }
 

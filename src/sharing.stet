@@ -215,5 +215,10 @@ export mutation set_blocked(user: User, edit db: State, id: Text, is_blocked: Bo
   var sharing = access.own_sharing(db, viewer)
   sharing.audience.blocked.retain(other => other != id)
   if is_blocked { sharing.audience.blocked.push(id) }
+
+  // These have all been passed on already, so they're read back as they're saved.
+  spec blocked = sharing.audience.blocked
+  prove every other in blocked { db.successor_of(other) == other }
   db.sharing.put(viewer.id, Private(viewer.id, sharing))
+  prove blocks(db, user.id) == blocked
 }
