@@ -18,7 +18,7 @@ A block follows a sign-in address, even if an invitation is withdrawn and the ad
 ## What's proved
 `stet prove --thorough` proves these of the server. It takes the store and the sign-in library on trust, including who the caller is, and says nothing of a call that panics. These rules are about accounts, and can't tell that two accounts are one person's. An organizer can always make a second one, and tie it to someone in memory who has no living family, so the family has to trust its organizers.
 - **Agreement.** No mutation makes a tie unless one account proposed exactly that tie for one of its people, and a different account confirmed it for the other. That uses the request up. Nobody answers for someone else who has an account. A relative who is asked, or is the living family of the one who is, can confirm any tie that's possible while its proposer can still agree for their side, and gets the one that was on their screen.
-- **Living family.** No mutation ties anyone to someone in memory who has living family, unless one of that family, as it is at the confirmation, proposed the tie or confirms it. Only they can propose for that person. A keeper or an organizer confirms only if there's no living family but the proposer. The walk that finds living family finds exactly those whom NOTES.md describes. Whether a proposer with no such standing is still an organizer is saved in the request, and keeping that up to date is only tested.
+- **Living family.** No mutation ties anyone to someone in memory who has living family, unless one of that family, as it is at the confirmation, proposed the tie or confirms it. Only they can propose for that person. A keeper or an organizer confirms only if there's no living family but the proposer. The walk that finds living family finds exactly those whom NOTES.md describes. A request records whether its proposer is a keeper or an organizer, and keeping that up to date as roles change is only tested.
 - **Ancestors.** A new family has nobody who is their own ancestor, and no mutation can make anyone so.
 - **Circles.** The directory lists every other living relative, and it and a relative's page put each card beside its owner's name. A card has a detail exactly when one of its owner's circles includes the reader and shares it, the reader isn't blocked, and the owner isn't disabled. Only confirmed ties are counted. Adding, changing or removing a circle saves that choice, and leaves what the other circles share as it was.
 - **Who sees what.** A circle's preview, the "who sees what" table and the diagram's marks follow those same circles and blocks. The count beside each circle is only tested.
