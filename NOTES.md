@@ -1,30 +1,33 @@
 # Notes
 
 ## Open questions about the spec
-- **May a refusal hint at a former partnership?** Former partners can't become parent and child, and living family aren't shown who were once partners. So their proposal of such a tie is taken like any other, and it's refused only at the confirmation, with no reason. Someone who confirms for a person in memory could guess from that. The alternative is to let the new tie replace the former partnership.
+- **Should a helper's blocks be copied to someone who gets an account?** Mia keeps only her own. She starts with no circles, so nothing is shown at once, but a circle that she then adds can reach someone whom Ann had kept from her address. Copying them would show her whom Ann has blocked.
 
 ## Rules that must always hold
 1. A tie counts only after both people agree. Nobody agrees for both sides, or for someone else who has an account.
 2. Nobody becomes their own ancestor.
 3. Adoptive ties count the same as birth ties.
 4. A relative sees one of your contact details only if one of your circles includes them and shares that detail. That goes for organizers too.
-5. A block beats every circle.
+5. A block beats every circle. Nobody whom an offline relative or their helper blocks gets that relative's details.
 6. A separation never removes a child's access through either parent. It changes only what the two partners can see.
-7. Only you can change your contact details, circles and blocks, and only you can see your circles and blocks.
+7. Only you can change your contact details, circles and blocks, and only you can see your circles and blocks. For an offline relative, only their helper can.
 8. Only an organizer removes a tie, and each removal is recorded for good, with its reason.
 9. Only an organizer lets someone in. Until then they see nothing of the family, and the family sees nothing of them.
 10. Nobody can rename someone else who has an account or an invitation, not even an organizer.
 11. Only you can end your block of someone who keeps their sign-in address.
-12. Nobody ends your partnership but you, your living partner, or an organizer on the record.
-13. Nobody is tied to someone in memory who has living family unless one of that family agrees.
+12. Nobody ends your partnership but you, your living partner, or an organizer on the record. Only their helper acts for an offline partner.
+13. Nobody is tied to an offline relative, or to someone in memory who has living family, unless one of their living family agrees.
+14. Being a helper never shows you a detail of anyone but those you look after.
+15. Nobody takes an offline relative's place unless the helper and a different organizer both agree. Nobody who is already in the family, or invited, takes one.
 
 ## Who may see and do what
 - **A visitor** can sign in, or join with a code that's mailed to them.
 - **Someone who has joined** waits to be let in.
-- **A relative** sees everyone's name and caption, and who is whose parent or partner. They keep their own details, circles and blocks. They propose ties for themselves, and answer the ones that are proposed to them. They can add someone *in memory*, and are then that person's *keeper*.
+- **A relative** sees everyone's name and caption, and who is whose parent or partner. They keep their own details, circles and blocks. They propose ties for themselves, and answer the ones that are proposed to them. They can add someone *in memory*, and are then that person's *keeper*, or an *offline relative*, who is living and has no account, and are then their *helper*.
 - **An organizer** is a relative who also lets people in, invites them, disables accounts, makes other organizers and removes ties. They see the address that each person signs in with.
 - **Someone's keeper and the organizers** *speak for* a person in memory. They can rename or remove them, see their ties' kinds and removals, and see, decline and withdraw their requests. They propose and confirm that person's ties while there's no living family.
-- **The living family** of someone in memory are the accounts that confirmed ties reach from them, directly or through others in memory. A former partnership doesn't count, and a disabled account does. Only they propose and confirm that person's ties, and they too see, decline and withdraw their requests. They gain nothing else. If the proposer is the only one, the keeper or an organizer confirms.
+- **An offline relative's helper and the organizers** speak for them in the same way, but only the helper renames them, keeps their details, circles and blocks, names the address that they'll sign in with, and records their separation or their death.
+- **The living family** of someone who is in memory or offline are the accounts that confirmed ties reach from them, directly or through others who are in memory or offline. They include the helper of each offline relative so reached, and an offline relative's own. A former partnership doesn't count, and a disabled account does. Only they propose and confirm that person's ties, and they too see, decline and withdraw their requests. They gain nothing else. If the proposer is the only one, the keeper or an organizer confirms.
 
 ## Other rules that a user would notice
 - Nothing is shared until you add a circle. The address that you sign in with isn't one of your details.
@@ -34,17 +37,25 @@
 - "Someone and their descendants" includes that person. "With partners" adds the current partner of everyone in the circle, and none of that partner's family.
 - Each person needs an address of their own. One that's been invited can't be invited under another name until that invitation is withdrawn.
 - Two people may have the same name and caption, and then only organizers can tell them apart, by their addresses. The screens for ties and for sharing give each person's caption with their name.
-- There's no limit on the people in memory, requests or circles that a relative adds.
+- There's no limit on the people in memory, offline relatives, requests or circles that a relative adds.
 - Two people have at most one tie and one open request between them.
 - Both sides of a request are judged as it's confirmed. If its proposer can no longer agree for their side, it waits and says why, and they can still see and withdraw it. If the only one who could answer is disabled, it waits for them, and doesn't say that they're disabled.
 - A request that's declined just goes, and can be made again. Whoever can answer a request is mailed, as it's made or when it passes to them later, as by a change of ties, a promotion or being enabled again. That's unless they were mailed about one in the last 24 hours. It isn't mailed later in that case, and shows only on the site.
 - A tie never changes its kind, except between partners and former partners. To correct one, an organizer removes it and its people agree it again.
+- Former partners can't become parent and child. If the proposer may not know of the partnership, the proposal is taken, and it's refused only at the confirmation, with no reason.
 - Either partner can record a separation alone. If one is in memory, only the living one can, and if both are, the keeper of either or an organizer can. Getting back together takes both.
 - Someone who is blocked isn't told, and sees just what anyone outside your circles does. A block is one-way, and doesn't hide your name or your ties.
 - When an invitation is withdrawn, whoever next has its address starts out blocked by the same people, whatever their name, and however the address is capitalized. Those people see the block once the newcomer is in the family, and can lift it then. Nobody else can tell.
 - Whether a tie is by birth or adoption, that two people were once partners, and why a tie was removed, are shown only to its two people, whoever speaks for them, and organizers.
 - Once someone has joined or accepted, their account can only be disabled, and never removed or put in memory. Their name stays in every directory.
-- A disabled account's ties still count, but its details are shown to nobody, since its owner can no longer take them back. Its requests are withdrawn, and so are those that a demoted organizer made for others, even as a keeper or as living family.
-- Someone in memory can be removed once they have no ties. A circle of their descendants is then empty.
+- A disabled account's ties still count, but its details are shown to nobody, since its owner can no longer take them back. Its requests are withdrawn, and so are those that a demoted organizer made for others, even as a keeper, a helper or living family.
+- Someone who is in memory or offline can be removed once they have no ties. A circle of their descendants is then empty, and an offline relative's details, circles, blocks and named address are erased.
+- An offline relative is a living person in the directory, the download and the diagram. Their card, their page and their ties' requests say who looks after them.
+- An offline relative's circles are measured from their own place in the family, and even the helper's directory has just what those give. Their "who sees what" says when it's the helper's own block that keeps someone out. While the helper is disabled, their details are shown to nobody.
+- An offline relative reads nothing, so previews, counts and "who sees what" leave them out. Anyone can block or unblock them in advance, from their page, and a helper can do that for those they look after.
+- The helper can name, change or clear the address that an offline relative will sign in with. Capitals make no difference, nothing is mailed, and the helper learns nothing of who has it. One address can be named for several people, and organizers are then offered each.
+- When someone who joined at that address is waiting, an organizer other than the helper can let them in as that relative, unless the address is no longer named or either account is disabled. Once they've been let in under their own name, it's too late.
+- Whoever takes a place has its name, caption, ties, removal records, details and own blocks, and is in the circles that name it. Blocks of that relative hold, and so do those that follow the address. The relative's circles go, open requests for their ties are withdrawn, and the helper loses all that being their helper gave.
+- A death is recorded after a warning, and can't be undone. The offline relative is then in memory, with the helper as keeper. Their ties and requests stay, and their details, circles, blocks and named address are erased.
 - A phone number is a link only if it's one plain number, with no extension or note.
 - The download has everyone whose details you can see, whatever is in the search box. A phone number there starts with a ', so that a spreadsheet keeps its leading 0 or +.
