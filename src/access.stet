@@ -3,11 +3,12 @@ import calls
 import text_search
 import server/backend { User }
 import server/private_rows
+import ../share/naming
 import ./audience { Audience, may_see }
 import ./card { Card, Detail }
 import ./kinship { Family }
 import ./living_family { LivingFamilies }
-import ./person { Named, Person }
+import ./person { Helper, Named, Person }
 import ./roles { Role }
 import ./state { Sharing, State }
 import ./tie { Removal, Request, Tie }
@@ -18,6 +19,9 @@ pub check Viewer { pub readonly id: Text, pub readonly is_organizer: Bool }
 
 // Whether this is someone who has an account, and has been let in.
 pub spec fn is_relative(db: State, id: Str) -> Bool { db.people.row(id)?.standing == :relative }
+
+// Whether this is such a relative, or an offline one.
+pub spec fn is_living(db: State, id: Str) -> Bool { is_relative(db, id) or db.is_offline(id) }
 
 pub fn viewer_for(db: State, user: User) -> Viewer {
   claim succeeds == is_relative(db, user.id)
@@ -42,6 +46,13 @@ pub spec fn is_rightly_named(db: State, named: Named) -> Bool {
     and named.name == saved.profile.name
     and named.caption == saved.profile.caption
     and named.is_remembered == (saved.standing is :remembered(_))
+    and named.helper == helper_in(db, saved)
+}
+
+fn helper_in(db: State, saved: Person) -> Helper? {
+  :offline(id) = saved.standing else return none
+  profile = db.people.get(id)?.profile else panic("an account that has been used is never removed")
+  Helper { id, label: naming.with_caption(profile.name, profile.caption) }
 }
 
 pub fn person(db: State, _viewer: Viewer, id: Str) -> Named {
@@ -54,6 +65,7 @@ pub fn person(db: State, _viewer: Viewer, id: Str) -> Named {
       name: found.profile.name,
       caption: found.profile.caption,
       is_remembered: found.standing is :remembered(_),
+      helper: helper_in(db, found),
     }
   }
 
@@ -76,10 +88,20 @@ pub fn everyone(db: State, viewer: Viewer) -> List<Named> {
 pub fn living_others(db: State, viewer: Viewer) -> List<Named> {
   claim succeeds and every named in result { is_rightly_named(db, named) }
   claim succeeds and every id: Text {
-    (any named in result { named.id == id }) == (is_relative(db, id) and id != viewer.id)
+    (any named in result { named.id == id }) == (is_living(db, id) and id != viewer.id)
   }
 
   everyone(db, viewer).filter(named => named.id != viewer.id and not named.is_remembered)
+}
+
+// Those who could read this person's details. An offline relative reads nothing.
+pub fn readers_of(db: State, viewer: Viewer, owner_id: Str) -> List<Named> {
+  claim succeeds and every named in result { is_rightly_named(db, named) }
+  claim succeeds and every id: Text {
+    (any named in result { named.id == id }) == (is_relative(db, id) and id != owner_id)
+  }
+
+  everyone(db, viewer).filter(named => named.id != owner_id and named.has_account())
 }
 
 // Only organizers know who is waiting.
@@ -88,7 +110,7 @@ pub fn newcomer_count(db: State, viewer: Viewer) -> Int {
   db.people.all().values().count(it => it.standing is :waiting and not it.is_disabled)
 }
 
-// Whether the viewer may edit this person's name, and see their ties' kinds and removals. They also
+// Whether the viewer may see this person's ties' kinds and removals. They also
 // agree to that person's ties, unless there's living family to do so.
 pub fn speaks_for(db: State, viewer: Viewer, id: Str) -> Bool {
   // Nobody, not even an organizer, speaks for someone else who has an account.
@@ -96,7 +118,8 @@ pub fn speaks_for(db: State, viewer: Viewer, id: Str) -> Bool {
 
   match db.people.get(id)?.standing {
     some(:relative) => id == viewer.id
-    some(:remembered(keeper_id)) => keeper_id == viewer.id or viewer.is_organizer
+    some(:remembered(keeper_id) | :offline(keeper_id)) =>
+      keeper_id == viewer.id or viewer.is_organizer
     some(:waiting) | none => false
   }
 }
@@ -104,6 +127,17 @@ pub fn speaks_for(db: State, viewer: Viewer, id: Str) -> Bool {
 pub fn person_to_edit(db: State, viewer: Viewer, id: Str) -> Person {
   if db.people.get(id) is some(found) and speaks_for(db, viewer, id) { return found }
   fail calls.forbidden("You don't speak for that person.")
+}
+
+pub fn looks_after(db: State, viewer: Viewer, id: Str) -> Bool { db.helper_of(id) == viewer.id }
+
+pub fn check_looks_after(db: State, viewer: Viewer, id: Str) {
+  if not looks_after(db, viewer, id) { fail calls.forbidden("You don't look after that person.") }
+}
+
+pub fn person_to_rename(db: State, viewer: Viewer, id: Str) -> Person {
+  if db.is_offline(id) { check_looks_after(db, viewer, id) }
+  person_to_edit(db, viewer, id)
 }
 
 // ## Ties and requests
@@ -264,7 +298,9 @@ pub spec fn tells_truly(
 ) -> Bool {
   audience = saved_sharing(db, owner_id).audience
   is_blocked == audience.blocked.has(reader_id) and every detail: Detail {
-    details.has(detail) == may_see(db.tie_list(), owner_id, audience, reader_id, detail)
+    details.has(detail)
+      == (not db.is_offline(reader_id)
+        and may_see(db.tie_list(), owner_id, audience, reader_id, detail))
   }
 }
 

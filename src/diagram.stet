@@ -65,7 +65,7 @@ export query around(user: User, db: State, center_id: Text?, span: Span) -> Diag
     members: shown.map(person => Member {
       person,
       relation: directory.relation_to(family, viewer, person.id, around_viewer.has(person.id)),
-      sees: if person.is_remembered {
+      sees: if not person.has_account() {
         []
       } else {
         audience.details_for(family, viewer.id, person.id)

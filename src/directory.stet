@@ -1,6 +1,6 @@
 // Each relative's personal directory.
 import server/backend { User }
-import ./access { Viewer, is_relative, is_rightly_named, shared_card, tells_truly }
+import ./access { Viewer, is_living, is_relative, is_rightly_named, shared_card, tells_truly }
 import ./audience { Group, Reach }
 import ./card { Card, Detail }
 import ./kinship { Family }
@@ -77,7 +77,7 @@ export query list(user: User, db: State) -> List<Entry> {
 
   claim if succeeds {
     every id: Text {
-      (any entry in result { entry.id == id }) == (is_relative(db, id) and id != user.id)
+      (any entry in result { entry.id == id }) == (is_living(db, id) and id != user.id)
     }
   }
 
@@ -117,7 +117,7 @@ export query one(user: User, db: State, id: Text) -> Relative {
       step: hop.step,
       person: access.person(db, viewer, hop.id),
     }),
-    they_see: audience.details_for(family, viewer.id, id),
+    they_see: if db.is_offline(id) { [] } else { audience.details_for(family, viewer.id, id) },
     is_blocked: audience.blocked.has(id),
   }
 }

@@ -74,7 +74,7 @@ table status_of(
 }
 
 fn account_holder(db: State, id: Str) -> Person {
-  if db.people.get(id) is some(person) and person.standing is not :remembered(_) { return person }
+  if db.people.get(id) is some(person) and person.standing is :waiting | :relative { return person }
   fail calls.not_found("There's no such account.")
 }
 
@@ -111,7 +111,7 @@ Invitation is backend.Change {
 // it next is blocked by the same people.
 export mutation withdraw(staff: Staff, edit db: State, edit tx: Tx, id: Text) {
   _ = account_holder(db, id)
-  member = tx.members.get(id) else panic("everyone who isn't in memory has an account")
+  member = tx.members.get(id) else panic("everyone who isn't in memory or offline has an account")
   members.withdraw_invitation(edit tx, id, members.as_staff(staff), database)
   db.remove_account(id, member.name)
   ties.drop_requests(edit db, request => request.tie.involves(id))

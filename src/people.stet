@@ -1,4 +1,4 @@
-// The names that the whole family sees, and the people who are added in memory.
+// The names that the whole family sees, and the people who are added without an account.
 import calls { Edit, Seen }
 import server/backend { Tx, User }
 import ./access
@@ -10,14 +10,14 @@ export query everyone(user: User, db: State) -> List<Named> {
   access.everyone(db, access.viewer_for(db, user))
 }
 
-// The user, and those in memory for whom they answer.
+// The user, and those in memory or offline for whom they speak.
 export query spoken_for(user: User, db: State) -> List<Named> {
   viewer = access.viewer_for(db, user)
   access.everyone(db, viewer).filter(named => access.speaks_for(db, viewer, named.id))
 }
 
 export mutation update(user: User, edit db: State, id: Text, change: Edit<Profile>) -> Profile {
-  var saved = access.person_to_edit(db, access.viewer_for(db, user), id)
+  var saved = access.person_to_rename(db, access.viewer_for(db, user), id)
   saved.profile = change.over(saved.profile)
   db.people.put(id, saved)
   saved.profile
@@ -29,12 +29,18 @@ export mutation remember(user: User, edit db: State, edit tx: Tx, profile: Profi
   id
 }
 
-// Removes someone who was added in memory by mistake.
+export mutation add_offline(user: User, edit db: State, edit tx: Tx, profile: Profile) -> Text {
+  (viewer, id) = (access.viewer_for(db, user), tx.new_id())
+  db.people.insert(id, Person { profile, standing: :offline(viewer.id) })
+  id
+}
+
+// Removes someone in memory, or an offline relative, who was added by mistake.
 export mutation remove(user: User, edit db: State, seen: Seen<Named>) {
   (viewer, id) = (access.viewer_for(db, user), seen.value.id)
   saved = access.person_to_edit(db, viewer, id)
-  if saved.standing is not :remembered(_) {
-    fail calls.invalid("Only someone who is in memory can be removed.")
+  if saved.standing is :relative {
+    fail calls.invalid("Only someone who has no account can be removed.")
   }
 
   seen.check_unchanged(access.person(db, viewer, id))

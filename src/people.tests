@@ -1,12 +1,24 @@
 import server/scenarios
+import ./diagram
+import ./directory
 import ./main { play }
 import ./membership { Actor, organizer, relative }
+import ./person { Helper }
+import ./sharing { circle, share }
 import ./ties { ShownRequest, ties_of }
 
 with scenarios
 
 pub fn remembered(keeper: Actor, name: Str, caption: Str = "") -> Text {
   keeper.client.send(Server.people.remember(Profile { name, caption }))
+}
+
+pub fn looked_after(helper: Actor, name: Str, caption: Str = "") -> Text {
+  helper.client.send(Server.people.add_offline(Profile { name, caption }))
+}
+
+pub fn seen_by(reader: Actor, id: Str) -> Seen<Named> {
+  Seen.of(reader.client.send(Server.directory.one(id)).entry.person)
 }
 
 fn only_request(actor: Actor) -> ShownRequest {
@@ -98,6 +110,64 @@ test "someone in memory can be removed with their requests, but not once they ha
     } else {
       ann.client.send(removing)
       expect bo.client.send(Server.ties.mine()).requests.is_empty()
+    }
+  })
+}
+
+// ## Offline relatives
+
+test "an offline relative is a living person in every directory, and has no account" {
+  play(() => {
+    (ann, olga) = (relative("Ann"), organizer())
+    nell_id = looked_after(ann, "Nell", "b. 1938")
+    helper = Helper { id: ann.id, label: "Ann" }
+    nell = Named { id: nell_id, name: "Nell", caption: "b. 1938", is_remembered: false, helper }
+    for reader in [copy ann, copy olga] {
+      expect reader.client.send(Server.directory.list()).count(it => it.person == nell) == 1
+    }
+
+    office = olga.client
+    expect office.send(Server.membership.list()).size == 2
+    expect office.send(Server.membership.let_in(nell_id)) fails e and e.kind is :not_found
+    expect office.send(Server.membership.withdraw(nell_id)) fails e and e.kind is :not_found
+    expect office.send(Server.membership.set_disabled(nell_id, true)) fails e
+      and e.kind is :not_found
+  })
+}
+
+test "only the helper renames an offline relative, though an organizer can remove them too" {
+  play(() => {
+    (ann, ben, olga) = (relative("Ann"), relative("Ben"), organizer())
+    nell_id = looked_after(ann, "Nell")
+    renaming =
+      Server.people.update(nell_id, Edit.of(Profile { name: "Nell" }, Profile { name: "Gran" }))
+    for other in [copy ben, copy olga] {
+      expect other.client.send(renaming) fails e and e.kind is :forbidden
+    }
+
+    _ = ann.client.send(renaming)
+    gran = seen_by(ben, nell_id)
+    expect gran.value.name == "Gran"
+    expect ben.client.send(Server.people.remove(gran)) fails e and e.kind is :forbidden
+    [copy ann, copy olga][each(0, 1)].client.send(Server.people.remove(gran))
+    expect seen_by(ann, nell_id) fails e and e.kind is :not_found
+  })
+}
+
+test "an offline relative reads nothing, and can be blocked in advance" {
+  play(() => {
+    (ann, ben) = (relative("Ann"), relative("Ben"))
+    mia_id = looked_after(ann, "Mia")
+    share(ben, circle(:everyone))
+    mine = ben.client.send(Server.sharing.mine())
+    expect mine.recipients.map(it => it.person.name) == ["Ann", "Organizer"]
+    expect mine.circles[0].size == 2
+    expect ben.client.send(Server.sharing.preview(circle(:everyone).group)).size == 2
+    expect ben.client.send(Server.diagram.around(mia_id, :whole)).members[0].sees == []
+    for is_blocked in [true, false] {
+      ben.client.send(Server.sharing.set_blocked(mia_id, is_blocked))
+      page = ben.client.send(Server.directory.one(mia_id))
+      expect page.is_blocked == is_blocked and page.they_see == []
     }
   })
 }

@@ -7,10 +7,11 @@ import ./tie { Request, Tie }
 
 pub data Caller { id: Text, is_organizer: Bool }
 
-// Whether the caller is this person, or else their keeper or an organizer if they're in memory.
+// Whether the caller is this person, or else their keeper, their helper or an organizer if they
+// have no account.
 fn speaks_for(db: State, caller: Caller, id: Str) -> Bool {
   if db.people.get(caller.id)?.standing != :relative { return false }
-  if db.people.get(id)?.standing is some(:remembered(keeper_id)) {
+  if db.people.get(id)?.standing is some(:remembered(keeper_id) | :offline(keeper_id)) {
     return keeper_id == caller.id or caller.is_organizer
   }
 
@@ -33,10 +34,10 @@ pub fn may_change_person(
 
   match (before?.standing, after?.standing) {
     (none, some(:waiting)) => id == caller.id
-    (none, some(:remembered(keeper_id))) =>
+    (none, some(:remembered(keeper_id) | :offline(keeper_id))) =>
       keeper_id == caller.id and speaks_for(db, caller, caller.id)
     (none | some(:waiting), some(:relative)) => caller.is_organizer
-    (some(:remembered(_)), none) => speaks_for(db, caller, id)
+    (some(:remembered(_) | :offline(_)), none) => speaks_for(db, caller, id)
     (_, none) => caller.is_organizer
 
     // No other change of standing is allowed, or an organizer could come to speak for the living.
@@ -54,7 +55,8 @@ pub fn keeps_or_owns_name(
   after: Person?,
 ) -> Bool {
   (some(was), some(now)) = (before, after) else return true
-  was.profile == now.profile or speaks_for(db, caller, id)
+  if was.profile == now.profile { return true }
+  speaks_for(db, caller, id) and (not db.is_offline(id) or db.helper_of(id) == caller.id)
 }
 
 fn speaks_for_either(db: State, caller: Caller, tie: Tie) -> Bool {

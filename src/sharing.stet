@@ -2,7 +2,9 @@
 import calls { Edit }
 import server/backend { User }
 import server/private_rows { Private }
-import ./access { Viewer, is_relative, is_rightly_named, saved_sharing, shared_card, tells_truly }
+import ./access {
+  Viewer, is_living, is_relative, is_rightly_named, saved_sharing, shared_card, tells_truly,
+}
 import ./audience { Circle, Group, is_in_group }
 import ./card { Card, Detail }
 import ./kinship { Family }
@@ -56,7 +58,7 @@ export query mine(user: User, db: State) -> MySharing {
 
   viewer = access.viewer_for(db, user)
   Sharing { card, audience } = access.own_sharing(db, viewer)
-  (family, others) = (db.family(), access.living_others(db, viewer))
+  (family, others) = (db.family(), access.readers_of(db, viewer, viewer.id))
   MySharing {
     card,
     circles: audience.circles.map(circle => ShownCircle {
@@ -87,7 +89,7 @@ export query preview(user: User, db: State, group: Group) -> List<Named> {
 
   viewer = access.viewer_for(db, user)
   blocked = access.own_sharing(db, viewer).audience.blocked
-  members_of(group, db.family(), viewer.id, access.living_others(db, viewer), blocked)
+  members_of(group, db.family(), viewer.id, access.readers_of(db, viewer, viewer.id), blocked)
 }
 
 spec fn blocks(db: State, id: Str) -> [Text] { saved_sharing(db, id).audience.blocked }
@@ -191,8 +193,8 @@ export mutation remove_circle(user: User, edit db: State, group: Group) {
 }
 
 export mutation set_blocked(user: User, edit db: State, id: Text, is_blocked: Bool) {
-  // Any relative can block or unblock any other.
-  claim succeeds == (is_relative(old db, user.id) and is_relative(old db, id) and id != user.id)
+  // Any relative can block or unblock any other, even one who is offline.
+  claim succeeds == (is_relative(old db, user.id) and is_living(old db, id) and id != user.id)
   claim if succeeds {
     every other: Text {
       blocks(db, user.id).has(other)
@@ -209,7 +211,7 @@ export mutation set_blocked(user: User, edit db: State, id: Text, is_blocked: Bo
 
   viewer = access.viewer_for(db, user)
   if access.person(db, viewer, id).is_remembered or id == viewer.id {
-    fail calls.invalid("You can only block another relative who has an account.")
+    fail calls.invalid("You can only block another living relative.")
   }
 
   var sharing = access.own_sharing(db, viewer)

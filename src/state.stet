@@ -81,6 +81,12 @@ pub fn State.is_remembered(self, id: Str) -> Bool {
   @people.get(id)?.standing is some(:remembered(_))
 }
 
+pub fn State.helper_of(self, id: Str) -> Text? {
+  if @people.get(id)?.standing is some(:offline(helper_id)) { helper_id } else { none }
+}
+
+pub fn State.is_offline(self, id: Str) -> Bool { @helper_of(id) is not none }
+
 // As at sign-in, capitals make no difference.
 fn address_key(address: Str) -> Text { unicode.fold_simple(address) }
 
@@ -262,7 +268,7 @@ pub State is saved_state.Stored {
 
     leave_addresses = people.all_changes(before.people, (id, old_person, new_person) => {
       new_person is not none
-        or old_person?.standing is some(:remembered(_))
+        or old_person?.standing is some(:remembered(_) | :offline(_))
         or withdrawn_addresses.has(id)
     })
 

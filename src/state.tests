@@ -51,11 +51,13 @@ pub fn state_with(ties: Str) -> State {
 // memory, and has asked to be her child. Ann and Di have each asked for a second tie to Bo. Ann
 // also added Cy's late partner Tom, and a late couple, Eve and Sam. Di has asked to be Tom's child,
 // and Ann has proposed, for Tom, that Bo is. Bo was once Eve's family, and proposed a tie for her.
+// Ann looks after Nell.
 fn sample_state() -> State {
   var sample = State {}
   for id in ["olive", "ann", "bo", "cy", "di"] { sample.people.put(id, someone(:relative)) }
   sample.people.put("mal", someone(:waiting))
   for id in ["rose", "tom", "eve", "sam"] { sample.people.put(id, someone(:remembered("ann"))) }
+  sample.people.put("nell", someone(:offline("ann")))
   put_request(edit sample, "rose>ann", "ann", "ann")
   record_removal(edit sample, "ann=di", "olive")
   sample.sharing.put("bo", Private("bo", Sharing {}))
@@ -120,6 +122,8 @@ test "only whoever speaks for someone can rename them" {
       == (id == "bo")
     rose = Person { profile, standing: :remembered("ann") }
     expect is_allowed(id, db => db.people.put("rose", rose)) == (id != "bo")
+    nell = Person { profile, standing: :offline("ann") }
+    expect is_allowed(id, db => db.people.put("nell", nell)) == (id == "ann")
   }
 }
 
@@ -226,6 +230,15 @@ test "nobody makes themselves the keeper of a living relative, or of another's" 
   expect not is_allowed("mal", db => db.people.put("sid", someone(:remembered("mal"))))
   expect not is_allowed("bo", db => db.people.put("rose", someone(:remembered("bo"))))
   expect not is_allowed("olive", db => db.people.put("di", someone(:remembered("olive"))))
+}
+
+test "a helper is whoever added someone, and is never replaced" {
+  expect is_allowed("bo", db => db.people.put("sid", someone(:offline("bo"))))
+  expect not is_allowed("olive", db => db.people.put("sid", someone(:offline("bo"))))
+  expect not is_allowed("mal", db => db.people.put("sid", someone(:offline("mal"))))
+  (by, id) = (each("bo", "olive"), each("nell", "rose", "di"))
+  expect not is_allowed(by, db => db.people.put(id, someone(:offline(by))))
+  expect not is_allowed("ann", db => db.people.put("rose", someone(:offline("ann"))))
 }
 
 test "only you can change your details, circles and blocks" {
