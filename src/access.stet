@@ -155,13 +155,16 @@ pub fn own_tie(db: State, viewer: Viewer, key: Str) -> Tie {
   fail calls.not_found("You have no such tie. It may have been removed.")
 }
 
-// Nobody does this for a partner who is in memory, unless the other one is too.
+// Nobody does this for a partner who is in memory, unless the other one is too. Only their helper
+// does it for one who is offline.
 pub fn may_separate(db: State, viewer: Viewer, tie: Tie) -> Bool {
   if db.is_remembered(tie.first) and db.is_remembered(tie.second) {
     return is_party_to(db, viewer, tie)
   }
 
   tie.involves(viewer.id)
+    or looks_after(db, viewer, tie.first)
+    or looks_after(db, viewer, tie.second)
 }
 
 pub fn may_propose_for(db: State, families: LivingFamilies, viewer: Viewer, id: Str) -> Bool {
@@ -208,13 +211,14 @@ pub fn is_still_agreed(families: LivingFamilies, request: Request) -> Bool {
 
 pub type Answerers = themselves | living_family(List<Text>) | keeper_or_organizers(keeper_id: Text)
 
-// Who answers for this person, in a request that `proposer_id` made.
+// Who answers for this person, in a request that `proposer_id` made. A helper counts as a keeper.
 pub fn answerers_for(db: State, families: LivingFamilies, id: Str, proposer_id: Str) -> Answerers {
   claim if result is :keeper_or_organizers(_) {
     every other: Text { other == proposer_id or not families.of(id).has(other) }
   }
 
-  some(:remembered(keeper_id)) = db.people.get(id)?.standing else return :themselves
+  some(:remembered(keeper_id) | :offline(keeper_id)) =
+    db.people.get(id)?.standing else return :themselves
   others = families.of(id).filter(other => other != proposer_id)
   if others.is_empty() { :keeper_or_organizers(keeper_id) } else { :living_family(others) }
 }

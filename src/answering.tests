@@ -50,7 +50,7 @@ pub fn set_disabled(actor: Actor, is_disabled: Bool) {
   organizer().client.send(Server.membership.set_disabled(actor.id, is_disabled))
 }
 
-fn expect_refused(actors: [Actor], seen: Seen<ShownTie>) {
+pub fn expect_refused(actors: [Actor], seen: Seen<ShownTie>) {
   for actor in actors {
     expect confirm_by(actor, seen) fails e and e.kind is :forbidden
   }

@@ -1,5 +1,6 @@
-// The living family of someone in memory: the accounts that confirmed ties reach from them,
-// directly or through others in memory.
+// The living family of someone who is in memory or offline: the accounts that confirmed ties reach
+// from them, directly or through others who have none, and the helpers of all those who are
+// offline.
 import ./kinship_terms { Generations, are_partners, is_parent }
 import ./state { State }
 import ./tie { Request, Tie }
@@ -11,13 +12,14 @@ spec fn are_tied(ties: [Tie], one: Str, other: Str) -> Bool {
   is_parent(ties, one, other) or is_parent(ties, other, one) or are_partners(ties, one, other)
 }
 
-// Whether at most that many ties lead from one to the other, each of them from someone in memory.
+// Whether at most that many ties lead from one to the other, each of them from someone with no
+// account.
 spec fn leads_within(db: State, from_id: Str, to_id: Str, steps: Int) -> Bool {
   decreases max(steps, 0)
 
   from_id == to_id
     or (steps > 0 and any last: Text {
-      db.is_remembered(last)
+      db.is_answered_for(last)
         and are_tied(db.tie_list(), last, to_id)
         and leads_within(db, from_id, last, steps - 1)
     })
@@ -27,21 +29,25 @@ spec fn leads_to(db: State, from_id: Str, to_id: Str) -> Bool {
   any steps: Generations { leads_within(db, from_id, to_id, steps.count) }
 }
 
-// A disabled account counts. Someone who isn't in memory has none.
-pub spec fn is_living_family(db: State, late_id: Str, id: Str) -> Bool {
-  db.is_remembered(late_id)
-    and db.people.row(id)?.standing == :relative
-    and leads_to(db, late_id, id)
+spec fn stands_for(db: State, id: Str, reached: Str) -> Bool {
+  (id == reached and db.people.row(id)?.standing == :relative) or db.helper_of(reached) == id
 }
 
-pub spec fn has_living_family(db: State, late_id: Str) -> Bool {
-  any id: Text { is_living_family(db, late_id, id) }
+// A disabled account counts. Someone who has an account has none.
+pub spec fn is_living_family(db: State, person_id: Str, id: Str) -> Bool {
+  db.is_answered_for(person_id) and any reached: Text {
+    leads_to(db, person_id, reached) and stands_for(db, id, reached)
+  }
+}
+
+pub spec fn has_living_family(db: State, person_id: Str) -> Bool {
+  any id: Text { is_living_family(db, person_id, id) }
 }
 
 // Whether the list has just that person's living family.
-spec fn is_family_of(db: State, late_id: Str, family: [Text]) -> Bool {
-  family.is_empty() != has_living_family(db, late_id)
-    and every id: Text { family.has(id) == is_living_family(db, late_id, id) }
+spec fn is_family_of(db: State, person_id: Str, family: [Text]) -> Bool {
+  family.is_empty() != has_living_family(db, person_id)
+    and every id: Text { family.has(id) == is_living_family(db, person_id, id) }
 }
 
 // ## Working it out
@@ -52,7 +58,7 @@ fn tied_to(db: State, id: Str) -> List<Text> {
   db.ties.all_with_key(it => it.person, id).values().map(tie => Text(tie.other_end(id)))
 }
 
-// That person, and if they're in memory, their living family and all in memory who share it.
+// That person, and if they have no account, all whom ties reach through others who have none.
 fn reached_from(db: State, id: Str) -> Set<Text> {
   claim every other: Text { result.has(other) == leads_to(db, id, other) }
 
@@ -65,19 +71,21 @@ fn reached_from(db: State, id: Str) -> Set<Text> {
     }
 
     invariant every last: Text, other: Text {
-      if reached.has(last) and db.is_remembered(last) and are_tied(db.tie_list(), last, other) {
+      if reached.has(last) and db.is_answered_for(last) and are_tied(db.tie_list(), last, other) {
         reached.has(other) or waiting.has(other)
       }
     }
 
     if reached.has(next) { continue }
     prove every other: Text {
-      if db.is_remembered(next) and are_tied(db.tie_list(), next, other) { leads_to(db, id, other) }
+      if db.is_answered_for(next) and are_tied(db.tie_list(), next, other) {
+        leads_to(db, id, other)
+      }
     } by {
       leads_one_further(db, id, next, other)
     }
 
-    if db.is_remembered(next) { waiting.extend(tied_to(db, next)) }
+    if db.is_answered_for(next) { waiting.extend(tied_to(db, next)) }
     reached.add(next)
   }
 
@@ -90,22 +98,31 @@ fn reached_from(db: State, id: Str) -> Set<Text> {
   reached
 }
 
+// Who counts as living family for this person, once they're reached.
+fn stand_in_for(db: State, id: Str) -> Text? {
+  match db.people.get(id)?.standing {
+    some(:relative) => Text(id)
+    some(:offline(helper_id)) => helper_id
+    some(:waiting | :remembered(_)) | none => none
+  }
+}
+
 fn accounts_among(db: State, people: Set<Text>) -> List<Text> {
   claim every id: Text {
-    result.has(id) == (people.has(id) and db.people.row(id)?.standing == :relative)
+    result.has(id) == any reached: Text { people.has(reached) and stands_for(db, id, reached) }
   }
 
-  people.keys().filter(id => db.people.get(id)?.standing == :relative)
+  Set.of(people.keys().filter_map(id => stand_in_for(db, id))).keys()
 }
 
-pub fn living_family_of(db: State, late_id: Str) -> List<Text> {
-  claim is_family_of(db, late_id, result)
+pub fn living_family_of(db: State, person_id: Str) -> List<Text> {
+  claim is_family_of(db, person_id, result)
 
-  if db.is_remembered(late_id) { accounts_among(db, reached_from(db, late_id)) } else { [] }
+  if db.is_answered_for(person_id) { accounts_among(db, reached_from(db, person_id)) } else { [] }
 }
 
-// The living families of the people in some requests, or of any others. Those who are tied in
-// memory have the same one, so it's only walked once.
+// The living families of the people in some requests, or of any others. Those with no account
+// who are tied have the same one, so it's only walked once.
 pub type LivingFamilies { by_person: Map<Text, Frozen<List<Text>>> }
 
 pub fn LivingFamilies.new(db: State, ids: [Text]) -> LivingFamilies {
@@ -116,7 +133,7 @@ pub fn LivingFamilies.new(db: State, ids: [Text]) -> LivingFamilies {
     invariant are_right(db, by_person)
 
     if by_person.has(id) { continue }
-    if not db.is_remembered(id) {
+    if not db.is_answered_for(id) {
       by_person[id] = Frozen.of([])
       continue
     }
@@ -126,7 +143,7 @@ pub fn LivingFamilies.new(db: State, ids: [Text]) -> LivingFamilies {
     for other in reached {
       invariant are_right(db, by_person)
 
-      if not db.is_remembered(other) { continue }
+      if not db.is_answered_for(other) { continue }
       proof have_same_family(db, id, other)
       by_person[other] = family
     }
@@ -150,7 +167,7 @@ pub fn LivingFamilies.of(self, id: Str) -> [Text] {
 pub spec fn LivingFamilies.are_right(self, db: State) -> Bool { are_right(db, @by_person) }
 
 spec fn are_right(db: State, by_person: Map<Text, Frozen<List<Text>>>) -> Bool {
-  every late_id, family in by_person { is_family_of(db, late_id, family.value) }
+  every person_id, family in by_person { is_family_of(db, person_id, family.value) }
 }
 
 // ## Lemmas
@@ -163,7 +180,7 @@ proof fn leads_to_self(db: State, id: Str) {
 
 proof fn leads_one_further(db: State, from_id: Str, last: Str, to_id: Str) {
   require leads_to(db, from_id, last)
-    and db.is_remembered(last)
+    and db.is_answered_for(last)
     and are_tied(db.tie_list(), last, to_id)
   claim leads_to(db, from_id, to_id)
 
@@ -174,8 +191,8 @@ proof fn leads_one_further(db: State, from_id: Str, last: Str, to_id: Str) {
   }
 }
 
-// A group that has someone, and all who are tied to its people in memory, has all whom they lead
-// to.
+// A group that has someone, and all who are tied to its people with no account, has all whom they
+// lead to.
 proof fn has_all_reached(
   db: State,
   group: Set<Text>,
@@ -185,7 +202,7 @@ proof fn has_all_reached(
 ) {
   require group.has(from_id) and leads_within(db, from_id, to_id, steps.count)
   require every last: Text, other: Text {
-    if group.has(last) and db.is_remembered(last) and are_tied(db.tie_list(), last, other) {
+    if group.has(last) and db.is_answered_for(last) and are_tied(db.tie_list(), last, other) {
       group.has(other)
     }
   }
@@ -202,7 +219,7 @@ proof fn has_all_reached(
 }
 
 proof fn have_same_family(db: State, one: Str, other: Str) {
-  require db.is_remembered(one) and db.is_remembered(other) and leads_to(db, one, other)
+  require db.is_answered_for(one) and db.is_answered_for(other) and leads_to(db, one, other)
   claim every id: Text {
     is_living_family(db, one, id) == is_living_family(db, other, id)
   }
@@ -234,7 +251,7 @@ proof fn way_goes_on(db: State, from_id: Str, middle: Str, to_id: Str, steps: Ge
 
   if middle == to_id { return }
   prove every last: Text {
-    if db.is_remembered(last)
+    if db.is_answered_for(last)
         and are_tied(db.tie_list(), last, to_id)
         and leads_within(db, middle, last, steps.count - 1) {
       leads_to(db, from_id, to_id)
@@ -245,17 +262,17 @@ proof fn way_goes_on(db: State, from_id: Str, middle: Str, to_id: Str, steps: Ge
   }
 }
 
-// Whoever leads to the end of a way, at someone in memory, also leads to its start.
+// Whoever leads to the end of a way, at someone with no account, also leads to its start.
 proof fn way_leads_back(db: State, from_id: Str, start: Str, end: Str, steps: Generations) {
   require leads_to(db, from_id, end)
-    and db.is_remembered(end)
+    and db.is_answered_for(end)
     and leads_within(db, start, end, steps.count)
   claim leads_to(db, from_id, start)
   decreases max(steps.count, 0)
 
   if start == end { return }
   prove every last: Text {
-    if db.is_remembered(last)
+    if db.is_answered_for(last)
         and are_tied(db.tie_list(), last, end)
         and leads_within(db, start, last, steps.count - 1) {
       leads_to(db, from_id, start)

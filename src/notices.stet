@@ -49,11 +49,11 @@ fn turns_for(db: State, tx: Tx, requests: [Request]) -> Turns {
 // Take these before a change to a tie or an account, and pass them to `announce_passed` after it.
 pub fn turns(db: State, tx: Tx) -> Turns { turns_for(db, tx, db.requests.all().values()) }
 
-// The same before a new tie. One between two in memory who have the same living family changes
-// nobody's, so that skips the other requests.
+// The same before a new tie. One between two with no account who have the same living family
+// changes nobody's, so that skips the other requests.
 pub fn turns_before_tie(db: State, tx: Tx, families: LivingFamilies, tie: Tie) -> Turns {
-  are_late = db.is_remembered(tie.first) and db.is_remembered(tie.second)
-  if are_late and families.of(tie.first) == families.of(tie.second) {
+  are_answered_for = db.is_answered_for(tie.first) and db.is_answered_for(tie.second)
+  if are_answered_for and families.of(tie.first) == families.of(tie.second) {
     return Turns { by_request: Map() }
   }
 

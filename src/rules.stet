@@ -116,7 +116,10 @@ pub fn is_separation(db: State, caller: Caller, before: Tie?, after: Tie) -> Boo
     and speaks_for_either(db, caller, after)
 }
 
-// Whether the caller is one of its two people, or both of them have died.
+// Whether the caller is one of its two people or the helper of one, or both of them have died.
 pub fn is_own_or_of_the_dead(db: State, caller: Caller, tie: Tie) -> Bool {
-  tie.involves(caller.id) or (db.is_remembered(tie.first) and db.is_remembered(tie.second))
+  tie.involves(caller.id)
+    or db.helper_of(tie.first) == caller.id
+    or db.helper_of(tie.second) == caller.id
+    or (db.is_remembered(tie.first) and db.is_remembered(tie.second))
 }

@@ -87,6 +87,11 @@ pub fn State.helper_of(self, id: Str) -> Text? {
 
 pub fn State.is_offline(self, id: Str) -> Bool { @helper_of(id) is not none }
 
+// Whether they're in memory or offline, so that others agree to their ties.
+pub fn State.is_answered_for(self, id: Str) -> Bool {
+  @people.get(id)?.standing is some(:remembered(_) | :offline(_))
+}
+
 // As at sign-in, capitals make no difference.
 fn address_key(address: Str) -> Text { unicode.fold_simple(address) }
 
@@ -194,7 +199,7 @@ pub State is saved_state.Stored {
     })
 
     kept_family = tx.keeps_rule(
-      "nobody is tied to someone in memory unless their living family agrees",
+      "nobody is tied to someone with no account unless their living family agrees",
       has_family_consent,
     )
     proved require kept_family
@@ -213,7 +218,7 @@ pub State is saved_state.Stored {
     })
 
     kept_partners = tx.keeps_rule(
-      "a living person's partnership is only changed by one of its partners",
+      "a living person's partnership is only changed by a partner or their helper",
       are_own_partnerships,
     )
     proved require kept_partners

@@ -51,7 +51,7 @@ pub fn state_with(ties: Str) -> State {
 // memory, and has asked to be her child. Ann and Di have each asked for a second tie to Bo. Ann
 // also added Cy's late partner Tom, and a late couple, Eve and Sam. Di has asked to be Tom's child,
 // and Ann has proposed, for Tom, that Bo is. Bo was once Eve's family, and proposed a tie for her.
-// Ann looks after Nell.
+// Ann looks after Nell, whose partner is Cy. Di has asked to be Nell's child.
 fn sample_state() -> State {
   var sample = State {}
   for id in ["olive", "ann", "bo", "cy", "di"] { sample.people.put(id, someone(:relative)) }
@@ -63,7 +63,10 @@ fn sample_state() -> State {
   sample.sharing.put("bo", Private("bo", Sharing {}))
   sample.remove_account("first-di", "di@example.com")
   sample.address_holders.put("di@example.com", "di")
-  for text in ["ann>bo", "bo>cy", "bo=di", "cy=tom", "eve=sam"] { put_tie(edit sample, text) }
+  for text in ["ann>bo", "bo>cy", "bo=di", "cy=tom", "eve=sam", "cy=nell"] {
+    put_tie(edit sample, text)
+  }
+
   put_request(edit sample, "di+cy", "di", "di")
   put_request(edit sample, "gone>cy", "gone", "gone")
   put_request(edit sample, "cy>ann", "cy", "cy")
@@ -71,6 +74,7 @@ fn sample_state() -> State {
   put_request(edit sample, "di>bo", "di", "di")
   put_request(edit sample, "tom>di", "di", "di")
   put_request(edit sample, "tom>bo", "tom", "ann")
+  put_request(edit sample, "nell>di", "di", "di")
   held = Request {
     tie: tie_from("eve>di"),
     from_id: "eve",
@@ -97,7 +101,7 @@ fn is_allowed(user_id: Str, make_edit: fn(edit State)) -> Bool {
 }
 
 const agreement = "a tie counts only after both people agree"
-const family_consent = "nobody is tied to someone in memory unless their living family agrees"
+const family_consent = "nobody is tied to someone with no account unless their living family agrees"
 
 test "only an organizer lets someone in" {
   expect is_allowed("new", db => db.people.put("new", someone(:waiting)))
@@ -154,14 +158,16 @@ test "either partner can separate, but a parent's tie doesn't end that way" {
   expect broken_by("bo", db => put_tie(edit db, "bo/cy")) == agreement
 }
 
-test "a living person's partnership is only changed by one of its partners" {
+test "a living person's partnership is only changed by a partner or their helper" {
   for id in ["ann", "olive"] {
     expect broken_by(id, db => put_tie(edit db, "cy/tom"))
-      == "a living person's partnership is only changed by one of its partners"
+      == "a living person's partnership is only changed by a partner or their helper"
     expect is_allowed(id, db => put_tie(edit db, "eve/sam"))
   }
 
   expect is_allowed("cy", db => put_tie(edit db, "cy/tom"))
+  expect is_allowed(each("ann", "cy"), db => put_tie(edit db, "cy/nell"))
+  expect not is_allowed(each("olive", "bo"), db => put_tie(edit db, "cy/nell"))
 }
 
 test "a tie isn't replaced by another kind, even if both agree" {
@@ -196,6 +202,11 @@ test "nobody is tied to someone in memory unless their living family agrees" {
   expect is_allowed("cy", db => confirm(edit db, "tom>di"))
   expect broken_by(each("ann", "olive"), db => confirm(edit db, "tom>di")) == family_consent
   expect broken_by("bo", db => confirm(edit db, "tom>bo")) == family_consent
+}
+
+test "nor to an offline relative, whose living family includes their helper" {
+  expect is_allowed(each("ann", "cy"), db => confirm(edit db, "nell>di"))
+  expect broken_by(each("bo", "olive"), db => put_tie(edit db, "nell>di")) == family_consent
 }
 
 test "only living family propose for someone who has any, and they can also decline" {

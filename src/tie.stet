@@ -18,8 +18,8 @@ pub fn Tie.other_end(self, id: Str) -> Str {
 pub fn Tie.key(self) -> Text { "{min(@first, @second)} {max(@first, @second)}" }
 
 // A tie that has been agreed to for one of its people, `from_id`, by the account `proposer_id`.
-// `rests_on_family` means that the proposer is neither that person's keeper nor an organizer, and
-// so can agree for them only as one of their living family. It's saved since a query can't see
+// `rests_on_family` means that the proposer isn't that person's keeper or helper, or an organizer,
+// and so can agree for them only as one of their living family. It's saved since a query can't see
 // roles, and `membership.set_role` keeps it true.
 pub data Request { tie: Tie, from_id: Text, proposer_id: Text, rests_on_family: Bool = false }
 

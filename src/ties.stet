@@ -28,7 +28,7 @@ pub data ShownRequest {
 }
 
 // `separable` has the keys of the partnerships that the user may end, and `proposes_for` has
-// those in memory for whom they may propose a tie.
+// those in memory or offline for whom they may propose a tie.
 pub data MyTies {
   ties: List<ShownTie>,
   separable: List<Text>,
@@ -77,7 +77,7 @@ export query mine(user: User, db: State) -> MyTies {
       may_confirm: access.may_confirm(db, families, viewer, request),
     }),
     proposes_for: access.everyone(db, viewer)
-      .filter(it => it.is_remembered and access.may_propose_for(db, families, viewer, it.id)),
+      .filter(it => not it.has_account() and access.may_propose_for(db, families, viewer, it.id)),
   }
 }
 
@@ -88,7 +88,7 @@ fn waiting_for(db: State, families: LivingFamilies, viewer: Viewer, request: Req
   }
 
   asked = access.person(db, viewer, request.asked_id())
-  if not asked.is_remembered { return asked.label() }
+  if asked.has_account() { return asked.label() }
   "{who_answers(db, families, viewer, request, asked.id)} to answer for {asked.label()}"
 }
 
@@ -224,7 +224,7 @@ export mutation propose(
     )
   }
 
-  // If the proposer is the other person, the answer that's missing is the remembered one's.
+  // If the proposer is the other person, the answer that's missing is `from_id`'s.
   agreed_for = if other_id == viewer.id { other_id } else { from_id }
   rests_on_family = not access.speaks_for(db, viewer, agreed_for)
   request = Request { tie, from_id: agreed_for, proposer_id: viewer.id, rests_on_family }
@@ -323,6 +323,10 @@ export mutation separate(user: User, edit db: State, edit tx: Tx, seen: Seen<Sho
   seen.check_unchanged(show(db, viewer, tie))
   if tie.kind is not :partner { fail calls.invalid("Only partners can separate.") }
   if not access.may_separate(db, viewer, tie) {
+    if db.is_offline(tie.first) or db.is_offline(tie.second) {
+      fail calls.forbidden("Only a living partner, or their helper, can record a separation.")
+    }
+
     fail calls.forbidden("Only the living partner can record a separation.")
   }
 

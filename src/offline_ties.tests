@@ -1,0 +1,109 @@
+// Who answers for an offline relative. Olga is the organizer, and Ann looks after Nell and Mia.
+import server/scenarios { checkpoint }
+import ./answering { ask, confirm_by, expect_refused, requests_of, set_disabled }
+import ./main { play }
+import ./membership { Actor, organizer, relative }
+import ./notices { mail_counts }
+import ./people { looked_after, remembered, seen_by }
+import ./ties { agree, ties_of }
+
+with scenarios
+
+pub data Home {
+  olga: Actor,
+  ann: Actor,
+  ben: Actor,
+  cy: Actor,
+  pat: Actor,
+  nell_id: Text,
+  mia_id: Text,
+}
+
+pub fn home_with_no_ties() -> Home {
+  ann = relative("Ann")
+  Home {
+    olga: organizer(),
+    ben: relative("Ben"),
+    cy: relative("Cy"),
+    pat: relative("Pat"),
+    nell_id: looked_after(ann, "Nell"),
+    mia_id: looked_after(ann, "Mia"),
+    ann,
+  }
+}
+
+// Nell is the parent of Ann and Ben, Cy is Ben's child, and Mia is the child of Ann and Pat.
+pub fn home() -> Home {
+  cast = home_with_no_ties()
+  Home { olga, ann, ben, cy, pat, nell_id, mia_id } = cast
+  confirm_by(olga, ask(ann, ann.id, :parent, nell_id))
+  confirm_by(ann, ask(ben, ben.id, :parent, nell_id))
+  agree(ben, :child, cy)
+  confirm_by(ann, ask(pat, pat.id, :child, mia_id))
+  confirm_by(pat, ask(ann, ann.id, :child, mia_id))
+  cast
+}
+
+test "an organizer confirms the helper's first tie, and living family confirm the rest" {
+  play(() => {
+    Home { olga, ann, ben, nell_id, .. } = home_with_no_ties()
+    sam = relative("Sam")
+    anns = ask(ann, ann.id, :parent, nell_id)
+    expect_refused([ann], anns)
+    confirm_by(olga, anns)
+
+    since = checkpoint()
+    bens = ask(ben, ben.id, :parent, nell_id)
+    expect bens.value.first.helper?.label == "Ann"
+    expect_refused([olga], bens)
+    expect mail_counts(since, ["ann", "organizer"]) == [1, 0]
+    confirm_by(ann, bens)
+
+    expect ask(olga, nell_id, :child, sam.id) fails e and e.kind is :forbidden
+    _ = ask(sam, sam.id, :parent, nell_id)
+    expect requests_of(sam).map(it => it.waiting_for) == ["Ann or Ben to answer for Nell"]
+    expect ann.client.send(Server.people.remove(seen_by(ann, nell_id))) fails e
+      and e.message.contains("still has ties")
+  })
+}
+
+test "living family are reached through offline relatives, but only the helper separates for one" {
+  play(() => {
+    Home { olga, ann, nell_id, .. } = home_with_no_ties()
+    (kit, sam, gus) = (relative("Kit"), relative("Sam"), relative("Gus"))
+    arthur_id = remembered(kit, "Arthur")
+    confirm_by(ann, ask(kit, arthur_id, :child, nell_id))
+    sams = ask(sam, sam.id, :parent, arthur_id)
+    expect_refused([kit, olga], sams)
+    confirm_by(ann, sams)
+
+    partnership = ask(gus, gus.id, :partner, nell_id)
+    confirm_by(sam, partnership)
+    separating = Server.ties.separate(partnership)
+    expect [sam, kit, olga].map(it => it.client.post_call(separating).status()) == [404, 404, 403]
+    [copy ann, copy gus][each(0, 1)].client.send(separating)
+    expect ties_of(gus).map(tie => tie.kind) == [:former_partner]
+  })
+}
+
+test "an offline widow is the living partner, so her late husband's keeper can't separate them" {
+  play(() => {
+    Home { olga, ann, ben, nell_id, .. } = home_with_no_ties()
+    partnership = ask(ben, remembered(ben, "Arthur"), :partner, nell_id)
+    confirm_by(ann, partnership)
+    for other in [copy ben, copy olga] {
+      expect other.client.send(Server.ties.separate(partnership)) fails e and e.kind is :forbidden
+    }
+
+    ann.client.send(Server.ties.separate(partnership))
+  })
+}
+
+test "disabling a helper doesn't let an organizer answer in their place" {
+  play(() => {
+    Home { olga, ann, ben, nell_id, .. } = home_with_no_ties()
+    set_disabled(ann, true)
+    expect_refused([olga], ask(ben, ben.id, :parent, nell_id))
+    expect requests_of(ben).map(it => it.waiting_for) == ["Ann to answer for Nell"]
+  })
+}
