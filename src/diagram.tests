@@ -2,9 +2,10 @@ import test_tabs { BrowserTab, css }
 import server/scenarios
 import ./main { play }
 import ./membership { relative }
+import ./offline_ties { Home, home }
 import ./sample_family { sample_family }
 import ./ties { agree }
-import ./sharing
+import ./sharing { circle, share }
 
 with scenarios, test_tabs
 
@@ -51,6 +52,17 @@ test "the diagram has a line for each tie that counts, and none for a request or
     for line in lines {
       expect tab.count(css(".tree path[aria-label='{line}']")) == 1
     }
+  })
+}
+
+test "offline relatives are drawn as living people, who see nothing" {
+  play(() => {
+    Home { ben, mia_id, .. } = home()
+    share(ben, circle(:everyone))
+    ben.client.send(Server.sharing.set_blocked(mia_id, true))
+    tab = ben.client.open_tab("/diagram")
+    expect marked(tab, "nothing") == ["Nell"] and marked(tab, "blocked") == ["Mia"]
+    expect marked(tab, "address") == ["Ann", "Cy", "Pat"]
   })
 }
 

@@ -1,4 +1,5 @@
 // Who answers for an offline relative. Olga is the organizer, and Ann looks after Nell and Mia.
+import test_tabs { css }
 import server/scenarios { checkpoint }
 import ./answering { ask, confirm_by, expect_refused, requests_of, set_disabled }
 import ./main { play }
@@ -105,5 +106,39 @@ test "disabling a helper doesn't let an organizer answer in their place" {
     set_disabled(ann, true)
     expect_refused([olga], ask(ben, ben.id, :parent, nell_id))
     expect requests_of(ben).map(it => it.waiting_for) == ["Ann to answer for Nell"]
+  })
+}
+
+test "a helper adds someone on the page, whose card, page and requests say who looks after them"
+    with test_tabs {
+  play(() => {
+    (ann, ben) = (relative("Ann"), relative("Ben"))
+    tab = ann.client.open_tab("/ties")
+    tab.click("Add an offline relative")
+    tab.type("Their name", "Nel")
+    tab.click("Save")
+    tab.click("Edit Nel")
+    tab.type("Their name", "Nell")
+    tab.click("Save")
+    tab.type("Whose tie is it?", "Nell")
+    tab.type("This person", "Ben")
+    tab.type("is Nell's", "child")
+    tab.click("Propose")
+
+    bens = ben.client.open_tab("/ties")
+    expect bens.texts(css(".to-answer small")) == ["Nell · Looked after by Ann", "Proposed by Ann"]
+    bens.click("Confirm: Nell is your parent")
+    bens.visit("/")
+    expect bens.texts(css(".close_family .who small")) == ["Parent", "Looked after by Ann"]
+    bens.click("Nell")
+    expect bens.is_visible("Looked after by Ann")
+    bens.click("Block Nell")
+    expect bens.texts(css(".they-see")) == ["Nothing, since you've blocked them."]
+    bens.click("Unblock Nell")
+    expect bens.texts(css(".they-see"))
+      == ["Nothing, since they have no account. A block holds if they get one."]
+
+    office = organizer().client.open_tab("/ties")
+    expect office.is_visible("Remove Nell") and not office.is_visible("Edit Nell")
   })
 }

@@ -6,7 +6,7 @@ import text_search
 import ../../src/directory { Closeness, Entry, Progress }
 import ./contact_views { ContactLines, has_details }
 import ./layout { Shell }
-import ./person_views { Portrait, subtitle }
+import ./person_views { HelperNote, Portrait, subtitle }
 
 table heading(closeness: Closeness) -> Str {
   :close_family  => "Close family"
@@ -102,7 +102,10 @@ view DirectorySection(closeness: Closeness, entries: [Entry]) {
 view EntryHeading(entry: Entry) {
   <a class="who" href="/people/{entry.id}" aria-label={entry.person.name}>
     <Portrait person={entry.person}/>
-    <span><b>{entry.person.name}</b> <small>{subtitle(entry.person, entry.relation)}</small></span>
+    <span>
+      <b>{entry.person.name}</b> <small>{subtitle(entry.person, entry.relation)}</small>
+      <HelperNote person={entry.person}/>
+    </span>
   </a>
 }
 

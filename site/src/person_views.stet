@@ -16,6 +16,12 @@ pub view Portrait(person: Named) {
   }
 }
 
+pub view HelperNote(person: Named) {
+  if person.helper is some(helper) {
+    <small class="helper">"Looked after by {helper.label}"</small>
+  }
+}
+
 pub fn capitalized(words: Str) -> Text {
   first = words.first_bytes(1)
   "{first.upper_ascii()}{words.strip_prefix(first) else ""}"

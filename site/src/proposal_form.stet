@@ -1,16 +1,16 @@
-// The form for proposing a tie, for oneself or for someone in memory.
+// The form for proposing a tie, for oneself or for someone who has no account.
 import widgets/toasts
 import ../../src/person { Named }
 import ../../src/ties { Relation }
 import ./person_views { PersonPicker, full_label }
 import ./tie_words { relation_name }
 
-pub view ProposalForm(my_id: Str, everyone: [Named], remembered: [Named]) {
+pub view ProposalForm(my_id: Str, everyone: [Named], answered_for: [Named]) {
   var chosen_id = ""
 
   // They stay chosen if the user stops answering for them, or the tie would become the user's own.
   live subject = everyone.first_where(person => person.id == @chosen_id)
-  live offered = Set.of(remembered.map(person => person.id))
+  live offered = Set.of(answered_for.map(person => person.id))
   live choices = everyone.filter(person => @offered.has(person.id) or person.id == @chosen_id)
   live from_id = @subject?.id else my_id
   live whose = if @subject is some(subject) { "{full_label(subject)}'s" } else { "your" }

@@ -5,7 +5,7 @@ import ../../src/directory { Relative }
 import ./circle_words { detail_name }
 import ./contact_views { ContactLines, has_details }
 import ./layout { Shell }
-import ./person_views { Portrait, subtitle }
+import ./person_views { HelperNote, Portrait, subtitle }
 import ./sharing_screen { BlockButton }
 
 view RelativeScreen(id: Text) at "/people/{id}" in Shell {
@@ -17,7 +17,11 @@ view RelativeScreen(id: Text) at "/people/{id}" in Shell {
   <header>
     <div class="who large">
       <Portrait person={@person}/>
-      <hgroup><h1>{@person.name}</h1><p>{subtitle(@person, @relative.entry.relation)}</p></hgroup>
+      <hgroup>
+        <h1>{@person.name}</h1>
+        <p>{subtitle(@person, @relative.entry.relation)}</p>
+        <HelperNote person={@person}/>
+      </hgroup>
     </div>
     <a class="button" href="/diagram?around={id}">
       <Icon name={icons.network}/>"See in the diagram"
@@ -75,6 +79,8 @@ view Exchange(relative: Relative) {
       <p class="they-see">
         if relative.is_blocked {
           "Nothing, since you've blocked them."
+        } else if @entry.person.helper is not none {
+          "Nothing, since they have no account. A block holds if they get one."
         } else if relative.they_see.is_empty() {
           "Nothing, since none of your circles shares with them."
         } else {

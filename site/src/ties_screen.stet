@@ -6,7 +6,7 @@ import ../../src/account
 import ../../src/corrections
 import ../../src/people
 import ../../src/ties { ShownRequest, ShownTie }
-import ./in_memory { InMemory }
+import ./added_people { InMemory, OfflineRelatives }
 import ./layout { Shell }
 import ./person_views { Portrait, full_label }
 import ./proposal_form { ProposalForm }
@@ -21,6 +21,7 @@ view TiesScreen() at "/ties" in Shell {
   live removals = await Server.corrections.removals()
   live my_removals = @removals.filter(it => @spoken_for.any(person => involves(it.tie, person.id)))
   live remembered = @spoken_for.filter(person => person.is_remembered)
+  live offline = @spoken_for.filter(person => person.helper is not none)
   live to_answer = @mine.requests.filter(request => request.may_confirm)
   live waiting = @mine.requests.filter(request => not request.may_confirm)
 
@@ -54,7 +55,8 @@ view TiesScreen() at "/ties" in Shell {
       }
     </div>
     <div class="stack">
-      <ProposalForm my_id={@me.id} everyone={@everyone} remembered={@mine.proposes_for}/>
+      <ProposalForm my_id={@me.id} everyone={@everyone} answered_for={@mine.proposes_for}/>
+      <OfflineRelatives people={@offline} my_id={@me.id}/>
       <InMemory people={@remembered}/>
     </div>
   </div>
@@ -80,7 +82,12 @@ view ConfirmedTies(ties: [ShownTie], separable: [Text], my_id: Str) {
     </small>
   }
   if not @others.is_empty() {
-    <h2>"Ties of those in memory"</h2>
+    <h2>
+      "Ties of those in memory"
+      if @others.any(tie => tie.first.helper is not none or tie.second.helper is not none) {
+        " or offline"
+      }
+    </h2>
     <ul class="list confirmed">
       for tie in @others {
         <TieRow tie={tie} my_id={my_id} may_separate={separable.has(tie.key)}/>
@@ -89,13 +96,18 @@ view ConfirmedTies(ties: [ShownTie], separable: [Text], my_id: Str) {
   }
 }
 
-// `note` is drawn under the sentence.
+// Only a request has a `note`, which is drawn under the sentence.
 view TieText(tie: ShownTie, my_id: Str, note: Str = "") {
   other = if tie.first.id == my_id { tie.second } else { tie.first }
 
   <Portrait person={other}/>
   <div>
     <span class="sentence">{sentence(tie, my_id)}</span>
+    for person in [tie.first, tie.second] {
+      if not note.is_empty() and person.helper is some(helper) {
+        <small class="helper">"{full_label(person)} · Looked after by {helper.label}"</small>
+      }
+    }
     <small>{note}</small>
   </div>
 }
@@ -137,7 +149,7 @@ view RequestRow(request: ShownRequest, my_id: Str) {
     "{reason} Waiting for {request.waiting_for}."
   } else if not request.may_confirm {
     "Waiting for {request.waiting_for}"
-  } else if request.asked.is_remembered {
+  } else if request.asked.id != my_id {
     "Proposed by {full_label(request.proposer)}. You're answering for {full_label(request.asked)}."
   } else {
     "Proposed by {full_label(request.proposer)}"
