@@ -269,16 +269,51 @@ pub spec fn saved_sharing(db: State, id: Str) -> Sharing {
   }
 }
 
+fn read_sharing(db: State, id: Str) -> Sharing {
+  claim result == saved_sharing(db, id)
+
+  stored = db.sharing.get(id) else return Sharing {}
+  saved = stored.read(private_rows.read_as(id)) else return Sharing {}
+  with_blocks_passed_on(db, saved)
+}
+
 pub fn own_sharing(db: State, viewer: Viewer) -> Sharing {
   claim result == saved_sharing(db, viewer.id)
 
-  stored = db.sharing.get(viewer.id) else return Sharing {}
-  saved = stored.read(private_rows.read_as(viewer.id)) else return Sharing {}
-  with_blocks_passed_on(db, saved)
+  read_sharing(db, viewer.id)
+}
+
+// Someone whose details, circles and blocks the caller keeps. Only this module can make one.
+pub check Owner { pub readonly id: Text }
+
+// That's the viewer, unless `for_id` names an offline relative whom they look after.
+pub fn owner_for(db: State, viewer: Viewer, for_id: Text?) -> Owner {
+  claim succeeds == (if for_id is some(id) { db.helper_of(id) == viewer.id } else { true })
+  claim if succeeds { result.id == (for_id else viewer.id) }
+
+  if for_id is some(id) { check_looks_after(db, viewer, id) }
+  Owner { id: for_id else viewer.id }
+}
+
+pub fn sharing_of(db: State, owner: Owner) -> Sharing {
+  claim result == saved_sharing(db, owner.id)
+
+  read_sharing(db, owner.id)
+}
+
+pub spec fn is_blocked_by_helper(db: State, owner_id: Str, reader_id: Str) -> Bool {
+  db.helper_of(owner_id) is some(helper_id)
+    and saved_sharing(db, helper_id).audience.blocked.has(reader_id)
+}
+
+pub spec fn has_disabled_helper(db: State, id: Str) -> Bool {
+  db.helper_of(id) is some(helper_id) and db.people.row(helper_id)?.is_disabled != false
 }
 
 pub spec fn is_shared(db: State, owner_id: Str, reader_id: Str, detail: Detail) -> Bool {
   db.people.row(owner_id)?.is_disabled == false
+    and not has_disabled_helper(db, owner_id)
+    and not is_blocked_by_helper(db, owner_id, reader_id)
     and may_see(db.tie_list(), owner_id, saved_sharing(db, owner_id).audience, reader_id, detail)
 }
 
@@ -304,6 +339,7 @@ pub spec fn tells_truly(
   is_blocked == audience.blocked.has(reader_id) and every detail: Detail {
     details.has(detail)
       == (not db.is_offline(reader_id)
+        and not is_blocked_by_helper(db, owner_id, reader_id)
         and may_see(db.tie_list(), owner_id, audience, reader_id, detail))
   }
 }
@@ -313,8 +349,20 @@ pub fn card_of(db: State, viewer: Viewer, family: Family, owner_id: Str) -> Card
   proved require family.ties == db.tie_list()
   claim result == shared_card(db, owner_id, viewer.id)
 
+  // A child's card never gives her mother's address to someone whom either of them has blocked.
+  claim every blocker_id: Text {
+    if (blocker_id == owner_id or db.helper_of(owner_id) == blocker_id)
+        and saved_sharing(db, blocker_id).audience.blocked.has(viewer.id) {
+      result == Card {}
+    }
+  }
+
   if db.people.get(owner_id)?.is_disabled != false { return Card {} }
-  stored = db.sharing.get(owner_id) else return Card {}
-  saved = stored.read(private_rows.read_as(owner_id)) else return Card {}
-  with_blocks_passed_on(db, saved).audience.card_for(family, owner_id, saved.card, viewer.id)
+  if db.helper_of(owner_id) is some(helper_id) {
+    if db.people.get(helper_id)?.is_disabled != false { return Card {} }
+    if read_sharing(db, helper_id).audience.blocked.has(viewer.id) { return Card {} }
+  }
+
+  saved = read_sharing(db, owner_id)
+  saved.audience.card_for(family, owner_id, saved.card, viewer.id)
 }

@@ -22,9 +22,9 @@ import ./routes
 import ./sharing
 import ./state { database }
 
-// Only these two can look inside someone's details, circles and blocks, and each has a claim about
+// Only these can look inside someone's details, circles and blocks, and each has a claim about
 // what it gives out.
-claim never uses private_rows.read_as except [access.own_sharing, access.card_of]
+claim never uses private_rows.read_as except [access.own_sharing, access.sharing_of, access.card_of]
 
 // Another person's details leave only in these two replies, which claim whose name is beside them.
 claim never uses access.card_of except [directory.list, directory.one]

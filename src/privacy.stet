@@ -22,8 +22,19 @@ fn outcome<T, E>(ask: fn() -> T fails E) -> Outcome<T, E> {
   :replied(ask() catch refusal { return :refused(refusal) })
 }
 
-// If the change is someone else's, and leaves the user's card of them as it was, then it leaves the
-// reply or the refusal as it was too.
+// Whether the reader's card of this person is the same in both, as is that of anyone they look
+// after.
+spec fn has_same_cards(before: State, after: State, owner_id: Str, reader_id: Str) -> Bool {
+  shared_card(after, owner_id, reader_id) == shared_card(before, owner_id, reader_id)
+    and every id: Text {
+      if before.helper_of(id) == owner_id {
+        shared_card(after, id, reader_id) == shared_card(before, id, reader_id)
+      }
+    }
+}
+
+// If the change is someone else's, and leaves those cards as they were for the user, then it leaves
+// the reply or the refusal as it was too.
 fn is_hidden<T: Owned, E: Owned>(
   edit db: State,
   user: User,
@@ -31,11 +42,11 @@ fn is_hidden<T: Owned, E: Owned>(
   ask: fn(State) -> T fails E,
 ) -> ProofOnly<Bool> {
   if change.owner_id == user.id { return proof_only(true) }
-  spec card = shared_card(db, change.owner_id, user.id)
+  spec earlier = db
   before = outcome(() => ask(db))
   db.sharing.put(change.owner_id, change.row)
   after = outcome(() => ask(db))
-  proof_only(shared_card(db, change.owner_id, user.id) != card or identical(before, after))
+  proof_only(not has_same_cards(earlier, db, change.owner_id, user.id) or identical(before, after))
 }
 
 pub fn account_me(edit db: State, user: User, change: Change) -> ProofOnly<Bool> fails nothing {
@@ -80,8 +91,7 @@ pub fn directory_list(edit db: State, user: User, change: Change) -> ProofOnly<B
   is_kept = is_hidden(edit db, user, change, it => directory.list(user, it))
 
   // The other entries' cards don't change either.
-  prove if shared_card(db, change.owner_id, user.id)
-      == shared_card(old db, change.owner_id, user.id) {
+  prove if has_same_cards(old db, db, change.owner_id, user.id) {
     every id: Text {
       shared_card(db, id, user.id) == shared_card(old db, id, user.id)
     }
@@ -115,17 +125,31 @@ pub fn spoken_for(edit db: State, user: User, change: Change) -> ProofOnly<Bool>
   is_hidden(edit db, user, change, it => people.spoken_for(user, it))
 }
 
-pub fn my_sharing(edit db: State, user: User, change: Change) -> ProofOnly<Bool> fails nothing {
-  claim result
-
-  is_hidden(edit db, user, change, it => sharing.mine(user, it))
+// The queries that a helper keeps someone's sharing by are let off for that person, and nobody
+// else.
+fn is_by_helper(db: State, user: User, change: Change) -> Bool {
+  db.helper_of(change.owner_id) == user.id
 }
 
-pub fn preview(edit db: State, user: User, change: Change, group: Group) -> ProofOnly<Bool>
+pub fn my_sharing(edit db: State, user: User, change: Change, for_id: Text?) -> ProofOnly<Bool>
     fails nothing {
   claim result
 
-  is_hidden(edit db, user, change, it => sharing.preview(user, it, group))
+  if is_by_helper(db, user, change) { return proof_only(true) }
+  is_hidden(edit db, user, change, it => sharing.mine(user, it, for_id))
+}
+
+pub fn preview(
+  edit db: State,
+  user: User,
+  change: Change,
+  group: Group,
+  for_id: Text?,
+) -> ProofOnly<Bool> fails nothing {
+  claim result
+
+  if is_by_helper(db, user, change) { return proof_only(true) }
+  is_hidden(edit db, user, change, it => sharing.preview(user, it, group, for_id))
 }
 
 pub fn my_ties(edit db: State, user: User, change: Change) -> ProofOnly<Bool> fails nothing {

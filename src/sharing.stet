@@ -1,9 +1,11 @@
-// A relative's own contact details, circles and blocks.
+// A relative's own contact details, circles and blocks. Given a `for_id`, each export is about
+// those of an offline relative whom they look after instead.
 import calls { Edit }
 import server/backend { User }
 import server/private_rows { Private }
 import ./access {
-  Viewer, is_living, is_relative, is_rightly_named, saved_sharing, shared_card, tells_truly,
+  Owner, Viewer, is_blocked_by_helper, is_living, is_relative, is_rightly_named, saved_sharing,
+  shared_card, tells_truly,
 }
 import ./audience { Circle, Group, is_in_group }
 import ./card { Card, Detail }
@@ -14,10 +16,28 @@ import ./state { Sharing, State }
 // `elder` names the person whose descendants it has. `size` leaves out those who are blocked.
 pub data ShownCircle { circle: Circle, elder: Text?, size: Int }
 
-// Someone who could be in a circle, and which of the user's details they get.
-pub data Recipient { key id: Text, person: Named, details: List<Detail>, is_blocked: Bool }
+// Someone who could be in a circle, and which of the owner's details they get.
+pub data Recipient {
+  key id: Text,
+  person: Named,
+  details: List<Detail>,
+  is_blocked: Bool,
+  is_blocked_by_helper: Bool,
+}
 
-pub data MySharing { card: Card, circles: List<ShownCircle>, recipients: List<Recipient> }
+pub data MySharing {
+  owner: Named,
+  card: Card,
+  circles: List<ShownCircle>,
+  recipients: List<Recipient>,
+}
+
+spec fn whose(user: User, for_id: Text?) -> Text { for_id else user.id }
+
+// A helper's own blocks hold for those whom they look after too.
+fn helpers_blocks(db: State, viewer: Viewer, owner: Owner) -> List<Text> {
+  if db.is_offline(owner.id) { access.own_sharing(db, viewer).audience.blocked } else { [] }
+}
 
 // Which of `others` the group has, leaving out those who are blocked.
 fn members_of(
@@ -37,59 +57,73 @@ fn elder_of(db: State, viewer: Viewer, group: Group) -> Text? {
   if db.is_in_family(id) { access.person(db, viewer, id).label() } else { none }
 }
 
-export query mine(user: User, db: State) -> MySharing {
-  claim if succeeds { result.card == saved_sharing(db, user.id).card }
+export query mine(user: User, db: State, for_id: Text? = none) -> MySharing {
+  spec owner_id = whose(user, for_id)
+  claim if succeeds { result.card == saved_sharing(db, owner_id).card }
   claim if succeeds {
     every row in result.recipients {
       row.person.id == row.id
         and is_rightly_named(db, row.person)
-        and tells_truly(db, user.id, row.id, row.details, row.is_blocked)
+        and tells_truly(db, owner_id, row.id, row.details, row.is_blocked)
+        and row.is_blocked_by_helper == is_blocked_by_helper(db, owner_id, row.id)
     }
   }
 
   // Nobody who could be reading is left out of "who sees what".
   claim if succeeds {
     every id: Text {
-      if is_relative(db, id) and id != user.id {
+      if is_relative(db, id) and id != owner_id {
         any row in result.recipients { row.id == id }
       }
     }
   }
 
   viewer = access.viewer_for(db, user)
-  Sharing { card, audience } = access.own_sharing(db, viewer)
-  (family, others) = (db.family(), access.readers_of(db, viewer, viewer.id))
+  owner = access.owner_for(db, viewer, for_id)
+  Sharing { card, audience } = access.sharing_of(db, owner)
+  (family, others) = (db.family(), access.readers_of(db, viewer, owner.id))
+  by_helper = helpers_blocks(db, viewer, owner)
+  blocked = audience.blocked + by_helper
   MySharing {
+    owner: access.person(db, viewer, owner.id),
     card,
     circles: audience.circles.map(circle => ShownCircle {
       circle,
       elder: elder_of(db, viewer, circle.group),
-      size: members_of(circle.group, family, viewer.id, others, audience.blocked).size,
+      size: members_of(circle.group, family, owner.id, others, blocked).size,
     }),
     recipients: others.map(person => Recipient {
       id: person.id,
       person,
-      details: audience.details_for(family, viewer.id, person.id),
+      details: if by_helper.has(person.id) {
+        []
+      } else {
+        audience.details_for(family, owner.id, person.id)
+      },
       is_blocked: audience.blocked.has(person.id),
+      is_blocked_by_helper: by_helper.has(person.id),
     }),
   }
 }
 
-// Whom the user would reach by adding this circle.
-export query preview(user: User, db: State, group: Group) -> List<Named> {
+// Whom the owner would reach by adding this circle.
+export query preview(user: User, db: State, group: Group, for_id: Text? = none) -> List<Named> {
+  spec owner_id = whose(user, for_id)
   claim if succeeds {
     every id: Text {
       (any named in result { named.id == id })
         == (is_relative(db, id)
-          and id != user.id
-          and not blocks(db, user.id).has(id)
-          and is_in_group(db.tie_list(), user.id, group, id))
+          and id != owner_id
+          and not blocks(db, owner_id).has(id)
+          and not is_blocked_by_helper(db, owner_id, id)
+          and is_in_group(db.tie_list(), owner_id, group, id))
     }
   }
 
   viewer = access.viewer_for(db, user)
-  blocked = access.own_sharing(db, viewer).audience.blocked
-  members_of(group, db.family(), viewer.id, access.readers_of(db, viewer, viewer.id), blocked)
+  owner = access.owner_for(db, viewer, for_id)
+  blocked = access.sharing_of(db, owner).audience.blocked + helpers_blocks(db, viewer, owner)
+  members_of(group, db.family(), owner.id, access.readers_of(db, viewer, owner.id), blocked)
 }
 
 spec fn blocks(db: State, id: Str) -> [Text] { saved_sharing(db, id).audience.blocked }
@@ -102,44 +136,52 @@ spec fn gives(db: State, id: Str, group: Group, detail: Detail) -> Bool {
 }
 
 // Every mutation but `set_blocked` has to save through here, so none can lose a block.
-fn save(edit db: State, viewer: Viewer, take sharing: Sharing) {
-  proved require sharing.audience.blocked == blocks(db, viewer.id)
+fn save(edit db: State, owner: Owner, take sharing: Sharing) {
+  proved require sharing.audience.blocked == blocks(db, owner.id)
 
-  db.sharing.put(viewer.id, Private(viewer.id, sharing))
+  db.sharing.put(owner.id, Private(owner.id, sharing))
 }
 
-export mutation update_card(user: User, edit db: State, change: Edit<Card>) -> Card {
+export mutation update_card(
+  user: User,
+  edit db: State,
+  change: Edit<Card>,
+  for_id: Text? = none,
+) -> Card {
+  spec owner_id = whose(user, for_id)
   claim if succeeds {
-    saved_sharing(db, user.id) == Sharing { ..saved_sharing(old db, user.id), card: result }
+    saved_sharing(db, owner_id) == Sharing { ..saved_sharing(old db, owner_id), card: result }
   }
 
-  viewer = access.viewer_for(db, user)
-  saved = access.own_sharing(db, viewer)
+  owner = access.owner_for(db, access.viewer_for(db, user), for_id)
+  saved = access.sharing_of(db, owner)
   card = change.over(saved.card)
-  save(edit db, viewer, Sharing { ..saved, card })
+  save(edit db, owner, Sharing { ..saved, card })
   card
 }
 
-export mutation add_circle(user: User, edit db: State, circle: Circle) {
+export mutation add_circle(user: User, edit db: State, circle: Circle, for_id: Text? = none) {
+  spec owner_id = whose(user, for_id)
   claim if succeeds {
     every group: Group, detail: Detail {
-      gives(db, user.id, group, detail)
-        == (gives(old db, user.id, group, detail)
+      gives(db, owner_id, group, detail)
+        == (gives(old db, owner_id, group, detail)
           or (group == circle.group and circle.details.has(detail)))
     }
   }
 
   viewer = access.viewer_for(db, user)
+  owner = access.owner_for(db, viewer, for_id)
   if circle.group.scope is :descendants(id) { _ = access.person(db, viewer, id) }
   if circle.details.is_empty() { fail calls.invalid("Choose at least one detail to share.") }
-  var sharing = access.own_sharing(db, viewer)
+  var sharing = access.sharing_of(db, owner)
   if sharing.audience.circles.any(other => other.group == circle.group) {
     fail calls.invalid("You already have that circle. You can change what it sees in your list.")
   }
 
   details = Detail.all.filter(detail => circle.details.has(detail))
   sharing.audience.circles.push(Circle { group: circle.group, details })
-  save(edit db, viewer, sharing)
+  save(edit db, owner, sharing)
 }
 
 fn set_in(edit details: List<Detail>, detail: Detail, is_shared: Bool) {
@@ -158,15 +200,17 @@ export mutation set_detail(
   group: Group,
   detail: Detail,
   is_shared: Bool,
+  for_id: Text? = none,
 ) {
-  claim if succeeds { gives(db, user.id, group, detail) == is_shared }
+  spec owner_id = whose(user, for_id)
+  claim if succeeds { gives(db, owner_id, group, detail) == is_shared }
   claim every other: Group, any_detail: Detail {
     (other == group and any_detail == detail)
-      or gives(db, user.id, other, any_detail) == gives(old db, user.id, other, any_detail)
+      or gives(db, owner_id, other, any_detail) == gives(old db, owner_id, other, any_detail)
   }
 
-  viewer = access.viewer_for(db, user)
-  var sharing = access.own_sharing(db, viewer)
+  owner = access.owner_for(db, access.viewer_for(db, user), for_id)
+  var sharing = access.sharing_of(db, owner)
   if not sharing.audience.circles.any(circle => circle.group == group) {
     fail calls.not_found("You've removed that circle.")
   }
@@ -175,52 +219,66 @@ export mutation set_detail(
     if circle.group == group { set_in(edit circle.details, detail, is_shared) }
   }
 
-  save(edit db, viewer, sharing)
+  save(edit db, owner, sharing)
 }
 
-export mutation remove_circle(user: User, edit db: State, group: Group) {
+export mutation remove_circle(user: User, edit db: State, group: Group, for_id: Text? = none) {
+  spec owner_id = whose(user, for_id)
   claim if succeeds {
     every other: Group, detail: Detail {
-      gives(db, user.id, other, detail)
-        == (other != group and gives(old db, user.id, other, detail))
+      gives(db, owner_id, other, detail)
+        == (other != group and gives(old db, owner_id, other, detail))
     }
   }
 
-  viewer = access.viewer_for(db, user)
-  var sharing = access.own_sharing(db, viewer)
+  owner = access.owner_for(db, access.viewer_for(db, user), for_id)
+  var sharing = access.sharing_of(db, owner)
   sharing.audience.circles.retain(circle => circle.group != group)
-  save(edit db, viewer, sharing)
+  save(edit db, owner, sharing)
 }
 
-export mutation set_blocked(user: User, edit db: State, id: Text, is_blocked: Bool) {
+export mutation set_blocked(
+  user: User,
+  edit db: State,
+  id: Text,
+  is_blocked: Bool,
+  for_id: Text? = none,
+) {
+  spec owner_id = whose(user, for_id)
+
   // Any relative can block or unblock any other, even one who is offline.
-  claim succeeds == (is_relative(old db, user.id) and is_living(old db, id) and id != user.id)
+  claim succeeds
+    == (is_relative(old db, user.id)
+      and (for_id is none or (old db).helper_of(owner_id) == user.id)
+      and is_living(old db, id)
+      and id != owner_id)
   claim if succeeds {
     every other: Text {
-      blocks(db, user.id).has(other)
-        == if other == id { is_blocked } else { blocks(old db, user.id).has(other) }
+      blocks(db, owner_id).has(other)
+        == if other == id { is_blocked } else { blocks(old db, owner_id).has(other) }
     }
   }
 
-  claim saved_sharing(db, user.id).card == saved_sharing(old db, user.id).card
-  claim saved_sharing(db, user.id).audience.circles
-    == saved_sharing(old db, user.id).audience.circles
+  claim saved_sharing(db, owner_id).card == saved_sharing(old db, owner_id).card
+  claim saved_sharing(db, owner_id).audience.circles
+    == saved_sharing(old db, owner_id).audience.circles
 
   // Whoever has just been blocked gets nothing.
-  claim if succeeds and is_blocked { shared_card(db, user.id, id) == Card {} }
+  claim if succeeds and is_blocked { shared_card(db, owner_id, id) == Card {} }
 
   viewer = access.viewer_for(db, user)
-  if access.person(db, viewer, id).is_remembered or id == viewer.id {
+  owner = access.owner_for(db, viewer, for_id)
+  if access.person(db, viewer, id).is_remembered or id == owner.id {
     fail calls.invalid("You can only block another living relative.")
   }
 
-  var sharing = access.own_sharing(db, viewer)
+  var sharing = access.sharing_of(db, owner)
   sharing.audience.blocked.retain(other => other != id)
   if is_blocked { sharing.audience.blocked.push(id) }
 
   // These have all been passed on already, so they're read back as they're saved.
   spec blocked = sharing.audience.blocked
   prove every other in blocked { db.successor_of(other) == other }
-  db.sharing.put(viewer.id, Private(viewer.id, sharing))
-  prove blocks(db, user.id) == blocked
+  db.sharing.put(owner.id, Private(owner.id, sharing))
+  prove blocks(db, owner_id) == blocked
 }

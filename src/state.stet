@@ -259,16 +259,22 @@ pub State is saved_state.Stored {
     proved require kept_record
 
     is_own_sharing = sharing.all_changes(before.sharing, (id, _, row) => {
-      id == tx.user_id and (row?.owner else id) == id
+      saved = row else return true
+      saved.owner == id and (id == caller.id or before.helper_of(id) == caller.id)
     })
 
-    kept_sharing =
-      tx.keeps_rule("only you can change your details, circles and blocks", is_own_sharing)
+    kept_sharing = tx.keeps_rule(
+      "only you or your helper can change your details, circles and blocks",
+      is_own_sharing,
+    )
     proved require kept_sharing
 
-    are_kept = sharing.all_changes(before.sharing, (_, _, row) => row is not none)
+    are_kept = sharing.all_changes(before.sharing, (id, _, row) => {
+      row is not none or (before.is_offline(id) and not people.has(id))
+    })
+
     kept_blocks =
-      tx.keeps_rule("a row of sharing is never removed, since it holds blocks", are_kept)
+      tx.keeps_rule("a row of sharing stays while its owner does, since it holds blocks", are_kept)
     proved require kept_blocks
 
     leave_addresses = people.all_changes(before.people, (id, old_person, new_person) => {

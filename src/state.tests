@@ -51,16 +51,16 @@ pub fn state_with(ties: Str) -> State {
 // memory, and has asked to be her child. Ann and Di have each asked for a second tie to Bo. Ann
 // also added Cy's late partner Tom, and a late couple, Eve and Sam. Di has asked to be Tom's child,
 // and Ann has proposed, for Tom, that Bo is. Bo was once Eve's family, and proposed a tie for her.
-// Ann looks after Nell, whose partner is Cy. Di has asked to be Nell's child.
+// Ann looks after Mia, and Nell, whose partner is Cy. Di has asked to be Nell's child.
 fn sample_state() -> State {
   var sample = State {}
   for id in ["olive", "ann", "bo", "cy", "di"] { sample.people.put(id, someone(:relative)) }
   sample.people.put("mal", someone(:waiting))
   for id in ["rose", "tom", "eve", "sam"] { sample.people.put(id, someone(:remembered("ann"))) }
-  sample.people.put("nell", someone(:offline("ann")))
+  for id in ["nell", "mia"] { sample.people.put(id, someone(:offline("ann"))) }
   put_request(edit sample, "rose>ann", "ann", "ann")
   record_removal(edit sample, "ann=di", "olive")
-  sample.sharing.put("bo", Private("bo", Sharing {}))
+  for id in ["bo", "nell", "mia"] { sample.sharing.put(id, Private(id, Sharing {})) }
   sample.remove_account("first-di", "di@example.com")
   sample.address_holders.put("di@example.com", "di")
   for text in ["ann>bo", "bo>cy", "bo=di", "cy=tom", "eve=sam", "cy=nell"] {
@@ -261,6 +261,20 @@ test "only you can change your details, circles and blocks" {
 
 test "a row of sharing is never removed, since it holds blocks" {
   expect not is_allowed(each("bo", "olive"), db => db.sharing.remove("bo"))
+}
+
+test "only their helper changes an offline relative's sharing, which goes only when they do" {
+  changed = Private("nell", Sharing { card: Card { phone: "555 0100" } })
+  for id in ["ann", "cy", "olive"] {
+    expect is_allowed(id, db => db.sharing.put("nell", changed)) == (id == "ann")
+    expect not is_allowed(id, db => db.sharing.remove("mia"))
+    is_removed = is_allowed(id, db => {
+      db.people.remove("mia")
+      db.sharing.remove("mia")
+    })
+
+    expect is_removed == (id != "cy")
+  }
 }
 
 test "a removed account's address is kept for good, since blocks follow it" {

@@ -1,0 +1,115 @@
+// A helper keeps an offline relative's details, circles and blocks.
+import calls { Edit }
+import server/scenarios
+import ./answering { set_disabled }
+import ./audience { Circle }
+import ./card { Card }
+import ./directory
+import ./main { play }
+import ./membership { Actor }
+import ./offline_ties { Home, home }
+import ./sharing { card_seen, circle, close_family, fill_in, share }
+
+with scenarios
+
+pub const address_only = Card { address: "1 Elm Row" }
+pub const phone_only = Card { phone: "555 0100" }
+pub const both = Card { phone: "555 0100", address: "1 Elm Row" }
+
+pub fn fill_in_for(helper: Actor, id: Text, card: Card) {
+  _ = helper.client.send(Server.sharing.update_card(Edit.of(Card {}, card), for_id: id))
+}
+
+pub fn share_for(helper: Actor, id: Text, circle: Circle) {
+  helper.client.send(Server.sharing.add_circle(circle, for_id: id))
+}
+
+pub fn share_phone(owner: Actor) {
+  fill_in(owner, "X")
+  share(owner, circle(:everyone, details: [:phone]))
+}
+
+// As the reader has it both in the directory and on that person's page.
+pub fn card_of(id: Text, reader: Actor) -> Card {
+  entry = reader.client.send(Server.directory.one(id)).entry
+  expect reader.client.send(Server.directory.list()).has(entry)
+  entry.card
+}
+
+test "circles are measured from the offline relative, and hidden while the helper is disabled" {
+  play(() => {
+    Home { olga, ann, ben, cy, pat, nell_id, .. } = home()
+    readers = [copy ann, copy ben, cy, pat, olga]
+    fill_in_for(ann, nell_id, both)
+    expect readers.all(reader => card_of(nell_id, reader) == Card {})
+
+    circles = [
+      circle(close_family, details: [:address]),
+      circle(:kin(:first_cousins), details: [:phone]),
+    ]
+    previews = circles.map(it => ann.client.send(Server.sharing.preview(it.group, for_id: nell_id)))
+    expect previews.map(people => people.map(it => it.name).join(" ")) == ["Ann Ben", "Ann Ben Cy"]
+    for chosen in circles { share_for(ann, nell_id, chosen) }
+    expect readers.map(reader => card_of(nell_id, reader))
+      == [both, both, phone_only, Card {}, Card {}]
+
+    set_disabled(ann, true)
+    expect card_of(nell_id, ben) == Card {}
+    set_disabled(ann, false)
+    expect card_of(nell_id, ben) == both
+  })
+}
+
+// The status of each call by which a helper sees or changes someone's sharing.
+pub fn try_keeping(actor: Actor, id: Text) -> List<Int> {
+  (client, group) = (actor.client, circle(close_family).group)
+  [
+    client.post_call(Server.sharing.mine(for_id: id)),
+    client.post_call(Server.sharing.preview(group, for_id: id)),
+    client.post_call(Server.sharing.update_card(Edit.of(Card {}, both), for_id: id)),
+    client.post_call(Server.sharing.add_circle(circle(close_family), for_id: id)),
+    client.post_call(Server.sharing.set_detail(group, :phone, false, for_id: id)),
+    client.post_call(Server.sharing.remove_circle(group, for_id: id)),
+    client.post_call(Server.sharing.set_blocked(actor.id, true, for_id: id)),
+  ].map(reply => Int(reply.status()))
+}
+
+test "only the helper sees or changes them, and being a helper opens nobody else's" {
+  play(() => {
+    Home { olga, ann, ben, nell_id, .. } = home()
+    refused = try_keeping(ben, nell_id) + try_keeping(olga, nell_id) + try_keeping(ann, ben.id)
+    expect refused.all(status => status == 403)
+    expect try_keeping(ann, nell_id).all(status => status == 200)
+    own = ann.client.send(Server.sharing.mine())
+    expect own.card == Card {} and not own.recipients.any(it => it.is_blocked)
+  })
+}
+
+test "the helper's own directory has just what the circles give" {
+  play(() => {
+    Home { ann, ben, nell_id, .. } = home()
+    fill_in_for(ann, nell_id, both)
+    share_for(ann, nell_id, circle(:descendants(ben.id)))
+    expect card_of(nell_id, ben) == both and card_of(nell_id, ann) == Card {}
+  })
+}
+
+test "whoever a mother blocks gets nothing of her child's, but not the other way round" {
+  play(() => {
+    Home { ann, pat, mia_id, .. } = home()
+    share_phone(ann)
+    fill_in_for(ann, mia_id, address_only)
+    share_for(ann, mia_id, circle(close_family))
+    expect (card_seen(pat, ann), card_of(mia_id, pat)) == (phone_only, address_only)
+
+    ann.client.send(Server.sharing.set_blocked(pat.id, true))
+    expect (card_seen(pat, ann), card_of(mia_id, pat)) == (Card {}, Card {})
+
+    // Saving Mia's choices mustn't make Ann's block Mia's own.
+    share_for(ann, mia_id, circle(:everyone))
+    ann.client.send(Server.sharing.set_blocked(pat.id, false))
+    expect card_of(mia_id, pat) == address_only
+    ann.client.send(Server.sharing.set_blocked(pat.id, true, for_id: mia_id))
+    expect (card_seen(pat, ann), card_of(mia_id, pat)) == (phone_only, Card {})
+  })
+}
