@@ -131,6 +131,10 @@ pub fn person_to_edit(db: State, viewer: Viewer, id: Str) -> Person {
 
 pub fn looks_after(db: State, viewer: Viewer, id: Str) -> Bool { db.helper_of(id) == viewer.id }
 
+pub fn looked_after(db: State, viewer: Viewer) -> List<Named> {
+  everyone(db, viewer).filter(named => looks_after(db, viewer, named.id))
+}
+
 pub fn check_looks_after(db: State, viewer: Viewer, id: Str) {
   if not looks_after(db, viewer, id) { fail calls.forbidden("You don't look after that person.") }
 }

@@ -1,5 +1,6 @@
 // A helper keeps an offline relative's details, circles and blocks.
 import calls { Edit }
+import test_tabs { css }
 import server/scenarios
 import ./answering { set_disabled }
 import ./audience { Circle }
@@ -111,5 +112,72 @@ test "whoever a mother blocks gets nothing of her child's, but not the other way
     expect card_of(mia_id, pat) == address_only
     ann.client.send(Server.sharing.set_blocked(pat.id, true, for_id: mia_id))
     expect (card_seen(pat, ann), card_of(mia_id, pat)) == (phone_only, Card {})
+  })
+}
+
+// ## Through the page
+
+test "a helper shares on a screen that says whose it is, and it reaches the download"
+    with test_tabs {
+  play(() => {
+    Home { ann, ben, nell_id, .. } = home()
+    tab = ann.client.open_tab("/sharing")
+    tab.type("Your phone", "Ann's own")
+    tab.click("Nell")
+    expect tab.texts(css("h1")) == ["What Nell shares"] and tab.value("Nell's phone") == ""
+    tab.type("Nell's phone", "555 0100")
+    tab.type("Nell's address", "1 Elm Row")
+    tab.click("Save details")
+    tab.click("Add a circle")
+    tab.click("Close family")
+    expect tab.texts(css(".kinds small"))[0] == "Nell's partner, parents, children and siblings"
+    expect tab.texts(css(".preview p")) == ["Ann, Ben"]
+    tab.click("Share with this circle")
+    tab.click("Email for Close family")
+    expect tab.texts(css(".stats dd")) == ["0", "2", "2"]
+    expect ann.client.send(Server.sharing.mine()).circles.is_empty()
+
+    bens = ben.client.open_tab("/")
+    bens.click("Download")
+    expect bens.downloads()[0].text().replace(`"`, "").contains("Nell,parent,,'555 0100,1 Elm Row")
+    bens.visit("/sharing/{nell_id}")
+    expect bens.is_visible("You don't look after that person.")
+    tab.click("Remove Close family")
+    expect card_of(nell_id, ben) == Card {}
+  })
+}
+
+test "a child's table of who sees what says when the block is her helper's own" with test_tabs {
+  play(() => {
+    Home { ann, pat, mia_id, .. } = home()
+    share_for(ann, mia_id, circle(close_family, details: [:address]))
+    ann.client.send(Server.sharing.set_blocked(pat.id, true))
+    tab = ann.client.open_tab("/sharing/{mia_id}")
+
+    // The rows are for Ann, Ben, Cy, the organizer and Pat.
+    expect tab.texts(css(".sees"))
+      == ["Address", "Nothing", "Nothing", "Nothing", "Nothing, by your own block"]
+    expect tab.texts(css(".circles small")) == ["1 person"]
+    expect ann.client.send(Server.sharing.preview(circle(close_family).group, for_id: mia_id)).size
+      == 1
+    tab.click("Block Pat")
+    expect tab.texts(css(".sees"))[4] == "Blocked, and by your own block too"
+    tab.click("Back to your own")
+    tab.click("Unblock Pat")
+    tab.click("Mia")
+    expect tab.texts(css(".sees"))[4] == "Blocked"
+  })
+}
+
+test "a helper blocks one offline relative in advance for another" with test_tabs {
+  play(() => {
+    Home { ann, ben, mia_id, .. } = home()
+    tab = ann.client.open_tab("/people/{mia_id}")
+    tab.click("Block Mia for Nell")
+    expect tab.texts(css(".advance-blocks div")) == ["Nell has blocked them."]
+      and tab.is_visible("Block Mia")
+    expect ben.client.send(Server.sharing.advance_blocks(mia_id)).is_empty()
+    tab.click("Unblock Mia for Nell")
+    expect tab.texts(css(".advance-blocks div")) == ["Nell hasn't blocked them."]
   })
 }

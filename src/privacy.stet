@@ -152,6 +152,14 @@ pub fn preview(
   is_hidden(edit db, user, change, it => sharing.preview(user, it, group, for_id))
 }
 
+pub fn advance_blocks(edit db: State, user: User, change: Change, id: Text) -> ProofOnly<Bool>
+    fails nothing {
+  claim result
+
+  if is_by_helper(db, user, change) { return proof_only(true) }
+  is_hidden(edit db, user, change, it => sharing.advance_blocks(user, it, id))
+}
+
 pub fn my_ties(edit db: State, user: User, change: Change) -> ProofOnly<Bool> fails nothing {
   claim result
 

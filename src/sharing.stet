@@ -126,6 +126,19 @@ export query preview(user: User, db: State, group: Group, for_id: Text? = none) 
   members_of(group, db.family(), owner.id, access.readers_of(db, viewer, owner.id), blocked)
 }
 
+pub data AdvanceBlock { owner: Named, is_blocked: Bool }
+
+// "Who sees what" leaves out an offline relative, so their page says which of those whom the user
+// looks after have blocked them.
+export query advance_blocks(user: User, db: State, id: Text) -> List<AdvanceBlock> {
+  viewer = access.viewer_for(db, user)
+  if not db.is_offline(id) { return [] }
+  access.looked_after(db, viewer).filter(person => person.id != id).map(person => {
+    sharing = access.sharing_of(db, access.owner_for(db, viewer, person.id))
+    AdvanceBlock { owner: person, is_blocked: sharing.audience.blocked.has(id) }
+  })
+}
+
 spec fn blocks(db: State, id: Str) -> [Text] { saved_sharing(db, id).audience.blocked }
 
 // Whether that person has chosen to give this group this detail.

@@ -73,6 +73,11 @@ view PersonRow(person: Named, may_rename: Bool) {
     <Portrait person={person}/>
     <div>{person.name} <small>{person.caption}</small><HelperNote person={person}/></div>
     <span class="row">
+      if may_rename and not person.is_remembered {
+        <a class="button small ghost" aria-label="Sharing for {@label}" href="/sharing/{person.id}">
+          "Sharing"
+        </a>
+      }
       if may_rename {
         <button class="small ghost" aria-label="Edit {@label}" on.click={@is_editing = true}>
           "Edit"

@@ -5,6 +5,7 @@ import ./layout { Layout }
 import ./account_screen
 import ./diagram_screen
 import ./directory_screen
+import ./helper_screen
 import ./organize_screen
 import ./relative_screen
 import ./reset_screens

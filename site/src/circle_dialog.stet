@@ -8,7 +8,7 @@ import ../../src/audience { Circle, Group, Scope }
 import ../../src/card { Detail }
 import ../../src/person { Named }
 import ../../src/sharing
-import ./circle_words { CircleKind, detail_name }
+import ./circle_words { CircleKind, detail_name, hint_for }
 import ./person_views { full_label, options_for }
 
 data Choice {
@@ -31,20 +31,21 @@ fn Choice.group(self) -> Group? {
   Group { scope, with_partners: @with_partners and @kind is not :everyone }
 }
 
-pub view CircleDialog(everyone: [Named], on.close) {
+pub view CircleDialog(everyone: [Named], name: Str, for_id: Text?, on.close) {
   var draft = Draft.of(Choice {})
   var typed = ""
+  live title: Text = if for_id is none { "Add a circle" } else { "Add a circle for {name}" }
   live kind = @draft.kind.value()
   live elders = options_for(everyone).filter(option => text_search.contains(option.label, @typed))
 
   fn add(choice: Choice) {
     group = choice.group() else fail calls.invalid("Choose whose descendants to share with.")
-    await Server.sharing.add_circle(Circle { group, details: choice.details })
+    await Server.sharing.add_circle(Circle { group, details: choice.details }, for_id)
     await on.close()
   }
 
-  <dialog.Dialog aria-label="Add a circle" class="circle-dialog" on.close={on.close()}>
-    <h2>"Add a circle"</h2>
+  <dialog.Dialog aria-label={@title} class="circle-dialog" on.close={on.close()}>
+    <h2>{@title}</h2>
     <form edits={edit @draft} key={1} on.submit={await add(form)}>
       <div class="columns">
         <fieldset class="kinds">
@@ -58,7 +59,11 @@ pub view CircleDialog(everyone: [Named], on.close) {
                 value={option}
                 checked={edit @draft.kind}
               />
-              <span>{option.title} <small>{option.hint}</small></span>
+              <span>
+                {option.title} <small>
+                  if for_id is none { {option.hint} } else { {hint_for(option, name)} }
+                </small>
+              </span>
             </label>
           }
         </fieldset>
@@ -90,7 +95,7 @@ pub view CircleDialog(everyone: [Named], on.close) {
               </label>
             }
           </fieldset>
-          if @draft.value()?.group() is some(group) { <Preview group={group}/> }
+          if @draft.value()?.group() is some(group) { <Preview group={group} for_id={for_id}/> }
         </div>
       </div>
       <footer>
@@ -101,8 +106,8 @@ pub view CircleDialog(everyone: [Named], on.close) {
   </dialog.Dialog>
 }
 
-view Preview(group: Group) {
-  live members = Server.sharing.preview(group)
+view Preview(group: Group, for_id: Text?) {
+  live members = Server.sharing.preview(group, for_id)
 
   <div class="preview" role="status">
     if @members is some(members) {

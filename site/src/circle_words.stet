@@ -17,6 +17,15 @@ pub table CircleKind | title: Str                      | hint: Str {
   everyone           | "Everyone"                      | "All whom an organizer has let in, and whoever is let in later, whether or not they're tied to you"
 }
 
+// The hint for a circle of someone whom the user looks after.
+pub fn hint_for(kind: CircleKind, name: Str) -> Text {
+  match kind {
+    :close_family => "{name}'s partner, parents, children and siblings"
+    :everyone => "All whom an organizer has let in, and whoever is let in later, whether or not they're tied to {name}"
+    :first_cousins | :second_cousins | :descendants => kind.hint
+  }
+}
+
 pub fn kind_of(group: Group) -> CircleKind {
   match group.scope {
     :kin(:close_family) => :close_family

@@ -7,25 +7,51 @@ import ../../src/person { Profile }
 import ../../src/sharing
 import ./layout { Field }
 
-pub view CardForm(card: Card) {
+// With a `for_id`, the browser isn't asked to fill in the user's own details.
+pub view CardForm(card: Card, name: Str, for_id: Text?) {
   var draft = Draft.of(card)
+  live is_own = for_id is none
+  live whose: Text = if @is_own { "Your" } else { "{name}'s" }
 
   <form
     class="card"
     edits={edit @draft}
-    key={1}
+    key={for_id}
     on.submit={
-      await Server.sharing.update_card(form)
-      toasts.show("Your details are saved.", kind: :success)
+      await Server.sharing.update_card(form, for_id: for_id)
+      toasts.show("{@whose} details are saved.", kind: :success)
     }
   >
-    <hgroup><h2>"Your details"</h2><p class="muted">"Only your circles see these."</p></hgroup>
-    <Field label="Your email" type="email" value={edit @draft.email} autocomplete="email"/>
-    <Field label="Your phone" type="tel" value={edit @draft.phone} autocomplete="tel"/>
+    <hgroup>
+      <h2>"{@whose} details"</h2>
+      <p class="muted">
+        if @is_own {
+          "Only your circles see these."
+        } else {
+          "Only you and their circles see these."
+        }
+      </p>
+    </hgroup>
+    <Field
+      label="{@whose} email"
+      type="email"
+      value={edit @draft.email}
+      autocomplete={if @is_own { "email" } else { "off" }}
+    />
+    <Field
+      label="{@whose} phone"
+      type="tel"
+      value={edit @draft.phone}
+      autocomplete={if @is_own { "tel" } else { "off" }}
+    />
     <div>
       <label>
-        "Your address"
-        <textarea rows="3" value={edit @draft.address} autocomplete="street-address"></textarea>
+        "{@whose} address"
+        <textarea
+          rows="3"
+          value={edit @draft.address}
+          autocomplete={if @is_own { "street-address" } else { "off" }}
+        ></textarea>
       </label>
     </div>
     <button>"Save details"</button>

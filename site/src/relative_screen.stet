@@ -2,15 +2,18 @@
 import icons { Icon }
 import ../../src/account
 import ../../src/directory { Relative }
+import ../../src/person { Named }
+import ../../src/sharing { AdvanceBlock }
 import ./circle_words { detail_name }
 import ./contact_views { ContactLines, has_details }
 import ./layout { Shell }
-import ./person_views { HelperNote, Portrait, subtitle }
+import ./person_views { HelperNote, Portrait, full_label, subtitle }
 import ./sharing_screen { BlockButton }
 
 view RelativeScreen(id: Text) at "/people/{id}" in Shell {
   live me = await Server.account.me()
   live relative = await Server.directory.one(id)
+  live advance_blocks = await Server.sharing.advance_blocks(id)
   live person = @relative.entry.person
 
   <title>{@person.name}</title>
@@ -32,10 +35,18 @@ view RelativeScreen(id: Text) at "/people/{id}" in Shell {
     return
   }
 
+  if @person.helper?.id == @me.id {
+    <p>"You're their helper. " <a href="/sharing/{id}">"See what they share, and with whom."</a></p>
+  }
   <div class="columns">
     <Chain relative={@relative}/>
     if not @person.is_remembered {
-      <div class="stack"><Exchange relative={@relative}/></div>
+      <div class="stack">
+        <Exchange relative={@relative}/>
+        if not @advance_blocks.is_empty() {
+          <AdvanceBlocks person={@person} blocks={@advance_blocks}/>
+        }
+      </div>
     }
   </div>
 }
@@ -91,5 +102,31 @@ view Exchange(relative: Relative) {
         <BlockButton id={@entry.id} name={@entry.person.name} is_blocked={relative.is_blocked}/>
       </span>
     </div>
+  </div>
+}
+
+view AdvanceBlocks(person: Named, blocks: [AdvanceBlock]) {
+  <div class="card stack">
+    <h2>"For those you look after"</h2>
+    <ul class="list advance-blocks">
+      for block in blocks key block.owner.id {
+        owner = full_label(block.owner)
+        <li>
+          <div>
+            if block.is_blocked {
+              "{owner} has blocked them."
+            } else {
+              "{owner} hasn't blocked them."
+            }
+          </div>
+          <BlockButton
+            id={person.id}
+            name="{person.name} for {owner}"
+            is_blocked={block.is_blocked}
+            for_id={block.owner.id}
+          />
+        </li>
+      }
+    </ul>
   </div>
 }

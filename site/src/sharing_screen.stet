@@ -1,10 +1,12 @@
-// A relative's details, their circles, and exactly who sees what as a result.
+// A relative's details, their circles, and exactly who sees what as a result. `for_id` is none
+// unless they're an offline relative whom the user looks after.
 import fields
 import icons { Icon }
 import extra/data_table { DataTable }
 import ../../src/card { Detail }
 import ../../src/people
-import ../../src/sharing { Recipient, ShownCircle }
+import ../../src/person { Named }
+import ../../src/sharing { MySharing, Recipient, ShownCircle }
 import ./circle_dialog { CircleDialog }
 import ./circle_words { circle_title, detail_name }
 import ./details_forms { CardForm }
@@ -14,7 +16,7 @@ import ./person_views { full_label }
 view SharingScreen() at "/sharing" in Shell {
   live mine = await Server.sharing.mine()
   live everyone = await Server.people.everyone()
-  var is_adding = false
+  live looked_after = @everyone.filter(person => person.helper?.id == @mine.owner.id)
 
   <title>"What you share"</title>
   <header>
@@ -25,48 +27,80 @@ view SharingScreen() at "/sharing" in Shell {
       </p>
     </hgroup>
   </header>
+  if not @looked_after.is_empty() {
+    <p class="row looked-after">
+      "You also choose for"
+      for person in @looked_after {
+        <a class="button small" href="/sharing/{person.id}">{full_label(person)}</a>
+      }
+    </p>
+  }
+  <Choices mine={@mine} everyone={@everyone} for_id={none}/>
+}
+
+pub view Choices(mine: MySharing, everyone: [Named], for_id: Text?) {
+  var is_adding = false
+  live name = full_label(mine.owner)
+
   <div class="columns aside-first">
-    <CardForm card={@mine.card}/>
+    <CardForm card={mine.card} name={@name} for_id={for_id}/>
     <div class="stack">
       <dl class="stats">
         for detail in Detail.all {
-          count = @mine.recipients.count(recipient => recipient.details.has(detail))
+          count = mine.recipients.count(recipient => recipient.details.has(detail))
           <div><dt>"{detail_name(detail)} shared with"</dt><dd>"{count}"</dd></div>
         }
       </dl>
       <div class="row">
-        <h2>"Your circles"</h2>
+        <h2>
+          if for_id is none { "Your circles" } else { "{@name}'s circles" }
+        </h2>
         <button class="primary end" on.click={@is_adding = true}>
           <Icon name={icons.plus}/>"Add a circle"
         </button>
       </div>
-      if @mine.circles.is_empty() {
-        <p class="empty">"You have no circles, so your details are hidden from everyone."</p>
+      if mine.circles.is_empty() {
+        <p class="empty">
+          if for_id is none {
+            "You have no circles, so your details are hidden from everyone."
+          } else {
+            "{@name} has no circles, so their details are in nobody's directory."
+          }
+        </p>
       }
       <ul class="list circles">
-        for shown in @mine.circles key shown.circle.group { <CircleRow shown={shown}/> }
+        for shown in mine.circles key shown.circle.group {
+          <CircleRow shown={shown} for_id={for_id}/>
+        }
       </ul>
     </div>
   </div>
   <section>
     <hgroup>
       <h2>"Who sees what"</h2>
-      <p class="muted">"A block beats every circle. The person isn't told."</p>
+      <p class="muted">
+        "A block beats every circle. The person isn't told."
+        if for_id is not none {
+          " Whoever you block for yourself gets nothing of {@name}'s either."
+        }
+      </p>
     </hgroup>
-    <RecipientTable recipients={@mine.recipients}/>
+    <RecipientTable recipients={mine.recipients} for_id={for_id}/>
   </section>
   if @is_adding {
-    <CircleDialog everyone={@everyone} on.close={@is_adding = false}/>
+    <CircleDialog everyone={everyone} name={@name} for_id={for_id} on.close={@is_adding = false}/>
   }
 }
 
-view CircleRow(shown: ShownCircle) {
+view CircleRow(shown: ShownCircle, for_id: Text?) {
   live group = shown.circle.group
   live title = circle_title(@group, shown.elder)
 
   fn is_shared(detail: Detail) -> Bool {
     sending = Server.sharing.set_detail.pending.last_where(
-      call => call.args.group == @group and call.args.detail == detail
+      call => call.args.for_id == for_id
+        and call.args.group == @group
+        and call.args.detail == detail
     )
     sending?.args.is_shared else shown.circle.details.has(detail)
   }
@@ -80,7 +114,7 @@ view CircleRow(shown: ShownCircle) {
             type="checkbox"
             aria-label="{detail_name(detail)} for {@title}"
             checked={is_shared(detail)}
-            on.change={Server.sharing.set_detail(@group, detail, checked)}
+            on.change={Server.sharing.set_detail(@group, detail, checked, for_id)}
           />
           {detail_name(detail)}
         </label>
@@ -89,7 +123,7 @@ view CircleRow(shown: ShownCircle) {
         class="icon ghost small"
         aria-label="Remove {@title}"
         title="Remove this circle"
-        on.click={await Server.sharing.remove_circle(@group)}
+        on.click={await Server.sharing.remove_circle(@group, for_id)}
       >
         <Icon name={icons.trash_2}/>
       </button>
@@ -97,22 +131,31 @@ view CircleRow(shown: ShownCircle) {
   </li>
 }
 
-data Row { id: Text, name: Text, sees: Text, is_blocked: Bool }
+data Row { id: Text, name: Text, sees: Text, is_blocked: Bool, is_blocked_by_helper: Bool }
 
 Row is fields.Fields
 
 pub fn what_they_see(recipient: Recipient) -> Text {
+  if recipient.is_blocked_by_helper {
+    return if recipient.is_blocked {
+      "Blocked, and by your own block too"
+    } else {
+      "Nothing, by your own block"
+    }
+  }
+
   if recipient.is_blocked { return "Blocked" }
   if recipient.details.is_empty() { return "Nothing" }
   recipient.details.map(detail => detail_name(detail)).join(", ")
 }
 
-view RecipientTable(recipients: [Recipient]) {
+view RecipientTable(recipients: [Recipient], for_id: Text?) {
   live rows = recipients.map(it => Row {
     id: it.id,
     name: full_label(it.person),
     sees: what_they_see(it),
     is_blocked: it.is_blocked,
+    is_blocked_by_helper: it.is_blocked_by_helper,
   })
 
   live columns = [
@@ -128,24 +171,29 @@ view RecipientTable(recipients: [Recipient]) {
         "name" => <a href="/people/{row.id}">{row.name}</a>
         "sees" => <span
           class="sees"
-          class.danger={row.is_blocked}
+          class.danger={row.is_blocked or row.is_blocked_by_helper}
           class.muted={row.sees == "Nothing"}
         >
           {row.sees}
         </span>
-        else => <BlockButton id={row.id} name={row.name} is_blocked={row.is_blocked}/>
+        else => <BlockButton
+          id={row.id}
+          name={row.name}
+          is_blocked={row.is_blocked}
+          for_id={for_id}
+        />
       }
     }
   </DataTable>
 }
 
-pub view BlockButton(id: Text, name: Str, is_blocked: Bool) {
+pub view BlockButton(id: Text, name: Str, is_blocked: Bool, for_id: Text? = none) {
   verb = if is_blocked { "Unblock" } else { "Block" }
 
   <button
     class="small"
     aria-label="{verb} {name}"
-    on.click={await Server.sharing.set_blocked(id, not is_blocked)}
+    on.click={await Server.sharing.set_blocked(id, not is_blocked, for_id)}
   >
     {verb}
   </button>
