@@ -139,6 +139,13 @@ pub fn check_looks_after(db: State, viewer: Viewer, id: Str) {
   if not looks_after(db, viewer, id) { fail calls.forbidden("You don't look after that person.") }
 }
 
+pub fn named_address(db: State, viewer: Viewer, id: Str) -> Text {
+  claim succeeds == (db.helper_of(id) == viewer.id)
+
+  check_looks_after(db, viewer, id)
+  db.named_address(id)
+}
+
 pub fn person_to_rename(db: State, viewer: Viewer, id: Str) -> Person {
   if db.is_offline(id) { check_looks_after(db, viewer, id) }
   person_to_edit(db, viewer, id)

@@ -32,6 +32,9 @@ claim never uses access.card_of except [directory.list, directory.one]
 // Nor can other code write them. `save` keeps every block, and `set_blocked` changes just one.
 claim never uses private_rows.Private.new except [sharing.save, sharing.set_blocked]
 
+// Only their helper is shown the address that's named for an offline relative.
+claim never uses state.State.named_address except [access.named_address]
+
 fn main() {
   system.private_file_modes()  // so that this machine's other users can't read what it saves
   host = settings.host("HOST") else "127.0.0.1"

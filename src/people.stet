@@ -50,7 +50,7 @@ export mutation remove(user: User, edit db: State, seen: Seen<Named>) {
     )
   }
 
-  if db.is_offline(id) { db.sharing.remove(id) }
+  if db.is_offline(id) { db.erase_offline_rows(id) }
   db.people.remove(id)
   ties.drop_requests(edit db, request => request.tie.involves(id))
 }

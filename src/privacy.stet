@@ -9,6 +9,7 @@ import ./corrections
 import ./diagram { Span }
 import ./directory
 import ./people
+import ./places
 import ./sharing
 import ./state { Sharing, State }
 import ./ties
@@ -123,6 +124,13 @@ pub fn spoken_for(edit db: State, user: User, change: Change) -> ProofOnly<Bool>
   claim result
 
   is_hidden(edit db, user, change, it => people.spoken_for(user, it))
+}
+
+pub fn named_address(edit db: State, user: User, change: Change, id: Text) -> ProofOnly<Bool>
+    fails nothing {
+  claim result
+
+  is_hidden(edit db, user, change, it => places.named_address(user, it, id))
 }
 
 // The queries that a helper keeps someone's sharing by are let off for that person, and nobody

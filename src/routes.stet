@@ -9,6 +9,7 @@ import ./directory
 import ./membership
 import ./notices
 import ./people
+import ./places
 import ./reset
 import ./sharing
 import ./state { database }
@@ -28,6 +29,7 @@ pub fn add(edit router: backend.Router) {
   directory.add_routes(edit router)
   membership.add_routes(edit router)
   people.add_routes(edit router)
+  places.add_routes(edit router)
   reset.add_routes(edit router)
   sharing.add_routes(edit router)
   ties.add_routes(edit router)

@@ -45,6 +45,11 @@ pub fn may_change_person(
   }
 }
 
+// Whether this was an offline relative, who has died or been removed.
+pub fn ends_offline_life(before: State, after: State, id: Str) -> Bool {
+  before.is_offline(id) and (after.is_remembered(id) or not after.people.has(id))
+}
+
 // Others go by a name as they agree to ties, choose circles and block, so renaming someone would
 // hand all of that to a different person.
 pub fn keeps_or_owns_name(

@@ -39,6 +39,9 @@ pub type State {
   // public, so that no query can show an address.
   withdrawn_addresses: store.Table<Text, Text> = store.Table(),  // by the id that was invited
   address_holders: store.Table<Text, Text> = store.Table(),  // the newest account's id, by address
+
+  // The address that each offline relative will sign in with, as their helper typed it.
+  named_addresses: store.Table<Text, Text> = store.Table(),
 }
 
 pub State is store.Tables
@@ -131,6 +134,19 @@ pub fn State.remove_account(edit self, id: Str, address: Str) {
   @withdrawn_addresses.insert(id, address_key(address))
 }
 
+pub fn State.named_address(self, id: Str) -> Text { @named_addresses.get(id) else "" }
+
+// A blank one clears it.
+pub fn State.name_address(edit self, id: Str, address: Str) {
+  if address.is_empty() { @named_addresses.remove(id) } else { @named_addresses.put(id, address) }
+}
+
+// Erases all that a helper has kept for this offline relative.
+pub fn State.erase_offline_rows(edit self, id: Str) {
+  @sharing.remove(id)
+  @named_addresses.remove(id)
+}
+
 pub proof fn new_family_has_no_loop() { claim is_loop_free(State {}.tie_list()) }
 
 pub const database = saved_state.Database<State>.new()
@@ -163,6 +179,7 @@ pub State is saved_state.Stored {
       has_told_living_family: _,
       withdrawn_addresses,
       address_holders,
+      named_addresses,
     } = after
 
     caller = rules.Caller { id: tx.user_id, is_organizer: roles.is_organizer(tx.role) }
@@ -270,7 +287,7 @@ pub State is saved_state.Stored {
     proved require kept_sharing
 
     are_kept = sharing.all_changes(before.sharing, (id, _, row) => {
-      row is not none or (before.is_offline(id) and not people.has(id))
+      row is not none or rules.ends_offline_life(before, after, id)
     })
 
     kept_blocks =
@@ -295,6 +312,23 @@ pub State is saved_state.Stored {
 
     kept_holders = tx.keeps_rule("an address only passes to a new account", go_to_newcomers)
     proved require kept_holders
+
+    are_named_by_helpers = named_addresses.all_changes(before.named_addresses, (id, _, address) => {
+      if after.is_offline(id) { after.helper_of(id) == caller.id } else { address is none }
+    })
+
+    kept_naming =
+      tx.keeps_rule("only their helper names an offline relative's address", are_named_by_helpers)
+    proved require kept_naming
+
+    are_erased = people.all_changes(before.people, (id, _, _) => {
+      not rules.ends_offline_life(before, after, id)
+        or not (sharing.has(id) or named_addresses.has(id))
+    })
+
+    kept_erasure =
+      tx.keeps_rule("an offline relative who dies or is removed leaves no details", are_erased)
+    proved require kept_erasure
 
     // This one is only checked, since a proof can't tell what the sign-in library has saved.
     take_addresses = people.all_changes(before.people, (id, old_person, _) => {

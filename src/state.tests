@@ -51,7 +51,8 @@ pub fn state_with(ties: Str) -> State {
 // memory, and has asked to be her child. Ann and Di have each asked for a second tie to Bo. Ann
 // also added Cy's late partner Tom, and a late couple, Eve and Sam. Di has asked to be Tom's child,
 // and Ann has proposed, for Tom, that Bo is. Bo was once Eve's family, and proposed a tie for her.
-// Ann looks after Mia, and Nell, whose partner is Cy. Di has asked to be Nell's child.
+// Ann looks after Mia, for whom she has named Mal's address, and Nell, whose partner is Cy. Di has
+// asked to be Nell's child.
 fn sample_state() -> State {
   var sample = State {}
   for id in ["olive", "ann", "bo", "cy", "di"] { sample.people.put(id, someone(:relative)) }
@@ -61,6 +62,7 @@ fn sample_state() -> State {
   put_request(edit sample, "rose>ann", "ann", "ann")
   record_removal(edit sample, "ann=di", "olive")
   for id in ["bo", "nell", "mia"] { sample.sharing.put(id, Private(id, Sharing {})) }
+  sample.name_address("mia", "Mal@example.com")
   sample.remove_account("first-di", "di@example.com")
   sample.address_holders.put("di@example.com", "di")
   for text in ["ann>bo", "bo>cy", "bo=di", "cy=tom", "eve=sam", "cy=nell"] {
@@ -270,11 +272,29 @@ test "only their helper changes an offline relative's sharing, which goes only w
     expect not is_allowed(id, db => db.sharing.remove("mia"))
     is_removed = is_allowed(id, db => {
       db.people.remove("mia")
-      db.sharing.remove("mia")
+      db.erase_offline_rows("mia")
     })
 
     expect is_removed == (id != "cy")
   }
+}
+
+test "only their helper names an offline relative's address" {
+  address = each("", "x@example.com")
+  for id in ["ann", "cy", "olive"] {
+    expect is_allowed(id, db => db.name_address("mia", address)) == (id == "ann")
+  }
+
+  expect not is_allowed("ann", db => db.name_address(each("rose", "bo"), "x@example.com"))
+}
+
+test "an offline relative who dies or is removed leaves no details" {
+  broken = broken_by("ann", db => {
+    db.people.remove("mia")
+    if each(true, false) { db.sharing.remove("mia") } else { db.name_address("mia", "") }
+  })
+
+  expect broken == "an offline relative who dies or is removed leaves no details"
 }
 
 test "a removed account's address is kept for good, since blocks follow it" {

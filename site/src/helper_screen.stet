@@ -1,13 +1,17 @@
 // What a helper does for one offline relative. For anyone else its queries are refused.
+import editing { Draft }
+import widgets/toasts
 import ../../src/people
+import ../../src/places
 import ../../src/sharing
-import ./layout { Shell }
+import ./layout { Field, Shell }
 import ./person_views { Portrait, full_label }
 import ./sharing_screen { Choices }
 
 view HelperScreen(id: Text) at "/sharing/{id}" in Shell {
   live theirs = await Server.sharing.mine(id)
   live everyone = await Server.people.everyone()
+  live address = await Server.places.named_address(id)
   live name = full_label(@theirs.owner)
 
   <title>"What {@name} shares"</title>
@@ -22,4 +26,28 @@ view HelperScreen(id: Text) at "/sharing/{id}" in Shell {
     "You're choosing for {@name}, whom you look after. Their circles are measured from their place in the family, and even your directory has just what those give."
   </p>
   <Choices mine={@theirs} everyone={@everyone} for_id={id}/>
+  <section class="columns">
+    <AddressForm id={id} name={@name} address={@address}/>
+  </section>
+}
+
+view AddressForm(id: Text, name: Str, address: Text) {
+  var draft = Draft.of(address)
+
+  <form
+    class="card"
+    edits={edit @draft}
+    key={id}
+    on.submit={
+      await Server.places.name_address(id, form)
+      toasts.show("Saved. Nothing has been mailed.", kind: :success)
+    }
+  >
+    <h2>"If {name} gets an account"</h2>
+    <p class="muted">
+      "They join at this address, and an organizer other than you lets them in as {name}. Whoever has the address then gets their ties, details and own blocks, and you stop being their helper. Their circles go, and your own blocks no longer cover them. Leave it blank until then."
+    </p>
+    <Field label="{name} will sign in with" type="email" value={edit @draft} autocomplete="off"/>
+    <button>"Save sign-in address"</button>
+  </form>
 }
