@@ -2,6 +2,7 @@
 import calls { Edit, Seen }
 import server/backend { Tx, User }
 import ./access
+import ./notices
 import ./person { Named, Person, Profile }
 import ./state { State }
 import ./ties
@@ -33,6 +34,23 @@ export mutation add_offline(user: User, edit db: State, edit tx: Tx, profile: Pr
   (viewer, id) = (access.viewer_for(db, user), tx.new_id())
   db.people.insert(id, Person { profile, standing: :offline(viewer.id) })
   id
+}
+
+// Puts an offline relative in memory, for good.
+export mutation record_death(user: User, edit db: State, edit tx: Tx, seen: Seen<Named>) {
+  claim identical(db.ties, (old db).ties) and identical(db.requests, (old db).requests)
+
+  (viewer, id) = (access.viewer_for(db, user), seen.value.id)
+  access.check_looks_after(db, viewer, id)
+  seen.check_unchanged(access.person(db, viewer, id))
+  turns = notices.turns(db, tx)
+  db.people.put(id, Person {
+    ..access.person_to_edit(db, viewer, id),
+    standing: :remembered(viewer.id),
+  })
+
+  db.erase_offline_rows(id)
+  notices.announce_passed(edit db, edit tx, turns)
 }
 
 // Removes someone in memory, or an offline relative, who was added by mistake.

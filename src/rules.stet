@@ -38,6 +38,8 @@ pub fn may_change_person(
       keeper_id == caller.id and speaks_for(db, caller, caller.id)
     (none | some(:waiting), some(:relative)) => caller.is_organizer
     (some(:remembered(_) | :offline(_)), none) => speaks_for(db, caller, id)
+    (some(:offline(helper_id)), some(:remembered(keeper_id))) =>
+      helper_id == caller.id and keeper_id == caller.id
     (_, none) => caller.is_organizer
 
     // No other change of standing is allowed, or an organizer could come to speak for the living.

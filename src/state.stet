@@ -290,8 +290,10 @@ pub State is saved_state.Stored {
       row is not none or rules.ends_offline_life(before, after, id)
     })
 
-    kept_blocks =
-      tx.keeps_rule("a row of sharing stays while its owner does, since it holds blocks", are_kept)
+    kept_blocks = tx.keeps_rule(
+      "a row of sharing stays while its owner is living, since it holds blocks",
+      are_kept,
+    )
     proved require kept_blocks
 
     leave_addresses = people.all_changes(before.people, (id, old_person, new_person) => {

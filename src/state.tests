@@ -288,9 +288,24 @@ test "only their helper names an offline relative's address" {
   expect not is_allowed("ann", db => db.name_address(each("rose", "bo"), "x@example.com"))
 }
 
+test "only the helper records a death, and is then the keeper" {
+  (by, keeper) = (each("ann", "cy", "olive"), each("ann", "olive"))
+  is_recorded = is_allowed(by, db => {
+    db.people.put("nell", someone(:remembered(keeper)))
+    db.erase_offline_rows("nell")
+  })
+
+  expect is_recorded == (by == "ann" and keeper == "ann")
+}
+
 test "an offline relative who dies or is removed leaves no details" {
   broken = broken_by("ann", db => {
-    db.people.remove("mia")
+    if each(true, false) {
+      db.people.remove("mia")
+    } else {
+      db.people.put("mia", someone(:remembered("ann")))
+    }
+
     if each(true, false) { db.sharing.remove("mia") } else { db.name_address("mia", "") }
   })
 

@@ -1,7 +1,11 @@
 // What a helper does for one offline relative. For anyone else its queries are refused.
+import calls
 import editing { Draft }
+import router
+import widgets/dialog
 import widgets/toasts
 import ../../src/people
+import ../../src/person { Named }
 import ../../src/places
 import ../../src/sharing
 import ./layout { Field, Shell }
@@ -28,6 +32,7 @@ view HelperScreen(id: Text) at "/sharing/{id}" in Shell {
   <Choices mine={@theirs} everyone={@everyone} for_id={id}/>
   <section class="columns">
     <AddressForm id={id} name={@name} address={@address}/>
+    <DeathCard person={@theirs.owner}/>
   </section>
 }
 
@@ -50,4 +55,30 @@ view AddressForm(id: Text, name: Str, address: Text) {
     <Field label="{name} will sign in with" type="email" value={edit @draft} autocomplete="off"/>
     <button>"Save sign-in address"</button>
   </form>
+}
+
+view DeathCard(person: Named) {
+  live decision = calls.deciding_on(person)
+  live name = full_label(person)
+
+  fn record() {
+    detail = "This can't be undone. Their details, circles, blocks and sign-in address are erased, and nobody in memory can be made living again."
+    if await dialog.confirm(
+      "Record that {@name} has died?",
+      detail,
+      accept: "Record it",
+      is_destructive: true,
+    ) {
+      await Server.people.record_death(@decision.seen)
+      router.replace("/people/{person.id}")
+    }
+  }
+
+  <div class="card stack">
+    <h2>"If {@name} has died"</h2>
+    <p class="muted">
+      "They'll be in memory, with you as their keeper. They leave the directory, and keep their ties and their place in the diagram."
+    </p>
+    <button on.click={await record()}>"Record a death"</button>
+  </div>
 }

@@ -1,0 +1,63 @@
+// An offline relative dies, and is then in memory.
+import test_tabs { css }
+import server/scenarios { checkpoint }
+import ./answering { ask, requests_of }
+import ./card { Card }
+import ./diagram
+import ./directory
+import ./main { play }
+import ./notices { mail_counts }
+import ./offline_sharing { address_only, fill_in_for, share_for, try_keeping }
+import ./offline_ties { Home, home, home_with_no_ties }
+import ./people { seen_by }
+import ./places { name_for }
+import ./sharing { card_named, circle, close_family, fill_in, share }
+
+with scenarios
+
+test "the helper records a death after a warning, which erases details and leaves ties"
+    with test_tabs {
+  play(() => {
+    Home { olga, ann, ben, nell_id, .. } = home()
+    fill_in_for(ann, nell_id, address_only)
+    share_for(ann, nell_id, circle(:everyone))
+    name_for(ann, nell_id, "nell@example.com")
+    fill_in(ann, "Ann")
+    share(ann, circle(close_family))
+    nell = seen_by(ann, nell_id)
+    expect ann.client.send(Server.people.remove(nell)) fails e and e.kind is :invalid
+    for other in [copy ben, olga] {
+      expect other.client.send(Server.people.record_death(nell)) fails e and e.kind is :forbidden
+    }
+
+    tab = ann.client.open_tab("/sharing/{nell_id}")
+    tab.click("Record a death")
+    expect tab.has_text(css("dialog"), "can't be undone")
+    tab.click("Cancel")
+    expect not seen_by(ben, nell_id).value.is_remembered
+    tab.click("Record a death")
+    tab.click("Record it")
+    expect tab.texts(css("h1")) == ["Nell"]
+
+    entries = ben.client.send(Server.directory.list())
+    expect entries.map(it => it.person.name) == ["Ann", "Cy", "Mia", "Organizer", "Pat"]
+    expect entries[0].relation == "sibling" and entries[0].card == card_named("Ann")
+    expect ben.client.send(Server.directory.one(nell_id)).entry.card == Card {}
+    members = ben.client.send(Server.diagram.around(none, :whole)).members
+    expect members.filter(it => it.person.is_remembered).map(it => it.person.name) == ["Nell"]
+    expect try_keeping(ann, nell_id).all(status => status == 403)
+    expect name_for(ann, nell_id, "nell@example.com") fails e and e.kind is :forbidden
+  })
+}
+
+test "a request stays at a death, and passes to the organizers if there's no living family" {
+  play(() => {
+    Home { olga, ann, ben, nell_id, .. } = home_with_no_ties()
+    _ = ask(ben, ben.id, :parent, nell_id)
+    since = checkpoint()
+    ann.client.send(Server.people.record_death(seen_by(ann, nell_id)))
+    expect mail_counts(since, ["organizer"]) == [1]
+    expect requests_of(ben).map(it => it.waiting_for) == ["Ann or an organizer to answer for Nell"]
+    expect requests_of(olga)[0].may_confirm
+  })
+}
