@@ -24,16 +24,18 @@ pub spec fn is_relative(db: State, id: Str) -> Bool { db.people.row(id)?.standin
 pub spec fn is_living(db: State, id: Str) -> Bool { is_relative(db, id) or db.is_offline(id) }
 
 pub fn viewer_for(db: State, user: User) -> Viewer {
-  claim succeeds == is_relative(db, user.id)
+  claim succeeds == is_relative(db, db.person_of(user.id))
   claim if succeeds {
-    result.id == user.id and result.is_organizer == (user.role >= Role.organizer.rank())
+    result.id == db.person_of(user.id)
+      and result.is_organizer == (user.role >= Role.organizer.rank())
   }
 
-  if db.people.get(user.id)?.standing != :relative {
+  id = db.person_of(user.id)
+  if db.people.get(id)?.standing != :relative {
     fail calls.forbidden("You've joined. Now an organizer has to let you in.")
   }
 
-  Viewer { id: user.id, is_organizer: roles.is_organizer(user.role) }
+  Viewer { id, is_organizer: roles.is_organizer(user.role) }
 }
 
 // ## People

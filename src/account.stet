@@ -19,15 +19,14 @@ pub data Me {
 }
 
 export query me(user: User, db: State) -> Me {
-  person = db.people.get(user.id) else fail calls.not_found()
-  if person.standing is :waiting {
-    return Me { id: user.id, profile: person.profile, is_waiting: true }
-  }
+  id = db.person_of(user.id)
+  person = db.people.get(id) else fail calls.not_found()
+  if person.standing is :waiting { return Me { id, profile: person.profile, is_waiting: true } }
 
   viewer = access.viewer_for(db, user)
   families = LivingFamilies.around(db, db.requests.all().values())
   Me {
-    id: user.id,
+    id,
     profile: person.profile,
     is_waiting: false,
     is_organizer: viewer.is_organizer,

@@ -47,7 +47,13 @@ export query around(user: User, db: State, center_id: Text?, span: Span) -> Diag
     every member in result.members {
       is_rightly_named(db, member.person)
         and (member.person.is_remembered
-          or tells_truly(db, user.id, member.person.id, member.sees, member.is_blocked))
+          or tells_truly(
+            db,
+            db.person_of(user.id),
+            member.person.id,
+            member.sees,
+            member.is_blocked,
+          ))
     }
   }
 

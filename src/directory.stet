@@ -70,14 +70,15 @@ fn entries_for(viewer: Viewer, family: Family, others: [Named]) -> List<Entry> {
 
 // The other living relatives, in the order of their names.
 export query list(user: User, db: State) -> List<Entry> {
-  claim succeeds == is_relative(db, user.id)
+  claim succeeds == is_relative(db, db.person_of(user.id))
   claim if succeeds {
-    every entry in result { is_right_for(db, user.id, entry) }
+    every entry in result { is_right_for(db, db.person_of(user.id), entry) }
   }
 
   claim if succeeds {
     every id: Text {
-      (any entry in result { entry.id == id }) == (is_living(db, id) and id != user.id)
+      (any entry in result { entry.id == id })
+        == (is_living(db, id) and id != db.person_of(user.id))
     }
   }
 
@@ -85,7 +86,7 @@ export query list(user: User, db: State) -> List<Entry> {
   claim if succeeds and access.viewer_for(db, user) returns asker {
     has_cards_on(
       db,
-      user.id,
+      db.person_of(user.id),
       entries_for(asker, db.family(), access.living_others(db, asker)),
       result,
     )
@@ -97,13 +98,13 @@ export query list(user: User, db: State) -> List<Entry> {
 }
 
 export query one(user: User, db: State, id: Text) -> Relative {
-  claim if succeeds { is_relative(db, user.id) }
+  claim if succeeds { is_relative(db, db.person_of(user.id)) }
   claim if succeeds {
-    result.entry.id == id and is_right_for(db, user.id, result.entry)
+    result.entry.id == id and is_right_for(db, db.person_of(user.id), result.entry)
   }
 
   claim if succeeds {
-    tells_truly(db, user.id, id, result.they_see, result.is_blocked)
+    tells_truly(db, db.person_of(user.id), id, result.they_see, result.is_blocked)
   }
 
   (viewer, family) = (access.viewer_for(db, user), db.family())

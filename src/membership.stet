@@ -38,15 +38,17 @@ fn new_relative(name: Name) -> Person { Person { profile: Profile { name }, stan
 
 pub type Status = waiting | invited | relative | organizer | disabled
 
+// Here and in the mutations below, `id` is the person's and not their account's.
 pub data Account { key id: Text, name: Text, email: Text, status: Status, is_me: Bool }
 
 pub Account is fields.Fields
 
 export query list(staff: Staff) -> List<Account> {
   database.members().list().items.filter_map(member => {
-    person = try database.state().people.get(member.id)
+    id = database.state().person_of(member.id)
+    person = try database.state().people.get(id)
     some(Account {
-      id: member.id,
+      id,
       name: person.profile.name,
       email: member.name,
       status: status_of(
@@ -97,7 +99,7 @@ data Invitation { name: Name, email: Text }
 Invitation is backend.Change {
   fn save(self, staff: Staff, edit db: State, edit tx: Tx) {
     member = password_reset.invite(edit tx, @email, members.as_staff(staff), database)
-    invited = db.people.get(member.id)
+    invited = db.people.get(db.person_of(member.id))
       else return db.add_account(member.id, member.name, new_relative(@name))
     if invited.profile.name != @name {
       fail calls.invalid(
@@ -111,17 +113,19 @@ Invitation is backend.Change {
 // it next is blocked by the same people.
 export mutation withdraw(staff: Staff, edit db: State, edit tx: Tx, id: Text) {
   _ = account_holder(db, id)
-  member = tx.members.get(id) else panic("everyone who isn't in memory or offline has an account")
-  members.withdraw_invitation(edit tx, id, members.as_staff(staff), database)
+  member = tx.members.get(db.account_of(id))
+    else panic("everyone who isn't in memory or offline has an account")
+  members.withdraw_invitation(edit tx, db.account_of(id), members.as_staff(staff), database)
   db.remove_account(id, member.name)
   ties.drop_requests(edit db, request => request.tie.involves(id))
 }
 
 export mutation set_role(staff: Staff, edit db: State, edit tx: Tx, id: Text, role: Role) {
   if account_holder(db, id).standing is :waiting { fail calls.invalid("Let them in first.") }
-  was_organizer = tx.members.get(id) is some(member) and roles.is_organizer(member.role)
+  was_organizer =
+    tx.members.get(db.account_of(id)) is some(member) and roles.is_organizer(member.role)
   turns = notices.turns(db, tx)
-  members.set_role(edit tx, id, role.rank(), members.as_staff(staff), database)
+  members.set_role(edit tx, db.account_of(id), role.rank(), members.as_staff(staff), database)
 
   if role is :organizer { ties.count_as_organizers(edit db, id) }
 
@@ -147,11 +151,11 @@ export mutation set_disabled(
 
   db.people.put(id, Person { ..account_holder(db, id), is_disabled })
   if is_disabled {
-    members.disable(edit tx, id, members.as_staff(staff), database)
+    members.disable(edit tx, db.account_of(id), members.as_staff(staff), database)
     ties.drop_requests(edit db, request => request.proposer_id == id)
   } else {
     turns = notices.turns(db, tx)
-    members.enable(edit tx, id, members.as_staff(staff), database)
+    members.enable(edit tx, db.account_of(id), members.as_staff(staff), database)
     notices.announce_passed(edit db, edit tx, turns)
   }
 }

@@ -23,8 +23,10 @@ pub type Turns { by_request: Map<Text, List<Text>> }
 fn turns_for(db: State, tx: Tx, requests: [Request]) -> Turns {
   families = LivingFamilies.around(db, requests)
   accounts = tx.members.list().items.filter(member => not member.disabled and not member.invited)
-  active = Set.of(accounts.map(member => member.id))
-  organizers = accounts.filter(member => roles.is_organizer(member.role)).map(member => member.id)
+  active = Set.of(accounts.map(member => db.person_of(member.id)))
+  organizers = accounts
+    .filter(member => roles.is_organizer(member.role))
+    .map(member => db.person_of(member.id))
   var by_request = Map<Text, List<Text>>()
   for request in requests {
     is_agreed = access.is_still_agreed(families, request)
@@ -97,7 +99,7 @@ pub fn announce_to_living_family(edit db: State, edit tx: Tx) {
 fn notify(edit db: State, edit tx: Tx, id: Str) {
   if db.last_notices.get(id) is some(last) and tx.now - last < least_time_between { return }
   db.last_notices.put(id, tx.now)
-  Notices {}.add(edit tx, id, id)
+  Notices {}.add(edit tx, id, db.account_of(id))
 }
 
 // Sends the notices until the server stops. They name nobody, since mail is less private than the

@@ -42,12 +42,15 @@ fn is_hidden<T: Owned, E: Owned>(
   change: Change,
   ask: fn(State) -> T fails E,
 ) -> ProofOnly<Bool> {
-  if change.owner_id == user.id { return proof_only(true) }
+  if change.owner_id == db.person_of(user.id) { return proof_only(true) }
   spec earlier = db
   before = outcome(() => ask(db))
   db.sharing.put(change.owner_id, change.row)
   after = outcome(() => ask(db))
-  proof_only(not has_same_cards(earlier, db, change.owner_id, user.id) or identical(before, after))
+  proof_only(
+    not has_same_cards(earlier, db, change.owner_id, db.person_of(user.id))
+      or identical(before, after)
+  )
 }
 
 pub fn account_me(edit db: State, user: User, change: Change) -> ProofOnly<Bool> fails nothing {
@@ -92,9 +95,9 @@ pub fn directory_list(edit db: State, user: User, change: Change) -> ProofOnly<B
   is_kept = is_hidden(edit db, user, change, it => directory.list(user, it))
 
   // The other entries' cards don't change either.
-  prove if has_same_cards(old db, db, change.owner_id, user.id) {
+  prove if has_same_cards(old db, db, change.owner_id, db.person_of(user.id)) {
     every id: Text {
-      shared_card(db, id, user.id) == shared_card(old db, id, user.id)
+      shared_card(db, id, db.person_of(user.id)) == shared_card(old db, id, db.person_of(user.id))
     }
   }
 
@@ -136,7 +139,7 @@ pub fn named_address(edit db: State, user: User, change: Change, id: Text) -> Pr
 // The queries that a helper keeps someone's sharing by are let off for that person, and nobody
 // else.
 fn is_by_helper(db: State, user: User, change: Change) -> Bool {
-  db.helper_of(change.owner_id) == user.id
+  db.helper_of(change.owner_id) == db.person_of(user.id)
 }
 
 pub fn my_sharing(edit db: State, user: User, change: Change, for_id: Text?) -> ProofOnly<Bool>

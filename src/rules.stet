@@ -5,7 +5,7 @@ import ./person { Person }
 import ./state { State }
 import ./tie { Request, Tie }
 
-pub data Caller { id: Text, is_organizer: Bool }
+pub data Caller { id: Text, account_id: Text, is_organizer: Bool }
 
 // Whether the caller is this person, or else their keeper, their helper or an organizer if they
 // have no account.
@@ -33,7 +33,7 @@ pub fn may_change_person(
   }
 
   match (before?.standing, after?.standing) {
-    (none, some(:waiting)) => id == caller.id
+    (none, some(:waiting)) => id == caller.account_id
     (none, some(:remembered(keeper_id) | :offline(keeper_id))) =>
       keeper_id == caller.id and speaks_for(db, caller, caller.id)
     (none | some(:waiting), some(:relative)) => caller.is_organizer

@@ -32,7 +32,7 @@ pub data MySharing {
   recipients: List<Recipient>,
 }
 
-spec fn whose(user: User, for_id: Text?) -> Text { for_id else user.id }
+spec fn whose(db: State, user: User, for_id: Text?) -> Text { for_id else db.person_of(user.id) }
 
 // A helper's own blocks hold for those whom they look after too.
 fn helpers_blocks(db: State, viewer: Viewer, owner: Owner) -> List<Text> {
@@ -58,7 +58,7 @@ fn elder_of(db: State, viewer: Viewer, group: Group) -> Text? {
 }
 
 export query mine(user: User, db: State, for_id: Text? = none) -> MySharing {
-  spec owner_id = whose(user, for_id)
+  spec owner_id = whose(db, user, for_id)
   claim if succeeds { result.card == saved_sharing(db, owner_id).card }
   claim if succeeds {
     every row in result.recipients {
@@ -108,7 +108,7 @@ export query mine(user: User, db: State, for_id: Text? = none) -> MySharing {
 
 // Whom the owner would reach by adding this circle.
 export query preview(user: User, db: State, group: Group, for_id: Text? = none) -> List<Named> {
-  spec owner_id = whose(user, for_id)
+  spec owner_id = whose(db, user, for_id)
   claim if succeeds {
     every id: Text {
       (any named in result { named.id == id })
@@ -161,7 +161,7 @@ export mutation update_card(
   change: Edit<Card>,
   for_id: Text? = none,
 ) -> Card {
-  spec owner_id = whose(user, for_id)
+  spec owner_id = whose(old db, user, for_id)
   claim if succeeds {
     saved_sharing(db, owner_id) == Sharing { ..saved_sharing(old db, owner_id), card: result }
   }
@@ -174,7 +174,7 @@ export mutation update_card(
 }
 
 export mutation add_circle(user: User, edit db: State, circle: Circle, for_id: Text? = none) {
-  spec owner_id = whose(user, for_id)
+  spec owner_id = whose(old db, user, for_id)
   claim if succeeds {
     every group: Group, detail: Detail {
       gives(db, owner_id, group, detail)
@@ -215,7 +215,7 @@ export mutation set_detail(
   is_shared: Bool,
   for_id: Text? = none,
 ) {
-  spec owner_id = whose(user, for_id)
+  spec owner_id = whose(old db, user, for_id)
   claim if succeeds { gives(db, owner_id, group, detail) == is_shared }
   claim every other: Group, any_detail: Detail {
     (other == group and any_detail == detail)
@@ -236,7 +236,7 @@ export mutation set_detail(
 }
 
 export mutation remove_circle(user: User, edit db: State, group: Group, for_id: Text? = none) {
-  spec owner_id = whose(user, for_id)
+  spec owner_id = whose(old db, user, for_id)
   claim if succeeds {
     every other: Group, detail: Detail {
       gives(db, owner_id, other, detail)
@@ -257,12 +257,12 @@ export mutation set_blocked(
   is_blocked: Bool,
   for_id: Text? = none,
 ) {
-  spec owner_id = whose(user, for_id)
+  spec owner_id = whose(old db, user, for_id)
 
   // Any relative can block or unblock any other, even one who is offline.
   claim succeeds
-    == (is_relative(old db, user.id)
-      and (for_id is none or (old db).helper_of(owner_id) == user.id)
+    == (is_relative(old db, (old db).person_of(user.id))
+      and (for_id is none or (old db).helper_of(owner_id) == (old db).person_of(user.id))
       and is_living(old db, id)
       and id != owner_id)
   claim if succeeds {

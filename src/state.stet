@@ -18,7 +18,11 @@ import ./tie { Removal, Request, Tie }
 pub data Sharing { card: Card = Card {}, audience: Audience = Audience {} }
 
 pub type State {
-  pub people: store.Table<Text, Person> = store.Table(),  // by their account's id, if they have one
+  // Someone who began with an account has its id. An offline relative keeps their own when an
+  // account takes their place, so that nothing that names them has to change.
+  pub people: store.Table<Text, Person> = store.Table(),
+  // by the account's id
+  places: store.Table<Text, Text, store.InMemory, PlaceIndexes> = store.Table(),
 
   // Both of these are under `Tie.key`. A request is in a table of its own, so that nothing can take
   // it for a tie that counts.
@@ -54,6 +58,23 @@ pub TieIndexes is store.Indexes<Text, Tie> {
     if tie.kind is :former_partner { return }
     @person.add(tie.first)
     @person.add(tie.second)
+  }
+}
+
+pub data PlaceIndexes { person: store.Index<Text> }
+
+pub PlaceIndexes is store.Indexes<Text, Text> {
+  fn add_keys(edit self, _account_id: Text, person_id: Text) { @person.add_unique(person_id) }
+}
+
+// Who this account is in the family. Only the sign-in library goes by an account's id.
+pub fn State.person_of(self, account_id: Str) -> Text { @places.get(account_id) else account_id }
+
+pub fn State.account_of(self, person_id: Str) -> Text {
+  if @places.find(it => it.person, person_id) is some((account_id, _)) {
+    account_id
+  } else {
+    person_id
   }
 }
 
@@ -171,6 +192,7 @@ pub State is saved_state.Stored {
     // A new table won't compile until it's listed here.
     State {
       people,
+      places: _,
       ties,
       requests,
       removals,
@@ -182,7 +204,11 @@ pub State is saved_state.Stored {
       named_addresses,
     } = after
 
-    caller = rules.Caller { id: tx.user_id, is_organizer: roles.is_organizer(tx.role) }
+    caller = rules.Caller {
+      id: before.person_of(tx.user_id),
+      account_id: tx.user_id,
+      is_organizer: roles.is_organizer(tx.role),
+    }
 
     may_change_people = people.all_changes(before.people, (id, old_person, new_person) => {
       rules.may_change_person(before, caller, id, old_person, new_person)

@@ -352,3 +352,10 @@ test "a removal's record names its organizer, and never changes" {
   expect not is_allowed("olive", db => record_removal(edit db, "ann>di", "olive"))
   expect not is_allowed("olive", db => db.removals.remove((tie_from("ann=di").key(), "1")))
 }
+
+test "an account is the person who has its id, unless it has taken a place" {
+  var db = State {}
+  db.places.put("mal", "mia")
+  expect db.person_of("mal") == "mia" and db.account_of("mia") == "mal"
+  expect db.person_of("ann") == "ann" and db.account_of("ann") == "ann"
+}

@@ -240,12 +240,14 @@ spec fn can_still_agree(db: State, request: Request) -> Bool {
 // `seen` is the tie that was on their screen, so a request that has been swapped for another since
 // can't be confirmed unread.
 export mutation confirm(user: User, edit db: State, edit tx: Tx, seen: Seen<ShownTie>) {
+  spec my_id = (old db).person_of(user.id)
+
   // Whoever is asked, or is the living family of the one who is, can confirm any tie that's
   // possible while its proposer can still agree for their side. They get the one that they saw.
-  claim if is_relative(old db, user.id)
+  claim if is_relative(old db, my_id)
       and (old db).requests.row(seen.value.key) is some(asked)
-      and (asked.asked_id() == user.id or is_living_family(old db, asked.asked_id(), user.id))
-      and asked.proposer_id != user.id
+      and (asked.asked_id() == my_id or is_living_family(old db, asked.asked_id(), my_id))
+      and asked.proposer_id != my_id
       and can_still_agree(old db, asked)
       and is_shown_as(old db, asked.tie, seen.value)
       and is_possible(old db, asked.tie) {
@@ -284,11 +286,13 @@ export mutation dismiss(user: User, edit db: State, seen: Seen<ShownTie>) {
 }
 
 export mutation separate(user: User, edit db: State, edit tx: Tx, seen: Seen<ShownTie>) {
+  spec my_id = (old db).person_of(user.id)
+
   // Either partner can separate alone, from a screen that's up to date.
-  claim if is_relative(old db, user.id)
+  claim if is_relative(old db, my_id)
       and (old db).ties.row(seen.value.key) is some(saved)
       and saved.kind is :partner
-      and saved.involves(user.id)
+      and saved.involves(my_id)
       and is_shown_as(old db, saved, seen.value) {
     succeeds
   }
