@@ -2,7 +2,7 @@
 import calls
 import text_search
 import server/backend { User }
-import server/private_rows
+import server/private_rows { Private }
 import ../share/naming
 import ./audience { Audience, may_see }
 import ./card { Card, Detail }
@@ -146,6 +146,19 @@ pub fn named_address(db: State, viewer: Viewer, id: Str) -> Text {
 
   check_looks_after(db, viewer, id)
   db.named_address(id)
+}
+
+// Why this organizer can't let anyone in as that helper's offline relative, if that's so.
+pub fn why_not_give_place(db: State, viewer: Viewer, helper: Helper) -> Text? {
+  if helper.id == viewer.id {
+    return Text("You're their helper, so that takes another organizer.")
+  }
+
+  if db.people.get(helper.id)?.is_disabled != false {
+    return Text("Their helper has been disabled.")
+  }
+
+  none
 }
 
 pub fn person_to_rename(db: State, viewer: Viewer, id: Str) -> Person {
@@ -312,6 +325,15 @@ pub fn sharing_of(db: State, owner: Owner) -> Sharing {
   claim result == saved_sharing(db, owner.id)
 
   read_sharing(db, owner.id)
+}
+
+// For someone who has just got an account. Their circles go, and so does any block of their own
+// address, which they could never lift. This gives nothing out.
+pub fn hand_over_sharing(edit db: State, id: Str) {
+  if not db.sharing.has(id) { return }
+  Sharing { card, audience } = read_sharing(db, id)
+  blocked = audience.blocked.filter(other => other != id)
+  db.sharing.put(id, Private(id, Sharing { card, audience: Audience { blocked } }))
 }
 
 pub spec fn is_blocked_by_helper(db: State, owner_id: Str, reader_id: Str) -> Bool {

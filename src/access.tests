@@ -39,6 +39,7 @@ fn set_up_users(name: Str) -> Customer {
     staff: [signed_in("organizer")],
     staff_only: [
       "/_calls/membership/*", "/_calls/corrections/all_ties", "/_calls/corrections/remove_tie",
+      "/_calls/places/let_in_as",
     ],
     refused: [(signed_out, "/_calls/account/me"), (waiting, only_for_relatives)],
   }

@@ -13,6 +13,14 @@ pub fn joined(name: Str) -> TestClient {
   as_user(name).with_login(post_join(name, mailed_code(name, since)))
 }
 
+// The same, for someone whose address isn't made from their name.
+pub fn joined_as(name: Str, mailbox: Str) -> TestClient {
+  since = checkpoint()
+  _ = post_join(mailbox, none)
+  joining = Server.account.join(name, email_of(mailbox), "a-password", mailed_code(mailbox, since))
+  as_user(name).with_login(anonymous().post_call(joining))
+}
+
 fn email_of(name: Str) -> Text { "{name.lower_ascii().replace(" ", ".")}@example.com" }
 
 fn post_join(name: Str, code: Text?) -> Reply {

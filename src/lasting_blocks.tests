@@ -11,13 +11,13 @@ import ./sharing { card_named, card_seen, circle, fill_in, share }
 with scenarios
 
 // Returns the new account's id.
-fn invite(name: Str, email: Str) -> Text {
+pub fn invite(name: Str, email: Str) -> Text {
   office = signed_in("organizer")
   office.send(Server.membership.invite(name, email))
   copy (office.send(Server.membership.list()).first_where(it => it.name == name) else never).id
 }
 
-fn withdraw(id: Str) { signed_in("organizer").send(Server.membership.withdraw(id)) }
+pub fn withdraw(id: Str) { signed_in("organizer").send(Server.membership.withdraw(id)) }
 
 fn sharing_with_everyone(name: Str) -> Actor {
   owner = relative(name)

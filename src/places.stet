@@ -1,10 +1,14 @@
 // How an offline relative gets an account. Their helper names an address, and a different organizer
 // lets in whoever joined at it.
-import calls { Edit }
+import calls { Edit, Seen }
 import server/account as sign_in
-import server/backend { User }
-import ./access
+import server/backend { Staff, Tx, User }
+import ./access { is_relative, saved_sharing, shared_card }
+import ./card { Card }
+import ./notices
+import ./person { Named }
 import ./state { State }
+import ./ties
 
 // It's blank if none has been named.
 export query named_address(user: User, db: State, id: Text) -> Text {
@@ -20,4 +24,72 @@ export mutation name_address(user: User, edit db: State, id: Text, change: Edit<
 
   db.name_address(id, address)
   address
+}
+
+// The account that's waiting becomes the offline relative who was on the organizer's screen.
+export mutation let_in_as(
+  staff: Staff,
+  edit db: State,
+  edit tx: Tx,
+  account_id: Text,
+  seen: Seen<Named>,
+) {
+  spec place = seen.value.id
+  spec was = saved_sharing(old db, place)
+
+  claim identical(db.ties, (old db).ties) and identical(db.removals, (old db).removals)
+  claim if succeeds {
+    db.person_of(account_id) == place
+      and is_relative(db, place)
+      and not db.people.has(account_id)
+      and db.people.row(place)?.profile == (old db).people.row(place)?.profile
+  }
+
+  // They keep their details and blocks, and share nothing until they choose to.
+  claim if succeeds {
+    saved_sharing(db, place).card == was.card
+      and saved_sharing(db, place).audience.circles.is_empty()
+  }
+
+  claim if succeeds {
+    every other: Text {
+      if is_relative(old db, other) and was.audience.blocked.has(other) {
+        saved_sharing(db, place).audience.blocked.has(other)
+      }
+    }
+  }
+
+  // Whoever had blocked that relative, or the address, gives them nothing.
+  claim if succeeds {
+    every owner_id: Text, blocked_id: Text {
+      if (blocked_id == place or blocked_id == account_id)
+          and saved_sharing(old db, owner_id).audience.blocked.has(blocked_id) {
+        shared_card(db, owner_id, place) == Card {}
+      }
+    }
+  }
+
+  (viewer, id) = (access.viewer_for(db, User.of_staff(staff)), seen.value.id)
+  (some(newcomer), some(member)) = (db.people.get(account_id), tx.members.get(account_id))
+    else fail calls.not_found("There's no such account.")
+  if newcomer.standing is not :waiting {
+    fail calls.invalid("They're already in the family, so they can't take another's place.")
+  }
+
+  if newcomer.is_disabled { fail calls.invalid("That account has been disabled.") }
+
+  person = access.person(db, viewer, id)
+  helper = person.helper else fail calls.invalid("{person.label()} isn't an offline relative.")
+  if not db.named_at(member.name).has(id) {
+    fail calls.invalid("That address isn't named for {person.label()}.")
+  }
+
+  if access.why_not_give_place(db, viewer, helper) is some(reason) { fail calls.forbidden(reason) }
+  seen.check_unchanged(person)
+
+  turns = notices.turns(db, tx)
+  db.give_place(id, account_id, member.name)
+  access.hand_over_sharing(edit db, id)
+  ties.drop_requests(edit db, request => request.tie.involves(id))
+  notices.announce_passed(edit db, edit tx, turns)
 }

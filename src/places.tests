@@ -1,10 +1,21 @@
+import tasks
 import test_tabs { css }
-import server/scenarios { checkpoint }
-import ./account { joined }
+import server/scenarios { checkpoint, kill, start, wait }
+import ./account { joined, joined_as }
+import ./answering { ask, confirm_by, requests_of, set_disabled }
+import ./directory
+import ./lasting_blocks { invite, withdraw }
 import ./main { play }
-import ./membership { Actor }
+import ./membership { Actor, as_actor, relative }
 import ./notices { mail_counts }
+import ./offline_sharing {
+  address_only, card_of, fill_in_for, phone_only, share_for, share_phone, try_keeping,
+}
 import ./offline_ties { Home, home, home_with_no_ties }
+import ./people { looked_after, remembered, seen_by }
+import ./person { Profile }
+import ./sharing { card_seen, circle, close_family, fill_in, share }
+import ./ties { ties_of }
 
 with scenarios
 
@@ -40,5 +51,165 @@ test "a helper names, changes and clears the address on the page" with test_tabs
       tab.click("Save sign-in address")
       expect ann.client.send(Server.places.named_address(mia_id)) == address
     }
+  })
+}
+
+// ## Taking a place
+
+fn give(office: Actor, newcomer: Actor, id: Text) {
+  office.client.send(Server.places.let_in_as(newcomer.id, seen_by(office, id)))
+}
+
+fn blocked_by(owner: Actor) -> List<Text> {
+  owner.client.send(Server.sharing.mine()).recipients
+    .filter(it => it.is_blocked)
+    .map(it => Text(it.person.name))
+}
+
+test "whoever is let in as Mia has her ties, details and blocks, but not her circles or requests" {
+  play(() => {
+    Home { olga, ann, ben, cy, pat, mia_id, .. } = home()
+    (sam, gus) = (relative("Sam"), relative("Gus"))
+    fill_in_for(ann, mia_id, address_only)
+    share_for(ann, mia_id, circle(close_family))
+    ann.client.send(Server.sharing.set_blocked(sam.id, true, for_id: mia_id))
+    fill_in(ben, "Ben")
+    share(ben, circle(:descendants(mia_id), details: [:phone]))
+    expect ben.client.send(Server.sharing.mine()).circles[0].size == 0
+      and card_of(ben.id, ann) == Card {}
+    share_phone(cy)
+    cy.client.send(Server.sharing.set_blocked(mia_id, true))
+    _ = ask(ann, mia_id, :adoptive_parent, gus.id)
+    name_for(ann, mia_id, "Mia@example.com")
+    newcomer = as_actor(joined_as("M", "mia"))
+    kill()
+    start([])
+    give(olga, newcomer, mia_id)
+
+    mia = as_actor(newcomer.client)
+    listed = ben.client.send(Server.directory.list())
+      .map(it => it.person)
+      .filter(it => it.name.starts_with("M"))
+    expect listed == [Named { id: mia.id, name: "Mia", caption: "", is_remembered: false }]
+    expect ties_of(mia).map(tie => tie.first.name).sorted() == ["Ann", "Pat"]
+    expect card_seen(mia, ben) == phone_only and card_seen(mia, cy) == Card {}
+    hers = mia.client.send(Server.sharing.mine())
+    expect hers.card == address_only and hers.circles.is_empty() and blocked_by(mia) == ["Sam"]
+    expect card_seen(pat, mia) == Card {} and requests_of(gus).is_empty()
+
+    expect try_keeping(ann, mia_id).all(status => status == 403)
+    renaming =
+      Server.people.update(mia_id, Edit.of(Profile { name: "Mia" }, Profile { name: "Mimi" }))
+    expect ann.client.send(renaming) fails e and e.kind is :forbidden
+    expect not ties_of(ann).any(tie => tie.first.id == pat.id)
+    _ = mia.client.send(renaming)
+  })
+}
+
+type Obstacle =
+  | unnamed
+  | cleared
+  | disabled_helper
+  | disabled_newcomer
+  | helper_alone
+  | in_family
+  | invited
+
+test "without both a helper and a different organizer, it's refused and changes nothing" {
+  obstacle = each(Obstacle.all)
+  play(() => {
+    Home { olga, ann, ben, mia_id, .. } = home_with_no_ties()
+    var newcomer = as_actor(joined("mia")), office = copy olga
+    if obstacle is not :unnamed { name_for(ann, mia_id, "mia@example.com") }
+    seen = seen_by(olga, mia_id)
+    match obstacle {
+      :unnamed => {}
+      :cleared => name_for(ann, mia_id, "")
+      :disabled_helper => set_disabled(ann, true)
+      :disabled_newcomer => set_disabled(newcomer, true)
+      :helper_alone => {
+        olga.client.send(Server.membership.set_role(ann.id, :organizer))
+        office = ann
+      }
+      :in_family => {
+        name_for(ann, mia_id, "ben@example.com")
+        newcomer.id = ben.id
+      }
+      :invited => {
+        name_for(ann, mia_id, "mimi@example.com")
+        newcomer.id = invite("Mimi", "mimi@example.com")
+      }
+    }
+
+    accounts = olga.client.send(Server.membership.list())
+    expect office.client.post_call(Server.places.let_in_as(newcomer.id, seen)).status()
+      == if obstacle is :disabled_helper | :helper_alone { 403 } else { 400 }
+    expect olga.client.send(Server.membership.list()) == accounts
+      and seen_by(olga, mia_id).value == seen.value
+  })
+}
+
+test "a block that follows the address holds, even if its owner saved while she was waiting" {
+  play(() => {
+    Home { olga, ann, ben, mia_id, .. } = home()
+    sam = relative("Sam")
+    for owner in [copy sam, copy ben] { share_phone(owner) }
+    mimi_id = invite("Mimi", "mia@example.com")
+    sam.client.send(Server.sharing.set_blocked(mimi_id, true))
+    ann.client.send(Server.sharing.set_blocked(mimi_id, true, for_id: mia_id))
+    withdraw(mimi_id)
+    name_for(ann, mia_id, "mia@example.com")
+    mia = as_actor(joined("mia"))
+    if each(false, true) { share(sam, circle(close_family)) }
+    give(olga, mia, mia_id)
+    expect card_seen(mia, ben) == phone_only and card_seen(mia, sam) == Card {}
+    expect not mia.client.send(Server.directory.one(mia_id)).is_blocked
+    expect blocked_by(sam) == ["Mia"]
+    sam.client.send(Server.sharing.set_blocked(mia_id, false))
+    expect card_seen(mia, sam) == phone_only
+  })
+}
+
+test "she's mailed for what now passes to her, and can be a helper, promoted or disabled" {
+  play(() => {
+    Home { olga, ann, ben, cy, mia_id, .. } = home_with_no_ties()
+    tom_id = remembered(ben, "Tom")
+    confirm_by(ann, ask(ben, tom_id, :child, mia_id))
+    cys = ask(cy, cy.id, :parent, tom_id)
+    name_for(ann, mia_id, "mia@example.com")
+    newcomer = as_actor(joined("mia"))
+    since = checkpoint()
+    give(olga, newcomer, mia_id)
+    mia = as_actor(newcomer.client)
+    expect mail_counts(since, ["mia"]) == [1] and requests_of(ann).is_empty()
+    confirm_by(mia, cys)
+
+    (zoe_id, zoe) = (looked_after(mia, "Zoe"), as_actor(joined("zoe")))
+    name_for(mia, zoe_id, "zoe@example.com")
+    olga.client.send(Server.membership.set_role(mia.id, :organizer))
+    expect mia.client.send(Server.membership.list())
+        .filter(it => it.is_me)
+        .map(it => (it.id, it.name))
+      == [(mia_id, "Mia")]
+    expect give(mia, zoe, zoe_id) fails e and e.message.contains("another organizer")
+    expect olga.client.post_call(Server.membership.withdraw(mia.id)).status() == 409
+    set_disabled(mia, true)
+    expect mia.client.send(Server.account.me()) fails e and e.kind is :signed_out
+  })
+}
+
+test "of two organizers who give one account different places at once, only one does" {
+  play(() => {
+    Home { olga, ann, ben, mia_id, nell_id, .. } = home_with_no_ties()
+    olga.client.send(Server.membership.set_role(ben.id, :organizer))
+    (ids, newcomer) = ([mia_id, nell_id], as_actor(joined("mia")))
+    for id in ids { name_for(ann, id, "mia@example.com") }
+    asked = ids.map(id => Server.places.let_in_as(newcomer.id, seen_by(olga, id)))
+    offices = [olga, ben]
+    simulate(only: [], () => {
+      replies = tasks.map_index(2, i => offices[i].client.post_call(asked[i]))
+      expect replies.map(reply => reply.status()).sorted() == [200, 404]
+      expect ids.count(id => seen_by(ann, id).value.has_account()) == 1
+    })
   })
 }

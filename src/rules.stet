@@ -36,7 +36,7 @@ pub fn may_change_person(
     (none, some(:waiting)) => id == caller.account_id
     (none, some(:remembered(keeper_id) | :offline(keeper_id))) =>
       keeper_id == caller.id and speaks_for(db, caller, caller.id)
-    (none | some(:waiting), some(:relative)) => caller.is_organizer
+    (none | some(:waiting | :offline(_)), some(:relative)) => caller.is_organizer
     (some(:remembered(_) | :offline(_)), none) => speaks_for(db, caller, id)
     (some(:offline(helper_id)), some(:remembered(keeper_id))) =>
       helper_id == caller.id and keeper_id == caller.id
@@ -50,6 +50,22 @@ pub fn may_change_person(
 // Whether this was an offline relative, who has died or been removed.
 pub fn ends_offline_life(before: State, after: State, id: Str) -> Bool {
   before.is_offline(id) and (after.is_remembered(id) or not after.people.has(id))
+}
+
+pub fn gets_account(before: State, after: State, id: Str) -> Bool {
+  before.is_offline(id) and after.people.get(id)?.standing == :relative
+}
+
+// The caller is an organizer other than the helper, the account is waiting, and neither it nor the
+// helper is disabled.
+pub fn may_give_place(db: State, caller: Caller, id: Str, account_id: Str) -> Bool {
+  (some(helper_id), some(newcomer)) =
+    (db.helper_of(id), db.people.get(account_id)) else return false
+  caller.is_organizer
+    and caller.id != helper_id
+    and db.people.get(helper_id)?.is_disabled == false
+    and newcomer.standing is :waiting
+    and not newcomer.is_disabled
 }
 
 // Others go by a name as they agree to ties, choose circles and block, so renaming someone would

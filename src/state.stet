@@ -45,7 +45,7 @@ pub type State {
   address_holders: store.Table<Text, Text> = store.Table(),  // the newest account's id, by address
 
   // The address that each offline relative will sign in with, as their helper typed it.
-  named_addresses: store.Table<Text, Text> = store.Table(),
+  named_addresses: store.Table<Text, Text, store.InMemory, AddressIndexes> = store.Table(),
 }
 
 pub State is store.Tables
@@ -155,6 +155,26 @@ pub fn State.remove_account(edit self, id: Str, address: Str) {
   @withdrawn_addresses.insert(id, address_key(address))
 }
 
+pub data AddressIndexes { address: store.Index<Text> }
+
+pub AddressIndexes is store.Indexes<Text, Text> {
+  fn add_keys(edit self, _id: Text, address: Text) { @address.add(address_key(address)) }
+}
+
+// The offline relatives for whom this address has been named.
+pub fn State.named_at(self, address: Str) -> List<Text> {
+  @named_addresses.all_with_key(it => it.address, address_key(address)).keys()
+}
+
+// The account stops being a person of its own, and the blocks of its address pass to this one.
+pub fn State.give_place(edit self, id: Str, account_id: Str, address: Str) {
+  @remove_account(account_id, address)
+  @address_holders.put(address_key(address), id)
+  @places.insert(account_id, id)
+  @named_addresses.remove(id)
+  _ = @people.update(id, person => { person.standing = :relative })
+}
+
 pub fn State.named_address(self, id: Str) -> Text { @named_addresses.get(id) else "" }
 
 // A blank one clears it.
@@ -192,7 +212,7 @@ pub State is saved_state.Stored {
     // A new table won't compile until it's listed here.
     State {
       people,
-      places: _,
+      places,
       ties,
       requests,
       removals,
@@ -303,7 +323,10 @@ pub State is saved_state.Stored {
 
     is_own_sharing = sharing.all_changes(before.sharing, (id, _, row) => {
       saved = row else return true
-      saved.owner == id and (id == caller.id or before.helper_of(id) == caller.id)
+      saved.owner == id
+        and (id == caller.id
+          or before.helper_of(id) == caller.id
+          or rules.gets_account(before, after, id))
     })
 
     kept_sharing = tx.keeps_rule(
@@ -335,7 +358,9 @@ pub State is saved_state.Stored {
     proved require kept_addresses
 
     go_to_newcomers = address_holders.all_changes(before.address_holders, (_, _, holder) => {
-      holder is some(id) and people.has(id) and not before.people.has(id)
+      holder is some(id)
+        and ((people.has(id) and not before.people.has(id))
+          or rules.gets_account(before, after, id))
     })
 
     kept_holders = tx.keeps_rule("an address only passes to a new account", go_to_newcomers)
@@ -358,7 +383,34 @@ pub State is saved_state.Stored {
       tx.keeps_rule("an offline relative who dies or is removed leaves no details", are_erased)
     proved require kept_erasure
 
-    // This one is only checked, since a proof can't tell what the sign-in library has saved.
+    are_given = places.all_changes(before.places, (account_id, old_place, new_place) => {
+      (none, some(id)) = (old_place, new_place) else return false
+      rules.may_give_place(before, caller, id, account_id)
+        and rules.gets_account(before, after, id)
+        and not people.has(account_id)
+        and before.named_addresses.get(id) is some(named)
+        and withdrawn_addresses.get(account_id) == address_key(named)
+    })
+
+    are_taken = people.all_changes(before.people, (id, _, _) => {
+      not rules.gets_account(before, after, id)
+        or not places.all_changes(before.places, (_, _, place) => place != id)
+    })
+
+    kept_places = tx.keeps_rule(
+      "a place is only taken if its helper and a different organizer agree",
+      are_given and are_taken,
+    )
+    proved require kept_places
+
+    // These two are only checked, since a proof can't tell what the sign-in library has saved.
+    joined_there = places.all_changes(before.places, (account_id, _, _) => {
+      member = tx.members.get(account_id) else return true
+      withdrawn_addresses.get(account_id) == address_key(member.name)
+    })
+
+    tx.guard_rule("whoever takes a place signs in with the address that was named", joined_there)
+
     take_addresses = people.all_changes(before.people, (id, old_person, _) => {
       (none, some(member)) = (old_person, tx.members.get(id)) else return true
       address_holders.get(address_key(member.name)) == id

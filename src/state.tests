@@ -312,6 +312,43 @@ test "an offline relative who dies or is removed leaves no details" {
   expect broken == "an offline relative who dies or is removed leaves no details"
 }
 
+const place_rule = "a place is only taken if its helper and a different organizer agree"
+
+test "a place is only taken if its helper and a different organizer agree" {
+  for id in ["olive", "ann", "mal"] {
+    expect is_allowed(id, db => db.give_place("mia", "mal", "mal@example.com")) == (id == "olive")
+  }
+
+  expect broken_by("olive", db => db.give_place("mia", "mal", "x@example.com")) == place_rule
+  expect broken_by("olive", db => db.give_place("nell", "mal", "mal@example.com")) == place_rule
+  expect broken_by("olive", db => db.give_place("mia", "olive", "mal@example.com")) == place_rule
+  expect broken_by("olive", db => db.people.put("mia", someone(:relative))) == place_rule
+  expect broken_by("olive", db => db.places.put("mal", each("mia", "ann"))) == place_rule
+}
+
+test "nor by a helper who is an organizer, or while either account is disabled" {
+  (by, disabled_id) = each(("ann", "bo"), ("olive", "ann"), ("olive", "mal"))
+  var before = sample_state()
+  _ = before.people.update(disabled_id, person => { person.is_disabled = true })
+  var after = copy before, tx = saved_state.fake_tx(by, Moment.epoch(), Role.organizer.rank())
+  after.give_place("mia", "mal", "mal@example.com")
+  saved_state.run_rules(before, after, edit tx)
+  expect tx.broken_rule.map(broken => Text(broken.text())) == place_rule
+}
+
+// The account has no row in `address_holders`, as if it had joined under an earlier release.
+test "whoever takes a place signs in with the address that was named" {
+  address = each("MAL@example.com", "x@example.com")
+  var before = sample_state()
+  var tx = saved_state.fake_tx("olive", Moment.epoch(), Role.organizer.rank())
+  member = members.add_account(edit tx, address, members.no_password(), database)
+  before.people.put(member.id, someone(:waiting))
+  var after = copy before
+  after.give_place("mia", member.id, "mal@example.com")
+  saved_state.run_rules(before, after, edit tx)
+  expect (tx.broken_rule is none) == (address != "x@example.com")
+}
+
 test "a removed account's address is kept for good, since blocks follow it" {
   expect not is_allowed("olive", db => db.people.remove("mal"))
   expect not is_allowed("olive", db => db.withdrawn_addresses.remove("first-di"))
