@@ -5,14 +5,14 @@
 // read what's private to them. People choose their own passwords, by a link that's mailed to them.
 import calls
 import fields
-import server/backend { After, Staff, Tx }
+import server/backend { After, Staff, Tx, User }
 import server/members
 import server/password_reset
 import ./access { shared_card }
 import ./account_mail
 import ./card { Card }
 import ./notices
-import ./person { Name, Person, Profile }
+import ./person { Name, Named, Person, Profile }
 import ./roles
 import ./roles { Role }
 import ./state { database, State }
@@ -38,8 +38,18 @@ fn new_relative(name: Name) -> Person { Person { profile: Profile { name }, stan
 
 pub type Status = waiting | invited | relative | organizer | disabled
 
+// An offline relative for whom a waiting account's address has been named.
+pub data Place { person: Named, why_not: Text? }
+
 // Here and in the mutations below, `id` is the person's and not their account's.
-pub data Account { key id: Text, name: Text, email: Text, status: Status, is_me: Bool }
+pub data Account {
+  key id: Text,
+  name: Text,
+  email: Text,
+  status: Status,
+  is_me: Bool,
+  places: List<Place>,
+}
 
 pub Account is fields.Fields
 
@@ -58,7 +68,21 @@ export query list(staff: Staff) -> List<Account> {
         is_organizer: roles.is_organizer(member.role),
       ),
       is_me: member.id == staff.id,
+      places: if person.standing is :waiting and not member.disabled {
+        places_at(database.state(), staff, member.name)
+      } else {
+        []
+      },
     })
+  })
+}
+
+fn places_at(db: State, staff: Staff, address: Str) -> List<Place> {
+  viewer = access.viewer_for(db, User.of_staff(staff))
+  db.named_at(address).map(id => {
+    person = access.person(db, viewer, id)
+    helper = person.helper else panic("only an offline relative has a named address")
+    Place { why_not: access.why_not_give_place(db, viewer, helper), person }
   })
 }
 

@@ -1,8 +1,9 @@
 import tasks
 import test_tabs { css }
-import server/scenarios { checkpoint, kill, start, wait }
+import server/scenarios { becomes_true, checkpoint, kill, start, wait }
 import ./account { joined, joined_as }
 import ./answering { ask, confirm_by, requests_of, set_disabled }
+import ./corrections
 import ./directory
 import ./lasting_blocks { invite, withdraw }
 import ./main { play }
@@ -211,5 +212,45 @@ test "of two organizers who give one account different places at once, only one 
       expect replies.map(reply => reply.status()).sorted() == [200, 404]
       expect ids.count(id => seen_by(ann, id).value.has_account()) == 1
     })
+  })
+}
+
+test "an organizer is offered the place beside the usual choice, and Mia gets her records"
+    with test_tabs {
+  play(() => {
+    Home { olga, ann, pat, mia_id, .. } = home()
+    olga.client.send(Server.corrections.remove_tie(Seen.of(ties_of(pat)[0]), "Wrong Pat"))
+    (hers, office) = (joined_as("M", "mia").open_tab("/ties"), olga.client.open_tab("/organize"))
+    expect not office.is_visible("Let in as Mia")
+    name_for(ann, mia_id, "MIA@example.com")
+    olga.client.send(Server.membership.set_role(ann.id, :organizer))
+    anns = ann.client.open_tab("/organize")
+    expect anns.is_disabled("Let in as Mia")
+      and anns.has_text(css(".place"), "takes another organizer")
+
+    office.reload()
+    expect office.is_visible("Let in mia@example.com")
+    office.click("Let in as Mia")
+    expect office.count(css("nav .count")) == 0 and office.is_visible("Disable mia@example.com")
+    expect becomes_true(15s, () => hers.is_visible("Ann is your parent"))
+    expect hers.texts(css(".removals del")) == ["Pat is your parent"]
+  })
+}
+
+test "a place that's no longer named is refused from a screen that still offers it" with test_tabs {
+  play(() => {
+    Home { olga, ann, mia_id, .. } = home_with_no_ties()
+    newcomer = joined("mia")
+    name_for(ann, mia_id, "mia@example.com")
+    office = olga.client.open_tab("/organize")
+    office.set_network(:offline)
+    name_for(ann, mia_id, "")
+    office.click("Let in as Mia")
+    office.set_network(:ok)
+    expect becomes_true(
+      30s,
+      () => office.has_text(css("body"), "That address isn't named for Mia."),
+    )
+    expect newcomer.send(Server.account.me()).is_waiting
   })
 }

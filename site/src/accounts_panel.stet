@@ -1,9 +1,12 @@
 // The organizers' list of accounts.
+import calls
 import extra/data_table { DataTable }
 import widgets/dialog
 import widgets/toasts
-import ../../src/membership { Account }
+import ../../src/membership { Account, Place }
+import ../../src/places
 import ./layout { Field }
+import ./person_views { full_label }
 
 pub view AccountsPanel(accounts: List<Account>) {
   live waiting = accounts.filter(account => account.status is :waiting)
@@ -31,7 +34,16 @@ pub view AccountsPanel(accounts: List<Account>) {
 
 view Newcomer(account: Account) {
   <li>
-    <div>{account.name} <small>{account.email}</small></div>
+    <div>
+      {account.name} <small>{account.email}</small>
+      for place in account.places key place.person.id {
+        helper = place.person.helper else continue
+        <small class="place">
+          "{helper.label} has named this address for {full_label(place.person)}, whose ties and details they would get. "
+          {place.why_not else "“Let in” makes them a separate person, for good."}
+        </small>
+      }
+    </div>
     <span class="row">
       <button
         aria-label="Turn away {account.email}"
@@ -42,13 +54,28 @@ view Newcomer(account: Account) {
       </button>
       <button
         aria-label="Let in {account.email}"
-        class="primary"
+        class.primary={account.places.is_empty()}
         on.click={await Server.membership.let_in(account.id)}
       >
         "Let in"
       </button>
+      for place in account.places key place.person.id {
+        <PlaceButton account={account} place={place}/>
+      }
     </span>
   </li>
+}
+
+view PlaceButton(account: Account, place: Place) {
+  live decision = calls.deciding_on(place.person)
+
+  <button
+    class="primary"
+    disabled={place.why_not is not none}
+    on.click={await Server.places.let_in_as(account.id, @decision.seen)}
+  >
+    "Let in as {full_label(place.person)}"
+  </button>
 }
 
 view InviteForm() {
