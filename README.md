@@ -13,20 +13,22 @@ Organizers can demote or disable each other. Make a second one early, since nobo
 
 Once someone in memory has living family, only that family can propose or confirm a tie for them. That has limits. Their living family can still bring in a friend, and an organizer can still remove ties, on the record, even those that make them family. Until there is any, the keeper and the organizers decide who comes first.
 
+A living relative with no email can be added as an *offline relative*, whose *helper* keeps their details, circles and blocks. They can get an account later, if the helper names its address and a different organizer lets it in. That has limits too. A helper can't be replaced, and nobody in memory can be made living. A helper can bring in a friend, as living family can, and a helper and an organizer together could give a place to the wrong person.
+
 A block follows a sign-in address, even if an invitation is withdrawn and the address comes back under another name. Someone who returns at a different address is a new person, whom nobody has blocked. So is someone whose invitation was withdrawn by a release that didn't yet keep addresses.
 
 ## What's proved
 `stet prove --thorough` proves these of the server. It takes the store and the sign-in library on trust, including who the caller is, and says nothing of a call that panics. These rules are about accounts, and can't tell that two accounts are one person's. An organizer can always make a second one, and tie it to someone in memory who has no living family, so the family has to trust its organizers.
 - **Agreement.** No mutation makes a tie unless one account proposed exactly that tie for one of its people, and a different account confirmed it for the other. That uses the request up. Nobody answers for someone else who has an account. A relative who is asked, or is the living family of the one who is, can confirm any tie that's possible while its proposer can still agree for their side, and gets the one that was on their screen.
-- **Living family.** No mutation ties anyone to someone in memory who has living family, unless one of that family, as it is at the confirmation, proposed the tie or confirms it. Only they can propose for that person. A keeper or an organizer confirms only if there's no living family but the proposer. The walk that finds living family finds exactly those whom NOTES.md describes. A request records whether its proposer is a keeper or an organizer, and keeping that up to date as roles change is only tested.
+- **Living family.** No mutation ties anyone to an offline relative, or to someone in memory who has living family, unless one of that family, as it is at the confirmation, proposed the tie or confirms it. Only they can propose for that person. A keeper or an organizer confirms only if there's no living family but the proposer. The walk that finds living family finds exactly those whom NOTES.md describes. A request records whether its proposer is a keeper or an organizer, and keeping that up to date as roles change is only tested.
 - **Ancestors.** A new family has nobody who is their own ancestor, and no mutation can make anyone so.
-- **Circles.** The directory lists every other living relative, and it and a relative's page put each card beside its owner's name. A card has a detail exactly when one of its owner's circles includes the reader and shares it, the reader isn't blocked, and the owner isn't disabled. Only confirmed ties are counted. Adding, changing or removing a circle saves that choice, and leaves what the other circles share as it was.
+- **Circles.** The directory lists every other living relative, and it and a relative's page put each card beside its owner's name. A card has a detail exactly when one of its owner's circles includes the reader and shares it, the reader isn't blocked, and the owner isn't disabled. For an offline relative, the helper also mustn't be disabled or have blocked the reader. Only confirmed ties are counted. Adding, changing or removing a circle saves that choice, and leaves what the other circles share as it was.
 - **Who sees what.** A circle's preview, the "who sees what" table and the diagram's marks follow those same circles and blocks. The count beside each circle is only tested.
 - **Blocks.** Any relative can block or unblock any other, and whoever is blocked then gets an empty card. Nothing takes a block away but its owner's unblocking that person, or that person's invitation being withdrawn. An address is then kept for them for good, and a new account that's recorded under it gets an empty card too. That it's the address they were invited at, and that the block then stays with the new account, is only tested.
-- **Privacy.** Whatever someone does to their details, circles and blocks, if your card of them stays the same then so does every query's reply to you, and every refusal. That covers the 13 queries that are listed in src/privacy.stet. It leaves out the organizers' list of accounts, the replies to mutations, and timing.
+- **Privacy.** Whatever someone does to their details, circles and blocks, if your cards of them and of those they look after stay the same then so does every query's reply to you, and every refusal. That covers the 15 queries that are listed in src/privacy.stet, except that three of them show a helper the choices of those they look after. It leaves out the organizers' list of accounts, the replies to mutations, and timing.
 - **Adoption.** Changing any ties between birth and adoption changes nobody's card of anyone.
-- **Separation.** A partner can record one alone, and it changes only that tie. No other account can, by any mutation, unless both partners are in memory. Everyone but those two, such as a child of either, then gets exactly the cards that they got before. The two keep every detail that they had by descent.
-- **Who changes what.** Only you can change your name, details, circles and blocks. Only an organizer lets someone in, disables them or removes a tie, and a parent's tie is never turned into another. Each removal adds a record of that tie and the reason, in that organizer's name, and no record is ever changed.
+- **Separation.** A partner can record one alone, and it changes only that tie. No other account can, by any mutation, but an offline partner's helper, unless both partners are in memory. Everyone but those two, such as a child of either, then gets exactly the cards that they got before. The two keep every detail that they had by descent.
+- **Who changes what.** Only you can change your name, details, circles and blocks, and only their helper an offline relative's, apart from what goes as they're removed or get an account. Only an organizer lets someone in, disables them or removes a tie, and a parent's tie is never turned into another. Each removal adds a record of that tie and the reason, in that organizer's name, and no record is ever changed.
 
 ## What's checked as it runs
 Each change is refused unless every tie joins two different people who are in the family, and unless each new account is recorded under the address that it signs in with. The proofs are about this release's changes, so the first of those is also checked on all the saved rows when a new release starts, and so is the rule that nobody is their own ancestor. That check looks at each new tie, or at every tie at a start, and is proved to tell exactly whether a tie is part of a loop.
@@ -35,6 +37,7 @@ Each change is refused unless every tie joins two different people who are in th
 `stet test --thorough --scripts` covers the rest:
 - That the proofs' definitions mean what a family would expect, against answers worked out by hand and against a separate plain model. The model has six accounts and three people in memory. After each generated step it compares the kind of refusal, and after each accepted one every account's cards, ties, requests and mail.
 - That the other sensible requests are accepted, that each refusal says why, who sees a request and whom it says it's waiting for, that living family gain nothing else, and that a disabled or demoted account's requests are withdrawn.
+- What a helper can do on the page, and the ticket's cases for offline relatives. The model doesn't have offline relatives yet.
 - That blocks follow an address through generated histories of invitations and withdrawals, and each way of getting an account.
 - That no reply gives away a block that was carried over, an adoption, a former partnership, why a tie was removed, someone else's request, a sign-in address or who is waiting. Also that someone who is waiting learns nothing of the family, and that no mutation's reply gives away a hidden detail, a circle or a block. Each is tried on one small family, and timing and mail aren't compared. Whoever has an address's password, or a code that was mailed to it, can tell that it has an account.
 - Races, screens that are out of date, lost replies, crashes, the mail, a family of 600, and that no call is slow with a line of 1,024 ancestors.
