@@ -133,7 +133,7 @@ pub fn person_to_edit(db: State, viewer: Viewer, id: Str) -> Person {
 
 pub fn looks_after(db: State, viewer: Viewer, id: Str) -> Bool { db.helper_of(id) == viewer.id }
 
-pub fn looked_after(db: State, viewer: Viewer) -> List<Named> {
+pub fn people_looked_after(db: State, viewer: Viewer) -> List<Named> {
   everyone(db, viewer).filter(named => looks_after(db, viewer, named.id))
 }
 

@@ -133,7 +133,7 @@ pub data AdvanceBlock { owner: Named, is_blocked: Bool }
 export query advance_blocks(user: User, db: State, id: Text) -> List<AdvanceBlock> {
   viewer = access.viewer_for(db, user)
   if not db.is_offline(id) { return [] }
-  access.looked_after(db, viewer).filter(person => person.id != id).map(person => {
+  access.people_looked_after(db, viewer).filter(person => person.id != id).map(person => {
     sharing = access.sharing_of(db, access.owner_for(db, viewer, person.id))
     AdvanceBlock { owner: person, is_blocked: sharing.audience.blocked.has(id) }
   })
