@@ -6,9 +6,11 @@ import ./account { joined, mailed_code, signed_in }
 import ./answering { Household, ask, confirm_by, household }
 import ./card { Card }
 import ./main { play }
-import ./membership { invited, relative }
-import ./people { remembered }
+import ./membership { Actor, as_actor, invited, relative }
+import ./offline_sharing { both, fill_in_for, share_for, try_keeping }
+import ./people { looked_after, remembered, seen_by }
 import ./person { Profile }
+import ./places { name_for }
 import ./sharing { circle, close_family, fill_in, share }
 import ./ties { agree, proposed, ties_of }
 import ./corrections
@@ -34,6 +36,7 @@ fn set_up_users(name: Str) -> Customer {
   for _ in 0..2 { _ = remembered(user, "late-{name}") }
   late = user.client.send(Server.people.spoken_for()).filter(person => person.is_remembered)
   user.client.send(Server.people.remove(Seen.of(late[0])))
+  act_as_helper(user, name)
   Customer {
     people: [user.client],
     staff: [signed_in("organizer")],
@@ -43,6 +46,15 @@ fn set_up_users(name: Str) -> Customer {
     ],
     refused: [(signed_out, "/_calls/account/me"), (waiting, only_for_relatives)],
   }
+}
+
+// These calls only work on someone whom the caller looks after, which the tests can't find out.
+fn act_as_helper(helper: Actor, name: Str) {
+  (child_id, elder_id) =
+    (looked_after(helper, "child-{name}"), looked_after(helper, "elder-{name}"))
+  _ = try_keeping(helper, child_id)
+  name_for(helper, child_id, "child-{name}@example.com")
+  helper.client.send(Server.people.record_death(seen_by(helper, elder_id)))
 }
 
 // `two_worlds` can't make up a mailed code, so each outsider is handed one. It's for a spare
@@ -288,5 +300,63 @@ test "someone who is waiting can tell nothing of the family" with scenarios {
 
     try_passwords(outsiders)
     guess_at_account(outsiders, "bo@example.com")
+  }, except: ways_in)
+}
+
+// ## Offline relatives
+
+test "a helper can't tell what's shared with someone they look after, or who has blocked them"
+    with scenarios {
+  set_time_limit(5m)
+  two_worlds.run(play, worlds => {
+    (ann, ben) = (relative("Ann"), relative("Ben"))
+    mia_id = looked_after(ann, "Mia")
+    _ = worlds.secretly(owner: ben.client, outsiders: [ann.client], () => {
+      fill_in(ben, "Ben")
+      share(ben, circle(:descendants(mia_id)))
+      ben.client.post_call(Server.sharing.mine())
+    })
+
+    _ = try_keeping(ann, mia_id)
+    _ = worlds.secretly(owner: ben.client, outsiders: [ann.client], () => {
+      ben.client.post_call(Server.sharing.set_blocked(mia_id, true))
+    })
+
+    _ = try_keeping(ann, mia_id)
+    name_for(ann, mia_id, "ben@example.com")
+    try_passwords([ann.client])
+  })
+}
+
+test "nobody else can tell an offline relative's circles, blocks or named address" with scenarios {
+  set_time_limit(5m)
+  two_worlds.run(play, worlds => {
+    (ann, ben, olga) = (relative("Ann"), relative("Ben"), as_actor(signed_in("organizer")))
+    mia_id = looked_after(ann, "Mia")
+    outsiders = [ben.client, olga.client]
+    _ = worlds.secretly(owner: ann.client, outsiders, () => {
+      name_for(ann, mia_id, "ben@example.com")
+      ann.client.send(Server.sharing.set_blocked(ben.id, true, for_id: mia_id))
+      fill_in_for(ann, mia_id, both)
+      ann.client.post_call(Server.sharing.add_circle(circle(:descendants(ben.id)), for_id: mia_id))
+    })
+
+    for outsider in [copy ben, copy olga] { _ = try_keeping(outsider, mia_id) }
+    try_passwords(outsiders)
+  })
+}
+
+test "a helper can't tell whether anyone is waiting at the address that they name" with scenarios {
+  set_time_limit(5m)
+  two_worlds.run(play, worlds => {
+    ann = relative("Ann")
+    mia_id = looked_after(ann, "Mia")
+    _ = worlds.secretly(owner: signed_in("organizer"), outsiders: [ann.client], () => {
+      joined("Mia").post_call(Server.account.me())
+    })
+
+    name_for(ann, mia_id, "mia@example.com")
+    try_passwords([ann.client])
+    guess_at_account([ann.client], "mia@example.com")
   }, except: ways_in)
 }
