@@ -38,6 +38,10 @@ pub fn viewer_for(db: State, user: User) -> Viewer {
   Viewer { id, is_organizer: roles.is_organizer(user.role) }
 }
 
+pub fn check_is_organizer(viewer: Viewer) {
+  if not viewer.is_organizer { fail calls.forbidden("Only an organizer can do that.") }
+}
+
 // ## People
 // Every relative may see everyone who has been let in.
 
@@ -48,7 +52,17 @@ pub spec fn is_rightly_named(db: State, named: Named) -> Bool {
     and named.name == saved.profile.name
     and named.caption == saved.profile.caption
     and named.is_remembered == (saved.standing is :remembered(_))
-    and named.helper == helper_in(db, saved)
+    and if saved.standing is :offline(id) {
+      is_helper(db, named.helper, id)
+    } else {
+      named.helper is none
+    }
+}
+
+spec fn is_helper(db: State, shown: Helper?, id: Str) -> Bool {
+  db.people.row(id) is some(saved)
+    and shown
+      == Helper { id, label: naming.with_caption(saved.profile.name, saved.profile.caption) }
 }
 
 fn helper_in(db: State, saved: Person) -> Helper? {
@@ -239,6 +253,13 @@ pub type Answerers = themselves | living_family(List<Text>) | keeper_or_organize
 
 // Who answers for this person, in a request that `proposer_id` made. A helper counts as a keeper.
 pub fn answerers_for(db: State, families: LivingFamilies, id: Str, proposer_id: Str) -> Answerers {
+  claim (result is :themselves) != db.is_answered_for(id)
+  claim if result is :living_family(ids) {
+    every other: Text {
+      ids.has(other) == (other != proposer_id and families.of(id).has(other))
+    }
+  }
+
   claim if result is :keeper_or_organizers(_) {
     every other: Text { other == proposer_id or not families.of(id).has(other) }
   }
@@ -259,7 +280,7 @@ pub fn may_confirm(db: State, families: LivingFamilies, viewer: Viewer, request:
 
 // Only organizers may see every tie's kind, or remove one.
 pub fn all_ties(db: State, viewer: Viewer) -> List<Tie> {
-  if not viewer.is_organizer { fail calls.forbidden("Only an organizer can do that.") }
+  check_is_organizer(viewer)
   db.ties.all().values()
 }
 
@@ -287,11 +308,29 @@ fn with_blocks_passed_on(db: State, sharing: Sharing) -> Sharing {
   Sharing { ..sharing, audience: Audience { ..sharing.audience, blocked } }
 }
 
+// As it is in their row, before any block is passed on.
+pub spec fn stored_sharing(db: State, id: Str) -> Sharing {
+  if db.sharing.row(id) is some(stored) and stored.read(private_rows.read_as(id)) is some(saved) {
+    saved
+  } else {
+    Sharing {}
+  }
+}
+
 pub spec fn saved_sharing(db: State, id: Str) -> Sharing {
   if db.sharing.row(id) is some(stored) and stored.read(private_rows.read_as(id)) is some(saved) {
     with_blocks_passed_on(db, saved)
   } else {
     Sharing {}
+  }
+}
+
+// The two differ only in whom their blocks name.
+pub proof fn passes_blocks_on(db: State, id: Str) {
+  claim saved_sharing(db, id).card == stored_sharing(db, id).card
+  claim saved_sharing(db, id).audience.circles == stored_sharing(db, id).audience.circles
+  claim every blocked_id in stored_sharing(db, id).audience.blocked {
+    saved_sharing(db, id).audience.blocked.has(db.successor_of(blocked_id))
   }
 }
 
@@ -327,12 +366,20 @@ pub fn sharing_of(db: State, owner: Owner) -> Sharing {
   read_sharing(db, owner.id)
 }
 
-// For someone who has just got an account. Their circles go, and so does any block of their own
-// address, which they could never lift. This gives nothing out.
-pub fn hand_over_sharing(edit db: State, id: Str) {
+// For someone who is about to get that account. Their circles go, and so does any block of the
+// account itself, which they could never lift. This gives nothing out.
+pub fn hand_over_sharing(edit db: State, id: Str, account_id: Str) {
+  claim db.sharing.differs_only_at((old db).sharing, id)
+  claim stored_sharing(db, id).card == saved_sharing(old db, id).card
+  claim stored_sharing(db, id).audience.circles.is_empty()
+  claim every other: Text {
+    stored_sharing(db, id).audience.blocked.has(other)
+      == (other != account_id and saved_sharing(old db, id).audience.blocked.has(other))
+  }
+
   if not db.sharing.has(id) { return }
   Sharing { card, audience } = read_sharing(db, id)
-  blocked = audience.blocked.filter(other => other != id)
+  blocked = audience.blocked.filter(other => other != account_id)
   db.sharing.put(id, Private(id, Sharing { card, audience: Audience { blocked } }))
 }
 

@@ -140,11 +140,13 @@ pub fn LivingFamilies.new(db: State, ids: [Text]) -> LivingFamilies {
 
     reached = reached_from(db, id)
     family = Frozen.of(accounts_among(db, reached))
+    prove is_family_of(db, id, family.value)
     for other in reached {
       invariant are_right(db, by_person)
 
       if not db.is_answered_for(other) { continue }
       proof have_same_family(db, id, other)
+      prove is_family_of(db, other, family.value)
       by_person[other] = family
     }
   }
@@ -223,6 +225,8 @@ proof fn have_same_family(db: State, one: Str, other: Str) {
   claim every id: Text {
     is_living_family(db, one, id) == is_living_family(db, other, id)
   }
+
+  claim has_living_family(db, one) == has_living_family(db, other)
 
   prove every id: Text, steps: Generations {
     if leads_within(db, other, id, steps.count) { leads_to(db, one, id) }

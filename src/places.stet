@@ -2,8 +2,8 @@
 // lets in whoever joined at it.
 import calls { Edit, Seen }
 import server/account as sign_in
-import server/backend { Staff, Tx, User }
-import ./access { is_relative, saved_sharing, shared_card }
+import server/backend { Tx, User }
+import ./access { is_relative, saved_sharing, shared_card, stored_sharing }
 import ./card { Card }
 import ./notices
 import ./person { Named }
@@ -28,7 +28,7 @@ export mutation name_address(user: User, edit db: State, id: Text, change: Edit<
 
 // The account that's waiting becomes the offline relative who was on the organizer's screen.
 export mutation let_in_as(
-  staff: Staff,
+  user: User,
   edit db: State,
   edit tx: Tx,
   account_id: Text,
@@ -45,10 +45,18 @@ export mutation let_in_as(
       and db.people.row(place)?.profile == (old db).people.row(place)?.profile
   }
 
+  claim if succeeds {
+    every key: Text {
+      if db.requests.row(key) is some(request) { not request.tie.involves(place) }
+    }
+  }
+
   // They keep their details and blocks, and share nothing until they choose to.
   claim if succeeds {
     saved_sharing(db, place).card == was.card
       and saved_sharing(db, place).audience.circles.is_empty()
+  } by {
+    access.passes_blocks_on(db, place)
   }
 
   claim if succeeds {
@@ -57,19 +65,24 @@ export mutation let_in_as(
         saved_sharing(db, place).audience.blocked.has(other)
       }
     }
+  } by {
+    access.passes_blocks_on(db, place)
   }
 
-  // Whoever had blocked that relative, or the address, gives them nothing.
+  // Whoever had blocked that relative, or any account at the address, gives them nothing.
   claim if succeeds {
     every owner_id: Text, blocked_id: Text {
-      if (blocked_id == place or blocked_id == account_id)
-          and saved_sharing(old db, owner_id).audience.blocked.has(blocked_id) {
+      if stored_sharing(old db, owner_id).audience.blocked.has(blocked_id)
+          and (blocked_id == place or db.left_same_address(blocked_id, account_id)) {
         shared_card(db, owner_id, place) == Card {}
       }
     }
+  } by {
+    access.passes_blocks_on(db, owner_id)
   }
 
-  (viewer, id) = (access.viewer_for(db, User.of_staff(staff)), seen.value.id)
+  (viewer, id) = (access.viewer_for(db, user), seen.value.id)
+  access.check_is_organizer(viewer)
   (some(newcomer), some(member)) = (db.people.get(account_id), tx.members.get(account_id))
     else fail calls.not_found("There's no such account.")
   if newcomer.standing is not :waiting {
@@ -88,8 +101,8 @@ export mutation let_in_as(
   seen.check_unchanged(person)
 
   turns = notices.turns(db, tx)
+  access.hand_over_sharing(edit db, id, account_id)
   db.give_place(id, account_id, member.name)
-  access.hand_over_sharing(edit db, id)
   ties.drop_requests(edit db, request => request.tie.involves(id))
   notices.announce_passed(edit db, edit tx, turns)
 }

@@ -2,7 +2,7 @@
 // that they're given. Nothing calls this code. Add a function for each new query.
 import server/backend { User }
 import server/private_rows { Private }
-import ./access { shared_card }
+import ./access { saved_sharing, shared_card }
 import ./account
 import ./audience { Group }
 import ./corrections
@@ -147,7 +147,14 @@ pub fn my_sharing(edit db: State, user: User, change: Change, for_id: Text?) -> 
   claim result
 
   if is_by_helper(db, user, change) { return proof_only(true) }
-  is_hidden(edit db, user, change, it => sharing.mine(user, it, for_id))
+  is_kept = is_hidden(edit db, user, change, it => sharing.mine(user, it, for_id))
+
+  // Everyone else's choices read back as they did.
+  prove every id: Text {
+    if id != change.owner_id { identical(saved_sharing(db, id), saved_sharing(old db, id)) }
+  }
+
+  is_kept
 }
 
 pub fn preview(

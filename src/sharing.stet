@@ -7,7 +7,7 @@ import ./access {
   Owner, Viewer, is_blocked_by_helper, is_living, is_relative, is_rightly_named, saved_sharing,
   shared_card, tells_truly,
 }
-import ./audience { Circle, Group, is_in_group }
+import ./audience { Audience, Circle, Group, is_in_group }
 import ./card { Card, Detail }
 import ./kinship { Family }
 import ./person { Named }
@@ -39,17 +39,33 @@ fn helpers_blocks(db: State, viewer: Viewer, owner: Owner) -> List<Text> {
   if db.is_offline(owner.id) { access.own_sharing(db, viewer).audience.blocked } else { [] }
 }
 
-// Which of `others` the group has, leaving out those who are blocked.
-fn members_of(
-  group: Group,
+fn unblocked_among(others: [Named], by_owner: [Text], by_helper: [Text]) -> List<Named> {
+  others.filter(person => not by_owner.has(person.id) and not by_helper.has(person.id))
+}
+
+// Which of `others` the group has.
+fn members_of(group: Group, family: Family, owner_id: Str, others: [Named]) -> List<Named> {
+  others.filter(person => group.includes(family, owner_id, person.id))
+}
+
+fn recipients_among(
+  others: [Named],
   family: Family,
   owner_id: Str,
-  others: [Named],
-  blocked: [Text],
-) -> List<Named> {
-  others.filter(
-    person => not blocked.has(person.id) and group.includes(family, owner_id, person.id)
-  )
+  audience: Audience,
+  by_helper: [Text],
+) -> List<Recipient> {
+  others.map(person => Recipient {
+    id: person.id,
+    person,
+    details: if by_helper.has(person.id) {
+      []
+    } else {
+      audience.details_for(family, owner_id, person.id)
+    },
+    is_blocked: audience.blocked.has(person.id),
+    is_blocked_by_helper: by_helper.has(person.id),
+  })
 }
 
 fn elder_of(db: State, viewer: Viewer, group: Group) -> Text? {
@@ -83,26 +99,16 @@ export query mine(user: User, db: State, for_id: Text? = none) -> MySharing {
   Sharing { card, audience } = access.sharing_of(db, owner)
   (family, others) = (db.family(), access.readers_of(db, viewer, owner.id))
   by_helper = helpers_blocks(db, viewer, owner)
-  blocked = audience.blocked + by_helper
+  unblocked = unblocked_among(others, audience.blocked, by_helper)
   MySharing {
     owner: access.person(db, viewer, owner.id),
     card,
     circles: audience.circles.map(circle => ShownCircle {
       circle,
       elder: elder_of(db, viewer, circle.group),
-      size: members_of(circle.group, family, owner.id, others, blocked).size,
+      size: members_of(circle.group, family, owner.id, unblocked).size,
     }),
-    recipients: others.map(person => Recipient {
-      id: person.id,
-      person,
-      details: if by_helper.has(person.id) {
-        []
-      } else {
-        audience.details_for(family, owner.id, person.id)
-      },
-      is_blocked: audience.blocked.has(person.id),
-      is_blocked_by_helper: by_helper.has(person.id),
-    }),
+    recipients: recipients_among(others, family, owner.id, audience, by_helper),
   }
 }
 
@@ -122,8 +128,9 @@ export query preview(user: User, db: State, group: Group, for_id: Text? = none) 
 
   viewer = access.viewer_for(db, user)
   owner = access.owner_for(db, viewer, for_id)
-  blocked = access.sharing_of(db, owner).audience.blocked + helpers_blocks(db, viewer, owner)
-  members_of(group, db.family(), owner.id, access.readers_of(db, viewer, owner.id), blocked)
+  (others, by_helper) = (access.readers_of(db, viewer, owner.id), helpers_blocks(db, viewer, owner))
+  unblocked = unblocked_among(others, access.sharing_of(db, owner).audience.blocked, by_helper)
+  members_of(group, db.family(), owner.id, unblocked)
 }
 
 pub data AdvanceBlock { owner: Named, is_blocked: Bool }
@@ -141,16 +148,21 @@ export query advance_blocks(user: User, db: State, id: Text) -> List<AdvanceBloc
 
 spec fn blocks(db: State, id: Str) -> [Text] { saved_sharing(db, id).audience.blocked }
 
+spec fn is_given(circles: [Circle], group: Group, detail: Detail) -> Bool {
+  any circle in circles { circle.group == group and circle.details.has(detail) }
+}
+
 // Whether that person has chosen to give this group this detail.
 spec fn gives(db: State, id: Str, group: Group, detail: Detail) -> Bool {
-  any circle in saved_sharing(db, id).audience.circles {
-    circle.group == group and circle.details.has(detail)
-  }
+  is_given(saved_sharing(db, id).audience.circles, group, detail)
 }
 
 // Every mutation but `set_blocked` has to save through here, so none can lose a block.
 fn save(edit db: State, owner: Owner, take sharing: Sharing) {
   proved require sharing.audience.blocked == blocks(db, owner.id)
+  claim every group: Group, detail: Detail {
+    gives(db, owner.id, group, detail) == is_given(sharing.audience.circles, group, detail)
+  }
 
   db.sharing.put(owner.id, Private(owner.id, sharing))
 }
@@ -206,6 +218,21 @@ fn set_in(edit details: List<Detail>, detail: Detail, is_shared: Bool) {
   if is_shared { details.push(detail) }
 }
 
+fn set_in_circles(edit circles: List<Circle>, group: Group, detail: Detail, is_shared: Bool) {
+  claim every other: Group, any_detail: Detail {
+    is_given(circles, other, any_detail)
+      == if other == group and any_detail == detail {
+        is_shared and (old circles).any(circle => circle.group == group)
+      } else {
+        is_given(old circles, other, any_detail)
+      }
+  }
+
+  for edit circle in circles {
+    if circle.group == group { set_in(edit circle.details, detail, is_shared) }
+  }
+}
+
 // This changes one detail, so a screen that's out of date can't bring back another.
 export mutation set_detail(
   user: User,
@@ -228,10 +255,11 @@ export mutation set_detail(
     fail calls.not_found("You've removed that circle.")
   }
 
-  for edit circle in sharing.audience.circles {
-    if circle.group == group { set_in(edit circle.details, detail, is_shared) }
+  prove every other: Group, any_detail: Detail {
+    gives(db, owner_id, other, any_detail) == is_given(sharing.audience.circles, other, any_detail)
   }
 
+  set_in_circles(edit sharing.audience.circles, group, detail, is_shared)
   save(edit db, owner, sharing)
 }
 

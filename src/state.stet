@@ -134,6 +134,11 @@ pub spec fn State.has_addresses_of(self, other: State) -> Bool {
     and identical(@address_holders, other.address_holders)
 }
 
+// Whether the first is no longer a person, and its address is the one that was kept for the second.
+pub spec fn State.left_same_address(self, id: Str, other_id: Str) -> Bool {
+  not @people.has(id) and @withdrawn_addresses.row(id) == @withdrawn_addresses.row(other_id)
+}
+
 pub fn State.add_account(edit self, id: Str, address: Str, take person: Person) {
   // They get nothing from anyone who has blocked an earlier account at this address.
   claim every owner_id: Text, former_id: Text {
@@ -163,6 +168,10 @@ pub AddressIndexes is store.Indexes<Text, Text> {
 
 // The offline relatives for whom this address has been named.
 pub fn State.named_at(self, address: Str) -> List<Text> {
+  claim every id in result {
+    @named_addresses.row(id) is some(named) and address_key(named) == address_key(address)
+  }
+
   @named_addresses.all_with_key(it => it.address, address_key(address)).keys()
 }
 

@@ -340,6 +340,14 @@ export mutation separate(user: User, edit db: State, edit tx: Tx, seen: Seen<Sho
 }
 
 pub fn drop_requests(edit db: State, is_void: fn(Request) -> Bool) {
+  claim every key: Text {
+    if (old db).requests.row(key) is some(request) and not is_void(request) {
+      db.requests.row(key) == request
+    } else {
+      db.requests.row(key) is none
+    }
+  }
+
   for key in db.requests.all().keys() {
     if db.requests.get(key) is some(request) and is_void(request) { db.requests.remove(key) }
   }
