@@ -1,18 +1,17 @@
 // A slow model of the family, written from the brief and NOTES.md. It shares no code with the
 // server, and model_check.tests compares the two.
 
-// People are numbers. The first ones have accounts, and 0 starts as the only organizer. The last
-// three are in memory, and their keepers are 1, 2 and 3.
+// People are numbers. The first ones start with accounts, and 0 as the only organizer. The last
+// three start in memory or offline.
 pub const accounts = 6
 pub const people = 9
 const unrelated = 99
 
 pub type Who = Int where 0 <= it < people
 pub type Account = Int where 0 <= it < accounts
+pub type Added = Int where accounts <= it < people
 
-pub fn keeper_of(who: Int) -> Int? {
-  if who >= accounts { who - accounts + 1 } else { none }
-}
+pub type Life = online | offline(helper: Int) | late(keeper: Int)
 
 pub type Bond = birth | adoption | partnership | separation
 
@@ -27,7 +26,11 @@ pub type Depth = Int where 1 <= it <= 3
 pub type Field = Int where 0 <= it < 3  // the email, the phone or the address
 pub data Ring { choice: Choice, with_partners: Bool }
 
+// Someone has joined at the address of each who starts offline. `is_named` says whether their
+// helper has named it.
 pub data Member {
+  life: Life = :online,
+  is_named: Bool = false,
   is_organizer: Bool = false,
   is_disabled: Bool = false,
   fields: List<Text> = ["", "", ""],
@@ -36,6 +39,14 @@ pub data Member {
   blocks: List<Int> = [],
 }
 
+// A change to someone's details, circles or blocks.
+pub type Keeping =
+  | write(List<Text>)
+  | add_ring(Ring, fields: List<Int>)
+  | grant(Ring, field: Int, Bool)
+  | remove_ring(Ring)
+  | block(Int, Bool)
+
 // What one account can ask of the server.
 pub type Call =
   | propose(Link, from: Int)
@@ -43,21 +54,33 @@ pub type Call =
   | dismiss(Link)
   | separate(Link)
   | remove(Link)
-  | write(List<Text>)
-  | add_ring(Ring, fields: List<Int>)
-  | grant(Ring, field: Int, Bool)
-  | remove_ring(Ring)
-  | block(Int, Bool)
+  | keep(owner: Int, Keeping)
   | disable(Int, Bool)
   | promote(Int, Bool)
+  | name_address(Int, Bool)
+  | let_in_as(Int)
+  | record_death(Int)
 
 pub type Answer = accepted | signed_out | forbidden | not_found | invalid
 
 pub data Model { members: List<Member>, links: List<Link> = [], asks: List<Ask> = [] }
 
-pub fn Model.new() -> Model {
-  Model { members: List.filled_by(accounts, who => Member { is_organizer: who == 0 }) }
+pub fn Model.new(added: [Life]) -> Model {
+  first = List.filled_by(accounts, who => Member { is_organizer: who == 0 })
+  Model { members: first + added.map(life => Member { life }) }
 }
+
+pub fn everyone() -> List<Int> { List.filled_by(people, who => who) }
+
+pub fn Model.is_online(self, who: Int) -> Bool { @members[who].life is :online }
+
+pub fn Model.is_late(self, who: Int) -> Bool { @members[who].life is :late(_) }
+
+pub fn Model.helper_of(self, who: Int) -> Int? {
+  if @members[who].life is :offline(helper) { helper } else { none }
+}
+
+pub fn Model.online(self) -> List<Int> { everyone().filter(who => @is_online(who)) }
 
 // ## Who sees what
 
@@ -74,8 +97,6 @@ fn Model.generations(self, elder: Int, person: Int) -> Int {
 fn Model.are_partners(self, a: Int, b: Int) -> Bool {
   @links.any(link => link.bond is :partnership and link.joins(a, b))
 }
-
-fn everyone() -> List<Int> { List.filled_by(people, who => who) }
 
 fn Model.is_kin(self, owner: Int, choice: Choice, person: Int) -> Bool {
   match choice {
@@ -98,7 +119,10 @@ fn Model.is_in_ring(self, owner: Int, ring: Ring, reader: Int) -> Bool {
 pub fn Model.seen_by(self, reader: Int, owner: Int) -> List<Text> {
   member = @members[owner]
   var seen: List<Text> = ["", "", ""]
-  if member.is_disabled or member.blocks.has(reader) { return seen }
+  for who in [owner, @helper_of(owner) else owner] {
+    if @members[who].is_disabled or @members[who].blocks.has(reader) { return seen }
+  }
+
   for (ring, field) in member.grants {
     if @is_in_ring(owner, ring, reader) { seen[field] = member.fields[field] }
   }
@@ -106,8 +130,10 @@ pub fn Model.seen_by(self, reader: Int, owner: Int) -> List<Text> {
   seen
 }
 
+fn Model.acts_for(self, by: Int, who: Int) -> Bool { by == (@helper_of(who) else who) }
+
 fn Model.speaks_for(self, by: Int, who: Int) -> Bool {
-  keeper = keeper_of(who) else return by == who
+  :offline(keeper) | :late(keeper) = @members[who].life else return by == who
   by == keeper or @members[by].is_organizer
 }
 
@@ -116,18 +142,18 @@ pub fn Model.is_party(self, by: Int, link: Link) -> Bool {
 }
 
 fn Model.living_family(self, who: Int) -> List<Int> {
-  if who < accounts { return [] }
+  if @is_online(who) { return [] }
   var found: List<Int> = [who]
   for _ in 0..people {
     found = everyone().filter(
-      person => found.has(person) or found.any(late => {
-        late >= accounts
-          and @links.any(link => link.bond is not :separation and link.joins(late, person))
+      person => found.has(person) or found.any(way => {
+        not @is_online(way)
+          and @links.any(link => link.bond is not :separation and link.joins(way, person))
       })
     )
   }
 
-  found.filter(person => person < accounts)
+  @online().filter(person => found.any(it => it == person or @helper_of(it) == person))
 }
 
 pub fn Model.may_propose_for(self, by: Int, who: Int) -> Bool {
@@ -159,14 +185,15 @@ pub fn Model.may_confirm(self, by: Int, ask: Ask) -> Bool {
 
 // Each account that can sign in, with each tie that it could confirm.
 pub fn Model.turns(self) -> List<(Int, Link)> {
-  everyone().filter(who => who < accounts and not @members[who].is_disabled).flat_map(who => {
+  @online().filter(who => not @members[who].is_disabled).flat_map(who => {
     @asks.filter(ask => @may_confirm(who, ask)).map(ask => (who, ask.link))
   })
 }
 
 pub fn Model.may_separate(self, by: Int, link: Link) -> Bool {
-  living = [link.first, link.second].filter(who => who < accounts)
-  link.bond is :partnership and if living.is_empty() { @is_party(by, link) } else { living.has(by) }
+  living = [link.first, link.second].filter(who => not @is_late(who))
+  if link.bond is not :partnership { return false }
+  if living.is_empty() { @is_party(by, link) } else { living.any(who => @acts_for(by, who)) }
 }
 
 // ## Changes
@@ -216,6 +243,44 @@ fn Model.answer(edit self, by: Int, link: Link, is_yes: Bool) -> Answer {
   :accepted
 }
 
+fn Model.keep(edit self, owner: Int, change: Keeping) -> Answer {
+  match change {
+    :write(fields) => @members[owner].fields = fields
+    :add_ring(ring, fields) => {
+      if fields.is_empty() or @members[owner].rings.has(ring) { return :invalid }
+      @members[owner].rings.push(ring)
+      for field in fields { @members[owner].grants.push((ring, field)) }
+    }
+    :grant(ring, field, is_given) => {
+      if not @members[owner].rings.has(ring) { return :not_found }
+      @members[owner].grants.retain(grant => grant != (ring, field))
+      if is_given { @members[owner].grants.push((ring, field)) }
+    }
+    :remove_ring(ring) => {
+      @members[owner].rings.retain(other => other != ring)
+      @members[owner].grants.retain(grant => grant.0 != ring)
+    }
+    :block(who, is_blocked) => {
+      if who == owner or @is_late(who) { return :invalid }
+      @members[owner].blocks.retain(other => other != who)
+      if is_blocked { @members[owner].blocks.push(who) }
+    }
+  }
+
+  :accepted
+}
+
+fn Model.let_in_as(edit self, by: Int, who: Int) -> Answer {
+  if not @members[by].is_organizer { return :forbidden }
+  if @is_online(who) { return :not_found }
+  helper = @helper_of(who) else return :invalid
+  if not @members[who].is_named { return :invalid }
+  if helper == by or @members[helper].is_disabled { return :forbidden }
+  @members[who] = Member { fields: @members[who].fields, blocks: @members[who].blocks }
+  @asks.retain(ask => ask.link.first != who and ask.link.second != who)
+  :accepted
+}
+
 pub fn Model.apply(edit self, by: Int, call: Call) -> Answer {
   if @members[by].is_disabled { return :signed_out }
   match call {
@@ -233,26 +298,7 @@ pub fn Model.apply(edit self, by: Int, call: Call) -> Answer {
       if not @links.has(link) { return :not_found }
       @links.retain(other => other != link)
     }
-    :write(fields) => @members[by].fields = fields
-    :add_ring(ring, fields) => {
-      if fields.is_empty() or @members[by].rings.has(ring) { return :invalid }
-      @members[by].rings.push(ring)
-      for field in fields { @members[by].grants.push((ring, field)) }
-    }
-    :grant(ring, field, is_given) => {
-      if not @members[by].rings.has(ring) { return :not_found }
-      @members[by].grants.retain(grant => grant != (ring, field))
-      if is_given { @members[by].grants.push((ring, field)) }
-    }
-    :remove_ring(ring) => {
-      @members[by].rings.retain(other => other != ring)
-      @members[by].grants.retain(grant => grant.0 != ring)
-    }
-    :block(who, is_blocked) => {
-      if who == by or who >= accounts { return :invalid }
-      @members[by].blocks.retain(other => other != who)
-      if is_blocked { @members[by].blocks.push(who) }
-    }
+    :keep(owner, change) => return if @acts_for(by, owner) { @keep(owner, change) } else { :forbidden }
     :disable(who, is_disabled) => {
       if not @members[by].is_organizer or who == by { return :forbidden }
       @members[who].is_disabled = is_disabled
@@ -265,6 +311,15 @@ pub fn Model.apply(edit self, by: Int, call: Call) -> Answer {
       }
 
       @members[who].is_organizer = is_organizer
+    }
+    :name_address(who, is_named) => {
+      if @helper_of(who) != by { return :forbidden }
+      @members[who].is_named = is_named
+    }
+    :let_in_as(who) => return @let_in_as(by, who)
+    :record_death(who) => {
+      if @helper_of(who) != by { return :forbidden }
+      @members[who] = Member { life: :late(by) }
     }
   }
 

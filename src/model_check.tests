@@ -2,35 +2,56 @@
 // answer, and every account's directory, ties, requests and mail.
 import calls { Edit, Seen }
 import server/scenarios { Checkpoint, checkpoint, kill, move_clock, start, wait }
-import ./account { signed_in }
+import ./account { joined, signed_in }
 import ./audience { Circle, Group, Reach, Scope }
 import ./card { Card, Detail }
 import ./main { play }
-import ./membership { Actor, organizer, relative }
+import ./membership { Actor, as_actor, organizer, relative }
 import ./model {
-  Account, Answer, Bond, Call, Choice, Field, Link, Model, Ring, Who, accounts, keeper_of, people,
+  Account, Added, Answer, Bond, Call, Choice, Field, Keeping, Life, Link, Model, Ring, Who,
+  accounts, everyone,
 }
-import ./people as people_routes { remembered }
-import ./person { Named }
+import ./people { looked_after, remembered }
+import ./person { Helper, Named }
 import ./tie { Kind, Tie }
 import ./ties { Relation, ShownTie }
 import ./corrections
 import ./directory
+import ./places
 import ./sharing
 
-// `cast` has everyone as the page would show them, by their number.
-type World { model: Model, actors: List<Actor>, cast: List<Named> }
+// `ids` has everyone's, by their number. `actors` also has whoever joined at the address of each
+// who starts offline, under the id that they wait with.
+type World { model: Model, actors: Map<Int, Actor>, ids: List<Text> }
 
-fn World.new() -> World {
-  actors = List.filled_by(accounts, who => if who == 0 { organizer() } else { relative("p{who}") })
-  cast = List.filled_by(people, who => {
-    name = if who == 0 { Text("Organizer") } else { "p{who}" }
-    keeper = keeper_of(who)
-    id = if keeper is some(by) { remembered(actors[by], name) } else { copy actors[who].id }
-    Named { id, name, caption: "", is_remembered: keeper is not none }
-  })
+fn name_of(who: Int) -> Text {
+  if who == 0 { "Organizer" } else { "p{who}" }
+}
 
-  World { model: Model(), actors, cast }
+fn World.new(added: [Life]) -> World {
+  var world = World { model: Model(added), actors: Map(), ids: [] }
+  for who in everyone() {
+    name = name_of(who)
+    match world.model.members[who].life {
+      :online => {
+        world.actors[who] = if who == 0 { organizer() } else { relative(name) }
+        world.ids.push(world.actor(who).id)
+      }
+      :late(keeper) => world.ids.push(remembered(world.actor(keeper), name))
+      :offline(helper) => {
+        world.ids.push(looked_after(world.actor(helper), name))
+        world.actors[who] = as_actor(joined(name))
+      }
+    }
+  }
+
+  world
+}
+
+fn World.actor(self, who: Int) -> Actor { @actors.get(who) else panic("{who} has no account") }
+
+fn World.sign_in(edit self, who: Int) {
+  @actors[who] = Actor { ..@actor(who), client: signed_in(name_of(who)) }
 }
 
 // ## From the model's terms to the server's
@@ -51,15 +72,26 @@ table relation_of(bond: Bond, is_from_first: Bool) -> Relation {
   _         | _     => :partner
 }
 
+fn World.named(self, who: Int) -> Named {
+  Named {
+    id: @ids[who],
+    name: name_of(who),
+    caption: "",
+    is_remembered: @model.is_late(who),
+    helper: @model.helper_of(who)
+      .map(helper => Helper { id: @ids[helper], label: name_of(helper) }),
+  }
+}
+
 fn World.shown(self, link: Link) -> ShownTie {
-  (first, second, kind) = (@cast[link.first], @cast[link.second], kind_of(link.bond))
+  (first, second, kind) = (@named(link.first), @named(link.second), kind_of(link.bond))
   ShownTie { key: Tie { first: first.id, second: second.id, kind }.key(), first, second, kind }
 }
 
 fn World.group(self, ring: Ring) -> Group {
   scope: Scope = match ring.choice {
     :near(depth) => :kin(Reach.all[depth - 1])
-    :line_of(elder) => :descendants(@cast[elder].id)
+    :line_of(elder) => :descendants(@ids[elder])
     :all => :everyone
   }
 
@@ -70,50 +102,71 @@ fn card_with(fields: [Text]) -> Card {
   Card { email: fields[0], phone: fields[1], address: fields[2] }
 }
 
+fn address_for(who: Int, is_named: Bool) -> Text {
+  if is_named { "P{who}@example.com" } else { "" }
+}
+
+fn World.send_keeping(self, by: Int, owner: Int, change: Keeping) {
+  client = @actor(by).client
+  for_id: Text? = if owner == by { none } else { @ids[owner] }
+  match change {
+    :write(fields) => {
+      card = Edit.of(card_with(@model.members[owner].fields), card_with(fields))
+      _ = client.send(Server.sharing.update_card(card, for_id))
+    }
+    :add_ring(ring, fields) => {
+      details = fields.map(field => Detail.all[field])
+      client.send(Server.sharing.add_circle(Circle { group: @group(ring), details }, for_id))
+    }
+    :grant(ring, field, is_given) =>
+      client.send(Server.sharing.set_detail(@group(ring), Detail.all[field], is_given, for_id))
+    :remove_ring(ring) => client.send(Server.sharing.remove_circle(@group(ring), for_id))
+    :block(who, is_blocked) =>
+      client.send(Server.sharing.set_blocked(@ids[who], is_blocked, for_id))
+  }
+}
+
 fn World.send(self, by: Int, call: Call) {
-  client = @actors[by].client
+  client = @actor(by).client
   match call {
     :propose(link, from) => {
       other = if from == link.first { link.second } else { link.first }
       relation = relation_of(link.bond, from == link.first)
-      client.send(Server.ties.propose(@cast[from].id, relation, @cast[other].id))
+      client.send(Server.ties.propose(@ids[from], relation, @ids[other]))
     }
     :confirm(link) => client.send(Server.ties.confirm(Seen.of(@shown(link))))
     :dismiss(link) => client.send(Server.ties.dismiss(Seen.of(@shown(link))))
     :separate(link) => client.send(Server.ties.separate(Seen.of(@shown(link))))
     :remove(link) => client.send(Server.corrections.remove_tie(Seen.of(@shown(link)), "A mistake"))
-    :write(fields) => {
-      change = Edit.of(card_with(@model.members[by].fields), card_with(fields))
-      _ = client.send(Server.sharing.update_card(change))
-    }
-    :add_ring(ring, fields) => {
-      details = fields.map(field => Detail.all[field])
-      client.send(Server.sharing.add_circle(Circle { group: @group(ring), details }))
-    }
-    :grant(ring, field, is_given) =>
-      client.send(Server.sharing.set_detail(@group(ring), Detail.all[field], is_given))
-    :remove_ring(ring) => client.send(Server.sharing.remove_circle(@group(ring)))
-    :block(who, is_blocked) => client.send(Server.sharing.set_blocked(@cast[who].id, is_blocked))
+    :keep(owner, change) => @send_keeping(by, owner, change)
     :disable(who, is_disabled) =>
-      client.send(Server.membership.set_disabled(@cast[who].id, is_disabled))
+      client.send(Server.membership.set_disabled(@ids[who], is_disabled))
     :promote(who, is_organizer) => client.send(
-      Server.membership.set_role(@cast[who].id, if is_organizer { :organizer } else { :member })
+      Server.membership.set_role(@ids[who], if is_organizer { :organizer } else { :member })
     )
+    :name_address(who, is_named) => {
+      was = address_for(who, @model.members[who].is_named)
+      _ = client.send(
+        Server.places.name_address(@ids[who], Edit.of(was, address_for(who, is_named)))
+      )
+    }
+    :let_in_as(who) => client.send(Server.places.let_in_as(@actor(who).id, Seen.of(@named(who))))
+    :record_death(who) => client.send(Server.people.record_death(Seen.of(@named(who))))
   }
 }
 
 // ## Comparing them
 
 fn World.compare(self, reader: Int) {
-  client = @actors[reader].client
+  client = @actor(reader).client
   if @model.members[reader].is_disabled {
     expect client.send(Server.directory.list()) fails e and e.kind is :signed_out
     return
   }
 
-  others = List.filled_by(accounts, who => who).filter(who => who != reader)
+  others = everyone().filter(who => who != reader and not @model.is_late(who))
   expect client.send(Server.directory.list()).map(entry => (entry.person, entry.card))
-    == others.map(owner => (@cast[owner], card_with(@model.seen_by(reader, owner))))
+    == others.map(owner => (@named(owner), card_with(@model.seen_by(reader, owner))))
 
   mine = client.send(Server.ties.mine())
   links = @model.links.filter(link => @model.is_party(reader, link))
@@ -131,18 +184,17 @@ fn World.compare(self, reader: Int) {
       .map(ask => (@shown(ask.link), @model.may_confirm(reader, ask), @model.is_held(ask)))
       .sorted_by(row => row.0.key[..])
   expect mine.proposes_for
-    == List
-      .filled_by(people, who => who)
-      .filter(who => who >= accounts and @model.may_propose_for(reader, who))
-      .map(who => @cast[who])
+    == everyone()
+      .filter(who => not @model.is_online(who) and @model.may_propose_for(reader, who))
+      .map(who => @named(who))
 }
 
 // Whoever can confirm something new is mailed. Each call is a day after the last mail.
 fn World.compare_mail(self, since: Checkpoint, earlier_turns: [(Int, Link)]) {
   due = @model.turns().filter(turn => not earlier_turns.has(turn)).map(turn => turn.0)
   wait(5s)
-  for who in 0..accounts {
-    mails = since.outgoing_calls("MAIL {@cast[who].name.lower_ascii()}@example.com")
+  for who in everyone() {
+    mails = since.outgoing_calls("MAIL {name_of(who).lower_ascii()}@example.com")
     expect mails.size == if due.has(who) { 1 } else { 0 }
   }
 }
@@ -157,12 +209,10 @@ fn World.call(edit self, by: Int, call: Call) {
   }
 
   expect answer == @model.apply(by, call)
-  if answer is :accepted and call is :disable(who, false) {
-    @actors[who].client = signed_in(@cast[who].name)
-  }
+  if answer is :accepted and call is :disable(who, false) | :let_in_as(who) { @sign_in(who) }
 
   if answer is :accepted {
-    for reader in 0..accounts { @compare(reader) }
+    for reader in @model.online() { @compare(reader) }
     @compare_mail(since, turns)
     if not since.outgoing_calls("MAIL").is_empty() { @let_a_day_pass() }
   }
@@ -171,8 +221,8 @@ fn World.call(edit self, by: Int, call: Call) {
 // Everyone signs in again, since a session lasts only a month.
 fn World.let_a_day_pass(edit self) {
   move_clock(24h)
-  for who in 0..accounts {
-    if not @model.members[who].is_disabled { @actors[who].client = signed_in(@cast[who].name) }
+  for who in @model.online() {
+    if not @model.members[who].is_disabled { @sign_in(who) }
   }
 }
 
@@ -203,6 +253,23 @@ type Step =
   | demote(Pick)
   | restart
 
+type KeepingStep =
+  | write(Pick)
+  | add_ring(Ring, fields: [Bool; 3])
+  | grant(Pick, Field, Bool)
+  | remove_ring(Pick)
+  | block(Who)
+  | unblock(Pick)
+
+// What's done for, or to, one of the three who start with no account.
+type HelperStep =
+  | keep(KeepingStep, By)
+  | keep_rightly(KeepingStep)
+  | be_blocked(Account)
+  | name_address(Bool, By)
+  | let_in_as(By)
+  | record_death(By)
+
 fn pick<T: Copy>(items: [T], at: Int) -> T? {
   if items.is_empty() { none } else { copy items[at % items.size] }
 }
@@ -225,14 +292,14 @@ fn proposed_link(from: Int, other: Int, proposal: Proposal) -> Link {
 }
 
 fn World.organizers(self) -> List<Int> {
-  List.filled_by(accounts, who => who).filter(who => @model.members[who].is_organizer)
+  @model.online().filter(who => @model.members[who].is_organizer)
 }
 
 // The rightful account is the last one that the model would accept the call from.
 fn World.call_by(edit self, by: By, call: Call) {
   if by is :someone(account) { return @call(account, call) }
   if by is :newest_organizer { return @call(@organizers().last() else never, call) }
-  rightful = List.filled_by(accounts, who => who).last_where(who => {
+  rightful = @model.online().last_where(who => {
     var trial = copy @model
     trial.apply(who, call) is :accepted
   })
@@ -245,8 +312,40 @@ fn World.agree(edit self, link: Link, from: Int) {
   if @model.asks.any(ask => ask.link == link) { @call_by(:rightful, :confirm(link)) }
 }
 
+fn World.keep(edit self, owner: Int, step: KeepingStep, by: By) {
+  member = copy @model.members[owner]
+  change: Keeping = match step {
+    :write(n) => {
+      phone = if n % 3 == 2 { Text("") } else { "555 {owner}{n}" }
+      :write(["p{owner}.{n}@home.example", phone, "{n} Row {owner}"])
+    }
+    :add_ring(ring, fields) => :add_ring(ring, [0, 1, 2].filter(at => fields[at]))
+    :grant(at, field, is_given) => :grant(
+      pick(member.rings, at) else Ring { choice: :all, with_partners: false },
+      field,
+      is_given,
+    )
+    :remove_ring(at) => :remove_ring(pick(member.rings, at) else return)
+    :block(other) => :block(other, true)
+    :unblock(at) => :block(pick(member.blocks, at) else 0, false)
+  }
+
+  @call_by(by, :keep(owner, change))
+}
+
+fn World.help(edit self, who: Added, step: HelperStep) {
+  match step {
+    :keep(keeping, by) => @keep(who, keeping, by)
+    :keep_rightly(keeping) => @keep(who, keeping, :rightful)
+    :be_blocked(blocker) => @take(:block(blocker, who))
+    :name_address(is_named, by) => @call_by(by, :name_address(who, is_named))
+    :let_in_as(by) => if @actors.has(who) { @call_by(by, :let_in_as(who)) }
+    :record_death(by) => @call_by(by, :record_death(who))
+  }
+}
+
 fn World.take(edit self, step: Step) {
-  (links, asks, members) = (copy @model.links, copy @model.asks, copy @model.members)
+  (links, asks) = (copy @model.links, copy @model.asks)
   match step {
     :agree(from, other, proposal) => @agree(proposed_link(from, other, proposal), from)
     :propose(from, other, proposal, by) =>
@@ -263,52 +362,72 @@ fn World.take(edit self, step: Step) {
       @agree(proposed_link(link.second, link.first, :partner_asks), link.second)
     }
     :remove(at, by) => if pick(links, at) is some(link) { @call_by(by, :remove(link)) }
-    :write(who, n) => {
-      phone = if n % 3 == 2 { Text("") } else { "555 {who}{n}" }
-      @call(who, :write(["p{who}.{n}@home.example", phone, "{n} Row {who}"]))
-    }
-    :add_ring(who, ring, fields) => @call(who, :add_ring(ring, [0, 1, 2].filter(at => fields[at])))
-    :grant(who, at, field, is_given) => {
-      ring = pick(members[who].rings, at) else Ring { choice: :all, with_partners: false }
-      @call(who, :grant(ring, field, is_given))
-    }
-    :remove_ring(who, at) => if pick(members[who].rings, at) is some(ring) {
-      @call(who, :remove_ring(ring))
-    }
-    :block(who, other) => @call(who, :block(other, true))
-    :unblock(who, at) => @call(who, :block(pick(members[who].blocks, at) else 0, false))
+    :write(who, n) => @keep(who, :write(n), :someone(who))
+    :add_ring(who, ring, fields) => @keep(who, :add_ring(ring, fields), :someone(who))
+    :grant(who, at, field, is_given) => @keep(who, :grant(at, field, is_given), :someone(who))
+    :remove_ring(who, at) => @keep(who, :remove_ring(at), :someone(who))
+    :block(who, other) => @keep(who, :block(other), :someone(who))
+    :unblock(who, at) => @keep(who, :unblock(at), :someone(who))
     :disable(who, is_disabled, by) => @call_by(by, :disable(who, is_disabled))
     :promote(who, is_organizer, by) => @call_by(by, :promote(who, is_organizer))
     :demote(at) => @call_by(:rightful, :promote(pick(@organizers(), at) else never, false))
     :restart => {
       kill()
       start([])
-      for reader in 0..accounts { @compare(reader) }
+      for reader in @model.online() { @compare(reader) }
     }
   }
 }
 
 // Each run begins with details, ties, circles, blocks and requests, for its later steps to change.
-test "the server agrees with a plain model" (
+data Opening {
   second_organizer: Account,
-  first_ties: [(Who, Who, Proposal); 12],
-  first_rings: [(Ring, [Bool; 3]); 2 * accounts],
-  first_blocks: [(Account, Who); 4],
-  first_asks: [(Who, Who, Proposal, By); 6],
-  later: [Step; 30],
+  ties: [(Who, Who, Proposal); 12],
+  rings: [(Ring, [Bool; 3]); 2 * accounts],
+  blocks: [(Account, Who); 4],
+  asks: [(Who, Who, Proposal, By); 6],
+}
+
+fn World.open(edit self, opening: Opening) {
+  @take(:promote(opening.second_organizer, true, :rightful))
+  for who in 0..accounts { @take(:write(who, 0)) }
+  for at, (ring, fields) in opening.rings { @take(:add_ring(at % accounts, ring, fields)) }
+  for (from, other, proposal) in opening.ties { @take(:agree(from, other, proposal)) }
+  for (who, other) in opening.blocks { @take(:block(who, other)) }
+  for (from, other, proposal, by) in opening.asks { @take(:propose(from, other, proposal, by)) }
+}
+
+test "the server agrees with a plain model" (opening: Opening, later: [Step; 30]) with scenarios {
+  set_time_limit(5m)
+  play(() => {
+    var world = World([:late(1), :late(2), :late(3)])
+    world.open(opening)
+    for step in later { world.take(step) }
+  })
+}
+
+// Each offline relative begins with details, a circle, a block and a named address.
+test "and it does with offline relatives, who may die or get accounts" (
+  helpers: [Account; 3],
+  is_one_late: Bool,
+  first_choices: [(Ring, Who); 3],
+  opening: Opening,
+  later: [(Step, Added, HelperStep); 18],
 ) with scenarios {
   set_time_limit(5m)
   play(() => {
-    var world = World()
-    world.take(:promote(second_organizer, true, :rightful))
-    for who in 0..accounts { world.take(:write(who, 0)) }
-    for at, (ring, fields) in first_rings { world.take(:add_ring(at % accounts, ring, fields)) }
-    for (from, other, proposal) in first_ties { world.take(:agree(from, other, proposal)) }
-    for (who, other) in first_blocks { world.take(:block(who, other)) }
-    for (from, other, proposal, by) in first_asks {
-      world.take(:propose(from, other, proposal, by))
+    last: Life = if is_one_late { :late(helpers[2]) } else { :offline(helpers[2]) }
+    var world = World([:offline(helpers[0]), :offline(helpers[1]), last])
+    for at, (ring, blocked) in first_choices {
+      steps: List<KeepingStep> = [:write(0), :add_ring(ring, [true; 3]), :block(blocked)]
+      for step in steps { world.keep(accounts + at, step, :rightful) }
+      world.call_by(:rightful, :name_address(accounts + at, true))
     }
 
-    for step in later { world.take(step) }
+    world.open(opening)
+    for (step, who, helping) in later {
+      world.take(step)
+      world.help(who, helping)
+    }
   })
 }
