@@ -19,6 +19,7 @@ COUPLES = 300
 CHILDREN_EACH = 3
 MOST_SECONDS = 2
 BRANCH_SIZE = 1024
+BLANK = {"email": "", "phone": "", "address": ""}
 
 # Each gives the parents of the person who has that number, in a branch that descends from 0.
 SHAPES = {
@@ -111,8 +112,7 @@ def check_family(organizer, ann, bo, cy):
     for child, parent, witness in [(bo, descendants[299], organizer), (cy, descendants[298], bo)]:
         child.call("ties/propose", from_id=child.id, relation="parent", other_id=parent)
         witness.confirm_all()
-    blank = {"email": "", "phone": "", "address": ""}
-    ann.call("sharing/update_card", change={"was": blank, "now": {**blank, "phone": "555 0100"}})
+    ann.call("sharing/update_card", change={"was": BLANK, "now": {**BLANK, "phone": "555 0100"}})
     group = {"scope": {"descendants": descendants[0]}, "with_partners": True}
     ann.call("sharing/add_circle", circle={"group": group, "details": ["phone"]})
 
@@ -131,10 +131,10 @@ def open_screens(organizer, owner, reader):
     organizer.call("corrections/all_ties")
 
 
-def check_branch(organizer, keeper, heir, parents_of):
-    """Builds a branch whose last person is the heir's parent, shares with it, and cuts it off."""
+def build_branch(organizer, keeper, heir, parents_of, route):
+    """Returns the ids of a branch whose last person is the heir's parent."""
     profiles = [{"name": f"Elder {number}", "caption": ""} for number in range(BRANCH_SIZE)]
-    ids = [keeper.call("people/remember", profile=profile) for profile in profiles]
+    ids = [keeper.call(route, profile=profile) for profile in profiles]
     for child in range(1, BRANCH_SIZE):
         for parent in parents_of(child):
             keeper.call("ties/propose", from_id=ids[parent], relation="child", other_id=ids[child])
@@ -147,6 +147,12 @@ def check_branch(organizer, keeper, heir, parents_of):
 
     heir.call("ties/propose", from_id=heir.id, relation="parent", other_id=ids[-1])
     keeper.confirm_all()
+    return ids
+
+
+def check_branch(organizer, keeper, heir, parents_of):
+    """Builds a branch in memory, shares with it, and cuts it off."""
+    ids = build_branch(organizer, keeper, heir, parents_of, "people/remember")
     group = {"scope": {"descendants": ids[0]}, "with_partners": True}
     keeper.call("sharing/add_circle", circle={"group": group, "details": ["phone"]})
     assert [it["id"] for it in keeper.call("sharing/preview", group=group)] == [heir.id]
@@ -181,7 +187,7 @@ def check():
     check_passing(organizer, ann, di, cy, ids)
 
 
-def main():
+def serve(check):
     settings = {"ADMIN_EMAIL": "organizer@example.com", "ADMIN_PASSWORD": PASSWORD, "SMTP": "log"}
     with open("server.log", "w") as log:
         environment = {**os.environ, **settings}
@@ -194,4 +200,5 @@ def main():
         server.wait()
 
 
-main()
+if __name__ == "__main__":
+    serve(check)
