@@ -13,7 +13,7 @@ pub view InMemory(people: [Named]) {
   <div class="card stack">
     <h2>"In memory"</h2>
     <p class="muted">
-      "If a parent or grandparent has died, and nobody has added them yet, add them so that their family is connected. You and the organizers answer for them until they're tied to living family, directly or through others in memory. From then on, only that family can propose or confirm a tie for them. If its only member proposes one, you or an organizer can confirm it."
+      "If a parent or grandparent has died, and nobody has added them yet, add them so that their family is connected. You and the organizers answer for them until they're tied to living family, directly or through others in memory or offline. From then on, only that family can propose or confirm a tie for them. If its only member proposes one, you or an organizer can confirm it."
     </p>
     if not people.is_empty() {
       <ul class="list">

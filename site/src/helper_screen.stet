@@ -9,7 +9,7 @@ import ../../src/person { Named }
 import ../../src/places
 import ../../src/sharing
 import ./layout { Field, Shell }
-import ./person_views { Portrait, full_label }
+import ./person_views { HelperNote, Portrait, full_label }
 import ./sharing_screen { Choices }
 
 view HelperScreen(id: Text) at "/sharing/{id}" in Shell {
@@ -22,9 +22,12 @@ view HelperScreen(id: Text) at "/sharing/{id}" in Shell {
   <header>
     <div class="who large">
       <Portrait person={@theirs.owner}/>
-      <h1>"What {@name} shares"</h1>
+      <hgroup>
+        <h1>"What {@name} shares"</h1>
+        <HelperNote person={@theirs.owner}/>
+      </hgroup>
     </div>
-    <a class="button" href="/sharing">"Back to your own"</a>
+    <a class="button end" href="/sharing">"Back to your own"</a>
   </header>
   <p class="alert">
     "You're choosing for {@name}, whom you look after. Their circles are measured from their place in the family, and even your directory has just what those give."
