@@ -24,28 +24,29 @@ A block follows a sign-in address, even if an invitation is withdrawn and the ad
 - **Ancestors.** A new family has nobody who is their own ancestor, and no mutation can make anyone so.
 - **Circles.** The directory lists every other living relative, and it and a relative's page put each card beside its owner's name. A card has a detail exactly when one of its owner's circles includes the reader and shares it, the reader isn't blocked, and the owner isn't disabled. For an offline relative, the helper also mustn't be disabled or have blocked the reader. Only confirmed ties are counted. Adding, changing or removing a circle saves that choice, and leaves what the other circles share as it was.
 - **Who sees what.** A circle's preview, the "who sees what" table and the diagram's marks follow those same circles and blocks. The count beside each circle is only tested.
-- **Blocks.** Any relative can block or unblock any other, and whoever is blocked then gets an empty card. Nothing takes a block away but its owner's unblocking that person, or that person's invitation being withdrawn. An address is then kept for them for good, and a new account that's recorded under it gets an empty card too. That it's the address they were invited at, and that the block then stays with the new account, is only tested.
-- **Privacy.** Whatever someone does to their details, circles and blocks, if your cards of them and of those they look after stay the same then so does every query's reply to you, and every refusal. That covers the 15 queries that are listed in src/privacy.stet, except that three of them show a helper the choices of those they look after. It leaves out the organizers' list of accounts, the replies to mutations, and timing.
+- **Blocks.** Any relative can block or unblock any other, and whoever is blocked then gets an empty card. Nothing takes a block away but its owner's unblocking that person, or that person's invitation being withdrawn. (An offline relative's blocks are lifted by their helper, and go if they die or are removed.) A withdrawn address is kept for them for good, and a new account that's recorded under it gets an empty card too. That it's the address they were invited at, and that the block then stays with the new account, is only tested.
+- **Privacy.** Whatever someone does to their details, circles and blocks, if your cards of them and of those they look after stay the same then so does every query's reply to you, and every refusal. That covers the 15 queries that are listed in src/privacy.stet, except that three of them show a helper the choices of those they look after, and of nobody else. It leaves out the organizers' list of accounts, the replies to mutations, and timing.
 - **Adoption.** Changing any ties between birth and adoption changes nobody's card of anyone.
 - **Separation.** A partner can record one alone, and it changes only that tie. No other account can, by any mutation, but an offline partner's helper, unless both partners are in memory. Everyone but those two, such as a child of either, then gets exactly the cards that they got before. The two keep every detail that they had by descent.
+- **Taking a place.** No mutation gives an account an offline relative's place unless their helper has named an address and a different organizer lets it in. The account has to be waiting, and neither it nor the helper can be disabled. It then has that person's name, caption, ties, removal records, details and blocks of other accounts, with no circles and no requests for its ties. Whoever had blocked that relative, or a withdrawn invitation at that address, gives it an empty card. That a rightful organizer is never refused is only tested.
+- **Helpers and deaths.** A helper is never replaced, and nobody in memory is made living. Only the helper names an offline relative's address or records their death. That leaves ties and requests as they were, and erases their details, circles, blocks and named address.
 - **Who changes what.** Only you can change your name, details, circles and blocks, and only their helper an offline relative's, apart from what goes as they're removed or get an account. Only an organizer lets someone in, disables them or removes a tie, and a parent's tie is never turned into another. Each removal adds a record of that tie and the reason, in that organizer's name, and no record is ever changed.
 
 ## What's checked as it runs
-Each change is refused unless every tie joins two different people who are in the family, and unless each new account is recorded under the address that it signs in with. The proofs are about this release's changes, so the first of those is also checked on all the saved rows when a new release starts, and so is the rule that nobody is their own ancestor. That check looks at each new tie, or at every tie at a start, and is proved to tell exactly whether a tie is part of a loop.
+Each change is refused unless every tie joins two different people who are in the family, unless each new account is recorded under the address that it signs in with, and unless whoever takes a place signs in with the address that was named. The proofs are about this release's changes, so the first of those is also checked on all the saved rows when a new release starts, and so is the rule that nobody is their own ancestor. That check looks at each new tie, or at every tie at a start, and is proved to tell exactly whether a tie is part of a loop.
 
 ## What's only tested
 `stet test --thorough --scripts` covers the rest:
-- That the proofs' definitions mean what a family would expect, against answers worked out by hand and against a separate plain model. The model has six accounts and three people in memory. After each generated step it compares the kind of refusal, and after each accepted one every account's cards, ties, requests and mail.
+- That the proofs' definitions mean what a family would expect, against answers worked out by hand and against a separate plain model. The model has six accounts, and three people who start in memory or offline. Those who are offline may die or get accounts. After each generated step it compares the kind of refusal, and after each accepted one every account's cards, ties, requests and mail.
 - That the other sensible requests are accepted, that each refusal says why, who sees a request and whom it says it's waiting for, that living family gain nothing else, and that a disabled or demoted account's requests are withdrawn.
-- What a helper can do on the page, and the ticket's cases for offline relatives. The model doesn't have offline relatives yet.
 - That blocks follow an address through generated histories of invitations and withdrawals, and each way of getting an account.
-- That no reply gives away a block that was carried over, an adoption, a former partnership, why a tie was removed, someone else's request, a sign-in address or who is waiting. Also that someone who is waiting learns nothing of the family, and that no mutation's reply gives away a hidden detail, a circle or a block. Each is tried on one small family, and timing and mail aren't compared. Whoever has an address's password, or a code that was mailed to it, can tell that it has an account.
-- Races, screens that are out of date, lost replies, crashes, the mail, a family of 600, and that no call is slow with a line of 1,024 ancestors.
+- That no reply gives away a block that was carried over, an adoption, a former partnership, why a tie was removed, someone else's request, a sign-in address, an address that a helper has named, or who is waiting. Also that someone who is waiting learns nothing of the family, and that no mutation's reply gives away a hidden detail, a circle or a block. Each is tried on one small family, and timing and mail aren't compared. Whoever has an address's password, or a code that was mailed to it, can tell that it has an account.
+- Races, screens that are out of date, lost replies, crashes, the mail, a family of 600, and that no call is slow with a line of 1,024 ancestors, in memory or offline.
 - Everything on the page, including that it draws what the server sent, the names of relations, the diagram and the download. A few of those tests need Chromium.
 
 ## Reading the code
 - src/kinship_terms.stet and src/audience.stet say who is in a circle. src/audience_laws.stet has the laws of adoption and separation, src/loop_laws.stet shows why no change makes a loop, and src/privacy.stet that no query leaks.
-- src/living_family.stet says who is the living family of someone in memory, and src/notices.stet who is mailed about a request.
+- src/living_family.stet says who is the living family of someone in memory or offline, and src/notices.stet who is mailed about a request. src/places.stet is how an offline relative gets an account.
 - src/state.stet has what's saved and the rules for changing it, with src/rules.stet. src/access.stet says who may see what.
 - src/routes.stet lists the files that export queries and mutations. The page starts in site/src/app.stet, and share/ has what both use.
 
