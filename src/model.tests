@@ -298,7 +298,11 @@ pub fn Model.apply(edit self, by: Int, call: Call) -> Answer {
       if not @links.has(link) { return :not_found }
       @links.retain(other => other != link)
     }
-    :keep(owner, change) => return if @acts_for(by, owner) { @keep(owner, change) } else { :forbidden }
+    :keep(owner, change) => return if @acts_for(by, owner) {
+      @keep(owner, change)
+    } else {
+      :forbidden
+    }
     :disable(who, is_disabled) => {
       if not @members[by].is_organizer or who == by { return :forbidden }
       @members[who].is_disabled = is_disabled
