@@ -108,7 +108,14 @@ pub fn directory_one(edit db: State, user: User, change: Change, id: Text) -> Pr
     fails nothing {
   claim result
 
-  is_hidden(edit db, user, change, it => directory.one(user, it, id))
+  is_kept = is_hidden(edit db, user, change, it => directory.one(user, it, id))
+
+  // That person's card doesn't change, whoever they are.
+  prove if has_same_cards(old db, db, change.owner_id, db.person_of(user.id)) {
+    shared_card(db, id, db.person_of(user.id)) == shared_card(old db, id, db.person_of(user.id))
+  }
+
+  is_kept
 }
 
 pub fn progress(edit db: State, user: User, change: Change) -> ProofOnly<Bool> fails nothing {
