@@ -1,7 +1,7 @@
 # Notes
 
 ## Open questions about the spec
-- **Should a helper's blocks be copied to someone who gets an account?** Mia keeps only her own. She starts with no circles, so nothing is shown at once, but a circle that she then adds can reach someone whom Ann had kept from her address. Copying them would show her whom Ann has blocked.
+- **Should a care-of detail reach someone whom the helper's own circles don't give it to?** The ticket shows Ann's address wherever a reader would get Mia's blank one, but rule 4 lets it out only by Ann's own circles. Rule 4 is kept, so that reader gets no address and no mark. Otherwise a blank that was saved long ago would give Ann's address to people she never chose. To reach them, she can type it in for Mia, or widen her own circles.
 
 ## Rules that must always hold
 1. A tie counts only after both people agree. Nobody agrees for both sides, or for someone else who has an account.
@@ -19,6 +19,9 @@
 13. Nobody is tied to an offline relative, or to someone in memory who has living family, unless one of their living family agrees.
 14. Being a helper never shows you a detail of anyone but those you look after.
 15. Nobody takes an offline relative's place unless the helper and a different organizer both agree. Nobody who is already in the family, or invited, takes one.
+16. A detail that a helper has entered for an offline relative is never replaced by the helper's own.
+17. A care-of detail is always the helper's as it is now, and is always marked as theirs.
+18. A helper's own blocks aren't copied to someone who gets an account.
 
 ## Who may see and do what
 - **A visitor** can sign in, or join with a code that's mailed to them.
@@ -52,10 +55,12 @@
 - Someone who is in memory or offline can be removed once they have no ties. A circle of their descendants is then empty, and an offline relative's details, circles, blocks and named address are erased.
 - An offline relative is a living person in the directory, the download and the diagram. Their card, their page and their ties' requests say who looks after them.
 - An offline relative's circles are measured from their own place in the family, and even the helper's directory has just what those give. Their "who sees what" says when it's the helper's own block that keeps someone out. While the helper is disabled, their details are shown to nobody.
+- Where a reader would get an offline relative's email, phone or address, and it's blank or only spaces, they get the helper's, *care of* the helper. That's if the helper's isn't blank too, and the helper is the reader or shares that detail with them. Otherwise there's no detail and no mark. Nothing is copied, so it ends when the relative gets an account or dies.
+- A care-of detail is marked "c/o Ann", with any caption that she has, in the directory and on the relative's page. It's counted and searched like any other. The helper's form keeps blank fields blank, and the relative's "who sees what" goes by their circles, whether or not a detail is blank.
 - An offline relative reads nothing, so previews, counts and "who sees what" leave them out. Anyone can block or unblock them in advance, from their page, and a helper can do that for those they look after.
 - The helper can name, change or clear the address that an offline relative will sign in with. Capitals make no difference, nothing is mailed, and the helper learns nothing of who has it. One address can be named for several people, and organizers are then offered each.
 - When someone who joined at that address is waiting, an organizer other than the helper can let them in as that relative, unless the address is no longer named or either account is disabled. Once they've been let in under their own name, it's too late.
 - Whoever takes a place has its name, caption, ties, removal records, details and own blocks, and is in the circles that name it. Blocks of that relative hold, and so do those that follow the address. The relative's circles go, open requests for their ties are withdrawn, and the helper loses all that being their helper gave.
 - A death is recorded after a warning, and can't be undone. The offline relative is then in memory, with the helper as keeper. Their ties and requests stay, and their details, circles, blocks and named address are erased.
 - A phone number is a link only if it's one plain number, with no extension or note.
-- The download has everyone whose details you can see, whatever is in the search box. A phone number there starts with a ', so that a spreadsheet keeps its leading 0 or +.
+- The download has everyone whose details you can see, whatever is in the search box. A phone number there starts with a ', so that a spreadsheet keeps its leading 0 or +. A care-of detail is unmarked in its usual column, and the last column, "Care of", names the helper and those details in the columns' order, as in "Ann: phone, address".
