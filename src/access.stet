@@ -399,14 +399,50 @@ pub spec fn is_shared(db: State, owner_id: Str, reader_id: Str, detail: Detail) 
     and may_see(db.tie_list(), owner_id, saved_sharing(db, owner_id).audience, reader_id, detail)
 }
 
+// Whether the reader gets the helper's detail in place of a blank one. It's still the helper's, so
+// their own circles have to share it too.
+pub spec fn is_care_of(db: State, owner_id: Str, reader_id: Str, detail: Detail) -> Bool {
+  db.helper_of(owner_id) is some(helper_id)
+    and is_shared(db, owner_id, reader_id, detail)
+    and saved_sharing(db, owner_id).card.get(detail).is_blank()
+    and not saved_sharing(db, helper_id).card.get(detail).is_blank()
+    and (helper_id == reader_id
+      or may_see(
+        db.tie_list(),
+        helper_id,
+        saved_sharing(db, helper_id).audience,
+        reader_id,
+        detail,
+      ))
+}
+
+// The card from which the reader gets this detail. It's a blank one if they get none.
+spec fn source_of(db: State, owner_id: Str, reader_id: Str, detail: Detail) -> Card {
+  if not is_shared(db, owner_id, reader_id, detail) { return Card {} }
+  own = saved_sharing(db, owner_id).card
+  helper_id = db.helper_of(owner_id) else return own
+  if is_care_of(db, owner_id, reader_id, detail) { return saved_sharing(db, helper_id).card }
+  if own.get(detail).is_blank() { Card {} } else { own }
+}
+
 // All that a reader may have of someone's details.
 pub spec fn shared_card(db: State, owner_id: Str, reader_id: Str) -> Card {
-  card = saved_sharing(db, owner_id).card
   Card {
-    email: if is_shared(db, owner_id, reader_id, :email) { card.email } else { "" },
-    phone: if is_shared(db, owner_id, reader_id, :phone) { card.phone } else { "" },
-    address: if is_shared(db, owner_id, reader_id, :address) { card.address } else { "" },
+    email: source_of(db, owner_id, reader_id, :email).email,
+    phone: source_of(db, owner_id, reader_id, :phone).phone,
+    address: source_of(db, owner_id, reader_id, :address).address,
   }
+}
+
+// Which of those are marked as their helper's.
+pub spec fn care_of_marks(db: State, owner_id: Str, reader_id: Str) -> [Detail] {
+  Detail.all.filter(detail => is_care_of(db, owner_id, reader_id, detail))
+}
+
+// Whether the reader's card of this person is the same in both, with the same marks.
+pub spec fn has_same_card(one: State, other: State, owner_id: Str, reader_id: Str) -> Bool {
+  shared_card(one, owner_id, reader_id) == shared_card(other, owner_id, reader_id)
+    and care_of_marks(one, owner_id, reader_id) == care_of_marks(other, owner_id, reader_id)
 }
 
 // Whether this is a true account, for an owner, of what a reader gets and whether they're blocked.
@@ -426,25 +462,54 @@ pub spec fn tells_truly(
   }
 }
 
+// `care_of` says which of the card's details are their helper's.
+pub data ShownCard { card: Card = Card {}, care_of: List<Detail> = [] }
+
 // Someone's details, with only what they share with the viewer. Being an organizer doesn't help.
-pub fn card_of(db: State, viewer: Viewer, family: Family, owner_id: Str) -> Card {
+pub fn card_of(db: State, viewer: Viewer, family: Family, owner_id: Str) -> ShownCard {
   proved require family.ties == db.tie_list()
-  claim result == shared_card(db, owner_id, viewer.id)
+  claim result.card == shared_card(db, owner_id, viewer.id)
+  claim result.care_of == care_of_marks(db, owner_id, viewer.id)
 
   // A child's card never gives her mother's address to someone whom either of them has blocked.
   claim every blocker_id: Text {
     if (blocker_id == owner_id or db.helper_of(owner_id) == blocker_id)
         and saved_sharing(db, blocker_id).audience.blocked.has(viewer.id) {
-      result == Card {}
+      result == ShownCard {}
     }
   }
 
-  if db.people.get(owner_id)?.is_disabled != false { return Card {} }
-  if db.helper_of(owner_id) is some(helper_id) {
-    if db.people.get(helper_id)?.is_disabled != false { return Card {} }
-    if read_sharing(db, helper_id).audience.blocked.has(viewer.id) { return Card {} }
+  // What has been entered for someone is never replaced, and nothing else passes for theirs.
+  claim every detail: Detail {
+    (entered, shown) = (saved_sharing(db, owner_id).card.get(detail), result.card.get(detail))
+    if result.care_of.has(detail) { entered.is_blank() } else { shown == entered or shown == "" }
   }
 
+  // A marked detail is the helper's as it is now, and never leaves the helper's own circles.
+  claim every detail in result.care_of {
+    db.helper_of(owner_id) is some(id)
+      and result.card.get(detail) == saved_sharing(db, id).card.get(detail)
+      and not result.card.get(detail).is_blank()
+      and (id == viewer.id
+        or may_see(db.tie_list(), id, saved_sharing(db, id).audience, viewer.id, detail))
+  }
+
+  if db.people.get(owner_id)?.is_disabled != false { return ShownCard {} }
   saved = read_sharing(db, owner_id)
-  saved.audience.card_for(family, owner_id, saved.card, viewer.id)
+  helper_id = db.helper_of(owner_id)
+    else return ShownCard { card: saved.audience.card_for(family, owner_id, saved.card, viewer.id) }
+
+  if db.people.get(helper_id)?.is_disabled != false { return ShownCard {} }
+  helpers = read_sharing(db, helper_id)
+  if helpers.audience.blocked.has(viewer.id) { return ShownCard {} }
+  helpers_card = if helper_id == viewer.id {
+    helpers.card
+  } else {
+    helpers.audience.card_for(family, helper_id, helpers.card, viewer.id)
+  }
+
+  filled = saved.card.with_blanks_from(helpers_card)
+  card = saved.audience.card_for(family, owner_id, filled, viewer.id)
+  care_of = Detail.all.filter(it => saved.card.get(it).is_blank() and not card.get(it).is_empty())
+  ShownCard { card, care_of }
 }

@@ -1,6 +1,6 @@
 // What the brief promises about adoption and separation, proved of what's saved and of the cards
 // that relatives are then given.
-import ./access { is_shared, saved_sharing, shared_card }
+import ./access { has_same_card, is_shared, saved_sharing }
 import ./audience { Group, Scope, is_born_into, is_in_group }
 import ./card { Detail }
 import ./kinship_terms { Generations, are_partners, is_in_line, is_parent, is_self_or_ancestor }
@@ -26,7 +26,7 @@ spec fn as_if_born(tie: Tie) -> Tie {
 // That makes no difference to what anyone gets of anyone's details.
 pub proof fn adoption_counts_as_birth(one: State, other: State, owner: Str, reader: Str) {
   require differ_in_adoptions(one, other)
-  claim shared_card(one, owner, reader) == shared_card(other, owner, reader)
+  claim has_same_card(one, other, owner, reader)
 
   same_card(one, other, owner, reader)
 }
@@ -53,7 +53,7 @@ pub proof fn separation_leaves_others_alone(
 ) {
   require is_separation(before, after, key)
   require before.ties.row(key) is some(tie) and not tie.involves(reader)
-  claim shared_card(after, owner, reader) == shared_card(before, owner, reader)
+  claim has_same_card(before, after, owner, reader)
 
   same_card(before, after, owner, reader)
 }
@@ -160,7 +160,7 @@ proof fn same_card(one: State, other: State, owner: Str, reader: Str) {
     are_partners(one.tie_list(), reader, partner) == are_partners(other.tie_list(), reader, partner)
   }
 
-  claim shared_card(one, owner, reader) == shared_card(other, owner, reader)
+  claim has_same_card(one, other, owner, reader)
 
   prove every group: Group {
     is_in_group(one.tie_list(), owner, group, reader)

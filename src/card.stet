@@ -12,3 +12,23 @@ pub type Address = Text where it.char_count() <= 300, "Keep the address to 300 c
 pub data Card { email: EmailText = "", phone: Phone = "", address: Address = "" }
 
 pub type Detail = email | phone | address
+
+pub fn Card.get(self, detail: Detail) -> Str {
+  match detail {
+    :email => @email
+    :phone => @phone
+    :address => @address
+  }
+}
+
+// A detail that's blank in both is left empty, even if it was spaces.
+pub fn Card.with_blanks_from(self, other: Card) -> Card {
+  var filled = Card {}
+  if not other.email.is_blank() { filled.email = other.email }
+  if not other.phone.is_blank() { filled.phone = other.phone }
+  if not other.address.is_blank() { filled.address = other.address }
+  if not @email.is_blank() { filled.email = @email }
+  if not @phone.is_blank() { filled.phone = @phone }
+  if not @address.is_blank() { filled.address = @address }
+  filled
+}

@@ -1,6 +1,9 @@
 // Each relative's personal directory.
 import server/backend { User }
-import ./access { Viewer, is_living, is_relative, is_rightly_named, shared_card, tells_truly }
+import ./access {
+  ShownCard, Viewer, care_of_marks, is_living, is_relative, is_rightly_named, shared_card,
+  tells_truly,
+}
 import ./audience { Group, Reach }
 import ./card { Card, Detail }
 import ./kinship { Family }
@@ -11,8 +14,16 @@ import ./state { State }
 // The directory's sections, nearest first.
 pub type Closeness = close_family | first_cousins | wider_family | unconnected
 
-// `card` has only what that person shares with the user.
-pub data Entry { key id: Text, person: Named, relation: Text, closeness: Closeness, card: Card }
+// `card` has only what that person shares with the user. `care_of` says which of its details are
+// their helper's.
+pub data Entry {
+  key id: Text,
+  person: Named,
+  relation: Text,
+  closeness: Closeness,
+  card: Card,
+  care_of: List<Detail>,
+}
 
 // What the user has still to do before their own entry is of use to others.
 pub data Progress { has_tie: Bool, has_details: Bool, has_circle: Bool }
@@ -44,11 +55,14 @@ spec fn is_right_for(db: State, reader_id: Str, entry: Entry) -> Bool {
   entry.person.id == entry.id
     and is_rightly_named(db, entry.person)
     and entry.card == shared_card(db, entry.id, reader_id)
+    and entry.care_of == care_of_marks(db, entry.id, reader_id)
 }
 
 spec fn has_cards_on(db: State, reader_id: Str, blanks: [Entry], entries: [Entry]) -> Bool {
   entries.size == blanks.size and every i in 0..blanks.size {
-    identical(entries[i], Entry { ..blanks[i], card: shared_card(db, blanks[i].id, reader_id) })
+    (id, care_of) = (blanks[i].id, entries[i].care_of)
+    identical(entries[i], Entry { ..blanks[i], card: shared_card(db, id, reader_id), care_of })
+      and care_of == care_of_marks(db, id, reader_id)
   }
 }
 
@@ -60,7 +74,12 @@ fn entry_for(viewer: Viewer, family: Family, person: Named, is_connected: Bool) 
     relation: relation_to(family, viewer, person.id, is_connected),
     closeness: closeness_of(family, viewer, person.id, is_connected),
     card: Card {},
+    care_of: [],
   }
+}
+
+fn with_card(entry: Entry, shown: ShownCard) -> Entry {
+  Entry { ..entry, card: shown.card, care_of: shown.care_of }
 }
 
 fn entries_for(viewer: Viewer, family: Family, others: [Named]) -> List<Entry> {
@@ -94,7 +113,7 @@ export query list(user: User, db: State) -> List<Entry> {
 
   (viewer, family) = (access.viewer_for(db, user), db.family())
   entries = entries_for(viewer, family, access.living_others(db, viewer))
-  entries.map(entry => Entry { ..entry, card: access.card_of(db, viewer, family, entry.id) })
+  entries.map(entry => with_card(entry, access.card_of(db, viewer, family, entry.id)))
 }
 
 export query one(user: User, db: State, id: Text) -> Relative {
@@ -113,7 +132,7 @@ export query one(user: User, db: State, id: Text) -> Relative {
   audience = access.own_sharing(db, viewer).audience
   entry = entry_for(viewer, family, person, chains.has(id))
   Relative {
-    entry: Entry { ..entry, card: access.card_of(db, viewer, family, id) },
+    entry: with_card(entry, access.card_of(db, viewer, family, id)),
     chain: (chains.get(id) else []).map(hop => ShownHop {
       step: hop.step,
       person: access.person(db, viewer, hop.id),

@@ -115,19 +115,34 @@ fn Model.is_in_ring(self, owner: Int, ring: Ring, reader: Int) -> Bool {
   })
 }
 
-// The owner's email, phone and address, as the reader has them.
-pub fn Model.seen_by(self, reader: Int, owner: Int) -> List<Text> {
-  member = @members[owner]
-  var seen: List<Text> = ["", "", ""]
+fn Model.gives(self, owner: Int, reader: Int, field: Int) -> Bool {
   for who in [owner, @helper_of(owner) else owner] {
-    if @members[who].is_disabled or @members[who].blocks.has(reader) { return seen }
+    if @members[who].is_disabled or @members[who].blocks.has(reader) { return false }
   }
 
-  for (ring, field) in member.grants {
-    if @is_in_ring(owner, ring, reader) { seen[field] = member.fields[field] }
+  @members[owner].grants.any(((ring, given)) => given == field and @is_in_ring(owner, ring, reader))
+}
+
+fn Model.has_left_blank(self, who: Int, field: Int) -> Bool {
+  @members[who].fields[field].replace(" ", "").is_empty()
+}
+
+// The owner's email, phone and address, as the reader has them, and which are care of a helper.
+pub fn Model.seen_by(self, reader: Int, owner: Int) -> (List<Text>, List<Int>) {
+  var seen: List<Text> = ["", "", ""], care_of: List<Int> = []
+  for field in 0..3 {
+    if not @gives(owner, reader, field) { continue }
+    if @helper_of(owner) is some(helper) and @has_left_blank(owner, field) {
+      if @has_left_blank(helper, field) { continue }
+      if reader != helper and not @gives(helper, reader, field) { continue }
+      seen[field] = @members[helper].fields[field]
+      care_of.push(field)
+    } else {
+      seen[field] = @members[owner].fields[field]
+    }
   }
 
-  seen
+  (seen, care_of)
 }
 
 fn Model.acts_for(self, by: Int, who: Int) -> Bool { by == (@helper_of(who) else who) }

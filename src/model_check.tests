@@ -165,8 +165,12 @@ fn World.compare(self, reader: Int) {
   }
 
   others = everyone().filter(who => who != reader and not @model.is_late(who))
-  expect client.send(Server.directory.list()).map(entry => (entry.person, entry.card))
-    == others.map(owner => (@named(owner), card_with(@model.seen_by(reader, owner))))
+  expect client.send(Server.directory.list())
+      .map(entry => (entry.person, entry.card, entry.care_of))
+    == others.map(owner => {
+      (fields, care_of) = @model.seen_by(reader, owner)
+      (@named(owner), card_with(fields), care_of.map(field => Detail.all[field]))
+    })
 
   mine = client.send(Server.ties.mine())
   links = @model.links.filter(link => @model.is_party(reader, link))
@@ -317,7 +321,8 @@ fn World.keep(edit self, owner: Int, step: KeepingStep, by: By) {
   change: Keeping = match step {
     :write(n) => {
       phone = if n % 3 == 2 { Text("") } else { "555 {owner}{n}" }
-      :write(["p{owner}.{n}@home.example", phone, "{n} Row {owner}"])
+      email = if n >= 8 { Text("") } else { "p{owner}.{n}@home.example" }
+      :write([email, phone, if n % 2 == 1 { Text("  ") } else { "{n} Row {owner}" }])
     }
     :add_ring(ring, fields) => :add_ring(ring, [0, 1, 2].filter(at => fields[at]))
     :grant(at, field, is_given) => :grant(
@@ -406,11 +411,12 @@ test "the server agrees with a plain model" (opening: Opening, later: [Step; 30]
   })
 }
 
-// Each offline relative begins with details, a circle, a block and a named address.
+// Each offline relative begins with details, some of which may be blank, and with a circle, a block
+// and a named address.
 test "and it does with offline relatives, who may die or get accounts" (
   helpers: [Account; 3],
   is_one_late: Bool,
-  first_choices: [(Ring, Who); 3],
+  first_choices: [(Pick, Ring, Who); 3],
   opening: Opening,
   later: [(Step, Added, HelperStep); 18],
 ) with scenarios {
@@ -418,8 +424,8 @@ test "and it does with offline relatives, who may die or get accounts" (
   play(() => {
     last: Life = if is_one_late { :late(helpers[2]) } else { :offline(helpers[2]) }
     var world = World([:offline(helpers[0]), :offline(helpers[1]), last])
-    for at, (ring, blocked) in first_choices {
-      steps: List<KeepingStep> = [:write(0), :add_ring(ring, [true; 3]), :block(blocked)]
+    for at, (details, ring, blocked) in first_choices {
+      steps: List<KeepingStep> = [:write(details), :add_ring(ring, [true; 3]), :block(blocked)]
       for step in steps { world.keep(accounts + at, step, :rightful) }
       world.call_by(:rightful, :name_address(accounts + at, true))
     }

@@ -101,7 +101,9 @@ test "whoever a mother blocks gets nothing of her child's, but not the other way
     share_phone(ann)
     fill_in_for(ann, mia_id, address_only)
     share_for(ann, mia_id, circle(close_family))
-    expect (card_seen(pat, ann), card_of(mia_id, pat)) == (phone_only, address_only)
+
+    // Mia's phone is care of Ann.
+    expect (card_seen(pat, ann), card_of(mia_id, pat)) == (phone_only, both)
 
     ann.client.send(Server.sharing.set_blocked(pat.id, true))
     expect (card_seen(pat, ann), card_of(mia_id, pat)) == (Card {}, Card {})
@@ -109,7 +111,7 @@ test "whoever a mother blocks gets nothing of her child's, but not the other way
     // Saving Mia's choices mustn't make Ann's block Mia's own.
     share_for(ann, mia_id, circle(:everyone))
     ann.client.send(Server.sharing.set_blocked(pat.id, false))
-    expect card_of(mia_id, pat) == address_only
+    expect card_of(mia_id, pat) == both
     ann.client.send(Server.sharing.set_blocked(pat.id, true, for_id: mia_id))
     expect (card_seen(pat, ann), card_of(mia_id, pat)) == (phone_only, Card {})
   })

@@ -2,7 +2,7 @@
 // that they're given. Nothing calls this code. Add a function for each new query.
 import server/backend { User }
 import server/private_rows { Private }
-import ./access { saved_sharing, shared_card }
+import ./access { has_same_card, saved_sharing }
 import ./account
 import ./audience { Group }
 import ./corrections
@@ -26,12 +26,9 @@ fn outcome<T, E>(ask: fn() -> T fails E) -> Outcome<T, E> {
 // Whether the reader's card of this person is the same in both, as is that of anyone they look
 // after.
 spec fn has_same_cards(before: State, after: State, owner_id: Str, reader_id: Str) -> Bool {
-  shared_card(after, owner_id, reader_id) == shared_card(before, owner_id, reader_id)
-    and every id: Text {
-      if before.helper_of(id) == owner_id {
-        shared_card(after, id, reader_id) == shared_card(before, id, reader_id)
-      }
-    }
+  has_same_card(before, after, owner_id, reader_id) and every id: Text {
+    if before.helper_of(id) == owner_id { has_same_card(before, after, id, reader_id) }
+  }
 }
 
 // If the change is someone else's, and leaves those cards as they were for the user, then it leaves
@@ -96,9 +93,7 @@ pub fn directory_list(edit db: State, user: User, change: Change) -> ProofOnly<B
 
   // The other entries' cards don't change either.
   prove if has_same_cards(old db, db, change.owner_id, db.person_of(user.id)) {
-    every id: Text {
-      shared_card(db, id, db.person_of(user.id)) == shared_card(old db, id, db.person_of(user.id))
-    }
+    every id: Text { has_same_card(old db, db, id, db.person_of(user.id)) }
   }
 
   is_kept
@@ -112,7 +107,7 @@ pub fn directory_one(edit db: State, user: User, change: Change, id: Text) -> Pr
 
   // That person's card doesn't change, whoever they are.
   prove if has_same_cards(old db, db, change.owner_id, db.person_of(user.id)) {
-    shared_card(db, id, db.person_of(user.id)) == shared_card(old db, id, db.person_of(user.id))
+    has_same_card(old db, db, id, db.person_of(user.id))
   }
 
   is_kept

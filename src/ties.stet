@@ -1,7 +1,7 @@
 // Proposing a tie, answering a proposal, and separating.
 import calls { Seen }
 import server/backend { Tx, User }
-import ./access { Viewer, is_relative, is_rightly_named, is_shared, shared_card }
+import ./access { Viewer, has_same_card, is_relative, is_rightly_named, is_shared }
 import ./audience_laws { is_birthright, is_separation }
 import ./card { Detail }
 import ./kinship_terms { is_loop_free, is_self_or_ancestor }
@@ -306,7 +306,7 @@ export mutation separate(user: User, edit db: State, edit tx: Tx, seen: Seen<Sho
   claim if succeeds {
     every owner: Text, reader: Text {
       if reader != seen.value.first.id and reader != seen.value.second.id {
-        shared_card(db, owner, reader) == shared_card(old db, owner, reader)
+        has_same_card(old db, db, owner, reader)
       }
     }
   } by {

@@ -1,0 +1,121 @@
+// An offline relative's blank details are care of their helper.
+import calls { Edit }
+import server/scenarios { kill, start }
+import ./answering { set_disabled }
+import ./audience { Circle }
+import ./card { Card, Detail }
+import ./directory
+import ./main { play }
+import ./membership { Actor }
+import ./offline_sharing { address_only, both, phone_only, share_for }
+import ./offline_ties { Home, home }
+import ./sharing { circle, close_family, share }
+
+with scenarios
+
+fn enter(keeper: Actor, card: Card, for_id: Text? = none) {
+  was = keeper.client.send(Server.sharing.mine(for_id)).card
+  _ = keeper.client.send(Server.sharing.update_card(Edit.of(was, card), for_id))
+}
+
+// Ann has a phone and an address, and no email.
+fn home_where_ann_shares(circles: [Circle] = [circle(:everyone)]) -> Home {
+  cast = home()
+  enter(cast.ann, both)
+  for chosen in circles { share(cast.ann, chosen) }
+  cast
+}
+
+data Shown { card: Card = Card {}, care_of: List<Detail> = [] }
+
+const both_care_of = Shown { card: both, care_of: [:phone, :address] }
+const address_care_of = Shown { card: address_only, care_of: [:address] }
+const phone_care_of = Shown { card: phone_only, care_of: [:phone] }
+
+// As the reader has it both in the directory and on that person's page.
+fn shown(id: Text, reader: Actor) -> Shown {
+  entry = reader.client.send(Server.directory.one(id)).entry
+  expect reader.client.send(Server.directory.list()).has(entry)
+  Shown { card: entry.card, care_of: entry.care_of }
+}
+
+test "a blank detail is the helper's as it is now, and nothing is copied" {
+  play(() => {
+    Home { ann, ben, mia_id, .. } = home_where_ann_shares()
+    share_for(ann, mia_id, circle(:everyone))
+    expect shown(mia_id, ben) == both_care_of and shown(ann.id, ben) == Shown { card: both }
+
+    moved = Card { ..both, address: "9 New Street" }
+    enter(ann, moved)
+    expect shown(mia_id, ben) == Shown { ..both_care_of, card: moved }
+    kill()
+    start([])
+    expect shown(mia_id, ben) == Shown { ..both_care_of, card: moved }
+    expect ann.client.send(Server.sharing.mine(mia_id)).card == Card {}
+
+    enter(ann, Card { ..moved, phone: each("", "  ") })
+    expect shown(mia_id, ben) == Shown { ..address_care_of, card: Card { address: "9 New Street" } }
+  })
+}
+
+test "a detail that was entered is never replaced, and spaces count as blank" {
+  play(() => {
+    Home { ann, ben, nell_id, .. } = home_where_ann_shares()
+    enter(ann, Card { address: "The Limes" }, for_id: nell_id)
+    share_for(ann, nell_id, circle(:everyone, details: [:phone, :address]))
+    expect shown(nell_id, ben)
+      == Shown { ..phone_care_of, card: Card { ..both, address: "The Limes" } }
+    enter(ann, Card { address: each("   ", "\n\t\u{a0}") }, for_id: nell_id)
+    expect shown(nell_id, ben) == both_care_of
+
+    // An account's own card is sent as it was typed.
+    spaces = Card { address: " " }
+    enter(ann, spaces)
+    expect shown(nell_id, ben) == Shown {} and shown(ann.id, ben) == Shown { card: spaces }
+  })
+}
+
+test "a care-of detail goes only where the relative's own would" {
+  play(() => {
+    Home { ann, ben, pat, nell_id, mia_id, .. } = home_where_ann_shares()
+    share_for(ann, mia_id, circle(close_family, details: [:address]))
+    expect shown(mia_id, pat) == address_care_of
+    expect shown(mia_id, ben) == Shown {} and shown(nell_id, ben) == Shown {}
+  })
+}
+
+test "nor does it leave the helper's own circles, though she sees it herself" {
+  play(() => {
+    Home { olga, ann, ben, pat, mia_id, .. } = home_where_ann_shares([])
+    share_for(ann, mia_id, circle(:everyone))
+    readers = [copy ann, ben, pat, olga]
+    expect readers.map(it => shown(mia_id, it)) == [both_care_of, Shown {}, Shown {}, Shown {}]
+
+    // Pat is Mia's close family, but not Ann's.
+    share(ann, circle(close_family))
+    expect readers.map(it => shown(mia_id, it)) == [both_care_of, both_care_of, Shown {}, Shown {}]
+    share(ann, circle(:everyone, details: [:phone]))
+    expect readers.map(it => shown(mia_id, it))
+      == [both_care_of, both_care_of, phone_care_of, phone_care_of]
+
+    // What's typed in for Mia is hers, and goes by her circles alone.
+    enter(ann, address_only, for_id: mia_id)
+    expect shown(mia_id, pat) == Shown { ..phone_care_of, card: both }
+  })
+}
+
+test "a block or a disabled helper leaves no details and no marks" {
+  play(() => {
+    Home { ann, ben, cy, pat, mia_id, .. } = home_where_ann_shares()
+    share_for(ann, mia_id, circle(:everyone))
+    ann.client.send(Server.sharing.set_blocked(pat.id, true, for_id: mia_id))
+    expect shown(mia_id, pat) == Shown {} and shown(ann.id, pat) == Shown { card: both }
+    ann.client.send(Server.sharing.set_blocked(cy.id, true))
+    expect shown(mia_id, cy) == Shown {}
+
+    set_disabled(ann, true)
+    expect shown(mia_id, ben) == Shown {}
+    set_disabled(ann, false)
+    expect shown(mia_id, ben) == both_care_of
+  })
+}
