@@ -59,10 +59,11 @@ a.who:hover b { color: var(--primary-text); text-decoration: underline }
 .entries > li { display: grid; align-content: start; gap: 0.8rem; padding: 1.1rem; border-radius: 1rem; break-inside: avoid }
 .entries > .without { border: 1px dashed var(--border) }
 .contact { display: grid; gap: 0.35rem; margin: 0; padding: 0; list-style: none }
-.contact li { display: flex; gap: 0.6rem; overflow-wrap: anywhere }
-.contact svg { flex: none; margin-top: 0.2em; color: var(--muted-foreground) }
+.contact li { display: grid; grid-template-columns: auto 1fr; justify-items: start; column-gap: 0.6rem; overflow-wrap: anywhere }
+.contact svg { margin-top: 0.2em; color: var(--muted-foreground) }
 .contact a { text-decoration: none }
 .contact address { font-style: normal; white-space: pre-line }
+.contact .care-of { grid-column: 2; color: var(--muted-foreground) }
 .first-steps { display: grid; grid-template-columns: repeat(auto-fit, minmax(14rem, 1fr)); gap: 1rem; padding: 1.1rem; border-radius: var(--radius); background: color-mix(in oklab, var(--primary) 8%, var(--background)); list-style: none }
 .first-steps li { display: flex; gap: 0.6rem }
 .first-steps svg { flex: none; width: 1.4rem; height: 1.4rem; color: var(--primary-text) }

@@ -1,6 +1,7 @@
 // An offline relative's blank details are care of their helper.
 import calls { Edit }
-import server/scenarios { kill, start }
+import test_tabs { css }
+import server/scenarios { becomes_true, kill, start }
 import ./answering { set_disabled }
 import ./audience { Circle }
 import ./card { Card, Detail }
@@ -9,6 +10,8 @@ import ./main { play }
 import ./membership { Actor }
 import ./offline_sharing { address_only, both, phone_only, share_for }
 import ./offline_ties { Home, home }
+import ./people
+import ./person { Profile }
 import ./sharing { circle, close_family, share }
 
 with scenarios
@@ -117,5 +120,56 @@ test "a block or a disabled helper leaves no details and no marks" {
     expect shown(mia_id, ben) == Shown {}
     set_disabled(ann, false)
     expect shown(mia_id, ben) == both_care_of
+  })
+}
+
+// ## Through the page
+
+test "care-of details are marked, counted and found, and follow the helper's" with test_tabs {
+  play(() => {
+    Home { ann, ben, mia_id, .. } = home_where_ann_shares()
+    share_for(ann, mia_id, circle(:everyone))
+    (tab, hers) = (ben.client.open_tab("/"), ben.client.open_tab("/people/{mia_id}"))
+    marked: List<Text> = ["555 0100 c/o Ann", "1 Elm Row c/o Ann"]
+    expect hers.texts(css(".contact li")) == marked
+    expect tab.is_visible("You have details for 2 of 6 relatives.")
+    tab.type("Search", "Elm")
+    expect tab.texts(css(".entries b")) == ["Ann", "Mia"]
+    expect tab.texts(css(".close_family .contact li")) == ["555 0100", "1 Elm Row"]
+    expect tab.texts(css(".first_cousins .contact li")) == marked
+
+    enter(ann, Card { email: "ann@home.example", address: "9 New Street" })
+    _ = ann.client.send(
+      Server.people.update(
+        ann.id,
+        Edit.of(Profile { name: "Ann" }, Profile { name: "Ann", caption: "Jr" }),
+      )
+    )
+    expect becomes_true(15s, () => {
+      hers.texts(css(".contact li"))
+        == ["ann@home.example c/o Ann (Jr)", "9 New Street c/o Ann (Jr)"]
+    })
+  })
+}
+
+test "a helper's form keeps blank fields blank, and says what that does" with test_tabs {
+  play(() => {
+    Home { ann, ben, nell_id, .. } = home_where_ann_shares()
+    share_for(ann, nell_id, circle(:everyone, details: [:phone, :address]))
+    tab = ann.client.open_tab("/sharing")
+    expect not tab.screen().contains("Leave one blank")
+    tab.click("Nell")
+    expect tab.screen().contains("Leave one blank and yours is shown in its place")
+    expect tab.value("Nell's phone") == "" and tab.value("Nell's address") == ""
+
+    tab.type("Nell's address", "The Limes")
+    tab.click("Save details")
+    bens = ben.client.open_tab("/people/{nell_id}")
+    expect bens.texts(css(".contact li")) == ["555 0100 c/o Ann", "The Limes"]
+    for label in ["Nell's email", "Nell's address"] { tab.type(label, "   ") }
+    tab.click("Save details")
+    bens.reload()
+    expect bens.texts(css(".contact li")) == ["555 0100 c/o Ann", "1 Elm Row c/o Ann"]
+    expect tab.value("Nell's phone") == ""
   })
 }

@@ -89,7 +89,7 @@ view DirectorySection(closeness: Closeness, entries: [Entry]) {
         <li class={if has_details(entry.card) { "card" } else { "without" }}>
           <EntryHeading entry={entry}/>
           if has_details(entry.card) {
-            <ContactLines card={entry.card}/>
+            <ContactLines entry={entry}/>
           } else {
             <small class="muted">"No details to show you"</small>
           }

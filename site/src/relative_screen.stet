@@ -79,7 +79,7 @@ view Exchange(relative: Relative) {
   <div class="card stack">
     <h2>"What they share with you"</h2>
     if has_details(@entry.card) {
-      <ContactLines card={@entry.card}/>
+      <ContactLines entry={@entry}/>
     } else {
       <p class="muted">"There are no details to show you."</p>
     }
