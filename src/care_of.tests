@@ -1,5 +1,6 @@
 // An offline relative's blank details are care of their helper.
 import calls { Edit }
+import csv
 import test_tabs { css }
 import server/scenarios { becomes_true, kill, start }
 import ./answering { set_disabled }
@@ -171,5 +172,41 @@ test "a helper's form keeps blank fields blank, and says what that does" with te
     bens.reload()
     expect bens.texts(css(".contact li")) == ["555 0100 c/o Ann", "1 Elm Row c/o Ann"]
     expect tab.value("Nell's phone") == ""
+  })
+}
+
+// Each row but the headings, with its cells between bars.
+fn download_of(reader: Actor) -> List<Text> {
+  tab = reader.client.open_tab("/")
+  tab.click("Download")
+  csv.rows((tab.downloads().last() else never).text(), ',')[1..].map(row => row.join("|"))
+}
+
+const anns_row = "Ann|sibling||'555 0100|1 Elm Row|"
+
+test "the download has care-of details in their usual columns, and names them in the last"
+    with test_tabs {
+  play(() => {
+    Home { ann, ben, nell_id, mia_id, .. } = home_where_ann_shares()
+    share_for(ann, mia_id, circle(close_family, details: [:address]))
+    expect download_of(ben) == [anns_row]
+
+    share_for(ann, mia_id, circle(:everyone))
+    enter(ann, Card { address: "The Limes" }, for_id: nell_id)
+    share_for(ann, nell_id, circle(:everyone, details: [:phone, :address]))
+    expect download_of(ben) == [
+      anns_row,
+      "Mia|niece or nephew||'555 0100|1 Elm Row|Ann: phone, address",
+      "Nell|parent||'555 0100|The Limes|Ann: phone",
+    ]
+
+    enter(ann, Card { email: "ann@home.example", address: "9 New Street" })
+    expect download_of(ben) == [
+      "Ann|sibling|ann@home.example||9 New Street|",
+      "Mia|niece or nephew|ann@home.example||9 New Street|Ann: email, address",
+      "Nell|parent|||The Limes|",
+    ]
+    enter(ann, Card { address: "9 New Street" })
+    expect download_of(ben)[1] == "Mia|niece or nephew|||9 New Street|Ann: address"
   })
 }

@@ -46,10 +46,10 @@ test "the download has the details that a relative can see, and no others" {
     lines =
       tab.downloads()[0].text().replace(`"`, "").replace("\r", "").lines().map(line => Text(line))
     expect lines == [
-      "Name,Relation,Email,Phone,Address",
+      "Name,Relation,Email,Phone,Address,Care of",
       "Kit Novak,extended family,kit@home.example,'0113 496 0108,9 Orchard Lane",
-      "Leeds LS6 2AB",
-      "Max Okafor,extended family,max@home.example,,",
+      "Leeds LS6 2AB,",
+      "Max Okafor,extended family,max@home.example,,,",
     ]
   })
 }

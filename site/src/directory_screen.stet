@@ -20,9 +20,16 @@ fn matches(entry: Entry, search: Str) -> Bool {
   search.words().list().all(word => text_search.contains(text, word))
 }
 
+// As in "Ann: phone, address".
+fn care_of_cell(entry: Entry) -> Text {
+  helper = entry.person.helper else return ""
+  if entry.care_of.is_empty() { return "" }
+  "{helper.label}: {entry.care_of.map(detail => detail.name).join(", ")}"
+}
+
 fn download(entries: [Entry]) {
-  var sheet = csv.Writer.for_people(',', [:words, :words, :words, :codes, :words])
-  sheet.write_row(["Name", "Relation", "Email", "Phone", "Address"])
+  var sheet = csv.Writer.for_people(',', [:words, :words, :words, :codes, :words, :words])
+  sheet.write_row(["Name", "Relation", "Email", "Phone", "Address", "Care of"])
   for entry in entries {
     sheet.write_row([
       entry.person.name,
@@ -30,6 +37,7 @@ fn download(entries: [Entry]) {
       entry.card.email,
       entry.card.phone,
       entry.card.address,
+      care_of_cell(entry),
     ])
   }
 
