@@ -346,6 +346,23 @@ test "nobody else can tell an offline relative's circles, blocks or named addres
   })
 }
 
+test "nobody outside a helper's circles can tell her details from a card that's care of her"
+    with scenarios {
+  set_time_limit(5m)
+  two_worlds.run(play, worlds => {
+    (ann, ben) = (relative("Ann"), relative("Ben"))
+    share(ann, circle(close_family))
+    share(ann, circle(:everyone, details: [:email]))
+    share_for(ann, looked_after(ann, "Mia"), circle(:everyone))
+    outsiders = [ben.client, signed_in("organizer")]
+    _ = worlds.secretly(owner: ann.client, outsiders, () => {
+      ann.client.post_call(Server.sharing.update_card(Edit.of(Card {}, both)))
+    })
+
+    try_passwords(outsiders)
+  })
+}
+
 test "a helper can't tell whether anyone is waiting at the address that they name" with scenarios {
   set_time_limit(5m)
   two_worlds.run(play, worlds => {

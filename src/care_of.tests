@@ -3,16 +3,18 @@ import calls { Edit }
 import csv
 import test_tabs { css }
 import server/scenarios { becomes_true, kill, start }
+import ./account { joined }
 import ./answering { set_disabled }
 import ./audience { Circle }
 import ./card { Card, Detail }
 import ./directory
 import ./main { play }
-import ./membership { Actor }
+import ./membership { Actor, as_actor }
 import ./offline_sharing { address_only, both, phone_only, share_for }
 import ./offline_ties { Home, home }
-import ./people
+import ./people { seen_by }
 import ./person { Profile }
+import ./places { blocked_by, give, name_for }
 import ./sharing { circle, close_family, share }
 
 with scenarios
@@ -124,6 +126,24 @@ test "a block or a disabled helper leaves no details and no marks" {
   })
 }
 
+test "someone who gets an account has none of their helper's details, and none of her blocks" {
+  play(() => {
+    Home { olga, ann, ben, cy, mia_id, .. } = home_where_ann_shares()
+    share_for(ann, mia_id, circle(:everyone))
+    ann.client.send(Server.sharing.set_blocked(cy.id, true))
+    name_for(ann, mia_id, "mia@example.com")
+    mia = as_actor(joined("mia"))
+    give(olga, mia, mia_id)
+    expect mia.client.send(Server.sharing.mine()).card == Card {} and blocked_by(mia).is_empty()
+
+    share(mia, circle(:everyone))
+    expect shown(mia_id, ben) == Shown {}
+    card = Card { phone: "555 0199" }
+    enter(mia, card)
+    expect shown(mia_id, ben) == Shown { card } and shown(mia_id, cy) == Shown { card }
+  })
+}
+
 // ## Through the page
 
 test "care-of details are marked, counted and found, and follow the helper's" with test_tabs {
@@ -208,5 +228,24 @@ test "the download has care-of details in their usual columns, and names them in
     ]
     enter(ann, Card { address: "9 New Street" })
     expect download_of(ben)[1] == "Mia|niece or nephew|||9 New Street|Ann: address"
+  })
+}
+
+test "nothing is care of anyone once its owner has died" with test_tabs {
+  play(() => {
+    Home { olga, ann, ben, cy, pat, nell_id, .. } = home_where_ann_shares()
+    share_for(ann, nell_id, circle(:everyone))
+    expect shown(nell_id, ben) == both_care_of
+    ann.client.send(Server.people.record_death(seen_by(ann, nell_id)))
+
+    entry = ben.client.send(Server.directory.one(nell_id)).entry
+    expect entry.card == Card {} and entry.care_of.is_empty()
+    tab = ben.client.open_tab("/people/{nell_id}")
+    expect tab.texts(css("h1")) == ["Nell"] and tab.count(css(".contact, .care-of")) == 0
+    for reader in [olga, ben, cy, pat] {
+      expect download_of(reader).map(row => Text(row.cut('|').0)) == ["Ann"]
+    }
+
+    expect ann.client.open_tab("/").is_disabled("Download")
   })
 }

@@ -69,6 +69,11 @@ export mutation let_in_as(
     access.passes_blocks_on(db, place)
   }
 
+  // They get no block that wasn't their own, such as one of their helper's.
+  claim if succeeds {
+    every id in stored_sharing(db, place).audience.blocked { was.audience.blocked.has(id) }
+  }
+
   // Whoever had blocked that relative, or any account at the address, gives them nothing.
   claim if succeeds {
     every owner_id: Text, blocked_id: Text {

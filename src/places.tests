@@ -57,11 +57,11 @@ test "a helper names, changes and clears the address on the page" with test_tabs
 
 // ## Taking a place
 
-fn give(office: Actor, newcomer: Actor, id: Text) {
+pub fn give(office: Actor, newcomer: Actor, id: Text) {
   office.client.send(Server.places.let_in_as(newcomer.id, seen_by(office, id)))
 }
 
-fn blocked_by(owner: Actor) -> List<Text> {
+pub fn blocked_by(owner: Actor) -> List<Text> {
   owner.client.send(Server.sharing.mine()).recipients
     .filter(it => it.is_blocked)
     .map(it => Text(it.person.name))
