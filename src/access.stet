@@ -399,21 +399,19 @@ pub spec fn is_shared(db: State, owner_id: Str, reader_id: Str, detail: Detail) 
     and may_see(db.tie_list(), owner_id, saved_sharing(db, owner_id).audience, reader_id, detail)
 }
 
-// Whether the reader gets the helper's detail in place of a blank one. It's still the helper's, so
-// their own circles have to share it too.
+// A care-of detail is still the helper's, so it reaches others only by the helper's own circles.
+spec fn may_lend(db: State, helper_id: Str, reader_id: Str, detail: Detail) -> Bool {
+  helper_id == reader_id
+    or may_see(db.tie_list(), helper_id, saved_sharing(db, helper_id).audience, reader_id, detail)
+}
+
+// Whether the reader gets the helper's detail in place of a blank one.
 pub spec fn is_care_of(db: State, owner_id: Str, reader_id: Str, detail: Detail) -> Bool {
   db.helper_of(owner_id) is some(helper_id)
     and is_shared(db, owner_id, reader_id, detail)
     and saved_sharing(db, owner_id).card.get(detail).is_blank()
     and not saved_sharing(db, helper_id).card.get(detail).is_blank()
-    and (helper_id == reader_id
-      or may_see(
-        db.tie_list(),
-        helper_id,
-        saved_sharing(db, helper_id).audience,
-        reader_id,
-        detail,
-      ))
+    and may_lend(db, helper_id, reader_id, detail)
 }
 
 // The card from which the reader gets this detail. It's a blank one if they get none.
@@ -462,12 +460,55 @@ pub spec fn tells_truly(
   }
 }
 
+// What some helpers may lend a reader. One may look after many, so it's worked out once for each.
+// Only this module can look inside.
+pub type LentCards { by_helper: Map<Text, Card> }
+
+spec fn are_lent(db: State, reader_id: Str, by_helper: Map<Text, Card>) -> Bool {
+  every id, card in by_helper {
+    own = saved_sharing(db, id).card
+    card == Card {
+      email: if may_lend(db, id, reader_id, :email) { own.email } else { "" },
+      phone: if may_lend(db, id, reader_id, :phone) { own.phone } else { "" },
+      address: if may_lend(db, id, reader_id, :address) { own.address } else { "" },
+    }
+  }
+}
+
+// It has the helpers of these people.
+pub fn lent_cards(db: State, viewer: Viewer, family: Family, people: [Named]) -> LentCards {
+  proved require family.ties == db.tie_list()
+  claim succeeds and are_lent(db, viewer.id, result.by_helper)
+
+  var by_helper = Map<Text, Card>()
+  for named in people {
+    invariant are_lent(db, viewer.id, by_helper)
+
+    id = named.helper?.id else continue
+    if by_helper.has(id) { continue }
+    Sharing { card, audience } = read_sharing(db, id)
+    by_helper[id] = if id == viewer.id {
+      card
+    } else {
+      audience.card_for(family, id, card, viewer.id)
+    }
+  }
+
+  LentCards { by_helper }
+}
+
 // `care_of` says which of the card's details are their helper's.
 pub data ShownCard { card: Card = Card {}, care_of: List<Detail> = [] }
 
 // Someone's details, with only what they share with the viewer. Being an organizer doesn't help.
-pub fn card_of(db: State, viewer: Viewer, family: Family, owner_id: Str) -> ShownCard {
-  proved require family.ties == db.tie_list()
+pub fn card_of(
+  db: State,
+  viewer: Viewer,
+  family: Family,
+  lent: LentCards,
+  owner_id: Str,
+) -> ShownCard {
+  proved require family.ties == db.tie_list() and are_lent(db, viewer.id, lent.by_helper)
   claim result.card == shared_card(db, owner_id, viewer.id)
   claim result.care_of == care_of_marks(db, owner_id, viewer.id)
 
@@ -500,14 +541,8 @@ pub fn card_of(db: State, viewer: Viewer, family: Family, owner_id: Str) -> Show
     else return ShownCard { card: saved.audience.card_for(family, owner_id, saved.card, viewer.id) }
 
   if db.people.get(helper_id)?.is_disabled != false { return ShownCard {} }
-  helpers = read_sharing(db, helper_id)
-  if helpers.audience.blocked.has(viewer.id) { return ShownCard {} }
-  helpers_card = if helper_id == viewer.id {
-    helpers.card
-  } else {
-    helpers.audience.card_for(family, helper_id, helpers.card, viewer.id)
-  }
-
+  if read_sharing(db, helper_id).audience.blocked.has(viewer.id) { return ShownCard {} }
+  helpers_card = lent.by_helper.get(helper_id) else panic("nobody asked about that person")
   filled = saved.card.with_blanks_from(helpers_card)
   card = saved.audience.card_for(family, owner_id, filled, viewer.id)
   care_of = Detail.all.filter(it => saved.card.get(it).is_blank() and not card.get(it).is_empty())

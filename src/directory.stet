@@ -112,8 +112,10 @@ export query list(user: User, db: State) -> List<Entry> {
   }
 
   (viewer, family) = (access.viewer_for(db, user), db.family())
-  entries = entries_for(viewer, family, access.living_others(db, viewer))
-  entries.map(entry => with_card(entry, access.card_of(db, viewer, family, entry.id)))
+  others = access.living_others(db, viewer)
+  (entries, lent) =
+    (entries_for(viewer, family, others), access.lent_cards(db, viewer, family, others))
+  entries.map(entry => with_card(entry, access.card_of(db, viewer, family, lent, entry.id)))
 }
 
 export query one(user: User, db: State, id: Text) -> Relative {
@@ -131,8 +133,9 @@ export query one(user: User, db: State, id: Text) -> Relative {
   chains = relations.chains_from(family, viewer.id)
   audience = access.own_sharing(db, viewer).audience
   entry = entry_for(viewer, family, person, chains.has(id))
+  lent = access.lent_cards(db, viewer, family, [copy person])
   Relative {
-    entry: with_card(entry, access.card_of(db, viewer, family, id)),
+    entry: with_card(entry, access.card_of(db, viewer, family, lent, id)),
     chain: (chains.get(id) else []).map(hop => ShownHop {
       step: hop.step,
       person: access.person(db, viewer, hop.id),

@@ -29,6 +29,7 @@ claim never uses private_rows.read_as except [
   access.own_sharing,
   access.sharing_of,
   access.card_of,
+  access.lent_cards,
   access.hand_over_sharing,
 ]
 

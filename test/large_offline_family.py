@@ -1,6 +1,7 @@
 #!/usr/bin/env python3
 """Has each of a long line of offline relatives share with their descendants, on the built server.
-Then one dies, and one gets an account. It checks who sees what, and that no call is slow.
+Then one dies, one gets an account, and the rest have an address care of a helper who has many
+circles. It checks who sees what, and that no call is slow.
 """
 import re
 import sys
@@ -54,6 +55,22 @@ def check():
     assert count_phones(newcomer) == 0
     helper.call("sharing/set_blocked", id=middle, is_blocked=False)
     assert count_phones(newcomer) == BRANCH_SIZE // 2 - 1
+    check_care_of(helper, heir, [id for id in ids[1:] if id != middle])
+
+
+def check_care_of(helper, heir, ids):
+    address = "x" * 300
+    helper.call("sharing/update_card", change={"was": BLANK, "now": {**BLANK, "address": address}})
+    for id in ids:
+        group = {"scope": {"descendants": id}, "with_partners": True}
+        helper.call("sharing/set_detail", group=group, detail="address", is_shared=True, for_id=id)
+        helper.call("sharing/add_circle", circle={"group": group, "details": ["address"]})
+
+    entries = [entry for entry in heir.call("directory/list") if entry["care_of"]]
+    assert sorted(entry["id"] for entry in entries) == sorted(ids)
+    entries.append(heir.call("directory/one", id=ids[0])["entry"])
+    card = {**BLANK, "phone": "555 0199", "address": address}
+    assert all(entry["card"] == card and entry["care_of"] == ["address"] for entry in entries)
 
 
 serve(check)
