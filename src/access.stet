@@ -440,7 +440,10 @@ pub spec fn care_of_marks(db: State, owner_id: Str, reader_id: Str) -> [Detail] 
 // Whether the reader's card of this person is the same in both, with the same marks.
 pub spec fn has_same_card(one: State, other: State, owner_id: Str, reader_id: Str) -> Bool {
   shared_card(one, owner_id, reader_id) == shared_card(other, owner_id, reader_id)
-    and care_of_marks(one, owner_id, reader_id) == care_of_marks(other, owner_id, reader_id)
+    and identical(
+      care_of_marks(one, owner_id, reader_id),
+      care_of_marks(other, owner_id, reader_id),
+    )
 }
 
 // Whether this is a true account, for an owner, of what a reader gets and whether they're blocked.

@@ -60,9 +60,11 @@ spec fn is_right_for(db: State, reader_id: Str, entry: Entry) -> Bool {
 
 spec fn has_cards_on(db: State, reader_id: Str, blanks: [Entry], entries: [Entry]) -> Bool {
   entries.size == blanks.size and every i in 0..blanks.size {
-    (id, care_of) = (blanks[i].id, entries[i].care_of)
-    identical(entries[i], Entry { ..blanks[i], card: shared_card(db, id, reader_id), care_of })
-      and care_of == care_of_marks(db, id, reader_id)
+    identical(entries[i], Entry {
+      ..blanks[i],
+      card: shared_card(db, blanks[i].id, reader_id),
+      care_of: care_of_marks(db, blanks[i].id, reader_id),
+    })
   }
 }
 

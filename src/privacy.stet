@@ -2,7 +2,7 @@
 // that they're given. Nothing calls this code. Add a function for each new query.
 import server/backend { User }
 import server/private_rows { Private }
-import ./access { has_same_card, saved_sharing }
+import ./access { care_of_marks, has_same_card, saved_sharing, shared_card }
 import ./account
 import ./audience { Group }
 import ./corrections
@@ -92,8 +92,17 @@ pub fn directory_list(edit db: State, user: User, change: Change) -> ProofOnly<B
   is_kept = is_hidden(edit db, user, change, it => directory.list(user, it))
 
   // The other entries' cards don't change either.
-  prove if has_same_cards(old db, db, change.owner_id, db.person_of(user.id)) {
-    every id: Text { has_same_card(old db, db, id, db.person_of(user.id)) }
+  spec reader_id = db.person_of(user.id)
+  prove if has_same_cards(old db, db, change.owner_id, reader_id) {
+    every id: Text {
+      shared_card(db, id, reader_id) == shared_card(old db, id, reader_id)
+    }
+  }
+
+  prove if has_same_cards(old db, db, change.owner_id, reader_id) {
+    every id: Text {
+      identical(care_of_marks(db, id, reader_id), care_of_marks(old db, id, reader_id))
+    }
   }
 
   is_kept
