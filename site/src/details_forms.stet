@@ -28,7 +28,7 @@ pub view CardForm(card: Card, name: Str, for_id: Text?) {
         if @is_own {
           "Only your circles see these."
         } else {
-          "Only you and their circles see these. Leave one blank and yours is shown in its place, marked as care of you, to those in their circles whom you share it with yourself."
+          "Only you and their circles see these. Leave one blank and yours is shown in its place, marked as care of you, but only to people who already get yours."
         }
       </p>
     </hgroup>
