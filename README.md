@@ -18,20 +18,27 @@ A living relative with no email can be added as an *offline relative*, whose *he
 A block follows a sign-in address, even if an invitation is withdrawn and the address comes back under another name. Someone who returns at a different address is a new person, whom nobody has blocked. So is someone whose invitation was withdrawn by a release that didn't yet keep addresses.
 
 ## What's proved
-`stet prove --thorough` proves these of the server. It takes the store and the sign-in library on trust, including who the caller is, and says nothing of a call that panics. These rules are about accounts, and can't tell that two accounts are one person's. An organizer can always make a second one, and tie it to someone in memory who has no living family, so the family has to trust its organizers.
-- **Agreement.** No mutation makes a tie unless one account proposed exactly that tie for one of its people, and a different account confirmed it for the other. That uses the request up. Nobody answers for someone else who has an account. A relative who is asked, or is the living family of the one who is, can confirm any tie that's possible while its proposer can still agree for their side, and gets the one that was on their screen.
-- **Living family.** No mutation ties anyone to an offline relative, or to someone in memory who has living family, unless one of that family, as it is at the confirmation, proposed the tie or confirms it. Only they can propose for that person. A keeper or an organizer confirms only if there's no living family but the proposer. The walk that finds living family finds exactly those whom NOTES.md describes. A request records whether its proposer is a keeper or an organizer, and keeping that up to date as roles change is only tested.
-- **Ancestors.** A new family has nobody who is their own ancestor, and no mutation can make anyone so.
-- **Circles.** The directory lists every other living relative, and it and a relative's page put each card beside its owner's name. A card has a detail that was entered exactly when one of its owner's circles includes the reader and shares it, the reader isn't blocked, and the owner isn't disabled. For an offline relative, the helper also mustn't be disabled or have blocked the reader. Only confirmed ties are counted. Adding, changing or removing a circle saves that choice, and leaves what the other circles share as it was.
-- **Care of.** Where a reader would get an offline relative's detail and it's blank, they get the helper's exactly when that isn't blank, and the helper is the reader or shares it with them by a circle. It's the helper's as it's saved now, and the reply marks those details and no others. A detail that was entered is never replaced. Nobody who has an account or is in memory has a mark, and the helper's form is sent just what was saved. Drawing the marks, and the count, the search and the download, are only tested.
-- **Who sees what.** A circle's preview, the "who sees what" table and the diagram's marks follow those same circles and blocks. The count beside each circle is only tested.
-- **Blocks.** Any relative can block or unblock any other, and whoever is blocked then gets an empty card. Nothing takes a block away but its owner's unblocking that person, or that person's invitation being withdrawn. (An offline relative's blocks are lifted by their helper, and go if they die or are removed.) A withdrawn address is kept for them for good, and a new account that's recorded under it gets an empty card too. That it's the address they were invited at, and that the block then stays with the new account, is only tested.
-- **Privacy.** Whatever someone does to their details, circles and blocks, if your cards of them and of those they look after stay the same, with the same care-of marks, then so does every query's reply to you, and every refusal. That covers the 15 queries that are listed in src/privacy.stet, except that three of them show a helper the choices of those they look after, and of nobody else. It leaves out the organizers' list of accounts, the replies to mutations, and timing.
+`stet prove --thorough` proves the rules below. A *card* is the email, phone and address that one reader gets of one relative. The rules share these limits:
+- They're about what the server saves and sends. What the page draws, counts, searches and downloads is only tested.
+- They take the store and the sign-in library on trust, including who the caller is and whether they're an organizer. They say nothing of a call that panics.
+- Unless a rule says that someone can do a thing, it's only tested that they aren't wrongly refused.
+- They can't tell that two accounts are one person's. An organizer can always make a second one, and tie it to someone in memory who has no living family, so the family has to trust its organizers.
+- "The same address" means the same text, apart from capitals. Sign-in also treats two ways of writing an accented letter as one, and these rules don't, so a block can be lost that way (REVIEWS.md, bug 1).
+
+The rules:
+- **Agreement.** A tie is made only if one account proposed exactly that tie for one of its people, and a different account confirmed it for the other. That uses the request up. Nobody answers for someone else who has an account. Whoever is asked, or their living family, can confirm any tie that's possible, as long as its proposer can still agree for the other side. They get the tie that was on their screen.
+- **Living family.** If someone in memory or offline has living family, as NOTES.md defines it, only that family can propose for them. Each new tie of theirs is proposed or confirmed by someone who is in that family at the confirmation. A keeper or an organizer confirms only if there's no living family but the proposer. It's only tested that an organizer's open requests for others stop counting when they're demoted or disabled.
+- **Ancestors.** A new family has nobody who is their own ancestor, and no change can make anyone so.
+- **Circles.** The directory lists every other living relative. There and on a relative's page, each card is beside its owner's name. You get someone's detail exactly when one of their circles includes you and shares it, they haven't blocked you, and they aren't disabled. For an offline relative, the helper also mustn't be disabled or have blocked you. Only confirmed ties count. Adding, changing or removing a circle saves that choice, and leaves the other circles as they were. It's only tested that details are saved as they're typed, and stay so when a circle changes.
+- **Care of.** If you would get an offline relative's detail but it's blank, you get the helper's current one, provided that the helper has one and shares it with you, or is you. Those details are marked, and no others. The helper's detail is never shown in place of one that's saved for the relative. The helper's form gets just what's saved, so a blank is still blank there.
+- **Who sees what.** A circle's preview, the "who sees what" table and the diagram's marks follow those same circles and blocks. They don't look at whether a detail is blank, so an offline relative's table can list a reader who gets no care-of detail. The count beside each circle, and who is in the diagram, are only tested.
+- **Blocks.** Any relative can block or unblock any other, and whoever is blocked gets an empty card. A block lasts until its owner lifts it, or the blocked person is removed or has their invitation withdrawn. An offline relative's own blocks are lifted by their helper, and go if they die or are removed. A withdrawn invitation's address is kept for good, and a new account at the same address starts out blocked. It's only tested that the right address is kept, and that the new account stays blocked.
+- **Privacy.** No query tells you more of someone else's details, circles and blocks than your cards of them and of those they look after. Whatever they change, if those cards and their care-of marks stay the same, then so does every query's reply to you, even a refusal. A helper does see the choices of those they look after. This covers the 15 queries in src/privacy.stet, which are all but the organizers' list of accounts. It leaves out replies to changes, and timing. Other secrets, such as an adoption, are only tested.
 - **Adoption.** Changing any ties between birth and adoption changes nobody's card of anyone.
-- **Separation.** A partner can record one alone, and it changes only that tie. No other account can, by any mutation, but an offline partner's helper, unless both partners are in memory. Everyone but those two, such as a child of either, then gets exactly the cards that they got before. The two keep every detail that they had by descent. For a care-of detail, that has to be by descent in the helper's circles too.
-- **Taking a place.** No mutation gives an account an offline relative's place unless their helper has named an address and a different organizer lets it in. The account has to be waiting, and neither it nor the helper can be disabled. It then has that person's name, caption, ties, removal records, details and blocks of other accounts, with no circles and no requests for its ties. No other block is saved for it, so none of the helper's is copied. Whoever had blocked that relative, or a withdrawn invitation at that address, gives it an empty card. That a rightful organizer is never refused is only tested.
-- **Helpers and deaths.** A helper is never replaced, and nobody in memory is made living. Only the helper names an offline relative's address or records their death. That leaves ties and requests as they were, and erases their details, circles, blocks and named address.
-- **Who changes what.** Only you can change your name, details, circles and blocks, and only their helper an offline relative's, apart from what goes as they're removed or get an account. Only an organizer lets someone in, disables them or removes a tie, and a parent's tie is never turned into another. Each removal adds a record of that tie and the reason, in that organizer's name, and no record is ever changed.
+- **Separation.** Either partner can record one alone, and it changes only that tie. Nobody else can but an offline partner's helper, unless both partners are in memory. Everyone but those two, such as a child of either, then gets exactly the cards that they got before. The two keep every detail that they had by descent. To keep a care-of detail, they need it by descent from both the relative's circles and the helper's.
+- **Taking a place.** An account takes an offline relative's place only if their helper has named an address, and a different organizer lets it in. The account has to be waiting, and neither it nor the helper can be disabled. It gets that person's name, caption, ties, removal records, details and blocks of other accounts. It gets no circles, no open requests, and none of the helper's blocks. Whoever had blocked that relative, or a withdrawn invitation at the same address, gives it an empty card.
+- **Helpers and deaths.** A helper is never replaced, and nobody in memory is made living. Only the helper names an offline relative's sign-in address or records their death. A death leaves ties and requests as they were, and erases their details, circles, blocks and named address.
+- **Who changes what.** Only you can change your name, details, circles and blocks. Only their helper can change an offline relative's, apart from what goes as they're removed or get an account. Only an organizer lets someone in, disables them or removes a tie. A parent's tie is never turned into another kind. Each removal adds a record of the tie, the reason and the organizer, and no record is ever changed.
 
 ## What's checked as it runs
 Each change is refused unless every tie joins two different people who are in the family, unless each new account is recorded under the address that it signs in with, and unless whoever takes a place signs in with the address that was named. The proofs are about this release's changes, so the first of those is also checked on all the saved rows when a new release starts, and so is the rule that nobody is their own ancestor. That check looks at each new tie, or at every tie at a start, and is proved to tell exactly whether a tie is part of a loop.
