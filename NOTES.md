@@ -1,7 +1,7 @@
 # Notes
 
 ## Open questions about the spec
-- **Should a care-of detail reach someone whom the helper's own circles don't give it to?** The ticket shows Ann's address wherever a reader would get Mia's blank one, but rule 4 lets it out only by Ann's own circles. Rule 4 is kept, so that reader gets no address and no mark. Otherwise a blank that was saved long ago would give Ann's address to people she never chose. To reach them, she can type it in for Mia, or widen her own circles.
+There are none.
 
 ## Rules that must always hold
 1. A tie counts only after both people agree. Nobody agrees for both sides, or for someone else who has an account.
