@@ -19,7 +19,7 @@ pub fn invite(name: Str, email: Str) -> Text {
 
 pub fn withdraw(id: Str) { signed_in("organizer").send(Server.membership.withdraw(id)) }
 
-fn sharing_with_everyone(name: Str) -> Actor {
+pub fn sharing_with_everyone(name: Str) -> Actor {
   owner = relative(name)
   fill_in(owner, name)
   share(owner, circle(:everyone))
