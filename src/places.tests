@@ -137,8 +137,8 @@ test "without both a helper and a different organizer, it's refused and changes 
         newcomer.id = ben.id
       }
       :invited => {
-        name_for(ann, mia_id, "mimi@example.com")
         newcomer.id = invite("Mimi", "mimi@example.com")
+        name_for(ann, mia_id, "mimi@example.com")
       }
     }
 

@@ -412,7 +412,7 @@ pub State is saved_state.Stored {
     )
     proved require kept_places
 
-    // These two are only checked, since a proof can't tell what the sign-in library has saved.
+    // These three are only checked, since a proof can't tell what the sign-in library has saved.
     joined_there = places.all_changes(before.places, (account_id, _, _) => {
       member = tx.members.get(account_id) else return true
       withdrawn_addresses.get(account_id) == address_key(member.name)
@@ -426,6 +426,14 @@ pub State is saved_state.Stored {
     })
 
     tx.guard_rule("a new account takes over the blocks of its address", take_addresses)
+
+    // Someone who is invited can never take the place, so no block of that relative would hold.
+    invited_elsewhere = people.all_changes(before.people, (id, old_person, _) => {
+      (none, some(member)) = (old_person, tx.members.get(id)) else return true
+      not member.invited or after.named_at(member.name).is_empty()
+    })
+
+    tx.guard_rule("nobody is invited at an offline relative's address", invited_elsewhere)
 
     // No mutation can make anyone their own ancestor. This doesn't rest on the guard in
     // `invariants`, so a mutation that edits `ties` needs a claim, as `ties.confirm` has.

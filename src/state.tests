@@ -1,5 +1,6 @@
 // These tests break each rule in `State.rules` on purpose. The mutations never do, so nothing else
 // would notice if a rule were weakened or removed.
+import server/password_reset
 import ./kinship { ties_from }
 import ./person { Profile, Standing }
 
@@ -369,6 +370,16 @@ test "a new account takes over the blocks of its address" {
   after.add_account(member.id, address, someone(:relative))
   saved_state.run_rules(before, after, edit tx)
   expect (tx.broken_rule is none) == (address != "eva@example.com")
+}
+
+test "nobody is invited at an offline relative's address" {
+  address = each("mal@example.com", "MAL@example.com", "x@example.com")
+  before = sample_state()
+  var after = copy before, tx = saved_state.fake_tx("olive", Moment.epoch(), Role.organizer.rank())
+  member = password_reset.invite(edit tx, address, members.allowed_by_app(), database)
+  after.add_account(member.id, address, someone(:relative))
+  saved_state.run_rules(before, after, edit tx)
+  expect (tx.broken_rule is none) == (address == "x@example.com")
 }
 
 test "only an organizer removes a tie, and it's recorded" {
