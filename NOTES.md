@@ -22,6 +22,7 @@ There are none.
 16. A detail that a helper has entered for an offline relative is never replaced by the helper's own.
 17. A care-of detail is always the helper's as it is now, and is always marked as theirs.
 18. A helper's own blocks aren't copied to someone who gets an account.
+19. No new invitation goes to an address that's named for an offline relative.
 
 ## Who may see and do what
 - **A visitor** can sign in, or join with a code that's mailed to them.
@@ -59,6 +60,7 @@ There are none.
 - A care-of detail is marked "c/o Ann", with any caption that she has, in the directory and on the relative's page. It's counted and searched like any other. The helper's form keeps blank fields blank, and the relative's "who sees what" goes by their circles, whether or not a detail is blank.
 - An offline relative reads nothing, so previews, counts and "who sees what" leave them out. Anyone can block or unblock them in advance, from their page, and a helper can do that for those they look after.
 - The helper can name, change or clear the address that an offline relative will sign in with. Capitals make no difference, nothing is mailed, and the helper learns nothing of who has it. One address can be named for several people, and organizers are then offered each.
+- A new invitation to a named address is refused, and nothing is mailed or saved. The refusal names each such relative and their helper, and says that the person should join there and wait to be let in. Only organizers learn this. An invitation that's already open can be resent, and an address that already has an account is refused as any such address is.
 - When someone who joined at that address is waiting, an organizer other than the helper can let them in as that relative, unless the address is no longer named or either account is disabled. Once they've been let in under their own name, it's too late.
 - Whoever takes a place has its name, caption, ties, removal records, details and own blocks, and is in the circles that name it. Blocks of that relative hold, and so do those that follow the address. The relative's circles go, open requests for their ties are withdrawn, and the helper loses all that being their helper gave.
 - A death is recorded after a warning, and can't be undone. The offline relative is then in memory, with the helper as keeper. Their ties and requests stay, and their details, circles, blocks and named address are erased.

@@ -15,6 +15,8 @@ Once someone in memory has living family, only that family can propose or confir
 
 A living relative with no email can be added as an *offline relative*, whose *helper* keeps their details, circles and blocks. Where one of their details is blank, the helper's is shown, marked as in "c/o Ann", but only to readers who get the helper's own too. They can get an account later, if the helper names its address and a different organizer lets it in. That has limits too. A helper can't be replaced, and nobody in memory can be made living. A helper can bring in a friend, as living family can, and a helper and an organizer together could give a place to the wrong person.
 
+A block of an offline relative holds if they're let in as that relative, and so an address that's named for one can't be invited. It doesn't cover someone who comes in as a separate person: by plain "Let in", by an invitation to an address that wasn't named at the time, or by ADMIN_EMAIL.
+
 A block follows a sign-in address, even if an invitation is withdrawn and the address comes back under another name. Someone who returns at a different address is a new person, whom nobody has blocked. So is someone whose invitation was withdrawn by a release that didn't yet keep addresses.
 
 ## What's proved
@@ -41,7 +43,7 @@ The rules:
 - **Who changes what.** Only you can change your name, details, circles and blocks. Only their helper can change an offline relative's, apart from what goes as they're removed or get an account. Only an organizer lets someone in, disables them or removes a tie. A parent's tie is never turned into another kind. Each removal adds a record of the tie, the reason and the organizer, and no record is ever changed.
 
 ## What's checked as it runs
-Each change is refused unless every tie joins two different people who are in the family, unless each new account is recorded under the address that it signs in with, and unless whoever takes a place signs in with the address that was named. The proofs are about this release's changes, so the first of those is also checked on all the saved rows when a new release starts, and so is the rule that nobody is their own ancestor. That check looks at each new tie, or at every tie at a start, and is proved to tell exactly whether a tie is part of a loop.
+Each change is refused unless every tie joins two different people who are in the family, unless each new account is recorded under the address that it signs in with, and unless whoever takes a place signs in with the address that was named. It's also refused if it invites someone new at an address that's named for an offline relative. The proofs are about this release's changes, so the first of those is also checked on all the saved rows when a new release starts, and so is the rule that nobody is their own ancestor. That check looks at each new tie, or at every tie at a start, and is proved to tell exactly whether a tie is part of a loop.
 
 ## What's only tested
 `stet test --thorough --scripts` covers the rest:

@@ -123,14 +123,30 @@ data Invitation { name: Name, email: Text }
 Invitation is backend.Change {
   fn save(self, staff: Staff, edit db: State, edit tx: Tx) {
     member = password_reset.invite(edit tx, @email, members.as_staff(staff), database)
-    invited = db.people.get(db.person_of(member.id))
-      else return db.add_account(member.id, member.name, new_relative(@name))
+    invited = db.people.get(db.person_of(member.id)) else {
+      check_has_no_place(db, staff, member.name)
+      return db.add_account(member.id, member.name, new_relative(@name))
+    }
+
     if invited.profile.name != @name {
       fail calls.invalid(
         "That address has already been invited, as {invited.profile.name}. Each person needs an address of their own."
       )
     }
   }
+}
+
+// Someone who is invited can never take a place, so no block of that relative would hold.
+fn check_has_no_place(db: State, staff: Staff, address: Str) {
+  relatives = places_at(db, staff, address).map(place => {
+    helper = place.person.helper else panic("only an offline relative has a named address")
+    "{place.person.label()}, whom {helper.label} looks after"
+  })
+
+  if relatives.is_empty() { return }
+  fail calls.invalid(
+    "That address is named for {relatives.join(", and for ")}. An invitation would make a separate person. They should join at that address, and wait to be let in."
+  )
 }
 
 // Removes someone who hasn't accepted, which ends their link and frees their address. Whoever has

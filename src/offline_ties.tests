@@ -135,8 +135,9 @@ test "a helper adds someone on the page, whose card, page and requests say who l
     bens.click("Block Nell")
     expect bens.texts(css(".they-see")) == ["Nothing, since you've blocked them."]
     bens.click("Unblock Nell")
-    expect bens.texts(css(".they-see"))
-      == ["Nothing, since they have no account. A block holds if they get one."]
+    expect bens.texts(css(".they-see")) == [
+      "Nothing, since they have no account. A block holds if they're let in as this person, but not if they come in as a separate one.",
+    ]
 
     office = organizer().client.open_tab("/ties")
     expect office.is_visible("Remove Nell") and not office.is_visible("Edit Nell")

@@ -91,7 +91,7 @@ view Exchange(relative: Relative) {
         if relative.is_blocked {
           "Nothing, since you've blocked them."
         } else if @entry.person.helper is not none {
-          "Nothing, since they have no account. A block holds if they get one."
+          "Nothing, since they have no account. A block holds if they're let in as this person, but not if they come in as a separate one."
         } else if relative.they_see.is_empty() {
           "Nothing, since none of your circles shares with them."
         } else {
