@@ -14,10 +14,12 @@ pub fn joined(name: Str) -> TestClient {
 }
 
 // The same, for someone whose address isn't made from their name.
-pub fn joined_as(name: Str, mailbox: Str) -> TestClient {
+pub fn joined_as(name: Str, mailbox: Str) -> TestClient { joined_at(name, email_of(mailbox)) }
+
+pub fn joined_at(name: Str, address: Str) -> TestClient {
   since = checkpoint()
-  _ = post_join(mailbox, none)
-  joining = Server.account.join(name, email_of(mailbox), "a-password", mailed_code(mailbox, since))
+  _ = anonymous().post_call(Server.account.join(name, address, "a-password", none))
+  joining = Server.account.join(name, address, "a-password", code_mailed_to(address, since))
   as_user(name).with_login(anonymous().post_call(joining))
 }
 
@@ -27,10 +29,12 @@ fn post_join(name: Str, code: Text?) -> Reply {
   anonymous().post_call(Server.account.join(name, email_of(name), "a-password", code))
 }
 
+pub fn mailed_code(name: Str, since: Checkpoint) -> Text { code_mailed_to(email_of(name), since) }
+
 // Returns the code in the newest mail to them, which starts with that or with a link that ends in
 // it.
-pub fn mailed_code(name: Str, since: Checkpoint) -> Text {
-  to_them: Text = "MAIL {email_of(name)}"
+fn code_mailed_to(address: Str, since: Checkpoint) -> Text {
+  to_them: Text = "MAIL {address}"
   expect becomes_true(20s, () => not since.outgoing_calls(to_them).is_empty())
   line = copy last_as_reply(since.outgoing_calls(to_them)).body.lines()[0]
   Text(line.cut('#').1 else line)
