@@ -4,7 +4,7 @@ import server/password_reset
 import ./kinship { ties_from }
 import ./person { Profile, Standing }
 
-fn someone(take standing: Standing) -> Person {
+pub fn someone(take standing: Standing) -> Person {
   Person { profile: Profile { name: "X" }, standing }
 }
 
@@ -406,4 +406,15 @@ test "an account is the person who has its id, unless it has taken a place" {
   db.places.put("mal", "mia")
   expect db.person_of("mal") == "mia" and db.account_of("mia") == "mal"
   expect db.person_of("ann") == "ann" and db.account_of("ann") == "ann"
+}
+
+// These two write what was saved while an address's key only had its capitals folded.
+pub fn add_account_as_before(edit db: State, id: Str, address: Str) {
+  db.people.insert(id, someone(:relative))
+  db.address_holders.put(unicode.fold_simple(address), id)
+}
+
+pub fn remove_account_as_before(edit db: State, id: Str, address: Str) {
+  db.people.remove(id)
+  db.withdrawn_addresses.insert(id, unicode.fold_simple(address))
 }
