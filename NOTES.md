@@ -14,7 +14,7 @@ There are none.
 8. Only an organizer removes a tie, and each removal is recorded for good, with its reason.
 9. Only an organizer lets someone in. Until then they see nothing of the family, and the family sees nothing of them.
 10. Nobody can rename someone else who has an account or an invitation, not even an organizer.
-11. Only you can end your block of someone who keeps their sign-in address.
+11. Only you can end your block of someone who keeps their sign-in address, however it's typed.
 12. Nobody ends your partnership but you, your living partner, or an organizer on the record. Only their helper acts for an offline partner.
 13. Nobody is tied to an offline relative, or to someone in memory who has living family, unless one of their living family agrees.
 14. Being a helper never shows you a detail of anyone but those you look after.
@@ -39,6 +39,7 @@ There are none.
 - "Out to first cousins" is up to two generations up from you, and then up to two down, and your own partner. Great-grandparents, great-aunts and cousins once removed are in "out to second cousins".
 - A partnership brings no stepchildren into a circle. To include them, choose "descendants of" your partner. After a separation, a former partner stays in that circle and in "Everyone", unless they're blocked.
 - "Someone and their descendants" includes that person. "With partners" adds the current partner of everyone in the circle, and none of that partner's family.
+- Two addresses are the same just when sign-in takes them for one, even if they were saved by an earlier release. So capitals make no difference, nor whether an accent is typed with its letter or after it. But é isn't e, ß isn't ss, and jo+2@ isn't jo@.
 - Each person needs an address of their own. One that's been invited can't be invited under another name until that invitation is withdrawn.
 - Two people may have the same name and caption, and then only organizers can tell them apart, by their addresses. The screens for ties and for sharing give each person's caption with their name.
 - There's no limit on the people in memory, offline relatives, requests or circles that a relative adds.
@@ -49,7 +50,7 @@ There are none.
 - Former partners can't become parent and child. If the proposer may not know of the partnership, the proposal is taken, and it's refused only at the confirmation, with no reason.
 - Either partner can record a separation alone. If one is in memory, only the living one can, and if both are, the keeper of either or an organizer can. Getting back together takes both.
 - Someone who is blocked isn't told, and sees just what anyone outside your circles does. A block is one-way, and doesn't hide your name or your ties.
-- When an invitation is withdrawn, whoever next has its address starts out blocked by the same people, whatever their name, and however the address is capitalized. Those people see the block once the newcomer is in the family, and can lift it then. Nobody else can tell.
+- When an invitation is withdrawn, whoever next has its address starts out blocked by the same people, whatever their name, and however the address is typed. Those people see the block once the newcomer is in the family, and can lift it then. Nobody else can tell. Earlier releases saved too little of a withdrawn address to tell a few look-alikes apart, such as İ and a dotted i, so such a block passes to either.
 - Whether a tie is by birth or adoption, that two people were once partners, and why a tie was removed, are shown only to its two people, whoever speaks for them, and organizers.
 - Once someone has joined or accepted, their account can only be disabled, and never removed or put in memory. Their name stays in every directory.
 - A disabled account's ties still count, but its details are shown to nobody, since its owner can no longer take them back. Its requests are withdrawn, and so are those that a demoted organizer made for others, even as a keeper, a helper or living family.
@@ -59,7 +60,7 @@ There are none.
 - Where a reader would get an offline relative's email, phone or address, and it's blank or only spaces, they get the helper's, *care of* the helper. That's if the helper's isn't blank too, and the helper is the reader or shares that detail with them. Otherwise there's no detail and no mark. Nothing is copied, so it ends when the relative gets an account or dies.
 - A care-of detail is marked "c/o Ann", with any caption that she has, in the directory and on the relative's page. It's counted and searched like any other. The helper's form keeps blank fields blank, and the relative's "who sees what" goes by their circles, whether or not a detail is blank.
 - An offline relative reads nothing, so previews, counts and "who sees what" leave them out. Anyone can block or unblock them in advance, from their page, and a helper can do that for those they look after.
-- The helper can name, change or clear the address that an offline relative will sign in with. Capitals make no difference, nothing is mailed, and the helper learns nothing of who has it. One address can be named for several people, and organizers are then offered each.
+- The helper can name, change or clear the address that an offline relative will sign in with. Nothing is mailed, and the helper learns nothing of who has it. One address can be named for several people, and organizers are then offered each.
 - A new invitation to a named address is refused, and nothing is mailed or saved. The refusal names each such relative and their helper, and says that the person should join there and wait to be let in. Only organizers learn this. An invitation that's already open can be resent, and an address that already has an account is refused as any such address is.
 - When someone who joined at that address is waiting, an organizer other than the helper can let them in as that relative, unless the address is no longer named or either account is disabled. Once they've been let in under their own name, it's too late.
 - Whoever takes a place has its name, caption, ties, removal records, details and own blocks, and is in the circles that name it. Blocks of that relative hold, and so do those that follow the address. The relative's circles go, open requests for their ties are withdrawn, and the helper loses all that being their helper gave.

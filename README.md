@@ -25,7 +25,7 @@ A block follows a sign-in address, even if an invitation is withdrawn and the ad
 - They take the store and the sign-in library on trust, including who the caller is and whether they're an organizer. They say nothing of a call that panics.
 - Unless a rule says that someone can do a thing, it's only tested that they aren't wrongly refused.
 - They can't tell that two accounts are one person's. An organizer can always make a second one, and tie it to someone in memory who has no living family, so the family has to trust its organizers.
-- "The same address" means the same text, apart from capitals. Sign-in also treats two ways of writing an accented letter as one, and these rules don't, so a block can be lost that way (REVIEWS.md, bug 1).
+- "The same address" means one with the same key, from src/address.stet. It's only tested that two addresses have the same key just when sign-in takes them for one.
 
 The rules:
 - **Agreement.** A tie is made only if one account proposed exactly that tie for one of its people, and a different account confirmed it for the other. That uses the request up. Nobody answers for someone else who has an account. Whoever is asked, or their living family, can confirm any tie that's possible, as long as its proposer can still agree for the other side. They get the tie that was on their screen.
@@ -34,7 +34,7 @@ The rules:
 - **Circles.** The directory lists every other living relative. There and on a relative's page, each card is beside its owner's name. You get someone's detail exactly when one of their circles includes you and shares it, they haven't blocked you, and they aren't disabled. For an offline relative, the helper also mustn't be disabled or have blocked you. Only confirmed ties count. Adding, changing or removing a circle saves that choice, and leaves the other circles as they were. It's only tested that details are saved as they're typed, and stay so when a circle changes.
 - **Care of.** If you would get an offline relative's detail but it's blank, you get the helper's current one, provided that the helper has one and shares it with you, or is you. Those details are marked, and no others. The helper's detail is never shown in place of one that's saved for the relative. The helper's form gets just what's saved, so a blank is still blank there.
 - **Who sees what.** A circle's preview, the "who sees what" table and the diagram's marks follow those same circles and blocks. They don't look at whether a detail is blank, so an offline relative's table can list a reader who gets no care-of detail. The count beside each circle, and who is in the diagram, are only tested.
-- **Blocks.** Any relative can block or unblock any other, and whoever is blocked gets an empty card. A block lasts until its owner lifts it, or the blocked person is removed or has their invitation withdrawn. An offline relative's own blocks are lifted by their helper, and go if they die or are removed. A withdrawn invitation's address is kept for good, and a new account at the same address starts out blocked. It's only tested that the right address is kept, and that the new account stays blocked.
+- **Blocks.** Any relative can block or unblock any other, and whoever is blocked gets an empty card. A block lasts until its owner lifts it, or the blocked person is removed or has their invitation withdrawn. An offline relative's own blocks are lifted by their helper, and go if they die or are removed. A withdrawn invitation's address is kept for good, and a new account at the same address starts out blocked. It's only tested that the right address is kept, that the new account stays blocked, and that an address that an earlier release kept is recognized in another spelling.
 - **Privacy.** No query tells you more of someone else's details, circles and blocks than your cards of them and of those they look after. Whatever they change, if those cards and their care-of marks stay the same, then so does every query's reply to you, even a refusal. A helper does see the choices of those they look after. This covers the 15 queries in src/privacy.stet, which are all but the organizers' list of accounts. It leaves out replies to changes, and timing. Other secrets, such as an adoption, are only tested.
 - **Adoption.** Changing any ties between birth and adoption changes nobody's card of anyone.
 - **Separation.** Either partner can record one alone, and it changes only that tie. Nobody else can but an offline partner's helper, unless both partners are in memory. Everyone but those two, such as a child of either, then gets exactly the cards that they got before. The two keep every detail that they had by descent. To keep a care-of detail, they need it by descent from both the relative's circles and the helper's.
@@ -49,7 +49,7 @@ Each change is refused unless every tie joins two different people who are in th
 `stet test --thorough --scripts` covers the rest:
 - That the proofs' definitions mean what a family would expect, against answers worked out by hand and against a separate plain model. The model has six accounts, and three people who start in memory or offline. Those who are offline may die or get accounts. After each generated step it compares the kind of refusal, and after each accepted one every account's cards, care-of marks, ties, requests and mail.
 - That the other sensible requests are accepted, that each refusal says why, who sees a request and whom it says it's waiting for, that living family gain nothing else, and that a disabled or demoted account's requests are withdrawn.
-- That blocks follow an address through generated histories of invitations and withdrawals, and each way of getting an account.
+- That blocks follow an address through generated histories of invitations and withdrawals, and each way of getting an account. Also that blocks and named addresses agree with the sign-in library on generated pairs of spellings, and on each character's other cases and normal forms.
 - That no reply gives away a block that was carried over, an adoption, a former partnership, why a tie was removed, someone else's request, a sign-in address, an address that a helper has named, a helper's detail to someone outside her circles, or who is waiting. Also that someone who is waiting learns nothing of the family, and that no mutation's reply gives away a hidden detail, a circle or a block. Each is tried on one small family, and timing and mail aren't compared. Whoever has an address's password, or a code that was mailed to it, can tell that it has an account.
 - Races, screens that are out of date, lost replies, crashes, the mail, a family of 600, and that no call is slow with a line of 1,024 ancestors, in memory or offline, even if they're care of a helper who has a thousand circles.
 - Everything on the page, including that it draws what the server sent, the names of relations, the diagram and the download. A few of those tests need Chromium.

@@ -425,6 +425,7 @@ spec fn source_of(db: State, owner_id: Str, reader_id: Str, detail: Detail) -> C
 
 // All that a reader may have of someone's details.
 pub spec fn shared_card(db: State, owner_id: Str, reader_id: Str) -> Card {
+  opaque
   Card {
     email: source_of(db, owner_id, reader_id, :email).email,
     phone: source_of(db, owner_id, reader_id, :phone).phone,
@@ -434,6 +435,7 @@ pub spec fn shared_card(db: State, owner_id: Str, reader_id: Str) -> Card {
 
 // Which of those are marked as their helper's.
 pub spec fn care_of_marks(db: State, owner_id: Str, reader_id: Str) -> [Detail] {
+  opaque
   Detail.all.filter(detail => is_care_of(db, owner_id, reader_id, detail))
 }
 

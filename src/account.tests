@@ -34,7 +34,7 @@ pub fn mailed_code(name: Str, since: Checkpoint) -> Text { code_mailed_to(email_
 // Returns the code in the newest mail to them, which starts with that or with a link that ends in
 // it.
 fn code_mailed_to(address: Str, since: Checkpoint) -> Text {
-  to_them: Text = "MAIL {address}"
+  to_them: Text = "MAIL {address.cut('@').0}@"  // An accented domain is mailed in its ASCII form.
   expect becomes_true(20s, () => not since.outgoing_calls(to_them).is_empty())
   line = copy last_as_reply(since.outgoing_calls(to_them)).body.lines()[0]
   Text(line.cut('#').1 else line)

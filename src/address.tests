@@ -1,5 +1,4 @@
 // Whatever sign-in takes for one address is one address everywhere.
-import unicode
 import server/account as sign_in
 import server/members
 import server/saved_state
@@ -73,23 +72,23 @@ fn is_one_at_sign_in(one: Str, other: Str) -> Bool {
   false
 }
 
+type Upgrade = before_both | between | after_both
+
 // Whether a block of an invitation at one address passes to an account at the other.
-fn passes_on(one: Str, other: Str, was_withdrawn_before: Bool, had_joined_before: Bool) -> Bool {
+fn passes_on(one: Str, other: Str, upgrade: Upgrade) -> Bool {
   var db = state_with("")
-  if was_withdrawn_before {
-    add_account_as_before(edit db, "invited", one)
-    remove_account_as_before(edit db, "invited", one)
-  } else {
+  if upgrade is :before_both {
+    db.add_loose_keys()
     db.add_account("invited", one, someone(:relative))
     db.remove_account("invited", one)
-  }
-
-  if had_joined_before {
-    add_account_as_before(edit db, "joined", other)
   } else {
-    db.add_account("joined", other, someone(:relative))
+    add_account_as_before(edit db, "invited", one)
+    remove_account_as_before(edit db, "invited", one)
   }
 
+  if upgrade is :after_both { add_account_as_before(edit db, "joined", other) }
+  db.add_loose_keys()
+  if upgrade is not :after_both { db.add_account("joined", other, someone(:relative)) }
   db.successor_of("invited") == "joined"
 }
 
@@ -98,11 +97,11 @@ fn check_agrees_with_sign_in(one: Str, other: Str) {
   var db = state_with("")
   db.name_address("mia", one)
   expect db.named_at(other).has("mia") == is_one
-  expect passes_on(one, other, false, false) == is_one
+  expect passes_on(one, other, :before_both) == is_one
 
   // Earlier releases saved too little to tell some look-alikes apart, but no block may be lost.
-  for had_joined_before in [false, true] {
-    expect passes_on(one, other, true, had_joined_before) or not is_one
+  if is_one {
+    expect Upgrade.all.all(upgrade => passes_on(one, other, upgrade))
   }
 }
 
@@ -165,6 +164,16 @@ test "and for each character that has another case or normal form" {
 
 test "a block that was saved before doesn't pass to a plainly different address" {
   other = each("jose@example.com", "jos+2@example.com", "jos\u{e8}@example.com")
-  expect not passes_on("jose\u{301}@example.com", other, true, each(false, true))
-  expect not passes_on("stra\u{df}e@example.com", "strasse@example.com", true, each(false, true))
+  upgrade = each(Upgrade.all)
+  expect not passes_on("jose\u{301}@example.com", other, upgrade)
+  expect not passes_on("stra\u{df}e@example.com", "strasse@example.com", upgrade)
+}
+
+test "nor does a look-alike draw it away" {
+  var db = state_with("")
+  remove_account_as_before(edit db, "invited", "jose\u{301}@example.com")
+  db.add_loose_keys()
+  db.add_account("joined", "jos\u{e9}@example.com", someone(:relative))
+  db.add_account("look-alike", "jo\u{17f}\u{e9}@example.com", someone(:waiting))
+  expect db.successor_of("invited") == "joined"
 }

@@ -58,6 +58,7 @@ fn main() {
   with saved_state.Store = database.open(state.store_options) {
     // After a deploy, a returning visitor then downloads only what has changed in the scripts.
     earlier_pages.remember(edit page, database.upload_folder().path)
+    database.change(rules.no_caller(), (db, _) => db.add_loose_keys())
     membership.add_first_organizer()
     database.change(
       rules.no_caller(),

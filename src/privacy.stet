@@ -114,6 +114,13 @@ pub fn directory_one(edit db: State, user: User, change: Change, id: Text) -> Pr
 
   is_kept = is_hidden(edit db, user, change, it => directory.one(user, it, id))
 
+  // Everyone else's choices read back as they did.
+  prove every other: Text {
+    if other != change.owner_id {
+      identical(saved_sharing(db, other), saved_sharing(old db, other))
+    }
+  }
+
   // That person's card doesn't change, whoever they are.
   prove if has_same_cards(old db, db, change.owner_id, db.person_of(user.id)) {
     has_same_card(old db, db, id, db.person_of(user.id))

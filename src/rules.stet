@@ -56,6 +56,12 @@ pub fn gets_account(before: State, after: State, id: Str) -> Bool {
   before.is_offline(id) and after.people.get(id)?.standing == :relative
 }
 
+// Whether this is someone who has just been added, or has just got an account.
+pub fn is_new_account(before: State, after: State, holder: Text?) -> Bool {
+  id = holder else return false
+  (after.people.has(id) and not before.people.has(id)) or gets_account(before, after, id)
+}
+
 // The caller is an organizer other than the helper, the account is waiting, and neither it nor the
 // helper is disabled.
 pub fn may_give_place(db: State, caller: Caller, id: Str, account_id: Str) -> Bool {

@@ -1,11 +1,11 @@
 // What the server saves. Rows are held in memory, and each change is synced to a log on disk before
 // the reply is sent.
-import unicode
 import server/members
 import server/private_rows { Private }
 import server/saved_state
 import server/store
 import ./access { saved_sharing, shared_card }
+import ./address { address_key, loose_key }
 import ./audience { Audience }
 import ./card { Card }
 import ./kinship { Family }
@@ -43,6 +43,11 @@ pub type State {
   // public, so that no query can show an address.
   withdrawn_addresses: store.Table<Text, Text> = store.Table(),  // by the id that was invited
   address_holders: store.Table<Text, Text> = store.Table(),  // the newest account's id, by address
+
+  // These two do the same by `loose_key`, for the invitations that an earlier release withdrew.
+  loose_addresses: store.Table<Text, Text> = store.Table(),
+  loose_holders: store.Table<Text, Text> = store.Table(),
+  has_loose_keys: Bool = false,  // False until `add_loose_keys` has run.
 
   // The address that each offline relative will sign in with, as their helper typed it.
   named_addresses: store.Table<Text, Text, store.InMemory, AddressIndexes> = store.Table(),
@@ -116,8 +121,10 @@ pub fn State.is_answered_for(self, id: Str) -> Bool {
   @people.get(id)?.standing is some(:remembered(_) | :offline(_))
 }
 
-// As at sign-in, capitals make no difference.
-fn address_key(address: Str) -> Text { unicode.fold_simple(address) }
+// The id, unless that person has gone.
+fn State.if_present(self, id: Text?) -> Text? {
+  if id is some(found) and @people.has(found) { found } else { none }
+}
 
 // Whoever now has the sign-in address that this account had, or else the same id.
 pub fn State.successor_of(self, id: Str) -> Text {
@@ -126,12 +133,37 @@ pub fn State.successor_of(self, id: Str) -> Text {
 
   if @people.has(id) { return id }
   address = @withdrawn_addresses.get(id) else return id
-  if @address_holders.get(address) is some(holder) and @people.has(holder) { holder } else { id }
+  if @if_present(@address_holders.get(address)) is some(holder) { return holder }
+  loose = @loose_addresses.get(id) else return id
+  @if_present(@loose_holders.get(loose)) else id
+}
+
+// Gives an earlier release's addresses their loose keys, as this one first starts.
+pub fn State.add_loose_keys(edit self) {
+  if @has_loose_keys { return }
+  @has_loose_keys = true
+  for (id, address) in @withdrawn_addresses.all().to_list() {
+    @loose_addresses.put(id, loose_key(address))
+  }
+
+  for (address, id) in @address_holders.all().to_list() {
+    if @people.has(id) { @loose_holders.put(loose_key(address), id) }
+  }
+}
+
+fn State.hold_address(edit self, id: Str, address: Str) {
+  @address_holders.put(address_key(address), id)
+
+  // A look-alike mustn't draw a block away from someone who is still here.
+  loose = loose_key(address)
+  if @if_present(@loose_holders.get(loose)) is none { @loose_holders.put(loose, id) }
 }
 
 pub spec fn State.has_addresses_of(self, other: State) -> Bool {
   identical(@withdrawn_addresses, other.withdrawn_addresses)
     and identical(@address_holders, other.address_holders)
+    and identical(@loose_addresses, other.loose_addresses)
+    and identical(@loose_holders, other.loose_holders)
 }
 
 // Whether the first is no longer a person, and its address is the one that was kept for the second.
@@ -150,7 +182,7 @@ pub fn State.add_account(edit self, id: Str, address: Str, take person: Person) 
   }
 
   @people.insert(id, person)
-  @address_holders.put(address_key(address), id)
+  @hold_address(id, address)
 }
 
 pub fn State.remove_account(edit self, id: Str, address: Str) {
@@ -178,7 +210,7 @@ pub fn State.named_at(self, address: Str) -> List<Text> {
 // The account stops being a person of its own, and the blocks of its address pass to this one.
 pub fn State.give_place(edit self, id: Str, account_id: Str, address: Str) {
   @remove_account(account_id, address)
-  @address_holders.put(address_key(address), id)
+  @hold_address(id, address)
   @places.insert(account_id, id)
   @named_addresses.remove(id)
   _ = @people.update(id, person => { person.standing = :relative })
@@ -230,6 +262,9 @@ pub State is saved_state.Stored {
       has_told_living_family: _,
       withdrawn_addresses,
       address_holders,
+      loose_addresses,
+      loose_holders,
+      has_loose_keys,
       named_addresses,
     } = after
 
@@ -367,13 +402,25 @@ pub State is saved_state.Stored {
     proved require kept_addresses
 
     go_to_newcomers = address_holders.all_changes(before.address_holders, (_, _, holder) => {
-      holder is some(id)
-        and ((people.has(id) and not before.people.has(id))
-          or rules.gets_account(before, after, id))
+      rules.is_new_account(before, after, holder)
     })
 
     kept_holders = tx.keeps_rule("an address only passes to a new account", go_to_newcomers)
     proved require kept_holders
+
+    // Otherwise a new withdrawal would be taken for an earlier release's.
+    tx.guard_rule("loose keys are added before any other change", has_loose_keys)
+
+    keep_loose_keys = loose_addresses.all_changes(before.loose_addresses, (_, _, _) => false)
+      and loose_holders.all_changes(before.loose_holders, (_, _, holder) => {
+        rules.is_new_account(before, after, holder)
+      })
+
+    kept_loose_keys = tx.keeps_rule(
+      "once loose keys are added they stay, and only pass to a new account",
+      keep_loose_keys or not before.has_loose_keys,
+    )
+    proved require kept_loose_keys
 
     are_named_by_helpers = named_addresses.all_changes(before.named_addresses, (id, _, address) => {
       if after.is_offline(id) { after.helper_of(id) == caller.id } else { address is none }

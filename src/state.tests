@@ -1,5 +1,6 @@
 // These tests break each rule in `State.rules` on purpose. The mutations never do, so nothing else
 // would notice if a rule were weakened or removed.
+import unicode
 import server/password_reset
 import ./kinship { ties_from }
 import ./person { Profile, Standing }
@@ -66,6 +67,7 @@ fn sample_state() -> State {
   sample.name_address("mia", "Mal@example.com")
   sample.remove_account("first-di", "di@example.com")
   sample.address_holders.put("di@example.com", "di")
+  sample.add_loose_keys()
   for text in ["ann>bo", "bo>cy", "bo=di", "cy=tom", "eve=sam", "cy=nell"] {
     put_tie(edit sample, text)
   }
@@ -360,6 +362,12 @@ test "an address only passes to a new account" {
   expect is_allowed("olive", db => db.add_account("new", "di@example.com", someone(:relative)))
   expect not is_allowed("olive", db => db.address_holders.put("di@example.com", each("bo", "new")))
   expect not is_allowed("olive", db => db.address_holders.remove("di@example.com"))
+}
+
+test "once loose keys are added they stay, and only pass to a new account" {
+  expect not is_allowed("olive", db => db.loose_addresses.remove("first-di"))
+  expect not is_allowed("olive", db => db.loose_holders.put("di@example.com", "bo"))
+  expect not is_allowed("olive", db => db.has_loose_keys = false)
 }
 
 test "a new account takes over the blocks of its address" {
