@@ -1,12 +1,12 @@
 // A circle is added only by pressing "Share with this circle".
-import test_tabs { css }
+import test_tabs { BrowserTab, css }
 import server/scenarios
 import ./answering { ask, confirm_by }
-import ./card { Card }
+import ./card { Card, Detail }
 import ./main { play }
 import ./membership { organizer, relative }
-import ./people { remembered }
-import ./sharing { card_seen, fill_in }
+import ./people { looked_after, remembered }
+import ./sharing { card_seen, circle, fill_in }
 
 with scenarios, test_tabs
 
@@ -32,5 +32,81 @@ test "Enter picks whose descendants, and shares nothing until the details are ch
     tab.press_in("Share with this circle", "enter")
     expect ann.client.send(Server.sharing.mine()).circles.size == 1
     expect card_seen(cy, ann) == Card { phone: "555 0100" }
+  })
+}
+
+// ## Any other use of the dialog
+
+table Control  | label: Str {
+  close_family | "Close family"
+  descendants  | "Someone and their descendants"
+  everyone     | "Everyone"
+  elder        | "Whose descendants?"
+  partners     | "Include their partners"
+  email        | "Email"
+  address      | "Address"
+}
+
+table Key     | keys: Str {
+  enter       | "enter"
+  shift_enter | "shift+enter"
+  ctrl_enter  | "ctrl+enter"
+  space       | "space"
+  down        | "down"
+}
+
+type Typing = part | whole | small_letters
+type Step = press(Control, Key) | click(Control) | type_name(Typing, Key)
+type Press = by_mouse | by_touch | by_enter | by_space
+
+table name_typed(typing: Typing) -> Str {
+  :part          => "Ros"
+  :whole         => "Rose"
+  :small_letters => "rose"
+}
+
+fn take_step(tab: BrowserTab, step: Step) {
+  match step {
+    :press(control, key) => if tab.is_visible(control.label) {
+      tab.press_in(control.label, key.keys)
+    }
+    :click(control) => if tab.is_visible(control.label) { tab.click(control.label) }
+    :type_name(typing, key) => {
+      tab.click(Control.descendants.label)
+      tab.type(Control.elder.label, name_typed(typing))
+      tab.press(key.keys)
+    }
+  }
+}
+
+test "nothing but its button adds a circle, which has just the details that are ticked" (
+  is_helper: Bool,
+  steps: [Step; 8],
+  press: Press,
+) {
+  set_time_limit(5m)
+  play(() => {
+    ann = relative("Ann")
+    _ = remembered(ann, "Rose")
+    for_id: Text? = if is_helper { looked_after(ann, "Mia") } else { none }
+    tab = ann.client.open_tab(if for_id is some(id) { "/sharing/{id}" } else { "/sharing" })
+    tab.click("Add a circle")
+    for step in steps {
+      take_step(tab, step)
+      expect ann.client.send(Server.sharing.mine(for_id)).circles.is_empty()
+    }
+
+    tab.click("Everyone")
+    ticked = Detail.all.filter(detail => tab.is_checked(css("dialog [value={detail.name}]")))
+    button = "Share with this circle"
+    match press {
+      :by_mouse => tab.click(button)
+      :by_touch => tab.tap(button)
+      :by_enter => tab.press_in(button, "enter")
+      :by_space => tab.press_in(button, "space")
+    }
+
+    expect ann.client.send(Server.sharing.mine(for_id)).circles.map(it => it.circle)
+      == [circle(:everyone, details: ticked)]
   })
 }
