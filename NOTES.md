@@ -23,6 +23,7 @@ There are none.
 17. A care-of detail is always the helper's as it is now, and is always marked as theirs.
 18. A helper's own blocks aren't copied to someone who gets an account.
 19. No new invitation goes to an address that's named for an offline relative.
+20. A circle is added only by pressing "Share with this circle". Enter in a field never adds one.
 
 ## Who may see and do what
 - **A visitor** can sign in, or join with a code that's mailed to them.

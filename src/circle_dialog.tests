@@ -29,6 +29,7 @@ test "Enter picks whose descendants, and shares nothing until the details are ch
     expect ann.client.send(Server.sharing.mine()).circles.is_empty()
 
     for detail in ["Email", "Address"] { tab.click(detail) }
+    tab.press_in("Address", "enter")
     tab.press_in("Share with this circle", "enter")
     expect ann.client.send(Server.sharing.mine()).circles.size == 1
     expect card_seen(cy, ann) == Card { phone: "555 0100" }

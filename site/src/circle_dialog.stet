@@ -46,7 +46,8 @@ pub view CircleDialog(everyone: [Named], name: Str, for_id: Text?, on.close) {
 
   <dialog.Dialog aria-label={@title} class="circle-dialog" on.close={on.close()}>
     <h2>{@title}</h2>
-    <form edits={edit @draft} key={1} on.submit={await add(form)}>
+    // Enter in a field submits a form, maybe before the details are chosen. So that does nothing.
+    <form edits={edit @draft} key={1} on.submit={}>
       <div class="columns">
         <fieldset class="kinds">
           <legend>"Who is in it?"</legend>
@@ -100,7 +101,9 @@ pub view CircleDialog(everyone: [Named], name: Str, for_id: Text?, on.close) {
       </div>
       <footer>
         <button type="button" on.click={on.close()}>"Cancel"</button>
-        <button class="primary">"Share with this circle"</button>
+        <button type="button" class="primary" on.click={await add(form)}>
+          "Share with this circle"
+        </button>
       </footer>
     </form>
   </dialog.Dialog>
