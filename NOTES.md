@@ -24,6 +24,7 @@ There are none.
 18. A helper's own blocks aren't copied to someone who gets an account.
 19. No new invitation goes to an address that's named for an offline relative.
 20. A circle is added only by pressing "Share with this circle". Enter in a field never adds one.
+21. No tie is proposed as yours unless you chose that. If the person whose tie you're filling in is removed, the form says so, and proposes nothing until you choose again.
 
 ## Who may see and do what
 - **A visitor** can sign in, or join with a code that's mailed to them.
