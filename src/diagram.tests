@@ -1,10 +1,12 @@
 import test_tabs { BrowserTab, css }
 import server/scenarios
+import ../share/picture { Dot, Line, Picture }
+import ./kinship { ties_from }
 import ./main { play }
-import ./membership { relative }
+import ./membership { Actor, relative }
 import ./offline_ties { Home, home }
 import ./sample_family { sample_family }
-import ./ties { agree }
+import ./ties { Relation, agree }
 import ./sharing { circle, share }
 
 with scenarios, test_tabs
@@ -94,5 +96,82 @@ test "a couple's child hangs from the line between them, and a stepchild from it
     agree(bo, :adopted_child, cy)
     tab.reload()
     expect tab.attribute(line, "d") == "M196,71 V106 M196,106 C196,144 196,144 196,182"
+  })
+}
+
+// ## Families whose generations cross
+
+// Gives everyone in these ties an account, and returns them by name.
+fn family_of(ties: Str) -> Map<Text, Actor> {
+  var actors = Map<Text, Actor>()
+  for tie in ties_from(ties) {
+    for name in [copy tie.first, copy tie.second] {
+      if not actors.has(name) { actors[name] = relative(name) }
+    }
+
+    relation: Relation = match tie.kind {
+      :birth_parent => :child
+      :adoptive_parent => :adopted_child
+      else => :partner
+    }
+
+    agree(actors.get(tie.first) else never, relation, actors.get(tie.second) else never)
+  }
+
+  actors
+}
+
+// Reads back the boxes of these people, and the one line that each tie has.
+fn picture_in(tab: BrowserTab, names: [Text], ties: Str) -> Picture {
+  corners = names.map(name => {
+    box = css(".member[aria-label^='{name},'] rect")
+    sides = ["x", "y"].map(side => tab.attribute(box, side)?.to_float() else never)
+    Dot { x: sides[0], y: sides[1] }
+  })
+
+  lines = ties_from(ties).map(tie => {
+    words: Text = if tie.is_parental() {
+      "{tie.first} is a parent of {tie.second}"
+    } else {
+      "{tie.first} and {tie.second} are partners"
+    }
+
+    Line {
+      from: names.find(tie.first) else never,
+      to: names.find(tie.second) else never,
+      is_partner: not tie.is_parental(),
+      path: tab.attribute(css(".tree path[aria-label='{words}']"), "d") else never,
+    }
+  })
+
+  expect tab.count(css(".tree path")) == lines.size
+  Picture { corners, lines }
+}
+
+test "a grandparent's line to a child whom they've adopted goes clear of everyone else" {
+  ties = each(
+    "Rose=Art Rose>Beth Art>Beth Rose>Carl Art>Carl Rose>Dora Art>Dora Beth>Kim Rose+Kim Art+Kim",
+    "Rose>Beth Beth>Kim Rose+Kim",
+  )
+
+  play(() => {
+    actors = family_of(ties)
+    reader = actors.get("Dora") else actors.get("Beth") else never
+    picture_in(reader.client.open_tab("/diagram"), actors.keys(), ties).check()
+  })
+}
+
+test "partners from different generations are side by side, and neither seems the other's parent" {
+  ties = "Gran>Abe Gran>Bob Abe>Cat Hal>Ida Hal>Jon Cat=Jon Cat>Lou Jon>Lou Bob=Ida Bob>Kay Ida>Kay"
+  play(() => {
+    actors = family_of(ties)
+    (names, tab) = (actors.keys(), (actors.get("Gran") else never).client.open_tab("/"))
+    for _, actor in actors {
+      tab.visit("/diagram?around={actor.id}")
+      picture = picture_in(tab, names, ties)
+      picture.check()
+      couple = ["Bob", "Ida"].map(name => picture.corners[names.find(name) else never])
+      expect couple[0].y == couple[1].y and (couple[0].x - couple[1].x).abs() < 173.0
+    }
   })
 }
