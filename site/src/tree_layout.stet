@@ -47,16 +47,45 @@ fn Graph.rough_rows(self) -> List<Int> {
   rows.map(row => row else panic("everyone is a start"))
 }
 
-// Where generations have mixed, a child may have to move down to be below all of their parents.
-// Nobody is their own ancestor, so this ends.
-fn Graph.rows(self) -> List<Int> {
+// Whether one has to be in a higher row than the other, given the partners who are to be `level`.
+fn Graph.is_above(self, level: [List<Size>], one: Size, other: Size) -> Bool {
+  var is_seen = List.filled(level.size, [false, false]), waiting: List<(Size, Int)> = [(one, 0)]
+  while waiting.pop() is some((person, has_gone_down)) {
+    if is_seen[person][has_gone_down] { continue }
+    is_seen[person][has_gone_down] = true
+    for partner in level[person] { waiting.push((partner, has_gone_down)) }
+    for child in @children[person] { waiting.push((child, 1)) }
+  }
+
+  is_seen[other][1]
+}
+
+// Each person's partners who can share their row. That's all, unless it would put someone level
+// with their own ancestor, as when a father and his son marry a daughter and her mother.
+fn Graph.level_partners(self) -> List<List<Size>> {
+  var level = List.filled(@partners.size, List<Size>())
+  for one, partners in @partners {
+    for other in partners {
+      if one < other and not @is_above(level, one, other) and not @is_above(level, other, one) {
+        level[one].push(other)
+        level[other].push(one)
+      }
+    }
+  }
+
+  level
+}
+
+// Where generations have mixed, someone may have to move down, to be below all of their parents or
+// beside their partner. Nobody has to be above themselves, so this ends.
+fn Graph.rows(self, level: [List<Size>]) -> List<Int> {
   var rows = @rough_rows(), has_moved = true
   while has_moved {
     has_moved = false
-    for child, parents in @parents {
-      lowest = parents.map(parent => rows[parent]).max() else continue
-      if rows[child] <= lowest {
-        rows[child] = lowest + 1
+    for person, parents in @parents {
+      wanted = parents.map(it => rows[it] + 1) + level[person].map(it => rows[it])
+      if wanted.max() is some(row) and rows[person] < row {
+        rows[person] = row
         has_moved = true
       }
     }
@@ -78,23 +107,40 @@ fn Graph.mates(self, rows: [Int], person: Size) -> List<Size> {
   mates
 }
 
-// Starting from those who have the fewest mates puts someone who has two between them.
-fn Graph.households(self, rows: [Int]) -> List<Household> {
-  mates = List.filled_by(rows.size, person => @mates(rows, person))
-  var households = List<Household>(), is_housed = List.filled(rows.size, false)
-  for first in List.filled_by(rows.size, person => person).sorted_by(person => mates[person].size) {
-    var members = List<Size>(), waiting: List<Size> = [first]
+// Lines up those whom `neighbors` connect. Each person comes with everyone in their `party`.
+// Starting from those who have the fewest neighbors puts someone who has two between them.
+fn line_up(neighbors: [List<Size>], party: fn(Size) -> List<Size>) -> List<List<Size>> {
+  var lines = List<List<Size>>(), is_placed = List.filled(neighbors.size, false)
+  for first in List.filled_by(neighbors.size, it => it).sorted_by(it => neighbors[it].size) {
+    var line = List<Size>(), waiting: List<Size> = [first]
     while waiting.pop() is some(person) {
-      if is_housed[person] { continue }
-      is_housed[person] = true
-      members.push(person)
-      waiting.extend(mates[person])
+      if is_placed[person] { continue }
+      for member in party(person) {
+        is_placed[member] = true
+        line.push(member)
+        waiting.extend(neighbors[member])
+      }
     }
 
-    if not members.is_empty() { households.push(Household { members, row: rows[first] }) }
+    if not line.is_empty() { lines.push(line) }
   }
 
-  households.sorted_by(household => household.members.min() else 0)
+  lines
+}
+
+// Partners are lined up first, so that a child's other parent never comes between them.
+fn Graph.households(self, rows: [Int], level: [List<Size>]) -> List<Household> {
+  var parties = List.filled(rows.size, List<Size>())
+  for party in line_up(level, person => [person]) {
+    for person in party {
+      parties[person] = if party.last() == person { party.reversed() } else { party }
+    }
+  }
+
+  mates = List.filled_by(rows.size, person => @mates(rows, person))
+  line_up(mates, person => parties[person])
+    .map(members => Household { members, row: rows[members[0]] })
+    .sorted_by(household => household.members.min() else 0)
 }
 
 // Where a household's middle would like to be, and how much that matters.
@@ -171,9 +217,10 @@ fn settle_row(
 
 pub fn arrange(count: Size, links: [Link]) -> List<Place> {
   graph = Graph(count, links)
-  rows = graph.rows()
+  level = graph.level_partners()
+  rows = graph.rows(level)
   var by_row = List.filled((rows.max() else 0) + 1, List<Household>()), xs = List.filled(count, 0.0)
-  for household in graph.households(rows) { by_row[household.row].push(household) }
+  for household in graph.households(rows, level) { by_row[household.row].push(household) }
   for _ in 0..sweeps {
     for row in 0..by_row.size {
       for edit household in by_row[row] { household.face_parents(xs, graph) }

@@ -59,3 +59,19 @@ test "an in-law's parent goes where their line crosses no other" {
     expect (places[6].x < places[elder].x) == (places[5].x < places[child].x)
   }
 }
+
+test "someone moves down to be beside their partner, unless that's their own descendant" {
+  // 2 is the uncle of 3, whose partner is 5. His own partner, 6, is 5's sister.
+  crossed = [
+    parent(0, 1), parent(0, 2), parent(1, 3), parent(4, 5), parent(4, 6), partner(3, 5),
+    partner(2, 6),
+  ]
+  places = arrange(7, crossed)
+  expect places[2].row == places[6].row and is_near((places[2].x - places[6].x).abs(), 1.0)
+  expect arrange(3, [parent(0, 1), parent(1, 2), partner(0, 2)]).map(it => it.row) == [0, 1, 2]
+}
+
+test "a partner comes before the other parents of someone's children" {
+  places = arrange(6, [parent(0, 4), parent(1, 4), parent(1, 5), parent(2, 5), partner(1, 3)])
+  expect is_near((places[1].x - places[3].x).abs(), 1.0)
+}
