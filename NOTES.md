@@ -25,6 +25,7 @@ There are none.
 19. No new invitation goes to an address that's named for an offline relative.
 20. A circle is added only by pressing "Share with this circle". Enter in a field never adds one.
 21. No tie is proposed as yours unless you chose that. If the person whose tie you're filling in is removed, the form says so, and proposes nothing until you choose again.
+22. The diagram shows every tie among its people, apart from former partnerships, and suggests no other. No line touches or passes behind the box of anyone whom it doesn't join, or hangs from a couple who aren't that child's parents.
 
 ## Who may see and do what
 - **A visitor** can sign in, or join with a code that's mailed to them.
@@ -67,5 +68,6 @@ There are none.
 - When someone who joined at that address is waiting, an organizer other than the helper can let them in as that relative, unless the address is no longer named or either account is disabled. Once they've been let in under their own name, it's too late.
 - Whoever takes a place has its name, caption, ties, removal records, details and own blocks, and is in the circles that name it. Blocks of that relative hold, and so do those that follow the address. The relative's circles go, open requests for their ties are withdrawn, and the helper loses all that being their helper gave.
 - A death is recorded after a warning, and can't be undone. The offline relative is then in memory, with the helper as keeper. Their ties and requests stay, and their details, circles, blocks and named address are erased.
+- In the diagram, birth and adoption look alike, and lines may cross. Partners are side by side, even if that puts one of them rows below their parents. Where they can't be, as with a third partner, their line runs under the row, and their children hang from a dot on it.
 - A phone number is a link only if it's one plain number, with no extension or note.
 - The download has everyone whose details you can see, whatever is in the search box. A phone number there starts with a ', so that a spreadsheet keeps its leading 0 or +. A care-of detail is unmarked in its usual column, and the last column, "Care of", names the helper and those details in the columns' order, as in "Ann: phone, address".

@@ -87,7 +87,8 @@ a.who:hover b { color: var(--primary-text); text-decoration: underline }
 .tree-frame { height: max(22rem, calc(100dvh - var(--look-bars) - 13rem)); border: 1px solid var(--border); border-radius: var(--radius); background: var(--card); overflow: hidden }
 .tree { margin-inline: auto }
 .tree path { fill: none; stroke: color-mix(in oklab, var(--muted-foreground) 65%, var(--card)); stroke-width: 1.6 }
-.tree path.partners { stroke: var(--primary); stroke-width: 3.5 }
+.tree path.partners { stroke: var(--primary); stroke-width: 3.5; stroke-linejoin: round }
+.tree circle { fill: var(--primary) }
 .member { text-decoration: none }
 .member rect { fill: var(--fill); stroke: var(--edge); stroke-width: 1.5 }
 .member.mark-remembered rect { stroke-dasharray: 2 4; stroke-linecap: round }

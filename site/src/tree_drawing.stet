@@ -1,71 +1,10 @@
 // Draws the family diagram, in a frame where it can be panned and zoomed.
 import extra/zoomable { Zoom, Zoomable }
-import ../../src/diagram { Diagram, Link, Member }
+import ../../src/diagram { Diagram, Member }
 import ./person_views { capitalized, full_label }
-import ./tree_layout { Place }
-
-// In the drawing's own pixels.
-const box_width = 148.0
-const box_height = 70.0
-const column_width = 172.0
-const row_height = 146.0
-const margin = 36.0
+import ./tree_lines { Point, box_height, box_width }
 
 const readable_scale = 0.9
-
-// The top left corner of someone's box.
-data Point { x: F64, y: F64 }
-
-fn corner(place: Place) -> Point {
-  Point { x: margin + place.x * column_width, y: margin + F64(place.row) * row_height }
-}
-
-fn curve(from: Point, to: Point) -> Text {
-  bend = to.y - (row_height - box_height) / 2.0
-  "M{from.x},{from.y} C{from.x},{bend} {to.x},{bend} {to.x},{to.y}"
-}
-
-fn are_side_by_side(one: Point, other: Point) -> Bool {
-  one.y == other.y and (one.x - other.x).abs() < column_width * 1.1
-}
-
-// Partners who aren't neighbors are joined by an arc, which clears the boxes between them.
-fn partner_path(one: Point, other: Point) -> Text {
-  (x, other_x) = (one.x + box_width / 2.0, other.x + box_width / 2.0)
-  if are_side_by_side(one, other) { return "M{x},{one.y + box_height / 2.0} H{other_x}" }
-  top = min(one.y, other.y) - margin
-  "M{x},{one.y} C{x},{top} {other_x},{top} {other_x},{other.y}"
-}
-
-fn are_partners(links: [Link], one: Size, other: Size) -> Bool {
-  links.any(
-    link => link.is_partner
-      and ((link.from == one and link.to == other) or (link.from == other and link.to == one))
-  )
-}
-
-// A couple's child hangs from the line between them, and any other from its parent's box.
-fn parent_path(points: [Point], links: [Link], link: Link) -> Text {
-  parent = points[link.from]
-  child = Point { x: points[link.to].x + box_width / 2.0, y: points[link.to].y }
-  bottom = parent.y + box_height
-  for other in links.filter(it => not it.is_partner and it.to == link.to and it.from != link.from) {
-    if are_partners(links, link.from, other.from) and are_side_by_side(parent, points[other.from]) {
-      x = (parent.x + points[other.from].x + box_width) / 2.0
-      return "M{x},{parent.y + box_height / 2.0} V{bottom} {curve(Point { x, y: bottom }, child)}"
-    }
-  }
-
-  curve(Point { x: parent.x + box_width / 2.0, y: bottom }, child)
-}
-
-fn path_for(points: [Point], links: [Link], link: Link) -> Text {
-  if link.is_partner {
-    partner_path(points[link.from], points[link.to])
-  } else {
-    parent_path(points, links, link)
-  }
-}
 
 // How a box is marked, by what that person gets of the reader's details.
 pub table Mark | label: Str {
@@ -117,11 +56,11 @@ fn middle_for(wanted: F64, length: F64, scale: F64, share_per_pixel: F64) -> F64
 }
 
 pub view TreeDrawing(diagram: Diagram, my_id: Text) {
-  live points = tree_layout.arrange(diagram.members.size, diagram.links).map(corner)
-  live width = (@points.map(point => point.x).max() else 0.0) + box_width + margin
-  live height = (@points.map(point => point.y).max() else 0.0) + box_height + margin
+  live drawing = tree_lines.draw(diagram.members.size, diagram.links)
+  live width = @drawing.width
+  live height = @drawing.height
   live center = diagram.members.find_where(member => member.person.id == diagram.center.id) else 0
-  var zoom = first_zoom(@points[@center], @width, @height)
+  var zoom = first_zoom(@drawing.corners[@center], @width, @height)
 
   <div class="tree-frame">
     <Zoomable label="Family diagram" zoom={edit @zoom} most={max(2.0, @width / 250.0)} fills>
@@ -131,7 +70,7 @@ pub view TreeDrawing(diagram: Diagram, my_id: Text) {
             (diagram.members[link.from].person.name, diagram.members[link.to].person.name)
           <path
             class.partners={link.is_partner}
-            d={path_for(@points, diagram.links, link)}
+            d={@drawing.paths[i]}
             role="img"
             aria-label={
               if link.is_partner {
@@ -142,10 +81,11 @@ pub view TreeDrawing(diagram: Diagram, my_id: Text) {
             }
           />
         }
+        for i, knot in @drawing.knots key i { <circle cx={knot.x} cy={knot.y} r="5"/> }
         for i, member in diagram.members key member.person.id {
           <MemberBox
             member={member}
-            at={@points[i]}
+            at={@drawing.corners[i]}
             mark={mark_of(member, my_id)}
             is_center={i == @center}
           />

@@ -2,15 +2,30 @@
 //
 // Each generation has a row, and couples stay side by side as a household. The rows are then swept
 // down and up a few times, moving children under their parents and parents over their children.
+//
+// A line that has to pass a row gets a *lane* there, which is placed as a very thin household would
+// be. So it goes behind no box, and between no couple. Lanes are numbered after the people.
 import ../../src/diagram { Link }
 
 // `x` counts in columns and may fall between two. The least `x` and the least `row` are both 0.
 pub data Place { x: F64, row: Int }
 
+// The lanes that a link's line goes down, from the top. A couple's child has the position of the
+// `couple`'s own link, and hangs from that line. Partners in different rows meet under the lower.
+pub data Route { couple: Size? = none, lanes: List<Size> = [] }
+
+// `places` has the people and then the lanes, and `routes` is in the order of the links.
+pub data Layout { places: List<Place>, routes: List<Route> }
+
 const sweeps = 6
 const gap_between_households = 0.2
 
-type Household { members: List<Size>, row: Int }
+type Household { members: List<Size>, row: Int, is_lane: Bool = false }
+
+// How far it reaches beyond the middle of its first or last member.
+fn Household.overhang(self) -> F64 {
+  if @is_lane { 0.0 } else { 0.5 }
+}
 
 type Graph { parents: List<List<Size>>, children: List<List<Size>>, partners: List<List<Size>> }
 
@@ -143,6 +158,74 @@ fn Graph.households(self, rows: [Int], level: [List<Size>]) -> List<Household> {
     .sorted_by(household => household.members.min() else 0)
 }
 
+// The people and the lanes, each joined to what's in the next row up and down.
+type Web {
+  rows: List<Int>,
+  above: List<List<Size>>,
+  below: List<List<Size>>,
+  next_lanes: Map<List<Size>, Size> = Map(),  // by what they come down from
+}
+
+fn Web.join(edit self, uppers: [Size], lower: Size) {
+  for upper in uppers {
+    if @above[lower].has(upper) { continue }
+    @above[lower].push(upper)
+    @below[upper].push(lower)
+  }
+}
+
+fn Web.add_lane(edit self, uppers: [Size]) -> Size {
+  lane = @rows.size
+  @rows.push(@rows[uppers[0]] + 1)
+  @above.push([])
+  @below.push([])
+  @join(uppers, lane)
+  lane
+}
+
+// Returns the lanes from a parent or a couple to their child. Brothers and sisters share them.
+fn Web.descend(edit self, parents: [Size], child: Size) -> List<Size> {
+  var lanes = List<Size>(), uppers: List<Size> = parents
+  for _ in @rows[parents[0]] + 1..@rows[child] {
+    lane = @next_lanes.get(uppers) else @add_lane(uppers)
+    @next_lanes[uppers] = lane
+    lanes.push(lane)
+    uppers = [lane]
+  }
+
+  @join(uppers, child)
+  lanes
+}
+
+fn Web.route(edit self, graph: Graph, links: [Link]) -> List<Route> {
+  var routes = List.filled(links.size, Route {})
+
+  // By two partners, the position of their link, and the two in one row whom its line comes up to.
+  var couples = Map<(Size, Size), (Size, List<Size>)>()
+  for i, link in links {
+    if not link.is_partner { continue }
+    var ends = [link.from, link.to].sorted_by(person => @rows[person])
+    for _ in @rows[ends[0]]..@rows[ends[1]] {
+      ends[0] = @add_lane([ends[0]])
+      routes[i].lanes.push(ends[0])
+    }
+
+    for pair in [(link.from, link.to), (link.to, link.from)] { couples[pair] = (i, ends) }
+  }
+
+  for i, link in links {
+    if link.is_partner { continue }
+    routes[i] = match graph.parents[link.to]
+        .filter_map(it => couples.get((link.from, it)))
+        .first() {
+      some((couple, ends)) => Route { couple, lanes: @descend(ends, link.to) }
+      none => Route { lanes: @descend([link.from], link.to) }
+    }
+  }
+
+  routes
+}
+
 // Where a household's middle would like to be, and how much that matters.
 data Wish { x: F64, weight: F64 }
 
@@ -163,8 +246,8 @@ fn Household.wish(self, xs: [F64], first: [List<Size>], second: [List<Size>]) ->
 }
 
 // Turns a couple round if their lines to their own parents would cross.
-fn Household.face_parents(edit self, xs: [F64], graph: Graph) {
-  above = @members.filter_map(member => mean_x(xs, graph.parents[member]))
+fn Household.face_parents(edit self, xs: [F64], web: Web) {
+  above = @members.filter_map(member => mean_x(xs, web.above[member]))
   if above.first() is some(left) and above.last() is some(right) and left > right {
     @members.reverse()
   }
@@ -177,9 +260,10 @@ data Run { count: Int, start: F64, weight: F64 }
 fn place_row(edit xs: List<F64>, households: [Household], wishes: [Wish]) {
   var runs = List<Run>(), offsets = List<F64>(), width = 0.0
   for i, household in households {
-    offsets.push(width)
-    middle = width + F64(household.members.size - 1) / 2.0
-    width += F64(household.members.size) + gap_between_households
+    (first, length) = (width + household.overhang(), F64(household.members.size - 1))
+    offsets.push(first)
+    middle = first + length / 2.0
+    width = first + length + household.overhang() + gap_between_households
     var run = Run { count: 1, start: wishes[i].x - middle, weight: wishes[i].weight }
     while runs.last() is some(last) and last.start > run.start {
       weight = last.weight + run.weight
@@ -215,23 +299,33 @@ fn settle_row(
   place_row(edit xs, households, wishes)
 }
 
-pub fn arrange(count: Size, links: [Link]) -> List<Place> {
+pub fn arrange(count: Size, links: [Link]) -> Layout {
   graph = Graph(count, links)
   level = graph.level_partners()
-  rows = graph.rows(level)
-  var by_row = List.filled((rows.max() else 0) + 1, List<Household>()), xs = List.filled(count, 0.0)
+  (rows, nothing) = (graph.rows(level), List.filled(count, List<Size>()))
+  var web = Web { rows, above: nothing, below: nothing }
+  routes = web.route(graph, links)
+  var by_row = List.filled((rows.max() else 0) + 1, List<Household>())
   for household in graph.households(rows, level) { by_row[household.row].push(household) }
+  for lane in count..web.rows.size {
+    by_row[web.rows[lane]].push(Household { members: [lane], row: web.rows[lane], is_lane: true })
+  }
+
+  var xs = List.filled(web.rows.size, 0.0)
   for _ in 0..sweeps {
     for row in 0..by_row.size {
-      for edit household in by_row[row] { household.face_parents(xs, graph) }
-      settle_row(edit xs, edit by_row[row], graph.parents, graph.children)
+      for edit household in by_row[row] { household.face_parents(xs, web) }
+      settle_row(edit xs, edit by_row[row], web.above, web.below)
     }
 
     for row in reverse 0..by_row.size {
-      settle_row(edit xs, edit by_row[row], graph.children, graph.parents)
+      settle_row(edit xs, edit by_row[row], web.below, web.above)
     }
   }
 
   left = xs.min() else 0.0
-  List.filled_by(count, person => Place { x: xs[person] - left, row: rows[person] })
+  Layout {
+    places: List.filled_by(xs.size, i => Place { x: xs[i] - left, row: web.rows[i] }),
+    routes,
+  }
 }
