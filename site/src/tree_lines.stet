@@ -13,9 +13,6 @@ const margin = 36.0
 const least_gap = 76.0
 const track_height = 20.0
 
-// A gap is at least this share of its widest curve, or long curves would run together.
-const least_slope = 0.125
-
 pub data Point { x: F64, y: F64 }
 
 // `corners` has the top left of each person's box, and `paths` each link's line. A knot marks where
@@ -141,12 +138,15 @@ fn Sheet.descent(self, links: [Link], i: Size) -> Descent? {
 // A row's boxes start at `top`, and its tracks end at `bottom`.
 data Band { top: F64, bottom: F64 }
 
+// A wide curve flattens soon after it leaves a box, and would graze the next one in a small gap.
+fn gap_for(curve_width: F64) -> F64 { (3.0 * curve_width.sqrt()).round() }
+
 fn Sheet.bands(self, descents: [Descent?]) -> List<Band> {
   var gaps = List.filled(@tracks.size, least_gap)
   for descent in descents {
     Descent { row, xs, .. } = descent else continue
     for i in 1..xs.size {
-      gaps[row + i - 1] = max(gaps[row + i - 1], ((xs[i] - xs[i - 1]).abs() * least_slope).round())
+      gaps[row + i - 1] = max(gaps[row + i - 1], gap_for((xs[i] - xs[i - 1]).abs()))
     }
   }
 
