@@ -1,10 +1,12 @@
 import test_tabs { BrowserTab, css }
 import server/scenarios
 import ../share/picture { Dot, Line, Picture }
+import ./answering { ask, confirm_by }
 import ./kinship { ties_from }
 import ./main { play }
-import ./membership { Actor, relative }
+import ./membership { Actor, organizer, relative }
 import ./offline_ties { Home, home }
+import ./people { remembered }
 import ./sample_family { sample_family }
 import ./ties { Relation, agree }
 import ./sharing { circle, share }
@@ -173,5 +175,25 @@ test "partners from different generations are side by side, and neither seems th
       couple = ["Bob", "Ida"].map(name => picture.corners[names.find(name) else never])
       expect couple[0].y == couple[1].y and (couple[0].x - couple[1].x).abs() < 173.0
     }
+  })
+}
+
+test "a family that's too large for the frame opens on the reader" {
+  (children, generations) = each((24, 4), (1, 9))
+  play(() => {
+    ann = relative("Ann")
+    var elder_id = remembered(ann, "Elder")
+    for generation in 0..generations {
+      count = if generation == 0 { children } else { 1 }
+      ids = List.filled_by(count, n => remembered(ann, "Child {generation}.{n}"))
+      for id in ids { confirm_by(organizer(), ask(ann, elder_id, :child, id)) }
+      elder_id = copy ids[0]
+    }
+
+    confirm_by(organizer(), ask(ann, ann.id, :parent, elder_id))
+    tab = ann.client.open_tab("/diagram")
+    (frame, box) = (tab.bounding_box(css(".tree-frame")), tab.bounding_box(css(".mark-you rect")))
+    expect frame.x < box.x and box.x + box.width < frame.x + frame.width
+    expect frame.y < box.y and box.y + box.height < frame.y + frame.height
   })
 }
