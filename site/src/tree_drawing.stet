@@ -44,15 +44,15 @@ fn first_zoom(center: Point, width: F64, height: F64) -> Zoom {
   scale = max(1.0, readable_scale / fit)
   Zoom.new(
     scale,
-    middle_for(center.x + box_width / 2.0, width, scale, fit / frame_width),
-    middle_for(center.y + box_height / 2.0, height, scale, fit / frame_height),
+    middle_for(center.x + box_width / 2.0, width, frame_width / (fit * scale)),
+    middle_for(center.y + box_height / 2.0, height, frame_height / (fit * scale)),
   )
 }
 
-// The point to put in the middle of the frame, as a share of it, stopping at the drawing's edges.
-fn middle_for(wanted: F64, length: F64, scale: F64, share_per_pixel: F64) -> F64 {
-  slack = max(0.0, length * share_per_pixel / 2.0 - 0.5 / scale)
-  0.5 + ((wanted - length / 2.0) * share_per_pixel).clamp(-slack, slack)
+// The point to put in the middle of the frame, as a share of the drawing, stopping at its edges.
+fn middle_for(wanted: F64, length: F64, length_shown: F64) -> F64 {
+  slack = max(0.0, (length - length_shown) / 2.0)
+  0.5 + (wanted - length / 2.0).clamp(-slack, slack) / length
 }
 
 pub view TreeDrawing(diagram: Diagram, my_id: Text) {
