@@ -53,12 +53,14 @@ Each change is refused unless every tie joins two different people who are in th
 - That no reply gives away a block that was carried over, an adoption, a former partnership, why a tie was removed, someone else's request, a sign-in address, an address that a helper has named, a helper's detail to someone outside her circles, or who is waiting. Also that someone who is waiting learns nothing of the family, and that no mutation's reply gives away a hidden detail, a circle or a block. Each is tried on one small family, and timing and mail aren't compared. Whoever has an address's password, or a code that was mailed to it, can tell that it has an account.
 - Races, screens that are out of date, lost replies, crashes, the mail, a family of 600, and that no call is slow with a line of 1,024 ancestors, in memory or offline, even if they're care of a helper who has a thousand circles.
 - Everything on the page, including that it draws what the server sent, the names of relations, the diagram and the download. A few of those tests need Chromium.
+- That only its button adds a circle, and that a tie is proposed for whoever was last chosen, through generated presses, removals and reloads. That each line of the diagram can be followed, clears other people's boxes and hangs from the right couple, in generated families of ten.
 
 ## Reading the code
 - src/kinship_terms.stet and src/audience.stet say who is in a circle. src/audience_laws.stet has the laws of adoption and separation, src/loop_laws.stet shows why no change makes a loop, and src/privacy.stet that no query leaks.
 - src/living_family.stet says who is the living family of someone in memory or offline, and src/notices.stet who is mailed about a request. src/places.stet is how an offline relative gets an account.
 - src/state.stet has what's saved and the rules for changing it, with src/rules.stet. src/access.stet says who may see what.
 - src/routes.stet lists the files that export queries and mutations. The page starts in site/src/app.stet, and share/ has what both use.
+- site/src/tree_layout.stet places the diagram's people, and site/src/tree_lines.stet draws the lines between them.
 
 Of Stet's parts for pages, the diagram leaves extra/tree_view, since a child has more than one parent. The directory leaves extra/data_table, since it's a set of address cards and not a table.
 
