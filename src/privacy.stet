@@ -193,7 +193,16 @@ pub fn advance_blocks(edit db: State, user: User, change: Change, id: Text) -> P
   claim result
 
   if is_by_helper(db, user, change) { return proof_only(true) }
-  is_hidden(edit db, user, change, it => sharing.advance_blocks(user, it, id))
+  is_kept = is_hidden(edit db, user, change, it => sharing.advance_blocks(user, it, id))
+
+  // Everyone else's choices read back as they did.
+  prove every other: Text {
+    if other != change.owner_id {
+      identical(saved_sharing(db, other), saved_sharing(old db, other))
+    }
+  }
+
+  is_kept
 }
 
 pub fn my_ties(edit db: State, user: User, change: Change) -> ProofOnly<Bool> fails nothing {
