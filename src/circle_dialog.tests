@@ -66,38 +66,52 @@ table name_typed(typing: Typing) -> Str {
   :small_letters => "rose"
 }
 
+// The picker's list covers other controls until the focus has left it.
+fn click_on(tab: BrowserTab, label: Str) {
+  tab.focus(label)
+  tab.click(label)
+}
+
 fn take_step(tab: BrowserTab, step: Step) {
   match step {
     :press(control, key) => if tab.is_visible(control.label) {
       tab.press_in(control.label, key.keys)
     }
-    :click(control) => if tab.is_visible(control.label) { tab.click(control.label) }
+    :click(control) => if tab.is_visible(control.label) { click_on(tab, control.label) }
     :type_name(typing, key) => {
-      tab.click(Control.descendants.label)
+      click_on(tab, Control.descendants.label)
       tab.type(Control.elder.label, name_typed(typing))
       tab.press(key.keys)
     }
   }
 }
 
-test "nothing but its button adds a circle, which has just the details that are ticked" (
-  is_helper: Bool,
-  steps: [Step; 8],
-  press: Press,
-) {
+// Each key on each control, with the picker showing, and after each way of typing a name.
+fn every_step() -> List<Step> {
+  var steps = List<Step>()
+  for key in Key.all {
+    for typing in Typing.all { steps.push(:type_name(typing, key)) }
+    for control in Control.all { steps.extend([:click(:descendants), :press(control, key)]) }
+  }
+
+  steps + Control.all.map(control => Step.click(control))
+}
+
+test "nothing but its button adds a circle, which has just the details that are ticked" {
   set_time_limit(5m)
+  (is_helper, press) = (each(false, true), each(Press.all))
   play(() => {
     ann = relative("Ann")
     _ = remembered(ann, "Rose")
     for_id: Text? = if is_helper { looked_after(ann, "Mia") } else { none }
     tab = ann.client.open_tab(if for_id is some(id) { "/sharing/{id}" } else { "/sharing" })
     tab.click("Add a circle")
-    for step in steps {
+    for step in every_step() {
       take_step(tab, step)
       expect ann.client.send(Server.sharing.mine(for_id)).circles.is_empty()
     }
 
-    tab.click("Everyone")
+    click_on(tab, "Everyone")
     ticked = Detail.all.filter(detail => tab.is_checked(css("dialog [value={detail.name}]")))
     button = "Share with this circle"
     match press {
