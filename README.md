@@ -43,7 +43,7 @@ The rules:
 - **Who changes what.** Only you can change your name, details, circles and blocks. Only their helper can change an offline relative's, apart from what goes as they're removed or get an account. Only an organizer lets someone in, disables them or removes a tie. A parent's tie is never turned into another kind. Each removal adds a record of the tie, the reason and the organizer, and no record is ever changed.
 
 ## What's checked as it runs
-Each change is refused unless every tie joins two different people who are in the family, unless each new account is recorded under the address that it signs in with, and unless whoever takes a place signs in with the address that was named. It's also refused if it invites someone new at an address that's named for an offline relative. The proofs are about this release's changes, so the first of those is also checked on all the saved rows when a new release starts, and so is the rule that nobody is their own ancestor. That check looks at each new tie, or at every tie at a start, and is proved to tell exactly whether a tie is part of a loop.
+Each change is refused unless every tie joins two different people who are in the family, unless each new account is recorded under the address that it signs in with, and unless whoever takes a place signs in with the address that was named. The proofs are about this release's changes, so the first of those is also checked on all the saved rows when a new release starts, and so is the rule that nobody is their own ancestor. That check looks at each new tie, or at every tie at a start, and is proved to tell exactly whether a tie is part of a loop. A change is also refused if it invites someone new at an address that's named for an offline relative.
 
 ## What's only tested
 `stet test --thorough --scripts` covers the rest:
@@ -53,7 +53,7 @@ Each change is refused unless every tie joins two different people who are in th
 - That no reply gives away a block that was carried over, an adoption, a former partnership, why a tie was removed, someone else's request, a sign-in address, an address that a helper has named, a helper's detail to someone outside her circles, or who is waiting. Also that someone who is waiting learns nothing of the family, and that no mutation's reply gives away a hidden detail, a circle or a block. Each is tried on one small family, and timing and mail aren't compared. Whoever has an address's password, or a code that was mailed to it, can tell that it has an account.
 - Races, screens that are out of date, lost replies, crashes, the mail, a family of 600, and that no call is slow with a line of 1,024 ancestors, in memory or offline, even if they're care of a helper who has a thousand circles.
 - Everything on the page, including that it draws what the server sent, the names of relations, the diagram and the download. A few of those tests need Chromium.
-- That only its button adds a circle, and that a tie is proposed for whoever was last chosen, through generated presses, removals and reloads. That each line of the diagram can be followed, clears other people's boxes and hangs from the right couple, in generated families of ten.
+- That only its button adds a circle, whichever control a key is pressed on. That a tie is proposed for whoever was last chosen, through generated removals and reloads. That each line of the diagram can be followed, clears other people's boxes and hangs from the right couple, in generated families of ten.
 
 ## Reading the code
 - src/kinship_terms.stet and src/audience.stet say who is in a circle. src/audience_laws.stet has the laws of adoption and separation, src/loop_laws.stet shows why no change makes a loop, and src/privacy.stet that no query leaks.
