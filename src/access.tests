@@ -2,16 +2,19 @@ import calls { Edit, Seen }
 import server/access_test { Customer }
 import server/scenarios { TestClient, anonymous, checkpoint }
 import server/two_worlds
-import ./account { joined, mailed_code, signed_in }
+import ./account
 import ./answering { Household, ask, confirm_by, household }
 import ./card { Card }
 import ./main { play }
-import ./membership { Actor, as_actor, invited, relative }
+import ./membership
 import ./offline_sharing { both, fill_in_for, share_for, try_keeping }
 import ./people { looked_after, remembered, seen_by }
 import ./person { Profile }
 import ./places { name_for }
 import ./sharing { circle, close_family, fill_in, share }
+import ./test_helpers {
+  Actor, as_actor, invited, joined, mailed_code, relative, signed_in, withdraw,
+}
 import ./ties { agree, proposed, ties_of }
 import ./corrections
 import ./reset
@@ -31,7 +34,7 @@ const only_for_relatives = """
 fn set_up_users(name: Str) -> Customer {
   (user, waiting, signed_out) = (relative(name), joined("new-{name}"), joined("old-{name}"))
   expect signed_out.post("/_calls/sign_out", "").status() == 204
-  signed_in("organizer").send(Server.membership.withdraw(invited("typo-{name}")))
+  withdraw(invited("typo-{name}"))
   agree(user, :partner, relative("partner-{name}"))
   for _ in 0..2 { _ = remembered(user, "late-{name}") }
   late = user.client.send(Server.people.spoken_for()).filter(person => person.is_remembered)

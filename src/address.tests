@@ -3,21 +3,15 @@ import server/account as sign_in
 import server/members
 import server/saved_state
 import server/scenarios
-import ./account { joined_at }
 import ./card { Card }
-import ./lasting_blocks { invite, sharing_with_everyone, withdraw }
+import ./lasting_blocks { sharing_with_everyone }
 import ./main { play }
-import ./membership { Actor, as_actor, organizer, relative }
+import ./membership
 import ./people { looked_after }
 import ./places { give, name_for }
 import ./sharing { card_named, card_seen }
 import ./state { add_account_as_before, database, remove_account_as_before, someone, state_with }
-
-fn let_in_at(address: Str) -> Actor {
-  newcomer = as_actor(joined_at("Newcomer", address))
-  organizer().client.send(Server.membership.let_in(newcomer.id))
-  newcomer
-}
+import ./test_helpers { as_actor, invited, joined, organizer, relative, withdraw }
 
 test "a block holds when its address comes back with an accent typed another way" with scenarios {
   (invited_at, joins_at) = each(
@@ -29,14 +23,14 @@ test "a block holds when its address comes back with an accent typed another way
 
   play(() => {
     (ann, ben) = (sharing_with_everyone("Ann"), sharing_with_everyone("Ben"))
-    id = invite("Guest", invited_at)
+    id = invited("Guest", at: invited_at)
     ann.client.send(Server.sharing.set_blocked(id, true))
     withdraw(id)
     for address in ["jose@example.com", "jos+2@example.com"] {
-      expect card_seen(let_in_at(address), ann) == card_named("Ann")
+      expect card_seen(relative("Newcomer", at: address), ann) == card_named("Ann")
     }
 
-    guest = let_in_at(joins_at)
+    guest = relative("Newcomer", at: joins_at)
     expect card_seen(guest, ben) == card_named("Ben") and card_seen(guest, ann) == Card {}
     ann.client.send(Server.sharing.set_blocked(guest.id, false))
     expect card_seen(guest, ann) == card_named("Ann")
@@ -48,10 +42,10 @@ test "a named address is the same with its accent typed another way" with scenar
     (olga, ann) = (organizer(), relative("Ann"))
     zoe_id = looked_after(ann, "Zoë")
     name_for(ann, zoe_id, "zo\u{eb}@example.com")
-    expect invite("Zoe", "zoe\u{308}@example.com") fails e
+    expect invited("Zoe", at: "zoe\u{308}@example.com") fails e
       and e.message.contains("named for Zoë, whom Ann looks after.")
 
-    zoe = as_actor(joined_at("Z", "zoe\u{308}@example.com"))
+    zoe = as_actor(joined("Z", at: "zoe\u{308}@example.com"))
     offered = olga.client.send(Server.membership.list()).flat_map(account => account.places)
     expect offered.map(place => place.person.id) == [zoe_id]
     give(olga, zoe, zoe_id)

@@ -3,15 +3,14 @@ import calls { Edit, Seen }
 import tasks
 import test_tabs { css }
 import server/scenarios { becomes_true, checkpoint }
-import ./account { signed_in }
 import ./card { Card }
 import ./corrections
 import ./main { play }
-import ./membership { Actor, as_actor, organizer, relative }
-import ./notices { mail_counts }
+import ./membership
 import ./people { remembered }
 import ./person { Profile }
 import ./sharing { card_named, card_seen, circle, close_family, fill_in, share }
+import ./test_helpers { Actor, as_actor, mail_counts, organizer, relative, set_disabled, signed_in }
 import ./tie { Tie }
 import ./ties { Relation, ShownRequest, ShownTie, ties_of }
 
@@ -44,10 +43,6 @@ pub fn ask(proposer: Actor, from_id: Str, relation: Relation, other_id: Str) -> 
 
 pub fn confirm_by(actor: Actor, seen: Seen<ShownTie>) {
   actor.client.send(Server.ties.confirm(seen))
-}
-
-pub fn set_disabled(actor: Actor, is_disabled: Bool) {
-  organizer().client.send(Server.membership.set_disabled(actor.id, is_disabled))
 }
 
 pub fn expect_refused(actors: [Actor], seen: Seen<ShownTie>) {

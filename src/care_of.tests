@@ -3,19 +3,17 @@ import calls { Edit }
 import csv
 import test_tabs { css }
 import server/scenarios { becomes_true, kill, start }
-import ./account { joined }
-import ./answering { set_disabled }
 import ./audience { Circle }
 import ./card { Card, Detail }
 import ./directory
 import ./main { play }
-import ./membership { Actor, as_actor }
 import ./offline_sharing { address_only, both, phone_only, share_for }
 import ./offline_ties { Home, home }
 import ./people { seen_by }
 import ./person { Profile }
 import ./places { blocked_by, give, name_for }
 import ./sharing { circle, close_family, share }
+import ./test_helpers { Actor, as_actor, joined, set_disabled }
 
 with scenarios
 

@@ -4,9 +4,9 @@ import server/scenarios
 import ./answering { ask, confirm_by }
 import ./card { Card, Detail }
 import ./main { play }
-import ./membership { organizer, relative }
 import ./people { looked_after, remembered }
 import ./sharing { card_seen, circle, fill_in }
+import ./test_helpers { organizer, relative }
 
 with scenarios, test_tabs
 

@@ -2,9 +2,9 @@ import test_tabs { css }
 import server/scenarios
 import ./card { Card }
 import ./main { play }
-import ./membership { organizer, relative }
 import ./people { remembered }
 import ./sharing { card_named, card_seen, circle, close_family, fill_in, share }
+import ./test_helpers { organizer, relative }
 import ./ties { agree, ties_of }
 
 with scenarios

@@ -6,12 +6,12 @@ import ./card { Card }
 import ./diagram
 import ./directory
 import ./main { play }
-import ./notices { mail_counts }
 import ./offline_sharing { address_only, fill_in_for, share_for, try_keeping }
 import ./offline_ties { Home, home, home_with_no_ties }
 import ./people { seen_by }
 import ./places { name_for }
 import ./sharing { card_named, circle, close_family, fill_in, share }
+import ./test_helpers { mail_counts }
 
 with scenarios
 

@@ -4,10 +4,10 @@ import ../share/picture { Dot, Line, Picture }
 import ./answering { ask, confirm_by }
 import ./kinship { ties_from }
 import ./main { play }
-import ./membership { Actor, organizer, relative }
 import ./offline_ties { Home, home }
 import ./people { remembered }
 import ./sample_family { sample_family }
+import ./test_helpers { Actor, organizer, relative }
 import ./ties { Relation, agree }
 import ./sharing { circle, share }
 

@@ -2,9 +2,9 @@ import calls { Edit }
 import test_tabs { BrowserTab, css }
 import server/scenarios { becomes_true }
 import ./main { play }
-import ./membership { relative }
 import ./sample_family { sample_family }
 import ./sharing { circle, fill_in, share }
+import ./test_helpers { relative }
 import ./ties { agree }
 
 with scenarios, test_tabs

@@ -1,23 +1,16 @@
 // A block is of whoever has a sign-in address, so it outlasts an invitation that's withdrawn.
 import test_tabs { css }
 import server/scenarios { anonymous, checkpoint, kill, start, wait }
-import ./account { joined, mailed_code, signed_in }
 import ./card { Card }
 import ./main { play }
-import ./membership { Actor, as_actor, organizer, relative }
+import ./membership
 import ./reset
 import ./sharing { card_named, card_seen, circle, fill_in, share }
-
-with scenarios
-
-// Returns the new account's id.
-pub fn invite(name: Str, email: Str) -> Text {
-  office = signed_in("organizer")
-  office.send(Server.membership.invite(name, email))
-  copy (office.send(Server.membership.list()).first_where(it => it.name == name) else never).id
+import ./test_helpers {
+  Actor, as_actor, invited, joined, mailed_code, organizer, relative, signed_in, withdraw,
 }
 
-pub fn withdraw(id: Str) { signed_in("organizer").send(Server.membership.withdraw(id)) }
+with scenarios
 
 pub fn sharing_with_everyone(name: Str) -> Actor {
   owner = relative(name)
@@ -29,7 +22,7 @@ pub fn sharing_with_everyone(name: Str) -> Actor {
 // Returns Ann, Ben and the id of Pat, who has been invited, and whom Ann has blocked.
 fn family_with_a_block() -> (Actor, Actor, Text) {
   (ann, ben) = (sharing_with_everyone("Ann"), sharing_with_everyone("Ben"))
-  pat_id = invite("Pat", "Pat@example.com")
+  pat_id = invited("Pat", at: "Pat@example.com")
   ann.client.send(Server.sharing.set_blocked(pat_id, true))
   (ann, ben, pat_id)
 }
@@ -41,9 +34,9 @@ test "someone who is invited again under another name is still blocked, until th
     withdraw(pat_id)
     kill()
     start([])
-    withdraw(invite("Patrick", "pat@example.com"))
+    withdraw(invited("Patrick", at: "pat@example.com"))
     since = checkpoint()
-    _ = invite("Patrick", "pat@example.com")
+    _ = invited("Patrick", at: "pat@example.com")
     anonymous().send(Server.reset.set_password(mailed_code("pat", since), "a-password"))
     patrick = as_actor(signed_in("pat"))
     expect card_seen(patrick, ben) == card_named("Ben") and card_seen(patrick, ann) == Card {}
@@ -109,7 +102,7 @@ fn History.take(edit self, step: Step) {
       email: Text = "{mailboxes[mailbox]}@example.com"
       @invitations += 1
       @holders[mailbox] =
-        invite("Guest {@invitations}", if in_capitals { email.upper_ascii() } else { email })
+        invited("Guest {@invitations}", at: if in_capitals { email.upper_ascii() } else { email })
     }
     :withdraw(mailbox) => @vacate(mailbox)
     :block(owner, mailbox, is_blocked) => if @holders.get(mailbox) is some(id) {
@@ -140,7 +133,7 @@ fn come_in(name: Str, way: WayIn) -> Actor {
     :by_joining => return relative(name)
     :by_invitation => {
       since = checkpoint()
-      _ = invite(name, "{name}@example.com")
+      _ = invited(name)
       anonymous().send(Server.reset.set_password(mailed_code(name, since), "a-password"))
     }
     :as_first_organizer => {

@@ -1,35 +1,15 @@
 import test_tabs { css, open_tab }
 import server/scenarios { TestClient, anonymous, becomes_true, checkpoint, wait }
-import ./account { join_by_form, joined, mailed_code, signed_in }
+import ./account
 import ./card { Card }
 import ./directory
 import ./main { play, play_with_no_organizer }
 import ./reset
 import ./sharing { card_seen, circle, fill_in, share }
+import ./test_helpers {
+  as_actor, invited, join_by_form, joined, mailed_code, organizer, relative, signed_in,
+}
 import ./ties
-
-// Someone who is signed in.
-pub data Actor { client: TestClient, id: Text }
-
-pub fn as_actor(take client: TestClient) -> Actor {
-  Actor { id: client.send(Server.account.me()).id, client }
-}
-
-pub fn organizer() -> Actor { as_actor(signed_in("organizer")) }
-
-// Has someone join, and lets them in.
-pub fn relative(name: Str) -> Actor {
-  newcomer = as_actor(joined(name))
-  signed_in("organizer").send(Server.membership.let_in(newcomer.id))
-  newcomer
-}
-
-// Invites someone, who doesn't accept, and returns their id.
-pub fn invited(name: Str) -> Text {
-  office = signed_in("organizer")
-  office.send(Server.membership.invite(name, "{name}@example.com"))
-  copy (office.send(Server.membership.list()).first_where(it => it.name == name) else never).id
-}
 
 test "a newcomer sees the family once an organizer lets them in" with scenarios, test_tabs {
   play(() => {

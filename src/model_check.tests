@@ -2,17 +2,17 @@
 // answer, and every account's directory, ties, requests and mail.
 import calls { Edit, Seen }
 import server/scenarios { Checkpoint, checkpoint, kill, move_clock, start, wait }
-import ./account { joined, signed_in }
 import ./audience { Circle, Group, Reach, Scope }
 import ./card { Card, Detail }
 import ./main { play }
-import ./membership { Actor, as_actor, organizer, relative }
+import ./membership
 import ./model {
   Account, Added, Answer, Bond, Call, Choice, Field, Keeping, Life, Link, Model, Ring, Who,
   accounts, everyone,
 }
 import ./people { looked_after, remembered }
 import ./person { Helper, Named }
+import ./test_helpers { Actor, as_actor, joined, organizer, relative, signed_in }
 import ./tie { Kind, Tie }
 import ./ties { Relation, ShownTie }
 import ./corrections

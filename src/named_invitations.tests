@@ -1,17 +1,17 @@
 // An invitation would make a second person of an offline relative, whom nobody has blocked.
 import test_tabs { css }
 import server/scenarios { anonymous, checkpoint }
-import ./account { joined, mailed_code, signed_in }
+import ./account
 import ./card { Card }
 import ./directory
 import ./lasting_blocks { sharing_with_everyone }
 import ./main { play }
-import ./membership { as_actor, organizer, relative }
-import ./notices { mail_counts }
+import ./membership
 import ./people { looked_after }
 import ./places { give, name_for }
 import ./reset
 import ./sharing { card_named, card_seen }
+import ./test_helpers { as_actor, joined, mail_counts, mailed_code, organizer, relative, signed_in }
 
 with scenarios
 

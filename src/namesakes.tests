@@ -4,10 +4,10 @@ import calls { Edit, Seen }
 import test_tabs { BrowserTab, css }
 import server/scenarios
 import ./main { play }
-import ./membership { Actor, organizer, relative }
 import ./people { remembered }
 import ./person { Profile }
 import ./sharing { circle, share }
+import ./test_helpers { Actor, organizer, relative }
 import ./ties { agree, ties_of }
 import ./corrections
 import ./account

@@ -1,17 +1,13 @@
 import server/scenarios { Checkpoint, checkpoint, kill, last_as_reply, start, wait }
-import ./answering { Household, ask, confirm_by, household, set_disabled }
+import ./answering { Household, ask, confirm_by, household }
 import ./corrections
 import ./main { play, play_with_upgrades }
-import ./membership { relative }
+import ./membership
 import ./people { remembered }
+import ./test_helpers { mail_counts, relative, set_disabled }
 import ./ties { proposed }
 
 with scenarios
-
-pub fn mail_counts(since: Checkpoint, names: [Str]) -> List<Int> {
-  wait(1m)
-  names.map(name => since.outgoing_calls("MAIL {name}@example.com").size)
-}
 
 test "whoever is asked gets a link by mail, but no more than one a day" {
   play(() => {

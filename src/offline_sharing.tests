@@ -2,14 +2,13 @@
 import calls { Edit }
 import test_tabs { css }
 import server/scenarios
-import ./answering { set_disabled }
 import ./audience { Circle }
 import ./card { Card }
 import ./directory
 import ./main { play }
-import ./membership { Actor }
 import ./offline_ties { Home, home }
 import ./sharing { card_seen, circle, close_family, fill_in, share }
+import ./test_helpers { Actor, set_disabled }
 
 with scenarios
 

@@ -1,11 +1,10 @@
 // Who answers for an offline relative. Olga is the organizer, and Ann looks after Nell and Mia.
 import test_tabs { css }
 import server/scenarios { checkpoint }
-import ./answering { ask, confirm_by, expect_refused, requests_of, set_disabled }
+import ./answering { ask, confirm_by, expect_refused, requests_of }
 import ./main { play }
-import ./membership { Actor, organizer, relative }
-import ./notices { mail_counts }
 import ./people { looked_after, remembered, seen_by }
+import ./test_helpers { Actor, mail_counts, organizer, relative, set_disabled }
 import ./ties { agree, ties_of }
 
 with scenarios

@@ -2,9 +2,10 @@ import server/scenarios
 import ./diagram
 import ./directory
 import ./main { play }
-import ./membership { Actor, organizer, relative }
+import ./membership
 import ./person { Helper }
 import ./sharing { circle, share }
+import ./test_helpers { Actor, organizer, relative }
 import ./ties { ShownRequest, ties_of }
 
 with scenarios

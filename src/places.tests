@@ -1,14 +1,12 @@
 import tasks
 import test_tabs { css }
 import server/scenarios { becomes_true, checkpoint, kill, start, wait }
-import ./account { joined, joined_as }
-import ./answering { ask, confirm_by, requests_of, set_disabled }
+import ./account
+import ./answering { ask, confirm_by, requests_of }
 import ./corrections
 import ./directory
-import ./lasting_blocks { invite, withdraw }
 import ./main { play }
-import ./membership { Actor, as_actor, relative }
-import ./notices { mail_counts }
+import ./membership
 import ./offline_sharing {
   address_only, card_of, fill_in_for, phone_only, share_for, share_phone, try_keeping,
 }
@@ -16,6 +14,9 @@ import ./offline_ties { Home, home, home_with_no_ties }
 import ./people { looked_after, remembered, seen_by }
 import ./person { Profile }
 import ./sharing { card_seen, circle, close_family, fill_in, share }
+import ./test_helpers {
+  Actor, as_actor, invited, joined, mail_counts, relative, set_disabled, withdraw,
+}
 import ./ties { ties_of }
 
 with scenarios
@@ -82,7 +83,7 @@ test "whoever is let in as Mia has her ties, details and blocks, but not her cir
     cy.client.send(Server.sharing.set_blocked(mia_id, true))
     _ = ask(ann, mia_id, :adoptive_parent, gus.id)
     name_for(ann, mia_id, "Mia@example.com")
-    newcomer = as_actor(joined_as("M", "mia"))
+    newcomer = as_actor(joined("M", at: "mia@example.com"))
     kill()
     start([])
     give(olga, newcomer, mia_id)
@@ -137,7 +138,7 @@ test "without both a helper and a different organizer, it's refused and changes 
         newcomer.id = ben.id
       }
       :invited => {
-        newcomer.id = invite("Mimi", "mimi@example.com")
+        newcomer.id = invited("Mimi")
         name_for(ann, mia_id, "mimi@example.com")
       }
     }
@@ -155,7 +156,7 @@ test "a block that follows the address holds, even if its owner saved while she 
     Home { olga, ann, ben, mia_id, .. } = home()
     sam = relative("Sam")
     for owner in [copy sam, copy ben] { share_phone(owner) }
-    mimi_id = invite("Mimi", "mia@example.com")
+    mimi_id = invited("Mimi", at: "mia@example.com")
     sam.client.send(Server.sharing.set_blocked(mimi_id, true))
     ann.client.send(Server.sharing.set_blocked(mimi_id, true, for_id: mia_id))
     withdraw(mimi_id)
@@ -220,7 +221,8 @@ test "an organizer is offered the place beside the usual choice, and Mia gets he
   play(() => {
     Home { olga, ann, pat, mia_id, .. } = home()
     olga.client.send(Server.corrections.remove_tie(Seen.of(ties_of(pat)[0]), "Wrong Pat"))
-    (hers, office) = (joined_as("M", "mia").open_tab("/ties"), olga.client.open_tab("/organize"))
+    (hers, office) =
+      (joined("M", at: "mia@example.com").open_tab("/ties"), olga.client.open_tab("/organize"))
     expect not office.is_visible("Let in as Mia")
     name_for(ann, mia_id, "MIA@example.com")
     olga.client.send(Server.membership.set_role(ann.id, :organizer))

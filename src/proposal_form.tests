@@ -4,10 +4,9 @@ import test_tabs { BrowserTab, css }
 import server/scenarios { checkpoint, wait }
 import ./answering { requests_of }
 import ./main { play }
-import ./membership { Actor, organizer, relative }
-import ./notices { mail_counts }
 import ./people { looked_after, remembered, seen_by }
 import ./person { Named }
+import ./test_helpers { Actor, mail_counts, organizer, relative }
 import ./ties
 
 with scenarios, test_tabs

@@ -10,9 +10,9 @@
 // Pat and Ann have separated. Zed and the organizer have no ties.
 import calls { Edit, Seen }
 import ./card { Card }
-import ./membership { Actor, organizer, relative }
 import ./people { remembered }
 import ./sharing { circle, close_family, share }
+import ./test_helpers { Actor, organizer, relative }
 import ./ties { Relation, agree, ties_of }
 
 pub type Cast { pub actors: Map<Text, Actor>, pub rose_id: Text }

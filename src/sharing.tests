@@ -3,8 +3,9 @@ import test_tabs { css }
 import server/scenarios { kill, start, wait }
 import ./audience { Scope }
 import ./main { play }
-import ./membership { Actor, organizer, relative }
+import ./membership
 import ./people { remembered }
+import ./test_helpers { Actor, organizer, relative }
 import ./ties { agree, proposed, ties_of }
 import ./directory
 

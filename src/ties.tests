@@ -2,11 +2,11 @@ import calls { Edit }
 import tasks
 import test_tabs { css }
 import server/scenarios { becomes_true, kill, start, wait }
-import ./account { joined }
 import ./main { play }
-import ./membership { Actor, as_actor, invited, organizer, relative }
+import ./membership
 import ./people { remembered }
 import ./person { Profile }
+import ./test_helpers { Actor, as_actor, invited, joined, organizer, relative }
 
 with scenarios
 
