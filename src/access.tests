@@ -3,19 +3,19 @@ import server/access_test { Customer }
 import server/scenarios { TestClient, anonymous, checkpoint }
 import server/two_worlds
 import ./account
-import ./answering { Household, ask, confirm_by, household }
+import ./answering { Household, household }
 import ./card { Card }
 import ./main { play }
 import ./membership
 import ./offline_sharing { both, fill_in_for, share_for, try_keeping }
-import ./people { looked_after, remembered, seen_by }
+import ./people
 import ./person { Profile }
-import ./places { name_for }
 import ./sharing { circle, close_family, fill_in, share }
 import ./test_helpers {
-  Actor, as_actor, invited, joined, mailed_code, relative, signed_in, withdraw,
+  Actor, agree, as_actor, confirm_by, invited, joined, looked_after, mailed_code, name_for,
+  proposed, relative, remembered, seen_by, signed_in, ties_of, withdraw,
 }
-import ./ties { agree, proposed, ties_of }
+import ./ties
 import ./corrections
 import ./reset
 
@@ -193,8 +193,8 @@ test "another relative can't tell whether a tie is by birth or by adoption" with
     _ = worlds.secretly_either(
       owner: bo.client,
       outsiders: [cy.client],
-      () => ann.client.post_call(Server.ties.confirm(proposed(bo, :parent, ann))),
-      () => ann.client.post_call(Server.ties.confirm(proposed(bo, :adoptive_parent, ann))),
+      () => ann.client.post_call(Server.ties.confirm(proposed(bo, :parent, ann.id))),
+      () => ann.client.post_call(Server.ties.confirm(proposed(bo, :adoptive_parent, ann.id))),
     )
     try_passwords([cy.client])
   })
@@ -223,12 +223,12 @@ test "nor can the living family of one of them, by proposing another tie between
   two_worlds.run(play, worlds => {
     Household { kit, ben, sam, rose_id, .. } = household()
     _ = worlds.secretly(owner: sam.client, outsiders: [ben.client], () => {
-      partnership = ask(sam, sam.id, :partner, rose_id)
+      partnership = proposed(sam, :partner, rose_id)
       confirm_by(kit, partnership)
       sam.client.post_call(Server.ties.separate(partnership))
     })
 
-    confirm_by(kit, ask(ben, ben.id, :parent, rose_id))
+    confirm_by(kit, proposed(ben, :parent, rose_id))
     _ = ben.client.post_call(Server.ties.propose(rose_id, :child, sam.id))
     try_passwords([ben.client])
   })

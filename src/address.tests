@@ -7,11 +7,11 @@ import ./card { Card }
 import ./lasting_blocks { sharing_with_everyone }
 import ./main { play }
 import ./membership
-import ./people { looked_after }
-import ./places { give, name_for }
 import ./sharing { card_named, card_seen }
 import ./state { add_account_as_before, database, remove_account_as_before, someone, state_with }
-import ./test_helpers { as_actor, invited, joined, organizer, relative, withdraw }
+import ./test_helpers {
+  as_actor, give, invited, joined, looked_after, name_for, organizer, relative, withdraw,
+}
 
 test "a block holds when its address comes back with an accent typed another way" with scenarios {
   (invited_at, joins_at) = each(

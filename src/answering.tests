@@ -7,12 +7,14 @@ import ./card { Card }
 import ./corrections
 import ./main { play }
 import ./membership
-import ./people { remembered }
+import ./people
 import ./person { Profile }
 import ./sharing { card_named, card_seen, circle, close_family, fill_in, share }
-import ./test_helpers { Actor, as_actor, mail_counts, organizer, relative, set_disabled, signed_in }
-import ./tie { Tie }
-import ./ties { Relation, ShownRequest, ShownTie, ties_of }
+import ./test_helpers {
+  Actor, as_actor, confirm_by, expect_refused, mail_counts, organizer, proposed, relative,
+  remembered, requests_of, set_disabled, signed_in, ties_of,
+}
+import ./ties { Relation, ShownRequest, ShownTie }
 
 with scenarios
 
@@ -30,39 +32,18 @@ pub fn household() -> Household {
   }
 }
 
-pub fn requests_of(actor: Actor) -> List<ShownRequest> {
-  actor.client.send(Server.ties.mine()).requests
-}
-
-// Has the proposer say what `other_id` is to `from_id`, and returns the tie to answer.
-pub fn ask(proposer: Actor, from_id: Str, relation: Relation, other_id: Str) -> Seen<ShownTie> {
-  proposer.client.send(Server.ties.propose(from_id, relation, other_id))
-  key = Tie { first: from_id, second: other_id, kind: :partner }.key()
-  Seen.of((requests_of(proposer).first_where(it => it.key == key) else never).tie)
-}
-
-pub fn confirm_by(actor: Actor, seen: Seen<ShownTie>) {
-  actor.client.send(Server.ties.confirm(seen))
-}
-
-pub fn expect_refused(actors: [Actor], seen: Seen<ShownTie>) {
-  for actor in actors {
-    expect confirm_by(actor, seen) fails e and e.kind is :forbidden
-  }
-}
-
 test "nobody becomes a late mother's child unless her living son agrees" {
   play(() => {
     Household { olga, kit, ben, sam, rose_id } = household()
-    confirm_by(kit, ask(ben, ben.id, :parent, rose_id))
+    confirm_by(kit, proposed(ben, :parent, rose_id))
     fill_in(ben, "Ben")
     share(ben, circle(close_family))
     for other in [copy olga, copy kit] {
-      expect ask(other, rose_id, :child, sam.id) fails e and e.kind is :forbidden
+      expect proposed(other, :child, sam.id, for_id: rose_id) fails e and e.kind is :forbidden
     }
 
     since = checkpoint()
-    seen = ask(sam, sam.id, :parent, rose_id)
+    seen = proposed(sam, :parent, rose_id)
     expect mail_counts(since, ["ben", "kit", "organizer", "sam"]) == [1, 0, 0, 0]
     for reader in [copy sam, copy olga, copy kit] {
       expect requests_of(reader).map(it => it.waiting_for) == ["Ben to answer for Rose"]
@@ -82,14 +63,14 @@ test "living family answer through others in memory, and count while they're dis
   play(() => {
     Household { olga, kit, ben, sam, rose_id } = household()
     tom_id = remembered(kit, "Tom")
-    confirm_by(kit, ask(ben, ben.id, :parent, rose_id))
-    adoption = ask(ben, rose_id, :adopted_child, tom_id)
+    confirm_by(kit, proposed(ben, :parent, rose_id))
+    adoption = proposed(ben, :adopted_child, tom_id, for_id: rose_id)
     expect_refused([ben], adoption)
     confirm_by(olga, adoption)
 
     is_disabled = each(false, true)
     if is_disabled { set_disabled(ben, true) }
-    seen = ask(sam, sam.id, :parent, tom_id)
+    seen = proposed(sam, :parent, tom_id)
     expect_refused([olga, kit, sam], seen)
     if is_disabled {
       expect confirm_by(ben, seen) fails e and e.kind is :signed_out
@@ -104,8 +85,8 @@ test "both sides of a saved request are judged as it's confirmed" {
   play(() => {
     Household { olga, kit, ben, sam, rose_id } = household()
     ann = relative("Ann")
-    kits = ask(kit, rose_id, :child, sam.id)
-    (anns, bens) = (ask(ann, ann.id, :parent, rose_id), ask(ben, ben.id, :parent, rose_id))
+    kits = proposed(kit, :child, sam.id, for_id: rose_id)
+    (anns, bens) = (proposed(ann, :parent, rose_id), proposed(ben, :parent, rose_id))
     since = checkpoint()
     confirm_by(olga, bens)
     expect mail_counts(since, ["ben"]) == [1]
@@ -120,8 +101,8 @@ test "an organizer confirms for someone whose only living family is the proposer
   play(() => {
     Household { olga, kit, ben, rose_id, .. } = household()
     arthur_id = remembered(kit, "Arthur")
-    for id in [copy rose_id, copy arthur_id] { confirm_by(kit, ask(ben, ben.id, :parent, id)) }
-    seen = ask(ben, rose_id, :partner, arthur_id)
+    for id in [copy rose_id, copy arthur_id] { confirm_by(kit, proposed(ben, :parent, id)) }
+    seen = proposed(ben, :partner, arthur_id, for_id: rose_id)
     expect_refused([ben], seen)
     confirm_by(olga, seen)
     expect ben.client.send(Server.ties.separate(seen)) fails e and e.kind is :not_found
@@ -133,9 +114,9 @@ test "a request waits while its proposer is no longer family, unless they're mad
     with test_tabs {
   play(() => {
     Household { olga, kit, ben, sam, rose_id } = household()
-    bens_tie = ask(ben, ben.id, :parent, rose_id)
+    bens_tie = proposed(ben, :parent, rose_id)
     confirm_by(kit, bens_tie)
-    seen = ask(ben, rose_id, :child, sam.id)
+    seen = proposed(ben, :child, sam.id, for_id: rose_id)
     olga.client.send(Server.corrections.remove_tie(bens_tie, "Wrong Rose"))
     expect_refused([sam], seen)
     expect ben.client.open_tab("/ties").texts(css(".waiting small")) == [
@@ -145,7 +126,7 @@ test "a request waits while its proposer is no longer family, unless they're mad
     if each(true, false) {
       olga.client.send(Server.membership.set_role(ben.id, :organizer))
     } else {
-      confirm_by(kit, ask(ben, ben.id, :parent, rose_id))
+      confirm_by(kit, proposed(ben, :parent, rose_id))
     }
 
     confirm_by(sam, seen)
@@ -156,7 +137,7 @@ test "of two who become her first living family at once, only one does so withou
   play(() => {
     Household { olga, kit, ben, sam, rose_id } = household()
     confirmers = [olga, kit]
-    asked = [ben, sam].map(child => Server.ties.confirm(ask(child, child.id, :parent, rose_id)))
+    asked = [ben, sam].map(child => Server.ties.confirm(proposed(child, :parent, rose_id)))
     simulate(only: [], () => {
       replies = tasks.map_index(2, i => confirmers[i].client.post_call(asked[i]))
       expect replies.map(reply => reply.status()).sorted() == [200, 403]
@@ -169,9 +150,9 @@ test "living family propose, confirm and decline on the page, and gain nothing e
   play(() => {
     Household { olga, kit, ben, sam, rose_id } = household()
     (ann, _) = (relative("Ann"), remembered(kit, "Tom"))
-    _ = ask(kit, rose_id, :child, sam.id)
-    confirm_by(kit, ask(ben, ben.id, :parent, rose_id))
-    anns_tie = ask(ann, ann.id, :adoptive_parent, rose_id)
+    _ = proposed(kit, :child, sam.id, for_id: rose_id)
+    confirm_by(kit, proposed(ben, :parent, rose_id))
+    anns_tie = proposed(ann, :adoptive_parent, rose_id)
     expect kit.client.open_tab("/ties")
         .texts(css("select option"))
         .filter(it => it == "Rose" or it == "Tom")
@@ -191,7 +172,7 @@ test "living family propose, confirm and decline on the page, and gain nothing e
     ann.client.open_tab("/ties").click("Decline: Rose is Sam's parent")
     expect requests_of(sam).is_empty()
 
-    _ = ask(sam, sam.id, :parent, rose_id)
+    _ = proposed(sam, :parent, rose_id)
     expect requests_of(sam).map(it => it.waiting_for) == ["Ann or Ben to answer for Rose"]
     expect tab.texts(css(".confirmed .sentence")) == ["Rose is your parent"]
     expect not tab.is_visible("Edit Rose") and not tab.is_visible("Remove Rose")
@@ -210,7 +191,7 @@ test "a proposal for someone who has just gained living family doesn't become th
     tab.type("Whose tie is it?", "Rose")
     tab.type("This person", "Sam")
     tab.type("is Rose's", "child")
-    confirm_by(olga, ask(ben, ben.id, :parent, rose_id))
+    confirm_by(olga, proposed(ben, :parent, rose_id))
     expect becomes_true(15s, () => tab.is_visible("Rose is Ben's parent"))
     tab.click("Propose")
     expect requests_of(sam).is_empty()
@@ -224,9 +205,9 @@ test "a former partner isn't living family" {
   play(() => {
     Household { kit, sam, .. } = household()
     (gus, tom_id) = (relative("Gus"), remembered(kit, "Tom"))
-    confirm_by(kit, ask(gus, gus.id, :partner, tom_id))
+    confirm_by(kit, proposed(gus, :partner, tom_id))
     gus.client.send(Server.ties.separate(Seen.of(ties_of(gus)[0])))
-    seen = ask(sam, sam.id, :parent, tom_id)
+    seen = proposed(sam, :parent, tom_id)
     expect requests_of(gus).is_empty()
     confirm_by(kit, seen)
   })
@@ -236,12 +217,12 @@ test "former partners don't become parent and child, though living family aren't
   play(() => {
     Household { kit, ben, rose_id, .. } = household()
     (ann, arthur_id) = (relative("Ann"), remembered(kit, "Arthur"))
-    partnership = ask(kit, rose_id, :partner, arthur_id)
+    partnership = proposed(kit, :partner, arthur_id, for_id: rose_id)
     confirm_by(organizer(), partnership)
     kit.client.send(Server.ties.separate(partnership))
-    confirm_by(kit, ask(ben, ben.id, :parent, rose_id))
-    confirm_by(kit, ask(ann, ann.id, :parent, arthur_id))
-    expect confirm_by(ann, ask(ben, rose_id, :child, arthur_id)) fails e
+    confirm_by(kit, proposed(ben, :parent, rose_id))
+    confirm_by(kit, proposed(ann, :parent, arthur_id))
+    expect confirm_by(ann, proposed(ben, :child, arthur_id, for_id: rose_id)) fails e
       and e.message == "That tie can't be made. If it's right, ask an organizer."
   })
 }

@@ -9,11 +9,11 @@ import ./directory
 import ./main { play }
 import ./offline_sharing { address_only, both, phone_only, share_for }
 import ./offline_ties { Home, home }
-import ./people { seen_by }
+import ./people
 import ./person { Profile }
-import ./places { blocked_by, give, name_for }
+import ./places { blocked_by }
 import ./sharing { circle, close_family, share }
-import ./test_helpers { Actor, as_actor, joined, set_disabled }
+import ./test_helpers { Actor, as_actor, give, joined, name_for, seen_by, set_disabled }
 
 with scenarios
 

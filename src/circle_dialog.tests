@@ -1,12 +1,10 @@
 // A circle is added only by pressing "Share with this circle".
 import test_tabs { BrowserTab, css }
 import server/scenarios
-import ./answering { ask, confirm_by }
 import ./card { Card, Detail }
 import ./main { play }
-import ./people { looked_after, remembered }
 import ./sharing { card_seen, circle, fill_in }
-import ./test_helpers { organizer, relative }
+import ./test_helpers { confirm_by, looked_after, organizer, proposed, relative, remembered }
 
 with scenarios, test_tabs
 
@@ -14,7 +12,7 @@ test "Enter picks whose descendants, and shares nothing until the details are ch
   typed = each("Rose", "Ros")
   play(() => {
     (ann, cy) = (relative("Ann"), relative("Cy"))
-    confirm_by(organizer(), ask(cy, cy.id, :parent, remembered(cy, "Rose")))
+    confirm_by(organizer(), proposed(cy, :parent, remembered(cy, "Rose")))
     fill_in(ann, "Ann")
     tab = ann.client.open_tab("/sharing")
     tab.click("Add a circle")

@@ -2,10 +2,9 @@ import test_tabs { css }
 import server/scenarios
 import ./card { Card }
 import ./main { play }
-import ./people { remembered }
 import ./sharing { card_named, card_seen, circle, close_family, fill_in, share }
-import ./test_helpers { organizer, relative }
-import ./ties { agree, ties_of }
+import ./test_helpers { agree, confirm_by, organizer, relative, remembered, requests_of, ties_of }
+import ./ties
 
 with scenarios
 
@@ -68,8 +67,8 @@ test "a keeper is told why the tie of someone in memory was removed" with test_t
   play(() => {
     (ann, bo) = (relative("Ann"), relative("Bo"))
     bo.client.send(Server.ties.propose(bo.id, :parent, remembered(ann, "Rose")))
-    seen = Seen.of(ann.client.send(Server.ties.mine()).requests[0].tie)
-    ann.client.send(Server.ties.confirm(seen))
+    seen = Seen.of(requests_of(ann)[0].tie)
+    confirm_by(ann, seen)
     organizer().client.send(Server.corrections.remove_tie(seen, "Wrong Rose"))
     expect ann.client.open_tab("/ties").is_visible("Organizer: “Wrong Rose”")
   })
@@ -82,8 +81,8 @@ test "a removal is shown to just those whose screens had the tie" with test_tabs
     parent_id = if each(true, false) { copy ann.id } else { remembered(ann, "Rose") }
     child_id = if each(true, false) { copy bo.id } else { remembered(bo, "Sid") }
     ann.client.send(Server.ties.propose(parent_id, :child, child_id))
-    seen = Seen.of(bo.client.send(Server.ties.mine()).requests[0].tie)
-    bo.client.send(Server.ties.confirm(seen))
+    seen = Seen.of(requests_of(bo)[0].tie)
+    confirm_by(bo, seen)
 
     tabs = all.map(actor => actor.client.open_tab("/ties"))
     shown_before = tabs.map(tab => tab.texts(css(".confirmed .sentence")))

@@ -1,17 +1,15 @@
 // An offline relative dies, and is then in memory.
 import test_tabs { css }
 import server/scenarios { checkpoint }
-import ./answering { ask, requests_of }
 import ./card { Card }
 import ./diagram
 import ./directory
 import ./main { play }
 import ./offline_sharing { address_only, fill_in_for, share_for, try_keeping }
 import ./offline_ties { Home, home, home_with_no_ties }
-import ./people { seen_by }
-import ./places { name_for }
+import ./people
 import ./sharing { card_named, circle, close_family, fill_in, share }
-import ./test_helpers { mail_counts }
+import ./test_helpers { mail_counts, name_for, proposed, requests_of, seen_by }
 
 with scenarios
 
@@ -53,7 +51,7 @@ test "the helper records a death after a warning, which erases details and leave
 test "a request stays at a death, and passes to the organizers if there's no living family" {
   play(() => {
     Home { olga, ann, ben, nell_id, .. } = home_with_no_ties()
-    _ = ask(ben, ben.id, :parent, nell_id)
+    _ = proposed(ben, :parent, nell_id)
     since = checkpoint()
     ann.client.send(Server.people.record_death(seen_by(ann, nell_id)))
     expect mail_counts(since, ["organizer"]) == [1]

@@ -1,14 +1,12 @@
 import test_tabs { BrowserTab, css }
 import server/scenarios
 import ../share/picture { Dot, Line, Picture }
-import ./answering { ask, confirm_by }
 import ./kinship { ties_from }
 import ./main { play }
 import ./offline_ties { Home, home }
-import ./people { remembered }
 import ./sample_family { sample_family }
-import ./test_helpers { Actor, organizer, relative }
-import ./ties { Relation, agree }
+import ./test_helpers { Actor, agree, confirm_by, organizer, proposed, relative, remembered }
+import ./ties { Relation }
 import ./sharing { circle, share }
 
 with scenarios, test_tabs
@@ -186,11 +184,14 @@ test "a family that's too large for the frame opens on the reader" {
     for generation in 0..generations {
       count = if generation == 0 { children } else { 1 }
       ids = List.filled_by(count, n => remembered(ann, "Child {generation}.{n}"))
-      for id in ids { confirm_by(organizer(), ask(ann, elder_id, :child, id)) }
+      for id in ids {
+        confirm_by(organizer(), proposed(ann, :child, id, for_id: elder_id))
+      }
+
       elder_id = copy ids[0]
     }
 
-    confirm_by(organizer(), ask(ann, ann.id, :parent, elder_id))
+    confirm_by(organizer(), proposed(ann, :parent, elder_id))
     tab = ann.client.open_tab("/diagram")
     (frame, box) = (tab.bounding_box(css(".tree-frame")), tab.bounding_box(css(".mark-you rect")))
     expect frame.x < box.x and box.x + box.width < frame.x + frame.width

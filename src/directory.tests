@@ -4,8 +4,7 @@ import server/scenarios { becomes_true }
 import ./main { play }
 import ./sample_family { sample_family }
 import ./sharing { circle, fill_in, share }
-import ./test_helpers { relative }
-import ./ties { agree }
+import ./test_helpers { agree, relative }
 
 with scenarios, test_tabs
 

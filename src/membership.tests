@@ -7,7 +7,7 @@ import ./main { play, play_with_no_organizer }
 import ./reset
 import ./sharing { card_seen, circle, fill_in, share }
 import ./test_helpers {
-  as_actor, invited, join_by_form, joined, mailed_code, organizer, relative, signed_in,
+  as_actor, invited, join_by_form, joined, mailed_code, organizer, relative, requests_of, signed_in,
 }
 import ./ties
 
@@ -71,7 +71,7 @@ test "inviting someone else at the same address doesn't give them the first one'
     cy.client.send(Server.ties.propose(cy.id, :parent, gran_id))
     expect office.send(Server.membership.invite("Stan", "Gran@example.com")) fails e
       and e.message.contains("already been invited, as gran")
-    expect cy.client.send(Server.ties.mine()).requests.map(it => it.asked.name) == ["gran"]
+    expect requests_of(cy).map(it => it.asked.name) == ["gran"]
 
     // The refusal leaves her link working.
     anonymous().send(Server.reset.set_password(code, "a-password"))

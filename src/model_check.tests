@@ -10,9 +10,11 @@ import ./model {
   Account, Added, Answer, Bond, Call, Choice, Field, Keeping, Life, Link, Model, Ring, Who,
   accounts, everyone,
 }
-import ./people { looked_after, remembered }
+import ./people
 import ./person { Helper, Named }
-import ./test_helpers { Actor, as_actor, joined, organizer, relative, signed_in }
+import ./test_helpers {
+  Actor, agree, as_actor, joined, looked_after, organizer, relative, remembered, signed_in,
+}
 import ./tie { Kind, Tie }
 import ./ties { Relation, ShownTie }
 import ./corrections

@@ -7,11 +7,12 @@ import ./directory
 import ./lasting_blocks { sharing_with_everyone }
 import ./main { play }
 import ./membership
-import ./people { looked_after }
-import ./places { give, name_for }
 import ./reset
 import ./sharing { card_named, card_seen }
-import ./test_helpers { as_actor, joined, mail_counts, mailed_code, organizer, relative, signed_in }
+import ./test_helpers {
+  as_actor, give, joined, looked_after, mail_counts, mailed_code, name_for, organizer, relative,
+  signed_in,
+}
 
 with scenarios
 

@@ -4,11 +4,11 @@ import calls { Edit, Seen }
 import test_tabs { BrowserTab, css }
 import server/scenarios
 import ./main { play }
-import ./people { remembered }
+import ./people
 import ./person { Profile }
 import ./sharing { circle, share }
-import ./test_helpers { Actor, organizer, relative }
-import ./ties { agree, ties_of }
+import ./test_helpers { Actor, agree, organizer, relative, remembered, ties_of }
+import ./ties
 import ./corrections
 import ./account
 

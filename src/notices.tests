@@ -1,11 +1,10 @@
 import server/scenarios { Checkpoint, checkpoint, kill, last_as_reply, start, wait }
-import ./answering { Household, ask, confirm_by, household }
+import ./answering { Household, household }
 import ./corrections
 import ./main { play, play_with_upgrades }
 import ./membership
-import ./people { remembered }
-import ./test_helpers { mail_counts, relative, set_disabled }
-import ./ties { proposed }
+import ./test_helpers { confirm_by, mail_counts, proposed, relative, remembered, set_disabled }
+import ./ties
 
 with scenarios
 
@@ -14,7 +13,7 @@ test "whoever is asked gets a link by mail, but no more than one a day" {
     (ann, bo) = (relative("Ann"), relative("Bo"))
     since = checkpoint()
     for _ in 0..3 {
-      ann.client.send(Server.ties.dismiss(proposed(ann, :parent, bo)))
+      ann.client.send(Server.ties.dismiss(proposed(ann, :parent, bo.id)))
     }
 
     expect mail_counts(since, ["ann", "bo", "organizer"]) == [0, 1, 0]
@@ -22,7 +21,7 @@ test "whoever is asked gets a link by mail, but no more than one a day" {
       .contains("https://app.example/ties")
 
     wait(24h)
-    _ = proposed(ann, :parent, bo)
+    _ = proposed(ann, :parent, bo.id)
     expect mail_counts(since, ["bo"]) == [2]
   })
 }
@@ -50,8 +49,8 @@ fn mailed_after(change: fn()) -> List<Str> {
 test "whoever a request passes to is mailed, and nobody else" {
   play(() => {
     Household { olga, kit, ben, sam, rose_id } = household()
-    partnership = ask(ben, ben.id, :partner, rose_id)
-    _ = ask(sam, sam.id, :parent, rose_id)
+    partnership = proposed(ben, :partner, rose_id)
+    _ = proposed(sam, :parent, rose_id)
     expect mailed_after(() => confirm_by(kit, partnership)) == ["ben"]
     expect mailed_after(() => ben.client.send(Server.ties.separate(partnership)))
       == ["kit", "organizer"]
@@ -69,8 +68,8 @@ test "whoever a request passes to is mailed, and nobody else" {
 test "so is whoever can confirm a request that had to wait" {
   play(() => {
     Household { olga, kit, ben, sam, rose_id } = household()
-    _ = ask(kit, rose_id, :child, sam.id)
-    bens = ask(ben, ben.id, :parent, rose_id)
+    _ = proposed(kit, :child, sam.id, for_id: rose_id)
+    bens = proposed(ben, :parent, rose_id)
     expect mailed_after(() => confirm_by(kit, bens)) == []
     expect mailed_after(() => olga.client.send(Server.corrections.remove_tie(bens, "Wrong Rose")))
       == ["sam"]
@@ -80,10 +79,10 @@ test "so is whoever can confirm a request that had to wait" {
 test "someone who was disabled is mailed as they're enabled, but still only once a day" {
   play(() => {
     Household { kit, ben, sam, rose_id, .. } = household()
-    confirm_by(kit, ask(ben, ben.id, :parent, rose_id))
+    confirm_by(kit, proposed(ben, :parent, rose_id))
     set_disabled(ben, true)
     since = checkpoint()
-    _ = ask(sam, sam.id, :parent, rose_id)
+    _ = proposed(sam, :parent, rose_id)
     expect mail_counts(since, ["ben"]) == [0]
     for _ in 0..2 {
       set_disabled(ben, false)
@@ -96,10 +95,10 @@ test "someone who was disabled is mailed as they're enabled, but still only once
 test "living family are told of requests from an earlier release, but only at the first start" {
   play_with_upgrades(() => {
     Household { kit, ben, sam, rose_id, .. } = household()
-    confirm_by(kit, ask(ben, ben.id, :parent, rose_id))
-    _ = ask(sam, sam.id, :parent, rose_id)
-    _ = ask(ben, ben.id, :partner, sam.id)
-    _ = ask(ben, ben.id, :parent, remembered(kit, "Arthur"))
+    confirm_by(kit, proposed(ben, :parent, rose_id))
+    _ = proposed(sam, :parent, rose_id)
+    _ = proposed(ben, :partner, sam.id)
+    _ = proposed(ben, :parent, remembered(kit, "Arthur"))
     expect mailed_after(() => {
       kill()
       start(["UPGRADE=1"])

@@ -1,11 +1,13 @@
 // Who answers for an offline relative. Olga is the organizer, and Ann looks after Nell and Mia.
 import test_tabs { css }
 import server/scenarios { checkpoint }
-import ./answering { ask, confirm_by, expect_refused, requests_of }
 import ./main { play }
-import ./people { looked_after, remembered, seen_by }
-import ./test_helpers { Actor, mail_counts, organizer, relative, set_disabled }
-import ./ties { agree, ties_of }
+import ./people
+import ./test_helpers {
+  Actor, agree, confirm_by, expect_refused, looked_after, mail_counts, organizer, proposed,
+  relative, remembered, requests_of, seen_by, set_disabled, ties_of,
+}
+import ./ties
 
 with scenarios
 
@@ -36,11 +38,11 @@ pub fn home_with_no_ties() -> Home {
 pub fn home() -> Home {
   cast = home_with_no_ties()
   Home { olga, ann, ben, cy, pat, nell_id, mia_id } = cast
-  confirm_by(olga, ask(ann, ann.id, :parent, nell_id))
-  confirm_by(ann, ask(ben, ben.id, :parent, nell_id))
+  confirm_by(olga, proposed(ann, :parent, nell_id))
+  confirm_by(ann, proposed(ben, :parent, nell_id))
   agree(ben, :child, cy)
-  confirm_by(ann, ask(pat, pat.id, :child, mia_id))
-  confirm_by(pat, ask(ann, ann.id, :child, mia_id))
+  confirm_by(ann, proposed(pat, :child, mia_id))
+  confirm_by(pat, proposed(ann, :child, mia_id))
   cast
 }
 
@@ -48,19 +50,19 @@ test "an organizer confirms the helper's first tie, and living family confirm th
   play(() => {
     Home { olga, ann, ben, nell_id, .. } = home_with_no_ties()
     sam = relative("Sam")
-    anns = ask(ann, ann.id, :parent, nell_id)
+    anns = proposed(ann, :parent, nell_id)
     expect_refused([ann], anns)
     confirm_by(olga, anns)
 
     since = checkpoint()
-    bens = ask(ben, ben.id, :parent, nell_id)
+    bens = proposed(ben, :parent, nell_id)
     expect bens.value.first.helper?.label == "Ann"
     expect_refused([olga], bens)
     expect mail_counts(since, ["ann", "organizer"]) == [1, 0]
     confirm_by(ann, bens)
 
-    expect ask(olga, nell_id, :child, sam.id) fails e and e.kind is :forbidden
-    _ = ask(sam, sam.id, :parent, nell_id)
+    expect proposed(olga, :child, sam.id, for_id: nell_id) fails e and e.kind is :forbidden
+    _ = proposed(sam, :parent, nell_id)
     expect requests_of(sam).map(it => it.waiting_for) == ["Ann or Ben to answer for Nell"]
     expect ann.client.send(Server.people.remove(seen_by(ann, nell_id))) fails e
       and e.message.contains("still has ties")
@@ -72,12 +74,12 @@ test "living family are reached through offline relatives, but only the helper s
     Home { olga, ann, nell_id, .. } = home_with_no_ties()
     (kit, sam, gus) = (relative("Kit"), relative("Sam"), relative("Gus"))
     arthur_id = remembered(kit, "Arthur")
-    confirm_by(ann, ask(kit, arthur_id, :child, nell_id))
-    sams = ask(sam, sam.id, :parent, arthur_id)
+    confirm_by(ann, proposed(kit, :child, nell_id, for_id: arthur_id))
+    sams = proposed(sam, :parent, arthur_id)
     expect_refused([kit, olga], sams)
     confirm_by(ann, sams)
 
-    partnership = ask(gus, gus.id, :partner, nell_id)
+    partnership = proposed(gus, :partner, nell_id)
     confirm_by(sam, partnership)
     separating = Server.ties.separate(partnership)
     expect [sam, kit, olga].map(it => it.client.post_call(separating).status()) == [404, 404, 403]
@@ -89,7 +91,7 @@ test "living family are reached through offline relatives, but only the helper s
 test "an offline widow is the living partner, so her late husband's keeper can't separate them" {
   play(() => {
     Home { olga, ann, ben, nell_id, .. } = home_with_no_ties()
-    partnership = ask(ben, remembered(ben, "Arthur"), :partner, nell_id)
+    partnership = proposed(ben, :partner, nell_id, for_id: remembered(ben, "Arthur"))
     confirm_by(ann, partnership)
     for other in [copy ben, copy olga] {
       expect other.client.send(Server.ties.separate(partnership)) fails e and e.kind is :forbidden
@@ -103,7 +105,7 @@ test "disabling a helper doesn't let an organizer answer in their place" {
   play(() => {
     Home { olga, ann, ben, nell_id, .. } = home_with_no_ties()
     set_disabled(ann, true)
-    expect_refused([olga], ask(ben, ben.id, :parent, nell_id))
+    expect_refused([olga], proposed(ben, :parent, nell_id))
     expect requests_of(ben).map(it => it.waiting_for) == ["Ann to answer for Nell"]
   })
 }

@@ -5,30 +5,16 @@ import ./main { play }
 import ./membership
 import ./person { Helper }
 import ./sharing { circle, share }
-import ./test_helpers { Actor, organizer, relative }
-import ./ties { ShownRequest, ties_of }
+import ./test_helpers {
+  Actor, confirm_by, looked_after, organizer, relative, remembered, requests_of, seen_by, ties_of,
+}
+import ./ties { ShownRequest }
 
 with scenarios
 
-pub fn remembered(keeper: Actor, name: Str, caption: Str = "") -> Text {
-  keeper.client.send(Server.people.remember(Profile { name, caption }))
-}
-
-pub fn looked_after(helper: Actor, name: Str, caption: Str = "") -> Text {
-  helper.client.send(Server.people.add_offline(Profile { name, caption }))
-}
-
-pub fn seen_by(reader: Actor, id: Str) -> Seen<Named> {
-  Seen.of(reader.client.send(Server.directory.one(id)).entry.person)
-}
-
 fn only_request(actor: Actor) -> ShownRequest {
-  [request] = actor.client.send(Server.ties.mine()).requests else panic("there's one request")
+  [request] = requests_of(actor) else panic("there's one request")
   request
-}
-
-fn confirm_as(actor: Actor, request: ShownRequest) {
-  actor.client.send(Server.ties.confirm(Seen.of(request.tie)))
 }
 
 test "a keeper's own tie to someone in memory needs an organizer, however it's proposed" {
@@ -43,8 +29,8 @@ test "a keeper's own tie to someone in memory needs an organizer, however it's p
 
     request = only_request(ann)
     expect request.waiting_for == "an organizer to answer for Rose" and not request.may_confirm
-    expect confirm_as(ann, request) fails e and e.kind is :forbidden
-    confirm_as(organizer(), request)
+    expect confirm_by(ann, Seen.of(request.tie)) fails e and e.kind is :forbidden
+    confirm_by(organizer(), Seen.of(request.tie))
     expect ties_of(ann).map(tie => (tie.first.name, tie.second.name)) == [("Rose", "Ann")]
   })
 }
@@ -55,8 +41,8 @@ test "an organizer's own tie to someone in memory needs that person's keeper" {
     office.client.send(Server.ties.propose(office.id, :parent, remembered(ann, "Rose")))
     request = only_request(office)
     expect request.waiting_for == "Ann or another organizer to answer for Rose"
-    expect confirm_as(office, request) fails e and e.kind is :forbidden
-    confirm_as(ann, request)
+    expect confirm_by(office, Seen.of(request.tie)) fails e and e.kind is :forbidden
+    confirm_by(ann, Seen.of(request.tie))
   })
 }
 
@@ -67,7 +53,7 @@ test "what an organizer proposed for someone in memory goes when they're demoted
     bo.client.send(Server.ties.propose(remembered(office, "Rose"), :child, ann.id))
     request = only_request(ann)
     office.client.send(Server.membership.set_role(bo.id, :member))
-    expect confirm_as(ann, request) fails e and e.kind is :not_found
+    expect confirm_by(ann, Seen.of(request.tie)) fails e and e.kind is :not_found
   })
 }
 
@@ -76,7 +62,7 @@ test "demoting someone who is no longer an organizer leaves their requests alone
     (ann, bo) = (relative("Ann"), relative("Bo"))
     bo.client.send(Server.ties.propose(remembered(bo, "Rose"), :child, ann.id))
     organizer().client.send(Server.membership.set_role(bo.id, :member))
-    confirm_as(ann, only_request(ann))
+    confirm_by(ann, Seen.of(only_request(ann).tie))
     expect ties_of(ann).size == 1
   })
 }
@@ -106,11 +92,11 @@ test "someone in memory can be removed with their requests, but not once they ha
     expect bo.client.send(Server.people.remove(Seen.of(request.proposer))) fails e
       and e.kind is :invalid
     if each(true, false) {
-      confirm_as(ann, request)
+      confirm_by(ann, Seen.of(request.tie))
       expect ann.client.send(removing) fails e and e.message.contains("still has ties")
     } else {
       ann.client.send(removing)
-      expect bo.client.send(Server.ties.mine()).requests.is_empty()
+      expect requests_of(bo).is_empty()
     }
   })
 }

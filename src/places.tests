@@ -2,7 +2,6 @@ import tasks
 import test_tabs { css }
 import server/scenarios { becomes_true, checkpoint, kill, start, wait }
 import ./account
-import ./answering { ask, confirm_by, requests_of }
 import ./corrections
 import ./directory
 import ./main { play }
@@ -11,21 +10,15 @@ import ./offline_sharing {
   address_only, card_of, fill_in_for, phone_only, share_for, share_phone, try_keeping,
 }
 import ./offline_ties { Home, home, home_with_no_ties }
-import ./people { looked_after, remembered, seen_by }
+import ./people
 import ./person { Profile }
 import ./sharing { card_seen, circle, close_family, fill_in, share }
 import ./test_helpers {
-  Actor, as_actor, invited, joined, mail_counts, relative, set_disabled, withdraw,
+  Actor, as_actor, confirm_by, give, invited, joined, looked_after, mail_counts, name_for, proposed,
+  relative, remembered, requests_of, seen_by, set_disabled, ties_of, withdraw,
 }
-import ./ties { ties_of }
 
 with scenarios
-
-pub fn name_for(helper: Actor, id: Text, address: Text) {
-  was = helper.client.send(Server.places.named_address(id))
-  saved = helper.client.send(Server.places.name_address(id, Edit.of(was, address)))
-  expect saved == address
-}
 
 test "only the helper names or reads an address, which is taken alike whoever has it" {
   play(() => {
@@ -58,10 +51,6 @@ test "a helper names, changes and clears the address on the page" with test_tabs
 
 // ## Taking a place
 
-pub fn give(office: Actor, newcomer: Actor, id: Text) {
-  office.client.send(Server.places.let_in_as(newcomer.id, seen_by(office, id)))
-}
-
 pub fn blocked_by(owner: Actor) -> List<Text> {
   owner.client.send(Server.sharing.mine()).recipients
     .filter(it => it.is_blocked)
@@ -81,7 +70,7 @@ test "whoever is let in as Mia has her ties, details and blocks, but not her cir
       and card_of(ben.id, ann) == Card {}
     share_phone(cy)
     cy.client.send(Server.sharing.set_blocked(mia_id, true))
-    _ = ask(ann, mia_id, :adoptive_parent, gus.id)
+    _ = proposed(ann, :adoptive_parent, gus.id, for_id: mia_id)
     name_for(ann, mia_id, "Mia@example.com")
     newcomer = as_actor(joined("M", at: "mia@example.com"))
     kill()
@@ -176,8 +165,8 @@ test "she's mailed for what now passes to her, and can be a helper, promoted or 
   play(() => {
     Home { olga, ann, ben, cy, mia_id, .. } = home_with_no_ties()
     tom_id = remembered(ben, "Tom")
-    confirm_by(ann, ask(ben, tom_id, :child, mia_id))
-    cys = ask(cy, cy.id, :parent, tom_id)
+    confirm_by(ann, proposed(ben, :child, mia_id, for_id: tom_id))
+    cys = proposed(cy, :parent, tom_id)
     name_for(ann, mia_id, "mia@example.com")
     newcomer = as_actor(joined("mia"))
     since = checkpoint()

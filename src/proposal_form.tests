@@ -2,11 +2,12 @@
 import calls { Seen }
 import test_tabs { BrowserTab, css }
 import server/scenarios { checkpoint, wait }
-import ./answering { requests_of }
 import ./main { play }
-import ./people { looked_after, remembered, seen_by }
+import ./people
 import ./person { Named }
-import ./test_helpers { Actor, mail_counts, organizer, relative }
+import ./test_helpers {
+  Actor, looked_after, mail_counts, organizer, relative, remembered, requests_of, seen_by,
+}
 import ./ties
 
 with scenarios, test_tabs

@@ -10,10 +10,11 @@
 // Pat and Ann have separated. Zed and the organizer have no ties.
 import calls { Edit, Seen }
 import ./card { Card }
-import ./people { remembered }
 import ./sharing { circle, close_family, share }
-import ./test_helpers { Actor, organizer, relative }
-import ./ties { Relation, agree, ties_of }
+import ./test_helpers {
+  Actor, agree, confirm_by, organizer, relative, remembered, requests_of, ties_of,
+}
+import ./ties { Relation }
 
 pub type Cast { pub actors: Map<Text, Actor>, pub rose_id: Text }
 
@@ -27,8 +28,8 @@ const names = [
 ]
 
 fn confirm_all(actor: Actor) {
-  for request in actor.client.send(Server.ties.mine()).requests {
-    if request.may_confirm { actor.client.send(Server.ties.confirm(Seen.of(request.tie))) }
+  for request in requests_of(actor) {
+    if request.may_confirm { confirm_by(actor, Seen.of(request.tie)) }
   }
 }
 

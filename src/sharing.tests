@@ -4,9 +4,10 @@ import server/scenarios { kill, start, wait }
 import ./audience { Scope }
 import ./main { play }
 import ./membership
-import ./people { remembered }
-import ./test_helpers { Actor, organizer, relative }
-import ./ties { agree, proposed, ties_of }
+import ./test_helpers {
+  Actor, agree, confirm_by, organizer, proposed, relative, remembered, ties_of,
+}
+import ./ties
 import ./directory
 
 with scenarios
@@ -43,14 +44,14 @@ test "details are shared only once there's a circle, and the tie is confirmed" {
     share(ann, circle(close_family))
     fill_in(bo, "Bo")
     seen = if each(true, false) {
-      proposed(ann, :child, bo)
+      proposed(ann, :child, bo.id)
     } else {
-      proposed(ann, :adopted_child, bo)
+      proposed(ann, :adopted_child, bo.id)
     }
 
     expect card_seen(bo, ann) == Card {}
 
-    bo.client.send(Server.ties.confirm(seen))
+    confirm_by(bo, seen)
     expect card_seen(bo, ann) == card_named("Ann")
     expect card_seen(ann, bo) == Card {} and card_seen(organizer(), ann) == Card {}
   })

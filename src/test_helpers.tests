@@ -3,12 +3,19 @@
 //
 // `Server.FILE.NAME(…)` makes the call that the page would. A client's `send` sends it and returns
 // the result, or fails as it would on the page. `post_call` returns the whole reply.
+import calls { Edit, Seen }
 import test_tabs { BrowserTab }
 import server/scenarios {
   Checkpoint, Reply, TestClient, anonymous, as_user, becomes_true, checkpoint, last_as_reply, wait,
 }
 import ./account
+import ./directory
 import ./membership
+import ./people
+import ./person { Named, Profile }
+import ./places
+import ./tie { Tie }
+import ./ties { Relation, ShownRequest, ShownTie }
 
 // ## Accounts
 // Someone's address is made from their name, unless `at` gives another.
@@ -96,4 +103,67 @@ pub fn mailed_code(name: Str, since: Checkpoint, at: Str? = none) -> Text {
 pub fn mail_counts(since: Checkpoint, names: [Str]) -> List<Int> {
   wait(1m)
   names.map(name => since.outgoing_calls("MAIL {name}@example.com").size)
+}
+
+// ## People who have no account
+
+pub fn remembered(keeper: Actor, name: Str, caption: Str = "") -> Text {
+  keeper.client.send(Server.people.remember(Profile { name, caption }))
+}
+
+pub fn looked_after(helper: Actor, name: Str, caption: Str = "") -> Text {
+  helper.client.send(Server.people.add_offline(Profile { name, caption }))
+}
+
+// That person as the reader's screen has them, for a mutation that decides about them.
+pub fn seen_by(reader: Actor, id: Str) -> Seen<Named> {
+  Seen.of(reader.client.send(Server.directory.one(id)).entry.person)
+}
+
+// Names the address that an offline relative will sign in with.
+pub fn name_for(helper: Actor, id: Text, address: Text) {
+  was = helper.client.send(Server.places.named_address(id))
+  saved = helper.client.send(Server.places.name_address(id, Edit.of(was, address)))
+  expect saved == address
+}
+
+// Lets the newcomer in as that offline relative.
+pub fn give(office: Actor, newcomer: Actor, id: Text) {
+  office.client.send(Server.places.let_in_as(newcomer.id, seen_by(office, id)))
+}
+
+// ## Ties
+
+pub fn ties_of(actor: Actor) -> List<ShownTie> { actor.client.send(Server.ties.mine()).ties }
+
+pub fn requests_of(actor: Actor) -> List<ShownRequest> {
+  actor.client.send(Server.ties.mine()).requests
+}
+
+// Has the proposer say what `other_id` is to them, or else to `for_id`. Returns the tie to answer.
+pub fn proposed(
+  proposer: Actor,
+  relation: Relation,
+  other_id: Str,
+  for_id: Str? = none,
+) -> Seen<ShownTie> {
+  from_id: Str = for_id else proposer.id
+  proposer.client.send(Server.ties.propose(from_id, relation, other_id))
+  key = Tie { first: from_id, second: other_id, kind: :partner }.key()
+  Seen.of((requests_of(proposer).first_where(it => it.key == key) else never).tie)
+}
+
+pub fn confirm_by(actor: Actor, seen: Seen<ShownTie>) {
+  actor.client.send(Server.ties.confirm(seen))
+}
+
+// None of them may confirm that tie.
+pub fn expect_refused(actors: [Actor], seen: Seen<ShownTie>) {
+  for actor in actors {
+    expect confirm_by(actor, seen) fails e and e.kind is :forbidden
+  }
+}
+
+pub fn agree(one: Actor, relation: Relation, other: Actor) {
+  confirm_by(other, proposed(one, relation, other.id))
 }

@@ -4,33 +4,19 @@ import test_tabs { css }
 import server/scenarios { becomes_true, kill, start, wait }
 import ./main { play }
 import ./membership
-import ./people { remembered }
+import ./people
 import ./person { Profile }
-import ./test_helpers { Actor, as_actor, invited, joined, organizer, relative }
+import ./test_helpers {
+  agree, as_actor, confirm_by, invited, joined, organizer, proposed, relative, remembered,
+  requests_of, ties_of,
+}
 
 with scenarios
-
-// Has `one` say what `other` is to them, and returns the tie for `other` to answer.
-pub fn proposed(one: Actor, relation: Relation, other: Actor) -> Seen<ShownTie> {
-  one.client.send(Server.ties.propose(one.id, relation, other.id))
-  key = tie_for(one.id, relation, other.id).key()
-  Seen.of(
-    (one.client.send(Server.ties.mine()).requests.first_where(it => it.key == key) else never).tie
-  )
-}
-
-pub fn agree(one: Actor, relation: Relation, other: Actor) {
-  other.client.send(Server.ties.confirm(proposed(one, relation, other)))
-}
-
-pub fn ties_of(actor: Actor) -> List<ShownTie> { actor.client.send(Server.ties.mine()).ties }
-
-fn request_count(actor: Actor) -> Int { actor.client.send(Server.ties.mine()).requests.size }
 
 test "only the other person can confirm a tie" {
   play(() => {
     (ann, bo, cy) = (relative("Ann"), relative("Bo"), relative("Cy"))
-    confirming = Server.ties.confirm(proposed(ann, :adoptive_parent, bo))
+    confirming = Server.ties.confirm(proposed(ann, :adoptive_parent, bo.id))
     expect ann.client.send(confirming) fails e and e.message.contains("takes two to agree")
     for outsider in [cy, organizer()] {
       expect outsider.client.send(confirming) fails e and e.kind is :not_found
@@ -40,7 +26,7 @@ test "only the other person can confirm a tie" {
     bo.client.send(confirming)
     expect ties_of(ann).map(tie => (tie.first.id, tie.second.id, tie.kind))
       == [(bo.id, ann.id, :adoptive_parent)]
-    expect request_count(bo) == 0
+    expect requests_of(bo).size == 0
   })
 }
 
@@ -49,23 +35,24 @@ test "a proposal that makes no sense is refused, with the reason" {
     (ann, bo, cy, mal) = (relative("Ann"), relative("Bo"), relative("Cy"), as_actor(joined("Mal")))
     agree(ann, :child, bo)
     agree(bo, :adopted_child, cy)
-    expect proposed(ann, :parent, ann) fails e and e.message.contains("two different people")
-    expect proposed(ann, :partner, bo) fails e and e.message.contains("already have a tie")
-    expect proposed(ann, :child, mal) fails e and e.message == "That person isn't in the family."
-    expect proposed(cy, :child, ann) fails e
+    expect proposed(ann, :parent, ann.id) fails e and e.message.contains("two different people")
+    expect proposed(ann, :partner, bo.id) fails e and e.message.contains("already have a tie")
+    expect proposed(ann, :child, mal.id) fails e and e.message == "That person isn't in the family."
+    expect proposed(cy, :child, ann.id) fails e
       and e.message == "Ann is already an ancestor of Cy, and nobody can be their own ancestor."
     expect ann.client.send(Server.ties.propose(cy.id, :partner, ann.id)) fails e
       and e.kind is :forbidden
 
-    _ = proposed(ann, :adopted_child, cy)
-    expect proposed(cy, :adoptive_parent, ann) fails e and e.message.contains("already a request")
+    _ = proposed(ann, :adopted_child, cy.id)
+    expect proposed(cy, :adoptive_parent, ann.id) fails e
+      and e.message.contains("already a request")
   })
 }
 
 test "of three ties that would make a loop, confirmed at once, exactly two count" {
   play(() => {
     ring = [relative("Ann"), relative("Bo"), relative("Cy")]
-    asked = [0, 1, 2].map(i => Server.ties.confirm(proposed(ring[(i + 1) % 3], :child, ring[i])))
+    asked = [0, 1, 2].map(i => Server.ties.confirm(proposed(ring[(i + 1) % 3], :child, ring[i].id)))
     simulate(only: [], () => {
       replies = tasks.map_index(3, i => ring[i].client.post_call(asked[i]))
       expect replies.count(reply => reply.status() == 200) == 2
@@ -77,12 +64,12 @@ test "of three ties that would make a loop, confirmed at once, exactly two count
 test "a request that was withdrawn, or swapped for another, can't be confirmed unread" {
   play(() => {
     (ann, bo) = (relative("Ann"), relative("Bo"))
-    seen = proposed(ann, :partner, bo)
+    seen = proposed(ann, :partner, bo.id)
     ann.client.send(Server.ties.dismiss(seen))
-    expect bo.client.send(Server.ties.confirm(seen)) fails e
+    expect confirm_by(bo, seen) fails e
       and e.message == "That request has been answered or withdrawn."
-    _ = proposed(ann, :parent, bo)
-    expect bo.client.send(Server.ties.confirm(seen)) fails e and e.code == "changed_elsewhere"
+    _ = proposed(ann, :parent, bo.id)
+    expect confirm_by(bo, seen) fails e and e.code == "changed_elsewhere"
   })
 }
 
@@ -94,9 +81,9 @@ test "one partner can separate, but it takes both to get back together" {
     expect cy.client.send(separating) fails e and e.kind is :not_found
     bo.client.send(separating)
 
-    again = proposed(bo, :partner, ann)
+    again = proposed(bo, :partner, ann.id)
     expect ties_of(ann).map(tie => tie.kind) == [:former_partner]
-    ann.client.send(Server.ties.confirm(again))
+    confirm_by(ann, again)
     expect ties_of(ann).map(tie => tie.kind) == [:partner]
 
     agree(cy, :parent, ann)
@@ -109,25 +96,25 @@ test "requests go with an account that's disabled, or an invitation that's withd
   play(() => {
     (ann, bo, typo_id, office) =
       (relative("Ann"), relative("Bo"), invited("typo"), organizer().client)
-    _ = proposed(bo, :parent, ann)
+    _ = proposed(bo, :parent, ann.id)
     ann.client.send(Server.ties.propose(ann.id, :child, typo_id))
     office.send(Server.membership.set_disabled(bo.id, true))
-    expect request_count(ann) == 1
+    expect requests_of(ann).size == 1
     office.send(Server.membership.withdraw(typo_id))
-    expect request_count(ann) == 0
+    expect requests_of(ann).size == 0
   })
 }
 
 test "a confirmation is saved once, even if the server crashes or its disk fails" {
   play(() => {
     (ann, bo) = (relative("Ann"), relative("Bo"))
-    confirming = Server.ties.confirm(proposed(ann, :parent, bo))
+    confirming = Server.ties.confirm(proposed(ann, :parent, bo.id))
     same_call = bo.client.with_header("idempotency-key", "first-try")
     _ = simulate(() => same_call.post_call(confirming))
     same_call.send(confirming)
     kill()
     start([])
-    expect ties_of(ann).size == 1 and request_count(ann) == 0
+    expect ties_of(ann).size == 1 and requests_of(ann).size == 0
   })
 }
 
@@ -164,9 +151,9 @@ test "a proposal is made once, whatever the network does, and can be declined" w
     tab.set_network(each(:lost_request(1), :lost_reply(1), :repeat(5s)))
     tab.click("Propose")
     wait(45s)
-    expect request_count(ann) == 1 and not tab.has_text(css("body"), "already a request")
+    expect requests_of(ann).size == 1 and not tab.has_text(css("body"), "already a request")
     bo.client.open_tab("/ties").click("Decline: Ann is your child")
-    expect request_count(ann) == 0 and ties_of(ann).is_empty()
+    expect requests_of(ann).size == 0 and ties_of(ann).is_empty()
   })
 }
 
@@ -192,8 +179,8 @@ test "only a widower can record a separation from his late partner" with test_ta
   play(() => {
     (olga, kit, gus) = (organizer(), relative("Kit"), relative("Gus"))
     gus.client.send(Server.ties.propose(gus.id, :partner, remembered(kit, "Tom")))
-    seen = Seen.of(gus.client.send(Server.ties.mine()).requests[0].tie)
-    kit.client.send(Server.ties.confirm(seen))
+    seen = Seen.of(requests_of(gus)[0].tie)
+    confirm_by(kit, seen)
     for other in [olga, kit] {
       expect other.client.send(Server.ties.separate(seen)) fails e
         and e.message == "Only the living partner can record a separation."
