@@ -7,13 +7,13 @@ import ./answering { Household, household }
 import ./card { Card }
 import ./main { play }
 import ./membership
-import ./offline_sharing { both, fill_in_for, share_for, try_keeping }
 import ./people
 import ./person { Profile }
-import ./sharing { circle, close_family, fill_in, share }
+import ./sharing
 import ./test_helpers {
-  Actor, agree, as_actor, confirm_by, invited, joined, looked_after, mailed_code, name_for,
-  proposed, relative, remembered, seen_by, signed_in, ties_of, withdraw,
+  Actor, agree, as_actor, both, card_named, circle, close_family, confirm_by, fill_in, invited,
+  joined, looked_after, mailed_code, name_for, proposed, relative, remembered, seen_by, share,
+  signed_in, ties_of, try_keeping, withdraw,
 }
 import ./ties
 import ./corrections
@@ -134,7 +134,7 @@ test "being blocked looks just like being left out of a circle" with scenarios {
   two_worlds.run(play, worlds => {
     (ann, bo) = (relative("Ann"), relative("Bo"))
     agree(ann, :child, bo)
-    fill_in(ann, "Ann")
+    fill_in(ann, card_named("Ann"))
     share(ann, circle(close_family))
     outsiders = [bo.client, signed_in("organizer")]
     _ = worlds.secretly_either(
@@ -152,7 +152,7 @@ test "nobody else can tell that a block was carried over, not even an organizer"
   two_worlds.run(play, worlds => {
     (ann, bo, pat_id, office) =
       (relative("Ann"), relative("Bo"), invited("pat"), signed_in("organizer"))
-    fill_in(ann, "Ann")
+    fill_in(ann, card_named("Ann"))
     share(ann, circle(close_family))
     _ = worlds.secretly(owner: ann.client, outsiders: [bo.client, office], () => {
       ann.client.post_call(Server.sharing.set_blocked(pat_id, true))
@@ -169,7 +169,7 @@ test "nobody can tell which circles you've chosen, whether they're in them or no
   two_worlds.run(play, worlds => {
     (ann, bo, cy) = (relative("Ann"), relative("Bo"), relative("Cy"))
     agree(ann, :child, bo)
-    fill_in(ann, "Ann")
+    fill_in(ann, card_named("Ann"))
     (one, other) = (circle(close_family), circle(:descendants(bo.id), with_partners: true))
     outsiders = [bo.client, cy.client, signed_in("organizer")]
     _ = worlds.secretly_either(
@@ -205,7 +205,7 @@ test "another relative can't tell that two people were once partners" with scena
   two_worlds.run(play, worlds => {
     (ann, pat, child) = (relative("Ann"), relative("Pat"), relative("Cy"))
     agree(ann, :child, child)
-    fill_in(pat, "Pat")
+    fill_in(pat, card_named("Pat"))
     share(pat, circle(:kin(:first_cousins), with_partners: true))
     outsiders = [child.client, relative("Di").client]
     _ = worlds.secretly(owner: pat.client, outsiders, () => {
@@ -262,7 +262,7 @@ test "a request makes no difference to anyone else, even an organizer" with scen
   two_worlds.run(play, worlds => {
     (ann, bo, cy) = (relative("Ann"), relative("Bo"), relative("Cy"))
     agree(ann, :child, cy)
-    fill_in(ann, "Ann")
+    fill_in(ann, card_named("Ann"))
     share(ann, circle(close_family, with_partners: true))
     outsiders = [ann.client, signed_in("organizer")]
     _ = worlds.secretly(owner: cy.client, outsiders, () => {
@@ -296,7 +296,7 @@ test "someone who is waiting can tell nothing of the family" with scenarios {
     outsiders = [joined("Mal"), anonymous()]
     _ = worlds.secretly(owner: ann.client, outsiders, () => {
       agree(ann, :child, relative("Bo"))
-      fill_in(ann, "Ann")
+      fill_in(ann, card_named("Ann"))
       share(ann, circle(:everyone))
       ann.client.post_call(Server.people.remember(Profile { name: "Rose" }))
     })
@@ -315,7 +315,7 @@ test "a helper can't tell what's shared with someone they look after, or who has
     (ann, ben) = (relative("Ann"), relative("Ben"))
     mia_id = looked_after(ann, "Mia")
     _ = worlds.secretly(owner: ben.client, outsiders: [ann.client], () => {
-      fill_in(ben, "Ben")
+      fill_in(ben, card_named("Ben"))
       share(ben, circle(:descendants(mia_id)))
       ben.client.post_call(Server.sharing.mine())
     })
@@ -340,7 +340,7 @@ test "nobody else can tell an offline relative's circles, blocks or named addres
     _ = worlds.secretly(owner: ann.client, outsiders, () => {
       name_for(ann, mia_id, "ben@example.com")
       ann.client.send(Server.sharing.set_blocked(ben.id, true, for_id: mia_id))
-      fill_in_for(ann, mia_id, both)
+      fill_in(ann, both, for_id: mia_id)
       ann.client.post_call(Server.sharing.add_circle(circle(:descendants(ben.id)), for_id: mia_id))
     })
 
@@ -356,7 +356,7 @@ test "nobody outside a helper's circles can tell her details from a card that's 
     (ann, ben) = (relative("Ann"), relative("Ben"))
     share(ann, circle(close_family))
     share(ann, circle(:everyone, details: [:email]))
-    share_for(ann, looked_after(ann, "Mia"), circle(:everyone))
+    share(ann, circle(:everyone), for_id: looked_after(ann, "Mia"))
     outsiders = [ben.client, signed_in("organizer")]
     _ = worlds.secretly(owner: ann.client, outsiders, () => {
       ann.client.post_call(Server.sharing.update_card(Edit.of(Card {}, both)))

@@ -4,13 +4,13 @@ import server/members
 import server/saved_state
 import server/scenarios
 import ./card { Card }
-import ./lasting_blocks { sharing_with_everyone }
 import ./main { play }
 import ./membership
-import ./sharing { card_named, card_seen }
+import ./sharing
 import ./state { add_account_as_before, database, remove_account_as_before, someone, state_with }
 import ./test_helpers {
-  as_actor, give, invited, joined, looked_after, name_for, organizer, relative, withdraw,
+  as_actor, card_named, give, invited, joined, looked_after, name_for, organizer, relative,
+  sharing_with_everyone, shown_to, withdraw,
 }
 
 test "a block holds when its address comes back with an accent typed another way" with scenarios {
@@ -27,13 +27,14 @@ test "a block holds when its address comes back with an accent typed another way
     ann.client.send(Server.sharing.set_blocked(id, true))
     withdraw(id)
     for address in ["jose@example.com", "jos+2@example.com"] {
-      expect card_seen(relative("Newcomer", at: address), ann) == card_named("Ann")
+      expect shown_to(relative("Newcomer", at: address), ann.id).card == card_named("Ann")
     }
 
     guest = relative("Newcomer", at: joins_at)
-    expect card_seen(guest, ben) == card_named("Ben") and card_seen(guest, ann) == Card {}
+    expect shown_to(guest, ben.id).card == card_named("Ben")
+      and shown_to(guest, ann.id).card == Card {}
     ann.client.send(Server.sharing.set_blocked(guest.id, false))
-    expect card_seen(guest, ann) == card_named("Ann")
+    expect shown_to(guest, ann.id).card == card_named("Ann")
   })
 }
 

@@ -9,10 +9,10 @@ import ./main { play }
 import ./membership
 import ./people
 import ./person { Profile }
-import ./sharing { card_named, card_seen, circle, close_family, fill_in, share }
 import ./test_helpers {
-  Actor, as_actor, confirm_by, expect_refused, mail_counts, organizer, proposed, relative,
-  remembered, requests_of, set_disabled, signed_in, ties_of,
+  Actor, as_actor, card_named, circle, close_family, confirm_by, expect_refused, fill_in,
+  mail_counts, organizer, proposed, relative, remembered, requests_of, set_disabled, share,
+  shown_to, signed_in, ties_of,
 }
 import ./ties { Relation, ShownRequest, ShownTie }
 
@@ -36,7 +36,7 @@ test "nobody becomes a late mother's child unless her living son agrees" {
   play(() => {
     Household { olga, kit, ben, sam, rose_id } = household()
     confirm_by(kit, proposed(ben, :parent, rose_id))
-    fill_in(ben, "Ben")
+    fill_in(ben, card_named("Ben"))
     share(ben, circle(close_family))
     for other in [copy olga, copy kit] {
       expect proposed(other, :child, sam.id, for_id: rose_id) fails e and e.kind is :forbidden
@@ -50,9 +50,9 @@ test "nobody becomes a late mother's child unless her living son agrees" {
     }
 
     expect_refused([olga, kit], seen)
-    expect card_seen(sam, ben) == Card {}
+    expect shown_to(sam, ben.id).card == Card {}
     confirm_by(ben, seen)
-    expect card_seen(sam, ben) == card_named("Ben")
+    expect shown_to(sam, ben.id).card == card_named("Ben")
 
     renaming = Edit.of(Profile { name: "Rose" }, Profile { name: "Rosa" })
     expect ben.client.send(Server.people.update(rose_id, renaming)) fails e and e.kind is :forbidden

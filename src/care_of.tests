@@ -3,131 +3,125 @@ import calls { Edit }
 import csv
 import test_tabs { css }
 import server/scenarios { becomes_true, kill, start }
+import ./access { ShownCard }
 import ./audience { Circle }
 import ./card { Card, Detail }
 import ./directory
 import ./main { play }
-import ./offline_sharing { address_only, both, phone_only, share_for }
 import ./offline_ties { Home, home }
 import ./people
 import ./person { Profile }
-import ./places { blocked_by }
-import ./sharing { circle, close_family, share }
-import ./test_helpers { Actor, as_actor, give, joined, name_for, seen_by, set_disabled }
+import ./sharing
+import ./test_helpers {
+  Actor, address_only, as_actor, blocked_by, both, circle, close_family, fill_in, give, joined,
+  name_for, phone_only, seen_by, set_disabled, share, shown_to,
+}
 
 with scenarios
-
-fn enter(keeper: Actor, card: Card, for_id: Text? = none) {
-  was = keeper.client.send(Server.sharing.mine(for_id)).card
-  _ = keeper.client.send(Server.sharing.update_card(Edit.of(was, card), for_id))
-}
 
 // Ann has a phone and an address, and no email.
 fn home_where_ann_shares(circles: [Circle] = [circle(:everyone)]) -> Home {
   cast = home()
-  enter(cast.ann, both)
+  fill_in(cast.ann, both)
   for chosen in circles { share(cast.ann, chosen) }
   cast
 }
 
-data Shown { card: Card = Card {}, care_of: List<Detail> = [] }
-
-const both_care_of = Shown { card: both, care_of: [:phone, :address] }
-const address_care_of = Shown { card: address_only, care_of: [:address] }
-const phone_care_of = Shown { card: phone_only, care_of: [:phone] }
-
-// As the reader has it both in the directory and on that person's page.
-fn shown(id: Text, reader: Actor) -> Shown {
-  entry = reader.client.send(Server.directory.one(id)).entry
-  expect reader.client.send(Server.directory.list()).has(entry)
-  Shown { card: entry.card, care_of: entry.care_of }
-}
+const both_care_of = ShownCard { card: both, care_of: [:phone, :address] }
+const address_care_of = ShownCard { card: address_only, care_of: [:address] }
+const phone_care_of = ShownCard { card: phone_only, care_of: [:phone] }
 
 test "a blank detail is the helper's as it is now, and nothing is copied" {
   play(() => {
     Home { ann, ben, mia_id, .. } = home_where_ann_shares()
-    share_for(ann, mia_id, circle(:everyone))
-    expect shown(mia_id, ben) == both_care_of and shown(ann.id, ben) == Shown { card: both }
+    share(ann, circle(:everyone), for_id: mia_id)
+    expect shown_to(ben, mia_id) == both_care_of
+      and shown_to(ben, ann.id) == ShownCard { card: both }
 
     moved = Card { ..both, address: "9 New Street" }
-    enter(ann, moved)
-    expect shown(mia_id, ben) == Shown { ..both_care_of, card: moved }
+    fill_in(ann, moved)
+    expect shown_to(ben, mia_id) == ShownCard { ..both_care_of, card: moved }
     kill()
     start([])
-    expect shown(mia_id, ben) == Shown { ..both_care_of, card: moved }
+    expect shown_to(ben, mia_id) == ShownCard { ..both_care_of, card: moved }
     expect ann.client.send(Server.sharing.mine(mia_id)).card == Card {}
 
-    enter(ann, Card { ..moved, phone: each("", "  ") })
-    expect shown(mia_id, ben) == Shown { ..address_care_of, card: Card { address: "9 New Street" } }
+    fill_in(ann, Card { ..moved, phone: each("", "  ") })
+    expect shown_to(ben, mia_id)
+      == ShownCard { ..address_care_of, card: Card { address: "9 New Street" } }
   })
 }
 
 test "a detail that was entered is never replaced, and spaces count as blank" {
   play(() => {
     Home { ann, ben, nell_id, .. } = home_where_ann_shares()
-    enter(ann, Card { address: "The Limes" }, for_id: nell_id)
-    share_for(ann, nell_id, circle(:everyone, details: [:phone, :address]))
-    expect shown(nell_id, ben)
-      == Shown { ..phone_care_of, card: Card { ..both, address: "The Limes" } }
-    enter(ann, Card { address: each("   ", "\n\t\u{a0}") }, for_id: nell_id)
-    expect shown(nell_id, ben) == both_care_of
+    fill_in(ann, Card { address: "The Limes" }, for_id: nell_id)
+    share(ann, circle(:everyone, details: [:phone, :address]), for_id: nell_id)
+    expect shown_to(ben, nell_id)
+      == ShownCard { ..phone_care_of, card: Card { ..both, address: "The Limes" } }
+    fill_in(ann, Card { address: each("   ", "\n\t\u{a0}") }, for_id: nell_id)
+    expect shown_to(ben, nell_id) == both_care_of
 
     // An account's own card is sent as it was typed.
     spaces = Card { address: " " }
-    enter(ann, spaces)
-    expect shown(nell_id, ben) == Shown {} and shown(ann.id, ben) == Shown { card: spaces }
+    fill_in(ann, spaces)
+    expect shown_to(ben, nell_id) == ShownCard {}
+      and shown_to(ben, ann.id) == ShownCard { card: spaces }
   })
 }
 
 test "a care-of detail goes only where the relative's own would" {
   play(() => {
     Home { ann, ben, pat, nell_id, mia_id, .. } = home_where_ann_shares()
-    share_for(ann, mia_id, circle(close_family, details: [:address]))
-    expect shown(mia_id, pat) == address_care_of
-    expect shown(mia_id, ben) == Shown {} and shown(nell_id, ben) == Shown {}
+    share(ann, circle(close_family, details: [:address]), for_id: mia_id)
+    expect shown_to(pat, mia_id) == address_care_of
+    expect shown_to(ben, mia_id) == ShownCard {} and shown_to(ben, nell_id) == ShownCard {}
   })
 }
 
 test "nor does it leave the helper's own circles, though she sees it herself" {
   play(() => {
     Home { olga, ann, ben, pat, mia_id, .. } = home_where_ann_shares([])
-    share_for(ann, mia_id, circle(:everyone))
+    share(ann, circle(:everyone), for_id: mia_id)
     readers = [copy ann, ben, pat, olga]
-    expect readers.map(it => shown(mia_id, it)) == [both_care_of, Shown {}, Shown {}, Shown {}]
+    expect readers.map(it => shown_to(it, mia_id))
+      == [both_care_of, ShownCard {}, ShownCard {}, ShownCard {}]
 
     // Pat is Mia's close family, but not Ann's.
     share(ann, circle(close_family))
-    expect readers.map(it => shown(mia_id, it)) == [both_care_of, both_care_of, Shown {}, Shown {}]
+    expect readers.map(it => shown_to(it, mia_id))
+      == [both_care_of, both_care_of, ShownCard {}, ShownCard {}]
     share(ann, circle(:everyone, details: [:phone]))
-    expect readers.map(it => shown(mia_id, it))
+    expect readers.map(it => shown_to(it, mia_id))
       == [both_care_of, both_care_of, phone_care_of, phone_care_of]
 
     // What's typed in for Mia is hers, and goes by her circles alone.
-    enter(ann, address_only, for_id: mia_id)
-    expect shown(mia_id, pat) == Shown { ..phone_care_of, card: both }
+    fill_in(ann, address_only, for_id: mia_id)
+    expect shown_to(pat, mia_id) == ShownCard { ..phone_care_of, card: both }
   })
 }
 
 test "a block or a disabled helper leaves no details and no marks" {
   play(() => {
     Home { ann, ben, cy, pat, mia_id, .. } = home_where_ann_shares()
-    share_for(ann, mia_id, circle(:everyone))
+    share(ann, circle(:everyone), for_id: mia_id)
     ann.client.send(Server.sharing.set_blocked(pat.id, true, for_id: mia_id))
-    expect shown(mia_id, pat) == Shown {} and shown(ann.id, pat) == Shown { card: both }
+    expect shown_to(pat, mia_id) == ShownCard {}
+      and shown_to(pat, ann.id) == ShownCard { card: both }
     ann.client.send(Server.sharing.set_blocked(cy.id, true))
-    expect shown(mia_id, cy) == Shown {}
+    expect shown_to(cy, mia_id) == ShownCard {}
 
     set_disabled(ann, true)
-    expect shown(mia_id, ben) == Shown {}
+    expect shown_to(ben, mia_id) == ShownCard {}
     set_disabled(ann, false)
-    expect shown(mia_id, ben) == both_care_of
+    expect shown_to(ben, mia_id) == both_care_of
   })
 }
 
 test "someone who gets an account has none of their helper's details, and none of her blocks" {
   play(() => {
     Home { olga, ann, ben, cy, mia_id, .. } = home_where_ann_shares()
-    share_for(ann, mia_id, circle(:everyone))
+    share(ann, circle(:everyone), for_id: mia_id)
     ann.client.send(Server.sharing.set_blocked(cy.id, true))
     name_for(ann, mia_id, "mia@example.com")
     mia = as_actor(joined("mia"))
@@ -135,10 +129,11 @@ test "someone who gets an account has none of their helper's details, and none o
     expect mia.client.send(Server.sharing.mine()).card == Card {} and blocked_by(mia).is_empty()
 
     share(mia, circle(:everyone))
-    expect shown(mia_id, ben) == Shown {}
+    expect shown_to(ben, mia_id) == ShownCard {}
     card = Card { phone: "555 0199" }
-    enter(mia, card)
-    expect shown(mia_id, ben) == Shown { card } and shown(mia_id, cy) == Shown { card }
+    fill_in(mia, card)
+    expect shown_to(ben, mia_id) == ShownCard { card }
+      and shown_to(cy, mia_id) == ShownCard { card }
   })
 }
 
@@ -147,7 +142,7 @@ test "someone who gets an account has none of their helper's details, and none o
 test "care-of details are marked, counted and found, and follow the helper's" with test_tabs {
   play(() => {
     Home { ann, ben, mia_id, .. } = home_where_ann_shares()
-    share_for(ann, mia_id, circle(:everyone))
+    share(ann, circle(:everyone), for_id: mia_id)
     (tab, hers) = (ben.client.open_tab("/"), ben.client.open_tab("/people/{mia_id}"))
     marked: List<Text> = ["555 0100 c/o Ann", "1 Elm Row c/o Ann"]
     expect hers.texts(css(".contact li")) == marked
@@ -157,7 +152,7 @@ test "care-of details are marked, counted and found, and follow the helper's" wi
     expect tab.texts(css(".close_family .contact li")) == ["555 0100", "1 Elm Row"]
     expect tab.texts(css(".first_cousins .contact li")) == marked
 
-    enter(ann, Card { email: "ann@home.example", address: "9 New Street" })
+    fill_in(ann, Card { email: "ann@home.example", address: "9 New Street" })
     _ = ann.client.send(
       Server.people.update(
         ann.id,
@@ -174,7 +169,7 @@ test "care-of details are marked, counted and found, and follow the helper's" wi
 test "a helper's form keeps blank fields blank, and says what that does" with test_tabs {
   play(() => {
     Home { ann, ben, nell_id, .. } = home_where_ann_shares()
-    share_for(ann, nell_id, circle(:everyone, details: [:phone, :address]))
+    share(ann, circle(:everyone, details: [:phone, :address]), for_id: nell_id)
     tab = ann.client.open_tab("/sharing")
     expect not tab.screen().contains("Leave one blank")
     tab.click("Nell")
@@ -206,25 +201,25 @@ test "the download has care-of details in their usual columns, and names them in
     with test_tabs {
   play(() => {
     Home { ann, ben, nell_id, mia_id, .. } = home_where_ann_shares()
-    share_for(ann, mia_id, circle(close_family, details: [:address]))
+    share(ann, circle(close_family, details: [:address]), for_id: mia_id)
     expect download_of(ben) == [anns_row]
 
-    share_for(ann, mia_id, circle(:everyone))
-    enter(ann, Card { address: "The Limes" }, for_id: nell_id)
-    share_for(ann, nell_id, circle(:everyone, details: [:phone, :address]))
+    share(ann, circle(:everyone), for_id: mia_id)
+    fill_in(ann, Card { address: "The Limes" }, for_id: nell_id)
+    share(ann, circle(:everyone, details: [:phone, :address]), for_id: nell_id)
     expect download_of(ben) == [
       anns_row,
       "Mia|niece or nephew||'555 0100|1 Elm Row|Ann: phone, address",
       "Nell|parent||'555 0100|The Limes|Ann: phone",
     ]
 
-    enter(ann, Card { email: "ann@home.example", address: "9 New Street" })
+    fill_in(ann, Card { email: "ann@home.example", address: "9 New Street" })
     expect download_of(ben) == [
       "Ann|sibling|ann@home.example||9 New Street|",
       "Mia|niece or nephew|ann@home.example||9 New Street|Ann: email, address",
       "Nell|parent|||The Limes|",
     ]
-    enter(ann, Card { address: "9 New Street" })
+    fill_in(ann, Card { address: "9 New Street" })
     expect download_of(ben)[1] == "Mia|niece or nephew|||9 New Street|Ann: address"
   })
 }
@@ -232,8 +227,8 @@ test "the download has care-of details in their usual columns, and names them in
 test "nothing is care of anyone once its owner has died" with test_tabs {
   play(() => {
     Home { olga, ann, ben, cy, pat, nell_id, .. } = home_where_ann_shares()
-    share_for(ann, nell_id, circle(:everyone))
-    expect shown(nell_id, ben) == both_care_of
+    share(ann, circle(:everyone), for_id: nell_id)
+    expect shown_to(ben, nell_id) == both_care_of
     ann.client.send(Server.people.record_death(seen_by(ann, nell_id)))
 
     entry = ben.client.send(Server.directory.one(nell_id)).entry

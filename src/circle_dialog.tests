@@ -3,8 +3,11 @@ import test_tabs { BrowserTab, css }
 import server/scenarios
 import ./card { Card, Detail }
 import ./main { play }
-import ./sharing { card_seen, circle, fill_in }
-import ./test_helpers { confirm_by, looked_after, organizer, proposed, relative, remembered }
+import ./sharing
+import ./test_helpers {
+  card_named, circle, close_family, confirm_by, fill_in, looked_after, organizer, proposed,
+  relative, remembered, shown_to,
+}
 
 with scenarios, test_tabs
 
@@ -13,7 +16,7 @@ test "Enter picks whose descendants, and shares nothing until the details are ch
   play(() => {
     (ann, cy) = (relative("Ann"), relative("Cy"))
     confirm_by(organizer(), proposed(cy, :parent, remembered(cy, "Rose")))
-    fill_in(ann, "Ann")
+    fill_in(ann, card_named("Ann"))
     tab = ann.client.open_tab("/sharing")
     tab.click("Add a circle")
     tab.click("Someone and their descendants")
@@ -30,7 +33,7 @@ test "Enter picks whose descendants, and shares nothing until the details are ch
     tab.press_in("Address", "enter")
     tab.press_in("Share with this circle", "enter")
     expect ann.client.send(Server.sharing.mine()).circles.size == 1
-    expect card_seen(cy, ann) == Card { phone: "555 0100" }
+    expect shown_to(cy, ann.id).card == Card { phone: "555 0100" }
   })
 }
 

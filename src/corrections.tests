@@ -2,8 +2,10 @@ import test_tabs { css }
 import server/scenarios
 import ./card { Card }
 import ./main { play }
-import ./sharing { card_named, card_seen, circle, close_family, fill_in, share }
-import ./test_helpers { agree, confirm_by, organizer, relative, remembered, requests_of, ties_of }
+import ./test_helpers {
+  agree, card_named, circle, close_family, confirm_by, fill_in, organizer, relative, remembered,
+  requests_of, share, shown_to, ties_of,
+}
 import ./ties
 
 with scenarios
@@ -13,7 +15,7 @@ test "an organizer removes a tie, its access goes, and only its people learn why
     (ann, bo, cy) = (relative("Ann"), relative("Bo"), relative("Cy"))
     agree(ann, :child, bo)
     agree(cy, :adoptive_parent, ann)
-    fill_in(ann, "Ann")
+    fill_in(ann, card_named("Ann"))
     share(ann, circle(close_family))
 
     tab = organizer().client.open_tab("/organize")
@@ -28,7 +30,7 @@ test "an organizer removes a tie, its access goes, and only its people learn why
     tab.click("Remove the tie")
     expect tab.count(css("tbody tr")) == 1 and tab.texts(css("del")) == ["Ann is Bo's parent"]
 
-    expect card_seen(bo, ann) == Card {} and card_seen(cy, ann) == card_named("Ann")
+    expect shown_to(bo, ann.id).card == Card {} and shown_to(cy, ann.id).card == card_named("Ann")
     bos = bo.client.open_tab("/ties")
     expect bos.texts(css("del")) == ["Ann is your parent"]
       and bos.is_visible("Organizer: “Wrong Ann”")

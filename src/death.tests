@@ -5,11 +5,12 @@ import ./card { Card }
 import ./diagram
 import ./directory
 import ./main { play }
-import ./offline_sharing { address_only, fill_in_for, share_for, try_keeping }
 import ./offline_ties { Home, home, home_with_no_ties }
 import ./people
-import ./sharing { card_named, circle, close_family, fill_in, share }
-import ./test_helpers { mail_counts, name_for, proposed, requests_of, seen_by }
+import ./test_helpers {
+  address_only, card_named, circle, close_family, fill_in, mail_counts, name_for, proposed,
+  requests_of, seen_by, share, try_keeping,
+}
 
 with scenarios
 
@@ -17,10 +18,10 @@ test "the helper records a death after a warning, which erases details and leave
     with test_tabs {
   play(() => {
     Home { olga, ann, ben, nell_id, .. } = home()
-    fill_in_for(ann, nell_id, address_only)
-    share_for(ann, nell_id, circle(:everyone))
+    fill_in(ann, address_only, for_id: nell_id)
+    share(ann, circle(:everyone), for_id: nell_id)
     name_for(ann, nell_id, "nell@example.com")
-    fill_in(ann, "Ann")
+    fill_in(ann, card_named("Ann"))
     share(ann, circle(close_family))
     nell = seen_by(ann, nell_id)
     expect ann.client.send(Server.people.remove(nell)) fails e and e.kind is :invalid

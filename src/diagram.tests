@@ -5,9 +5,11 @@ import ./kinship { ties_from }
 import ./main { play }
 import ./offline_ties { Home, home }
 import ./sample_family { sample_family }
-import ./test_helpers { Actor, agree, confirm_by, organizer, proposed, relative, remembered }
+import ./test_helpers {
+  Actor, agree, circle, confirm_by, organizer, proposed, relative, remembered, share,
+}
 import ./ties { Relation }
-import ./sharing { circle, share }
+import ./sharing
 
 with scenarios, test_tabs
 

@@ -3,8 +3,8 @@ import test_tabs { BrowserTab, css }
 import server/scenarios { becomes_true }
 import ./main { play }
 import ./sample_family { sample_family }
-import ./sharing { circle, fill_in, share }
-import ./test_helpers { agree, relative }
+import ./sharing
+import ./test_helpers { agree, card_named, circle, fill_in, relative, share }
 
 with scenarios, test_tabs
 
@@ -75,7 +75,7 @@ test "a relative's page shows the way to them, and what each shares with the oth
 test "details leave a directory that's open as soon as their owner blocks its reader" {
   play(() => {
     (ann, bo) = (relative("Ann"), relative("Bo"))
-    fill_in(ann, "Ann")
+    fill_in(ann, card_named("Ann"))
     share(ann, circle(:everyone))
     tab = bo.client.open_tab("/")
     expect tab.is_visible("1 Ann Row")
@@ -94,7 +94,7 @@ test "a phone link dials the number that was meant, or else there's no link" {
       ("Ask Bo", none),
     )
     (ann, bo) = (relative("Ann"), relative("Bo"))
-    _ = ann.client.send(Server.sharing.update_card(Edit.of(Card {}, Card { phone })))
+    fill_in(ann, Card { phone })
     share(ann, circle(:everyone))
     tab = bo.client.open_tab("/")
     expect tab.texts(css(".contact li")) == [phone]
@@ -116,7 +116,7 @@ test "a newcomer's first steps are ticked off, and then go" {
     ann = relative("Ann")
     tab = ann.client.open_tab("/")
     expect steps_done(tab).is_empty()
-    fill_in(ann, "Ann")
+    fill_in(ann, card_named("Ann"))
     expect steps_done(tab) == ["Add your details"]
     agree(ann, :parent, relative("Bo"))
     expect steps_done(tab) == ["Tie yourself in", "Add your details"]

@@ -5,19 +5,13 @@ import ./card { Card }
 import ./main { play }
 import ./membership
 import ./reset
-import ./sharing { card_named, card_seen, circle, fill_in, share }
+import ./sharing
 import ./test_helpers {
-  Actor, as_actor, invited, joined, mailed_code, organizer, relative, signed_in, withdraw,
+  Actor, as_actor, card_named, circle, invited, joined, mailed_code, organizer, relative,
+  sharing_with_everyone, shown_to, signed_in, withdraw,
 }
 
 with scenarios
-
-pub fn sharing_with_everyone(name: Str) -> Actor {
-  owner = relative(name)
-  fill_in(owner, name)
-  share(owner, circle(:everyone))
-  owner
-}
 
 // Returns Ann, Ben and the id of Pat, who has been invited, and whom Ann has blocked.
 fn family_with_a_block() -> (Actor, Actor, Text) {
@@ -39,13 +33,14 @@ test "someone who is invited again under another name is still blocked, until th
     _ = invited("Patrick", at: "pat@example.com")
     anonymous().send(Server.reset.set_password(mailed_code("pat", since), "a-password"))
     patrick = as_actor(signed_in("pat"))
-    expect card_seen(patrick, ben) == card_named("Ben") and card_seen(patrick, ann) == Card {}
+    expect shown_to(patrick, ben.id).card == card_named("Ben")
+      and shown_to(patrick, ann.id).card == Card {}
 
     // The rows are for Ben, the organizer and Patrick.
     tab = ann.client.open_tab("/sharing")
     expect tab.texts(css(".sees")) == ["Email, Phone, Address", "Email, Phone, Address", "Blocked"]
     tab.click("Unblock Patrick")
-    expect card_seen(patrick, ann) == card_named("Ann")
+    expect shown_to(patrick, ann.id).card == card_named("Ann")
   })
 }
 
@@ -62,8 +57,8 @@ test "so is someone who joins by themselves, unless it was lifted or their addre
       and e.kind is :not_found
 
     organizer().client.send(Server.membership.let_in(pat.id))
-    expect card_seen(pat, ben) == card_named("Ben")
-    expect card_seen(pat, ann)
+    expect shown_to(pat, ben.id).card == card_named("Ben")
+    expect shown_to(pat, ann.id).card
       == if name == "pat" and not is_lifted { Card {} } else { card_named("Ann") }
   })
 }
@@ -163,7 +158,8 @@ test "whoever has an address is blocked by just those whose last word on it was 
       wait(1h, jumps: 10)
       newcomer = come_in(mailboxes[mailbox], way)
       for number, owner in history.owners {
-        expect (card_seen(newcomer, owner) == Card {}) == history.blocks.has((number, mailbox))
+        expect (shown_to(newcomer, owner.id).card == Card {})
+          == history.blocks.has((number, mailbox))
       }
     }
   })

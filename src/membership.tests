@@ -5,9 +5,10 @@ import ./card { Card }
 import ./directory
 import ./main { play, play_with_no_organizer }
 import ./reset
-import ./sharing { card_seen, circle, fill_in, share }
+import ./sharing
 import ./test_helpers {
-  as_actor, invited, join_by_form, joined, mailed_code, organizer, relative, requests_of, signed_in,
+  as_actor, card_named, circle, fill_in, invited, join_by_form, joined, mailed_code, organizer,
+  relative, requests_of, share, shown_to, signed_in,
 }
 import ./ties
 
@@ -82,7 +83,7 @@ test "an invitation that has expired can be sent again, and a block of that pers
     with scenarios, test_tabs {
   play(() => {
     (ann, pat_id) = (relative("Ann"), invited("pat"))
-    fill_in(ann, "Ann")
+    fill_in(ann, card_named("Ann"))
     share(ann, circle(:everyone))
     ann.client.send(Server.sharing.set_blocked(pat_id, true))
     wait(200h)
@@ -90,7 +91,7 @@ test "an invitation that has expired can be sent again, and a block of that pers
     (office, since) = (signed_in("organizer").open_tab("/organize"), checkpoint())
     office.click("Resend to pat@example.com")
     anonymous().send(Server.reset.set_password(mailed_code("pat", since), "a-password"))
-    expect card_seen(as_actor(signed_in("pat")), ann) == Card {}
+    expect shown_to(as_actor(signed_in("pat")), ann.id).card == Card {}
   })
 }
 

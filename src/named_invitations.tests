@@ -4,14 +4,13 @@ import server/scenarios { anonymous, checkpoint }
 import ./account
 import ./card { Card }
 import ./directory
-import ./lasting_blocks { sharing_with_everyone }
 import ./main { play }
 import ./membership
 import ./reset
-import ./sharing { card_named, card_seen }
+import ./sharing
 import ./test_helpers {
-  as_actor, give, joined, looked_after, mail_counts, mailed_code, name_for, organizer, relative,
-  signed_in,
+  as_actor, card_named, give, joined, looked_after, mail_counts, mailed_code, name_for, organizer,
+  relative, sharing_with_everyone, shown_to, signed_in,
 }
 
 with scenarios
@@ -40,7 +39,7 @@ test "an address that's named for an offline relative can't be invited, so a blo
     tom = as_actor(newcomer.client)
     expect ben.client.send(Server.directory.list()).map(it => it.person.name)
       == ["Ann", "Organizer", "Tom"]
-    expect card_seen(tom, ben) == Card {} and card_seen(tom, ann) == card_named("Ann")
+    expect shown_to(tom, ben.id).card == Card {} and shown_to(tom, ann.id).card == card_named("Ann")
   })
 }
 

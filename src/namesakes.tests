@@ -6,8 +6,7 @@ import server/scenarios
 import ./main { play }
 import ./people
 import ./person { Profile }
-import ./sharing { circle, share }
-import ./test_helpers { Actor, agree, organizer, relative, remembered, ties_of }
+import ./test_helpers { Actor, agree, circle, organizer, relative, remembered, share, ties_of }
 import ./ties
 import ./corrections
 import ./account

@@ -2,46 +2,23 @@
 import calls { Edit }
 import test_tabs { css }
 import server/scenarios
-import ./audience { Circle }
 import ./card { Card }
-import ./directory
 import ./main { play }
 import ./offline_ties { Home, home }
-import ./sharing { card_seen, circle, close_family, fill_in, share }
-import ./test_helpers { Actor, set_disabled }
+import ./sharing
+import ./test_helpers {
+  address_only, both, circle, close_family, fill_in, phone_only, set_disabled, share, share_phone,
+  shown_to, try_keeping,
+}
 
 with scenarios
-
-pub const address_only = Card { address: "1 Elm Row" }
-pub const phone_only = Card { phone: "555 0100" }
-pub const both = Card { phone: "555 0100", address: "1 Elm Row" }
-
-pub fn fill_in_for(helper: Actor, id: Text, card: Card) {
-  _ = helper.client.send(Server.sharing.update_card(Edit.of(Card {}, card), for_id: id))
-}
-
-pub fn share_for(helper: Actor, id: Text, circle: Circle) {
-  helper.client.send(Server.sharing.add_circle(circle, for_id: id))
-}
-
-pub fn share_phone(owner: Actor) {
-  fill_in(owner, "X")
-  share(owner, circle(:everyone, details: [:phone]))
-}
-
-// As the reader has it both in the directory and on that person's page.
-pub fn card_of(id: Text, reader: Actor) -> Card {
-  entry = reader.client.send(Server.directory.one(id)).entry
-  expect reader.client.send(Server.directory.list()).has(entry)
-  entry.card
-}
 
 test "circles are measured from the offline relative, and hidden while the helper is disabled" {
   play(() => {
     Home { olga, ann, ben, cy, pat, nell_id, .. } = home()
     readers = [copy ann, copy ben, cy, pat, olga]
-    fill_in_for(ann, nell_id, both)
-    expect readers.all(reader => card_of(nell_id, reader) == Card {})
+    fill_in(ann, both, for_id: nell_id)
+    expect readers.all(reader => shown_to(reader, nell_id).card == Card {})
 
     circles = [
       circle(close_family, details: [:address]),
@@ -49,29 +26,15 @@ test "circles are measured from the offline relative, and hidden while the helpe
     ]
     previews = circles.map(it => ann.client.send(Server.sharing.preview(it.group, for_id: nell_id)))
     expect previews.map(people => people.map(it => it.name).join(" ")) == ["Ann Ben", "Ann Ben Cy"]
-    for chosen in circles { share_for(ann, nell_id, chosen) }
-    expect readers.map(reader => card_of(nell_id, reader))
+    for chosen in circles { share(ann, chosen, for_id: nell_id) }
+    expect readers.map(reader => shown_to(reader, nell_id).card)
       == [both, both, phone_only, Card {}, Card {}]
 
     set_disabled(ann, true)
-    expect card_of(nell_id, ben) == Card {}
+    expect shown_to(ben, nell_id).card == Card {}
     set_disabled(ann, false)
-    expect card_of(nell_id, ben) == both
+    expect shown_to(ben, nell_id).card == both
   })
-}
-
-// The status of each call by which a helper sees or changes someone's sharing.
-pub fn try_keeping(actor: Actor, id: Text) -> List<Int> {
-  (client, group) = (actor.client, circle(close_family).group)
-  [
-    client.post_call(Server.sharing.mine(for_id: id)),
-    client.post_call(Server.sharing.preview(group, for_id: id)),
-    client.post_call(Server.sharing.update_card(Edit.of(Card {}, both), for_id: id)),
-    client.post_call(Server.sharing.add_circle(circle(close_family), for_id: id)),
-    client.post_call(Server.sharing.set_detail(group, :phone, false, for_id: id)),
-    client.post_call(Server.sharing.remove_circle(group, for_id: id)),
-    client.post_call(Server.sharing.set_blocked(actor.id, true, for_id: id)),
-  ].map(reply => Int(reply.status()))
 }
 
 test "only the helper sees or changes them, and being a helper opens nobody else's" {
@@ -88,9 +51,9 @@ test "only the helper sees or changes them, and being a helper opens nobody else
 test "the helper's own directory has just what the circles give" {
   play(() => {
     Home { ann, ben, nell_id, .. } = home()
-    fill_in_for(ann, nell_id, both)
-    share_for(ann, nell_id, circle(:descendants(ben.id)))
-    expect card_of(nell_id, ben) == both and card_of(nell_id, ann) == Card {}
+    fill_in(ann, both, for_id: nell_id)
+    share(ann, circle(:descendants(ben.id)), for_id: nell_id)
+    expect shown_to(ben, nell_id).card == both and shown_to(ann, nell_id).card == Card {}
   })
 }
 
@@ -98,21 +61,21 @@ test "whoever a mother blocks gets nothing of her child's, but not the other way
   play(() => {
     Home { ann, pat, mia_id, .. } = home()
     share_phone(ann)
-    fill_in_for(ann, mia_id, address_only)
-    share_for(ann, mia_id, circle(close_family))
+    fill_in(ann, address_only, for_id: mia_id)
+    share(ann, circle(close_family), for_id: mia_id)
 
     // Mia's phone is care of Ann.
-    expect (card_seen(pat, ann), card_of(mia_id, pat)) == (phone_only, both)
+    expect (shown_to(pat, ann.id).card, shown_to(pat, mia_id).card) == (phone_only, both)
 
     ann.client.send(Server.sharing.set_blocked(pat.id, true))
-    expect (card_seen(pat, ann), card_of(mia_id, pat)) == (Card {}, Card {})
+    expect (shown_to(pat, ann.id).card, shown_to(pat, mia_id).card) == (Card {}, Card {})
 
     // Saving Mia's choices mustn't make Ann's block Mia's own.
-    share_for(ann, mia_id, circle(:everyone))
+    share(ann, circle(:everyone), for_id: mia_id)
     ann.client.send(Server.sharing.set_blocked(pat.id, false))
-    expect card_of(mia_id, pat) == both
+    expect shown_to(pat, mia_id).card == both
     ann.client.send(Server.sharing.set_blocked(pat.id, true, for_id: mia_id))
-    expect (card_seen(pat, ann), card_of(mia_id, pat)) == (phone_only, Card {})
+    expect (shown_to(pat, ann.id).card, shown_to(pat, mia_id).card) == (phone_only, Card {})
   })
 }
 
@@ -144,14 +107,14 @@ test "a helper shares on a screen that says whose it is, and it reaches the down
     bens.visit("/sharing/{nell_id}")
     expect bens.is_visible("You don't look after that person.")
     tab.click("Remove Close family")
-    expect card_of(nell_id, ben) == Card {}
+    expect shown_to(ben, nell_id).card == Card {}
   })
 }
 
 test "a child's table of who sees what says when the block is her helper's own" with test_tabs {
   play(() => {
     Home { ann, pat, mia_id, .. } = home()
-    share_for(ann, mia_id, circle(close_family, details: [:address]))
+    share(ann, circle(close_family, details: [:address]), for_id: mia_id)
     ann.client.send(Server.sharing.set_blocked(pat.id, true))
     tab = ann.client.open_tab("/sharing/{mia_id}")
 

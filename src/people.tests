@@ -4,9 +4,10 @@ import ./directory
 import ./main { play }
 import ./membership
 import ./person { Helper }
-import ./sharing { circle, share }
+import ./sharing
 import ./test_helpers {
-  Actor, confirm_by, looked_after, organizer, relative, remembered, requests_of, seen_by, ties_of,
+  Actor, circle, confirm_by, looked_after, organizer, relative, remembered, requests_of, seen_by,
+  share, ties_of,
 }
 import ./ties { ShownRequest }
 

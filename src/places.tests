@@ -6,16 +6,14 @@ import ./corrections
 import ./directory
 import ./main { play }
 import ./membership
-import ./offline_sharing {
-  address_only, card_of, fill_in_for, phone_only, share_for, share_phone, try_keeping,
-}
 import ./offline_ties { Home, home, home_with_no_ties }
 import ./people
 import ./person { Profile }
-import ./sharing { card_seen, circle, close_family, fill_in, share }
+import ./sharing
 import ./test_helpers {
-  Actor, as_actor, confirm_by, give, invited, joined, looked_after, mail_counts, name_for, proposed,
-  relative, remembered, requests_of, seen_by, set_disabled, ties_of, withdraw,
+  address_only, as_actor, blocked_by, card_named, circle, close_family, confirm_by, fill_in, give,
+  invited, joined, looked_after, mail_counts, name_for, phone_only, proposed, relative, remembered,
+  requests_of, seen_by, set_disabled, share, share_phone, shown_to, ties_of, try_keeping, withdraw,
 }
 
 with scenarios
@@ -51,23 +49,17 @@ test "a helper names, changes and clears the address on the page" with test_tabs
 
 // ## Taking a place
 
-pub fn blocked_by(owner: Actor) -> List<Text> {
-  owner.client.send(Server.sharing.mine()).recipients
-    .filter(it => it.is_blocked)
-    .map(it => Text(it.person.name))
-}
-
 test "whoever is let in as Mia has her ties, details and blocks, but not her circles or requests" {
   play(() => {
     Home { olga, ann, ben, cy, pat, mia_id, .. } = home()
     (sam, gus) = (relative("Sam"), relative("Gus"))
-    fill_in_for(ann, mia_id, address_only)
-    share_for(ann, mia_id, circle(close_family))
+    fill_in(ann, address_only, for_id: mia_id)
+    share(ann, circle(close_family), for_id: mia_id)
     ann.client.send(Server.sharing.set_blocked(sam.id, true, for_id: mia_id))
-    fill_in(ben, "Ben")
+    fill_in(ben, card_named("Ben"))
     share(ben, circle(:descendants(mia_id), details: [:phone]))
     expect ben.client.send(Server.sharing.mine()).circles[0].size == 0
-      and card_of(ben.id, ann) == Card {}
+      and shown_to(ann, ben.id).card == Card {}
     share_phone(cy)
     cy.client.send(Server.sharing.set_blocked(mia_id, true))
     _ = proposed(ann, :adoptive_parent, gus.id, for_id: mia_id)
@@ -83,10 +75,10 @@ test "whoever is let in as Mia has her ties, details and blocks, but not her cir
       .filter(it => it.name.starts_with("M"))
     expect listed == [Named { id: mia.id, name: "Mia", caption: "", is_remembered: false }]
     expect ties_of(mia).map(tie => tie.first.name).sorted() == ["Ann", "Pat"]
-    expect card_seen(mia, ben) == phone_only and card_seen(mia, cy) == Card {}
+    expect shown_to(mia, ben.id).card == phone_only and shown_to(mia, cy.id).card == Card {}
     hers = mia.client.send(Server.sharing.mine())
     expect hers.card == address_only and hers.circles.is_empty() and blocked_by(mia) == ["Sam"]
-    expect card_seen(pat, mia) == Card {} and requests_of(gus).is_empty()
+    expect shown_to(pat, mia.id).card == Card {} and requests_of(gus).is_empty()
 
     expect try_keeping(ann, mia_id).all(status => status == 403)
     renaming =
@@ -153,11 +145,11 @@ test "a block that follows the address holds, even if its owner saved while she 
     mia = as_actor(joined("mia"))
     if each(false, true) { share(sam, circle(close_family)) }
     give(olga, mia, mia_id)
-    expect card_seen(mia, ben) == phone_only and card_seen(mia, sam) == Card {}
+    expect shown_to(mia, ben.id).card == phone_only and shown_to(mia, sam.id).card == Card {}
     expect not mia.client.send(Server.directory.one(mia_id)).is_blocked
     expect blocked_by(sam) == ["Mia"]
     sam.client.send(Server.sharing.set_blocked(mia_id, false))
-    expect card_seen(mia, sam) == phone_only
+    expect shown_to(mia, sam.id).card == phone_only
   })
 }
 

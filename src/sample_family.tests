@@ -10,9 +10,10 @@
 // Pat and Ann have separated. Zed and the organizer have no ties.
 import calls { Edit, Seen }
 import ./card { Card }
-import ./sharing { circle, close_family, share }
+import ./sharing
 import ./test_helpers {
-  Actor, agree, confirm_by, organizer, relative, remembered, requests_of, ties_of,
+  Actor, agree, circle, close_family, confirm_by, fill_in, organizer, relative, remembered,
+  requests_of, share, ties_of,
 }
 import ./ties { Relation }
 
@@ -68,7 +69,7 @@ fn add_sharing(cast: Cast) {
       address: "{number + 1} Orchard Lane\nLeeds LS6 2AB",
     }
 
-    _ = actor.client.send(Server.sharing.update_card(Edit.of(Card {}, card)))
+    fill_in(actor, card)
   }
 
   share(cast.get("Ann"), circle(:descendants(cast.rose_id), with_partners: true))

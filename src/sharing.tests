@@ -1,59 +1,33 @@
 import calls { Seen }
 import test_tabs { css }
 import server/scenarios { kill, start, wait }
-import ./audience { Scope }
 import ./main { play }
 import ./membership
 import ./test_helpers {
-  Actor, agree, confirm_by, organizer, proposed, relative, remembered, ties_of,
+  Actor, agree, card_named, circle, close_family, confirm_by, fill_in, organizer, proposed,
+  relative, remembered, share, shown_to, ties_of,
 }
 import ./ties
-import ./directory
 
 with scenarios
-
-pub const close_family: Scope = :kin(:close_family)
-
-pub fn circle(
-  take scope: Scope,
-  with_partners: Bool = false,
-  details: [Detail] = Detail.all,
-) -> Circle {
-  Circle { group: Group { scope, with_partners }, details }
-}
-
-pub fn share(owner: Actor, circle: Circle) { owner.client.send(Server.sharing.add_circle(circle)) }
-
-pub fn card_named(name: Str) -> Card {
-  Card { email: "{name.lower_ascii()}@home.example", phone: "555 0100", address: "1 {name} Row" }
-}
-
-pub fn fill_in(owner: Actor, name: Str) {
-  _ = owner.client.send(Server.sharing.update_card(Edit.of(Card {}, card_named(name))))
-}
-
-pub fn card_seen(viewer: Actor, owner: Actor) -> Card {
-  copy (viewer.client.send(Server.directory.list()).first_where(it => it.id == owner.id)
-    else never).card
-}
 
 test "details are shared only once there's a circle, and the tie is confirmed" {
   play(() => {
     (ann, bo) = (relative("Ann"), relative("Bo"))
-    fill_in(ann, "Ann")
+    fill_in(ann, card_named("Ann"))
     share(ann, circle(close_family))
-    fill_in(bo, "Bo")
+    fill_in(bo, card_named("Bo"))
     seen = if each(true, false) {
       proposed(ann, :child, bo.id)
     } else {
       proposed(ann, :adopted_child, bo.id)
     }
 
-    expect card_seen(bo, ann) == Card {}
+    expect shown_to(bo, ann.id).card == Card {}
 
     confirm_by(bo, seen)
-    expect card_seen(bo, ann) == card_named("Ann")
-    expect card_seen(ann, bo) == Card {} and card_seen(organizer(), ann) == Card {}
+    expect shown_to(bo, ann.id).card == card_named("Ann")
+    expect shown_to(ann, bo.id).card == Card {} and shown_to(organizer(), ann.id).card == Card {}
   })
 }
 
@@ -63,15 +37,15 @@ test "a block beats every circle, lasts through a restart, and is one-way" {
     agree(ann, :child, bo)
     ann.client.send(Server.sharing.set_blocked(bo.id, true))
     for owner in [copy ann, copy bo] {
-      fill_in(owner, "Ann")
+      fill_in(owner, card_named("Ann"))
       for scope in [close_family, :everyone, :descendants(ann.id)] { share(owner, circle(scope)) }
     }
 
     kill()
     start([])
-    expect card_seen(bo, ann) == Card {} and card_seen(ann, bo) != Card {}
+    expect shown_to(bo, ann.id).card == Card {} and shown_to(ann, bo.id).card != Card {}
     ann.client.send(Server.sharing.set_blocked(bo.id, false))
-    expect card_seen(bo, ann) != Card {}
+    expect shown_to(bo, ann.id).card != Card {}
   })
 }
 
@@ -79,7 +53,7 @@ test "a block outlasts every other change to its owner's sharing" {
   play(() => {
     (ann, bo, cy) = (relative("Ann"), relative("Bo"), relative("Cy"))
     ann.client.send(Server.sharing.set_blocked(bo.id, true))
-    fill_in(ann, "Ann")
+    fill_in(ann, card_named("Ann"))
     share(ann, circle(close_family))
     ann.client.send(Server.sharing.remove_circle(circle(close_family).group))
     share(ann, circle(:everyone, details: [:email, :phone]))
@@ -88,7 +62,7 @@ test "a block outlasts every other change to its owner's sharing" {
       ann.client.send(Server.sharing.set_blocked(cy.id, is_blocked))
     }
 
-    expect card_seen(bo, ann) == Card {} and card_seen(cy, ann) == card_named("Ann")
+    expect shown_to(bo, ann.id).card == Card {} and shown_to(cy, ann.id).card == card_named("Ann")
   })
 }
 
@@ -108,27 +82,27 @@ test "after a separation a child keeps both sides of the family, and the former 
 
     elders = [copy ann, copy pat, copy rose, copy max]
     for elder in elders {
-      fill_in(elder, "Elder")
+      fill_in(elder, card_named("Elder"))
       share(elder, circle(:descendants(elder.id), with_partners: true))
     }
 
-    expect card_seen(pat, rose) != Card {} and card_seen(pat, ann) != Card {}
+    expect shown_to(pat, rose.id).card != Card {} and shown_to(pat, ann.id).card != Card {}
     pat.client.send(
       Server.ties.separate(Seen.of(ties_of(pat).filter(tie => tie.kind is :partner)[0]))
     )
-    expect card_seen(pat, rose) == Card {} and card_seen(pat, ann) == Card {}
-    expect elders.all(elder => card_seen(cy, elder) == card_named("Elder"))
+    expect shown_to(pat, rose.id).card == Card {} and shown_to(pat, ann.id).card == Card {}
+    expect elders.all(elder => shown_to(cy, elder.id).card == card_named("Elder"))
   })
 }
 
 test "a disabled account's details are shown to nobody" {
   play(() => {
     (ann, office) = (relative("Ann"), organizer())
-    fill_in(ann, "Ann")
+    fill_in(ann, card_named("Ann"))
     share(ann, circle(:everyone, details: [:phone]))
-    expect card_seen(office, ann) == Card { phone: "555 0100" }
+    expect shown_to(office, ann.id).card == Card { phone: "555 0100" }
     office.client.send(Server.membership.set_disabled(ann.id, true))
-    expect card_seen(office, ann) == Card {}
+    expect shown_to(office, ann.id).card == Card {}
   })
 }
 
@@ -201,13 +175,13 @@ test "the choice of Everyone says that it has those who are let in later, and it
     with test_tabs {
   play(() => {
     ann = relative("Ann")
-    fill_in(ann, "Ann")
+    fill_in(ann, card_named("Ann"))
     tab = ann.client.open_tab("/sharing")
     tab.click("Add a circle")
     expect tab.texts(css(".kinds small"))[4].contains("whoever is let in later")
     tab.click("Everyone")
     tab.click("Share with this circle")
-    expect card_seen(relative("Bo"), ann) == card_named("Ann")
+    expect shown_to(relative("Bo"), ann.id).card == card_named("Ann")
   })
 }
 

@@ -8,12 +8,16 @@ import test_tabs { BrowserTab }
 import server/scenarios {
   Checkpoint, Reply, TestClient, anonymous, as_user, becomes_true, checkpoint, last_as_reply, wait,
 }
+import ./access { ShownCard }
 import ./account
+import ./audience { Circle, Group, Scope }
+import ./card { Card, Detail }
 import ./directory
 import ./membership
 import ./people
 import ./person { Named, Profile }
 import ./places
+import ./sharing
 import ./tie { Tie }
 import ./ties { Relation, ShownRequest, ShownTie }
 
@@ -166,4 +170,73 @@ pub fn expect_refused(actors: [Actor], seen: Seen<ShownTie>) {
 
 pub fn agree(one: Actor, relation: Relation, other: Actor) {
   confirm_by(other, proposed(one, relation, other.id))
+}
+
+// ## Details, circles and blocks
+// With a `for_id`, it's those of an offline relative whom the actor looks after.
+
+pub const address_only = Card { address: "1 Elm Row" }
+pub const phone_only = Card { phone: "555 0100" }
+pub const both = Card { phone: "555 0100", address: "1 Elm Row" }
+
+pub fn card_named(name: Str) -> Card {
+  Card { email: "{name.lower_ascii()}@home.example", phone: "555 0100", address: "1 {name} Row" }
+}
+
+pub const close_family: Scope = :kin(:close_family)
+
+pub fn circle(
+  take scope: Scope,
+  with_partners: Bool = false,
+  details: [Detail] = Detail.all,
+) -> Circle {
+  Circle { group: Group { scope, with_partners }, details }
+}
+
+pub fn fill_in(actor: Actor, card: Card, for_id: Text? = none) {
+  was = actor.client.send(Server.sharing.mine(for_id)).card
+  _ = actor.client.send(Server.sharing.update_card(Edit.of(was, card), for_id))
+}
+
+pub fn share(actor: Actor, circle: Circle, for_id: Text? = none) {
+  actor.client.send(Server.sharing.add_circle(circle, for_id))
+}
+
+pub fn share_phone(owner: Actor) {
+  fill_in(owner, card_named("X"))
+  share(owner, circle(:everyone, details: [:phone]))
+}
+
+pub fn sharing_with_everyone(name: Str) -> Actor {
+  owner = relative(name)
+  fill_in(owner, card_named(name))
+  share(owner, circle(:everyone))
+  owner
+}
+
+// What the reader gets of someone, which has to be the same in the directory and on their page.
+pub fn shown_to(reader: Actor, id: Str) -> ShownCard {
+  entry = reader.client.send(Server.directory.one(id)).entry
+  expect reader.client.send(Server.directory.list()).has(entry)
+  ShownCard { card: entry.card, care_of: entry.care_of }
+}
+
+pub fn blocked_by(owner: Actor) -> List<Text> {
+  owner.client.send(Server.sharing.mine()).recipients
+    .filter(it => it.is_blocked)
+    .map(it => Text(it.person.name))
+}
+
+// The status of each call by which a helper sees or changes someone's sharing.
+pub fn try_keeping(actor: Actor, id: Text) -> List<Int> {
+  (client, group) = (actor.client, circle(close_family).group)
+  [
+    client.post_call(Server.sharing.mine(for_id: id)),
+    client.post_call(Server.sharing.preview(group, for_id: id)),
+    client.post_call(Server.sharing.update_card(Edit.of(Card {}, both), for_id: id)),
+    client.post_call(Server.sharing.add_circle(circle(close_family), for_id: id)),
+    client.post_call(Server.sharing.set_detail(group, :phone, false, for_id: id)),
+    client.post_call(Server.sharing.remove_circle(group, for_id: id)),
+    client.post_call(Server.sharing.set_blocked(actor.id, true, for_id: id)),
+  ].map(reply => Int(reply.status()))
 }
