@@ -3,12 +3,12 @@ import server/access_test { Customer }
 import server/scenarios { TestClient, anonymous, checkpoint }
 import server/two_worlds
 import ./account
-import ./answering { Household, household }
 import ./card { Card }
 import ./main { play }
 import ./membership
 import ./people
 import ./person { Profile }
+import ./sample_families { Household, household }
 import ./sharing
 import ./test_helpers {
   Actor, agree, as_actor, both, card_named, circle, close_family, confirm_by, fill_in, invited,

@@ -9,28 +9,15 @@ import ./main { play }
 import ./membership
 import ./people
 import ./person { Profile }
+import ./sample_families { Household, household }
 import ./test_helpers {
-  Actor, as_actor, card_named, circle, close_family, confirm_by, expect_refused, fill_in,
-  mail_counts, organizer, proposed, relative, remembered, requests_of, set_disabled, share,
-  shown_to, signed_in, ties_of,
+  as_actor, card_named, circle, close_family, confirm_by, expect_refused, fill_in, mail_counts,
+  organizer, proposed, relative, remembered, requests_of, set_disabled, share, shown_to, signed_in,
+  ties_of,
 }
-import ./ties { Relation, ShownRequest, ShownTie }
+import ./ties
 
 with scenarios
-
-pub data Household { olga: Actor, kit: Actor, ben: Actor, sam: Actor, rose_id: Text }
-
-// Nobody has a tie yet.
-pub fn household() -> Household {
-  kit = relative("Kit")
-  Household {
-    olga: organizer(),
-    ben: relative("Ben"),
-    sam: relative("Sam"),
-    rose_id: remembered(kit, "Rose"),
-    kit,
-  }
-}
 
 test "nobody becomes a late mother's child unless her living son agrees" {
   play(() => {

@@ -5,12 +5,12 @@ import test_tabs { css }
 import server/scenarios { becomes_true, kill, start }
 import ./access { ShownCard }
 import ./audience { Circle }
-import ./card { Card, Detail }
+import ./card { Card }
 import ./directory
 import ./main { play }
-import ./offline_ties { Home, home }
 import ./people
 import ./person { Profile }
+import ./sample_families { Home, home }
 import ./sharing
 import ./test_helpers {
   Actor, address_only, as_actor, blocked_by, both, circle, close_family, fill_in, give, joined,

@@ -5,8 +5,8 @@ import ./card { Card }
 import ./diagram
 import ./directory
 import ./main { play }
-import ./offline_ties { Home, home, home_with_no_ties }
 import ./people
+import ./sample_families { Home, home, home_with_no_ties }
 import ./test_helpers {
   address_only, card_named, circle, close_family, fill_in, mail_counts, name_for, proposed,
   requests_of, seen_by, share, try_keeping,

@@ -3,8 +3,7 @@ import server/scenarios
 import ../share/picture { Dot, Line, Picture }
 import ./kinship { ties_from }
 import ./main { play }
-import ./offline_ties { Home, home }
-import ./sample_family { sample_family }
+import ./sample_families { Home, home, sample_family }
 import ./test_helpers {
   Actor, agree, circle, confirm_by, organizer, proposed, relative, remembered, share,
 }

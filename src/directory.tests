@@ -1,8 +1,8 @@
-import calls { Edit }
+import calls
 import test_tabs { BrowserTab, css }
 import server/scenarios { becomes_true }
 import ./main { play }
-import ./sample_family { sample_family }
+import ./sample_families { sample_family }
 import ./sharing
 import ./test_helpers { agree, card_named, circle, fill_in, relative, share }
 

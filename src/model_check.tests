@@ -7,8 +7,8 @@ import ./card { Card, Detail }
 import ./main { play }
 import ./membership
 import ./model {
-  Account, Added, Answer, Bond, Call, Choice, Field, Keeping, Life, Link, Model, Ring, Who,
-  accounts, everyone,
+  Account, Added, Answer, Bond, Call, Field, Keeping, Life, Link, Model, Ring, Who, accounts,
+  everyone,
 }
 import ./people
 import ./person { Helper, Named }

@@ -1,7 +1,7 @@
 // Families reuse names, so a screen on which someone decides anything about a person has to give
 // that person's caption too. Here everyone is called Sam.
 import calls { Edit, Seen }
-import test_tabs { BrowserTab, css }
+import test_tabs { BrowserTab }
 import server/scenarios
 import ./main { play }
 import ./people

@@ -1,8 +1,8 @@
-import server/scenarios { Checkpoint, checkpoint, kill, last_as_reply, start, wait }
-import ./answering { Household, household }
+import server/scenarios { checkpoint, kill, last_as_reply, start, wait }
 import ./corrections
 import ./main { play, play_with_upgrades }
 import ./membership
+import ./sample_families { Household, household }
 import ./test_helpers { confirm_by, mail_counts, proposed, relative, remembered, set_disabled }
 import ./ties
 

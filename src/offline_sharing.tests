@@ -1,10 +1,10 @@
 // A helper keeps an offline relative's details, circles and blocks.
-import calls { Edit }
+import calls
 import test_tabs { css }
 import server/scenarios
 import ./card { Card }
 import ./main { play }
-import ./offline_ties { Home, home }
+import ./sample_families { Home, home }
 import ./sharing
 import ./test_helpers {
   address_only, both, circle, close_family, fill_in, phone_only, set_disabled, share, share_phone,

@@ -3,48 +3,14 @@ import test_tabs { css }
 import server/scenarios { checkpoint }
 import ./main { play }
 import ./people
+import ./sample_families { Home, home_with_no_ties }
 import ./test_helpers {
-  Actor, agree, confirm_by, expect_refused, looked_after, mail_counts, organizer, proposed,
-  relative, remembered, requests_of, seen_by, set_disabled, ties_of,
+  confirm_by, expect_refused, mail_counts, organizer, proposed, relative, remembered, requests_of,
+  seen_by, set_disabled, ties_of,
 }
 import ./ties
 
 with scenarios
-
-pub data Home {
-  olga: Actor,
-  ann: Actor,
-  ben: Actor,
-  cy: Actor,
-  pat: Actor,
-  nell_id: Text,
-  mia_id: Text,
-}
-
-pub fn home_with_no_ties() -> Home {
-  ann = relative("Ann")
-  Home {
-    olga: organizer(),
-    ben: relative("Ben"),
-    cy: relative("Cy"),
-    pat: relative("Pat"),
-    nell_id: looked_after(ann, "Nell"),
-    mia_id: looked_after(ann, "Mia"),
-    ann,
-  }
-}
-
-// Nell is the parent of Ann and Ben, Cy is Ben's child, and Mia is the child of Ann and Pat.
-pub fn home() -> Home {
-  cast = home_with_no_ties()
-  Home { olga, ann, ben, cy, pat, nell_id, mia_id } = cast
-  confirm_by(olga, proposed(ann, :parent, nell_id))
-  confirm_by(ann, proposed(ben, :parent, nell_id))
-  agree(ben, :child, cy)
-  confirm_by(ann, proposed(pat, :child, mia_id))
-  confirm_by(pat, proposed(ann, :child, mia_id))
-  cast
-}
 
 test "an organizer confirms the helper's first tie, and living family confirm the rest" {
   play(() => {

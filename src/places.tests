@@ -1,14 +1,14 @@
 import tasks
 import test_tabs { css }
-import server/scenarios { becomes_true, checkpoint, kill, start, wait }
+import server/scenarios { becomes_true, checkpoint, kill, start }
 import ./account
 import ./corrections
 import ./directory
 import ./main { play }
 import ./membership
-import ./offline_ties { Home, home, home_with_no_ties }
 import ./people
 import ./person { Profile }
+import ./sample_families { Home, home, home_with_no_ties }
 import ./sharing
 import ./test_helpers {
   address_only, as_actor, blocked_by, card_named, circle, close_family, confirm_by, fill_in, give,

@@ -91,14 +91,24 @@ fn sample_state() -> State {
   sample
 }
 
+// Makes a change to the sample. A test may first alter that, or add an account to `tx`.
+type Trial { before: State, tx: saved_state.Tx }
+
+fn Trial.new(user_id: Str, role: Role) -> Trial {
+  Trial { before: sample_state(), tx: saved_state.fake_tx(user_id, Moment.epoch(), role.rank()) }
+}
+
 // Returns the name of the first rule that the change breaks.
-fn broken_by(user_id: Str, make_edit: fn(edit State)) -> Text? {
-  before = sample_state()
-  role: Role = if user_id == "olive" { :organizer } else { :member }
-  var after = copy before, tx = saved_state.fake_tx(user_id, Moment.epoch(), role.rank())
+fn Trial.run(edit self, make_edit: fn(edit State)) -> Text? {
+  var after = copy @before
   make_edit(edit after)
-  saved_state.run_rules(before, after, edit tx)
-  tx.broken_rule.map(broken => Text(broken.text()))
+  saved_state.run_rules(@before, after, edit @tx)
+  @tx.broken_rule.map(broken => Text(broken.text()))
+}
+
+fn broken_by(user_id: Str, make_edit: fn(edit State)) -> Text? {
+  var trial = Trial(user_id, if user_id == "olive" { :organizer } else { :member })
+  trial.run(make_edit)
 }
 
 fn is_allowed(user_id: Str, make_edit: fn(edit State)) -> Bool {
@@ -331,25 +341,19 @@ test "a place is only taken if its helper and a different organizer agree" {
 
 test "nor by a helper who is an organizer, or while either account is disabled" {
   (by, disabled_id) = each(("ann", "bo"), ("olive", "ann"), ("olive", "mal"))
-  var before = sample_state()
-  _ = before.people.update(disabled_id, person => { person.is_disabled = true })
-  var after = copy before, tx = saved_state.fake_tx(by, Moment.epoch(), Role.organizer.rank())
-  after.give_place("mia", "mal", "mal@example.com")
-  saved_state.run_rules(before, after, edit tx)
-  expect tx.broken_rule.map(broken => Text(broken.text())) == place_rule
+  var trial = Trial(by, :organizer)
+  _ = trial.before.people.update(disabled_id, person => { person.is_disabled = true })
+  expect trial.run(db => db.give_place("mia", "mal", "mal@example.com")) == place_rule
 }
 
 // The account has no row in `address_holders`, as if it had joined under an earlier release.
 test "whoever takes a place signs in with the address that was named" {
   address = each("MAL@example.com", "x@example.com")
-  var before = sample_state()
-  var tx = saved_state.fake_tx("olive", Moment.epoch(), Role.organizer.rank())
-  member = members.add_account(edit tx, address, members.no_password(), database)
-  before.people.put(member.id, someone(:waiting))
-  var after = copy before
-  after.give_place("mia", member.id, "mal@example.com")
-  saved_state.run_rules(before, after, edit tx)
-  expect (tx.broken_rule is none) == (address != "x@example.com")
+  var trial = Trial("olive", :organizer)
+  member = members.add_account(edit trial.tx, address, members.no_password(), database)
+  trial.before.people.put(member.id, someone(:waiting))
+  broken = trial.run(db => db.give_place("mia", member.id, "mal@example.com"))
+  expect (broken is none) == (address != "x@example.com")
 }
 
 test "a removed account's address is kept for good, since blocks follow it" {
@@ -372,22 +376,18 @@ test "once loose keys are added they stay, and only pass to a new account" {
 
 test "a new account takes over the blocks of its address" {
   address = each("ÉVA@example.com", "éva@example.com", "eva@example.com")
-  before = sample_state()
-  var after = copy before, tx = saved_state.fake_tx("olive", Moment.epoch(), Role.organizer.rank())
-  member = members.add_account(edit tx, "Éva@example.com", members.no_password(), database)
-  after.add_account(member.id, address, someone(:relative))
-  saved_state.run_rules(before, after, edit tx)
-  expect (tx.broken_rule is none) == (address != "eva@example.com")
+  var trial = Trial("olive", :organizer)
+  member = members.add_account(edit trial.tx, "Éva@example.com", members.no_password(), database)
+  broken = trial.run(db => db.add_account(member.id, address, someone(:relative)))
+  expect (broken is none) == (address != "eva@example.com")
 }
 
 test "nobody is invited at an offline relative's address" {
   address = each("mal@example.com", "MAL@example.com", "x@example.com")
-  before = sample_state()
-  var after = copy before, tx = saved_state.fake_tx("olive", Moment.epoch(), Role.organizer.rank())
-  member = password_reset.invite(edit tx, address, members.allowed_by_app(), database)
-  after.add_account(member.id, address, someone(:relative))
-  saved_state.run_rules(before, after, edit tx)
-  expect (tx.broken_rule is none) == (address == "x@example.com")
+  var trial = Trial("olive", :organizer)
+  member = password_reset.invite(edit trial.tx, address, members.allowed_by_app(), database)
+  broken = trial.run(db => db.add_account(member.id, address, someone(:relative)))
+  expect (broken is none) == (address == "x@example.com")
 }
 
 test "only an organizer removes a tie, and it's recorded" {

@@ -1,5 +1,5 @@
 // The steps that scenes are made of. Each takes whoever acts first. `play`, in main.tests, starts
-// the server for a scene, and sample_family.tests has families to begin with.
+// the server for a scene, and sample_families.tests has families to begin with.
 //
 // `Server.FILE.NAME(…)` makes the call that the page would. A client's `send` sends it and returns
 // the result, or fails as it would on the page. `post_call` returns the whole reply.

@@ -1,4 +1,69 @@
-// A family for the scenes to look at, built by the calls that its people would make.
+// Families for the scenes to begin with, built by the calls that their people would make.
+import calls { Seen }
+import ./card { Card }
+import ./sharing
+import ./test_helpers {
+  Actor, agree, circle, close_family, confirm_by, fill_in, looked_after, organizer, proposed,
+  relative, remembered, requests_of, share, ties_of,
+}
+import ./ties
+
+// ## Someone in memory
+// Olga is the organizer, and Kit is Rose's keeper.
+
+pub data Household { olga: Actor, kit: Actor, ben: Actor, sam: Actor, rose_id: Text }
+
+// Nobody has a tie yet.
+pub fn household() -> Household {
+  kit = relative("Kit")
+  Household {
+    olga: organizer(),
+    ben: relative("Ben"),
+    sam: relative("Sam"),
+    rose_id: remembered(kit, "Rose"),
+    kit,
+  }
+}
+
+// ## Offline relatives
+// Olga is the organizer, and Ann looks after Nell and Mia.
+
+pub data Home {
+  olga: Actor,
+  ann: Actor,
+  ben: Actor,
+  cy: Actor,
+  pat: Actor,
+  nell_id: Text,
+  mia_id: Text,
+}
+
+pub fn home_with_no_ties() -> Home {
+  ann = relative("Ann")
+  Home {
+    olga: organizer(),
+    ben: relative("Ben"),
+    cy: relative("Cy"),
+    pat: relative("Pat"),
+    nell_id: looked_after(ann, "Nell"),
+    mia_id: looked_after(ann, "Mia"),
+    ann,
+  }
+}
+
+// Nell is the parent of Ann and Ben, Cy is Ben's child, and Mia is the child of Ann and Pat.
+pub fn home() -> Home {
+  cast = home_with_no_ties()
+  Home { olga, ann, ben, cy, pat, nell_id, mia_id } = cast
+  confirm_by(olga, proposed(ann, :parent, nell_id))
+  confirm_by(ann, proposed(ben, :parent, nell_id))
+  agree(ben, :child, cy)
+  confirm_by(ann, proposed(pat, :child, mia_id))
+  confirm_by(pat, proposed(ann, :child, mia_id))
+  cast
+}
+
+// ## Four generations
 //
 //                      Rose† = Arthur†
 //             ┌───────────┴──────────────────┐ (adopted)
@@ -8,14 +73,6 @@
 //                                                └─ Flo
 //
 // Pat and Ann have separated. Zed and the organizer have no ties.
-import calls { Edit, Seen }
-import ./card { Card }
-import ./sharing
-import ./test_helpers {
-  Actor, agree, circle, close_family, confirm_by, fill_in, organizer, relative, remembered,
-  requests_of, share, ties_of,
-}
-import ./ties { Relation }
 
 pub type Cast { pub actors: Map<Text, Actor>, pub rose_id: Text }
 
