@@ -1,10 +1,11 @@
-import test_tabs { css }
+import test_tabs { BrowserTab, css }
 import server/scenarios
 import ./card { Card }
 import ./main { play }
+import ./people
 import ./test_helpers {
-  agree, card_named, circle, close_family, confirm_by, fill_in, organizer, relative, remembered,
-  requests_of, share, shown_to, ties_of,
+  agree, card_named, circle, close_family, confirm_by, fill_in, organizer, proposed, relative,
+  remembered, requests_of, seen_by, share, shown_to, ties_of,
 }
 import ./ties
 
@@ -93,3 +94,30 @@ test "a removal is shown to just those whose screens had the tie" with test_tabs
     expect tabs.map(tab => tab.texts(css(".removals del"))) == shown_before
   })
 }
+
+test "a removal's record keeps a name that's changed or removed since" with test_tabs {
+  play(() => {
+    (olga, ann) = (organizer(), relative("Ann"))
+    rose_id = remembered(ann, "Rose")
+    seen = proposed(ann, :parent, rose_id)
+    confirm_by(olga, seen)
+    olga.client.send(Server.corrections.remove_tie(seen, "Wrong Rose"))
+    tab = ann.client.open_tab("/ties")
+    record: List<Text> = ["Rose is your parent", "Organizer: “Wrong Rose”"]
+    expect record_in(tab) == record
+
+    tab.click("Edit Rose")
+    tab.type("Their name", "Rosa")
+    tab.click("Save")
+    expect tab.is_visible("Edit Rosa") and record_in(tab) == record
+    ann.client.send(Server.people.remove(seen_by(ann, rose_id)))
+    tab.reload()
+    expect not tab.is_visible("Edit Rosa") and record_in(tab) == record
+
+    office = olga.client.open_tab("/organize")
+    office.click("All ties")
+    expect record_in(office) == ["Rose is Ann's parent", "Organizer: “Wrong Rose”"]
+  })
+}
+
+fn record_in(tab: BrowserTab) -> List<Text> { tab.texts(css(".removals del, .removals small")) }

@@ -78,3 +78,17 @@ test "an address that's been cleared can be invited, and resent to once it's nam
     expect signed_in("tom").send(Server.account.me()).profile.name == "Tommy"
   })
 }
+
+test "an address that has an account is refused in the same words, named or not" {
+  play(() => {
+    (olga, ann, _) = (organizer(), relative("Ann"), relative("Ben"))
+    inviting = Server.membership.invite("Benny", "ben@example.com")
+    expect olga.client.send(inviting) fails e
+      and e.message == "That name or email address already has an account."
+
+    unnamed = olga.client.post_call(inviting)
+    name_for(ann, looked_after(ann, "Mia"), "ben@example.com")
+    named = olga.client.post_call(inviting)
+    expect named.status() == unnamed.status() and named.body == unnamed.body
+  })
+}

@@ -1,7 +1,7 @@
 // Families reuse names, so a screen on which someone decides anything about a person has to give
 // that person's caption too. Here everyone is called Sam.
 import calls { Edit, Seen }
-import test_tabs { BrowserTab }
+import test_tabs { BrowserTab, css }
 import server/scenarios
 import ./main { play }
 import ./people
@@ -67,5 +67,22 @@ test "nor does the organizers' screen for removing a tie" {
     expect bare_names(tab) == []
     tab.click("Remove the tie of Sam (no. 1) and Sam (no. 3)")
     expect bare_names(tab) == []
+  })
+}
+
+test "a picker numbers the namesakes who have no caption" {
+  play(() => {
+    ann = relative("Ann")
+    for caption in ["", "", "Jr"] { _ = remembered(ann, "Sam", caption) }
+    offered: List<Text> = ["Sam", "Sam #2", "Sam (Jr)"]
+    tab = ann.client.open_tab("/ties")
+    tab.type("This person", "Sa")
+    expect tab.texts(css("[role=option]")) == offered
+
+    tab.visit("/sharing")
+    tab.click("Add a circle")
+    tab.click("Someone and their descendants")
+    tab.type("Whose descendants?", "Sa")
+    expect tab.texts(css("[role=option]")) == offered
   })
 }

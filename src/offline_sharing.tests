@@ -7,8 +7,8 @@ import ./main { play }
 import ./sample_families { Home, home }
 import ./sharing
 import ./test_helpers {
-  address_only, both, circle, close_family, fill_in, phone_only, set_disabled, share, share_phone,
-  shown_to, try_keeping,
+  address_only, both, circle, close_family, fill_in, looked_after, phone_only, relative,
+  set_disabled, share, share_phone, shown_to, try_keeping,
 }
 
 with scenarios
@@ -143,5 +143,26 @@ test "a helper blocks one offline relative in advance for another" with test_tab
     expect ben.client.send(Server.sharing.advance_blocks(mia_id)).is_empty()
     tab.click("Unblock Mia for Nell")
     expect tab.texts(css(".advance-blocks div")) == ["Nell hasn't blocked them."]
+  })
+}
+
+test "the sharing screen and its dialog say whose circles they are" with test_tabs {
+  play(() => {
+    ann = relative("Ann")
+    tab = ann.client.open_tab("/sharing/{looked_after(ann, "Mia", "b. 2019")}")
+    expect tab.is_visible(
+      "Mia (b. 2019) has no circles, so their details are in nobody's directory."
+    )
+    tab.click("Add a circle")
+    expect tab.texts(css("dialog h2")) == ["Add a circle for Mia (b. 2019)"]
+    expect tab.texts(css(".kinds small"))[4].ends_with("tied to Mia (b. 2019)")
+
+    tab.visit("/sharing")
+    expect tab.is_visible("You have no circles, so your details are hidden from everyone.")
+    tab.click("Add a circle")
+    expect tab.texts(css("dialog h2")) == ["Add a circle"]
+    hints = tab.texts(css(".kinds small"))
+    expect hints[0] == "Your partner, parents, children and siblings"
+    expect hints[4].ends_with("tied to you")
   })
 }

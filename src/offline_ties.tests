@@ -49,6 +49,8 @@ test "living family are reached through offline relatives, but only the helper s
     confirm_by(sam, partnership)
     separating = Server.ties.separate(partnership)
     expect [sam, kit, olga].map(it => it.client.post_call(separating).status()) == [404, 404, 403]
+    expect olga.client.send(separating) fails e
+      and e.message == "Only a living partner, or their helper, can record a separation."
     [copy ann, copy gus][each(0, 1)].client.send(separating)
     expect ties_of(gus).map(tie => tie.kind) == [:former_partner]
   })

@@ -1,3 +1,4 @@
+import test_tabs { BrowserTab, css }
 import server/scenarios
 import ./diagram
 import ./directory
@@ -156,6 +157,43 @@ test "an offline relative reads nothing, and can be blocked in advance" {
       ben.client.send(Server.sharing.set_blocked(mia_id, is_blocked))
       page = ben.client.send(Server.directory.one(mia_id))
       expect page.is_blocked == is_blocked and page.they_see == []
+    }
+  })
+}
+
+// ## Through the page
+
+fn buttons_for(tab: BrowserTab, name: Str) -> List<Str> {
+  ["Sharing for", "Edit", "Remove"].filter(words => tab.is_visible("{words} {name}"))
+}
+
+test "each reader has just the buttons that they may use for someone with no account"
+    with test_tabs {
+  play(() => {
+    ann = relative("Ann")
+    _ = (remembered(ann, "Rose"), looked_after(ann, "Mia"))
+    tabs = [ann, organizer(), relative("Ben")].map(reader => reader.client.open_tab("/ties"))
+    expect tabs.map(tab => buttons_for(tab, "Mia"))
+      == [["Sharing for", "Edit", "Remove"], ["Remove"], []]
+    expect tabs.map(tab => buttons_for(tab, "Rose")) == [["Edit", "Remove"], ["Edit", "Remove"], []]
+  })
+}
+
+test "the hint for a caption suits someone in memory, or an offline relative" with test_tabs {
+  play(() => {
+    ann = relative("Ann")
+    _ = (remembered(ann, "Rose"), looked_after(ann, "Mia"))
+    tab = ann.client.open_tab("/ties")
+    for (button, hint) in [
+      ("Add someone in memory", "Such as 1931–2019"),
+      ("Edit Rose", "Such as 1931–2019"),
+      ("Add an offline relative", "Such as the year they were born"),
+      ("Edit Mia", "Such as the year they were born"),
+    ] {
+      tab.click(button)
+      expect tab.texts(css("dialog h2")) == [button]
+      expect tab.attribute("Caption", "placeholder") == hint
+      tab.click("Cancel")
     }
   })
 }

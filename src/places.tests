@@ -237,3 +237,20 @@ test "a place that's no longer named is refused from a screen that still offers 
     expect newcomer.send(Server.account.me()).is_waiting
   })
 }
+
+test "a place can't be given while its helper is disabled, and the note says so" with test_tabs {
+  play(() => {
+    Home { olga, ann, mia_id, .. } = home_with_no_ties()
+    name_for(ann, mia_id, "mia@example.com")
+    _ = joined("Mia")
+    set_disabled(ann, true)
+    office = olga.client.open_tab("/organize")
+    expect office.is_disabled("Let in as Mia")
+    expect office.texts(css(".place"))[0].ends_with("Their helper has been disabled.")
+
+    office.click("Enable ann@example.com")
+    expect not office.is_disabled("Let in as Mia")
+    expect office.texts(css(".place"))[0]
+      .ends_with("“Let in” makes them a separate person, for good.")
+  })
+}

@@ -3,9 +3,10 @@ import test_tabs { css }
 import server/scenarios { kill, start, wait }
 import ./main { play }
 import ./membership
+import ./people
 import ./test_helpers {
   Actor, agree, card_named, circle, close_family, confirm_by, fill_in, organizer, proposed,
-  relative, remembered, share, shown_to, ties_of,
+  relative, remembered, seen_by, share, shown_to, ties_of,
 }
 import ./ties
 
@@ -221,5 +222,22 @@ test "a relative changes their name and caption" with test_tabs {
     tab.type("Caption", "b. 1961")
     tab.click("Save name")
     expect organizer().client.open_tab("/sharing").is_visible("Anna (b. 1961)")
+  })
+}
+
+test "a circle of a removed person's descendants is empty, and can be removed" with test_tabs {
+  play(() => {
+    ann = relative("Ann")
+    rose_id = remembered(ann, "Rose", "1931–2019")
+    share(ann, circle(:descendants(rose_id), with_partners: true))
+    tab = ann.client.open_tab("/sharing")
+    expect tab.texts(css(".circles b")) == ["Rose (1931–2019) and descendants, with partners"]
+
+    ann.client.send(Server.people.remove(seen_by(ann, rose_id)))
+    tab.reload()
+    title = "A removed person and descendants, with partners"
+    expect tab.texts(css(".circles b, .circles small")) == [title, "0 people"]
+    tab.click("Remove {title}")
+    expect ann.client.send(Server.sharing.mine()).circles.is_empty()
   })
 }
