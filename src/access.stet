@@ -295,19 +295,6 @@ pub fn removals(db: State, viewer: Viewer) -> List<Removal> {
 
 // ## Contact details, circles and blocks
 
-// A block of someone whose invitation was withdrawn passes to whoever has their address now. That's
-// worked out as a row is read, so nobody but its owner ever writes one.
-fn with_blocks_passed_on(db: State, sharing: Sharing) -> Sharing {
-  claim result.card == sharing.card and result.audience.circles == sharing.audience.circles
-  claim every id: Text {
-    result.audience.blocked.has(id)
-      == any saved_id in sharing.audience.blocked { db.successor_of(saved_id) == id }
-  }
-
-  blocked = sharing.audience.blocked.map(id => db.successor_of(id))
-  Sharing { ..sharing, audience: Audience { ..sharing.audience, blocked } }
-}
-
 // As it is in their row, before any block is passed on.
 pub spec fn stored_sharing(db: State, id: Str) -> Sharing {
   if db.sharing.row(id) is some(stored) and stored.read(private_rows.read_as(id)) is some(saved) {
@@ -319,7 +306,7 @@ pub spec fn stored_sharing(db: State, id: Str) -> Sharing {
 
 pub spec fn saved_sharing(db: State, id: Str) -> Sharing {
   if db.sharing.row(id) is some(stored) and stored.read(private_rows.read_as(id)) is some(saved) {
-    with_blocks_passed_on(db, saved)
+    db.with_blocks_passed_on(saved)
   } else {
     Sharing {}
   }
@@ -339,7 +326,7 @@ fn read_sharing(db: State, id: Str) -> Sharing {
 
   stored = db.sharing.get(id) else return Sharing {}
   saved = stored.read(private_rows.read_as(id)) else return Sharing {}
-  with_blocks_passed_on(db, saved)
+  db.with_blocks_passed_on(saved)
 }
 
 pub fn own_sharing(db: State, viewer: Viewer) -> Sharing {

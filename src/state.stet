@@ -15,6 +15,8 @@ import ./roles { Role }
 import ./rules
 import ./tie { Removal, Request, Tie }
 
+part lasting_blocks
+
 pub data Sharing { card: Card = Card {}, audience: Audience = Audience {} }
 
 pub type State {
@@ -39,15 +41,14 @@ pub type State {
   // False in data from a release in which living family didn't answer requests.
   pub has_told_living_family: Bool = false,
 
-  // These two lead from a withdrawn invitation to whoever has its sign-in address now. They aren't
-  // public, so that no query can show an address.
-  withdrawn_addresses: store.Table<Text, Text> = store.Table(),  // by the id that was invited
-  address_holders: store.Table<Text, Text> = store.Table(),  // the newest account's id, by address
-
-  // These two do the same by `loose_key`, for the invitations that an earlier release withdrew.
+  // These five are how a block follows an address, which lasting_blocks.stet explains. They aren't
+  // public, so that no query can show an address. The first has the address of each account whose
+  // invitation was withdrawn, or that took a place.
+  withdrawn_addresses: store.Table<Text, Text> = store.Table(),  // by that account's id
+  address_holders: store.Table<Text, Text> = store.Table(),  // the newest person's id, by address
   loose_addresses: store.Table<Text, Text> = store.Table(),
   loose_holders: store.Table<Text, Text> = store.Table(),
-  has_loose_keys: Bool = false,  // False until `add_loose_keys` has run.
+  has_loose_keys: Bool = false,
 
   // The address that each offline relative will sign in with, as their helper typed it.
   named_addresses: store.Table<Text, Text, store.InMemory, AddressIndexes> = store.Table(),
@@ -119,77 +120,6 @@ pub fn State.is_offline(self, id: Str) -> Bool { @helper_of(id) is not none }
 // Whether they're in memory or offline, so that others agree to their ties.
 pub fn State.is_answered_for(self, id: Str) -> Bool {
   @people.get(id)?.standing is some(:remembered(_) | :offline(_))
-}
-
-// The id, unless that person has gone.
-fn State.if_present(self, id: Text?) -> Text? {
-  if id is some(found) and @people.has(found) { found } else { none }
-}
-
-// Whoever now has the sign-in address that this account had, or else the same id.
-pub fn State.successor_of(self, id: Str) -> Text {
-  claim if @people.has(id) { result == id }
-  claim result == id or @people.has(result)
-
-  if @people.has(id) { return id }
-  address = @withdrawn_addresses.get(id) else return id
-  if @if_present(@address_holders.get(address)) is some(holder) { return holder }
-  loose = @loose_addresses.get(id) else return id
-  @if_present(@loose_holders.get(loose)) else id
-}
-
-// Gives an earlier release's addresses their loose keys, as this one first starts.
-pub fn State.add_loose_keys(edit self) {
-  if @has_loose_keys { return }
-  @has_loose_keys = true
-  for (id, address) in @withdrawn_addresses.all().to_list() {
-    @loose_addresses.put(id, loose_key(address))
-  }
-
-  for (address, id) in @address_holders.all().to_list() {
-    if @people.has(id) { @loose_holders.put(loose_key(address), id) }
-  }
-}
-
-fn State.hold_address(edit self, id: Str, address: Str) {
-  @address_holders.put(address_key(address), id)
-
-  // A look-alike mustn't draw a block away from someone who is still here.
-  loose = loose_key(address)
-  if @if_present(@loose_holders.get(loose)) is none { @loose_holders.put(loose, id) }
-}
-
-pub spec fn State.has_addresses_of(self, other: State) -> Bool {
-  identical(@withdrawn_addresses, other.withdrawn_addresses)
-    and identical(@address_holders, other.address_holders)
-    and identical(@loose_addresses, other.loose_addresses)
-    and identical(@loose_holders, other.loose_holders)
-}
-
-// Whether the first is no longer a person, and its address is the one that was kept for the second.
-pub spec fn State.left_same_address(self, id: Str, other_id: Str) -> Bool {
-  not @people.has(id) and @withdrawn_addresses.row(id) == @withdrawn_addresses.row(other_id)
-}
-
-pub fn State.add_account(edit self, id: Str, address: Str, take person: Person) {
-  // They get nothing from anyone who has blocked an earlier account at this address.
-  claim every owner_id: Text, former_id: Text {
-    if saved_sharing(old self, owner_id).audience.blocked.has(former_id)
-        and @withdrawn_addresses.row(former_id) == address_key(address)
-        and not @people.has(former_id) {
-      shared_card(self, owner_id, id) == Card {}
-    }
-  }
-
-  @people.insert(id, person)
-  @hold_address(id, address)
-}
-
-pub fn State.remove_account(edit self, id: Str, address: Str) {
-  claim @withdrawn_addresses.row(id) == address_key(address) and not @people.has(id)
-
-  @people.remove(id)
-  @withdrawn_addresses.insert(id, address_key(address))
 }
 
 pub data AddressIndexes { address: store.Index<Text> }
