@@ -1,16 +1,13 @@
 // Who may see and do what. Queries and mutations get a Viewer from here before anything else.
+// Which details a Viewer gets is up to card_access.stet.
 import calls
 import text_search
 import server/backend { User }
-import server/private_rows { Private }
 import ../share/naming
-import ./audience { Audience, may_see }
-import ./card { Card, Detail }
-import ./kinship { Family }
 import ./living_family { LivingFamilies }
 import ./person { Helper, Named, Person }
 import ./roles { Role }
-import ./state { Sharing, State }
+import ./state { State }
 import ./tie { Removal, Request, Tie }
 
 // A caller who has been let in. Only this module can make one, so a query can't ask as someone
@@ -295,46 +292,6 @@ pub fn removals(db: State, viewer: Viewer) -> List<Removal> {
 
 // ## Contact details, circles and blocks
 
-// As it is in their row, before any block is passed on.
-pub spec fn stored_sharing(db: State, id: Str) -> Sharing {
-  if db.sharing.row(id) is some(stored) and stored.read(private_rows.read_as(id)) is some(saved) {
-    saved
-  } else {
-    Sharing {}
-  }
-}
-
-pub spec fn saved_sharing(db: State, id: Str) -> Sharing {
-  if db.sharing.row(id) is some(stored) and stored.read(private_rows.read_as(id)) is some(saved) {
-    db.with_blocks_passed_on(saved)
-  } else {
-    Sharing {}
-  }
-}
-
-// The two differ only in whom their blocks name.
-pub proof fn passes_blocks_on(db: State, id: Str) {
-  claim saved_sharing(db, id).card == stored_sharing(db, id).card
-  claim saved_sharing(db, id).audience.circles == stored_sharing(db, id).audience.circles
-  claim every blocked_id in stored_sharing(db, id).audience.blocked {
-    saved_sharing(db, id).audience.blocked.has(db.successor_of(blocked_id))
-  }
-}
-
-fn read_sharing(db: State, id: Str) -> Sharing {
-  claim result == saved_sharing(db, id)
-
-  stored = db.sharing.get(id) else return Sharing {}
-  saved = stored.read(private_rows.read_as(id)) else return Sharing {}
-  db.with_blocks_passed_on(saved)
-}
-
-pub fn own_sharing(db: State, viewer: Viewer) -> Sharing {
-  claim result == saved_sharing(db, viewer.id)
-
-  read_sharing(db, viewer.id)
-}
-
 // Someone whose details, circles and blocks the caller keeps. Only this module can make one.
 pub check Owner { pub readonly id: Text }
 
@@ -345,198 +302,4 @@ pub fn owner_for(db: State, viewer: Viewer, for_id: Text?) -> Owner {
 
   if for_id is some(id) { check_looks_after(db, viewer, id) }
   Owner { id: for_id else viewer.id }
-}
-
-pub fn sharing_of(db: State, owner: Owner) -> Sharing {
-  claim result == saved_sharing(db, owner.id)
-
-  read_sharing(db, owner.id)
-}
-
-// For someone who is about to get that account. Their circles go, and so does any block of the
-// account itself, which they could never lift. This gives nothing out.
-pub fn hand_over_sharing(edit db: State, id: Str, account_id: Str) {
-  claim db.sharing.differs_only_at((old db).sharing, id)
-  claim stored_sharing(db, id).card == saved_sharing(old db, id).card
-  claim stored_sharing(db, id).audience.circles.is_empty()
-  claim every other: Text {
-    stored_sharing(db, id).audience.blocked.has(other)
-      == (other != account_id and saved_sharing(old db, id).audience.blocked.has(other))
-  }
-
-  if not db.sharing.has(id) { return }
-  Sharing { card, audience } = read_sharing(db, id)
-  blocked = audience.blocked.filter(other => other != account_id)
-  db.sharing.put(id, Private(id, Sharing { card, audience: Audience { blocked } }))
-}
-
-pub spec fn is_blocked_by_helper(db: State, owner_id: Str, reader_id: Str) -> Bool {
-  db.helper_of(owner_id) is some(helper_id)
-    and saved_sharing(db, helper_id).audience.blocked.has(reader_id)
-}
-
-pub spec fn has_disabled_helper(db: State, id: Str) -> Bool {
-  db.helper_of(id) is some(helper_id) and db.people.row(helper_id)?.is_disabled != false
-}
-
-pub spec fn is_shared(db: State, owner_id: Str, reader_id: Str, detail: Detail) -> Bool {
-  db.people.row(owner_id)?.is_disabled == false
-    and not has_disabled_helper(db, owner_id)
-    and not is_blocked_by_helper(db, owner_id, reader_id)
-    and may_see(db.tie_list(), owner_id, saved_sharing(db, owner_id).audience, reader_id, detail)
-}
-
-// A care-of detail is still the helper's, so it reaches others only by the helper's own circles.
-spec fn may_lend(db: State, helper_id: Str, reader_id: Str, detail: Detail) -> Bool {
-  helper_id == reader_id
-    or may_see(db.tie_list(), helper_id, saved_sharing(db, helper_id).audience, reader_id, detail)
-}
-
-// Whether the reader gets the helper's detail in place of a blank one.
-pub spec fn is_care_of(db: State, owner_id: Str, reader_id: Str, detail: Detail) -> Bool {
-  db.helper_of(owner_id) is some(helper_id)
-    and is_shared(db, owner_id, reader_id, detail)
-    and saved_sharing(db, owner_id).card.get(detail).is_blank()
-    and not saved_sharing(db, helper_id).card.get(detail).is_blank()
-    and may_lend(db, helper_id, reader_id, detail)
-}
-
-// The card from which the reader gets this detail. It's a blank one if they get none.
-spec fn source_of(db: State, owner_id: Str, reader_id: Str, detail: Detail) -> Card {
-  if not is_shared(db, owner_id, reader_id, detail) { return Card {} }
-  own = saved_sharing(db, owner_id).card
-  helper_id = db.helper_of(owner_id) else return own
-  if is_care_of(db, owner_id, reader_id, detail) { return saved_sharing(db, helper_id).card }
-  if own.get(detail).is_blank() { Card {} } else { own }
-}
-
-// All that a reader may have of someone's details.
-pub spec fn shared_card(db: State, owner_id: Str, reader_id: Str) -> Card {
-  opaque
-  Card {
-    email: source_of(db, owner_id, reader_id, :email).email,
-    phone: source_of(db, owner_id, reader_id, :phone).phone,
-    address: source_of(db, owner_id, reader_id, :address).address,
-  }
-}
-
-// Which of those are marked as their helper's.
-pub spec fn care_of_marks(db: State, owner_id: Str, reader_id: Str) -> [Detail] {
-  opaque
-  Detail.all.filter(detail => is_care_of(db, owner_id, reader_id, detail))
-}
-
-// Whether the reader's card of this person is the same in both, with the same marks.
-pub spec fn has_same_card(one: State, other: State, owner_id: Str, reader_id: Str) -> Bool {
-  shared_card(one, owner_id, reader_id) == shared_card(other, owner_id, reader_id)
-    and identical(
-      care_of_marks(one, owner_id, reader_id),
-      care_of_marks(other, owner_id, reader_id),
-    )
-}
-
-// Whether this is a true account, for an owner, of what a reader gets and whether they're blocked.
-pub spec fn tells_truly(
-  db: State,
-  owner_id: Str,
-  reader_id: Str,
-  details: [Detail],
-  is_blocked: Bool,
-) -> Bool {
-  audience = saved_sharing(db, owner_id).audience
-  is_blocked == audience.blocked.has(reader_id) and every detail: Detail {
-    details.has(detail)
-      == (not db.is_offline(reader_id)
-        and not is_blocked_by_helper(db, owner_id, reader_id)
-        and may_see(db.tie_list(), owner_id, audience, reader_id, detail))
-  }
-}
-
-// What some helpers may lend a reader. One may look after many, so it's worked out once for each.
-// Only this module can look inside.
-pub type LentCards { by_helper: Map<Text, Card> }
-
-spec fn are_lent(db: State, reader_id: Str, by_helper: Map<Text, Card>) -> Bool {
-  every id, card in by_helper {
-    own = saved_sharing(db, id).card
-    card == Card {
-      email: if may_lend(db, id, reader_id, :email) { own.email } else { "" },
-      phone: if may_lend(db, id, reader_id, :phone) { own.phone } else { "" },
-      address: if may_lend(db, id, reader_id, :address) { own.address } else { "" },
-    }
-  }
-}
-
-// It has the helpers of these people.
-pub fn lent_cards(db: State, viewer: Viewer, family: Family, people: [Named]) -> LentCards {
-  proved require family.ties == db.tie_list()
-  claim succeeds and are_lent(db, viewer.id, result.by_helper)
-
-  var by_helper = Map<Text, Card>()
-  for named in people {
-    invariant are_lent(db, viewer.id, by_helper)
-
-    id = named.helper?.id else continue
-    if by_helper.has(id) { continue }
-    Sharing { card, audience } = read_sharing(db, id)
-    by_helper[id] = if id == viewer.id {
-      card
-    } else {
-      audience.card_for(family, id, card, viewer.id)
-    }
-  }
-
-  LentCards { by_helper }
-}
-
-// `care_of` says which of the card's details are their helper's.
-pub data ShownCard { card: Card = Card {}, care_of: List<Detail> = [] }
-
-// Someone's details, with only what they share with the viewer. Being an organizer doesn't help.
-pub fn card_of(
-  db: State,
-  viewer: Viewer,
-  family: Family,
-  lent: LentCards,
-  owner_id: Str,
-) -> ShownCard {
-  proved require family.ties == db.tie_list() and are_lent(db, viewer.id, lent.by_helper)
-  claim result.card == shared_card(db, owner_id, viewer.id)
-  claim result.care_of == care_of_marks(db, owner_id, viewer.id)
-
-  // A child's card never gives her mother's address to someone whom either of them has blocked.
-  claim every blocker_id: Text {
-    if (blocker_id == owner_id or db.helper_of(owner_id) == blocker_id)
-        and saved_sharing(db, blocker_id).audience.blocked.has(viewer.id) {
-      result == ShownCard {}
-    }
-  }
-
-  // What has been entered for someone is never replaced, and nothing else passes for theirs.
-  claim every detail: Detail {
-    (entered, shown) = (saved_sharing(db, owner_id).card.get(detail), result.card.get(detail))
-    if result.care_of.has(detail) { entered.is_blank() } else { shown == entered or shown == "" }
-  }
-
-  // A marked detail is the helper's as it is now, and never leaves the helper's own circles.
-  claim every detail in result.care_of {
-    db.helper_of(owner_id) is some(id)
-      and result.card.get(detail) == saved_sharing(db, id).card.get(detail)
-      and not result.card.get(detail).is_blank()
-      and (id == viewer.id
-        or may_see(db.tie_list(), id, saved_sharing(db, id).audience, viewer.id, detail))
-  }
-
-  if db.people.get(owner_id)?.is_disabled != false { return ShownCard {} }
-  saved = read_sharing(db, owner_id)
-  helper_id = db.helper_of(owner_id)
-    else return ShownCard { card: saved.audience.card_for(family, owner_id, saved.card, viewer.id) }
-
-  if db.people.get(helper_id)?.is_disabled != false { return ShownCard {} }
-  if read_sharing(db, helper_id).audience.blocked.has(viewer.id) { return ShownCard {} }
-  helpers_card = lent.by_helper.get(helper_id) else panic("nobody asked about that person")
-  filled = saved.card.with_blanks_from(helpers_card)
-  card = saved.audience.card_for(family, owner_id, filled, viewer.id)
-  care_of = Detail.all.filter(it => saved.card.get(it).is_blank() and not card.get(it).is_empty())
-  ShownCard { card, care_of }
 }

@@ -1,8 +1,8 @@
 // What the brief promises about adoption and separation, proved of what's saved and of the cards
 // that relatives are then given.
-import ./access { has_same_card, is_shared, saved_sharing }
 import ./audience { Group, Scope, is_born_into, is_in_group }
 import ./card { Detail }
+import ./card_terms { has_same_card, is_shared, saved_sharing }
 import ./kinship_terms { Generations, are_partners, is_in_line, is_parent, is_self_or_ancestor }
 import ./state { State }
 import ./tie { Tie }

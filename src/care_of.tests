@@ -3,9 +3,9 @@ import calls { Edit }
 import csv
 import test_tabs { css }
 import server/scenarios { becomes_true, kill, start }
-import ./access { ShownCard }
 import ./audience { Circle }
 import ./card { Card }
+import ./card_access { ShownCard }
 import ./directory
 import ./main { play }
 import ./people

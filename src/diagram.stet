@@ -1,8 +1,10 @@
 // What the family diagram shows.
 import server/backend { User }
-import ./access { is_rightly_named, tells_truly }
+import ./access { is_rightly_named }
 import ./audience { Group, Reach }
 import ./card { Detail }
+import ./card_access
+import ./card_terms { tells_truly }
 import ./directory
 import ./kinship { Family }
 import ./person { Named }
@@ -65,7 +67,7 @@ export query around(user: User, db: State, center_id: Text?, span: Span) -> Diag
   shown = everyone.filter(
     person => around_center.has(person.id) and is_in_span(family, center.id, span, person.id)
   )
-  audience = access.own_sharing(db, viewer).audience
+  audience = card_access.own_sharing(db, viewer).audience
   Diagram {
     center,
     members: shown.map(person => Member {

@@ -1,11 +1,10 @@
 // Each relative's personal directory.
 import server/backend { User }
-import ./access {
-  ShownCard, Viewer, care_of_marks, is_living, is_relative, is_rightly_named, shared_card,
-  tells_truly,
-}
+import ./access { Viewer, is_living, is_relative, is_rightly_named }
 import ./audience { Group, Reach }
 import ./card { Card, Detail }
+import ./card_access { ShownCard }
+import ./card_terms { care_of_marks, shared_card, tells_truly }
 import ./kinship { Family }
 import ./person { Named }
 import ./relations { Step }
@@ -116,8 +115,8 @@ export query list(user: User, db: State) -> List<Entry> {
   (viewer, family) = (access.viewer_for(db, user), db.family())
   others = access.living_others(db, viewer)
   (entries, lent) =
-    (entries_for(viewer, family, others), access.lent_cards(db, viewer, family, others))
-  entries.map(entry => with_card(entry, access.card_of(db, viewer, family, lent, entry.id)))
+    (entries_for(viewer, family, others), card_access.lent_cards(db, viewer, family, others))
+  entries.map(entry => with_card(entry, card_access.card_of(db, viewer, family, lent, entry.id)))
 }
 
 export query one(user: User, db: State, id: Text) -> Relative {
@@ -133,11 +132,11 @@ export query one(user: User, db: State, id: Text) -> Relative {
   (viewer, family) = (access.viewer_for(db, user), db.family())
   person = access.person(db, viewer, id)
   chains = relations.chains_from(family, viewer.id)
-  audience = access.own_sharing(db, viewer).audience
+  audience = card_access.own_sharing(db, viewer).audience
   entry = entry_for(viewer, family, person, chains.has(id))
-  lent = access.lent_cards(db, viewer, family, [copy person])
+  lent = card_access.lent_cards(db, viewer, family, [copy person])
   Relative {
-    entry: with_card(entry, access.card_of(db, viewer, family, lent, id)),
+    entry: with_card(entry, card_access.card_of(db, viewer, family, lent, id)),
     chain: (chains.get(id) else []).map(hop => ShownHop {
       step: hop.step,
       person: access.person(db, viewer, hop.id),
@@ -149,7 +148,7 @@ export query one(user: User, db: State, id: Text) -> Relative {
 
 export query progress(user: User, db: State) -> Progress {
   viewer = access.viewer_for(db, user)
-  sharing = access.own_sharing(db, viewer)
+  sharing = card_access.own_sharing(db, viewer)
   Progress {
     has_tie: access.own_ties(db, viewer).any(tie => tie.involves(viewer.id)),
     has_details: sharing.card != Card {},

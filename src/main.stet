@@ -14,6 +14,7 @@ import server/private_rows
 import server/rules
 import server/saved_state
 import ./access
+import ./card_access
 import ./directory
 import ./membership
 import ./notices
@@ -26,25 +27,25 @@ import ./state { database }
 // Only these can look inside someone's details, circles and blocks, and each has a claim about
 // what it gives out.
 claim never uses private_rows.read_as except [
-  access.own_sharing,
-  access.sharing_of,
-  access.card_of,
-  access.lent_cards,
-  access.hand_over_sharing,
+  card_access.own_sharing,
+  card_access.sharing_of,
+  card_access.card_of,
+  card_access.lent_cards,
+  card_access.hand_over_sharing,
 ]
 
 // Another person's details leave only in these two replies, which claim whose name is beside them.
-claim never uses access.card_of except [directory.list, directory.one]
+claim never uses card_access.card_of except [directory.list, directory.one]
 
 // Nor can other code write them. `save` keeps every block, and `set_blocked` changes just one.
 claim never uses private_rows.Private.new except [
   sharing.save,
   sharing.set_blocked,
-  access.hand_over_sharing,
+  card_access.hand_over_sharing,
 ]
 
 // That one's only caller claims what it keeps.
-claim never uses access.hand_over_sharing except [places.let_in_as]
+claim never uses card_access.hand_over_sharing except [places.let_in_as]
 
 // Only their helper is shown the address that's named for an offline relative.
 claim never uses state.State.named_address except [access.named_address]

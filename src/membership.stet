@@ -8,9 +8,10 @@ import fields
 import server/backend { After, Staff, Tx, User }
 import server/members
 import server/password_reset
-import ./access { shared_card }
+import ./access
 import ./account_mail
 import ./card { Card }
+import ./card_terms { shared_card }
 import ./notices
 import ./person { Name, Named, Person, Profile }
 import ./roles

@@ -3,8 +3,10 @@
 import calls { Edit, Seen }
 import server/account as sign_in
 import server/backend { Tx, User }
-import ./access { is_relative, saved_sharing, shared_card, stored_sharing }
+import ./access { is_relative }
 import ./card { Card }
+import ./card_access
+import ./card_terms { saved_sharing, shared_card, stored_sharing }
 import ./notices
 import ./person { Named }
 import ./state { State }
@@ -56,7 +58,7 @@ export mutation let_in_as(
     saved_sharing(db, place).card == was.card
       and saved_sharing(db, place).audience.circles.is_empty()
   } by {
-    access.passes_blocks_on(db, place)
+    card_terms.passes_blocks_on(db, place)
   }
 
   claim if succeeds {
@@ -66,7 +68,7 @@ export mutation let_in_as(
       }
     }
   } by {
-    access.passes_blocks_on(db, place)
+    card_terms.passes_blocks_on(db, place)
   }
 
   // They get no block that wasn't their own, such as one of their helper's.
@@ -83,7 +85,7 @@ export mutation let_in_as(
       }
     }
   } by {
-    access.passes_blocks_on(db, owner_id)
+    card_terms.passes_blocks_on(db, owner_id)
   }
 
   (viewer, id) = (access.viewer_for(db, user), seen.value.id)
@@ -106,7 +108,7 @@ export mutation let_in_as(
   seen.check_unchanged(person)
 
   turns = notices.turns(db, tx)
-  access.hand_over_sharing(edit db, id, account_id)
+  card_access.hand_over_sharing(edit db, id, account_id)
   db.give_place(id, account_id, member.name)
   ties.drop_requests(edit db, request => request.tie.involves(id))
   notices.announce_passed(edit db, edit tx, turns)

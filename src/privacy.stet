@@ -2,9 +2,9 @@
 // that they're given. Nothing calls this code. Add a function for each new query.
 import server/backend { User }
 import server/private_rows { Private }
-import ./access { care_of_marks, has_same_card, saved_sharing, shared_card }
 import ./account
 import ./audience { Group }
+import ./card_terms { care_of_marks, has_same_card, saved_sharing, shared_card }
 import ./corrections
 import ./diagram { Span }
 import ./directory

@@ -3,12 +3,11 @@
 import calls { Edit }
 import server/backend { User }
 import server/private_rows { Private }
-import ./access {
-  Owner, Viewer, is_blocked_by_helper, is_living, is_relative, is_rightly_named, saved_sharing,
-  shared_card, tells_truly,
-}
+import ./access { Owner, Viewer, is_living, is_relative, is_rightly_named }
 import ./audience { Audience, Circle, Group, is_in_group }
 import ./card { Card, Detail }
+import ./card_access
+import ./card_terms { is_blocked_by_helper, saved_sharing, shared_card, tells_truly }
 import ./kinship { Family }
 import ./person { Named }
 import ./state { Sharing, State }
@@ -36,7 +35,7 @@ spec fn whose(db: State, user: User, for_id: Text?) -> Text { for_id else db.per
 
 // A helper's own blocks hold for those whom they look after too.
 fn helpers_blocks(db: State, viewer: Viewer, owner: Owner) -> List<Text> {
-  if db.is_offline(owner.id) { access.own_sharing(db, viewer).audience.blocked } else { [] }
+  if db.is_offline(owner.id) { card_access.own_sharing(db, viewer).audience.blocked } else { [] }
 }
 
 fn unblocked_among(others: [Named], by_owner: [Text], by_helper: [Text]) -> List<Named> {
@@ -96,7 +95,7 @@ export query mine(user: User, db: State, for_id: Text? = none) -> MySharing {
 
   viewer = access.viewer_for(db, user)
   owner = access.owner_for(db, viewer, for_id)
-  Sharing { card, audience } = access.sharing_of(db, owner)
+  Sharing { card, audience } = card_access.sharing_of(db, owner)
   (family, others) = (db.family(), access.readers_of(db, viewer, owner.id))
   by_helper = helpers_blocks(db, viewer, owner)
   unblocked = unblocked_among(others, audience.blocked, by_helper)
@@ -129,7 +128,7 @@ export query preview(user: User, db: State, group: Group, for_id: Text? = none) 
   viewer = access.viewer_for(db, user)
   owner = access.owner_for(db, viewer, for_id)
   (others, by_helper) = (access.readers_of(db, viewer, owner.id), helpers_blocks(db, viewer, owner))
-  unblocked = unblocked_among(others, access.sharing_of(db, owner).audience.blocked, by_helper)
+  unblocked = unblocked_among(others, card_access.sharing_of(db, owner).audience.blocked, by_helper)
   members_of(group, db.family(), owner.id, unblocked)
 }
 
@@ -141,7 +140,7 @@ export query advance_blocks(user: User, db: State, id: Text) -> List<AdvanceBloc
   viewer = access.viewer_for(db, user)
   if not db.is_offline(id) { return [] }
   access.people_looked_after(db, viewer).filter(person => person.id != id).map(person => {
-    sharing = access.sharing_of(db, access.owner_for(db, viewer, person.id))
+    sharing = card_access.sharing_of(db, access.owner_for(db, viewer, person.id))
     AdvanceBlock { owner: person, is_blocked: sharing.audience.blocked.has(id) }
   })
 }
@@ -179,7 +178,7 @@ export mutation update_card(
   }
 
   owner = access.owner_for(db, access.viewer_for(db, user), for_id)
-  saved = access.sharing_of(db, owner)
+  saved = card_access.sharing_of(db, owner)
   card = change.over(saved.card)
   save(edit db, owner, Sharing { ..saved, card })
   card
@@ -199,7 +198,7 @@ export mutation add_circle(user: User, edit db: State, circle: Circle, for_id: T
   owner = access.owner_for(db, viewer, for_id)
   if circle.group.scope is :descendants(id) { _ = access.person(db, viewer, id) }
   if circle.details.is_empty() { fail calls.invalid("Choose at least one detail to share.") }
-  var sharing = access.sharing_of(db, owner)
+  var sharing = card_access.sharing_of(db, owner)
   if sharing.audience.circles.any(other => other.group == circle.group) {
     fail calls.invalid("You already have that circle. You can change what it sees in your list.")
   }
@@ -250,7 +249,7 @@ export mutation set_detail(
   }
 
   owner = access.owner_for(db, access.viewer_for(db, user), for_id)
-  var sharing = access.sharing_of(db, owner)
+  var sharing = card_access.sharing_of(db, owner)
   if not sharing.audience.circles.any(circle => circle.group == group) {
     fail calls.not_found("You've removed that circle.")
   }
@@ -273,7 +272,7 @@ export mutation remove_circle(user: User, edit db: State, group: Group, for_id: 
   }
 
   owner = access.owner_for(db, access.viewer_for(db, user), for_id)
-  var sharing = access.sharing_of(db, owner)
+  var sharing = card_access.sharing_of(db, owner)
   sharing.audience.circles.retain(circle => circle.group != group)
   save(edit db, owner, sharing)
 }
@@ -313,7 +312,7 @@ export mutation set_blocked(
     fail calls.invalid("You can only block another living relative.")
   }
 
-  var sharing = access.sharing_of(db, owner)
+  var sharing = card_access.sharing_of(db, owner)
   sharing.audience.blocked.retain(other => other != id)
   if is_blocked { sharing.audience.blocked.push(id) }
 

@@ -4,10 +4,10 @@ import server/members
 import server/private_rows { Private }
 import server/saved_state
 import server/store
-import ./access { saved_sharing, shared_card }
 import ./address { address_key, loose_key }
 import ./audience { Audience }
 import ./card { Card }
+import ./card_terms { saved_sharing, shared_card }
 import ./kinship { Family }
 import ./kinship_terms { is_loop_free }
 import ./living_family { living_family_of }
@@ -34,7 +34,7 @@ pub type State {
   pub requests: store.Table<Text, Request> = store.Table(),
   pub removals: store.Table<(Text, Text), Removal> = store.Table(),  // by the tie's key, and an id
 
-  // By their owner's id. Only access.stet can look inside these.
+  // By their owner's id. Only card_access.stet can look inside these.
   pub sharing: store.Table<Text, Private<Sharing>> = store.Table(),
 
   // When each account was last mailed about a request.

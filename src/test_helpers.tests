@@ -8,10 +8,10 @@ import test_tabs { BrowserTab }
 import server/scenarios {
   Checkpoint, Reply, TestClient, anonymous, as_user, becomes_true, checkpoint, last_as_reply, wait,
 }
-import ./access { ShownCard }
 import ./account
 import ./audience { Circle, Group, Scope }
 import ./card { Card, Detail }
+import ./card_access { ShownCard }
 import ./directory
 import ./membership
 import ./people

@@ -1,9 +1,10 @@
 // Proposing a tie, answering a proposal, and separating.
 import calls { Seen }
 import server/backend { Tx, User }
-import ./access { Viewer, has_same_card, is_relative, is_rightly_named, is_shared }
+import ./access { Viewer, is_relative, is_rightly_named }
 import ./audience_laws { is_birthright, is_separation }
 import ./card { Detail }
+import ./card_terms { has_same_card, is_shared }
 import ./kinship_terms { is_loop_free, is_self_or_ancestor }
 import ./living_family { LivingFamilies, has_living_family, is_living_family }
 import ./loop_laws
