@@ -295,6 +295,12 @@ pub fn removals(db: State, viewer: Viewer) -> List<Removal> {
 // Someone whose details, circles and blocks the caller keeps. Only this module can make one.
 pub check Owner { pub readonly id: Text }
 
+pub fn Viewer.as_owner(self) -> Owner {
+  claim result.id == @id
+
+  Owner { id: @id }
+}
+
 // That's the viewer, unless `for_id` names an offline relative whom they look after.
 pub fn owner_for(db: State, viewer: Viewer, for_id: Text?) -> Owner {
   claim succeeds == (if for_id is some(id) { db.helper_of(id) == viewer.id } else { true })

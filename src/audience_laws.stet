@@ -2,7 +2,7 @@
 // that relatives are then given.
 import ./audience { Group, Scope, is_born_into, is_in_group }
 import ./card { Detail }
-import ./card_terms { has_same_card, is_shared, saved_sharing }
+import ./card_terms { has_same_card, is_shared, sharing_in_force }
 import ./kinship_terms { Generations, are_partners, is_in_line, is_parent, is_self_or_ancestor }
 import ./state { State }
 import ./tie { Tie }
@@ -60,9 +60,10 @@ pub proof fn separation_leaves_others_alone(
 
 // Whether the reader gets this detail by a circle that they're in by descent.
 pub spec fn is_birthright(db: State, owner: Str, reader: Str, detail: Detail) -> Bool {
-  is_shared(db, owner, reader, detail) and any circle in saved_sharing(db, owner).audience.circles {
-    circle.details.has(detail) and is_born_into(db.tie_list(), owner, circle.group.scope, reader)
-  }
+  is_shared(db, owner, reader, detail)
+    and any circle in sharing_in_force(db, owner).audience.circles {
+      circle.details.has(detail) and is_born_into(db.tie_list(), owner, circle.group.scope, reader)
+    }
 }
 
 // The two who separate are somebody's children too, and keep whatever they had by descent.

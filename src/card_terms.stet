@@ -7,8 +7,8 @@ import ./state { Sharing, State }
 
 // ## What someone has chosen
 
-// As it is in their row, before any block is passed on.
-pub spec fn stored_sharing(db: State, id: Str) -> Sharing {
+// Just what's in their row, where a block may name an account that has gone.
+pub spec fn sharing_as_saved(db: State, id: Str) -> Sharing {
   if db.sharing.row(id) is some(stored) and stored.read(private_rows.read_as(id)) is some(saved) {
     saved
   } else {
@@ -16,7 +16,8 @@ pub spec fn stored_sharing(db: State, id: Str) -> Sharing {
   }
 }
 
-pub spec fn saved_sharing(db: State, id: Str) -> Sharing {
+// The same, with each such block passed on to whoever has that address now. Cards go by this one.
+pub spec fn sharing_in_force(db: State, id: Str) -> Sharing {
   if db.sharing.row(id) is some(stored) and stored.read(private_rows.read_as(id)) is some(saved) {
     db.with_blocks_passed_on(saved)
   } else {
@@ -26,10 +27,10 @@ pub spec fn saved_sharing(db: State, id: Str) -> Sharing {
 
 // The two differ only in whom their blocks name.
 pub proof fn passes_blocks_on(db: State, id: Str) {
-  claim saved_sharing(db, id).card == stored_sharing(db, id).card
-  claim saved_sharing(db, id).audience.circles == stored_sharing(db, id).audience.circles
-  claim every blocked_id in stored_sharing(db, id).audience.blocked {
-    saved_sharing(db, id).audience.blocked.has(db.successor_of(blocked_id))
+  claim sharing_in_force(db, id).card == sharing_as_saved(db, id).card
+  claim sharing_in_force(db, id).audience.circles == sharing_as_saved(db, id).audience.circles
+  claim every blocked_id in sharing_as_saved(db, id).audience.blocked {
+    sharing_in_force(db, id).audience.blocked.has(db.successor_of(blocked_id))
   }
 }
 
@@ -37,7 +38,7 @@ pub proof fn passes_blocks_on(db: State, id: Str) {
 
 pub spec fn is_blocked_by_helper(db: State, owner_id: Str, reader_id: Str) -> Bool {
   db.helper_of(owner_id) is some(helper_id)
-    and saved_sharing(db, helper_id).audience.blocked.has(reader_id)
+    and sharing_in_force(db, helper_id).audience.blocked.has(reader_id)
 }
 
 pub spec fn has_disabled_helper(db: State, id: Str) -> Bool {
@@ -48,30 +49,36 @@ pub spec fn is_shared(db: State, owner_id: Str, reader_id: Str, detail: Detail) 
   db.people.row(owner_id)?.is_disabled == false
     and not has_disabled_helper(db, owner_id)
     and not is_blocked_by_helper(db, owner_id, reader_id)
-    and may_see(db.tie_list(), owner_id, saved_sharing(db, owner_id).audience, reader_id, detail)
+    and may_see(db.tie_list(), owner_id, sharing_in_force(db, owner_id).audience, reader_id, detail)
 }
 
 // A care-of detail is still the helper's, so it reaches others only by the helper's own circles.
-pub spec fn may_lend(db: State, helper_id: Str, reader_id: Str, detail: Detail) -> Bool {
+pub spec fn may_get_care_of(db: State, helper_id: Str, reader_id: Str, detail: Detail) -> Bool {
   helper_id == reader_id
-    or may_see(db.tie_list(), helper_id, saved_sharing(db, helper_id).audience, reader_id, detail)
+    or may_see(
+      db.tie_list(),
+      helper_id,
+      sharing_in_force(db, helper_id).audience,
+      reader_id,
+      detail,
+    )
 }
 
 // Whether the reader gets the helper's detail in place of a blank one.
 pub spec fn is_care_of(db: State, owner_id: Str, reader_id: Str, detail: Detail) -> Bool {
   db.helper_of(owner_id) is some(helper_id)
     and is_shared(db, owner_id, reader_id, detail)
-    and saved_sharing(db, owner_id).card.get(detail).is_blank()
-    and not saved_sharing(db, helper_id).card.get(detail).is_blank()
-    and may_lend(db, helper_id, reader_id, detail)
+    and sharing_in_force(db, owner_id).card.get(detail).is_blank()
+    and not sharing_in_force(db, helper_id).card.get(detail).is_blank()
+    and may_get_care_of(db, helper_id, reader_id, detail)
 }
 
 // The card from which the reader gets this detail. It's a blank one if they get none.
 spec fn source_of(db: State, owner_id: Str, reader_id: Str, detail: Detail) -> Card {
   if not is_shared(db, owner_id, reader_id, detail) { return Card {} }
-  own = saved_sharing(db, owner_id).card
+  own = sharing_in_force(db, owner_id).card
   helper_id = db.helper_of(owner_id) else return own
-  if is_care_of(db, owner_id, reader_id, detail) { return saved_sharing(db, helper_id).card }
+  if is_care_of(db, owner_id, reader_id, detail) { return sharing_in_force(db, helper_id).card }
   if own.get(detail).is_blank() { Card {} } else { own }
 }
 
@@ -108,7 +115,7 @@ pub spec fn tells_truly(
   details: [Detail],
   is_blocked: Bool,
 ) -> Bool {
-  audience = saved_sharing(db, owner_id).audience
+  audience = sharing_in_force(db, owner_id).audience
   is_blocked == audience.blocked.has(reader_id) and every detail: Detail {
     details.has(detail)
       == (not db.is_offline(reader_id)

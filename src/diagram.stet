@@ -67,7 +67,7 @@ export query around(user: User, db: State, center_id: Text?, span: Span) -> Diag
   shown = everyone.filter(
     person => around_center.has(person.id) and is_in_span(family, center.id, span, person.id)
   )
-  audience = card_access.own_sharing(db, viewer).audience
+  audience = card_access.sharing_of(db, viewer.as_owner()).audience
   Diagram {
     center,
     members: shown.map(person => Member {

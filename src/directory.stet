@@ -114,9 +114,9 @@ export query list(user: User, db: State) -> List<Entry> {
 
   (viewer, family) = (access.viewer_for(db, user), db.family())
   others = access.living_others(db, viewer)
-  (entries, lent) =
-    (entries_for(viewer, family, others), card_access.lent_cards(db, viewer, family, others))
-  entries.map(entry => with_card(entry, card_access.card_of(db, viewer, family, lent, entry.id)))
+  (entries, helpers) =
+    (entries_for(viewer, family, others), card_access.care_of_cards(db, viewer, family, others))
+  entries.map(entry => with_card(entry, card_access.card_of(db, viewer, family, helpers, entry.id)))
 }
 
 export query one(user: User, db: State, id: Text) -> Relative {
@@ -132,11 +132,11 @@ export query one(user: User, db: State, id: Text) -> Relative {
   (viewer, family) = (access.viewer_for(db, user), db.family())
   person = access.person(db, viewer, id)
   chains = relations.chains_from(family, viewer.id)
-  audience = card_access.own_sharing(db, viewer).audience
+  audience = card_access.sharing_of(db, viewer.as_owner()).audience
   entry = entry_for(viewer, family, person, chains.has(id))
-  lent = card_access.lent_cards(db, viewer, family, [copy person])
+  helpers = card_access.care_of_cards(db, viewer, family, [copy person])
   Relative {
-    entry: with_card(entry, card_access.card_of(db, viewer, family, lent, id)),
+    entry: with_card(entry, card_access.card_of(db, viewer, family, helpers, id)),
     chain: (chains.get(id) else []).map(hop => ShownHop {
       step: hop.step,
       person: access.person(db, viewer, hop.id),
@@ -148,7 +148,7 @@ export query one(user: User, db: State, id: Text) -> Relative {
 
 export query progress(user: User, db: State) -> Progress {
   viewer = access.viewer_for(db, user)
-  sharing = card_access.own_sharing(db, viewer)
+  sharing = card_access.sharing_of(db, viewer.as_owner())
   Progress {
     has_tie: access.own_ties(db, viewer).any(tie => tie.involves(viewer.id)),
     has_details: sharing.card != Card {},

@@ -18,7 +18,7 @@ part of state
 pub fn State.add_account(edit self, id: Str, address: Str, take person: Person) {
   // They get nothing from anyone who has blocked an earlier account at this address.
   claim every owner_id: Text, former_id: Text {
-    if saved_sharing(old self, owner_id).audience.blocked.has(former_id)
+    if sharing_in_force(old self, owner_id).audience.blocked.has(former_id)
         and @withdrawn_addresses.row(former_id) == address_key(address)
         and not @people.has(former_id) {
       shared_card(self, owner_id, id) == Card {}

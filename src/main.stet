@@ -27,10 +27,9 @@ import ./state { database }
 // Only these can look inside someone's details, circles and blocks, and each has a claim about
 // what it gives out.
 claim never uses private_rows.read_as except [
-  card_access.own_sharing,
   card_access.sharing_of,
   card_access.card_of,
-  card_access.lent_cards,
+  card_access.care_of_cards,
   card_access.hand_over_sharing,
 ]
 

@@ -6,7 +6,7 @@ import server/backend { Tx, User }
 import ./access { is_relative }
 import ./card { Card }
 import ./card_access
-import ./card_terms { saved_sharing, shared_card, stored_sharing }
+import ./card_terms { sharing_in_force, shared_card, sharing_as_saved }
 import ./notices
 import ./person { Named }
 import ./state { State }
@@ -37,7 +37,7 @@ export mutation let_in_as(
   seen: Seen<Named>,
 ) {
   spec place = seen.value.id
-  spec was = saved_sharing(old db, place)
+  spec was = sharing_in_force(old db, place)
 
   claim identical(db.ties, (old db).ties) and identical(db.removals, (old db).removals)
   claim if succeeds {
@@ -55,8 +55,8 @@ export mutation let_in_as(
 
   // They keep their details and blocks, and share nothing until they choose to.
   claim if succeeds {
-    saved_sharing(db, place).card == was.card
-      and saved_sharing(db, place).audience.circles.is_empty()
+    sharing_in_force(db, place).card == was.card
+      and sharing_in_force(db, place).audience.circles.is_empty()
   } by {
     card_terms.passes_blocks_on(db, place)
   }
@@ -64,7 +64,7 @@ export mutation let_in_as(
   claim if succeeds {
     every other: Text {
       if is_relative(old db, other) and was.audience.blocked.has(other) {
-        saved_sharing(db, place).audience.blocked.has(other)
+        sharing_in_force(db, place).audience.blocked.has(other)
       }
     }
   } by {
@@ -73,13 +73,13 @@ export mutation let_in_as(
 
   // They get no block that wasn't their own, such as one of their helper's.
   claim if succeeds {
-    every id in stored_sharing(db, place).audience.blocked { was.audience.blocked.has(id) }
+    every id in sharing_as_saved(db, place).audience.blocked { was.audience.blocked.has(id) }
   }
 
   // Whoever had blocked that relative, or any account at the address, gives them nothing.
   claim if succeeds {
     every owner_id: Text, blocked_id: Text {
-      if stored_sharing(old db, owner_id).audience.blocked.has(blocked_id)
+      if sharing_as_saved(old db, owner_id).audience.blocked.has(blocked_id)
           and (blocked_id == place or db.left_same_address(blocked_id, account_id)) {
         shared_card(db, owner_id, place) == Card {}
       }

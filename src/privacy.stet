@@ -4,7 +4,7 @@ import server/backend { User }
 import server/private_rows { Private }
 import ./account
 import ./audience { Group }
-import ./card_terms { care_of_marks, has_same_card, saved_sharing, shared_card }
+import ./card_terms { care_of_marks, has_same_card, sharing_in_force, shared_card }
 import ./corrections
 import ./diagram { Span }
 import ./directory
@@ -117,7 +117,7 @@ pub fn directory_one(edit db: State, user: User, change: Change, id: Text) -> Pr
   // Everyone else's choices read back as they did.
   prove every other: Text {
     if other != change.owner_id {
-      identical(saved_sharing(db, other), saved_sharing(old db, other))
+      identical(sharing_in_force(db, other), sharing_in_force(old db, other))
     }
   }
 
@@ -169,7 +169,9 @@ pub fn my_sharing(edit db: State, user: User, change: Change, for_id: Text?) -> 
 
   // Everyone else's choices read back as they did.
   prove every id: Text {
-    if id != change.owner_id { identical(saved_sharing(db, id), saved_sharing(old db, id)) }
+    if id != change.owner_id {
+      identical(sharing_in_force(db, id), sharing_in_force(old db, id))
+    }
   }
 
   is_kept
@@ -198,7 +200,7 @@ pub fn advance_blocks(edit db: State, user: User, change: Change, id: Text) -> P
   // Everyone else's choices read back as they did.
   prove every other: Text {
     if other != change.owner_id {
-      identical(saved_sharing(db, other), saved_sharing(old db, other))
+      identical(sharing_in_force(db, other), sharing_in_force(old db, other))
     }
   }
 

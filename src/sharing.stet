@@ -7,7 +7,7 @@ import ./access { Owner, Viewer, is_living, is_relative, is_rightly_named }
 import ./audience { Audience, Circle, Group, is_in_group }
 import ./card { Card, Detail }
 import ./card_access
-import ./card_terms { is_blocked_by_helper, saved_sharing, shared_card, tells_truly }
+import ./card_terms { is_blocked_by_helper, sharing_in_force, shared_card, tells_truly }
 import ./kinship { Family }
 import ./person { Named }
 import ./state { Sharing, State }
@@ -35,7 +35,11 @@ spec fn whose(db: State, user: User, for_id: Text?) -> Text { for_id else db.per
 
 // A helper's own blocks hold for those whom they look after too.
 fn helpers_blocks(db: State, viewer: Viewer, owner: Owner) -> List<Text> {
-  if db.is_offline(owner.id) { card_access.own_sharing(db, viewer).audience.blocked } else { [] }
+  if db.is_offline(owner.id) {
+    card_access.sharing_of(db, viewer.as_owner()).audience.blocked
+  } else {
+    []
+  }
 }
 
 fn unblocked_among(others: [Named], by_owner: [Text], by_helper: [Text]) -> List<Named> {
@@ -74,7 +78,7 @@ fn elder_of(db: State, viewer: Viewer, group: Group) -> Text? {
 
 export query mine(user: User, db: State, for_id: Text? = none) -> MySharing {
   spec owner_id = whose(db, user, for_id)
-  claim if succeeds { result.card == saved_sharing(db, owner_id).card }
+  claim if succeeds { result.card == sharing_in_force(db, owner_id).card }
   claim if succeeds {
     every row in result.recipients {
       row.person.id == row.id
@@ -145,7 +149,7 @@ export query advance_blocks(user: User, db: State, id: Text) -> List<AdvanceBloc
   })
 }
 
-spec fn blocks(db: State, id: Str) -> [Text] { saved_sharing(db, id).audience.blocked }
+spec fn blocks(db: State, id: Str) -> [Text] { sharing_in_force(db, id).audience.blocked }
 
 spec fn is_given(circles: [Circle], group: Group, detail: Detail) -> Bool {
   any circle in circles { circle.group == group and circle.details.has(detail) }
@@ -153,7 +157,7 @@ spec fn is_given(circles: [Circle], group: Group, detail: Detail) -> Bool {
 
 // Whether that person has chosen to give this group this detail.
 spec fn gives(db: State, id: Str, group: Group, detail: Detail) -> Bool {
-  is_given(saved_sharing(db, id).audience.circles, group, detail)
+  is_given(sharing_in_force(db, id).audience.circles, group, detail)
 }
 
 // Every mutation but `set_blocked` has to save through here, so none can lose a block.
@@ -174,7 +178,7 @@ export mutation update_card(
 ) -> Card {
   spec owner_id = whose(old db, user, for_id)
   claim if succeeds {
-    saved_sharing(db, owner_id) == Sharing { ..saved_sharing(old db, owner_id), card: result }
+    sharing_in_force(db, owner_id) == Sharing { ..sharing_in_force(old db, owner_id), card: result }
   }
 
   owner = access.owner_for(db, access.viewer_for(db, user), for_id)
@@ -299,9 +303,9 @@ export mutation set_blocked(
     }
   }
 
-  claim saved_sharing(db, owner_id).card == saved_sharing(old db, owner_id).card
-  claim saved_sharing(db, owner_id).audience.circles
-    == saved_sharing(old db, owner_id).audience.circles
+  claim sharing_in_force(db, owner_id).card == sharing_in_force(old db, owner_id).card
+  claim sharing_in_force(db, owner_id).audience.circles
+    == sharing_in_force(old db, owner_id).audience.circles
 
   // Whoever has just been blocked gets nothing.
   claim if succeeds and is_blocked { shared_card(db, owner_id, id) == Card {} }

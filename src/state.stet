@@ -7,7 +7,7 @@ import server/store
 import ./address { address_key, loose_key }
 import ./audience { Audience }
 import ./card { Card }
-import ./card_terms { saved_sharing, shared_card }
+import ./card_terms { sharing_in_force, shared_card }
 import ./kinship { Family }
 import ./kinship_terms { is_loop_free }
 import ./living_family { living_family_of }
