@@ -82,7 +82,9 @@ spec fn source_of(db: State, owner_id: Str, reader_id: Str, detail: Detail) -> C
   if own.get(detail).is_blank() { Card {} } else { own }
 }
 
-// All that a reader may have of someone's details.
+// All that a reader may have of someone's details. This and the next are `opaque`, so that the
+// prover compares whole cards before it looks inside one. Otherwise `privacy.directory_one` takes a
+// long search.
 pub spec fn shared_card(db: State, owner_id: Str, reader_id: Str) -> Card {
   opaque
   Card {

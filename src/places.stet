@@ -4,9 +4,9 @@ import calls { Edit, Seen }
 import server/account as sign_in
 import server/backend { Tx, User }
 import ./access { is_relative }
-import ./card { Card }
+import ./card { Card, Detail }
 import ./card_access
-import ./card_terms { sharing_in_force, shared_card, sharing_as_saved }
+import ./card_terms { is_shared, sharing_in_force, shared_card, sharing_as_saved }
 import ./notices
 import ./person { Named }
 import ./state { State }
@@ -86,6 +86,10 @@ export mutation let_in_as(
     }
   } by {
     card_terms.passes_blocks_on(db, owner_id)
+    card_terms.passes_blocks_on(db, place)
+    prove db.successor_of(blocked_id) == place
+    prove owner_id == place or sharing_in_force(db, owner_id).audience.blocked.has(place)
+    prove every detail: Detail { not is_shared(db, owner_id, place, detail) }
   }
 
   (viewer, id) = (access.viewer_for(db, user), seen.value.id)

@@ -39,6 +39,13 @@ fn is_hidden<T: Owned, E: Owned>(
   change: Change,
   ask: fn(State) -> T fails E,
 ) -> ProofOnly<Bool> {
+  // Everyone else's choices read back as they did.
+  claim every id: Text {
+    if id != change.owner_id {
+      identical(sharing_in_force(db, id), sharing_in_force(old db, id))
+    }
+  }
+
   if change.owner_id == db.person_of(user.id) { return proof_only(true) }
   spec earlier = db
   before = outcome(() => ask(db))
@@ -114,13 +121,6 @@ pub fn directory_one(edit db: State, user: User, change: Change, id: Text) -> Pr
 
   is_kept = is_hidden(edit db, user, change, it => directory.one(user, it, id))
 
-  // Everyone else's choices read back as they did.
-  prove every other: Text {
-    if other != change.owner_id {
-      identical(sharing_in_force(db, other), sharing_in_force(old db, other))
-    }
-  }
-
   // That person's card doesn't change, whoever they are.
   prove if has_same_cards(old db, db, change.owner_id, db.person_of(user.id)) {
     has_same_card(old db, db, id, db.person_of(user.id))
@@ -165,16 +165,7 @@ pub fn my_sharing(edit db: State, user: User, change: Change, for_id: Text?) -> 
   claim result
 
   if is_by_helper(db, user, change) { return proof_only(true) }
-  is_kept = is_hidden(edit db, user, change, it => sharing.mine(user, it, for_id))
-
-  // Everyone else's choices read back as they did.
-  prove every id: Text {
-    if id != change.owner_id {
-      identical(sharing_in_force(db, id), sharing_in_force(old db, id))
-    }
-  }
-
-  is_kept
+  is_hidden(edit db, user, change, it => sharing.mine(user, it, for_id))
 }
 
 pub fn preview(
@@ -195,16 +186,7 @@ pub fn advance_blocks(edit db: State, user: User, change: Change, id: Text) -> P
   claim result
 
   if is_by_helper(db, user, change) { return proof_only(true) }
-  is_kept = is_hidden(edit db, user, change, it => sharing.advance_blocks(user, it, id))
-
-  // Everyone else's choices read back as they did.
-  prove every other: Text {
-    if other != change.owner_id {
-      identical(sharing_in_force(db, other), sharing_in_force(old db, other))
-    }
-  }
-
-  is_kept
+  is_hidden(edit db, user, change, it => sharing.advance_blocks(user, it, id))
 }
 
 pub fn my_ties(edit db: State, user: User, change: Change) -> ProofOnly<Bool> fails nothing {
