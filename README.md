@@ -90,6 +90,7 @@ Some things can't be done, or aren't said:
 - src/living_family.stet says who is the living family of someone in memory or offline, and src/notices.stet who is mailed about a request. src/places.stet is how an offline relative gets an account.
 - src/state.stet has what's saved, and src/lasting_blocks.stet how a block follows an address. src/rules.stet runs the rules that every change has to pass, which are in src/rules/ by subject. src/access.stet says who may act.
 - src/card_terms.stet defines the card that a reader gets, and src/card_access.stet works it out.
+- src/upgrades.stet brings old data up to date as the server starts.
 - src/routes.stet lists the files that export queries and mutations. The page starts in site/src/app.stet, and share/ has what both use.
 - site/src/tree_layout.stet places the diagram's people, and site/src/tree_lines.stet draws the lines between them.
 

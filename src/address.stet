@@ -14,6 +14,6 @@ pub fn address_key(address: Str) -> Text {
   unicode.nfc(unicode.fold_simple(unicode.nfc(address)))
 }
 
-// Earlier releases saved just `unicode.fold_simple` of an address, from which its key can't always
-// be worked out. This one can be, but a few look-alikes share it.
+// Old data (upgrades.stet) has just `unicode.fold_simple` of an address, from which `address_key`
+// can't always be worked out. This key can be, but a few look-alikes share it.
 pub fn loose_key(address: Str) -> Text { unicode.fold_simple(unicode.nfd(address)) }

@@ -8,9 +8,9 @@
 //
 // That's worked out as a row of sharing is read, so the row isn't rewritten when an account goes.
 //
-// An address is kept as its `address_key`. Old data has some that were kept another way, so if the
-// first path leads to nobody, `loose_addresses` and `loose_holders` do the same by `loose_key`.
-// Only the ids that were gone when `add_loose_keys` ran have that second path.
+// An address is kept as its `address_key`. Old data (upgrades.stet) has some that were kept another
+// way, so if the first path leads to nobody, `loose_addresses` and `loose_holders` do the same by
+// `loose_key`. Only the ids that were gone when `add_loose_keys` ran have that second path.
 part of state
 
 // ## As accounts come and go

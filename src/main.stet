@@ -11,18 +11,17 @@ import server/config
 import server/earlier_pages
 import server/http
 import server/private_rows
-import server/rules
 import server/saved_state
 import ./access
 import ./card_access
 import ./directory
 import ./membership
-import ./notices
 import ./places
 import ./privacy  // so that a release proves it
 import ./routes
 import ./sharing
 import ./state { database }
+import ./upgrades
 
 // Only these can look inside someone's details, circles and blocks, and each has a claim about
 // what it gives out.
@@ -58,12 +57,8 @@ fn main() {
   with saved_state.Store = database.open(state.store_options) {
     // After a deploy, a returning visitor then downloads only what has changed in the scripts.
     earlier_pages.remember(edit page, database.upload_folder().path)
-    database.change(rules.no_caller(), (db, _) => db.add_loose_keys())
+    upgrades.run()
     membership.add_first_organizer()
-    database.change(
-      rules.no_caller(),
-      (db, tx) => notices.announce_to_living_family(edit db, edit tx),
-    )
 
     // Up to four cores serve requests. They share what's provided above, and each has its own
     // copy of anything that's created inside this call (stet doc SERVICE.cores).

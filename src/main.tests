@@ -1,4 +1,5 @@
 // Scenes run the real main on a simulated network, disk and clock.
+import server/rules
 import server/scenarios
 
 fn with_mail() -> List<Text> {

@@ -86,16 +86,6 @@ pub fn announce_to(edit db: State, edit tx: Tx, id: Str) {
   if turns(db, tx).by_request.any((_, ids) => ids.has(id)) { notify(edit db, edit tx, id) }
 }
 
-// Requests that an earlier release saved pass to living family as this one first starts.
-pub fn announce_to_living_family(edit db: State, edit tx: Tx) {
-  if db.has_told_living_family { return }
-  db.has_told_living_family = true
-  requests = db.requests.all().values()
-  families = LivingFamilies.around(db, requests)
-  passed = requests.filter(it => families.of(it.asked_id()).any(id => id != it.proposer_id))
-  announce(edit db, edit tx, passed)
-}
-
 fn notify(edit db: State, edit tx: Tx, id: Str) {
   if db.last_notices.get(id) is some(last) and tx.now - last < least_time_between { return }
   db.last_notices.put(id, tx.now)

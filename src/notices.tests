@@ -93,6 +93,7 @@ test "someone who was disabled is mailed as they're enabled, but still only once
 }
 
 test "living family are told of requests from an earlier release, but only at the first start" {
+  admin = each("organizer", "zed")  // That start may add an organizer too.
   play_with_upgrades(() => {
     Household { kit, ben, sam, rose_id, .. } = household()
     confirm_by(kit, proposed(ben, :parent, rose_id))
@@ -101,8 +102,8 @@ test "living family are told of requests from an earlier release, but only at th
     _ = proposed(ben, :parent, remembered(kit, "Arthur"))
     expect mailed_after(() => {
       kill()
-      start(["UPGRADE=1"])
-    }) == ["ben"]
+      start(["UPGRADE=1", "ADMIN_EMAIL={admin}@example.com"])
+    }) == if admin == "zed" { ["ben", "zed"] } else { ["ben"] }
 
     expect mailed_after(() => {
       kill()

@@ -40,7 +40,7 @@ pub type State {
   // When each account was last mailed about a request.
   pub last_notices: store.Table<Text, Moment> = store.Table(),
 
-  // False in data from a release in which living family didn't answer requests.
+  // False until upgrades.stet has mailed them about the requests in old data.
   pub has_told_living_family: Bool = false,
 
   // These five are how a block follows an address, which lasting_blocks.stet explains. They aren't
@@ -50,7 +50,7 @@ pub type State {
   address_holders: store.Table<Text, Text> = store.Table(),  // the newest person's id, by address
   loose_addresses: store.Table<Text, Text> = store.Table(),
   loose_holders: store.Table<Text, Text> = store.Table(),
-  has_loose_keys: Bool = false,
+  has_loose_keys: Bool = false,  // False until upgrades.stet has filled those two.
 
   // The address that each offline relative will sign in with, as their helper typed it.
   named_addresses: store.Table<Text, Text, store.InMemory, AddressIndexes> = store.Table(),
