@@ -131,8 +131,7 @@ pub fn speaks_for(db: State, viewer: Viewer, id: Str) -> Bool {
 
   match db.people.get(id)?.standing {
     some(:relative) => id == viewer.id
-    some(:remembered(keeper_id) | :offline(keeper_id)) =>
-      keeper_id == viewer.id or viewer.is_organizer
+    some(:remembered(added_by) | :offline(added_by)) => added_by == viewer.id or viewer.is_organizer
     some(:waiting) | none => false
   }
 }
@@ -246,9 +245,10 @@ pub fn is_still_agreed(families: LivingFamilies, request: Request) -> Bool {
   if family.is_empty() { not request.rests_on_family } else { family.has(request.proposer_id) }
 }
 
-pub type Answerers = themselves | living_family(List<Text>) | keeper_or_organizers(keeper_id: Text)
+// Those who speak for someone are the organizers, and the keeper or helper who added them.
+pub type Answerers = themselves | living_family(List<Text>) | those_who_speak_for(added_by: Text)
 
-// Who answers for this person, in a request that `proposer_id` made. A helper counts as a keeper.
+// Who answers for this person, in a request that `proposer_id` made.
 pub fn answerers_for(db: State, families: LivingFamilies, id: Str, proposer_id: Str) -> Answerers {
   claim (result is :themselves) != db.is_answered_for(id)
   claim if result is :living_family(ids) {
@@ -257,21 +257,21 @@ pub fn answerers_for(db: State, families: LivingFamilies, id: Str, proposer_id: 
     }
   }
 
-  claim if result is :keeper_or_organizers(_) {
+  claim if result is :those_who_speak_for(_) {
     every other: Text { other == proposer_id or not families.of(id).has(other) }
   }
 
-  some(:remembered(keeper_id) | :offline(keeper_id)) =
+  some(:remembered(added_by) | :offline(added_by)) =
     db.people.get(id)?.standing else return :themselves
   others = families.of(id).filter(other => other != proposer_id)
-  if others.is_empty() { :keeper_or_organizers(keeper_id) } else { :living_family(others) }
+  if others.is_empty() { :those_who_speak_for(added_by) } else { :living_family(others) }
 }
 
 pub fn may_confirm(db: State, families: LivingFamilies, viewer: Viewer, request: Request) -> Bool {
   if request.proposer_id == viewer.id or not is_still_agreed(families, request) { return false }
   match answerers_for(db, families, request.asked_id(), request.proposer_id) {
     :living_family(ids) => ids.has(viewer.id)
-    :themselves | :keeper_or_organizers(_) => speaks_for(db, viewer, request.asked_id())
+    :themselves | :those_who_speak_for(_) => speaks_for(db, viewer, request.asked_id())
   }
 }
 

@@ -34,7 +34,7 @@ pub proof fn adoption_counts_as_birth(one: State, other: State, owner: Str, read
 // ## Separation
 
 // The only change is that the partners who are under that key have separated.
-pub spec fn is_separation(before: State, after: State, key: Str) -> Bool {
+pub spec fn differ_by_separation(before: State, after: State, key: Str) -> Bool {
   before.ties.row(key) is some(tie)
     and tie.kind is :partner
     and after.ties.row(key) == Tie { ..tie, kind: :former_partner }
@@ -51,7 +51,7 @@ pub proof fn separation_leaves_others_alone(
   owner: Str,
   reader: Str,
 ) {
-  require is_separation(before, after, key)
+  require differ_by_separation(before, after, key)
   require before.ties.row(key) is some(tie) and not tie.involves(reader)
   claim has_same_card(before, after, owner, reader)
 
@@ -75,7 +75,7 @@ pub proof fn separation_keeps_birthright(
   reader: Str,
   detail: Detail,
 ) {
-  require is_separation(before, after, key) and is_birthright(before, owner, reader, detail)
+  require differ_by_separation(before, after, key) and is_birthright(before, owner, reader, detail)
   claim is_shared(after, owner, reader, detail)
 
   prove have_same_parents(before.tie_list(), after.tie_list())

@@ -60,8 +60,8 @@ export mutation remove_tie(
   })
 }
 
-// A record has no captions, so this gives the one that they have today.
-fn as_it_was(db: State, id: Str, name: Name) -> Named {
+// A record has their name as it was, but no caption, so this gives the one that they have today.
+fn named_in_record(db: State, id: Str, name: Name) -> Named {
   Named { id, name, caption: db.people.get(id)?.profile.caption else "", is_remembered: false }
 }
 
@@ -70,8 +70,8 @@ export query removals(user: User, db: State) -> List<ShownRemoval> {
   access.removals(db, viewer).map(removal => ShownRemoval {
     tie: ShownTie {
       key: removal.tie.key(),
-      first: as_it_was(db, removal.tie.first, removal.first_name),
-      second: as_it_was(db, removal.tie.second, removal.second_name),
+      first: named_in_record(db, removal.tie.first, removal.first_name),
+      second: named_in_record(db, removal.tie.second, removal.second_name),
       kind: removal.tie.kind,
     },
     reason: removal.reason,

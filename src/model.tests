@@ -148,8 +148,8 @@ pub fn Model.seen_by(self, reader: Int, owner: Int) -> (List<Text>, List<Int>) {
 fn Model.acts_for(self, by: Int, who: Int) -> Bool { by == (@helper_of(who) else who) }
 
 fn Model.speaks_for(self, by: Int, who: Int) -> Bool {
-  :offline(keeper) | :late(keeper) = @members[who].life else return by == who
-  by == keeper or @members[by].is_organizer
+  :offline(added_by) | :late(added_by) = @members[who].life else return by == who
+  by == added_by or @members[by].is_organizer
 }
 
 pub fn Model.is_party(self, by: Int, link: Link) -> Bool {

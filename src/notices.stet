@@ -38,7 +38,7 @@ fn turns_for(db: State, tx: Tx, requests: [Request]) -> Turns {
     ) {
       :themselves => [request.asked_id()]
       :living_family(family) => family
-      :keeper_or_organizers(keeper_id) => (copy organizers) + [keeper_id]
+      :those_who_speak_for(added_by) => (copy organizers) + [added_by]
     }
 
     by_request[request.tie.key()] =

@@ -67,8 +67,8 @@ data Caller { id: Text, account_id: Text, is_organizer: Bool }
 // have no account.
 fn speaks_for(db: State, caller: Caller, id: Str) -> Bool {
   if db.people.get(caller.id)?.standing != :relative { return false }
-  if db.people.get(id)?.standing is some(:remembered(keeper_id) | :offline(keeper_id)) {
-    return keeper_id == caller.id or caller.is_organizer
+  if db.people.get(id)?.standing is some(:remembered(added_by) | :offline(added_by)) {
+    return added_by == caller.id or caller.is_organizer
   }
 
   id == caller.id

@@ -274,7 +274,7 @@ test "only you can change your details, circles and blocks" {
   expect not is_allowed("olive", db => db.sharing.put("ann", Private(owner, Sharing {})))
 }
 
-test "a row of sharing is never removed, since it holds blocks" {
+test "a row of sharing stays while its owner is living, since it holds blocks" {
   expect not is_allowed(each("bo", "olive"), db => db.sharing.remove("bo"))
 }
 

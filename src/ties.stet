@@ -2,7 +2,7 @@
 import calls { Seen }
 import server/backend { Tx, User }
 import ./access { Viewer, is_relative, is_rightly_named }
-import ./audience_laws { is_birthright, is_separation }
+import ./audience_laws { differ_by_separation, is_birthright }
 import ./card { Detail }
 import ./card_terms { has_same_card, is_shared }
 import ./kinship_terms { is_loop_free, is_self_or_ancestor }
@@ -105,11 +105,11 @@ fn who_answers(
     :themselves => access.person(db, viewer, id).label()
     :living_family(ids) =>
       ids.map(it => access.person(db, viewer, it).label()).sorted().join(" or ")
-    :keeper_or_organizers(keeper_id) => {
+    :those_who_speak_for(added_by) => {
       is_own = viewer.is_organizer and request.proposer_id == viewer.id
       organizer: Text = if is_own { "another organizer" } else { "an organizer" }
-      if keeper_id == request.proposer_id { return organizer }
-      "{access.person(db, viewer, keeper_id).label()} or {organizer}"
+      if added_by == request.proposer_id { return organizer }
+      "{access.person(db, viewer, added_by).label()} or {organizer}"
     }
   }
 }
@@ -118,14 +118,14 @@ fn who_answers(
 fn why_held(db: State, families: LivingFamilies, viewer: Viewer, request: Request) -> Text? {
   if access.is_still_agreed(families, request) { return none }
   proposer = access.person(db, viewer, request.proposer_id).label()
-  late = access.person(db, viewer, request.from_id).label()
+  agreed_for = access.person(db, viewer, request.from_id).label()
   reason: Text = if families.of(request.from_id).is_empty() {
-    "{late} has no living family now"
+    "{agreed_for} has no living family now"
   } else {
-    "only {late}'s living family can"
+    "only {agreed_for}'s living family can"
   }
 
-  "{proposer} can no longer agree for {late}, since {reason}."
+  "{proposer} can no longer agree for {agreed_for}, since {reason}."
 }
 
 // Whether the tie says that `other_id` is that relation of `from_id`.
@@ -298,7 +298,7 @@ export mutation separate(user: User, edit db: State, edit tx: Tx, seen: Seen<Sho
     succeeds
   }
 
-  claim if succeeds { is_separation(old db, db, seen.value.key) }
+  claim if succeeds { differ_by_separation(old db, db, seen.value.key) }
   claim if succeeds and is_loop_free((old db).tie_list()) { is_loop_free(db.tie_list()) } by {
     loop_laws.same_or_fewer_parents_make_no_loop((old db).tie_list(), db.tie_list())
   }

@@ -3,7 +3,7 @@
 in a circle of each, and that no call is slow.
 
 Signing in is slow on purpose, so only the ends of one branch have accounts. The rest are in memory,
-and two organizers agree their ties.
+and the organizer confirms the ties that their keeper proposes.
 """
 import http.client
 import json
@@ -131,13 +131,13 @@ def open_screens(organizer, owner, reader):
     organizer.call("corrections/all_ties")
 
 
-def build_branch(organizer, keeper, heir, parents_of, route):
+def build_branch(organizer, builder, heir, parents_of, route):
     """Returns the ids of a branch whose last person is the heir's parent."""
     profiles = [{"name": f"Elder {number}", "caption": ""} for number in range(BRANCH_SIZE)]
-    ids = [keeper.call(route, profile=profile) for profile in profiles]
+    ids = [builder.call(route, profile=profile) for profile in profiles]
     for child in range(1, BRANCH_SIZE):
         for parent in parents_of(child):
-            keeper.call("ties/propose", from_id=ids[parent], relation="child", other_id=ids[child])
+            builder.call("ties/propose", from_id=ids[parent], relation="child", other_id=ids[child])
 
     # Short pieces are joined into longer ones, so the slowest calls come last.
     turns = {id: number & -number for number, id in enumerate(ids)}
@@ -146,7 +146,7 @@ def build_branch(organizer, keeper, heir, parents_of, route):
         organizer.call("ties/confirm", seen=tie)
 
     heir.call("ties/propose", from_id=heir.id, relation="parent", other_id=ids[-1])
-    keeper.confirm_all()
+    builder.confirm_all()
     return ids
 
 

@@ -1,7 +1,8 @@
 // Where each person goes in the family diagram. A person is known by their position in a list.
 //
-// Each generation has a row, and couples stay side by side as a household. The rows are then swept
-// down and up a few times, moving children under their parents and parents over their children.
+// Everyone is in a row below their parents, and beside their partners if they can be, so a row may
+// mix generations. Couples stay side by side as a household. The rows are then swept down and up a
+// few times, moving children under their parents and parents over their children.
 //
 // A line that has to pass a row gets a *lane* there, which is placed as a very thin household would
 // be. So it goes behind no box, and between no couple. Lanes are numbered after the people.
@@ -18,12 +19,13 @@ pub data Route { couple: Size? = none, lanes: List<Size> = [] }
 pub data Layout { places: List<Place>, routes: List<Route> }
 
 const sweeps = 6
-const gap_between_households = 0.2
+const gap_between_clusters = 0.2
 
-type Household { members: List<Size>, row: Int, is_lane: Bool = false }
+// What moves along a row as one: a household, or a single lane.
+type Cluster { members: List<Size>, row: Int, is_lane: Bool = false }
 
 // How far it reaches beyond the middle of its first or last member.
-fn Household.overhang(self) -> F64 {
+fn Cluster.overhang(self) -> F64 {
   if @is_lane { 0.0 } else { 0.5 }
 }
 
@@ -144,7 +146,7 @@ fn line_up(neighbors: [List<Size>], party: fn(Size) -> List<Size>) -> List<List<
 }
 
 // Partners are lined up first, so that a child's other parent never comes between them.
-fn Graph.households(self, rows: [Int], level: [List<Size>]) -> List<Household> {
+fn Graph.households(self, rows: [Int], level: [List<Size>]) -> List<Cluster> {
   var parties = List.filled(rows.size, List<Size>())
   for party in line_up(level, person => [person]) {
     for person in party {
@@ -154,7 +156,7 @@ fn Graph.households(self, rows: [Int], level: [List<Size>]) -> List<Household> {
 
   mates = List.filled_by(rows.size, person => @mates(rows, person))
   line_up(mates, person => parties[person])
-    .map(members => Household { members, row: rows[members[0]] })
+    .map(members => Cluster { members, row: rows[members[0]] })
     .sorted_by(household => household.members.min() else 0)
 }
 
@@ -226,7 +228,7 @@ fn Web.route(edit self, graph: Graph, links: [Link]) -> List<Route> {
   routes
 }
 
-// Where a household's middle would like to be, and how much that matters.
+// Where a cluster's middle would like to be, and how much that matters.
 data Wish { x: F64, weight: F64 }
 
 fn mean_x(xs: [F64], people: [Size]) -> F64? {
@@ -235,7 +237,7 @@ fn mean_x(xs: [F64], people: [Size]) -> F64? {
 
 // It follows its members' `first` links, such as to their parents. With none of those it follows
 // the `second`, but gives way to its neighbors.
-fn Household.wish(self, xs: [F64], first: [List<Size>], second: [List<Size>]) -> Wish {
+fn Cluster.wish(self, xs: [F64], first: [List<Size>], second: [List<Size>]) -> Wish {
   if mean_x(xs, @members.flat_map(member => first[member])) is some(x) {
     return Wish { x, weight: 1.0 }
   }
@@ -246,24 +248,24 @@ fn Household.wish(self, xs: [F64], first: [List<Size>], second: [List<Size>]) ->
 }
 
 // Turns a couple round if their lines to their own parents would cross.
-fn Household.face_parents(edit self, xs: [F64], web: Web) {
+fn Cluster.face_parents(edit self, xs: [F64], web: Web) {
   above = @members.filter_map(member => mean_x(xs, web.above[member]))
   if above.first() is some(left) and above.last() is some(right) and left > right {
     @members.reverse()
   }
 }
 
-// A run of households that touch, and so move as one.
+// A run of clusters that touch, and so move as one.
 data Run { count: Int, start: F64, weight: F64 }
 
-// Places one row's households in order, as near to their wishes as they can be without overlapping.
-fn place_row(edit xs: List<F64>, households: [Household], wishes: [Wish]) {
+// Places one row's clusters in order, as near to their wishes as they can be without overlapping.
+fn place_row(edit xs: List<F64>, clusters: [Cluster], wishes: [Wish]) {
   var runs = List<Run>(), offsets = List<F64>(), width = 0.0
-  for i, household in households {
-    (first, length) = (width + household.overhang(), F64(household.members.size - 1))
+  for i, cluster in clusters {
+    (first, length) = (width + cluster.overhang(), F64(cluster.members.size - 1))
     offsets.push(first)
     middle = first + length / 2.0
-    width = first + length + household.overhang() + gap_between_households
+    width = first + length + cluster.overhang() + gap_between_clusters
     var run = Run { count: 1, start: wishes[i].x - middle, weight: wishes[i].weight }
     while runs.last() is some(last) and last.start > run.start {
       weight = last.weight + run.weight
@@ -276,27 +278,27 @@ fn place_row(edit xs: List<F64>, households: [Household], wishes: [Wish]) {
   }
 
   starts = runs.flat_map(run => List.filled(run.count, run.start))
-  for i, household in households {
-    for seat, member in household.members { xs[member] = starts[i] + offsets[i] + F64(seat) }
+  for i, cluster in clusters {
+    for seat, member in cluster.members { xs[member] = starts[i] + offsets[i] + F64(seat) }
   }
 }
 
-// Sorts a row by where its households' `first` links lead, and places it. A household that has no
+// Sorts a row by where its clusters' `first` links lead, and places it. A cluster that has no
 // such link keeps its turn in the row, so an in-law's parents stay where the other sweep put them.
 fn settle_row(
   edit xs: List<F64>,
-  edit households: List<Household>,
+  edit clusters: List<Cluster>,
   first: [List<Size>],
   second: [List<Size>],
 ) {
   turns = List
-    .filled_by(households.size, turn => turn)
-    .filter(turn => households[turn].members.any(member => not first[member].is_empty()))
-  var linked = turns.map(turn => households[turn])
+    .filled_by(clusters.size, turn => turn)
+    .filter(turn => clusters[turn].members.any(member => not first[member].is_empty()))
+  var linked = turns.map(turn => clusters[turn])
   linked.sort_with((a, b) => a.wish(xs, first, second).x < b.wish(xs, first, second).x)
-  for i, turn in turns { households[turn] = linked[i] }
-  wishes = households.map(household => household.wish(xs, first, second))
-  place_row(edit xs, households, wishes)
+  for i, turn in turns { clusters[turn] = linked[i] }
+  wishes = clusters.map(cluster => cluster.wish(xs, first, second))
+  place_row(edit xs, clusters, wishes)
 }
 
 pub fn arrange(count: Size, links: [Link]) -> Layout {
@@ -305,16 +307,16 @@ pub fn arrange(count: Size, links: [Link]) -> Layout {
   (rows, nothing) = (graph.rows(level), List.filled(count, List<Size>()))
   var web = Web { rows, above: nothing, below: nothing }
   routes = web.route(graph, links)
-  var by_row = List.filled((rows.max() else 0) + 1, List<Household>())
+  var by_row = List.filled((rows.max() else 0) + 1, List<Cluster>())
   for household in graph.households(rows, level) { by_row[household.row].push(household) }
   for lane in count..web.rows.size {
-    by_row[web.rows[lane]].push(Household { members: [lane], row: web.rows[lane], is_lane: true })
+    by_row[web.rows[lane]].push(Cluster { members: [lane], row: web.rows[lane], is_lane: true })
   }
 
   var xs = List.filled(web.rows.size, 0.0)
   for _ in 0..sweeps {
     for row in 0..by_row.size {
-      for edit household in by_row[row] { household.face_parents(xs, web) }
+      for edit cluster in by_row[row] { cluster.face_parents(xs, web) }
       settle_row(edit xs, edit by_row[row], web.above, web.below)
     }
 

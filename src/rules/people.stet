@@ -31,8 +31,8 @@ fn may_change_person(db: State, caller: Caller, id: Str, before: Person?, after:
 
   match (before?.standing, after?.standing) {
     (none, some(:waiting)) => id == caller.account_id
-    (none, some(:remembered(keeper_id) | :offline(keeper_id))) =>
-      keeper_id == caller.id and speaks_for(db, caller, caller.id)
+    (none, some(:remembered(added_by) | :offline(added_by))) =>
+      added_by == caller.id and speaks_for(db, caller, caller.id)
     (none | some(:waiting | :offline(_)), some(:relative)) => caller.is_organizer
     (some(:remembered(_) | :offline(_)), none) => speaks_for(db, caller, id)
     (some(:offline(helper_id)), some(:remembered(keeper_id))) =>
