@@ -3,9 +3,9 @@
 import calls
 import text_search
 import server/backend { User }
-import ../share/naming
+import ../share/naming { Helper, Named }
 import ./living_family { LivingFamilies }
-import ./person { Helper, Named, Person }
+import ./person { Person }
 import ./roles { Role }
 import ./state { State }
 import ./tie { Removal, Request, Tie }

@@ -1,10 +1,11 @@
 // Joining, signing in, and a user's own account.
 import calls
 import server/backend { Password, Session, User }
+import ../share/naming { Name }
 import ./access
 import ./account_mail
 import ./living_family { LivingFamilies }
-import ./person { Name, Person, Profile }
+import ./person { Person, Profile }
 import ./state { database, State }
 
 // `requests` counts the ties that the user could confirm, and `newcomers` those whom they could let

@@ -1,6 +1,7 @@
 // Reads someone's details, circles and blocks, and works out the card that a reader gets. No other
 // code can look inside those rows, and main.stet lists the functions here that may.
 import server/private_rows { Private }
+import ../share/naming { Named }
 import ./access { Owner, Viewer }
 import ./audience { Audience, may_see }
 import ./card { Card, Detail }
@@ -8,7 +9,6 @@ import ./card_terms {
   care_of_marks, may_get_care_of, sharing_in_force, shared_card, sharing_as_saved,
 }
 import ./kinship { Family }
-import ./person { Named }
 import ./state { Sharing, State }
 
 // ## A row, for whoever keeps it

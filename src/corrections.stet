@@ -1,11 +1,11 @@
 // Removing a mistaken tie, and the record of those that have been removed.
 import calls { Seen }
 import server/backend { Tx, User }
+import ../share/naming { Name, Named }
 import ./access
 import ./kinship_terms { is_loop_free }
 import ./loop_laws
 import ./notices
-import ./person { Name, Named }
 import ./state { State }
 import ./tie { Reason, Removal }
 import ./ties { ShownTie }

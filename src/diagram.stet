@@ -1,5 +1,6 @@
 // What the family diagram shows.
 import server/backend { User }
+import ../share/naming { Named }
 import ./access { is_rightly_named }
 import ./audience { Group, Reach }
 import ./card { Detail }
@@ -7,7 +8,6 @@ import ./card_access
 import ./card_terms { tells_truly }
 import ./directory
 import ./kinship { Family }
-import ./person { Named }
 import ./relations
 import ./state { State }
 

@@ -1,12 +1,12 @@
 // Each relative's personal directory.
 import server/backend { User }
+import ../share/naming { Named }
 import ./access { Viewer, is_living, is_relative, is_rightly_named }
 import ./audience { Group, Reach }
 import ./card { Card, Detail }
 import ./card_access { ShownCard }
 import ./card_terms { care_of_marks, shared_card, tells_truly }
 import ./kinship { Family }
-import ./person { Named }
 import ./relations { Step }
 import ./state { State }
 

@@ -8,12 +8,13 @@ import fields
 import server/backend { After, Staff, Tx, User }
 import server/members
 import server/password_reset
+import ../share/naming { Name, Named }
 import ./access
 import ./account_mail
 import ./card { Card }
 import ./card_terms { shared_card }
 import ./notices
-import ./person { Name, Named, Person, Profile }
+import ./person { Person, Profile }
 import ./roles
 import ./roles { Role }
 import ./state { database, State }

@@ -2,6 +2,7 @@
 // answer, and every account's directory, ties, requests and mail.
 import calls { Edit, Seen }
 import server/scenarios { Checkpoint, checkpoint, kill, move_clock, start, wait }
+import ../share/naming { Helper, Named }
 import ./audience { Circle, Group, Reach, Scope }
 import ./card { Card, Detail }
 import ./main { play }
@@ -11,7 +12,6 @@ import ./model {
   everyone,
 }
 import ./people
-import ./person { Helper, Named }
 import ./test_helpers {
   Actor, agree, as_actor, joined, looked_after, organizer, relative, remembered, signed_in,
 }

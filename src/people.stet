@@ -1,9 +1,10 @@
 // The names that the whole family sees, and the people who are added without an account.
 import calls { Edit, Seen }
 import server/backend { Tx, User }
+import ../share/naming { Named }
 import ./access
 import ./notices
-import ./person { Named, Person, Profile }
+import ./person { Person, Profile }
 import ./state { State }
 import ./ties
 

@@ -1,10 +1,10 @@
 import test_tabs { BrowserTab, css }
 import server/scenarios
+import ../share/naming { Helper }
 import ./diagram
 import ./directory
 import ./main { play }
 import ./membership
-import ./person { Helper }
 import ./sharing
 import ./test_helpers {
   Actor, circle, confirm_by, looked_after, organizer, relative, remembered, requests_of, seen_by,

@@ -3,12 +3,12 @@
 import calls { Edit, Seen }
 import server/account as sign_in
 import server/backend { Tx, User }
+import ../share/naming { Named }
 import ./access { is_relative }
 import ./card { Card, Detail }
 import ./card_access
 import ./card_terms { is_shared, sharing_in_force, shared_card, sharing_as_saved }
 import ./notices
-import ./person { Named }
 import ./state { State }
 import ./ties
 

@@ -2,9 +2,9 @@
 import calls { Seen }
 import test_tabs { BrowserTab, css }
 import server/scenarios { checkpoint, wait }
+import ../share/naming { Named }
 import ./main { play }
 import ./people
-import ./person { Named }
 import ./test_helpers {
   Actor, looked_after, mail_counts, organizer, relative, remembered, requests_of, seen_by,
 }

@@ -3,13 +3,13 @@
 import calls { Edit }
 import server/backend { User }
 import server/private_rows { Private }
+import ../share/naming { Named }
 import ./access { Owner, Viewer, is_living, is_relative, is_rightly_named }
 import ./audience { Audience, Circle, Group, is_in_group }
 import ./card { Card, Detail }
 import ./card_access
 import ./card_terms { is_blocked_by_helper, sharing_in_force, shared_card, tells_truly }
 import ./kinship { Family }
-import ./person { Named }
 import ./state { Sharing, State }
 
 // `elder` names the person whose descendants it has. `size` leaves out those who are blocked.

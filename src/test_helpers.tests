@@ -8,6 +8,7 @@ import test_tabs { BrowserTab }
 import server/scenarios {
   Checkpoint, Reply, TestClient, anonymous, as_user, becomes_true, checkpoint, last_as_reply, wait,
 }
+import ../share/naming { Named }
 import ./account
 import ./audience { Circle, Group, Scope }
 import ./card { Card, Detail }
@@ -15,7 +16,7 @@ import ./card_access { ShownCard }
 import ./directory
 import ./membership
 import ./people
-import ./person { Named, Profile }
+import ./person { Profile }
 import ./places
 import ./sharing
 import ./tie { Tie }

@@ -1,5 +1,5 @@
 // A tie between two people.
-import ./person { Name }
+import ../share/naming { Name }
 
 pub type Kind = birth_parent | adoptive_parent | partner | former_partner
 

@@ -1,6 +1,7 @@
 // Proposing a tie, answering a proposal, and separating.
 import calls { Seen }
 import server/backend { Tx, User }
+import ../share/naming { Named }
 import ./access { Viewer, is_relative, is_rightly_named }
 import ./audience_laws { differ_by_separation, is_birthright }
 import ./card { Detail }
@@ -9,7 +10,6 @@ import ./kinship_terms { is_loop_free, is_self_or_ancestor }
 import ./living_family { LivingFamilies, has_living_family, is_living_family }
 import ./loop_laws
 import ./notices
-import ./person { Named }
 import ./state { State }
 import ./tie { Kind, Request, Tie }
 

@@ -6,7 +6,6 @@ import widgets/toasts
 import ../../src/membership { Account, Place }
 import ../../src/places
 import ./layout { Field }
-import ./person_views { full_label }
 
 pub view AccountsPanel(accounts: List<Account>) {
   live waiting = accounts.filter(account => account.status is :waiting)
@@ -39,7 +38,7 @@ view Newcomer(account: Account) {
       for place in account.places key place.person.id {
         helper = place.person.helper else continue
         <small class="place">
-          "{helper.label} has named this address for {full_label(place.person)}, whose ties and details they would get. "
+          "{helper.label} has named this address for {place.person.label()}, whose ties and details they would get. "
           {place.why_not else "“Let in” makes them a separate person, for good."}
         </small>
       }
@@ -74,7 +73,7 @@ view PlaceButton(account: Account, place: Place) {
     disabled={place.why_not is not none}
     on.click={await Server.places.let_in_as(account.id, @decision.seen)}
   >
-    "Let in as {full_label(place.person)}"
+    "Let in as {place.person.label()}"
   </button>
 }
 

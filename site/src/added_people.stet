@@ -2,10 +2,11 @@
 import calls
 import editing { Draft }
 import widgets/dialog
+import ../../share/naming { Named }
 import ../../src/people
-import ../../src/person { Named, Profile }
+import ../../src/person { Profile }
 import ./layout { Field }
-import ./person_views { HelperNote, Portrait, full_label }
+import ./person_views { HelperNote, Portrait }
 
 pub view InMemory(people: [Named]) {
   var is_adding = false
@@ -42,7 +43,7 @@ pub view OfflineRelatives(people: [Named], my_id: Str) {
     if not people.is_empty() {
       <ul class="list offline">
         for person in people {
-          <PersonRow person={person} may_rename={person.helper?.id == my_id}/>
+          <PersonRow person={person} may_rename={person.is_looked_after_by(my_id)}/>
         }
       </ul>
     }
@@ -60,7 +61,7 @@ pub view OfflineRelatives(people: [Named], my_id: Str) {
 
 view PersonRow(person: Named, may_rename: Bool) {
   live decision = calls.deciding_on(person)
-  live label = full_label(person)
+  live label = person.label()
   var is_editing = false
 
   fn remove() {

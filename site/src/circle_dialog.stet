@@ -4,12 +4,12 @@ import editing { Draft }
 import text_search
 import widgets/combobox
 import widgets/dialog
+import ../../share/naming { Named }
 import ../../src/audience { Circle, Group, Scope }
 import ../../src/card { Detail }
-import ../../src/person { Named }
 import ../../src/sharing
 import ./circle_words { CircleKind, detail_name, hint_for }
-import ./person_views { full_label, options_for }
+import ./person_views { options_for }
 
 data Choice {
   kind: CircleKind = :first_cousins,
@@ -115,7 +115,7 @@ view Preview(group: Group, for_id: Text?) {
   <div class="preview" role="status">
     if @members is some(members) {
       <b>"Today that's {members.size.with_noun("person", "people")}"</b>
-      <p>{members.map(member => full_label(member)).join(", ")}</p>
+      <p>{members.map(member => member.label()).join(", ")}</p>
       <small>"The circle follows the family as ties are confirmed."</small>
     }
   </div>

@@ -4,19 +4,19 @@ import editing { Draft }
 import router
 import widgets/dialog
 import widgets/toasts
+import ../../share/naming { Named }
 import ../../src/people
-import ../../src/person { Named }
 import ../../src/places
 import ../../src/sharing
 import ./layout { Field, Shell }
-import ./person_views { HelperNote, Portrait, full_label }
+import ./person_views { HelperNote, Portrait }
 import ./sharing_screen { Choices }
 
 view HelperScreen(id: Text) at "/sharing/{id}" in Shell {
   live theirs = await Server.sharing.mine(id)
   live everyone = await Server.people.everyone()
   live address = await Server.places.named_address(id)
-  live name = full_label(@theirs.owner)
+  live name = @theirs.owner.label()
 
   <title>"What {@name} shares"</title>
   <header>
@@ -62,7 +62,7 @@ view AddressForm(id: Text, name: Str, address: Text) {
 
 view DeathCard(person: Named) {
   live decision = calls.deciding_on(person)
-  live name = full_label(person)
+  live name = person.label()
 
   fn record() {
     detail = "This can't be undone. Their details, circles, blocks and sign-in address are erased, and nobody in memory can be made living again."

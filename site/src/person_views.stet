@@ -3,8 +3,7 @@ import avatar { Avatar }
 import icons { Icon }
 import text_search
 import widgets/combobox { Option }
-import ../../share/naming
-import ../../src/person { Named }
+import ../../share/naming { Named }
 
 pub view Portrait(person: Named) {
   if person.is_remembered {
@@ -36,13 +35,11 @@ pub fn subtitle(person: Named, relation: Str) -> Text {
   }
 }
 
-pub fn full_label(person: Named) -> Text { naming.with_caption(person.name, person.caption) }
-
 // A picker goes by its labels, so namesakes who have no captions are numbered.
 pub fn options_for(people: [Named]) -> List<Option> {
   var seen = Map<Text, Int>(), options = List<Option>()
   for person in people {
-    label = full_label(person)
+    label = person.label()
     count = (seen.get(label) else 0) + 1
     seen[label] = count
     options.push(Option {

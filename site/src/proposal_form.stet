@@ -1,8 +1,8 @@
 // The form for proposing a tie, for oneself or for someone who has no account.
 import widgets/toasts
-import ../../src/person { Named }
+import ../../share/naming { Named }
 import ../../src/ties { Relation }
-import ./person_views { PersonPicker, full_label }
+import ./person_views { PersonPicker }
 import ./tie_words { relation_name }
 
 pub view ProposalForm(my_id: Str, everyone: [Named], answered_for: [Named]) {
@@ -16,7 +16,7 @@ pub view ProposalForm(my_id: Str, everyone: [Named], answered_for: [Named]) {
   live offered = Set.of(answered_for.map(person => person.id))
   live choices = everyone.filter(person => @offered.has(person.id) or person.id == @chosen_id)
   live whose = match @subject {
-    some(subject) => "{full_label(subject)}'s"
+    some(subject) => "{subject.label()}'s"
     none => if @has_gone { "their" } else { "your" }
   }
 
@@ -28,7 +28,7 @@ pub view ProposalForm(my_id: Str, everyone: [Named], answered_for: [Named]) {
         <select value={edit @chosen_id}>
           if @has_gone { <option value={@chosen_id}>"Choose…"</option> }
           <option value="">"Mine"</option>
-          for person in @choices { <option value={person.id}>{full_label(person)}</option> }
+          for person in @choices { <option value={person.id}>{person.label()}</option> }
         </select>
       </label>
     }

@@ -1,13 +1,13 @@
 // One relative: how they're related to the user, and what each shares with the other.
 import icons { Icon }
+import ../../share/naming { Named }
 import ../../src/account
 import ../../src/directory { Relative }
-import ../../src/person { Named }
 import ../../src/sharing { AdvanceBlock }
 import ./circle_words { detail_name }
 import ./contact_views { ContactLines, has_details }
 import ./layout { Shell }
-import ./person_views { HelperNote, Portrait, full_label, subtitle }
+import ./person_views { HelperNote, Portrait, subtitle }
 import ./sharing_screen { BlockButton }
 
 view RelativeScreen(id: Text) at "/people/{id}" in Shell {
@@ -35,7 +35,7 @@ view RelativeScreen(id: Text) at "/people/{id}" in Shell {
     return
   }
 
-  if @person.helper?.id == @me.id {
+  if @person.is_looked_after_by(@me.id) {
     <p>"You're their helper. " <a href="/sharing/{id}">"See what they share, and with whom."</a></p>
   }
   <div class="columns">
@@ -90,7 +90,7 @@ view Exchange(relative: Relative) {
       <p class="they-see">
         if relative.is_blocked {
           "Nothing, since you've blocked them."
-        } else if @entry.person.helper is not none {
+        } else if @entry.person.is_offline() {
           "Nothing, since they have no account. A block holds if they're let in as this person, but not if they come in as a separate one."
         } else if relative.they_see.is_empty() {
           "Nothing, since none of your circles shares with them."
@@ -110,7 +110,7 @@ view AdvanceBlocks(person: Named, blocks: [AdvanceBlock]) {
     <h2>"For those you look after"</h2>
     <ul class="list advance-blocks">
       for block in blocks key block.owner.id {
-        owner = full_label(block.owner)
+        owner = block.owner.label()
         <li>
           <div>
             if block.is_blocked {

@@ -3,20 +3,19 @@
 import fields
 import icons { Icon }
 import extra/data_table { DataTable }
+import ../../share/naming { Named }
 import ../../src/card { Detail }
 import ../../src/people
-import ../../src/person { Named }
 import ../../src/sharing { MySharing, Recipient, ShownCircle }
 import ./circle_dialog { CircleDialog }
 import ./circle_words { circle_title, detail_name }
 import ./details_forms { CardForm }
 import ./layout { Shell }
-import ./person_views { full_label }
 
 view SharingScreen() at "/sharing" in Shell {
   live mine = await Server.sharing.mine()
   live everyone = await Server.people.everyone()
-  live looked_after = @everyone.filter(person => person.helper?.id == @mine.owner.id)
+  live looked_after = @everyone.filter(person => person.is_looked_after_by(@mine.owner.id))
 
   <title>"What you share"</title>
   <header>
@@ -31,7 +30,7 @@ view SharingScreen() at "/sharing" in Shell {
     <p class="row looked-after">
       "You also choose for"
       for person in @looked_after {
-        <a class="button small" href="/sharing/{person.id}">{full_label(person)}</a>
+        <a class="button small" href="/sharing/{person.id}">{person.label()}</a>
       }
     </p>
   }
@@ -40,7 +39,7 @@ view SharingScreen() at "/sharing" in Shell {
 
 pub view Choices(mine: MySharing, everyone: [Named], for_id: Text?) {
   var is_adding = false
-  live name = full_label(mine.owner)
+  live name = mine.owner.label()
 
   <div class="columns aside-first">
     <CardForm card={mine.card} name={@name} for_id={for_id}/>
@@ -152,7 +151,7 @@ pub fn what_they_see(recipient: Recipient) -> Text {
 view RecipientTable(recipients: [Recipient], for_id: Text?) {
   live rows = recipients.map(it => Row {
     id: it.id,
-    name: full_label(it.person),
+    name: it.person.label(),
     sees: what_they_see(it),
     is_blocked: it.is_blocked,
     is_blocked_by_helper: it.is_blocked_by_helper,

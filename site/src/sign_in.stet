@@ -1,8 +1,8 @@
 // Signing in and joining. Either one loads the page afresh, at the same address.
 import calls
 import icons { Icon }
+import ../../share/naming { Name }
 import ../../src/account
-import ../../src/person
 import ./layout { Field }
 
 // What a visitor sees in place of any screen.
@@ -55,7 +55,7 @@ view SignInForm() {
 view JoinForm() {
   var needs_code = false
 
-  action join(name: person.Name, email: Text, password: Text, code: Text?) {
+  action join(name: Name, email: Text, password: Text, code: Text?) {
     skip if running
 
     await Server.account.join(name, email, password, code) catch error {

@@ -1,10 +1,9 @@
 // Ties, in words.
 import ../../src/ties { Relation, ShownTie }
-import ./person_views { full_label }
 
 // Such as "Rose is your parent", for the reader whose id is `my_id`.
 pub fn sentence(tie: ShownTie, my_id: Str) -> Text {
-  (first, second) = (full_label(tie.first), full_label(tie.second))
+  (first, second) = (tie.first.label(), tie.second.label())
   if tie.kind is :partner | :former_partner {
     both = if tie.first.id == my_id {
       "You and {second}"

@@ -8,7 +8,6 @@ import ../../src/corrections { ShownRemoval }
 import ../../src/tie { Kind }
 import ../../src/ties { ShownTie }
 import ./layout { Field }
-import ./person_views { full_label }
 import ./tie_words { sentence }
 
 data Row { id: Text, first: Text, kind: Text, second: Text }
@@ -26,9 +25,9 @@ pub view TiesPanel(ties: [ShownTie], removals: [ShownRemoval]) {
   var removing: Text? = none
   live rows = ties.map(tie => Row {
     id: tie.key,
-    first: full_label(tie.first),
+    first: tie.first.label(),
     kind: kind_name(tie.kind),
-    second: full_label(tie.second),
+    second: tie.second.label(),
   })
 
   live columns = [

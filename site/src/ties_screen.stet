@@ -8,7 +8,7 @@ import ../../src/people
 import ../../src/ties { ShownRequest, ShownTie }
 import ./added_people { InMemory, OfflineRelatives }
 import ./layout { Shell }
-import ./person_views { Portrait, full_label }
+import ./person_views { Portrait }
 import ./proposal_form { ProposalForm }
 import ./ties_panel { RemovalList }
 import ./tie_words { sentence }
@@ -21,7 +21,7 @@ view TiesScreen() at "/ties" in Shell {
   live removals = await Server.corrections.removals()
   live my_removals = @removals.filter(it => @spoken_for.any(person => involves(it.tie, person.id)))
   live remembered = @spoken_for.filter(person => person.is_remembered)
-  live offline = @spoken_for.filter(person => person.helper is not none)
+  live offline = @spoken_for.filter(person => person.is_offline())
   live to_answer = @mine.requests.filter(request => request.may_confirm)
   live waiting = @mine.requests.filter(request => not request.may_confirm)
 
@@ -84,9 +84,7 @@ view ConfirmedTies(ties: [ShownTie], separable: [Text], my_id: Str) {
   if not @others.is_empty() {
     <h2>
       "Ties of those in memory"
-      if @others.any(tie => tie.first.helper is not none or tie.second.helper is not none) {
-        " or offline"
-      }
+      if @others.any(tie => tie.first.is_offline() or tie.second.is_offline()) { " or offline" }
     </h2>
     <ul class="list confirmed">
       for tie in @others {
@@ -105,7 +103,7 @@ view TieText(tie: ShownTie, my_id: Str, note: Str = "") {
     <span class="sentence">{sentence(tie, my_id)}</span>
     for person in [tie.first, tie.second] {
       if not note.is_empty() and person.helper is some(helper) {
-        <small class="helper">"{full_label(person)} · Looked after by {helper.label}"</small>
+        <small class="helper">"{person.label()} · Looked after by {helper.label}"</small>
       }
     }
     <small>{note}</small>
@@ -132,7 +130,7 @@ view TieRow(tie: ShownTie, my_id: Str, may_separate: Bool) {
     if may_separate {
       <button
         class="small ghost"
-        aria-label="Record a separation of {full_label(tie.first)} and {full_label(tie.second)}"
+        aria-label="Record a separation of {tie.first.label()} and {tie.second.label()}"
         on.click={await separate()}
       >
         "Record a separation"
@@ -150,9 +148,9 @@ view RequestRow(request: ShownRequest, my_id: Str) {
   } else if not request.may_confirm {
     "Waiting for {request.waiting_for}"
   } else if request.asked.id != my_id {
-    "Proposed by {full_label(request.proposer)}. You're answering for {full_label(request.asked)}."
+    "Proposed by {request.proposer.label()}. You're answering for {request.asked.label()}."
   } else {
-    "Proposed by {full_label(request.proposer)}"
+    "Proposed by {request.proposer.label()}"
   }
 
   <li>

@@ -1,7 +1,7 @@
 // Draws the family diagram, in a frame where it can be panned and zoomed.
 import extra/zoomable { Zoom, Zoomable }
 import ../../src/diagram { Diagram, Member }
-import ./person_views { capitalized, full_label }
+import ./person_views { capitalized }
 import ./tree_lines { Point, box_height, box_width }
 
 const readable_scale = 0.9
@@ -107,7 +107,7 @@ view MemberBox(member: Member, at: Point, mark: Mark, is_center: Bool) {
       href="/people/{@person.id}"
       class="member mark-{mark.name}"
       class.center={is_center}
-      aria-label="{full_label(@person)}, {member.relation}. {mark.label}"
+      aria-label="{@person.label()}, {member.relation}. {mark.label}"
     >
       <rect x={at.x} y={at.y} width={box_width} height={box_height} rx="14"/>
       <text class="name" x={@middle} y={@top}>{clipped(@person.name, 17)}</text>
