@@ -8,60 +8,38 @@ import ../../src/person { Profile }
 import ./layout { Field }
 import ./person_views { HelperNote, Portrait }
 
-pub view InMemory(people: [Named]) {
+pub table Added | heading: Str        | add_label: Str            | caption_hint: Str {
+  remembered    | "In memory"         | "Add someone in memory"   | "Such as 1931–2019"
+  offline       | "Offline relatives" | "Add an offline relative" | "Such as the year they were born"
+}
+
+table explanation(kind: Added) -> Str {
+  :remembered => "If a parent or grandparent has died, and nobody has added them yet, add them so that their family is connected. You and the organizers answer for them until they're tied to living family, directly or through others in memory or offline. From then on, only that family can propose or confirm a tie for them. If its only member proposes one, you or an organizer can confirm it."
+  :offline    => "If a living relative has no email, such as a young child, and nobody has added them yet, add them here. You're then their helper, and nobody can take that over. Only you keep their details, and choose who sees them. You and their living family answer for their ties. If that's only you, an organizer confirms what you propose."
+}
+
+// `people` are all of that kind.
+pub view AddedPeople(kind: Added, people: [Named], my_id: Str) {
   var is_adding = false
 
   <div class="card stack">
-    <h2>"In memory"</h2>
-    <p class="muted">
-      "If a parent or grandparent has died, and nobody has added them yet, add them so that their family is connected. You and the organizers answer for them until they're tied to living family, directly or through others in memory or offline. From then on, only that family can propose or confirm a tie for them. If its only member proposes one, you or an organizer can confirm it."
-    </p>
+    <h2>{kind.heading}</h2>
+    <p class="muted">{explanation(kind)}</p>
     if not people.is_empty() {
-      <ul class="list">
-        for person in people { <PersonRow person={person} may_rename={true}/> }
+      <ul class="list" class.offline={kind is :offline}>
+        for person in people { <PersonRow kind={kind} person={person} my_id={my_id}/> }
       </ul>
     }
-    <button on.click={@is_adding = true}>"Add someone in memory"</button>
+    <button on.click={@is_adding = true}>{kind.add_label}</button>
   </div>
-  if @is_adding {
-    <AddDialog
-      title="Add someone in memory"
-      on.add={_ = await Server.people.remember(value)}
-      on.close={@is_adding = false}
-    />
-  }
+  if @is_adding { <AddDialog kind={kind} on.close={@is_adding = false}/> }
 }
 
-pub view OfflineRelatives(people: [Named], my_id: Str) {
-  var is_adding = false
-
-  <div class="card stack">
-    <h2>"Offline relatives"</h2>
-    <p class="muted">
-      "If a living relative has no email, such as a young child, and nobody has added them yet, add them here. You're then their helper, and nobody can take that over. Only you keep their details, and choose who sees them. You and their living family answer for their ties. If that's only you, an organizer confirms what you propose."
-    </p>
-    if not people.is_empty() {
-      <ul class="list offline">
-        for person in people {
-          <PersonRow person={person} may_rename={person.is_looked_after_by(my_id)}/>
-        }
-      </ul>
-    }
-    <button on.click={@is_adding = true}>"Add an offline relative"</button>
-  </div>
-  if @is_adding {
-    <AddDialog
-      title="Add an offline relative"
-      is_living={true}
-      on.add={_ = await Server.people.add_offline(value)}
-      on.close={@is_adding = false}
-    />
-  }
-}
-
-view PersonRow(person: Named, may_rename: Bool) {
+view PersonRow(kind: Added, person: Named, my_id: Str) {
   live decision = calls.deciding_on(person)
   live label = person.label()
+  live am_helper = person.is_looked_after_by(my_id)
+  live may_rename = kind is :remembered or @am_helper
   var is_editing = false
 
   fn remove() {
@@ -74,12 +52,12 @@ view PersonRow(person: Named, may_rename: Bool) {
     <Portrait person={person}/>
     <div>{person.name} <small>{person.caption}</small><HelperNote person={person}/></div>
     <span class="row">
-      if may_rename and not person.is_remembered {
+      if @am_helper {
         <a class="button small ghost" aria-label="Sharing for {@label}" href="/sharing/{person.id}">
           "Sharing"
         </a>
       }
-      if may_rename {
+      if @may_rename {
         <button class="small ghost" aria-label="Edit {@label}" on.click={@is_editing = true}>
           "Edit"
         </button>
@@ -92,7 +70,7 @@ view PersonRow(person: Named, may_rename: Bool) {
       <EditDialog
         id={person.id}
         profile={profile_of(person)}
-        is_living={not person.is_remembered}
+        kind={kind}
         on.close={@is_editing = false}
       />
     }
@@ -101,25 +79,32 @@ view PersonRow(person: Named, may_rename: Bool) {
 
 fn profile_of(person: Named) -> Profile { Profile { name: person.name, caption: person.caption } }
 
-view AddDialog(title: Str, is_living: Bool = false, on.add: Profile, on.close) {
+view AddDialog(kind: Added, on.close) {
   var draft = Draft<Profile>.blank()
 
-  <dialog.Dialog aria-label={title} on.close={on.close()}>
-    <h2>{title}</h2>
+  fn add(profile: Profile) {
+    match kind {
+      :remembered => _ = await Server.people.remember(profile)
+      :offline => _ = await Server.people.add_offline(profile)
+    }
+  }
+
+  <dialog.Dialog aria-label={kind.add_label} on.close={on.close()}>
+    <h2>{kind.add_label}</h2>
     <form
       edits={edit @draft}
       key={1}
       on.submit={
-        await on.add(form)
+        await add(form)
         await on.close()
       }
     >
-      <ProfileFields profile={edit @draft} is_living={is_living} on.cancel={on.close()}/>
+      <ProfileFields profile={edit @draft} kind={kind} on.cancel={on.close()}/>
     </form>
   </dialog.Dialog>
 }
 
-view EditDialog(id: Text, profile: Profile, is_living: Bool, on.close) {
+view EditDialog(id: Text, profile: Profile, kind: Added, on.close) {
   var draft = Draft.of(profile)
 
   <dialog.Dialog aria-label="Edit {profile.name}" on.close={on.close()}>
@@ -132,17 +117,17 @@ view EditDialog(id: Text, profile: Profile, is_living: Bool, on.close) {
         await on.close()
       }
     >
-      <ProfileFields profile={edit @draft} is_living={is_living} on.cancel={on.close()}/>
+      <ProfileFields profile={edit @draft} kind={kind} on.cancel={on.close()}/>
     </form>
   </dialog.Dialog>
 }
 
-view ProfileFields(edit profile: Draft<Profile>, is_living: Bool, on.cancel) {
+view ProfileFields(edit profile: Draft<Profile>, kind: Added, on.cancel) {
   <Field label="Their name" value={edit @profile.name} required autocomplete="off"/>
   <Field
     label="Caption"
     value={edit @profile.caption}
-    placeholder={if is_living { "Such as the year they were born" } else { "Such as 1931–2019" }}
+    placeholder={kind.caption_hint}
     autocomplete="off"
   />
   <footer>

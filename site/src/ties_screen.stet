@@ -6,7 +6,7 @@ import ../../src/account
 import ../../src/corrections
 import ../../src/people
 import ../../src/ties { ShownRequest, ShownTie }
-import ./added_people { InMemory, OfflineRelatives }
+import ./added_people { AddedPeople }
 import ./layout { Shell }
 import ./person_views { Portrait }
 import ./proposal_form { ProposalForm }
@@ -56,8 +56,8 @@ view TiesScreen() at "/ties" in Shell {
     </div>
     <div class="stack">
       <ProposalForm my_id={@me.id} everyone={@everyone} answered_for={@mine.proposes_for}/>
-      <OfflineRelatives people={@offline} my_id={@me.id}/>
-      <InMemory people={@remembered}/>
+      <AddedPeople kind={:offline} people={@offline} my_id={@me.id}/>
+      <AddedPeople kind={:remembered} people={@remembered} my_id={@me.id}/>
     </div>
   </div>
 }
