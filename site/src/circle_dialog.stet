@@ -8,8 +8,9 @@ import ../../share/naming { Named }
 import ../../src/audience { Circle, Group, Scope }
 import ../../src/card { Detail }
 import ../../src/sharing
-import ./circle_words { CircleKind, detail_name, hint_for }
+import ./circle_words { CircleKind, detail_name }
 import ./person_views { options_for }
+import ./whose { Whose }
 
 data Choice {
   kind: CircleKind = :first_cousins,
@@ -31,16 +32,16 @@ fn Choice.group(self) -> Group? {
   Group { scope, with_partners: @with_partners and @kind is not :everyone }
 }
 
-pub view CircleDialog(everyone: [Named], name: Str, for_id: Text?, on.close) {
+pub view CircleDialog(everyone: [Named], whose: Whose, on.close) {
   var draft = Draft.of(Choice {})
   var typed = ""
-  live title: Text = if for_id is none { "Add a circle" } else { "Add a circle for {name}" }
+  live title = whose.add_circle_title()
   live kind = @draft.kind.value()
   live elders = options_for(everyone).filter(option => text_search.contains(option.label, @typed))
 
   fn add(choice: Choice) {
     group = choice.group() else fail calls.invalid("Choose whose descendants to share with.")
-    await Server.sharing.add_circle(Circle { group, details: choice.details }, for_id)
+    await Server.sharing.add_circle(Circle { group, details: choice.details }, whose.for_id())
     await on.close()
   }
 
@@ -60,11 +61,7 @@ pub view CircleDialog(everyone: [Named], name: Str, for_id: Text?, on.close) {
                 value={option}
                 checked={edit @draft.kind}
               />
-              <span>
-                {option.title} <small>
-                  if for_id is none { {option.hint} } else { {hint_for(option, name)} }
-                </small>
-              </span>
+              <span>{option.title} <small>{option.hint(whose)}</small></span>
             </label>
           }
         </fieldset>
@@ -96,7 +93,7 @@ pub view CircleDialog(everyone: [Named], name: Str, for_id: Text?, on.close) {
               </label>
             }
           </fieldset>
-          if @draft.value()?.group() is some(group) { <Preview group={group} for_id={for_id}/> }
+          if @draft.value()?.group() is some(group) { <Preview group={group} whose={whose}/> }
         </div>
       </div>
       <footer>
@@ -109,8 +106,8 @@ pub view CircleDialog(everyone: [Named], name: Str, for_id: Text?, on.close) {
   </dialog.Dialog>
 }
 
-view Preview(group: Group, for_id: Text?) {
-  live members = Server.sharing.preview(group, for_id)
+view Preview(group: Group, whose: Whose) {
+  live members = Server.sharing.preview(group, whose.for_id())
 
   <div class="preview" role="status">
     if @members is some(members) {

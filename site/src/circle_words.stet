@@ -1,6 +1,7 @@
 // Circles and details, in words.
 import ../../src/audience { Group }
 import ../../src/card { Detail }
+import ./whose { Whose }
 
 pub table detail_name(detail: Detail) -> Str {
   :email   => "Email"
@@ -9,20 +10,21 @@ pub table detail_name(detail: Detail) -> Str {
 }
 
 // The kinds of circle, as someone chooses between them.
-pub table CircleKind | title: Str                      | hint: Str {
-  close_family       | "Close family"                  | "Your partner, parents, children and siblings"
-  first_cousins      | "Out to first cousins"          | "Also grandparents, grandchildren, aunts, uncles, nieces and nephews"
-  second_cousins     | "Out to second cousins"         | "Also great-grandparents, great-aunts and uncles, and the like"
-  descendants        | "Someone and their descendants" | "One branch of the family, however far down it goes"
-  everyone           | "Everyone"                      | "All whom an organizer has let in, and whoever is let in later, whether or not they're tied to you"
+pub table CircleKind | title: Str {
+  close_family       | "Close family"
+  first_cousins      | "Out to first cousins"
+  second_cousins     | "Out to second cousins"
+  descendants        | "Someone and their descendants"
+  everyone           | "Everyone"
 }
 
-// The hint for a circle of someone whom the user looks after.
-pub fn hint_for(kind: CircleKind, name: Str) -> Text {
-  match kind {
-    :close_family => "{name}'s partner, parents, children and siblings"
-    :everyone => "All whom an organizer has let in, and whoever is let in later, whether or not they're tied to {name}"
-    :first_cousins | :second_cousins | :descendants => kind.hint
+pub fn CircleKind.hint(self, whose: Whose) -> Text {
+  match self {
+    :close_family => "{whose.possessive()} partner, parents, children and siblings"
+    :first_cousins => "Also grandparents, grandchildren, aunts, uncles, nieces and nephews"
+    :second_cousins => "Also great-grandparents, great-aunts and uncles, and the like"
+    :descendants => "One branch of the family, however far down it goes"
+    :everyone => "All whom an organizer has let in, and whoever is let in later, whether or not they're tied to {whose.as_object()}"
   }
 }
 

@@ -1,4 +1,4 @@
-// The forms for a relative's own name and contact details.
+// The forms for contact details, and for a relative's own name.
 import editing { Draft }
 import widgets/toasts
 import ../../src/card { Card }
@@ -6,51 +6,44 @@ import ../../src/people
 import ../../src/person { Profile }
 import ../../src/sharing
 import ./layout { Field }
+import ./whose { Whose }
 
-// With a `for_id`, the browser isn't asked to fill in the user's own details.
-pub view CardForm(card: Card, name: Str, for_id: Text?) {
+pub view CardForm(card: Card, whose: Whose) {
   var draft = Draft.of(card)
-  live is_own = for_id is none
-  live whose: Text = if @is_own { "Your" } else { "{name}'s" }
+  live may_autofill = whose is :own  // The browser only knows the user's own details.
 
   <form
     class="card"
     edits={edit @draft}
-    key={for_id}
+    key={whose.for_id()}
     on.submit={
-      await Server.sharing.update_card(form, for_id: for_id)
-      toasts.show("{@whose} details are saved.", kind: :success)
+      await Server.sharing.update_card(form, for_id: whose.for_id())
+      toasts.show("{whose.possessive()} details are saved.", kind: :success)
     }
   >
     <hgroup>
-      <h2>"{@whose} details"</h2>
-      <p class="muted">
-        if @is_own {
-          "Only your circles see these."
-        } else {
-          "Only you and their circles see these. Leave one blank and yours is shown in its place, marked as care of you, but only to people who already get yours."
-        }
-      </p>
+      <h2>"{whose.possessive()} details"</h2>
+      <p class="muted">{whose.details_note()}</p>
     </hgroup>
     <Field
-      label="{@whose} email"
+      label="{whose.possessive()} email"
       type="email"
       value={edit @draft.email}
-      autocomplete={if @is_own { "email" } else { "off" }}
+      autocomplete={if @may_autofill { "email" } else { "off" }}
     />
     <Field
-      label="{@whose} phone"
+      label="{whose.possessive()} phone"
       type="tel"
       value={edit @draft.phone}
-      autocomplete={if @is_own { "tel" } else { "off" }}
+      autocomplete={if @may_autofill { "tel" } else { "off" }}
     />
     <div>
       <label>
-        "{@whose} address"
+        "{whose.possessive()} address"
         <textarea
           rows="3"
           value={edit @draft.address}
-          autocomplete={if @is_own { "street-address" } else { "off" }}
+          autocomplete={if @may_autofill { "street-address" } else { "off" }}
         ></textarea>
       </label>
     </div>

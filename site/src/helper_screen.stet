@@ -32,7 +32,7 @@ view HelperScreen(id: Text) at "/sharing/{id}" in Shell {
   <p class="alert">
     "You're choosing for {@name}, whom you look after. Their circles are measured from their place in the family, and even your directory has just what those give."
   </p>
-  <Choices mine={@theirs} everyone={@everyone} for_id={id}/>
+  <Choices mine={@theirs} everyone={@everyone} whose={:looked_after(@theirs.owner)}/>
   <section class="columns">
     <AddressForm id={id} name={@name} address={@address}/>
     <DeathCard person={@theirs.owner}/>

@@ -123,7 +123,7 @@ view AdvanceBlocks(person: Named, blocks: [AdvanceBlock]) {
             id={person.id}
             name="{person.name} for {owner}"
             is_blocked={block.is_blocked}
-            for_id={block.owner.id}
+            whose={:looked_after(block.owner)}
           />
         </li>
       }

@@ -1,5 +1,5 @@
-// A relative's details, their circles, and exactly who sees what as a result. `for_id` is none
-// unless they're an offline relative whom the user looks after.
+// A relative's details, their circles, and exactly who sees what as a result. helper_screen.stet
+// draws the same for an offline relative.
 import fields
 import icons { Icon }
 import extra/data_table { DataTable }
@@ -11,6 +11,7 @@ import ./circle_dialog { CircleDialog }
 import ./circle_words { circle_title, detail_name }
 import ./details_forms { CardForm }
 import ./layout { Shell }
+import ./whose { Whose }
 
 view SharingScreen() at "/sharing" in Shell {
   live mine = await Server.sharing.mine()
@@ -34,15 +35,14 @@ view SharingScreen() at "/sharing" in Shell {
       }
     </p>
   }
-  <Choices mine={@mine} everyone={@everyone} for_id={none}/>
+  <Choices mine={@mine} everyone={@everyone} whose={:own}/>
 }
 
-pub view Choices(mine: MySharing, everyone: [Named], for_id: Text?) {
+pub view Choices(mine: MySharing, everyone: [Named], whose: Whose) {
   var is_adding = false
-  live name = mine.owner.label()
 
   <div class="columns aside-first">
-    <CardForm card={mine.card} name={@name} for_id={for_id}/>
+    <CardForm card={mine.card} whose={whose}/>
     <div class="stack">
       <dl class="stats">
         for detail in Detail.all {
@@ -51,25 +51,17 @@ pub view Choices(mine: MySharing, everyone: [Named], for_id: Text?) {
         }
       </dl>
       <div class="row">
-        <h2>
-          if for_id is none { "Your circles" } else { "{@name}'s circles" }
-        </h2>
+        <h2>"{whose.possessive()} circles"</h2>
         <button class="primary end" on.click={@is_adding = true}>
           <Icon name={icons.plus}/>"Add a circle"
         </button>
       </div>
       if mine.circles.is_empty() {
-        <p class="empty">
-          if for_id is none {
-            "You have no circles, so your details are hidden from everyone."
-          } else {
-            "{@name} has no circles, so their details are in nobody's directory."
-          }
-        </p>
+        <p class="empty">{whose.no_circles_note()}</p>
       }
       <ul class="list circles">
         for shown in mine.circles key shown.circle.group {
-          <CircleRow shown={shown} for_id={for_id}/>
+          <CircleRow shown={shown} whose={whose}/>
         }
       </ul>
     </div>
@@ -77,27 +69,22 @@ pub view Choices(mine: MySharing, everyone: [Named], for_id: Text?) {
   <section>
     <hgroup>
       <h2>"Who sees what"</h2>
-      <p class="muted">
-        "A block beats every circle. The person isn't told."
-        if for_id is not none {
-          " Whoever you block for yourself gets nothing of {@name}'s either."
-        }
-      </p>
+      <p class="muted">{whose.blocks_note()}</p>
     </hgroup>
-    <RecipientTable recipients={mine.recipients} for_id={for_id}/>
+    <RecipientTable recipients={mine.recipients} whose={whose}/>
   </section>
   if @is_adding {
-    <CircleDialog everyone={everyone} name={@name} for_id={for_id} on.close={@is_adding = false}/>
+    <CircleDialog everyone={everyone} whose={whose} on.close={@is_adding = false}/>
   }
 }
 
-view CircleRow(shown: ShownCircle, for_id: Text?) {
+view CircleRow(shown: ShownCircle, whose: Whose) {
   live group = shown.circle.group
   live title = circle_title(@group, shown.elder)
 
   fn is_shared(detail: Detail) -> Bool {
     sending = Server.sharing.set_detail.pending.last_where(
-      call => call.args.for_id == for_id
+      call => call.args.for_id == whose.for_id()
         and call.args.group == @group
         and call.args.detail == detail
     )
@@ -113,7 +100,7 @@ view CircleRow(shown: ShownCircle, for_id: Text?) {
             type="checkbox"
             aria-label="{detail_name(detail)} for {@title}"
             checked={is_shared(detail)}
-            on.change={Server.sharing.set_detail(@group, detail, checked, for_id)}
+            on.change={Server.sharing.set_detail(@group, detail, checked, whose.for_id())}
           />
           {detail_name(detail)}
         </label>
@@ -122,7 +109,7 @@ view CircleRow(shown: ShownCircle, for_id: Text?) {
         class="icon ghost small"
         aria-label="Remove {@title}"
         title="Remove this circle"
-        on.click={await Server.sharing.remove_circle(@group, for_id)}
+        on.click={await Server.sharing.remove_circle(@group, whose.for_id())}
       >
         <Icon name={icons.trash_2}/>
       </button>
@@ -148,7 +135,7 @@ pub fn what_they_see(recipient: Recipient) -> Text {
   recipient.details.map(detail => detail_name(detail)).join(", ")
 }
 
-view RecipientTable(recipients: [Recipient], for_id: Text?) {
+view RecipientTable(recipients: [Recipient], whose: Whose) {
   live rows = recipients.map(it => Row {
     id: it.id,
     name: it.person.label(),
@@ -175,24 +162,19 @@ view RecipientTable(recipients: [Recipient], for_id: Text?) {
         >
           {row.sees}
         </span>
-        else => <BlockButton
-          id={row.id}
-          name={row.name}
-          is_blocked={row.is_blocked}
-          for_id={for_id}
-        />
+        else => <BlockButton id={row.id} name={row.name} is_blocked={row.is_blocked} whose={whose}/>
       }
     }
   </DataTable>
 }
 
-pub view BlockButton(id: Text, name: Str, is_blocked: Bool, for_id: Text? = none) {
+pub view BlockButton(id: Text, name: Str, is_blocked: Bool, whose: Whose = :own) {
   verb = if is_blocked { "Unblock" } else { "Block" }
 
   <button
     class="small"
     aria-label="{verb} {name}"
-    on.click={await Server.sharing.set_blocked(id, not is_blocked, for_id)}
+    on.click={await Server.sharing.set_blocked(id, not is_blocked, whose.for_id())}
   >
     {verb}
   </button>
