@@ -8,7 +8,7 @@ It needs Stet, and Node 22.15 or later. In this example Ann shares her address w
     ADMIN_EMAIL=ann@example.com ADMIN_PASSWORD=a-long-password stet run --watch
 
 1. Open http://127.0.0.1:8081, and sign in as `ann@example.com` with `a-long-password`. Ann is the first organizer. Open the menu at the top right, choose "Name and password", change the name to `Ann`, and press "Save name".
-2. Open the same address in a private window, which is Ben's. Press "Create an account", enter `ben@example.com`, `Ben` and `another-long-password`, and press "Join". Until mail is set up, the server prints each mail, so copy the code from its output and press "Join" again.
+2. Open the same address in a private window, which is Ben's. Press "Create an account", enter `ben@example.com`, `Ben` and `another-long-password`, and press "Join". Until mail is set up, the server prints each mail, so copy the code from its output into "Code", and press "Join" again.
 3. As Ann, go to "Organize", and press "Let in" beside Ben.
 4. As Ann, go to "Ties". Under "Propose a tie", choose `Ben` and "child", and press "Propose".
 5. As Ben, go to "Ties", and press "Confirm" beside "Ann is your parent".
@@ -88,11 +88,12 @@ Some things can't be done, or aren't said:
 ## Reading the code
 - src/kinship_terms.stet and src/audience.stet say who is in a circle. src/audience_laws.stet has the laws of adoption and separation, src/loop_laws.stet shows why no change makes a loop, and src/privacy.stet that no query leaks.
 - src/living_family.stet says who is the living family of someone in memory or offline, and src/notices.stet who is mailed about a request. src/places.stet is how an offline relative gets an account.
-- src/state.stet has what's saved, and src/lasting_blocks.stet how a block follows an address. src/rules.stet runs the rules that every change has to pass, which are in src/rules/ by subject. src/access.stet says who may act.
-- src/card_terms.stet defines the card that a reader gets, and src/card_access.stet works it out.
+- src/state.stet has what's saved, and src/lasting_blocks.stet how a block follows an address. src/rules.stet runs the rules that every change has to pass, which are in src/rules/ by subject.
+- src/access.stet says who may act. src/card_terms.stet defines the card that a reader gets, and src/card_access.stet works it out.
 - src/upgrades.stet brings old data up to date as the server starts.
 - src/routes.stet lists the files that export queries and mutations. The page starts in site/src/app.stet, and share/ has what both use.
 - site/src/tree_layout.stet places the diagram's people, and site/src/tree_lines.stet draws the lines between them.
+- src/test_helpers.tests has the steps that the tests' scenes are made of. src/readme.tests plays the example above with them.
 
 Of Stet's parts for pages, the diagram leaves extra/tree_view, since a child has more than one parent. The directory leaves extra/data_table, since it's a set of address cards and not a table.
 
